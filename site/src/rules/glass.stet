@@ -1,0 +1,96 @@
+// A vessel's glass, as a chain of small panes: up the left wall, across the lid, and down the
+// right.
+import shading { Vec2, vec2 }
+import ./grid { Cell, floor_row }
+import ./vessel { Vessel, lid_points }
+import ./water { PaneId, pane_count }
+
+pub const wall_panes = (pane_count - lid_points) / 2
+
+// The heaviest bead that can hang from level glass.
+pub const level_grip = 42_000
+
+// `inward` points into the jar, and `cell` is the one that the pane touches. `depth` is `at.y` as a
+// whole number, in fiftieths of a cell. `grip` is the heaviest bead that the pane can hold.
+pub data Pane { at: Vec2, inward: Vec2, width: F32, cell: Cell, depth: Int, grip: Int }
+
+pub type Glass { pub readonly panes: List<Pane> where it.size == pane_count }
+
+pub fn Glass.new(vessel: Vessel) -> Glass {
+  points = wall(vessel, y => vessel.left_at(y))
+    + List.filled_by(lid_points, k => vessel.lid_point(k))
+    + wall(vessel, y => vessel.right_at(y)).reversed()
+  panes = List.filled_by(pane_count, k => {
+    (at, along) = (points[k], points[min(k + 1, pane_count - 1)] - points[max(k - 1, 0)])
+    inward = along.normalize_or_zero().perpendicular()
+    Pane {
+      at,
+      inward,
+      width: along.length() / 2,
+      cell: cell_within(vessel, at, inward),
+      depth: (at.y * 50).to_int_clamped(),
+      grip: grip(inward),
+    }
+  })
+
+  Glass { panes }
+}
+
+// Points that are evenly spaced along a wall, from the floor to just under the rim.
+fn wall(vessel: Vessel, x_at: fn(F32) -> F32) -> List<Vec2> {
+  var corners = List<Vec2>(), lengths = List<F32>(), length: F32 = 0
+  for row in reverse vessel.rim..=floor_row {
+    corner = vec2(x_at(F32(row)), F32(row))
+    length += (corner - (corners.last() else corner)).length()
+    corners.push(corner)
+    lengths.push(length)
+  }
+
+  List.filled_by(wall_panes, k => {
+    along = length * F32(k) / F32(wall_panes)
+    next = lengths.partition_point(so_far => so_far <= along)
+    part = (along - lengths[next - 1]) / (lengths[next] - lengths[next - 1])
+    corners[next - 1].mix(corners[next], part)
+  })
+}
+
+// A fold of glass can be too tight to have a cell of its own, and then it borrows one further in.
+fn cell_within(vessel: Vessel, at: Vec2, inward: Vec2) -> Cell {
+  heart = vec2(F32(grid.middle_column), F32(vessel.rim + floor_row) / 2)
+  for k in 1..40 {
+    cell = grid.cell_at((at + inward * 0.6).mix(heart, F32(k - 1) / 40))
+    if vessel.contains(grid.center(cell)) { return cell }
+  }
+
+  grid.cell_at(heart)
+}
+
+// The more that glass overhangs, the less it can hold. A bead can't fall off glass that's under it.
+fn grip(inward: Vec2) -> Int {
+  if inward.y < 0.1 { Int.max_value() } else { (level_grip / inward.y).to_int_clamped() }
+}
+
+pub fn is_lid(pane: PaneId) -> Bool { wall_panes <= pane < wall_panes + lid_points }
+
+// The lowest of a pane and its two neighbors. At a low point, that's the pane itself.
+pub fn Glass.downhill(self, pane: PaneId) -> PaneId {
+  claim pane - 1 <= result <= pane + 1
+  claim result == pane or @panes[result].depth > @panes[pane].depth
+  claim every other in max(pane - 1, 0)..min(pane + 2, pane_count) {
+    @panes[result].depth >= @panes[other].depth
+  }
+
+  var lowest: PaneId = pane
+  if pane > 0 and @panes[pane - 1].depth > @panes[lowest].depth { lowest = pane - 1 }
+  if pane + 1 < pane_count and @panes[pane + 1].depth > @panes[lowest].depth { lowest = pane + 1 }
+  lowest
+}
+
+pub fn Glass.nearest(self, to: Vec2) -> PaneId {
+  var nearest: PaneId = 0
+  for pane in 1..pane_count {
+    if (@panes[pane].at - to).length() < (@panes[nearest].at - to).length() { nearest = pane }
+  }
+
+  nearest
+}

@@ -1,0 +1,124 @@
+// The shape of a jar: two walls that stand on a flat floor, and a lid that spans their rims.
+import math { pi }
+import shading { Vec2, exp, mix, sin, vec2 }
+import ./grid { Row, floor_row, middle_column }
+
+pub const lid_points = 41
+
+// How far the lid may rise above the rim, or hang below it.
+pub const lid_travel = 8
+
+const middle = F32(middle_column)
+const highest_rim = lid_travel + 2
+const lowest_rim = floor_row - 20
+
+// Each wall keeps to its own side of the middle, so the inside is always one connected space.
+const least_reach: F32 = 5
+const most_reach = middle - 2
+
+// `left` and `right` say how far each wall is from the middle, at the top edge of each row. `lid`
+// has heights above the rim, evenly spaced from the left rim to the right.
+pub type Vessel { pub readonly rim: Row, left: List<F32>, right: List<F32>, lid: List<F32> }
+
+// Blows a vessel around whatever was drawn, stands it on the floor and gives it a domed lid. A
+// sketch that's too small to hold a garden gives none.
+pub fn Vessel.from_sketch(sketch: [Vec2]) -> Vessel? {
+  (xs, ys) = (sketch.map(point => point.x), sketch.map(point => point.y))
+  (low, high) = (vec2(try xs.min(), try ys.min()), vec2(try xs.max(), try ys.max()))
+  size = high - low
+  if not (size.x >= 10 and size.y >= 12 and sketch.all(point => point.is_finite())) { return none }
+
+  // The very top and bottom are left out, so that a loop has a mouth and a base to stand on.
+  (top, bottom) = (low.y + size.y * 0.05, high.y - size.y * 0.03)
+  scale = min(1, min(most_reach * 2 / size.x, F32(floor_row - highest_rim) / (bottom - top)))
+  rim = (F32(floor_row) - (bottom - top) * scale).round().to_int_clamped(highest_rim, lowest_rim)
+  axis = low.x + size.x / 2
+  var left = List<F32>(), right = List<F32>()
+  for row in 0..=floor_row {
+    down = F32(max(row - rim, 0)) / F32(floor_row - rim)
+    (to_left, to_right) = reaches(sketch, axis, mix(top, bottom, down))
+    left.push(within_reach(to_left * scale))
+    right.push(within_reach(to_right * scale))
+  }
+
+  var vessel = Vessel { rim, left: smoothed(left), right: smoothed(right), lid: [] }
+  dome = min(vessel.mouth() * 0.14, lid_travel)
+  vessel.lid = List.filled_by(lid_points, k => sin(F32(k) / F32(lid_points - 1) * pi) * dome)
+  vessel
+}
+
+fn within_reach(reach: F32) -> F32 { min(reach.max_ignoring_nan(least_reach), most_reach) }
+
+// How far the sketch goes to the left and right of its axis at this height. Where only one side was
+// drawn, the other mirrors it.
+fn reaches(sketch: [Vec2], axis: F32, y: F32) -> (F32, F32) {
+  var left: F32 = 0, right: F32 = 0
+  for k in 1..sketch.size {
+    (from, to) = (sketch[k - 1], sketch[k])
+    if (from.y < y) == (to.y < y) { continue }
+    x = mix(from.x, to.x, (y - from.y) / (to.y - from.y)) - axis
+    (left, right) = (max(left, -x), max(right, x))
+  }
+
+  (if left > 0 { left } else { right }, if right > 0 { right } else { left })
+}
+
+// Takes the tremble out of a hand-drawn line.
+fn smoothed(take values: List<F32>) -> List<F32> {
+  for _ in 0..3 {
+    values = List.filled_by(values.size, k => if 0 < k < values.size - 1 {
+      (values[k - 1] + values[k] * 2 + values[k + 1]) / 4
+    } else {
+      values[k]
+    })
+  }
+
+  values
+}
+
+// Reads a list between its items.
+fn between(values: [F32], position: F32) -> F32 {
+  before = position.floor().to_int_clamped(0, values.size - 2)
+  mix(values[before], values[before + 1], (position - F32(before)).clamp(0, 1))
+}
+
+pub fn Vessel.left_at(self, y: F32) -> F32 { middle - between(@left, y) }
+pub fn Vessel.right_at(self, y: F32) -> F32 { middle + between(@right, y) }
+fn Vessel.mouth(self) -> F32 { @left[@rim] + @right[@rim] }
+
+pub fn Vessel.lid_point(self, k: Int) -> Vec2 {
+  vec2(@left_at(F32(@rim)) + @mouth() * F32(k) / F32(lid_points - 1), F32(@rim) - @lid[k])
+}
+
+fn Vessel.is_between_walls(self, at: Vec2) -> Bool { @left_at(at.y) < at.x < @right_at(at.y) }
+
+pub fn Vessel.contains(self, at: Vec2) -> Bool {
+  across = (at.x - @left_at(F32(@rim))) / @mouth()
+  roof = F32(@rim) - between(@lid, across * F32(lid_points - 1))
+  roof < at.y < F32(floor_row) and @is_between_walls(at)
+}
+
+// Draws the part of the lid that's over `toward` to that height, as if the glass were soft.
+pub fn Vessel.pull_lid(edit self, toward: Vec2) {
+  for k in 1..lid_points - 1 {
+    x = @lid_point(k).x
+    pull = exp(-((x - toward.x) / 4).powi(2)) * 0.5
+    @lid[k] = mix(@lid[k], (F32(@rim) - toward.y).clamp(-lid_travel, lid_travel), pull)
+  }
+
+  // Soft glass also evens itself out near the hand, which leaves slopes for drops to run down.
+  even = smoothed(@lid)
+  for k in 1..lid_points - 1 {
+    x = @lid_point(k).x
+    @lid[k] = max(mix(@lid[k], even[k], exp(-((x - toward.x) / 12).powi(2))), -@room_to_dip(x))
+  }
+}
+
+// How far the lid can hang at x without meeting a wall that slopes in beneath it.
+fn Vessel.room_to_dip(self, x: F32) -> F32 {
+  for dip in 0..lid_travel {
+    if not @is_between_walls(vec2(x, F32(@rim + dip + 1))) { return F32(max(dip - 1, 0)) }
+  }
+
+  lid_travel
+}

@@ -1,0 +1,55 @@
+import shading { direction }
+import ./glass { Glass }
+import ./shapes { Shape }
+
+test "a drawn circle becomes a round vessel that stands on the floor" {
+  circle = List.filled_by(41, k => vec2(10, 5) + direction(F32(k) * pi / 20) * 20)
+  vessel = Vessel.from_sketch(circle) else panic("refused")
+  expect vessel.rim == 16
+  expect vessel.right_at(34).is_near(52, 0.3) and vessel.left_at(34).is_near(12, 0.3)
+  expect vessel.contains(vec2(32, 52.5)) and not vessel.contains(vec2(48, 52.5))
+}
+
+test "a lopsided sketch keeps its two sides" {
+  vessel =
+    Vessel.from_sketch([vec2(0, 0), vec2(0, 40), vec2(40, 40), vec2(26, 0)]) else panic("refused")
+  expect vessel.left_at(17).is_near(12, 0.1) and vessel.right_at(17) < 40
+}
+
+test "a dot, a line or nothing at all makes no vessel" {
+  expect Vessel.from_sketch([]) is none
+  expect Vessel.from_sketch([vec2(3, 3)]) is none
+  expect Vessel.from_sketch([vec2(3, 3), vec2(4, 50)]) is none
+}
+
+test "any scribble, with any lid, fits the grid and has room inside" (
+  scribble: List<(i8, i8)>,
+  pulls: List<(u8, i8)>,
+) {
+  var vessel = Vessel.from_sketch(scribble.map(((x, y)) => vec2(F32(x), F32(y)))) else return
+  for (x, y) in pulls { vessel.pull_lid(vec2(F32(x) / 4, F32(y))) }
+  for pane in Glass(vessel).panes {
+    expect 1 < pane.at.x < 63 and 1 < pane.at.y <= 53
+    expect vessel.contains(grid.center(pane.cell))
+  }
+}
+
+test "pulling the lid down makes a low point there, and leaves its far side alone" {
+  var vessel = Shape.jar.vessel()
+  far = vessel.lid_point(5)
+  for _ in 0..30 { vessel.pull_lid(vec2(44, 20)) }
+  glass = Glass(vessel)
+
+  // The dome slopes here, so the tip may be one pane to the side of the hand.
+  tip = glass.downhill(glass.nearest(vec2(44, 24)))
+  expect glass.downhill(tip) == tip and glass.panes[tip].at.y > 18
+  expect glass.downhill(tip - 3) == tip - 2 and glass.downhill(tip + 3) == tip + 2
+  expect (vessel.lid_point(5) - far).length() < 0.1
+  expect not vessel.contains(vec2(44, 17)) and vessel.contains(vec2(20, 17))
+}
+
+test "the lid can't be pushed through a wall" {
+  var funnel = Vessel.from_sketch([vec2(0, 0), vec2(30, 24), vec2(60, 0)]) else panic("refused")
+  for _ in 0..50 { funnel.pull_lid(vec2(8, 50)) }
+  for k in 1..lid_points - 1 { expect funnel.is_between_walls(funnel.lid_point(k)) }
+}

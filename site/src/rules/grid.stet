@@ -23,3 +23,16 @@ pub fn cell_at(at: Vec2) -> Cell {
 }
 
 pub fn center(of: Cell) -> Vec2 { vec2(F32(of % columns) + 0.5, F32(of / columns) + 0.5) }
+
+// The cells whose centers are within a circle.
+pub fn cells_near(at: Vec2, radius: F32) -> List<Cell> {
+  (first, last) = (cell_at(at - radius), cell_at(at + radius))
+  var found = List<Cell>()
+  for row in first / columns..=last / columns {
+    for column in first % columns..=last % columns {
+      if (center(cell(column, row)) - at).length() <= radius { found.push(cell(column, row)) }
+    }
+  }
+
+  found
+}

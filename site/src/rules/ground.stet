@@ -1,0 +1,149 @@
+// What fills each cell of a jar. Soil and gravel tumble as grains, and a stone drops in one piece.
+import random
+import shading { Vec2, vec2 }
+import ./grid { Cell, Column, cell_count, columns }
+import ./vessel { Vessel, lid_travel }
+import ./water { Water }
+
+// A cell has room for `capacity` units of liquid, and `holds` that many against gravity.
+pub table Fill | capacity: Int | holds: Int | is_solid: Bool {
+  outside      | 0             | 0          | false
+  air          | 160_000       | 0          | false
+  soil         | 100_000       | 85_000     | true
+  gravel       | 80_000        | 12_000     | true
+  stone        | 12_000        | 12_000     | true
+}
+
+// A stone is an ellipse that's this much as high as it's wide.
+pub const stone_height: F32 = 0.75
+
+pub data Stone { at: Vec2, radius: F32, is_falling: Bool = true }
+
+pub fn Stone.covers(self, at: Vec2) -> Bool {
+  ((at - @at) / vec2(1, stone_height)).length() < @radius
+}
+
+// Nothing is put above the row `brim`, so the lid never meets the ground. `is_at_rest` saves
+// looking for loose grains when nothing has changed.
+pub type Ground {
+  pub readonly fills: List<Fill> where it.size == cell_count,
+  pub readonly stones: List<Stone> = [],
+  pub readonly brim: Int,
+  is_at_rest: Bool = true,
+}
+
+pub fn Ground.new(vessel: Vessel) -> Ground {
+  var ground = Ground {
+    fills: List.filled(cell_count, Fill.outside),
+    brim: vessel.rim + lid_travel + 2,
+  }
+
+  ground.fit(vessel)
+  ground
+}
+
+// Makes the air follow a lid that has been reshaped.
+pub fn Ground.fit(edit self, vessel: Vessel) {
+  for cell in 0..cell_count {
+    if @fills[cell].is_solid { continue }
+    @fills[cell] = if vessel.contains(grid.center(cell)) { :air } else { :outside }
+  }
+}
+
+// The highest solid cell of a column, which is where a plant would stand.
+pub fn Ground.surface(self, column: Column) -> Cell? {
+  for row in 1..grid.rows {
+    if @fills[grid.cell(column, row)].is_solid { return grid.cell(column, row) }
+  }
+
+  none
+}
+
+// Puts a grain in a cell, if that's empty and below the brim.
+pub fn Ground.add_grain(edit self, cell: Cell, grain: Fill) {
+  if @fills[cell] != :air or cell / columns < @brim { return }
+  @fills[cell] = grain
+  @is_at_rest = false
+}
+
+// Returns false if the stone wouldn't fit there.
+pub fn Ground.add_stone(edit self, at: Vec2, radius: F32) -> Bool {
+  stone = Stone { at: vec2(at.x, max(at.y, F32(@brim) + radius)), radius }
+  if not @has_room_for(stone) { return false }
+  @stones.push(stone)
+  @is_at_rest = false
+  true
+}
+
+// A stone beds itself a little way into the ground, but never into the glass.
+fn Ground.has_room_for(self, stone: Stone) -> Bool {
+  @fills[grid.cell_at(stone.at + vec2(0, stone.radius * 0.25))] == :air
+    and cells_under(stone).all(cell => @fills[cell] != :outside)
+}
+
+fn cells_under(stone: Stone) -> List<Cell> {
+  grid.cells_near(stone.at, stone.radius).filter(cell => stone.covers(grid.center(cell)))
+}
+
+// Takes out grains and stones. They come out dry, since their water stays in the cell.
+pub fn Ground.dig(edit self, at: Vec2, radius: F32) {
+  @lift_stones()
+  @stones.retain(stone => not stone.covers(at))
+  for cell in grid.cells_near(at, radius) {
+    if @fills[cell].is_solid { @fills[cell] = :air }
+  }
+
+  @lower_stones()
+  @is_at_rest = false
+}
+
+// Lets everything that's loose fall by one cell.
+pub fn Ground.settle(edit self, edit water: Water, edit rng: random.Rng) {
+  if @is_at_rest { return }
+  before = copy @fills
+  for row in reverse 1..grid.floor_row {
+    for column in 1..columns - 1 {
+      cell = grid.cell(column, row)
+      if @fills[cell] is :soil | :gravel { @tumble(cell, rng.below(2) * 2 - 1, edit water) }
+    }
+  }
+
+  @lift_stones()
+  @lower_stones()
+  @is_at_rest = @fills == before and not @stones.any(stone => stone.is_falling)
+}
+
+// A grain falls straight down if it can, and otherwise to one side. It trades places with whatever
+// water was there.
+fn Ground.tumble(edit self, cell: Cell, side: Int, edit water: Water) {
+  for offset in [0, side, -side] {
+    to = cell + columns + offset
+    if @fills[to] != :air { continue }
+    @fills.swap(cell, to)
+    water.flow(:soil(cell), :soil(to), water.soil[cell] - water.soil[to])
+    return
+  }
+}
+
+fn Ground.lift_stones(edit self) {
+  for edit fill in @fills {
+    if fill == :stone { fill = :air }
+  }
+}
+
+// The lowest stones go first, so that others can rest on them. A stone only takes up cells of air,
+// and leaves the grains that it's bedded in to hold it up.
+fn Ground.lower_stones(edit self) {
+  @stones.sort_by(stone => (stone.at.y * -100).to_int_clamped())
+  for k in 0..@stones.size {
+    lower = Stone { at: @stones[k].at + vec2(0, 1), radius: @stones[k].radius }
+    if @has_room_for(lower) {
+      @stones[k] = lower
+    } else {
+      @stones[k].is_falling = false
+      for cell in cells_under(@stones[k]) {
+        if @fills[cell] == :air { @fills[cell] = :stone }
+      }
+    }
+  }
+}

@@ -1,0 +1,76 @@
+// How liquid moves through the ground. What a cell can't hold drains and finds its level, and what
+// it does hold wicks slowly toward drier ground.
+import ./grid { Cell, cell_count, columns }
+import ./ground { Fill, Ground }
+import ./water { Water }
+
+// Each step evens out one part in this many of the difference between two damp neighbors.
+const wicking = 36
+
+pub fn step(ground: Ground, edit water: Water) {
+  for cell in reverse columns..cell_count - columns {
+    fill = ground.fills[cell]
+    if fill == :outside { continue }
+    (above, below) = (cell - columns, cell + columns)
+    if water.soil[cell] > fill.holds {
+      drain(ground, edit water, cell, below)
+      if ground.fills[above] != :outside {
+        water.move(:soil(cell), :soil(above), water.soil[cell] - fill.capacity)
+      }
+    }
+
+    level(ground, edit water, cell, cell + 1)
+    wick(ground, edit water, cell, below)
+    wick(ground, edit water, cell, cell + 1)
+  }
+
+  level_ponds(ground, edit water)
+}
+
+fn loose(fill: Fill, liquid: Size) -> Int { max(liquid - fill.holds, 0) }
+
+fn room(fill: Fill, liquid: Size) -> Int { max(fill.capacity - liquid, 0) }
+
+fn drain(ground: Ground, edit water: Water, cell: Cell, below: Cell) {
+  free = loose(ground.fills[cell], water.soil[cell])
+  falling = if ground.fills[below] == :soil { free.ceil_div(6) } else { free }
+  water.move(:soil(cell), :soil(below), min(falling, room(ground.fills[below], water.soil[below])))
+}
+
+fn level(ground: Ground, edit water: Water, left: Cell, right: Cell) {
+  (left_fill, right_fill) = (ground.fills[left], ground.fills[right])
+  (in_left, in_right) = (water.soil[left], water.soil[right])
+  rightward = (loose(left_fill, in_left) - loose(right_fill, in_right)) / 3
+  limited = min(max(rightward, -room(left_fill, in_left)), room(right_fill, in_right))
+  water.flow(:soil(left), :soil(right), limited)
+}
+
+// Water wicks no faster than the poorer of the two cells can carry it.
+fn wick(ground: Ground, edit water: Water, from: Cell, to: Cell) {
+  (source, sink) = (ground.fills[from].holds, ground.fills[to].holds)
+  if source == 0 or sink == 0 { return }
+  difference = min(water.soil[from], source) * sink - min(water.soil[to], sink) * source
+  water.flow(:soil(from), :soil(to), difference / (max(source, sink) * wicking))
+}
+
+// Open water finds its level at once. A pond is a run of cells that have nowhere to drain to.
+fn level_ponds(ground: Ground, edit water: Water) {
+  var start = 0
+  for cell in 0..cell_count - columns {
+    below = cell + columns
+    is_full = water.soil[below] > 0 and room(ground.fills[below], water.soil[below]) < 2000
+    if ground.fills[cell] == :air and is_full { continue }
+    if cell - start > 1 {
+      share = water.soil[start..cell].sum() / (cell - start)
+      for from in start..cell - 1 {
+        water.move(:soil(from), :soil(from + 1), water.soil[from] - share)
+      }
+
+      for from in reverse start + 1..cell {
+        water.move(:soil(from), :soil(from - 1), water.soil[from] - share)
+      }
+    }
+
+    start = cell + 1
+  }
+}

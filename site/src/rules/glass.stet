@@ -8,7 +8,7 @@ import ./water { PaneId, pane_count }
 pub const wall_panes = (pane_count - lid_points) / 2
 
 // The heaviest bead that can hang from level glass.
-pub const level_grip = 42_000
+pub const level_grip = 60_000
 
 // `inward` points into the jar, and `cell` is the one that the pane touches. `depth` is `at.y` as a
 // whole number, in fiftieths of a cell. `grip` is the heaviest bead that the pane can hold.
@@ -67,7 +67,7 @@ fn cell_within(vessel: Vessel, at: Vec2, inward: Vec2) -> Cell {
 
 // The more that glass overhangs, the less it can hold. A bead can't fall off glass that's under it.
 fn grip(inward: Vec2) -> Int {
-  if inward.y < 0.1 { Int.max_value() } else { (level_grip / inward.y).to_int_clamped() }
+  if inward.y < 0.1 { Int.max_value() } else { (level_grip / inward.y.powi(3)).to_int_clamped() }
 }
 
 pub fn is_lid(pane: PaneId) -> Bool { wall_panes <= pane < wall_panes + lid_points }

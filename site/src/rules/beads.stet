@@ -1,0 +1,86 @@
+// Dew gathers into beads, which run down the glass until they reach the ground or grow too heavy.
+// A pane has one bead at most, so beads that meet become one.
+import random
+import shading { Vec2, vec2 }
+import ./drips { Drips }
+import ./glass { Glass, level_grip }
+import ./ground { Ground }
+import ./water { PaneId, Water, pane_count }
+
+// Dew that's thicker than this may run together at any moment.
+pub const heavy_dew = 7000
+
+const pane_length = 1000
+
+// How far each pane's bead has crept toward the next pane down, out of `pane_length`.
+pub type Beads { progress: List<Int> where it.size == pane_count }
+
+pub fn Beads.new() -> Beads { Beads { progress: List.filled(pane_count, 0) } }
+
+pub fn Beads.position(self, glass: Glass, pane: PaneId) -> Vec2 {
+  next = glass.panes[glass.downhill(pane)]
+  glass.panes[pane].at.mix(next.at, F32(@progress[pane]) / pane_length)
+}
+
+pub fn Beads.step(
+  edit self,
+  glass: Glass,
+  ground: Ground,
+  edit water: Water,
+  edit drips: Drips,
+  edit rng: random.Rng,
+) {
+  for pane in 0..pane_count {
+    (cell, is_on_floor) = (glass.panes[pane].cell, pane == 0 or pane == pane_count - 1)
+    if ground.fills[cell] != :air or water.soil[cell] > level_grip or is_on_floor {
+      water.move_all(:dew(pane), :soil(cell))
+      water.move_all(:bead(pane), :soil(cell))
+    } else if water.beads[pane] > 0 {
+      // A bead mops up the dew that it passes over, and leaves a clear track.
+      water.move(:dew(pane), :bead(pane), water.dew[pane] / 8)
+      @run(pane, glass, edit water, edit drips)
+    } else if water.dew[pane] > heavy_dew and rng.below(200) == 0 {
+      @gather(pane, edit water)
+    }
+  }
+}
+
+pub fn Beads.gather(edit self, pane: PaneId, edit water: Water) {
+  if water.beads[pane] == 0 { @progress[pane] = 0 }
+  water.move(:dew(pane), :bead(pane), water.dew[pane] / 4)
+}
+
+fn Beads.run(edit self, pane: PaneId, glass: Glass, edit water: Water, edit drips: Drips) {
+  spec weight = old water.beads[pane]
+  spec is_too_heavy = weight > glass.panes[pane].grip
+
+  // A bead that's too heavy leaves the glass whole, and any other stays on it.
+  claim water.on_glass() == old water.on_glass() - (if is_too_heavy { weight } else { 0 })
+  claim if is_too_heavy {
+    water.beads[pane] == 0 and water.in_air() == old water.in_air() + weight
+  }
+
+  // It never climbs, and never jumps over a pane.
+  claim every other in 0..pane_count {
+    if water.beads[other] > (old water).beads[other] {
+      (other - pane).abs() == 1 and glass.panes[other].depth > glass.panes[pane].depth
+    }
+  }
+
+  (here, next) = (glass.panes[pane], glass.downhill(pane))
+  if water.beads[pane] > here.grip {
+    drip = drips.launch(@position(glass, pane) + vec2(0, 0.9))
+    water.move_all(:bead(pane), :drip(drip))
+    return
+  }
+
+  @progress[pane] += speed(water.beads[pane], glass.panes[next].depth - here.depth)
+  if @progress[pane] >= pane_length {
+    @progress[pane] = 0
+    if water.beads[next] == 0 { @progress[next] = 0 }
+    water.move_all(:bead(pane), :bead(next))
+  }
+}
+
+// Heavy beads on steep glass run fastest.
+fn speed(weight: Size, fall: Int) -> Int { (10 + min(fall, 40)) * (weight + 12_000) / 9000 }

@@ -1,0 +1,55 @@
+import shading { vec2 }
+import ./grid
+import ./shapes { Shape }
+import ./vessel { Vessel }
+
+// A jar whose lid dips to a point at x = 44.
+fn dipped() -> Vessel {
+  var vessel = Shape.jar.vessel()
+  for _ in 0..30 { vessel.pull_lid(vec2(44, 20)) }
+  vessel
+}
+
+// Puts a bead on the glass of an empty vessel, and returns the column where it reaches the floor.
+fn landing(vessel: Vessel, start: Vec2, weight: Size) -> Int {
+  (glass, ground) = (Glass(vessel), Ground(vessel))
+  var water = Water(), beads = Beads(), drips = Drips(), rng = random.new(1)
+  water.pour(:bead(glass.nearest(start)), weight)
+  for _ in 0..3000 {
+    beads.step(glass, ground, edit water, edit drips, edit rng)
+    drips.step(glass, ground, edit water)
+  }
+
+  cell = water.soil.find(weight) else panic("it didn't land in one piece")
+  expect cell / grid.columns == grid.floor_row - 1 and ground.fills[cell] == :air
+  cell % grid.columns
+}
+
+test "a bead on a wall runs down it to the floor" {
+  expect landing(dipped(), vec2(2, 35), 30_000) < 8
+}
+
+test "a heavy bead runs down the lid, and drips from its low point" {
+  expect 43 <= landing(dipped(), vec2(38, 15), 62_000) <= 44
+}
+
+test "a bead that's too heavy for a slope falls before the low point" {
+  expect 36 <= landing(dipped(), vec2(38, 15), 400_000) <= 38
+}
+
+test "a drip that meets a wall runs on down it" {
+  expect landing(Shape.bowl.vessel(), vec2(8, 16), 200_000) > 14
+}
+
+test "light beads hang at the low point until together they're too heavy" {
+  vessel = dipped()
+  (glass, ground) = (Glass(vessel), Ground(vessel))
+  var water = Water(), beads = Beads(), drips = Drips(), rng = random.new(1)
+  for hanging in [25_000, 50_000, 0] {
+    water.pour(:bead(glass.nearest(vec2(38, 15))), 25_000)
+    for _ in 0..600 { beads.step(glass, ground, edit water, edit drips, edit rng) }
+    expect water.beads.max() == hanging
+  }
+
+  expect water.in_air() == 75_000
+}

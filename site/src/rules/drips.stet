@@ -1,0 +1,59 @@
+// Drops that are falling through the air. The ledger says how much water each one has, and one
+// with none isn't there.
+import shading { Vec2, vec2 }
+import ./glass { Glass }
+import ./grid
+import ./ground { Fill, Ground }
+import ./water { DripId, Water, drip_count }
+
+// In cells and steps. A drip never moves by a whole cell, so it can't pass through anything.
+const gravity: F32 = 0.018
+const top_speed: F32 = 0.9
+
+pub const splash_steps = 30
+
+pub data Drip { at: Vec2 = Vec2.zero(), speed: F32 = 0 }
+pub data Splash { at: Vec2, age: Int = 0 }
+
+pub type Drips {
+  pub readonly all: List<Drip> where it.size == drip_count,
+  pub readonly splashes: List<Splash> = [],
+  latest: DripId = 0,
+}
+
+pub fn Drips.new() -> Drips { Drips { all: List.filled(drip_count, Drip {}) } }
+
+// Starts a drip, for the caller to put water in. It reuses the oldest, which has long since landed.
+pub fn Drips.launch(edit self, at: Vec2) -> DripId {
+  @latest = (@latest + 1) % drip_count
+  @all[@latest] = Drip { at }
+  @latest
+}
+
+pub fn Drips.step(edit self, glass: Glass, ground: Ground, edit water: Water) {
+  for edit splash in @splashes { splash.age += 1 }
+  @splashes.retain(splash => splash.age < splash_steps)
+  for id in 0..drip_count {
+    if water.drips[id] > 0 { @fall(id, glass, ground, edit water) }
+  }
+}
+
+fn Drips.fall(edit self, id: DripId, glass: Glass, ground: Ground, edit water: Water) {
+  edit drip = @all[id]
+  from = grid.cell_at(drip.at)
+  drip.speed = min(drip.speed + gravity, top_speed)
+  drip.at += vec2(0, drip.speed)
+  to = grid.cell_at(drip.at)
+  if ground.fills[to] == :air and water.soil[to] < Fill.air.capacity / 2 { return }
+
+  is_on_floor = to / grid.columns == grid.floor_row
+  if ground.fills[from] != :outside and (ground.fills[to] != :outside or is_on_floor) {
+    water.move_all(:drip(id), :soil(from))
+    @splashes.push(Splash { at: drip.at })
+    return
+  }
+
+  // A wall that slopes in catches the drip. Overhanging glass is only brushed past.
+  pane = glass.nearest(drip.at)
+  if is_on_floor or glass.panes[pane].inward.y < 0.1 { water.move_all(:drip(id), :bead(pane)) }
+}

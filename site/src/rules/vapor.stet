@@ -1,0 +1,74 @@
+// Warm, wet ground gives up vapor, the wind carries it, and cool glass takes it back as dew.
+import shading { exp }
+import ./glass { Glass }
+import ./grid { Cell, cell_count, columns }
+import ./ground { Ground }
+import ./heat { Heat }
+import ./water { Water }
+import ./wind { Wind }
+
+const evaporation: F32 = 0.035
+const condensation: F32 = 0.05
+
+// The most vapor that a cell of air keeps at this temperature.
+pub fn saturation(degrees: F32) -> F32 { 4000 * exp((degrees - 20) * 0.06) }
+
+pub fn evaporate(ground: Ground, heat: Heat, edit water: Water) {
+  for cell in 0..cell_count - columns {
+    (fill, below) = (ground.fills[cell], cell + columns)
+
+    // Vapor that has been buried dampens whatever buried it.
+    if fill.is_solid { water.move_all(:vapor(cell), :soil(cell)) }
+    if fill != :air { continue }
+    if water.soil[cell] > 0 {
+      water.move(:soil(cell), :vapor(cell), given_up(heat.cells[below], water.vapor[cell], 1))
+    } else if ground.fills[below].is_solid {
+      wetness = min(F32(water.soil[below]) / F32(ground.fills[below].capacity), 1)
+      water.move(
+        :soil(below),
+        :vapor(cell),
+        given_up(heat.cells[below], water.vapor[cell], wetness),
+      )
+    }
+  }
+}
+
+fn given_up(degrees: F32, vapor: Size, wetness: F32) -> Int {
+  ((saturation(degrees) - F32(vapor)) * wetness * evaporation).to_int_clamped()
+}
+
+pub fn drift(ground: Ground, wind: Wind, edit water: Water) {
+  before = copy water.vapor
+  for cell in 0..cell_count - columns {
+    if ground.fills[cell] != :air { continue }
+    (right, below) = (cell + 1, cell + columns)
+    if ground.fills[right] == :air {
+      water.flow(:vapor(cell), :vapor(right), carried(before, cell, right, wind.rightward(cell)))
+    }
+
+    if ground.fills[below] == :air {
+      water.flow(:vapor(cell), :vapor(below), carried(before, cell, below, wind.downward(cell)))
+    }
+  }
+}
+
+fn carried(vapor: [Size], from: Cell, to: Cell, speed: F32) -> Int {
+  upwind = if speed > 0 { vapor[from] } else { vapor[to] }
+  (F32(vapor[from] - vapor[to]) * wind.mixing + F32(upwind) * speed).to_int_clamped()
+}
+
+// A pane mists over if it's cooler than the air's dew point, and clears if it's warmer.
+pub fn condense(glass: Glass, ground: Ground, heat: Heat, edit water: Water) {
+  for k, pane in glass.panes {
+    if ground.fills[pane.cell] != :air { continue }
+    excess = F32(water.vapor[pane.cell]) - saturation(heat.panes[k])
+    water.flow(:vapor(pane.cell), :dew(k), (excess * pane.width * condensation).to_int_clamped())
+  }
+}
+
+// Vapor that reaches the mouth leaves the jar, if the lid is open.
+pub fn vent(jar_glass: Glass, edit water: Water) {
+  for k, pane in jar_glass.panes {
+    if glass.is_lid(k) { water.escape(:vapor(pane.cell), water.vapor[pane.cell] / 16) }
+  }
+}

@@ -1,0 +1,36 @@
+import shading { vec2 }
+import ./room { Hour, Stance }
+import ./shapes { Shape }
+
+// A minute or two of damp soil by the window, with nothing to clear the dew.
+fn misted(facing: F32, is_shut: Bool) -> Water {
+  vessel = Shape.jar.vessel()
+  jar_glass = Glass(vessel)
+  var ground = Ground(vessel), heat = Heat(), air = Wind(), water = Water()
+  for cell in 42 * columns..cell_count { ground.add_grain(cell, :soil) }
+  for column in 7..57 { water.pour(:soil(grid.cell(column, 42)), 400_000) }
+  water.set_lid(is_shut)
+  for _ in 0..1500 {
+    heat.step(jar_glass, ground, air, Stance { foot: vec2(170, 162), facing }, Hour.after(0.0))
+    air.step(ground, heat.cells)
+    evaporate(ground, heat, edit water)
+    drift(ground, air, edit water)
+    condense(jar_glass, ground, heat, edit water)
+    vent(jar_glass, edit water)
+  }
+
+  water
+}
+
+test "dew forms on the wall that faces the window, whichever that is" {
+  (ahead, turned) = (misted(1, true), misted(-1, true))
+  expect ahead.dew[..50].sum() > ahead.dew[91..].sum() * 2 and ahead.total == 20_000_000
+  expect turned.dew[91..].sum() > turned.dew[..50].sum() * 2
+}
+
+test "an open jar loses water" { expect misted(1, false).total < 19_000_000 }
+
+test "warm, wet ground gives up the most, and none to air that's already full" {
+  expect given_up(30, 3000, 1) > given_up(20, 3000, 1) > given_up(20, 3000, 0.3) > 0
+  expect given_up(20, 4000, 1) == 0
+}

@@ -2,7 +2,7 @@
 import shading { exp }
 import ./glass { Glass }
 import ./grid { Cell, cell_count, columns }
-import ./ground { Ground }
+import ./ground { Fill, Ground }
 import ./heat { Heat }
 import ./water { Water }
 import ./wind { Wind }
@@ -23,7 +23,7 @@ pub fn evaporate(ground: Ground, heat: Heat, edit water: Water) {
     if water.soil[cell] > 0 {
       water.move(:soil(cell), :vapor(cell), given_up(heat.cells[below], water.vapor[cell], 1))
     } else if ground.fills[below].is_solid {
-      wetness = min(F32(water.soil[below]) / F32(ground.fills[below].capacity), 1)
+      wetness = min(F32(water.soil[below]) / F32(Fill.soil.capacity), 1)
       water.move(
         :soil(below),
         :vapor(cell),

@@ -1,0 +1,33 @@
+// What each kind of plant needs.
+import ./grid { Cell, columns }
+import ./ground { Fill, Ground }
+import ./water { Plot, Water }
+
+// A plant suits moisture from `driest` to `wettest` percent. It's full-grown when it holds `grown`
+// units of water, and lives for about `lifespan` seconds.
+pub table Species | label: Str  | driest: Int | wettest: Int | grown: Int | lifespan: Int {
+  moss            | "Moss"      | 14          | 42           | 10_000     | 600
+  fern            | "Ferns"     | 38          | 62           | 30_000     | 400
+  mushroom        | "Mushrooms" | 58          | 100          | 18_000     | 90
+}
+
+// The top of the ground in one plot. `moisture` is how full of water that cell is, in percent.
+pub data Bed { cell: Cell, fill: Fill, moisture: Int }
+
+// A plot has no bed if it has no ground, or is under a pond.
+pub fn bed(ground: Ground, water: Water, plot: Plot) -> Bed? {
+  cell = try ground.surface(plot / 2)
+  if water.soil[cell - columns] > Fill.air.capacity * 3 / 4 { return none }
+  fill = ground.fills[cell]
+  Bed { cell, fill, moisture: min(water.soil[cell], fill.capacity) * 100 / fill.capacity }
+}
+
+// Moss can grow on stones and gravel, but the others need soil.
+pub fn Species.suits(self, place: Bed) -> Bool {
+  @driest <= place.moisture <= @wettest and (place.fill == :soil or self == :moss)
+}
+
+// Any soil that isn't nearly dry suits something, so the plants leave no gap in their map.
+claim every moisture in 14..101 {
+  any kind: Species { kind.suits(Bed { cell: 0, fill: :soil, moisture }) }
+}

@@ -26,19 +26,19 @@ fn range_of(kind: Species, ground: Ground, water: Water) -> (Int, Int)? {
 
 test "moss takes the drier soil, ferns the damp, and mushrooms the wet" {
   (ground, water) = slope_of_moisture(:soil)
-  expect range_of(:moss, ground, water) == (7, 21)
-  expect range_of(:fern, ground, water) == (19, 31)
-  expect range_of(:mushroom, ground, water) == (29, 50)
+  expect range_of(:moss, ground, water) == (7, 23)
+  expect range_of(:fern, ground, water) == (20, 30)
+  expect range_of(:mushroom, ground, water) == (27, 50)
 }
 
 test "only moss grows on gravel, and nothing under a pond" {
   (gravel, damp) = slope_of_moisture(:gravel)
-  expect range_of(:moss, gravel, damp) == (7, 21) and range_of(:fern, gravel, damp) is none
+  expect range_of(:moss, gravel, damp) == (7, 23) and range_of(:fern, gravel, damp) is none
 
   (soil, water) = slope_of_moisture(:soil)
   var flooded = copy water
   for column in 40..=50 { flooded.pour(:soil(grid.cell(column, 41)), 160_000) }
-  expect range_of(:mushroom, soil, flooded) == (29, 39)
+  expect range_of(:mushroom, soil, flooded) == (27, 39)
 }
 
 test "one fern creeps to both ends of the soil that suits it, and no further" {
@@ -50,7 +50,7 @@ test "one fern creeps to both ends of the soil that suits it, and no further" {
     for seed in garden.runners(water, edit rng) { garden.sprout(seed, ground, water) }
   }
 
-  for plot, plant in garden.plants { expect (plant is not none) == (38 <= plot <= 63) }
+  for plot, plant in garden.plants { expect (plant is not none) == (40 <= plot <= 61) }
 }
 
 test "a plant grows by drinking, and gives it all back when the soil dries" {

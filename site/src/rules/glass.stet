@@ -7,7 +7,7 @@ import ./water { PaneId, pane_count }
 
 pub const wall_panes = (pane_count - lid_points) / 2
 
-// The heaviest bead that can hang from level glass.
+// The heaviest bead that can hang from level glass, or from a low point.
 pub const level_grip = 60_000
 
 // `inward` points into the jar, and `cell` is the one that the pane touches. `depth` is `at.y` as a
@@ -21,7 +21,8 @@ pub fn Glass.new(vessel: Vessel) -> Glass {
     + List.filled_by(lid_points, k => vessel.lid_point(k))
     + wall(vessel, y => vessel.right_at(y)).reversed()
   panes = List.filled_by(pane_count, k => {
-    (at, along) = (points[k], points[min(k + 1, pane_count - 1)] - points[max(k - 1, 0)])
+    (before, at, after) = (points[max(k - 1, 0)], points[k], points[min(k + 1, pane_count - 1)])
+    along = after - before
     inward = along.normalize_or_zero().perpendicular()
     Pane {
       at,
@@ -29,7 +30,7 @@ pub fn Glass.new(vessel: Vessel) -> Glass {
       width: along.length() / 2,
       cell: cell_within(vessel, at, inward),
       depth: (at.y * 50).to_int_clamped(),
-      grip: grip(inward),
+      grip: if at.y > max(before.y, after.y) { level_grip } else { grip(inward) },
     }
   })
 

@@ -11,7 +11,7 @@ import ./wind { Wind }
 // Living soil is a little warmer than the room, and the thin lid a little cooler, so even a jar in
 // the dark has some weather.
 const soil_warmth: F32 = 3.5
-const lid_chill: F32 = 2
+const lid_chill: F32 = 3.5
 const light_warmth: F32 = 7
 
 pub type Heat {

@@ -5,7 +5,7 @@ import ./ground { Fill, Ground }
 import ./water { Water }
 
 // Each step evens out one part in this many of the difference between two damp neighbors.
-const wicking = 36
+const wicking = 14
 
 pub fn step(ground: Ground, edit water: Water) {
   for cell in reverse columns..cell_count - columns {

@@ -6,9 +6,9 @@ import ./water { Plot, Water }
 // A plant suits moisture from `driest` to `wettest` percent. It's full-grown when it holds `grown`
 // units of water, and lives for about `lifespan` seconds.
 pub table Species | label: Str  | driest: Int | wettest: Int | grown: Int | lifespan: Int {
-  moss            | "Moss"      | 14          | 42           | 10_000     | 600
-  fern            | "Ferns"     | 38          | 62           | 30_000     | 400
-  mushroom        | "Mushrooms" | 58          | 100          | 18_000     | 90
+  moss            | "Moss"      | 14          | 46           | 10_000     | 600
+  fern            | "Ferns"     | 40          | 60           | 30_000     | 400
+  mushroom        | "Mushrooms" | 54          | 100          | 18_000     | 90
 }
 
 // The top of the ground in one plot. `moisture` is how full of water that cell is, in percent.

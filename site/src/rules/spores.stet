@@ -14,8 +14,13 @@ pub type Spores { pub readonly all: List<Spore> = [] }
 
 pub fn Spores.new() -> Spores { Spores {} }
 
-pub fn Spores.release(edit self, kind: Species, at: Vec2, edit rng: random.Rng) {
-  @all.push(Spore { kind, at, phase: F32(rng.float()) * 100 })
+// A spore that's sown by hand starts out old, so that it falls near the hand.
+pub fn Spores.scatter(edit self, kind: Species, at: Vec2, edit rng: random.Rng) {
+  @release(kind, at, edit rng, age: 3000)
+}
+
+pub fn Spores.release(edit self, kind: Species, at: Vec2, edit rng: random.Rng, age: Int = 0) {
+  @all.push(Spore { kind, at, phase: F32(rng.float()) * 100, age })
 }
 
 // Now and then a plant lets one go.

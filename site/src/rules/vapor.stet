@@ -7,11 +7,14 @@ import ./heat { Heat }
 import ./water { Water }
 import ./wind { Wind }
 
-const evaporation: F32 = 0.035
-const condensation: F32 = 0.05
+const evaporation: F32 = 0.05
+
+// The lid is thinner than the walls, so it sheds the heat of its dew faster, and can make more.
+const wall_condensation: F32 = 0.011
+const lid_condensation: F32 = 0.04
 
 // The most vapor that a cell of air keeps at this temperature.
-pub fn saturation(degrees: F32) -> F32 { 4000 * exp((degrees - 20) * 0.06) }
+pub fn saturation(degrees: F32) -> F32 { 6000 * exp((degrees - 20) * 0.06) }
 
 pub fn evaporate(ground: Ground, heat: Heat, edit water: Water) {
   for cell in 0..cell_count - columns {
@@ -58,17 +61,20 @@ fn carried(vapor: [Size], from: Cell, to: Cell, speed: F32) -> Int {
 }
 
 // A pane mists over if it's cooler than the air's dew point, and clears if it's warmer.
-pub fn condense(glass: Glass, ground: Ground, heat: Heat, edit water: Water) {
-  for k, pane in glass.panes {
+pub fn condense(jar_glass: Glass, ground: Ground, heat: Heat, edit water: Water) {
+  for k, pane in jar_glass.panes {
     if ground.fills[pane.cell] != :air { continue }
     excess = F32(water.vapor[pane.cell]) - saturation(heat.panes[k])
-    water.flow(:vapor(pane.cell), :dew(k), (excess * pane.width * condensation).to_int_clamped())
+    rate = if glass.is_lid(k) { lid_condensation } else { wall_condensation }
+    water.flow(:vapor(pane.cell), :dew(k), (excess * pane.width * rate).to_int_clamped())
   }
 }
 
 // Vapor that reaches the mouth leaves the jar, if the lid is open.
 pub fn vent(jar_glass: Glass, edit water: Water) {
   for k, pane in jar_glass.panes {
-    if glass.is_lid(k) { water.escape(:vapor(pane.cell), water.vapor[pane.cell] / 16) }
+    if glass.is_lid(k) {
+      water.escape(:vapor(pane.cell), water.vapor[pane.cell] / 128)
+    }
   }
 }

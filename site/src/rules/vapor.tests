@@ -32,5 +32,5 @@ test "an open jar loses water" { expect misted(1, false).total < 19_000_000 }
 
 test "warm, wet ground gives up the most, and none to air that's already full" {
   expect given_up(30, 3000, 1) > given_up(20, 3000, 1) > given_up(20, 3000, 0.3) > 0
-  expect given_up(20, 4000, 1) == 0
+  expect given_up(20, 6000, 1) == 0
 }

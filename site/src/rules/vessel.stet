@@ -1,6 +1,6 @@
 // The shape of a jar: two walls that stand on a flat floor, and a lid that spans their rims.
 import math { pi }
-import shading { Vec2, exp, mix, sin, vec2 }
+import shading { Vec2, mix, sin, vec2 }
 import ./grid { Row, floor_row, middle_column }
 
 pub const lid_points = 41
@@ -42,7 +42,7 @@ pub fn Vessel.from_sketch(sketch: [Vec2]) -> Vessel? {
   }
 
   var vessel = Vessel { rim, left: smoothed(left), right: smoothed(right), lid: [] }
-  dome = min(vessel.mouth() * 0.14, lid_travel)
+  dome = min(vessel.mouth() * 0.11, lid_travel)
   vessel.lid = List.filled_by(lid_points, k => sin(F32(k) / F32(lid_points - 1) * pi) * dome)
   vessel
 }
@@ -98,19 +98,17 @@ pub fn Vessel.contains(self, at: Vec2) -> Bool {
   roof < at.y < F32(floor_row) and @is_between_walls(at)
 }
 
-// Draws the part of the lid that's over `toward` to that height, as if the glass were soft.
+// Draws the lid part of the way to a point, as if the glass were soft. Pulling down makes a wide
+// funnel, which gathers drops from far around, and pushing up makes a dome.
 pub fn Vessel.pull_lid(edit self, toward: Vec2) {
+  height = (F32(@rim) - toward.y).clamp(-lid_travel, lid_travel)
   for k in 1..lid_points - 1 {
     x = @lid_point(k).x
-    pull = exp(-((x - toward.x) / 4).powi(2)) * 0.5
-    @lid[k] = mix(@lid[k], (F32(@rim) - toward.y).clamp(-lid_travel, lid_travel), pull)
-  }
-
-  // Soft glass also evens itself out near the hand, which leaves slopes for drops to run down.
-  even = smoothed(@lid)
-  for k in 1..lid_points - 1 {
-    x = @lid_point(k).x
-    @lid[k] = max(mix(@lid[k], even[k], exp(-((x - toward.x) / 12).powi(2))), -@room_to_dip(x))
+    spread = (x - toward.x).powi(2)
+    (funnel, dome) = (height + ((spread + 1).pow(0.27) - 1) * 2.2, height - spread * 0.03)
+    slack = min(F32(min(k, lid_points - 1 - k)).sqrt() * 2.5, lid_travel)  // The edges are fixed.
+    goal = max(min(@lid[k], funnel), dome).clamp(-min(slack, @room_to_dip(x)), slack)
+    @lid[k] = mix(@lid[k], goal, 0.3)
   }
 }
 

@@ -46,7 +46,9 @@ pub fn Water.on_glass(self) -> Int { @dew.sum() + @beads.sum() }
 pub fn Water.in_soil(self) -> Int { @soil.sum() }
 pub fn Water.in_plants(self) -> Int { @plants.sum() }
 
-pub fn Water.at(self, place: Place) -> Size {
+pub fn Water.at(self, place: Place) -> Size { @store(place) }
+
+fn Water.store(self, place: Place) -> edit Size {
   match place {
     :vapor(cell) => @vapor[cell]
     :drip(drip) => @drips[drip]
@@ -55,20 +57,6 @@ pub fn Water.at(self, place: Place) -> Size {
     :soil(cell) => @soil[cell]
     :plant(plot) => @plants[plot]
   }
-}
-
-fn Water.set(edit self, place: Place, amount: Size) {
-  total = @total + amount - @at(place)
-  match place {
-    :vapor(cell) => @vapor[cell] = amount
-    :drip(drip) => @drips[drip] = amount
-    :dew(pane) => @dew[pane] = amount
-    :bead(pane) => @beads[pane] = amount
-    :soil(cell) => @soil[cell] = amount
-    :plant(plot) => @plants[plot] = amount
-  }
-
-  @total = total
 }
 
 // Moves as much of `wanted` as there is. If that's negative, nothing moves.
@@ -82,8 +70,8 @@ pub fn Water.move(edit self, from: Place, to: Place, wanted: Int) {
 
   amount = min(wanted, @at(from))
   if amount <= 0 { return }
-  @set(from, @at(from) - amount)
-  @set(to, @at(to) + amount)
+  @store(from) -= amount
+  @store(to) += amount
 }
 
 pub fn Water.move_all(edit self, from: Place, to: Place) { @move(from, to, @at(from)) }
@@ -100,7 +88,9 @@ pub fn Water.pour(edit self, to: Place, amount: Size) {
   claim @total == old @total + (if @is_shut { 0 } else { amount })
   claim @is_shut == old @is_shut
 
-  if not @is_shut { @set(to, @at(to) + amount) }
+  if @is_shut { return }
+  @store(to) += amount
+  @total += amount
 }
 
 // This is the only way out.
@@ -108,5 +98,8 @@ pub fn Water.escape(edit self, from: Place, wanted: Size) {
   claim @total == old @total - (if @is_shut { 0 } else { min(wanted, old @at(from)) })
   claim @is_shut == old @is_shut
 
-  if not @is_shut { @set(from, max(@at(from) - wanted, 0)) }
+  if @is_shut { return }
+  amount = min(wanted, @at(from))
+  @store(from) -= amount
+  @total -= amount
 }

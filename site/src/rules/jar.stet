@@ -1,0 +1,185 @@
+// A terrarium: the weather's whole round, and all that a person can do to it.
+import random
+import shading { Vec2, vec2 }
+import ./beads { Beads }
+import ./drips { Drips }
+import ./garden { Garden }
+import ./glass { Glass }
+import ./grid { cell_count, columns }
+import ./ground { Fill, Ground }
+import ./heat { Heat }
+import ./room { Hour, Stance }
+import ./seepage
+import ./species { Species }
+import ./spores { Spores }
+import ./vapor
+import ./vessel { Vessel, lid_points }
+import ./water { Water, pane_count, units_per_ml }
+import ./wind { Wind }
+
+pub const steps_a_second = 60
+
+const poured_drip = 60_000
+
+// `to_pour` is the part of a measure that hasn't gone in yet.
+pub type Jar {
+  pub readonly vessel: Vessel,
+  pub readonly glass: Glass,
+  pub readonly ground: Ground,
+  pub readonly water: Water,
+  pub readonly heat: Heat = Heat(),
+  pub readonly wind: Wind = Wind(),
+  pub readonly beads: Beads = Beads(),
+  pub readonly drips: Drips = Drips(),
+  pub readonly garden: Garden,
+  pub readonly spores: Spores = Spores(),
+  pub readonly to_pour: Size = 0,
+  rng: random.Rng = random.new(1),
+  beat: Int = 0,
+}
+
+pub fn Jar.new(
+  take vessel: Vessel,
+  take ground: Ground,
+  take water: Water,
+  take garden: Garden,
+) -> Jar {
+  Jar { glass: Glass(vessel), vessel, ground, water, garden }
+}
+
+pub fn Jar.empty(vessel: Vessel) -> Jar { Jar(vessel, Ground(vessel), Water(), Garden()) }
+
+// What the eye follows moves at every step, and the slower work takes turns.
+pub fn Jar.step(edit self, stance: Stance, hour: Hour) {
+  claim is_sealed_with(@water, old @water)
+
+  @beat = (@beat + 1) % steps_a_second
+  @beads.step(@glass, @ground, edit @water, edit @drips, edit @rng)
+  @drips.step(@glass, @ground, edit @water)
+  for seed in @spores.drift(@ground, @wind, edit @rng) { @garden.sprout(seed, @ground, @water) }
+  if @beat % 2 == 0 { @ground.settle(edit @water, edit @rng) } else { @move_vapor() }
+  match @beat % 4 {
+    0 => @heat.step(@glass, @ground, @wind, stance, hour)
+    1 => @wind.step(@ground, @heat.cells)
+    2 => seepage.step(@ground, edit @water)
+    else => {}
+  }
+
+  if @beat % (steps_a_second / garden.steps_a_second) == 0 { @tend_garden() }
+  if not @water.is_shut {
+    @sprinkle()
+    vapor.vent(@glass, edit @water)
+  }
+}
+
+// If the lid was shut, it still is, and the four parts of the water add up to what they did.
+pub spec fn is_sealed_with(now: Water, before: Water) -> Bool {
+  if before.is_shut {
+    now.is_shut
+      and now.in_air() + now.on_glass() + now.in_soil() + now.in_plants()
+        == before.in_air() + before.on_glass() + before.in_soil() + before.in_plants()
+  } else {
+    true
+  }
+}
+
+fn Jar.move_vapor(edit self) {
+  vapor.evaporate(@ground, @heat, edit @water)
+  vapor.drift(@ground, @wind, edit @water)
+  vapor.condense(@glass, @ground, @heat, edit @water)
+}
+
+fn Jar.tend_garden(edit self) {
+  @garden.grow(@ground, edit @water)
+  @spores.shed(@garden, @water, edit @rng)
+  for seed in @garden.runners(@water, edit @rng) { @garden.sprout(seed, @ground, @water) }
+  if @rng.below(4) == 0 { @garden.sprout(spores.dormant(edit @rng), @ground, @water) }
+}
+
+// A measure goes in as a shower across the mouth.
+fn Jar.sprinkle(edit self) {
+  for _ in 0..2 {
+    if @to_pour == 0 { return }
+    from = @vessel.lid_point(2 + @rng.below(lid_points - 4)) + vec2(F32(@rng.float()) - 0.5, 1)
+    amount = min(@to_pour, poured_drip)
+    @water.pour(:drip(@drips.launch(from)), amount)
+    @to_pour -= amount
+  }
+}
+
+// ## What can be done with the lid shut
+
+pub fn Jar.pull_lid(edit self, toward: Vec2) {
+  claim is_sealed_with(@water, old @water)
+
+  @vessel.pull_lid(toward)
+  @glass = Glass(@vessel)
+  @ground.fit(@vessel)
+
+  // The lid pushes water ahead of it, and leaves none outside.
+  for cell in 0..cell_count {
+    if @ground.fills[cell] == :outside and @water.vapor[cell] + @water.soil[cell] > 0 {
+      inside = @glass.panes[@glass.nearest(grid.center(cell))].cell
+      @water.move_all(:vapor(cell), :vapor(inside))
+      @water.move_all(:soil(cell), :soil(inside))
+    }
+  }
+}
+
+// A tap on the glass shakes the dew into beads.
+pub fn Jar.tap(edit self) {
+  claim is_sealed_with(@water, old @water)
+
+  for pane in 0..pane_count {
+    if @water.dew[pane] > beads.heavy_dew / 5 and @rng.below(2) == 0 {
+      @beads.gather(pane, edit @water)
+    }
+  }
+}
+
+// ## What opens the lid
+
+pub fn Jar.set_lid(edit self, is_shut: Bool) {
+  @water.set_lid(is_shut)
+  if is_shut { @to_pour = 0 }
+}
+
+// Starts pouring enough to dampen the ground and the air, or returns false if the jar has no room
+// for that.
+pub fn Jar.add_measure(edit self) -> Bool {
+  spoon = 10 * units_per_ml
+  thirst = @ground.fills.sum(fill => if fill == :air { 6000 } else { fill.holds * 3 / 5 })
+  measure = thirst.ceil_div(spoon) * spoon
+  space = @ground.fills[@ground.brim * columns..].sum(fill => fill.capacity)
+  if @water.total + @to_pour + measure > space { return false }
+  @set_lid(false)
+  @to_pour += measure
+  true
+}
+
+pub fn Jar.add_grains(edit self, at: Vec2, grain: Fill) {
+  if not @vessel.contains(at) { return }
+  @set_lid(false)
+  for cell in grid.cells_near(vec2(at.x, max(at.y, F32(@ground.brim + 2))), 3) {
+    if @rng.below(3) == 0 { @ground.add_grain(cell, grain) }
+  }
+}
+
+pub fn Jar.add_stone(edit self, at: Vec2) {
+  if @ground.add_stone(at, 2.5 + F32(@rng.float()) * 2.5) { @set_lid(false) }
+}
+
+pub fn Jar.dig(edit self, at: Vec2) {
+  if not @vessel.contains(at) { return }
+  @set_lid(false)
+  @ground.dig(at, 2.2)
+}
+
+// Lets go of a spore of each kind. Only those that land in the right moisture come up.
+pub fn Jar.sow(edit self, at: Vec2) {
+  if not @vessel.contains(at) { return }
+  @set_lid(false)
+  for kind in Species.all {
+    @spores.scatter(kind, at + vec2(F32(@rng.normal()), F32(@rng.normal())), edit @rng)
+  }
+}

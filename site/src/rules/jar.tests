@@ -1,0 +1,109 @@
+import ./nursery { planted_jar }
+import ./room { Perch }
+import ./shapes { Shape }
+
+const on_sill = Stance { foot: vec2(172, 162) }
+const under_lamp = Stance { foot: vec2(275, 184) }
+
+fn run_for(edit jar: Jar, seconds: Int, stance: Stance) {
+  for k in 0..seconds * steps_a_second { jar.step(stance, Hour.after(F64(k) / 60.0)) }
+}
+
+// A sealed jar of level soil with one measure of water, and nothing planted.
+fn bare_jar() -> Jar {
+  var jar = Jar.empty(Shape.jar.vessel())
+  for cell in 44 * columns..cell_count { jar.ground.add_grain(cell, :soil) }
+  expect jar.add_measure()
+  while jar.to_pour > 0 { run_for(edit jar, 1, under_lamp) }
+  jar.set_lid(true)
+  jar
+}
+
+fn water_under(jar: Jar, from: Int, to: Int) -> Int {
+  var sum = 0
+  for cell, liquid in jar.water.soil {
+    if from <= cell % columns < to { sum += liquid }
+  }
+
+  sum
+}
+
+fn growing(jar: Jar, kind: Species, from: Int, to: Int) -> Int {
+  jar.garden.plants[from * 2..to * 2].count(plant => plant?.kind == kind)
+}
+
+test "the side that's turned to the window gets the rain" {
+  var ahead = bare_jar(), turned = bare_jar()
+  run_for(edit ahead, 240, on_sill)
+  run_for(edit turned, 240, Stance { ..on_sill, facing: -1 })
+  expect water_under(ahead, 0, 16) > water_under(ahead, 48, 64) * 5 / 4
+  expect water_under(turned, 48, 64) > water_under(turned, 0, 16) * 5 / 4
+}
+
+test "mushrooms come up under a dip in the lid, and moss away from it" {
+  (dip, away) = each((20, 44), (44, 20))
+  var jar = bare_jar()
+  for _ in 0..20 { jar.pull_lid(vec2(F32(dip), 21)) }
+  run_for(edit jar, 280, under_lamp)
+  expect growing(jar, :mushroom, dip - 3, dip + 3) >= 4
+  expect growing(jar, :fern, dip - 10, dip + 10) >= 4
+  expect growing(jar, :moss, away - 3, away + 3) >= 8
+}
+
+test "the first jar still has weather, and all three plants, after five days" {
+  set_time_limit(120s)
+  var jar = planted_jar()
+  run_for(edit jar, 880, on_sill)
+  for kind in Species.all { expect jar.garden.count(kind) >= 5 }
+  expect jar.water.beads.any(weight => weight > 0)
+}
+
+test "a measure goes in whole, and a full jar refuses another" {
+  var jar = Jar.empty(Shape.flask.vessel())
+  expect jar.add_measure()
+  for _ in 0..92 { jar.step(on_sill, Hour.after(0.0)) }
+  expect jar.water.total == 110 * units_per_ml and jar.to_pour == 0
+
+  var measures = 1
+  while jar.add_measure() { measures += 1 }
+  expect 15 < measures < 30
+}
+
+type Spot = Int where -4 <= it < 68
+
+type Deed =
+  | wait(Perch)
+  | pull(Spot, Spot)
+  | tap
+  | shut
+  | pour
+  | soil(Spot, Spot)
+  | stone(Spot, Spot)
+  | dig(Spot, Spot)
+  | sow(Spot, Spot)
+
+test "whatever is done, water stays inside the glass, and is kept while the lid is shut" (
+  deeds: List<Deed>,
+) {
+  set_time_limit(120s)
+  var jar = planted_jar()
+  for deed in deeds {
+    (was_shut, before) = (jar.water.is_shut, jar.water.total)
+    match deed {
+      :wait(perch) => run_for(edit jar, 2, Stance { foot: perch.spot(vec2(0, 0)) })
+      :pull(x, y) => for _ in 0..4 { jar.pull_lid(vec2(F32(x), F32(y))) }
+      :tap => jar.tap()
+      :shut => jar.set_lid(true)
+      :pour => _ = jar.add_measure()
+      :soil(x, y) => jar.add_grains(vec2(F32(x), F32(y)), :soil)
+      :stone(x, y) => jar.add_stone(vec2(F32(x), F32(y)))
+      :dig(x, y) => jar.dig(vec2(F32(x), F32(y)))
+      :sow(x, y) => jar.sow(vec2(F32(x), F32(y)))
+    }
+
+    if was_shut and jar.water.is_shut { expect jar.water.total == before }
+    for cell, fill in jar.ground.fills {
+      if fill == :outside { expect jar.water.vapor[cell] + jar.water.soil[cell] == 0 }
+    }
+  }
+}

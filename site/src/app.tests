@@ -43,3 +43,33 @@ test "the first screen has a bright window, dark wallpaper and a wooden sill" {
 test "without WebGPU, the page says so" {
   expect open_tab("/").is_visible("This page needs WebGPU.")
 }
+
+// The pixel that shows a place in the jar from close up.
+fn in_jar(x: F32, y: F32) -> Vec2 { vec2(280, 20) + vec2(x, y) * 10 }
+
+// The colors along a line between two places in the jar.
+fn along(tab: BrowserTab, from: Vec2, to: Vec2) -> List<Color> {
+  var colors = List<Color>()
+  for k in 0..8 {
+    at = from.mix(to, F32(k) / 7)
+    colors.push(color(tab, in_jar(at.x, at.y)))
+  }
+
+  colors
+}
+
+fn mean_brightness(colors: [Color]) -> Int { colors.sum(seen => seen.brightness()) / colors.size }
+
+test "the jar has glass, a stone, gravel, and soil that's darker where it's wet" {
+  set_time_limit(120s)
+  tab = open_jar()
+  draw(tab)
+  expect color(tab, in_jar(62, 32)).brightness() > color(tab, in_jar(64, 32)).brightness() + 40
+
+  (wet, dry) = (color(tab, in_jar(27, 46)), color(tab, in_jar(50, 44)))
+  expect dry.r > dry.b + 40 and dry.r > wet.r + 50 and wet.r > wet.g
+
+  stone = color(tab, in_jar(47, 35.5))
+  expect stone.brightness() > 100 and (stone.r - stone.b).abs() < 35
+  expect along(tab, vec2(24, 51), vec2(30, 51)).any(pebble => pebble.b > 80)
+}

@@ -11,18 +11,18 @@ const paper = srgb(0x26454b)
 const sprig = srgb(0x35595a)
 const panelling = srgb(0x1b3138)
 const boards = srgb(0x5c3d28)
-const sash = srgb(0xb9b29c)
+const sash = srgb(0xd5d6cf)
 const linen = srgb(0xb4683c)
 
 const dado_y: F32 = 172
 
 pub fn color_at(at: Vec2, stage: Stage) -> Rgb {
   inside = at - window_at
-  edge = box_distance(inside, window_half, 1)
+  edge = max(abs(inside.x) - window_half.x, abs(inside.y) - window_half.y)
   var color = wall(at, stage.blur) * (1 - 0.5 * smoothstep(12, 3, edge)) * stage.light(at)
   if edge < 7 {
     bars = min(abs(modulo(inside.x, 36) - 18), abs(modulo(inside.y, 48) - 24)) - 1
-    frame = sash * stage.light(at) * (0.3 + 0.14 * smoothstep(1.5, 2.5, edge))
+    frame = sash * stage.light(at) * (0.2 + 0.14 * smoothstep(1.5, 2.5, edge))
     color = color
       .mix(frame, cover(edge - 5, stage.blur))
       .mix(outdoors(inside, stage), cover(max(edge, -bars), stage.blur))
@@ -41,7 +41,9 @@ fn wall(at: Vec2, blur: F32) -> Rgb {
   panel = box_distance(vec2(modulo(at.x, 45) - 22.5, at.y - 208), vec2(17, 27), 1)
   wainscot =
     panelling * (1 - 0.4 * cover(abs(panel) - 0.6, blur) + 0.6 * cover(at.y - dado_y - 3, blur))
-  paper.mix(sprig, cover(sprig_distance(at), blur)).mix(wainscot, cover(dado_y - at.y, blur))
+  paper
+    .mix(sprig, cover(sprig_distance(at), blur * 2) * 0.5)
+    .mix(wainscot, cover(dado_y - at.y, blur))
 }
 
 // The wallpaper has a sprig of three leaves, in staggered rows.
@@ -59,7 +61,7 @@ fn outdoors(at: Vec2, stage: Stage) -> Rgb {
   sky = rgb(0.004, 0.008, 0.035)
     .mix(rgb(0.025, 0.05, 0.15), low)
     .mix(rgb(0.16, 0.12, 0.34).mix(rgb(1.6, 0.5, 0.16), low * low), smoothstep(0, 0.5, day))
-    .mix(rgb(0.2, 0.5, 1.2).mix(rgb(0.95, 1.2, 1.35), low), smoothstep(0.6, 1, day))
+    .mix(rgb(0.2, 0.5, 1.2).mix(rgb(0.95, 1.25, 1.45), low * low), smoothstep(0.6, 1, day))
   orbit = (stage.hour.phase - 0.25) * tau
   swing = vec2(-cos(orbit) * 40, -sin(orbit) * 58)
   (to_sun, to_moon) = ((at - vec2(0, 22) - swing).length(), (at - vec2(0, 40) + swing).length())
@@ -78,7 +80,7 @@ fn outdoors(at: Vec2, stage: Stage) -> Rgb {
       + near * 11
       + noise(vec2(at.x * 0.035 + near * 7, near)) * 12
       - noise(vec2(at.x * 0.45, near)) * near * 1.4
-    hill = (rgb(0.1, 0.26, 0.07) * (day * day + 0.02)).mix(sky, 0.42 - near * 0.19)
+    hill = (rgb(0.1, 0.26, 0.07) * (day * day + 0.02)).mix(sky, 0.3 - near * 0.14)
     color = color.mix(hill, cover(ridge - at.y, stage.blur * 1.5))
   }
 

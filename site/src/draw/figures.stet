@@ -1,5 +1,5 @@
 // Shapes and patterns for shaders. A distance is negative inside its shape.
-import shading { Vec2, floor, fract, noise, saturate, smoothstep, vec2 }
+import shading { Rgba, Vec2, floor, fract, noise, saturate, smoothstep, vec2 }
 
 pub fn box_distance(at: Vec2, half: Vec2, rounding: F32) -> F32 {
   corner = at.abs() - half + rounding
@@ -25,3 +25,6 @@ pub fn scatter(at: Vec2) -> Vec2 {
 pub fn clouds(at: Vec2) -> F32 {
   noise(at) * 0.58 + noise(at * 2.3 + 7) * 0.28 + noise(at * 5.1 + 3) * 0.14
 }
+
+// Lays one premultiplied color on another.
+pub fn over(front: Rgba, back: Rgba) -> Rgba { front + back * (1 - front.a) }

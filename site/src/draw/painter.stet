@@ -1,11 +1,17 @@
-// Draws a frame, and keeps what lasts on the GPU from one frame to the next.
+// Draws a frame, and keeps what lasts on the GPU from one frame to the next. Every layer's color is
+// premultiplied by its alpha.
 import browser
 import gpu
-import graphics { Frame, RenderPass }
-import shading { black, transparent }
+import graphics { Frame, RenderPass, Texture }
+import shading { Quad, Rgba, Vec2, black, transparent }
+import ../rules/jar { Jar }
+import ../rules/vessel { lid_points }
 import ../world { World }
 import ./backdrop
+import ./earth { Boulder }
 import ./furniture
+import ./glazing { Rim }
+import ./maps { Maps, extent }
 import ./props { Prop }
 import ./stage { Stage, develop }
 
@@ -17,21 +23,27 @@ pub fn Painter.draw(edit self, world: World, canvas: HTMLCanvasElement) {
   var frame = Frame(canvas)
   (width, height) = (frame.width, frame.height)
   stage = stage_of(world, height)
+  maps = Maps(edit frame, world.jar)
   room =
     frame.render_to_texture(width, height, transparent, (edit pass) => @draw_room(edit pass, stage))
+  scene = frame.render_to_texture(width, height, transparent, (edit pass) => {
+    pass.camera = stage.view
+    pass.fill(pixel => glazing.seen_through(room, pixel.position_2d(), maps, stage))
+    pass.camera = stage.jar_view()
+    @draw_contents(edit pass, world.jar, maps, stage)
+    draw_glass(edit pass, world, maps, stage)
+  })
+
   frame.render_to_screen(black, (edit pass) => pass.fill(pixel => {
     vignette = 1.1 - (pixel.uv - 0.5).length_squared() * 0.9
-    develop(room.sample(pixel.uv).rgb() * vignette)
+    develop(scene.sample(pixel.uv).rgb() * vignette)
   }))
 }
 
 fn stage_of(world: World, height: Int) -> Stage {
-  view = world.view()
-  pixel = view.size.y / F32(height)
-
   // An F32 would lose its fractions of a second if it counted for days.
   time = F32(world.seconds.floor_mod(3600.0))
-  Stage { view, pixel, blur: max(pixel, 0.3), time, hour: world.hour(), stance: world.stance }
+  Stage(world.view(), height, time, world.hour(), world.stance)
 }
 
 fn Painter.draw_room(self, edit pass: RenderPass, stage: Stage) {
@@ -43,4 +55,35 @@ fn Painter.draw_room(self, edit pass: RenderPass, stage: Stage) {
     prop => prop.quad(),
     (pixel, prop) => prop.color_at(pixel.position_2d(), stage),
   )
+}
+
+fn Painter.draw_contents(self, edit pass: RenderPass, jar: Jar, maps: Maps, stage: Stage) {
+  boulders = jar.ground.stones.map(stone => Boulder(stone))
+  draw_each(edit pass, boulders, stone => stone.quad(), (stone, at) => stone.color_at(at, stage))
+  draw_layer(edit pass, at => earth.color_at(at, maps, stage))
+}
+
+fn draw_glass(edit pass: RenderPass, world: World, maps: Maps, stage: Stage) {
+  vessel = world.jar.vessel
+  rim = Rim { left: vessel.lid_point(0), right: vessel.lid_point(lid_points - 1), lift: 0 }
+  draw_layer(edit pass, at => glazing.color_at(at, rim, maps, stage))
+}
+
+inline fn draw_each<T: Plain>(
+  edit pass: RenderPass,
+  items: [T],
+  quad: pure fn(T) -> Quad,
+  color: pure fn(T, Vec2) -> Rgba,
+) {
+  pass.draw_quads(
+    gpu.Buffer.of(items),
+    :premultiplied,
+    item => quad(item),
+    (pixel, item) => color(item, pixel.position_2d()),
+  )
+}
+
+// Covers the jar, and enough above it for a lifted lid.
+inline fn draw_layer(edit pass: RenderPass, color: pure fn(Vec2) -> Rgba) {
+  draw_each(edit pass, [extent / 2], center => Quad.square(center, center.x), (_, at) => color(at))
 }

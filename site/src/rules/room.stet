@@ -39,7 +39,8 @@ const jar_foot = vec2(F32(grid.middle_column), F32(grid.floor_row))
 pub fn Stance.to_room(self, at: Vec2) -> Vec2 { @foot + (at - jar_foot) * vec2(@facing, 1) }
 
 pub fn Stance.to_jar(self, at: Vec2) -> Vec2 {
-  jar_foot + (at - @foot) * vec2(if @facing < 0 { -1 } else { 1 }, 1)
+  width = max(@facing.abs(), 0.01)  // Halfway through a turn, the jar is seen edge on.
+  jar_foot + (at - @foot) / vec2(if @facing < 0 { -width } else { width }, 1)
 }
 
 // `phase` runs from 0 to 1 between midnights. `daylight` and `lamp` are from 0 to 1, and `beam` is
@@ -56,7 +57,7 @@ pub fn Hour.after(seconds: F64) -> Hour {
     phase,
     daylight: smoothstep(-0.55, 0.35, sun_height),
     lamp: 0.45 + 0.55 * smoothstep(0.1, -0.3, sun_height),
-    beam: direction(0.3 + sun_height * 0.28),
+    beam: direction(0.34 + sun_height * 0.26),
   }
 }
 

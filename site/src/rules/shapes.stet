@@ -3,7 +3,7 @@ import shading { Vec2, vec2 }
 import ./vessel { Vessel }
 
 pub table Shape | label: Str | height: F32 {
-  jar           | "Jar"      | 42
+  jar           | "Jar"      | 45
   globe         | "Globe"    | 46
   flask         | "Flask"    | 48
   bowl          | "Bowl"     | 35

@@ -110,6 +110,15 @@ pub fn Vessel.pull_lid(edit self, toward: Vec2) {
     goal = max(min(@lid[k], funnel), dome).clamp(-min(slack, @room_to_dip(x)), slack)
     @lid[k] = mix(@lid[k], goal, 0.3)
   }
+
+  for _ in 0..6 { @round_peaks() }
+}
+
+// Soft glass can hang in a point, but it can't stand up in one.
+fn Vessel.round_peaks(edit self) {
+  for k in 1..lid_points - 1 {
+    @lid[k] = min(@lid[k], (@lid[k - 1] + @lid[k + 1]) / 2 + 0.11)
+  }
 }
 
 // How far the lid can hang at x without meeting a wall that slopes in beneath it.

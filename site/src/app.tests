@@ -73,3 +73,20 @@ test "the jar has glass, a stone, gravel, and soil that's darker where it's wet"
   expect stone.brightness() > 100 and (stone.r - stone.b).abs() < 35
   expect along(tab, vec2(24, 51), vec2(30, 51)).any(pebble => pebble.b > 80)
 }
+
+test "dew mists the glass on the window's side, and a drop swells and falls from the lid" {
+  set_time_limit(120s)
+  tab = open_jar()
+  draw(tab)
+  (cool, warm) = (along(tab, vec2(10, 16), vec2(9, 21)), along(tab, vec2(54, 16), vec2(55, 21)))
+  expect mean_brightness(cool) > mean_brightness(warm) + 20
+
+  var under_tip = List<Int>()
+  for _ in 0..8 {
+    under_tip.push(color(tab, in_jar(27.2, 18.2)).b)
+    wait(900ms)
+    draw(tab)
+  }
+
+  expect under_tip.any(blue => blue > 175) and under_tip.any(blue => blue < 140)
+}

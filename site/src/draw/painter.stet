@@ -8,10 +8,12 @@ import ../rules/jar { Jar }
 import ../rules/vessel { lid_points }
 import ../world { World }
 import ./backdrop
+import ./drops
 import ./earth { Boulder }
 import ./furniture
 import ./glazing { Rim }
 import ./maps { Maps, extent }
+import ./mist
 import ./props { Prop }
 import ./stage { Stage, develop }
 
@@ -58,6 +60,7 @@ fn Painter.draw_room(self, edit pass: RenderPass, stage: Stage) {
 }
 
 fn Painter.draw_contents(self, edit pass: RenderPass, jar: Jar, maps: Maps, stage: Stage) {
+  draw_layer(edit pass, at => mist.vapor_at(at, maps, stage))
   boulders = jar.ground.stones.map(stone => Boulder(stone))
   draw_each(edit pass, boulders, stone => stone.quad(), (stone, at) => stone.color_at(at, stage))
   draw_layer(edit pass, at => earth.color_at(at, maps, stage))
@@ -66,6 +69,13 @@ fn Painter.draw_contents(self, edit pass: RenderPass, jar: Jar, maps: Maps, stag
 fn draw_glass(edit pass: RenderPass, world: World, maps: Maps, stage: Stage) {
   vessel = world.jar.vessel
   rim = Rim { left: vessel.lid_point(0), right: vessel.lid_point(lid_points - 1), lift: 0 }
+  draw_layer(edit pass, at => mist.dew_at(at, maps, stage))
+  draw_each(
+    edit pass,
+    drops.in_jar(world.jar),
+    drop => drop.quad(),
+    (drop, at) => drop.color_at(at, stage),
+  )
   draw_layer(edit pass, at => glazing.color_at(at, rim, maps, stage))
 }
 

@@ -15,7 +15,9 @@ const dip_x: F32 = 27
 
 pub fn planted_jar() -> Jar {
   var vessel = Shape.jar.vessel(), rng = random.new(3)
-  for _ in 0..12 { vessel.pull_lid(vec2(dip_x, 20)) }
+  for pull in [vec2(32, 4), vec2(dip_x, 17)] {
+    for _ in 0..12 { vessel.pull_lid(pull) }
+  }
 
   var ground = landscape(vessel), water = Water()
   for _ in 0..60 { ground.settle(edit water, edit rng) }

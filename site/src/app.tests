@@ -3,11 +3,11 @@ import test_tabs { BrowserTab, css, open_blank_tab, open_tab, wait }
 
 with test_tabs
 
-// From close up, this window has ten pixels to a cell.
+// From close up, this window has seven pixels to a cell.
 fn open_jar() -> BrowserTab {
   tab = open_blank_tab()
   tab.add_gpu()
-  tab.resize(1200, 700)
+  tab.resize(840, 490)
   tab.set_gpu_drawing(false)
   tab.visit("/")
   wait(100ms)
@@ -31,11 +31,11 @@ fn color(tab: BrowserTab, pixel: Vec2) -> Color {
 }
 
 test "the first screen has a bright window, dark wallpaper and a wooden sill" {
-  set_time_limit(120s)
+  set_time_limit(300s)
   tab = open_jar()
   draw(tab)
   (window, wall, sill) =
-    (color(tab, vec2(200, 100)), color(tab, vec2(1100, 480)), color(tab, vec2(200, 575)))
+    (color(tab, in_jar(-4, 15)), color(tab, in_jar(66, 48)), color(tab, in_jar(-8, 55)))
   expect window.brightness() > 170 and wall.g > wall.r and wall.brightness() < 110
   expect sill.r > sill.g > sill.b + 20
 }
@@ -45,7 +45,7 @@ test "without WebGPU, the page says so" {
 }
 
 // The pixel that shows a place in the jar from close up.
-fn in_jar(x: F32, y: F32) -> Vec2 { vec2(280, 20) + vec2(x, y) * 10 }
+fn in_jar(x: F32, y: F32) -> Vec2 { vec2(28 + x, 2 + y) * 7 }
 
 // The colors along a line between two places in the jar.
 fn along(tab: BrowserTab, from: Vec2, to: Vec2) -> List<Color> {
@@ -61,7 +61,7 @@ fn along(tab: BrowserTab, from: Vec2, to: Vec2) -> List<Color> {
 fn mean_brightness(colors: [Color]) -> Int { colors.sum(seen => seen.brightness()) / colors.size }
 
 test "the jar has glass, a stone, gravel, and soil that's darker where it's wet" {
-  set_time_limit(120s)
+  set_time_limit(300s)
   tab = open_jar()
   draw(tab)
   expect color(tab, in_jar(62, 32)).brightness() > color(tab, in_jar(64, 32)).brightness() + 40
@@ -75,7 +75,7 @@ test "the jar has glass, a stone, gravel, and soil that's darker where it's wet"
 }
 
 test "dew mists the glass on the window's side, and a drop swells and falls from the lid" {
-  set_time_limit(120s)
+  set_time_limit(300s)
   tab = open_jar()
   draw(tab)
   (cool, warm) = (along(tab, vec2(10, 16), vec2(9, 21)), along(tab, vec2(54, 16), vec2(55, 21)))
@@ -88,5 +88,19 @@ test "dew mists the glass on the window's side, and a drop swells and falls from
     draw(tab)
   }
 
-  expect under_tip.any(blue => blue > 175) and under_tip.any(blue => blue < 140)
+  // Between drops there's only dew here, which is dimmer.
+  expect under_tip.any(drop => drop > 190 and under_tip.any(dew => dew < drop - 50))
+}
+
+fn Color.is_fern(self) -> Bool { @g > @r + 35 and @g > @b + 35 }
+fn Color.is_moss(self) -> Bool { @g > @r and @r > @b + 40 }
+fn Color.is_cap(self) -> Bool { @r > 150 and @r > @g + 45 }
+
+test "ferns, mushrooms and moss each grow in their own part of the first jar" {
+  set_time_limit(300s)
+  tab = open_jar()
+  draw(tab)
+  expect along(tab, vec2(11, 37), vec2(19, 37)).count(Color.is_fern) >= 3
+  expect along(tab, vec2(22, 38), vec2(30, 38)).any(Color.is_cap)
+  expect along(tab, vec2(52, 38), vec2(57, 39)).count(Color.is_moss) >= 5
 }

@@ -1,31 +1,111 @@
-// The jar in its room, as time goes by.
-import shading { Camera2d, vec2 }
+// The jar in its room as time goes by, and what the pointer does to it.
+import shading { Camera2d, Vec2, mix }
 import ./camera { Camera }
+import ./carriage { Carriage }
 import ./rules/jar { Jar, steps_a_second }
 import ./rules/nursery
-import ./rules/room { Hour, Perch, Stance }
+import ./rules/room { Hour }
+import ./rules/vessel { Vessel }
+import ./tools { Tool }
 
-// `seconds` is the time in the jar, and `aspect` is the window's width over its height.
+const fast_forward = 6
+
+// A press that began at `start`, and has lasted for `steps`. Its places are in the window, which
+// runs from (0, 0) to (1, 1).
+data Press { start: Vec2, at: Vec2, is_on_jar: Bool, steps: Int = 0 }
+
+// `seconds` is the time in the jar, `aspect` is the window's width over its height, and `lift` is
+// how far the lid is raised.
 pub type World {
   pub jar: Jar,
+  pub carriage: Carriage,
   pub aspect: F32 = 1.6,
-  pub readonly stance: Stance,
+  pub is_fast: Bool = false,
+  pub shows_room: Bool = false,
+  pub readonly tool: Tool = :hand,
   pub readonly camera: Camera,
   pub readonly seconds: F64 = 0.0,
+  pub readonly lift: F32 = 0,
+  pub readonly sketch: List<Vec2> = [],
+  press: Press? = none,
 }
 
 pub fn World.new() -> World {
-  foot = Perch.sill.spot(vec2(172, 0))
-  World { jar: nursery.planted_jar(), stance: Stance { foot }, camera: Camera(foot) }
+  carriage = Carriage()
+  World { jar: nursery.planted_jar(), carriage, camera: Camera(carriage.stance().foot) }
 }
 
 pub fn World.hour(self) -> Hour { Hour.after(@seconds) }
 
 pub fn World.view(self) -> Camera2d { @camera.view(@aspect) }
 
+fn World.in_room(self, at: Vec2) -> Vec2 { @view().top_left + at * @view().size }
+
+fn World.in_jar(self, at: Vec2) -> Vec2 { @carriage.stance().to_jar(@in_room(at)) }
+
 // Moves on by a sixtieth of a second.
 pub fn World.step(edit self) {
-  @camera.step(@stance.foot, false)
-  @seconds += 1.0 / F64(steps_a_second)
-  @jar.step(@stance, @hour())
+  @use_tool()
+  @carriage.step()
+  @camera.step(@carriage.stance().foot, @shows_room or @carriage.is_traveling())
+  @lift = mix(@lift, if @jar.water.is_shut { 0 } else { 4 }, 0.15)
+  for _ in 0..(if @is_fast { fast_forward } else { 1 }) {
+    @seconds += 1.0 / F64(steps_a_second)
+    @jar.step(@carriage.stance(), @hour())
+  }
+}
+
+pub fn World.choose(edit self, tool: Tool) {
+  @cancel_press()
+  @tool = tool
+  if tool != :hand { @shows_room = false }
+}
+
+pub fn World.start_press(edit self, at: Vec2) {
+  @cancel_press()
+  @press = Press { start: at, at, is_on_jar: @jar.vessel.contains(@in_jar(at)) }
+  @drag(at)
+  @use_tool()
+}
+
+pub fn World.drag(edit self, at: Vec2) {
+  if edit @press is some(press) { press.at = at } else { return }
+  if @tool == :glass { @sketch.push(@in_jar(at)) }
+}
+
+// Returns the sketch that the press drew, if it drew one.
+pub fn World.end_press(edit self) -> List<Vec2>? {
+  press = try @press
+  if @tool == :hand and press.is_on_jar and not @carriage.is_held { @jar.tap() }
+  drawn = replace(edit @sketch, [])
+  @cancel_press()
+  if @tool == :glass { drawn } else { none }
+}
+
+pub fn World.cancel_press(edit self) {
+  (@press, @sketch) = (none, [])
+  @carriage.let_go()
+}
+
+fn World.use_tool(edit self) {
+  press = @press else return
+  @press = Press { ..press, steps: press.steps + 1 }
+  at = @in_jar(press.at)
+  has_moved = @carriage.is_held or (press.at - press.start).length() > 0.02
+  match @tool {
+    :hand => if press.is_on_jar and has_moved { @carriage.hold_at(@in_room(press.at)) }
+    :lid => @jar.pull_lid(at)
+    :glass => {}
+    :soil => @jar.add_grains(at, :soil)
+    :gravel => @jar.add_grains(at, :gravel)
+    :stone => if press.steps == 0 { @jar.add_stone(at) }
+    :dig => @jar.dig(at)
+    :sow => if press.steps % 6 == 0 { @jar.sow(at) }
+  }
+}
+
+// Starts again with an empty vessel, and returns the jar that it replaces.
+pub fn World.start_over(edit self, vessel: Vessel) -> Jar {
+  @choose(:soil)
+  replace(edit @jar, Jar.empty(vessel))
 }

@@ -66,7 +66,8 @@ fn outdoors(at: Vec2, stage: Stage) -> Rgb {
   swing = vec2(-cos(orbit) * 40, -sin(orbit) * 58)
   (to_sun, to_moon) = ((at - vec2(0, 22) - swing).length(), (at - vec2(0, 40) + swing).length())
   star = scatter(at / 5)
-  twinkle = cover(((at / 5).map(fract) - 0.2 - star * 0.6).length() * 5 - 0.15, stage.blur) * star.x
+  twinkle = cover(((at / 5).map(fract) - 0.2 - star * 0.6).length() * 5 - 0.15, stage.blur)
+    * fract(star.x * 31).powi(5)
   cloud = smoothstep(0.5, 0.8, clouds(at * vec2(0.025, 0.08) + vec2(stage.time * 0.02, 0)))
   var color = sky
     + stage.sun_color() * (day * (cover(to_sun - 5, 1) * 4 + exp(-to_sun / 14)))

@@ -10,18 +10,25 @@ import ../world { World }
 import ./backdrop
 import ./drops
 import ./earth { Boulder }
+import ./ferns { Frond }
+import ./figures { cover }
+import ./foliage { Foliage }
 import ./furniture
 import ./glazing { Rim }
 import ./maps { Maps, extent }
 import ./mist
+import ./moss { Cushion }
+import ./motes { Mote }
+import ./mushrooms { Mushroom }
 import ./props { Prop }
 import ./stage { Stage, develop }
 
-pub type Painter { furniture: gpu.Buffer<Prop> }
+pub type Painter { furniture: gpu.Buffer<Prop>, foliage: Foliage = Foliage() }
 
 pub fn Painter.new() -> Painter { Painter { furniture: gpu.Buffer.of(furniture.all) } }
 
 pub fn Painter.draw(edit self, world: World, canvas: HTMLCanvasElement) {
+  @foliage.follow(world.jar)
   var frame = Frame(canvas)
   (width, height) = (frame.width, frame.height)
   stage = stage_of(world, height)
@@ -45,7 +52,7 @@ pub fn Painter.draw(edit self, world: World, canvas: HTMLCanvasElement) {
 fn stage_of(world: World, height: Int) -> Stage {
   // An F32 would lose its fractions of a second if it counted for days.
   time = F32(world.seconds.floor_mod(3600.0))
-  Stage(world.view(), height, time, world.hour(), world.stance)
+  Stage(world.view(), height, time, world.hour(), world.carriage.stance())
 }
 
 fn Painter.draw_room(self, edit pass: RenderPass, stage: Stage) {
@@ -60,10 +67,19 @@ fn Painter.draw_room(self, edit pass: RenderPass, stage: Stage) {
 }
 
 fn Painter.draw_contents(self, edit pass: RenderPass, jar: Jar, maps: Maps, stage: Stage) {
+  fronds = @foliage.sprigs(jar, :fern).map(sprig => Frond(sprig, stage.time))
+  stones = jar.ground.stones.map(stone => Boulder(stone))
+  caps = @foliage.sprigs(jar, :mushroom).map(sprig => Mushroom(sprig, stage))
+  cushions = @foliage.sprigs(jar, :moss).map(sprig => Cushion(sprig, stage.time))
+  spores = jar.spores.all.map(spore => Mote(spore))
+
   draw_layer(edit pass, at => mist.vapor_at(at, maps, stage))
-  boulders = jar.ground.stones.map(stone => Boulder(stone))
-  draw_each(edit pass, boulders, stone => stone.quad(), (stone, at) => stone.color_at(at, stage))
+  draw_inside(edit pass, maps, fronds, Frond.quad, (frond, at) => frond.color_at(at, stage))
+  draw_inside(edit pass, maps, stones, Boulder.quad, (stone, at) => stone.color_at(at, stage))
+  draw_inside(edit pass, maps, caps, Mushroom.quad, (cap, at) => cap.color_at(at, stage))
   draw_layer(edit pass, at => earth.color_at(at, maps, stage))
+  draw_inside(edit pass, maps, cushions, Cushion.quad, (cushion, at) => cushion.color_at(at, stage))
+  draw_inside(edit pass, maps, spores, Mote.quad, Mote.color_at)
 }
 
 fn draw_glass(edit pass: RenderPass, world: World, maps: Maps, stage: Stage) {
@@ -96,4 +112,20 @@ inline fn draw_each<T: Plain>(
 // Covers the jar, and enough above it for a lifted lid.
 inline fn draw_layer(edit pass: RenderPass, color: pure fn(Vec2) -> Rgba) {
   draw_each(edit pass, [extent / 2], center => Quad.square(center, center.x), (_, at) => color(at))
+}
+
+// Cuts each item off where it meets the glass.
+inline fn draw_inside<T: Plain>(
+  edit pass: RenderPass,
+  maps: Maps,
+  items: [T],
+  quad: pure fn(T) -> Quad,
+  color: pure fn(T, Vec2) -> Rgba,
+) {
+  draw_each(
+    edit pass,
+    items,
+    quad,
+    (item, at) => color(item, at) * cover(maps.outline_at(at).edge, 0.1),
+  )
 }

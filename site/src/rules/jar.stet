@@ -166,6 +166,7 @@ pub fn Jar.add_grains(edit self, at: Vec2, grain: Fill) {
 }
 
 pub fn Jar.add_stone(edit self, at: Vec2) {
+  if not @vessel.contains(at) { return }
   if @ground.add_stone(at, 2.5 + F32(@rng.float()) * 2.5) { @set_lid(false) }
 }
 

@@ -22,14 +22,15 @@ pub fn planted_jar() -> Jar {
   var ground = landscape(vessel), water = Water()
   for _ in 0..60 { ground.settle(edit water, edit rng) }
   dampen(ground, edit water)
-  water.set_lid(true)
 
   var garden = Garden()
-  for _ in 0..130 {
-    for _ in 0..5 { garden.sprout(spores.dormant(edit rng), ground, water) }
-    garden.grow(ground, edit water)
+  for _ in 0..600 { garden.sprout(spores.dormant(edit rng), ground, water) }
+  for plot, found in garden.plants {
+    plant = found else continue
+    water.pour(:plant(plot), plant.kind.grown * min(30 + rng.below(130), 100) / 100)
   }
 
+  water.set_lid(true)
   Jar(vessel, ground, water, garden)
 }
 
@@ -52,7 +53,7 @@ fn landscape(vessel: Vessel) -> Ground {
 fn dampen(ground: Ground, edit water: Water) {
   for cell, fill in ground.fills {
     x = grid.center(cell).x
-    wetness = 0.38 + bump(x, dip_x, 9) * 0.35 + bump(x, 12, 24) * 0.22
+    wetness = 0.38 + bump(x, dip_x, 7) * 0.3 + bump(x, 12, 24) * 0.22
     water.pour(:soil(cell), (F32(fill.holds) * wetness).to_int_clamped(0, fill.holds))
     if fill == :air { water.pour(:vapor(cell), 6300) }
   }

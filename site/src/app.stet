@@ -1,58 +1,28 @@
-// The page: it steps the world 60 times a second, and draws it on each frame.
+// The page: a canvas that fills the window, with the controls laid over it.
 import browser
-import gpu
-import graphics
-import ./draw/painter { Painter }
-import ./world { World }
-
-const step_seconds = 1.0 / 60.0
-
-var screen: HTMLCanvasElement? = none
-var has_gpu: Bool? = none
-var world = World()
-
-// A browser may take its GPU away, as after a long sleep, and then have none for a while.
-task find_gpu {
-  loop {
-    @has_gpu = await gpu.start()
-    if @has_gpu == true {
-      await gpu.lost()
-      @has_gpu = none
-    }
-
-    await sleep(2s)
-  }
-}
-
-task play {
-  run while @has_gpu == true and @screen is some(canvas)
-
-  var painter = Painter()
-  var last_frame = await Window.next_frame(), unspent = step_seconds / 4.0
-  loop {
-    now = await Window.next_frame()
-
-    // Steps are all the same length. A hidden tab gets no frames, so the gap is limited.
-    unspent = min(unspent + (now - last_frame) / 1000.0, 4.25 * step_seconds)
-    last_frame = now
-    graphics.resize_to_display(canvas, most_pixels: 3_000_000)
-    @world.aspect = F32(canvas.width) / F32(max(canvas.height, 1))
-    while unspent >= step_seconds {
-      @world.step()
-      unspent -= step_seconds
-    }
-
-    painter.draw(@world, canvas)
-  }
-}
+import widgets/toasts
+import ./session
+import ./toolbar { Toolbar }
 
 view Page() {
-  <main>
+  live tool = session.world.tool
+
+  <main class="dark">
     <canvas
       role="img"
-      aria-label="A planted glass jar in a room."
-      on.mount={@screen = element}
+      aria-label="A planted glass jar in a room. Dew gathers on the glass, and drips on moss, ferns and mushrooms."
+      class="using-{@tool.name}"
+      on.mount={session.attach(element)}
+      on.pointerdown={session.press(event)}
+      on.pointermove={session.drag(event)}
+      on.pointerup={session.release(event)}
+      on.pointercancel={session.cancel()}
     ></canvas>
-    if @has_gpu == false { <p>"This page needs WebGPU."</p> }
+    if session.has_gpu == false {
+      <p class="apology">"This page needs WebGPU."</p>
+    } else {
+      <Toolbar/>
+    }
+    <toasts.ToastList/>
   </main>
 }

@@ -104,3 +104,71 @@ test "ferns, mushrooms and moss each grow in their own part of the first jar" {
   expect along(tab, vec2(22, 38), vec2(30, 38)).any(Color.is_cap)
   expect along(tab, vec2(52, 38), vec2(57, 39)).count(Color.is_moss) >= 5
 }
+
+fn point(tab: BrowserTab, pixel: Vec2) { tab.point_at(css("canvas"), F64(pixel.x), F64(pixel.y)) }
+
+// Presses at the first pixel, and stops at each for a while.
+fn stroke(tab: BrowserTab, pixels: [Vec2], pause: Duration) {
+  for k, pixel in pixels {
+    point(tab, pixel)
+    if k == 0 { tab.pointer_down() }
+    wait(pause)
+  }
+
+  tab.pointer_up()
+}
+
+fn Color.is_soil(self) -> Bool { @r > @g > @b }
+fn Color.is_water(self) -> Bool { @b > @r + 50 }
+
+test "a drawn vessel is empty, takes soil and water, and can be undone" {
+  set_time_limit(300s)
+  tab = open_jar()
+  tab.click("Glass")
+  stroke(tab, [in_jar(14, 20), in_jar(14, 53), in_jar(50, 53), in_jar(50, 20)], 20ms)
+  stroke(tab, [in_jar(17, 40)], 200ms)
+  wait(1s)
+  draw(tab)
+  expect color(tab, in_jar(18, 51)).is_soil() and not color(tab, in_jar(55, 46)).is_soil()
+  expect color(tab, in_jar(50, 35)).brightness() > color(tab, in_jar(53, 35)).brightness() + 40
+  expect not color(tab, in_jar(42, 52)).is_water()
+
+  tab.click("Water")
+  tab.click("Water")
+  wait(1500ms)
+  draw(tab)
+  expect along(tab, vec2(22, 24), vec2(42, 28)).any(drip => drip.b > 150)
+  wait(3s)
+  draw(tab)
+  expect color(tab, in_jar(42, 52)).is_water()
+
+  tab.click("Undo")
+  draw(tab)
+  expect color(tab, in_jar(55, 46)).is_soil() and tab.is_visible("Open")
+}
+
+test "a sketch that's too small is refused, and the jar is kept" {
+  set_time_limit(300s)
+  tab = open_jar()
+  tab.click("Glass")
+  stroke(tab, [in_jar(30, 30), in_jar(33, 33)], 20ms)
+  expect tab.has_text(css("main"), "That's too small for a garden.") and tab.is_visible("Open")
+}
+
+test "turning shows the jar's other side, and carrying it to the shelf makes its mushrooms glow" {
+  set_time_limit(300s)
+  tab = open_jar()
+  tab.click("Turn")
+  wait(1s)
+  draw(tab)
+  expect along(tab, vec2(12, 38), vec2(7, 39)).count(Color.is_moss) >= 5
+  expect not along(tab, vec2(33, 37), vec2(42, 38)).any(Color.is_foxfire)
+
+  stroke(tab, [in_jar(32, 30), vec2(605, 110)], 700ms)
+  wait(2500ms)
+  draw(tab)
+  expect color(tab, in_jar(-4, 15)).brightness() < 50  // This was the window.
+  expect along(tab, vec2(33, 37), vec2(42, 38)).any(Color.is_foxfire)
+}
+
+fn Color.is_foxfire(self) -> Bool { @b > 140 and @b > @r + 40 and @g > @b }

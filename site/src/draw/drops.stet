@@ -9,10 +9,11 @@ import ./stage { Stage }
 // A drop is drawn out by `stretch`, with its tail toward `up`.
 pub data Drop { at: Vec2, radius: F32, up: Vec2 = vec2(0, -1), stretch: F32 = 1 }
 
-pub fn in_jar(jar: Jar) -> List<Drop> {
+// `lift` is how far the lid is raised.
+pub fn in_jar(jar: Jar, lift: F32) -> List<Drop> {
   var found = List<Drop>()
   for k, weight in jar.water.beads {
-    if weight > 0 { found.push(bead(jar, k)) }
+    if weight > 0 { found.push(bead(jar, k, lift)) }
   }
 
   for k, weight in jar.water.drips {
@@ -28,10 +29,10 @@ pub fn in_jar(jar: Jar) -> List<Drop> {
 fn radius_of(weight: Size) -> F32 { min((F32(weight) / level_grip).cbrt() * 0.95, 1.3) }
 
 // A bead trails back along the glass while it runs, and sags while it hangs.
-fn bead(jar: Jar, k: Int) -> Drop {
+fn bead(jar: Jar, k: Int, lift: F32) -> Drop {
   (pane, radius) = (jar.glass.panes[k], radius_of(jar.water.beads[k]))
   uphill = (pane.at - jar.glass.panes[jar.glass.downhill(k)].at).normalize()
-  at = jar.beads.position(jar.glass, k)
+  at = jar.beads.position(jar.glass, k) - vec2(0, if glass.is_lid(k) { lift } else { 0 })
   match uphill {
     some(up) => Drop { at: at + pane.inward * (0.35 + radius * 0.5), radius, up, stretch: 1.4 }
     none => Drop { at: at + vec2(0, 0.35 + radius * radius), radius, stretch: 0.8 + radius * 0.55 }

@@ -18,7 +18,10 @@ pub fn seen_through(room: Texture, place: Vec2, maps: Maps, stage: Stage) -> Rgb
   under = (place - stage.stance.foot) / vec2(27, 1.6)
   shadow = 1 - exp(-under.x.powi(4) - under.y * under.y) * 0.7
   if edge > 0 { return room.sample(stage.on_screen(place)).rgb() * shadow }
-  bent = stage.stance.to_room(at + maps.outward(at) * (exp(edge / 2.2) * 5))
+
+  // The flat base bends nothing, or the wood beneath it would muddy a pond.
+  bend = maps.outward(at).min(vec2(1, 0)) * (exp(edge / 2.2) * 5)
+  bent = stage.stance.to_room(at + bend)
   room.sample(stage.on_screen(bent)).rgb() * rgb(0.4, 0.48, 0.52)
 }
 

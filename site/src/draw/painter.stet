@@ -15,6 +15,7 @@ import ./figures { cover }
 import ./foliage { Foliage }
 import ./furniture
 import ./glazing { Rim }
+import ./guides { Guide }
 import ./maps { Maps, extent }
 import ./mist
 import ./moss { Cushion }
@@ -41,6 +42,14 @@ pub fn Painter.draw(edit self, world: World, canvas: HTMLCanvasElement) {
     pass.camera = stage.jar_view()
     @draw_contents(edit pass, world.jar, maps, stage)
     draw_glass(edit pass, world, maps, stage)
+
+    // The old jar fades while a new one is being drawn.
+    if not world.sketch.is_empty() {
+      pass.fill_with_alpha(:alpha, pixel => room.sample(pixel.uv).rgb().with_alpha(0.92))
+    }
+
+    pass.camera = stage.view
+    draw_each(edit pass, guides.in_world(world), Guide.quad, Guide.color_at)
   })
 
   frame.render_to_screen(black, (edit pass) => pass.fill(pixel => {
@@ -84,11 +93,11 @@ fn Painter.draw_contents(self, edit pass: RenderPass, jar: Jar, maps: Maps, stag
 
 fn draw_glass(edit pass: RenderPass, world: World, maps: Maps, stage: Stage) {
   vessel = world.jar.vessel
-  rim = Rim { left: vessel.lid_point(0), right: vessel.lid_point(lid_points - 1), lift: 0 }
+  rim = Rim { left: vessel.lid_point(0), right: vessel.lid_point(lid_points - 1), lift: world.lift }
   draw_layer(edit pass, at => mist.dew_at(at, maps, stage))
   draw_each(
     edit pass,
-    drops.in_jar(world.jar),
+    drops.in_jar(world.jar, world.lift),
     drop => drop.quad(),
     (drop, at) => drop.color_at(at, stage),
   )

@@ -1,0 +1,120 @@
+// The page's state. It steps the world 60 times a second, draws it on each frame, and passes it
+// whatever the person does.
+import browser
+import gpu
+import graphics
+import shading { Vec2, vec2 }
+import widgets/toasts
+import ./draw/painter { Painter }
+import ./rules/room { Perch }
+import ./rules/vessel { Vessel }
+import ./tools { Tool }
+import ./world { World }
+
+const step_seconds = 1.0 / 60.0
+
+pub var world = World()
+pub var has_gpu: Bool? = none
+var screen: HTMLCanvasElement? = none
+
+// The finger or mouse that's down. Any others are ignored until it's lifted.
+var pointer: Int? = none
+
+pub fn attach(canvas: HTMLCanvasElement) { @screen = canvas }
+
+// A browser may take its GPU away, as after a long sleep. The jar is kept on the CPU, and waits.
+task find_gpu {
+  loop {
+    @has_gpu = await gpu.start()
+    if @has_gpu == true {
+      await gpu.lost()
+      @has_gpu = none
+    }
+
+    await sleep(2s)
+  }
+}
+
+task play {
+  run while @has_gpu == true and @screen is some(canvas)
+
+  var painter = Painter()
+  var last_frame = await Window.next_frame(), unspent = step_seconds / 4.0
+  loop {
+    now = await Window.next_frame()
+
+    // Steps are all the same length. A hidden tab gets no frames, so the gap is limited.
+    unspent = min(unspent + (now - last_frame) / 1000.0, 4.25 * step_seconds)
+    last_frame = now
+    graphics.resize_to_display(canvas, most_pixels: 3_000_000)
+    @world.aspect = F32(canvas.width) / F32(max(canvas.height, 1))
+    while unspent >= step_seconds {
+      @world.step()
+      unspent -= step_seconds
+    }
+
+    painter.draw(@world, canvas)
+  }
+}
+
+// ## The pointer
+
+fn place_of(event: PointerEvent) -> Vec2 {
+  vec2(F32(event.x / max(event.width, 1.0)), F32(event.y / max(event.height, 1.0)))
+}
+
+pub fn press(event: PointerEvent) {
+  if event.button != 0 or (@pointer else event.id) != event.id { return }
+  @pointer = event.id
+  @world.start_press(place_of(event))
+}
+
+pub fn drag(event: PointerEvent) {
+  if @pointer == event.id { @world.drag(place_of(event)) }
+}
+
+pub fn release(event: PointerEvent) {
+  if @pointer != event.id { return }
+  @pointer = none
+  sketch = @world.end_press() else return
+  match Vessel.from_sketch(sketch) {
+    some(vessel) => start_over(vessel)
+    none => toasts.show("That's too small for a garden. Try a large U, or a circle.")
+  }
+}
+
+pub fn cancel() {
+  @pointer = none
+  @world.cancel_press()
+}
+
+// ## The controls
+
+pub action start_over(vessel: Vessel) {
+  overlap if running
+
+  replaced = @world.start_over(vessel)
+  if await toasts.show_with_button("You've begun a new jar.", "Undo") {
+    @world.jar = replaced
+    @world.choose(:hand)
+  }
+}
+
+pub type Command = choose(Tool) | send_to(Perch) | pour | open_or_seal | turn | look_around | hurry
+
+pub fn run(command: Command) {
+  match command {
+    :choose(tool) => @world.choose(tool)
+    :send_to(perch) => @world.carriage.send_to(perch)
+    :pour => if not @world.jar.add_measure() { toasts.show("The jar can't hold any more.") }
+    :open_or_seal => {
+      @world.jar.set_lid(not @world.jar.water.is_shut)
+
+      // Any other tool might open the jar again at the next touch.
+      if @world.jar.water.is_shut { @world.choose(:hand) }
+    }
+    :turn => @world.carriage.turn_around()
+    :look_around => @world.shows_room = not @world.shows_room
+    :hurry => @world.is_fast = not @world.is_fast
+  }
+}

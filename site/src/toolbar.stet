@@ -1,0 +1,66 @@
+// The controls along the bottom of the window.
+import icons { Drawing, Icon }
+import ./rules/shapes { Shape }
+import ./session { Command }
+import ./tools { Tool }
+
+table icon_of(tool: Tool) -> Drawing {
+  :hand   => icons.hand
+  :lid    => icons.spline
+  :glass  => icons.pencil
+  :soil   => icons.mountain
+  :gravel => icons.grip
+  :stone  => icons.pentagon
+  :dig    => icons.shovel
+  :sow    => icons.sprout
+}
+
+pub view Toolbar() {
+  live tool = session.world.tool
+  live is_shut = session.world.jar.water.is_shut
+  live shows_room = session.world.shows_room
+  live is_fast = session.world.is_fast
+
+  <footer class="toolbar">
+    <p class="hint">
+      <span>{@tool.hint}</span>
+      if @tool == :glass {
+        for shape in Shape.all {
+          <button class="small" on.click={session.start_over(shape.vessel())}>{shape.label}</button>
+        }
+      }
+    </p>
+    <div class="trays">
+      <div class="tray" role="group" aria-label="Tools">
+        for choice in Tool.all {
+          <Control
+            label={choice.label}
+            icon={icon_of(choice)}
+            command={:choose(choice)}
+            is_on={@tool == choice}
+          />
+        }
+      </div>
+      <div class="tray" role="group" aria-label="The jar">
+        <Control label="Water" icon={icons.droplet} command={:pour}/>
+        <Control
+          label={if @is_shut { "Open" } else { "Seal" }}
+          icon={if @is_shut { icons.lock_open } else { icons.lock }}
+          command={:open_or_seal}
+        />
+        <Control label="Turn" icon={icons.arrow_left_right} command={:turn}/>
+      </div>
+      <div class="tray" role="group" aria-label="The view">
+        <Control label="Room" icon={icons.armchair} command={:look_around} is_on={@shows_room}/>
+        <Control label="Faster" icon={icons.fast_forward} command={:hurry} is_on={@is_fast}/>
+      </div>
+    </div>
+  </footer>
+}
+
+view Control(label: Str, icon: Drawing, command: Command, is_on: Bool? = none) {
+  <button class="ghost" aria-pressed={is_on} on.click={session.run(command)}>
+    <Icon name={icon}/>
+    {label}
+  </button>
+}

@@ -20,3 +20,26 @@ canvas.using-lid { cursor: ns-resize; }
 .tray button { flex-direction: column; gap: 3px; width: clamp(40px, 5.8vw, 58px); height: 52px; padding: 0; border-radius: 10px; font-size: 11.5px; color: var(--ink); }
 .tray svg { width: 20px; height: 20px; }
 .tray button[aria-pressed=true] { color: #20180a; background: var(--brass); }
+
+.label { position: fixed; inset: 12px 12px auto auto; display: grid; gap: 12px; width: 228px; padding: 14px; border-radius: 14px; font-size: 13px; font-variant-numeric: tabular-nums; background: var(--smoke); pointer-events: none; transition: opacity 0.4s; }
+.label :is(h1, p, dl, dd) { margin: 0; }
+.label h1 { font: italic 21px/1.2 Georgia, serif; color: var(--brass); }
+.label select { width: 100%; margin-top: 8px; font-size: 13px; pointer-events: auto; }
+.conditions, .state, .ends { font-size: 12px; color: var(--faint); }
+.state.open { color: var(--brass); }
+.water { display: block; }
+.water div, .census p { display: flex; justify-content: space-between; }
+.water dt { font: inherit; color: inherit; }
+.water div:last-child { margin-top: 3px; padding-top: 3px; border-top: 1px solid #fff3; font-weight: 600; }
+.moisture { position: relative; height: 5px; margin: 1px 0 5px; border-radius: 3px; background: #fff2; }
+.moisture span { position: absolute; inset-block: 0; border-radius: 3px; }
+.kind-moss { background: #b4c93a; }
+.kind-fern { background: #3fb873; }
+.kind-mushroom { background: #f0703c; }
+
+/* In a tall window, the label goes across the top. */
+@media (max-aspect-ratio: 1) {
+  .label { inset: 6px 6px auto; grid-template-columns: 1fr 1fr; gap: 4px 16px; width: auto; padding: 8px 12px; }
+  .label header { display: grid; grid-column: 1 / -1; grid-template-columns: 1fr auto; }
+  .label select { grid-area: 1 / 2 / 3; margin: 0; }
+}

@@ -1,6 +1,7 @@
 // The page: a canvas that fills the window, with the controls laid over it.
 import browser
 import widgets/toasts
+import ./label { Label }
 import ./session
 import ./toolbar { Toolbar }
 
@@ -21,6 +22,7 @@ view Page() {
     if session.has_gpu == false {
       <p class="apology">"This page needs WebGPU."</p>
     } else {
+      <Label/>
       <Toolbar/>
     }
     <toasts.ToastList/>

@@ -172,3 +172,55 @@ test "turning shows the jar's other side, and carrying it to the shelf makes its
 }
 
 fn Color.is_foxfire(self) -> Bool { @b > 140 and @b > @r + 40 and @g > @b }
+
+// The label's five figures, in tenths of a milliliter.
+fn water_shown(tab: BrowserTab) -> List<Int> {
+  tab.texts(css(".water dd")).map(text => text.replace(".", "").replace(" ml", "").to_int() else -1)
+}
+
+test "the label's figures add up to the same total until the lid is opened" {
+  set_time_limit(300s)
+  tab = open_jar()
+  first = water_shown(tab)
+  expect first[2] > first[0] > first[3] > first[1] > 0
+  expect tab.texts(css(".state")) == ["Sealed. No water gets in or out."]
+  expect not tab.texts(css(".census b")).has("0")
+
+  tab.type("Place", "By the stove")
+  tab.click("Faster")
+  wait(3s)
+  later = water_shown(tab)
+  expect later[0] != first[0] and later[..4].sum() == later[4] == first[4]
+  expect tab.has_text(css(".conditions"), "Day 1, 11:00 · glass 2")
+
+  tab.click("Open")
+  wait(1s)
+  expect water_shown(tab)[4] < first[4] and tab.is_visible("Open, and drying. Seal it.")
+
+  tab.click("Glass")
+  tab.click("Globe")
+  wait(300ms)
+  expect water_shown(tab) == [0, 0, 0, 0, 0] and tab.is_visible("It needs soil.")
+  expect tab.texts(css(".census b")) == ["0", "0", "0"]
+}
+
+test "the jar outlasts the loss of the GPU" {
+  set_time_limit(300s)
+  tab = open_jar()
+  tab.click("Turn")
+  tab.lose_gpu(missing_for: 1s)
+  wait(3500ms)
+  draw(tab)
+  expect along(tab, vec2(12, 38), vec2(7, 39)).count(Color.is_moss) >= 5
+}
+
+test "the climate view shows cool air under the dip, warm air over the stone, and what each soil suits" {
+  set_time_limit(300s)
+  tab = open_jar()
+  tab.click("Climate")
+  wait(20s)
+  draw(tab)
+  (cool, warm) = (color(tab, in_jar(24, 25)), color(tab, in_jar(46, 29)))
+  expect cool.b > cool.r + 50 and warm.r > warm.b + 50
+  expect color(tab, in_jar(52, 44)).is_moss() and color(tab, in_jar(27, 45)).is_cap()
+}

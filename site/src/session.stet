@@ -6,6 +6,7 @@ import graphics
 import shading { Vec2, vec2 }
 import widgets/toasts
 import ./draw/painter { Painter }
+import ./report { Report }
 import ./rules/room { Perch }
 import ./rules/vessel { Vessel }
 import ./tools { Tool }
@@ -14,6 +15,7 @@ import ./world { World }
 const step_seconds = 1.0 / 60.0
 
 pub var world = World()
+pub var latest = Report(@world)
 pub var has_gpu: Bool? = none
 var screen: HTMLCanvasElement? = none
 
@@ -54,6 +56,14 @@ task play {
     }
 
     painter.draw(@world, canvas)
+  }
+}
+
+// Figures that changed on every frame would be too quick to read.
+task take_readings {
+  loop {
+    await sleep(250ms)
+    @latest = Report(@world)
   }
 }
 
@@ -100,7 +110,7 @@ pub action start_over(vessel: Vessel) {
   }
 }
 
-pub type Command = choose(Tool) | send_to(Perch) | pour | open_or_seal | turn | look_around | hurry
+pub type Command = choose(Tool) | send_to(Perch) | pour | open_or_seal | turn | look_around | show_climate | hurry
 
 pub fn run(command: Command) {
   match command {
@@ -115,6 +125,7 @@ pub fn run(command: Command) {
     }
     :turn => @world.carriage.turn_around()
     :look_around => @world.shows_room = not @world.shows_room
+    :show_climate => @world.shows_climate = not @world.shows_climate
     :hurry => @world.is_fast = not @world.is_fast
   }
 }

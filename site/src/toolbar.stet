@@ -19,6 +19,7 @@ pub view Toolbar() {
   live tool = session.world.tool
   live is_shut = session.world.jar.water.is_shut
   live shows_room = session.world.shows_room
+  live shows_climate = session.world.shows_climate
   live is_fast = session.world.is_fast
 
   <footer class="toolbar">
@@ -52,6 +53,7 @@ pub view Toolbar() {
       </div>
       <div class="tray" role="group" aria-label="The view">
         <Control label="Room" icon={icons.armchair} command={:look_around} is_on={@shows_room}/>
+        <Control label="Climate" icon={icons.thermometer} command={:show_climate} is_on={@shows_climate}/>
         <Control label="Faster" icon={icons.fast_forward} command={:hurry} is_on={@is_fast}/>
       </div>
     </div>

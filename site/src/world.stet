@@ -22,6 +22,7 @@ pub type World {
   pub aspect: F32 = 1.6,
   pub is_fast: Bool = false,
   pub shows_room: Bool = false,
+  pub shows_climate: Bool = false,
   pub readonly tool: Tool = :hand,
   pub readonly camera: Camera,
   pub readonly seconds: F64 = 0.0,

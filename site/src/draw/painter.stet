@@ -8,6 +8,7 @@ import ../rules/jar { Jar }
 import ../rules/vessel { lid_points }
 import ../world { World }
 import ./backdrop
+import ./climate { Gust }
 import ./drops
 import ./earth { Boulder }
 import ./ferns { Frond }
@@ -41,6 +42,7 @@ pub fn Painter.draw(edit self, world: World, canvas: HTMLCanvasElement) {
     pass.fill(pixel => glazing.seen_through(room, pixel.position_2d(), maps, stage))
     pass.camera = stage.jar_view()
     @draw_contents(edit pass, world.jar, maps, stage)
+    if world.shows_climate { draw_climate(edit pass, world.jar, maps, stage) }
     draw_glass(edit pass, world, maps, stage)
 
     // The old jar fades while a new one is being drawn.
@@ -89,6 +91,12 @@ fn Painter.draw_contents(self, edit pass: RenderPass, jar: Jar, maps: Maps, stag
   draw_layer(edit pass, at => earth.color_at(at, maps, stage))
   draw_inside(edit pass, maps, cushions, Cushion.quad, (cushion, at) => cushion.color_at(at, stage))
   draw_inside(edit pass, maps, spores, Mote.quad, Mote.color_at)
+}
+
+fn draw_climate(edit pass: RenderPass, jar: Jar, maps: Maps, stage: Stage) {
+  middle = jar.heat.mean_of_air(jar.ground)
+  draw_layer(edit pass, at => climate.color_at(at, middle, maps))
+  draw_inside(edit pass, maps, climate.gusts(jar, stage.time), Gust.quad, Gust.color_at)
 }
 
 fn draw_glass(edit pass: RenderPass, world: World, maps: Maps, stage: Stage) {

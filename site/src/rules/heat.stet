@@ -23,6 +23,15 @@ pub fn Heat.new() -> Heat {
   Heat { cells: List.filled(cell_count, F32(19)), panes: List.filled(pane_count, F32(17)) }
 }
 
+pub fn Heat.mean_of_air(self, ground: Ground) -> F32 {
+  var sum: F32 = 0
+  for cell, fill in ground.fills {
+    if fill == :air { sum += @cells[cell] }
+  }
+
+  sum / F32(ground.fills.count(fill => fill == :air))
+}
+
 pub fn Heat.step(edit self, glass: Glass, ground: Ground, wind: Wind, stance: Stance, hour: Hour) {
   @warm_ground(ground, stance, hour)
   @cool_glass(glass, stance, hour)

@@ -1,0 +1,38 @@
+// What the page says about the world.
+import ./rules/room
+import ./rules/species { Species }
+import ./rules/tally { Tally }
+import ./world { World }
+
+// `plants` has a count for each species.
+pub data Report { clock: Text, status: Text, water: Tally, glass: Text, plants: List<Int> }
+
+pub fn Report.new(world: World) -> Report {
+  degrees = world.jar.heat.panes
+  Report {
+    clock: clock(world.seconds),
+    status: status(world),
+    water: Tally(world.jar.water),
+    glass: "{(degrees.min() else 0).to_fixed(0)} to {(degrees.max() else 0).to_fixed(0)} °C",
+    plants: Species.all.map(kind => world.jar.garden.count(kind)),
+  }
+}
+
+fn clock(seconds: F64) -> Text {
+  hours = (room.days_after(seconds) * 24.0).floor().to_int_clamped()
+  "Day {hours / 24 + 1}, {(hours % 24).zero_pad(2)}:00"
+}
+
+// While a jar is being made, this says what it needs next.
+fn status(world: World) -> Text {
+  jar = world.jar
+  if not jar.ground.fills.has(:soil) { return "It needs soil." }
+  if jar.to_pour > 0 { return "Pouring…" }
+  if jar.water.total == 0 { return "It needs a measure of water." }
+  if jar.water.is_shut { "Sealed. No water gets in or out." } else { "Open, and drying. Seal it." }
+}
+
+pub fn milliliters(tenths: Int) -> Text { "{tenths / 10}.{tenths % 10} ml" }
+
+expect clock(0.0) == "Day 1, 08:00" and clock(110.0) == "Day 2, 01:00"
+expect milliliters(4_207) == "420.7 ml" and milliliters(3) == "0.3 ml"

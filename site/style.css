@@ -17,11 +17,12 @@ canvas.using-lid { cursor: ns-resize; }
 .hint { display: flex; flex-wrap: wrap; gap: 6px; align-items: center; justify-content: center; margin: 0; padding: 4px 14px; border-radius: 16px; font-size: 14px; text-align: center; background: var(--smoke); }
 .trays { display: flex; flex-wrap: wrap; justify-content: center; gap: 6px 10px; }
 .tray { display: flex; padding: 4px; border-radius: 14px; background: var(--smoke); }
-.tray button { flex-direction: column; gap: 3px; width: clamp(40px, 5.8vw, 58px); height: 52px; padding: 0; border-radius: 10px; font-size: 11.5px; color: var(--ink); }
+.tray button { flex-direction: column; gap: 3px; width: clamp(44px, 5.8vw, 58px); height: 52px; padding: 0; border-radius: 10px; font-size: 11.5px; color: var(--ink); }
 .tray svg { width: 20px; height: 20px; }
 .tray button[aria-pressed=true] { color: #20180a; background: var(--brass); }
 
 .label { position: fixed; inset: 12px 12px auto auto; display: grid; gap: 12px; width: 228px; padding: 14px; border-radius: 14px; font-size: 13px; font-variant-numeric: tabular-nums; background: var(--smoke); pointer-events: none; transition: opacity 0.4s; }
+.label.faded { opacity: 0.15; }
 .label :is(h1, p, dl, dd) { margin: 0; }
 .label h1 { font: italic 21px/1.2 Georgia, serif; color: var(--brass); }
 .label select { width: 100%; margin-top: 8px; font-size: 13px; pointer-events: auto; }

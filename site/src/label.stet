@@ -7,9 +7,10 @@ import ./session
 pub view Label() {
   live water = session.latest.water
   live perch = session.world.carriage.perch()
+  live is_carried = session.world.carriage.is_held
   live is_open = not session.world.jar.water.is_shut
 
-  <aside class="label">
+  <aside class="label" class.faded={@is_carried}>
     <header>
       <h1>"Weather in a Jar"</h1>
       <p class="conditions">"{session.latest.clock} · glass {session.latest.glass}"</p>

@@ -24,7 +24,13 @@ pub view Toolbar() {
 
   <footer class="toolbar">
     <p class="hint">
-      <span>{@tool.hint}</span>
+      <span>
+        if @shows_climate and @tool == :hand {
+          "Blue air is cool, and orange is warm. Soil has the color of the plant that it suits."
+        } else {
+          {@tool.hint}
+        }
+      </span>
       if @tool == :glass {
         for shape in Shape.all {
           <button class="small" on.click={session.start_over(shape.vessel())}>{shape.label}</button>

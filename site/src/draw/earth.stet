@@ -9,7 +9,7 @@ import ./stage { Stage }
 
 const dry_soil = srgb(0xa07d57)
 const damp_soil = srgb(0x5b3d28)
-const wet_soil = srgb(0x281c19)
+const wet_soil = srgb(0x30231f)
 const slate = srgb(0x626a72)
 const sandstone = srgb(0xb09c80)
 const pond_color = srgb(0x2f8fa3)
@@ -63,7 +63,7 @@ fn pond(at: Vec2, maps: Maps, stage: Stage) -> Rgba {
   y = at.y + sin(at.x * 1.1 + stage.time * 2) * 0.04
   (here, above) =
     (maps.earth_at(vec2(at.x, floor(y) + 0.5)), maps.earth_at(vec2(at.x, floor(y) - 0.5)))
-  depth = fract(y) - 1 + here.flood + above.flood
+  depth = fract(y) - 1 + here.flood + smoothstep(0.03, 0.15, above.flood) * 1.3
   sheen = smoothstep(0.25, 0, abs(depth))
   shown = cover(-depth, stage.pixel) * smoothstep(0.03, 0.15, here.flood)
     * smoothstep(0.9, 0.5, maps.earth_at(at).soil)

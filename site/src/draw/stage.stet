@@ -45,7 +45,7 @@ pub fn Stage.light(self, at: Vec2) -> Rgb {
     + lamp_color * (
       @hour.lamplight(at) + @hour.lamp * 0.3 * exp(-(at - room.lamp_at).length() / 70)
     )
-    + fire_color * (flicker * exp(-(at - room.stove_at).length() / 42))
+    + fire_color * (flicker * exp(-(at - room.stove_at).length() / 58))
 }
 
 // Lets bright colors fade gently to white.

@@ -113,12 +113,12 @@ pub fn Ground.settle(edit self, edit water: Water, edit rng: random.Rng) {
   @is_at_rest = @fills == before and not @stones.any(stone => stone.is_falling)
 }
 
-// A grain falls straight down if it can, and otherwise to one side. It trades places with whatever
-// water was there.
+// A grain falls straight down if it can, or else rolls up to two cells aside. It trades places with
+// whatever water was there.
 fn Ground.tumble(edit self, cell: Cell, side: Int, edit water: Water) {
-  for offset in [0, side, -side] {
+  for offset in [0, side, -side, side * 2, -side * 2] {
     to = cell + columns + offset
-    if @fills[to] != :air { continue }
+    if @fills[to] != :air or (offset.abs() == 2 and @fills[cell + offset / 2] != :air) { continue }
     @fills.swap(cell, to)
     water.flow(:soil(cell), :soil(to), water.soil[cell] - water.soil[to])
     return

@@ -22,7 +22,7 @@ test "poured soil falls into a heap, and takes its water along" {
 
   settle_fully(edit ground, edit water)
   expect ground.fills.count(fill => fill == :soil) == 9
-  expect ground.surface(32) == grid.cell(32, 50) and ground.surface(20) is none
+  expect ground.surface(32) == grid.cell(32, 51) and ground.surface(20) is none
   for cell, fill in ground.fills {
     expect water.soil[cell] == (if fill == :soil { 7 } else { 0 })
   }

@@ -101,6 +101,7 @@ pub fn Vessel.contains(self, at: Vec2) -> Bool {
 // Draws the lid part of the way to a point, as if the glass were soft. Pulling down makes a wide
 // funnel, which gathers drops from far around, and pushing up makes a dome.
 pub fn Vessel.pull_lid(edit self, toward: Vec2) {
+  if not @is_between_walls(vec2(toward.x, F32(@rim))) { return }
   height = (F32(@rim) - toward.y).clamp(-lid_travel, lid_travel)
   for k in 1..lid_points - 1 {
     x = @lid_point(k).x

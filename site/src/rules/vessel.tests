@@ -53,3 +53,9 @@ test "the lid can't be pushed through a wall" {
   for _ in 0..50 { funnel.pull_lid(vec2(8, 50)) }
   for k in 1..lid_points - 1 { expect funnel.is_between_walls(funnel.lid_point(k)) }
 }
+
+test "a pull beside the jar leaves the lid alone" {
+  var vessel = Shape.flask.vessel()
+  vessel.pull_lid(vec2(15, 50))
+  expect vessel == Shape.flask.vessel()
+}

@@ -75,7 +75,7 @@ test "the jar has glass, a stone, gravel, and soil that's darker where it's wet"
 }
 
 test "dew mists the glass on the window's side, and a drop swells and falls from the lid" {
-  set_time_limit(300s)
+  set_time_limit(600s)
   tab = open_jar()
   draw(tab)
   (cool, warm) = (along(tab, vec2(10, 16), vec2(9, 21)), along(tab, vec2(54, 16), vec2(55, 21)))

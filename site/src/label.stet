@@ -34,7 +34,11 @@ pub view Label() {
       for kind in Species.all {
         <p><span>{kind.label}</span><b>{session.latest.plants[Int(kind)]}</b></p>
         <div class="moisture" role="img" aria-label="{kind.driest} to {kind.wettest}% moisture">
-          <span class="kind-{kind.name}" style.left="{kind.driest}%" style.right="{100 - kind.wettest}%"></span>
+          <span
+            class="kind-{kind.name}"
+            style.left="{kind.driest}%"
+            style.right="{100 - kind.wettest}%"
+          ></span>
         </div>
       }
       <p class="ends"><span>"dry soil"</span><span>"wet soil"</span></p>

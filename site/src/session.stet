@@ -110,7 +110,15 @@ pub action start_over(vessel: Vessel) {
   }
 }
 
-pub type Command = choose(Tool) | send_to(Perch) | pour | open_or_seal | turn | look_around | show_climate | hurry
+pub type Command =
+  | choose(Tool)
+  | send_to(Perch)
+  | pour
+  | open_or_seal
+  | turn
+  | look_around
+  | show_climate
+  | hurry
 
 pub fn run(command: Command) {
   match command {

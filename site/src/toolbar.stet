@@ -59,7 +59,12 @@ pub view Toolbar() {
       </div>
       <div class="tray" role="group" aria-label="The view">
         <Control label="Room" icon={icons.armchair} command={:look_around} is_on={@shows_room}/>
-        <Control label="Climate" icon={icons.thermometer} command={:show_climate} is_on={@shows_climate}/>
+        <Control
+          label="Climate"
+          icon={icons.thermometer}
+          command={:show_climate}
+          is_on={@shows_climate}
+        />
         <Control label="Faster" icon={icons.fast_forward} command={:hurry} is_on={@is_fast}/>
       </div>
     </div>

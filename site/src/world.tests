@@ -61,3 +61,9 @@ test "a tool that misses the jar doesn't break its seal" {
   hold(edit world, each(Tool.all), each(vec2(-9, 30), vec2(30, 58), vec2(30, 1)), 3)
   expect world.jar.water.is_shut
 }
+
+test "a tool that puts something in, or takes it out, opens the lid" {
+  var world = World()
+  hold(edit world, each(Tool.soil, Tool.gravel, Tool.stone, Tool.dig, Tool.sow), vec2(20, 28), 3)
+  expect not world.jar.water.is_shut
+}

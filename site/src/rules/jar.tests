@@ -1,6 +1,7 @@
 import ./nursery { planted_jar }
 import ./room { Perch }
 import ./shapes { Shape }
+import ./tally { Tally }
 
 const on_sill = Stance { foot: vec2(172, 162) }
 const under_lamp = Stance { foot: vec2(275, 184) }
@@ -56,6 +57,84 @@ test "the first jar still has weather, and all three plants, after five days" {
   run_for(edit jar, 880, on_sill)
   for kind in Species.all { expect jar.garden.count(kind) >= 5 }
   expect jar.water.beads.any(weight => weight > 0)
+  expect Tally(jar.water).total == 3748 and water_outside(jar) == 0
+}
+
+const day = 160
+
+fn hold_soil(edit jar: Jar, at: Vec2, seconds: Int) {
+  for _ in 0..seconds * steps_a_second {
+    jar.add_grains(at, :soil)
+    jar.step(on_sill, Hour.after(0.0))
+  }
+}
+
+// An empty vessel, with level soil up to this many cells above its floor.
+fn filled(vessel: Vessel, depth: Int) -> Jar {
+  var jar = Jar.empty(vessel)
+  for cell in (grid.floor_row - depth) * columns..cell_count { jar.ground.add_grain(cell, :soil) }
+  jar
+}
+
+fn water_and_seal(edit jar: Jar) {
+  expect jar.add_measure()
+  while jar.to_pour > 0 { jar.step(on_sill, Hour.after(0.0)) }
+  jar.set_lid(true)
+}
+
+fn water_outside(jar: Jar) -> Int {
+  var sum = 0
+  for cell in 0..cell_count {
+    if jar.vessel.contains(grid.center(cell)) { continue }
+    sum += jar.water.vapor[cell] + jar.water.soil[cell]
+  }
+
+  sum
+}
+
+fn expect_to_keep_its_water(edit jar: Jar, days: Int) {
+  sealed = jar.water.total
+  for _ in 0..days {
+    run_for(edit jar, day, on_sill)
+    expect water_outside(jar) == 0 and jar.water.total == sealed
+  }
+
+  expect jar.water.in_air() < 60 * units_per_ml
+}
+
+test "a flask with soil heaped against its shoulders keeps its water for fifteen days" {
+  set_time_limit(300s)
+  var jar = Jar.empty(Shape.flask.vessel())
+  hold_soil(edit jar, vec2(32, 16), 8)
+  water_and_seal(edit jar)
+  expect_to_keep_its_water(edit jar, 15)
+}
+
+test "an hourglass keeps its water for fifteen days" {
+  set_time_limit(300s)
+  sketch = [vec2(-28, 0), vec2(-6, 20), vec2(-28, 42), vec2(28, 42), vec2(6, 20), vec2(28, 0)]
+  var jar = Jar.empty(Vessel.from_sketch(sketch) else panic("refused"))
+  hold_soil(edit jar, vec2(32, 24), 4)
+  water_and_seal(edit jar)
+  expect_to_keep_its_water(edit jar, 15)
+}
+
+test "a jar that's filled to its shoulders keeps its water for five days" {
+  set_time_limit(120s)
+  var jar = filled(Shape.jar.vessel(), 26)
+  water_and_seal(edit jar)
+  expect_to_keep_its_water(edit jar, 5)
+}
+
+test "an open flask loses water, and its total shows all of the loss" {
+  set_time_limit(120s)
+  var jar = Jar.empty(Shape.flask.vessel())
+  hold_soil(edit jar, vec2(32, 16), 8)
+  water_and_seal(edit jar)
+  poured = jar.water.total
+  jar.set_lid(false)
+  run_for(edit jar, day, on_sill)
+  expect water_outside(jar) == 0 and jar.water.total < poured
 }
 
 test "a measure goes in whole, and a full jar refuses another" {

@@ -30,6 +30,9 @@ pub fn Beads.step(
   edit drips: Drips,
   edit rng: random.Rng,
 ) {
+  proved require ground.reaches(glass)
+  claim if ground.encloses(old water) { ground.encloses(water) }
+
   for pane in 0..pane_count {
     (cell, is_on_floor) = (glass.panes[pane].cell, pane == 0 or pane == pane_count - 1)
     if ground.fills[cell] != :air or water.soil[cell] > level_grip or is_on_floor {

@@ -31,6 +31,9 @@ pub fn Drips.launch(edit self, at: Vec2) -> DripId {
 }
 
 pub fn Drips.step(edit self, glass: Glass, ground: Ground, edit water: Water) {
+  proved require ground.reaches(glass)
+  claim if ground.encloses(old water) { ground.encloses(water) }
+
   for edit splash in @splashes { splash.age += 1 }
   @splashes.retain(splash => splash.age < splash_steps)
   for id in 0..drip_count {

@@ -54,6 +54,7 @@ pub fn Garden.sprout(edit self, seed: Seed, ground: Ground, water: Water) {
 
 // A plant drinks and grows while its bed suits it. Otherwise it gives its water back, and dies.
 pub fn Garden.grow(edit self, ground: Ground, edit water: Water) {
+  claim if ground.encloses(old water) { ground.encloses(water) }
   claim every plot in 0..plot_count {
     @plants[plot] is none or @plants[plot]?.kind == (old @plants)[plot]?.kind
   }
@@ -66,6 +67,9 @@ pub fn Garden.grow(edit self, ground: Ground, edit water: Water) {
 }
 
 fn Plant.live(edit self, plot: Plot, ground: Ground, edit water: Water) {
+  require ground.fills[@root] != :outside  // The lid can't be pulled down as far as the ground.
+  claim if ground.encloses(old water) { ground.encloses(water) }
+
   if ground.surface(plot / 2) != @root {
     water.move_all(:plant(plot), :soil(@root))  // It has been buried or dug up.
     return

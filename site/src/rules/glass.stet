@@ -17,6 +17,8 @@ pub data Pane { at: Vec2, inward: Vec2, width: F32, cell: Cell, depth: Int, grip
 pub type Glass { pub readonly panes: List<Pane> where it.size == pane_count }
 
 pub fn Glass.new(vessel: Vessel) -> Glass {
+  claim every pane in result.panes { vessel.contains(grid.center(pane.cell)) }
+
   points = wall(vessel, y => vessel.left_at(y))
     + List.filled_by(lid_points, k => vessel.lid_point(k))
     + wall(vessel, y => vessel.right_at(y)).reversed()
@@ -57,13 +59,15 @@ fn wall(vessel: Vessel, x_at: fn(F32) -> F32) -> List<Vec2> {
 
 // A fold of glass can be too tight to have a cell of its own, and then it borrows one further in.
 fn cell_within(vessel: Vessel, at: Vec2, inward: Vec2) -> Cell {
+  claim vessel.contains(grid.center(result))
+
   heart = vec2(F32(grid.middle_column), F32(vessel.rim + floor_row) / 2)
-  for k in 1..40 {
-    cell = grid.cell_at((at + inward * 0.6).mix(heart, F32(k - 1) / 40))
+  for k in 0..=40 {
+    cell = grid.cell_at((at + inward * 0.6).mix(heart, F32(k) / 40))
     if vessel.contains(grid.center(cell)) { return cell }
   }
 
-  grid.cell_at(heart)
+  panic("neither the walls nor the lid can reach the heart of a vessel")
 }
 
 // The more that glass overhangs, the less it can hold. A bead can't fall off glass that's under it.

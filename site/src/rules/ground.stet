@@ -1,6 +1,7 @@
 // What fills each cell of a jar. Soil and gravel tumble as grains, and a stone drops in one piece.
 import random
 import shading { Vec2, vec2 }
+import ./glass { Glass }
 import ./grid { Cell, Column, cell_count, columns }
 import ./vessel { Vessel, lid_travel }
 import ./water { Water }
@@ -44,9 +45,37 @@ pub fn Ground.new(vessel: Vessel) -> Ground {
 
 // Makes the air follow a lid that has been reshaped.
 pub fn Ground.fit(edit self, vessel: Vessel) {
+  claim @fits(vessel)
+
   for cell in 0..cell_count {
     if @fills[cell].is_solid { continue }
     @fills[cell] = if vessel.contains(grid.center(cell)) { :air } else { :outside }
+  }
+}
+
+// No vapor or liquid is in a cell that's outside the glass.
+pub spec fn Ground.encloses(self, water: Water) -> Bool {
+  every cell in 0..cell_count {
+    @fills[cell] != :outside or (water.vapor[cell] == 0 and water.soil[cell] == 0)
+  }
+}
+
+// Every pane has a cell inside the jar to give its water to.
+pub spec fn Ground.reaches(self, glass: Glass) -> Bool {
+  every pane in glass.panes { @fills[pane.cell] != :outside }
+}
+
+// The same cells are outside the glass.
+spec fn Ground.has_outline_of(self, other: Ground) -> Bool {
+  every cell in 0..cell_count {
+    (@fills[cell] == :outside) == (other.fills[cell] == :outside)
+  }
+}
+
+// No cell that the vessel contains is counted as outside it.
+pub spec fn Ground.fits(self, vessel: Vessel) -> Bool {
+  every cell in 0..cell_count {
+    @fills[cell] != :outside or not vessel.contains(grid.center(cell))
   }
 }
 
@@ -61,6 +90,8 @@ pub fn Ground.surface(self, column: Column) -> Cell? {
 
 // Puts a grain in a cell, if that's empty and below the brim.
 pub fn Ground.add_grain(edit self, cell: Cell, grain: Fill) {
+  require grain.is_solid
+
   if @fills[cell] != :air or cell / columns < @brim { return }
   @fills[cell] = grain
   @is_at_rest = false
@@ -87,6 +118,8 @@ fn cells_under(stone: Stone) -> List<Cell> {
 
 // Takes out grains and stones. They come out dry, since their water stays in the cell.
 pub fn Ground.dig(edit self, at: Vec2, radius: F32) {
+  claim @has_outline_of(old self)
+
   @lift_stones()
   @stones.retain(stone => not stone.covers(at))
   for cell in grid.cells_near(at, radius) {
@@ -99,6 +132,9 @@ pub fn Ground.dig(edit self, at: Vec2, radius: F32) {
 
 // Lets everything that's loose fall by one cell.
 pub fn Ground.settle(edit self, edit water: Water, edit rng: random.Rng) {
+  claim @has_outline_of(old self)
+  claim if (old self).encloses(old water) { @encloses(water) }
+
   if @is_at_rest { return }
   before = copy @fills
   for row in reverse 1..grid.floor_row {
@@ -116,6 +152,10 @@ pub fn Ground.settle(edit self, edit water: Water, edit rng: random.Rng) {
 // A grain falls straight down if it can, or else rolls up to two cells aside. It trades places with
 // whatever water was there.
 fn Ground.tumble(edit self, cell: Cell, side: Int, edit water: Water) {
+  proved require @fills[cell].is_solid
+  claim @has_outline_of(old self)
+  claim if (old self).encloses(old water) { @encloses(water) }
+
   for offset in [0, side, -side, side * 2, -side * 2] {
     to = cell + columns + offset
     if @fills[to] != :air or (offset.abs() == 2 and @fills[cell + offset / 2] != :air) { continue }
@@ -126,6 +166,8 @@ fn Ground.tumble(edit self, cell: Cell, side: Int, edit water: Water) {
 }
 
 fn Ground.lift_stones(edit self) {
+  claim @has_outline_of(old self)
+
   for edit fill in @fills {
     if fill == :stone { fill = :air }
   }
@@ -134,6 +176,8 @@ fn Ground.lift_stones(edit self) {
 // The lowest stones go first, so that others can rest on them. A stone only takes up cells of air,
 // and leaves the grains that it's bedded in to hold it up.
 fn Ground.lower_stones(edit self) {
+  claim @has_outline_of(old self)
+
   @stones.sort_by(stone => (stone.at.y * -100).to_int_clamped())
   for k in 0..@stones.size {
     lower = Stone { at: @stones[k].at + vec2(0, 1), radius: @stones[k].radius }

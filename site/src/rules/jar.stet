@@ -37,6 +37,9 @@ pub type Jar {
   rng: random.Rng = random.new(1),
   beat: Int = 0,
 }
+  // Whatever is done to a jar, open or shut, none of its water is left outside the glass.
+  claim @ground.encloses(@water)
+  claim @ground.reaches(@glass)
 
 pub fn Jar.new(
   take vessel: Vessel,
@@ -44,6 +47,8 @@ pub fn Jar.new(
   take water: Water,
   take garden: Garden,
 ) -> Jar {
+  proved require ground.fits(vessel) and ground.encloses(water)
+
   Jar { glass: Glass(vessel), vessel, ground, water, garden }
 }
 
@@ -115,13 +120,23 @@ pub fn Jar.pull_lid(edit self, toward: Vec2) {
   @vessel.pull_lid(toward)
   @glass = Glass(@vessel)
   @ground.fit(@vessel)
+  push_inside(@glass, @ground, edit @water)
+}
 
-  // The lid pushes water ahead of it, and leaves none outside.
+// The lid pushes water ahead of it, and leaves none outside.
+fn push_inside(glass: Glass, ground: Ground, edit water: Water) {
+  proved require ground.reaches(glass)
+  claim ground.encloses(water)
+
   for cell in 0..cell_count {
-    if @ground.fills[cell] == :outside and @water.vapor[cell] + @water.soil[cell] > 0 {
-      inside = @glass.panes[@glass.nearest(grid.center(cell))].cell
-      @water.move_all(:vapor(cell), :vapor(inside))
-      @water.move_all(:soil(cell), :soil(inside))
+    invariant every done in 0..cell {
+      ground.fills[done] != :outside or (water.vapor[done] == 0 and water.soil[done] == 0)
+    }
+
+    if ground.fills[cell] == :outside and water.vapor[cell] + water.soil[cell] > 0 {
+      inside = glass.panes[glass.nearest(grid.center(cell))].cell
+      water.move_all(:vapor(cell), :vapor(inside))
+      water.move_all(:soil(cell), :soil(inside))
     }
   }
 }

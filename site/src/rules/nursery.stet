@@ -26,6 +26,8 @@ pub fn planted_jar() -> Jar {
   var garden = Garden()
   for _ in 0..600 { garden.sprout(spores.dormant(edit rng), ground, water) }
   for plot, found in garden.plants {
+    invariant ground.encloses(water)
+
     plant = found else continue
     water.pour(:plant(plot), plant.kind.grown * min(30 + rng.below(130), 100) / 100)
   }
@@ -36,6 +38,8 @@ pub fn planted_jar() -> Jar {
 
 // Gravel, and then soil that rises to a stony hill on the right.
 fn landscape(vessel: Vessel) -> Ground {
+  claim result.fits(vessel)
+
   var ground = Ground(vessel)
   for cell in 0..cell_count {
     at = grid.center(cell)
@@ -51,6 +55,8 @@ fn landscape(vessel: Vessel) -> Ground {
 }
 
 fn dampen(ground: Ground, edit water: Water) {
+  claim if ground.encloses(old water) { ground.encloses(water) }
+
   for cell, fill in ground.fills {
     x = grid.center(cell).x
     wetness = 0.38 + bump(x, dip_x, 7) * 0.3 + bump(x, 12, 24) * 0.22

@@ -8,6 +8,8 @@ import ./water { Water }
 const wicking = 14
 
 pub fn step(ground: Ground, edit water: Water) {
+  claim if ground.encloses(old water) { ground.encloses(water) }
+
   for cell in reverse columns..cell_count - columns {
     fill = ground.fills[cell]
     if fill == :outside { continue }
@@ -32,12 +34,16 @@ fn loose(fill: Fill, liquid: Size) -> Int { max(liquid - fill.holds, 0) }
 fn room(fill: Fill, liquid: Size) -> Int { max(fill.capacity - liquid, 0) }
 
 fn drain(ground: Ground, edit water: Water, cell: Cell, below: Cell) {
+  claim if ground.encloses(old water) { ground.encloses(water) }
+
   free = loose(ground.fills[cell], water.soil[cell])
   falling = if ground.fills[below] == :soil { free.ceil_div(6) } else { free }
   water.move(:soil(cell), :soil(below), min(falling, room(ground.fills[below], water.soil[below])))
 }
 
 fn level(ground: Ground, edit water: Water, left: Cell, right: Cell) {
+  claim if ground.encloses(old water) { ground.encloses(water) }
+
   (left_fill, right_fill) = (ground.fills[left], ground.fills[right])
   (in_left, in_right) = (water.soil[left], water.soil[right])
   rightward = (loose(left_fill, in_left) - loose(right_fill, in_right)) / 3
@@ -47,6 +53,8 @@ fn level(ground: Ground, edit water: Water, left: Cell, right: Cell) {
 
 // Water wicks no faster than the poorer of the two cells can carry it.
 fn wick(ground: Ground, edit water: Water, from: Cell, to: Cell) {
+  claim if ground.encloses(old water) { ground.encloses(water) }
+
   (source, sink) = (ground.fills[from].holds, ground.fills[to].holds)
   if source == 0 or sink == 0 { return }
   difference = min(water.soil[from], source) * sink - min(water.soil[to], sink) * source
@@ -55,8 +63,12 @@ fn wick(ground: Ground, edit water: Water, from: Cell, to: Cell) {
 
 // Open water finds its level at once. A pond is a run of cells that have nowhere to drain to.
 fn level_ponds(ground: Ground, edit water: Water) {
+  claim if ground.encloses(old water) { ground.encloses(water) }
+
   var start = 0
   for cell in 0..cell_count - columns {
+    invariant start <= cell and every within in start..cell { ground.fills[within] == :air }
+
     below = cell + columns
     is_full = water.soil[below] > 0 and room(ground.fills[below], water.soil[below]) < 2000
     if ground.fills[cell] == :air and is_full { continue }

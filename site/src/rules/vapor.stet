@@ -72,6 +72,9 @@ pub fn condense(jar_glass: Glass, ground: Ground, heat: Heat, edit water: Water)
 
 // Vapor that reaches the mouth leaves the jar, if the lid is open.
 pub fn vent(jar_glass: Glass, edit water: Water) {
+  claim water.soil == old water.soil
+  claim every cell in 0..cell_count { water.vapor[cell] <= (old water).vapor[cell] }
+
   for k, pane in jar_glass.panes {
     if glass.is_lid(k) {
       water.escape(:vapor(pane.cell), water.vapor[pane.cell] / 128)

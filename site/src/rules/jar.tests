@@ -126,6 +126,21 @@ test "a jar that's filled to its shoulders keeps its water for five days" {
   expect_to_keep_its_water(edit jar, 5)
 }
 
+// No air in the room is as warm as 45 degrees, so vapor beyond this has had no way to become dew.
+fn has_trapped_vapor(jar: Jar) -> Bool {
+  jar.water.vapor.any(held => F32(held) > vapor.saturation(45))
+}
+
+test "plants in the gaps under a flat shoulder don't fill them with vapor" {
+  left = [vec2(-6, 0), vec2(-6, 30), vec2(-28, 42), vec2(-28, 44)]
+  sketch = left + left.reversed().map(point => point * vec2(-1, 1))
+  var jar = Jar.empty(Vessel.from_sketch(sketch) else panic("refused"))
+  hold_soil(edit jar, vec2(32, 16), 3)
+  water_and_seal(edit jar)
+  expect_to_keep_its_water(edit jar, 2)
+  expect not has_trapped_vapor(jar)
+}
+
 test "an open flask loses water, and its total shows all of the loss" {
   set_time_limit(120s)
   var jar = Jar.empty(Shape.flask.vessel())

@@ -1,3 +1,4 @@
+import ./helpers { any_vessel }
 import ./nursery { planted_jar }
 import ./room { Perch }
 import ./shapes { Shape }
@@ -139,6 +140,19 @@ test "plants in the gaps under a flat shoulder don't fill them with vapor" {
   water_and_seal(edit jar)
   expect_to_keep_its_water(edit jar, 2)
   expect not has_trapped_vapor(jar)
+}
+
+test "in any vessel, however it's filled, all the water stays part of the weather" (seed: u64) {
+  set_time_limit(300s)
+  var rng = random.new(seed)
+  var jar = filled(any_vessel(edit rng), rng.below(20))
+  for _ in 0..rng.below(4) {
+    hold_soil(edit jar, vec2(F32(27 + rng.below(10)), F32(20 + rng.below(30))), 1 + rng.below(3))
+  }
+
+  water_and_seal(edit jar)
+  run_for(edit jar, day, on_sill)
+  expect water_outside(jar) == 0 and not has_trapped_vapor(jar)
 }
 
 test "an open flask loses water, and its total shows all of the loss" {

@@ -70,6 +70,7 @@ pub fn Jar.step(edit self, stance: Stance, hour: Hour) {
     else => {}
   }
 
+  if @beat == 0 { vapor.clear_gaps(@glass, @ground, edit @water) }
   if @beat % (steps_a_second / garden.steps_a_second) == 0 { @tend_garden() }
   if not @water.is_shut {
     @sprinkle()

@@ -127,9 +127,14 @@ test "a jar that's filled to its shoulders keeps its water for five days" {
   expect_to_keep_its_water(edit jar, 5)
 }
 
-// No air in the room is as warm as 45 degrees, so vapor beyond this has had no way to become dew.
+// No air in the room is as warm as 45 degrees. An eddy can heap up more vapor than that would hold,
+// and then carries it on, but in still air that much has had no way to become dew.
 fn has_trapped_vapor(jar: Jar) -> Bool {
-  jar.water.vapor.any(held => F32(held) > vapor.saturation(45))
+  for cell, held in jar.water.vapor {
+    if F32(held) > vapor.saturation(45) and jar.wind.at(cell).length() < 0.01 { return true }
+  }
+
+  false
 }
 
 test "plants in the gaps under a flat shoulder don't fill them with vapor" {

@@ -70,6 +70,26 @@ pub fn condense(jar_glass: Glass, ground: Ground, heat: Heat, edit water: Water)
   }
 }
 
+// A gap in the ground, or between it and the glass, may have no pane to make dew on. Its vapor turns
+// to liquid where it is, or the plants there would fill it without end.
+pub fn clear_gaps(jar_glass: Glass, ground: Ground, edit water: Water) {
+  claim if ground.encloses(old water) { ground.encloses(water) }
+
+  var meets_pane = List.filled(cell_count, false)
+  var to_visit: List<Int> = jar_glass.panes.map(pane => pane.cell)
+  while to_visit.pop() is some(cell) {
+    if meets_pane[cell] or ground.fills[cell] != :air { continue }
+    meets_pane[cell] = true
+    to_visit.extend([cell - 1, cell + 1, cell - columns, cell + columns])
+  }
+
+  for cell in 0..cell_count {
+    if ground.fills[cell] == :air and not meets_pane[cell] {
+      water.move_all(:vapor(cell), :soil(cell))
+    }
+  }
+}
+
 // Vapor that reaches the mouth leaves the jar, if the lid is open.
 pub fn vent(jar_glass: Glass, edit water: Water) {
   claim water.soil == old water.soil

@@ -41,6 +41,12 @@ test "a drip that meets a wall runs on down it" {
   expect landing(Shape.bowl.vessel(), vec2(8, 16), 200_000) > 14
 }
 
+test "a drip from a wall that flares out along the floor reaches the floor" {
+  sketch = [vec2(-6, 0), vec2(-6, 38), vec2(-30, 44), vec2(30, 44), vec2(6, 38), vec2(6, 0)]
+  flared = Vessel.from_sketch(sketch) else panic("refused")
+  expect landing(flared, Glass(flared).panes[1].at, 200_000) < 16
+}
+
 test "light beads hang at the low point until together they're too heavy" {
   vessel = dipped()
   (glass, ground) = (Glass(vessel), Ground(vessel))

@@ -182,6 +182,16 @@ test "a measure goes in whole, and a full jar refuses another" {
   expect 15 < measures < 30
 }
 
+test "a lid that's pulled down past falling drips doesn't leave them above it" {
+  var jar = Jar.empty(Shape.jar.vessel())
+  expect jar.add_measure()
+  for _ in 0..20 { jar.step(on_sill, Hour.after(0.0)) }
+  for _ in 0..10 { jar.pull_lid(vec2(32, 30)) }
+  for id, weight in jar.water.drips {
+    expect weight == 0 or jar.vessel.contains(jar.drips.all[id].at)
+  }
+}
+
 type Spot = Int where -4 <= it < 68
 
 type Deed =

@@ -1,5 +1,6 @@
 import shading { vec2 }
 import ./grid
+import ./helpers { any_vessel, expect_drips_within_glass }
 import ./shapes { Shape }
 import ./vessel { Vessel }
 
@@ -45,6 +46,32 @@ test "a drip from a wall that flares out along the floor reaches the floor" {
   sketch = [vec2(-6, 0), vec2(-6, 38), vec2(-30, 44), vec2(30, 44), vec2(6, 38), vec2(6, 0)]
   flared = Vessel.from_sketch(sketch) else panic("refused")
   expect landing(flared, Glass(flared).panes[1].at, 200_000) < 16
+}
+
+test "a heavy bead on any pane of any vessel gets to the floor, and stays inside on its way" (
+  seed: u64,
+) {
+  set_time_limit(120s)
+  var rng = random.new(seed)
+  var vessel = any_vessel(edit rng)
+  for _ in 0..rng.below(4) {
+    toward = vec2(F32(rng.below(64)), F32(rng.below(40)))
+    for _ in 0..10 { vessel.pull_lid(toward) }
+  }
+
+  (glass, ground) = (Glass(vessel), Ground(vessel))
+  for pane in 0..pane_count {
+    var water = Water(), beads = Beads(), drips = Drips()
+    water.pour(:bead(pane), 400_000)
+    for _ in 0..3000 {
+      beads.step(glass, ground, edit water, edit drips, edit rng)
+      drips.step(glass, ground, edit water)
+      expect_drips_within_glass(vessel, drips, water)
+      if water.on_glass() + water.drips.sum() == 0 { break }
+    }
+
+    expect water.in_soil() == 400_000
+  }
 }
 
 test "light beads hang at the low point until together they're too heavy" {

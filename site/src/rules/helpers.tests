@@ -1,6 +1,9 @@
+import math { pi }
 import random
-import shading { Vec2, vec2 }
+import shading { Vec2, direction, vec2 }
+import ./drips { Drips }
 import ./vessel { Vessel }
+import ./water { Water }
 
 // A vessel of any height whose walls zigzag, so that it has waists, shoulders and ledges.
 pub fn any_vessel(edit rng: random.Rng) -> Vessel {
@@ -13,4 +16,19 @@ pub fn any_vessel(edit rng: random.Rng) -> Vessel {
   }
 
   Vessel.from_sketch(left + right.reversed()) else panic("it's large enough")
+}
+
+// The glass is only known to the nearest cell, so a drip or a stone may graze it by that much.
+pub fn is_within_glass(vessel: Vessel, at: Vec2) -> Bool {
+  for k in 0..16 {
+    if vessel.contains(at + direction(F32(k) * pi / 8)) { return true }
+  }
+
+  vessel.contains(at)
+}
+
+pub fn expect_drips_within_glass(vessel: Vessel, drips: Drips, water: Water) {
+  for id, weight in water.drips {
+    if weight > 0 { expect is_within_glass(vessel, drips.all[id].at) }
+  }
 }

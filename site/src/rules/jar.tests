@@ -1,4 +1,4 @@
-import ./helpers { any_vessel }
+import ./helpers { any_vessel, expect_drips_within_glass }
 import ./nursery { planted_jar }
 import ./room { Perch }
 import ./shapes { Shape }
@@ -228,5 +228,7 @@ test "whatever is done, water stays inside the glass, and is kept while the lid 
     for cell, fill in jar.ground.fills {
       if fill == :outside { expect jar.water.vapor[cell] + jar.water.soil[cell] == 0 }
     }
+
+    expect_drips_within_glass(jar.vessel, jar.drips, jar.water)
   }
 }

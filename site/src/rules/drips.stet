@@ -4,6 +4,7 @@ import shading { Vec2, vec2 }
 import ./glass { Glass }
 import ./grid
 import ./ground { Fill, Ground }
+import ./vessel { Vessel }
 import ./water { DripId, Water, drip_count }
 
 // In cells and steps. A drip never moves by a whole cell, so it can't pass through anything.
@@ -56,7 +57,22 @@ fn Drips.fall(edit self, id: DripId, glass: Glass, ground: Ground, edit water: W
     return
   }
 
-  // A wall that slopes in catches the drip. Overhanging glass is only brushed past.
+  // A wall that slopes in catches the drip. Overhanging glass is only brushed past, as far as the
+  // floor.
   pane = glass.nearest(drip.at)
-  if is_on_floor or glass.panes[pane].inward.y < 0.1 { water.move_all(:drip(id), :bead(pane)) }
+  if is_on_floor {
+    water.move_all(:drip(id), :soil(glass.panes[pane].cell))
+  } else if glass.panes[pane].inward.y < 0.1 {
+    water.move_all(:drip(id), :bead(pane))
+  }
+}
+
+// Drips that a moving lid has overtaken cling to it.
+pub fn Drips.catch_overtaken(self, vessel: Vessel, glass: Glass, edit water: Water) {
+  for id in 0..drip_count {
+    at = @all[id].at
+    if water.drips[id] > 0 and not vessel.contains(at) {
+      water.move_all(:drip(id), :bead(glass.nearest(at)))
+    }
+  }
 }

@@ -121,6 +121,7 @@ pub fn Jar.pull_lid(edit self, toward: Vec2) {
   @vessel.pull_lid(toward)
   @glass = Glass(@vessel)
   @ground.fit(@vessel)
+  @drips.catch_overtaken(@vessel, @glass, edit @water)
   push_inside(@glass, @ground, edit @water)
 }
 

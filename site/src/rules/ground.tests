@@ -49,3 +49,26 @@ test "a stone beds into the soil, sinks when it's undermined, and can be dug out
   ground.dig(ground.stones[0].at, 1)
   expect ground.stones.is_empty() and not ground.fills.has(:stone)
 }
+
+test "a stone by a bowl's wall slides to the floor when its soil is dug away" {
+  var ground = Ground(Shape.bowl.vessel()), water = Water()
+  for cell in 40 * columns..cell_count { ground.add_grain(cell, :soil) }
+  expect ground.add_stone(vec2(10, 0), 3)
+  settle_fully(edit ground, edit water)
+  expect ground.stones[0].at.x == 10
+
+  ground.dig(vec2(32, 50), 32)
+  settle_fully(edit ground, edit water)
+  expect ground.stones[0].at.y == 51
+}
+
+test "a stone that's undermined doesn't hang from the grains that it was bedded in" {
+  var ground = bed(36), water = Water()
+  expect ground.add_stone(vec2(30.5, 0), 5)
+  settle_fully(edit ground, edit water)
+  expect ground.stones[0].at.y == 34
+
+  ground.dig(vec2(30.5, 57), 20)
+  settle_fully(edit ground, edit water)
+  expect ground.stones[0].at.y > 43
+}

@@ -1,3 +1,4 @@
+import ./ground { Stone, stone_height }
 import ./helpers { any_vessel, expect_drips_within_glass }
 import ./nursery { planted_jar }
 import ./room { Perch }
@@ -190,6 +191,34 @@ test "a lid that's pulled down past falling drips doesn't leave them above it" {
   for id, weight in jar.water.drips {
     expect weight == 0 or jar.vessel.contains(jar.drips.all[id].at)
   }
+}
+
+// Drops a stone in an empty vessel, this far right of its middle and above its floor, and returns
+// it ten seconds later.
+fn dropped_stone(shape: Shape, right: F32, up: F32) -> Stone {
+  var jar = Jar.empty(shape.vessel())
+  jar.add_stone(vec2(F32(grid.middle_column) + right, F32(grid.floor_row) - up))
+  run_for(edit jar, 10, on_sill)
+  [stone] = jar.ground.stones else panic("it didn't fit")
+  for cell in grid.cells_near(stone.at, stone.radius) {
+    expect jar.vessel.contains(grid.center(cell)) or not stone.covers(grid.center(cell))
+  }
+
+  stone
+}
+
+fn lies_on_floor(stone: Stone) -> Bool {
+  not stone.is_falling and (stone.at.y + stone.radius * stone_height).is_near(53, 0.6)
+}
+
+test "a stone that's dropped by the wall of a bowl or a globe slides down to the floor" {
+  (shape, up) = each((Shape.bowl, F32(23)), (Shape.globe, F32(25)))
+  expect lies_on_floor(dropped_stone(shape, each(-23, 23), up))
+}
+
+test "a stone that meets no wall falls straight to the floor" {
+  stone = dropped_stone(:jar, 0, 30)
+  expect lies_on_floor(stone) and stone.at.x == 32
 }
 
 type Spot = Int where -4 <= it < 68

@@ -1,3 +1,6 @@
+import math { pi }
+import shading { direction, mix }
+import ./helpers { any_vessel }
 import ./shapes { Shape }
 
 fn settle_fully(edit ground: Ground, edit water: Water) {
@@ -71,4 +74,71 @@ test "a stone that's undermined doesn't hang from the grains that it was bedded 
   ground.dig(vec2(30.5, 57), 20)
   settle_fully(edit ground, edit water)
   expect ground.stones[0].at.y > 43
+}
+
+// Points around the lower half of a stone, this far beyond its edge.
+fn underside(stone: Stone, margin: F32) -> List<Vec2> {
+  size = vec2(1, stone_height) * stone.radius + margin
+  List.filled_by(33, k => stone.at + direction(F32(k) * pi / 32) * size)
+}
+
+// Whether a stone reaches the floor, both walls, or glass that's flatter than 30 degrees.
+fn is_held_by_glass(stone: Stone, vessel: Vessel) -> Bool {
+  var meets_left = false, meets_right = false
+  for at in underside(stone, 1) {
+    if at.y > F32(grid.floor_row) { return true }
+    (is_left, is_right) = (at.x < vessel.left_at(at.y), at.x > vessel.right_at(at.y))
+    for y in [at.y - 0.5, at.y, at.y + 0.5] {
+      left_run = vessel.left_at(y) - vessel.left_at(y - 1)
+      right_run = vessel.right_at(y - 1) - vessel.right_at(y)
+      if (is_left and left_run > 1.733) or (is_right and right_run > 1.733) { return true }
+    }
+
+    meets_left = meets_left or is_left
+    meets_right = meets_right or is_right
+  }
+
+  meets_left and meets_right
+}
+
+// Whether there'd be anything under a stone without it, since what it holds up can't hold it up.
+fn is_held_by_ground(index: Int, ground: Ground) -> Bool {
+  var without = copy ground, water = Water()
+  stone = without.stones.remove(index)
+  without.is_at_rest = false
+  settle_fully(edit without, edit water)
+  grid.cells_near(stone.at, stone.radius + 1).any(cell => {
+    without.fills[cell].is_solid and grid.center(cell).y > stone.at.y
+  })
+}
+
+test "in any vessel, stones stay inside the glass, and only stop where something holds them" (
+  seed: u64,
+) {
+  set_time_limit(120s)
+  var rng = random.new(seed), water = Water()
+  vessel = any_vessel(edit rng)
+  var ground = Ground(vessel)
+  for _ in 0..12 {
+    y = 20 + F32(rng.float()) * 33
+    at = vec2(mix(vessel.left_at(y), vessel.right_at(y), F32(rng.float())), y)
+    match rng.below(4) {
+      0 => for cell in grid.cells_near(at, 6) { ground.add_grain(cell, :soil) }
+      1 => ground.dig(at, 2.2 + F32(rng.below(3)) * 4)
+      else => _ = ground.add_stone(at, 2.5 + F32(rng.float()) * 2.5)
+    }
+
+    for _ in 0..rng.below(40) {
+      ground.settle(edit water, edit rng)
+      for stone in ground.stones {
+        expect underside(stone, -0.1)
+          .all(edge => { vessel.left_at(edge.y) < edge.x < vessel.right_at(edge.y) })
+      }
+    }
+  }
+
+  settle_fully(edit ground, edit water)
+  for index, stone in ground.stones {
+    expect is_held_by_glass(stone, vessel) or is_held_by_ground(index, ground)
+  }
 }

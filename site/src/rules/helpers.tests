@@ -18,8 +18,8 @@ pub fn any_vessel(edit rng: random.Rng) -> Vessel {
   Vessel.from_sketch(left + right.reversed()) else panic("it's large enough")
 }
 
-// The glass is only known to the nearest cell, so a drip or a stone may graze it by that much.
-pub fn is_within_glass(vessel: Vessel, at: Vec2) -> Bool {
+// The glass is only known to the nearest cell, so a drip may graze it by that much.
+fn is_within_glass(vessel: Vessel, at: Vec2) -> Bool {
   for k in 0..16 {
     if vessel.contains(at + direction(F32(k) * pi / 8)) { return true }
   }

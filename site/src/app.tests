@@ -147,6 +147,20 @@ test "a drawn vessel is empty, takes soil and water, and can be undone" {
   expect color(tab, in_jar(55, 46)).is_soil() and tab.is_visible("Open")
 }
 
+test "a stone that's dropped by the bowl's wall ends up on its floor" {
+  set_time_limit(300s)
+  tab = open_jar()
+  tab.click("Glass")
+  tab.click("Bowl")
+  tab.click("Stone")
+  stroke(tab, [in_jar(9, 30)], 20ms)
+  wait(2s)
+  draw(tab)
+  (on_floor, by_wall) = (color(tab, in_jar(18.5, 50.5)), color(tab, in_jar(9, 38)))
+  expect on_floor.brightness() > 100 and (on_floor.r - on_floor.b).abs() < 35
+  expect by_wall.brightness() < 90 and by_wall.g > by_wall.r + 10
+}
+
 test "a sketch that's too small is refused, and the jar is kept" {
   set_time_limit(300s)
   tab = open_jar()

@@ -24,12 +24,28 @@ pub fn Stone.covers(self, at: Vec2) -> Bool {
   ((at - @at) / vec2(1, stone_height)).length() < @radius
 }
 
+// This tries each tenth of a row, which takes in the walls' corners and the cells' centers.
+fn Stone.crosses_wall(self, vessel: Vessel) -> Bool {
+  height = @radius * stone_height
+  (top, bottom) = (@at.y - height, @at.y + height)
+  for tenths in (top * 10).to_int_clamped()..=(bottom * 10).to_int_clamped() {
+    y = F32(tenths) / 10
+    rise = (y - @at.y) / height
+    if rise.abs() > 1 { continue }
+    reach = @radius * (1 - rise * rise).sqrt()
+    if @at.x - reach < vessel.left_at(y) or @at.x + reach > vessel.right_at(y) { return true }
+  }
+
+  false
+}
+
 // Nothing is put above the row `brim`, so the lid never meets the ground. `is_at_rest` saves
 // looking for loose grains when nothing has changed.
 pub type Ground {
   pub readonly fills: List<Fill> where it.size == cell_count,
   pub readonly stones: List<Stone> = [],
   pub readonly brim: Int,
+  vessel: Vessel,
   is_at_rest: Bool = true,
 }
 
@@ -37,6 +53,7 @@ pub fn Ground.new(vessel: Vessel) -> Ground {
   var ground = Ground {
     fills: List.filled(cell_count, Fill.outside),
     brim: vessel.rim + lid_travel + 2,
+    vessel,
   }
 
   ground.fit(vessel)
@@ -47,6 +64,7 @@ pub fn Ground.new(vessel: Vessel) -> Ground {
 pub fn Ground.fit(edit self, vessel: Vessel) {
   claim @fits(vessel)
 
+  @vessel = vessel
   for cell in 0..cell_count {
     if @fills[cell].is_solid { continue }
     @fills[cell] = if vessel.contains(grid.center(cell)) { :air } else { :outside }
@@ -101,7 +119,8 @@ pub fn Ground.add_grain(edit self, cell: Cell, grain: Fill) {
 pub fn Ground.add_stone(edit self, at: Vec2, radius: F32) -> Bool {
   stone = Stone { at: vec2(at.x, max(at.y, F32(@brim) + radius)), radius }
   if not @has_room_for(stone) { return false }
-  @stones.push(stone)
+  placed = @place_for(stone) else return false
+  @stones.push(placed)
   @is_at_rest = false
   true
 }
@@ -110,6 +129,23 @@ pub fn Ground.add_stone(edit self, at: Vec2, radius: F32) -> Bool {
 fn Ground.has_room_for(self, stone: Stone) -> Bool {
   @fills[grid.cell_at(stone.at + vec2(0, stone.radius * 0.25))] == :air
     and cells_under(stone).all(cell => @fills[cell] != :outside)
+}
+
+// A stone that meets a wall slides aside, by as little as will clear it. Two cells for each row
+// that it falls is enough for any wall that's steeper than 27 degrees.
+fn Ground.place_for(self, stone: Stone) -> Stone? {
+  if not stone.crosses_wall(@vessel) {
+    return if @has_room_for(stone) { stone } else { none }
+  }
+
+  for quarters in 1..=8 {
+    for side in [-1, 1] {
+      slid = Stone { ..stone, at: stone.at + vec2(F32(quarters * side) / 4, 0) }
+      if @has_room_for(slid) and not slid.crosses_wall(@vessel) { return slid }
+    }
+  }
+
+  none
 }
 
 fn cells_under(stone: Stone) -> List<Cell> {
@@ -181,13 +217,21 @@ fn Ground.lower_stones(edit self) {
   @stones.sort_by(stone => (stone.at.y * -100).to_int_clamped())
   for k in 0..@stones.size {
     lower = Stone { at: @stones[k].at + vec2(0, 1), radius: @stones[k].radius }
-    if @has_room_for(lower) {
-      @stones[k] = lower
+    if @place_for(lower) is some(placed) {
+      @stones[k] = placed
     } else {
       @stones[k].is_falling = false
-      for cell in cells_under(@stones[k]) {
+      for cell in @taken_up_by(@stones[k]) {
         if @fills[cell] == :air { @fills[cell] = :stone }
       }
     }
   }
+}
+
+// A stone doesn't close under a grain that it's bedded in, or each could hold the other in midair.
+fn Ground.taken_up_by(self, stone: Stone) -> List<Cell> {
+  cells_under(stone).filter(cell => {
+    above = cell - columns
+    not (@fills[above] is :soil | :gravel and stone.covers(grid.center(above)))
+  })
 }

@@ -17,11 +17,17 @@ The jar isn't saved, so a reload starts again.
 
 **While the lid is shut, the water in air, glass, soil and plants adds up to the same number.** This is proved of each step of the weather, wherever the jar stands, and of reshaping the lid and tapping the glass (`jar.stet`). Water is kept in whole units, in a ledger whose ways in and out are proved to leave the total alone while the lid is shut (`water.stet`). The four rounded figures for the label are proved to add up to its total (`tally.stet`). The tools that put things in or dig them out open the lid, which is only tested.
 
+**No water is left outside the glass, in any vessel, open or shut.** It's proved that no step or tool leaves vapor or liquid in a cell that's marked as outside (`jar.stet`). That a plant's root and each pane's cell are inside is checked as the jar runs. It's only tested that the marks match the vessel, that a falling drip stays within a cell of the inside and reaches the ground, and that an open jar's total shows its loss.
+
+The water also stays part of the weather, which is only tested. A plant that's pressed against the glass gives off no vapor. Vapor in a gap that has no glass to make dew on turns back to liquid, and a drip that the lid overtakes clings to it.
+
+**No stone comes to rest held up only by one steep wall.** A stone slides down any wall that's steeper than about 27 degrees, and stays between the walls as it goes. It stops on the floor, the ground, another stone or a flatter ledge, or where it's wedged, and moves on if its support is dug away. One that's put down just touching a wall is nudged clear of it. All this is only tested, in ready-made and drawn vessels.
+
 **Drops follow the glass until they grow too heavy.** It's proved that a bead's move takes it off the glass, whole, exactly when it outweighs its pane's grip, and that otherwise it can only go to a lower pane next to its own (`beads.stet`). It's only tested that the panes' heights and grips match the vessel, that beads keep moving, that they soak in where the glass meets the ground, and that drips land in the right place.
 
 **Each plant spreads only into moisture that suits it.** Moss needs 14 to 46%, ferns 40 to 60% and mushrooms 54% or more, and only moss grows on stone or gravel. Runners and spores all start plants through one function. It's proved to start one exactly when the plot is free and suits it, and only in a solid cell of that plot whose water is in the plant's range. Growing is proved to start none (`garden.stet`). Finding the top of the ground, drowning and withering are only tested.
 
-The rest is only tested: that the side by the window gets the rain, that mushrooms come up under a dip in the lid, that a scribble makes a sound vessel, and that no water is left outside the glass. No claim covers the picture. Page tests run the shaders on a software GPU, look for the glass, ground, dew, drops, pond and each kind of plant, and read the label. It hasn't been run on a real GPU.
+The rest is only tested: that the side by the window gets the rain, that mushrooms come up under a dip in the lid, and that a scribble makes a sound vessel. No claim covers the picture. Page tests run the shaders on a software GPU, look for the glass, ground, stones, dew, drops, pond and each kind of plant, and read the label. It hasn't been run on a real GPU.
 
 ## The code
 

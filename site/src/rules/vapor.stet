@@ -70,8 +70,8 @@ pub fn condense(jar_glass: Glass, ground: Ground, heat: Heat, edit water: Water)
   }
 }
 
-// A gap in the ground, or between it and the glass, may have no pane to make dew on. Its vapor turns
-// to liquid where it is, or the plants there would fill it without end.
+// A gap in the ground, or between it and the glass, may have no pane to make dew on. Its vapor
+// turns to liquid where it is, or the plants there would fill it without end.
 pub fn clear_gaps(jar_glass: Glass, ground: Ground, edit water: Water) {
   claim if ground.encloses(old water) { ground.encloses(water) }
 

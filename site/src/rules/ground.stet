@@ -62,7 +62,7 @@ pub fn Ground.new(vessel: Vessel) -> Ground {
 
 // Makes the air follow a lid that has been reshaped.
 pub fn Ground.fit(edit self, vessel: Vessel) {
-  claim @fits(vessel)
+  claim @fits(vessel) and @has_contents_of(old self)
 
   @vessel = vessel
   for cell in 0..cell_count {
@@ -88,6 +88,13 @@ spec fn Ground.has_outline_of(self, other: Ground) -> Bool {
   every cell in 0..cell_count {
     (@fills[cell] == :outside) == (other.fills[cell] == :outside)
   }
+}
+
+// There's as much soil and gravel, and there are as many stones.
+pub spec fn Ground.has_contents_of(self, other: Ground) -> Bool {
+  @fills.count(fill => fill == :soil) == other.fills.count(fill => fill == :soil)
+    and @fills.count(fill => fill == :gravel) == other.fills.count(fill => fill == :gravel)
+    and @stones.size == other.stones.size
 }
 
 // No cell that the vessel contains is counted as outside it.
@@ -168,7 +175,7 @@ pub fn Ground.dig(edit self, at: Vec2, radius: F32) {
 
 // Lets everything that's loose fall by one cell.
 pub fn Ground.settle(edit self, edit water: Water, edit rng: random.Rng) {
-  claim @has_outline_of(old self)
+  claim @has_outline_of(old self) and @has_contents_of(old self)
   claim if (old self).encloses(old water) { @encloses(water) }
 
   if @is_at_rest { return }
@@ -189,7 +196,7 @@ pub fn Ground.settle(edit self, edit water: Water, edit rng: random.Rng) {
 // whatever water was there.
 fn Ground.tumble(edit self, cell: Cell, side: Int, edit water: Water) {
   proved require @fills[cell].is_solid
-  claim @has_outline_of(old self)
+  claim @has_outline_of(old self) and @has_contents_of(old self)
   claim if (old self).encloses(old water) { @encloses(water) }
 
   for offset in [0, side, -side, side * 2, -side * 2] {
@@ -202,7 +209,7 @@ fn Ground.tumble(edit self, cell: Cell, side: Int, edit water: Water) {
 }
 
 fn Ground.lift_stones(edit self) {
-  claim @has_outline_of(old self)
+  claim @has_outline_of(old self) and @has_contents_of(old self)
 
   for edit fill in @fills {
     if fill == :stone { fill = :air }
@@ -212,7 +219,7 @@ fn Ground.lift_stones(edit self) {
 // The lowest stones go first, so that others can rest on them. A stone only takes up cells of air,
 // and leaves the grains that it's bedded in to hold it up.
 fn Ground.lower_stones(edit self) {
-  claim @has_outline_of(old self)
+  claim @has_outline_of(old self) and @has_contents_of(old self)
 
   @stones.sort_by(stone => (stone.at.y * -100).to_int_clamped())
   for k in 0..@stones.size {

@@ -40,6 +40,19 @@ pub type Jar {
   // Whatever is done to a jar, open or shut, none of its water is left outside the glass.
   claim @ground.encloses(@water)
   claim @ground.reaches(@glass)
+  // These cover any tool that's added later too. Only the weather sheds spores in a shut jar.
+  claim every pub method { @respects_lid(old self) }
+  claim every pub method except [step] { not @water.is_shut or identical(@spores, old @spores) }
+
+// Unless the lid is left open, nothing has gone in or come out: no water, grain or stone.
+pub spec fn Jar.respects_lid(self, before: Jar) -> Bool {
+  if @water.is_shut {
+    parts_added_up(@water) == parts_added_up(before.water)
+      and @ground.has_contents_of(before.ground)
+  } else {
+    true
+  }
+}
 
 pub fn Jar.new(
   take vessel: Vessel,
@@ -57,6 +70,7 @@ pub fn Jar.empty(vessel: Vessel) -> Jar { Jar(vessel, Ground(vessel), Water(), G
 // What the eye follows moves at every step, and the slower work takes turns.
 pub fn Jar.step(edit self, stance: Stance, hour: Hour) {
   claim is_sealed_with(@water, old @water)
+  claim @water.is_shut == old @water.is_shut
 
   @beat = (@beat + 1) % steps_a_second
   @beads.step(@glass, @ground, edit @water, edit @drips, edit @rng)
@@ -81,12 +95,14 @@ pub fn Jar.step(edit self, stance: Stance, hour: Hour) {
 // If the lid was shut, it still is, and the four parts of the water add up to what they did.
 pub spec fn is_sealed_with(now: Water, before: Water) -> Bool {
   if before.is_shut {
-    now.is_shut
-      and now.in_air() + now.on_glass() + now.in_soil() + now.in_plants()
-        == before.in_air() + before.on_glass() + before.in_soil() + before.in_plants()
+    now.is_shut and parts_added_up(now) == parts_added_up(before)
   } else {
     true
   }
+}
+
+spec fn parts_added_up(water: Water) -> Int {
+  water.in_air() + water.on_glass() + water.in_soil() + water.in_plants()
 }
 
 fn Jar.move_vapor(edit self) {
@@ -157,6 +173,8 @@ pub fn Jar.tap(edit self) {
 // ## What opens the lid
 
 pub fn Jar.set_lid(edit self, is_shut: Bool) {
+  claim @water.is_shut == is_shut
+
   @water.set_lid(is_shut)
   if is_shut { @to_pour = 0 }
 }
@@ -164,6 +182,8 @@ pub fn Jar.set_lid(edit self, is_shut: Bool) {
 // Starts pouring enough to dampen the ground and the air, or returns false if the jar has no room
 // for that.
 pub fn Jar.add_measure(edit self) -> Bool {
+  claim if result { not @water.is_shut } else { identical(self, old self) }
+
   spoon = 10 * units_per_ml
   thirst = @ground.fills.sum(fill => if fill == :air { 6000 } else { fill.holds * 3 / 5 })
   measure = thirst.ceil_div(spoon) * spoon
@@ -175,6 +195,8 @@ pub fn Jar.add_measure(edit self) -> Bool {
 }
 
 pub fn Jar.add_grains(edit self, at: Vec2, grain: Fill) {
+  claim if @vessel.contains(at) { not @water.is_shut } else { identical(self, old self) }
+
   if not @vessel.contains(at) { return }
   @set_lid(false)
   for cell in grid.cells_near(vec2(at.x, max(at.y, F32(@ground.brim + 2))), 3) {
@@ -183,11 +205,19 @@ pub fn Jar.add_grains(edit self, at: Vec2, grain: Fill) {
 }
 
 pub fn Jar.add_stone(edit self, at: Vec2) {
+  claim if @ground.stones.size > old @ground.stones.size {
+    not @water.is_shut
+  } else {
+    identical(self, Jar { ..old self, rng: @rng })
+  }
+
   if not @vessel.contains(at) { return }
   if @ground.add_stone(at, 2.5 + F32(@rng.float()) * 2.5) { @set_lid(false) }
 }
 
 pub fn Jar.dig(edit self, at: Vec2) {
+  claim if @vessel.contains(at) { not @water.is_shut } else { identical(self, old self) }
+
   if not @vessel.contains(at) { return }
   @set_lid(false)
   @ground.dig(at, 2.2)
@@ -195,6 +225,8 @@ pub fn Jar.dig(edit self, at: Vec2) {
 
 // Lets go of a spore of each kind. Only those that land in the right moisture come up.
 pub fn Jar.sow(edit self, at: Vec2) {
+  claim if @vessel.contains(at) { not @water.is_shut } else { identical(self, old self) }
+
   if not @vessel.contains(at) { return }
   @set_lid(false)
   for kind in Species.all {

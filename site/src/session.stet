@@ -7,10 +7,8 @@ import shading { Vec2, vec2 }
 import widgets/toasts
 import ./draw/painter { Painter }
 import ./report { Report }
-import ./rules/room { Perch }
 import ./rules/vessel { Vessel }
-import ./tools { Tool }
-import ./world { World }
+import ./world { Command, World }
 
 const step_seconds = 1.0 / 60.0
 
@@ -105,35 +103,10 @@ pub action start_over(vessel: Vessel) {
 
   replaced = @world.start_over(vessel)
   if await toasts.show_with_button("You've begun a new jar.", "Undo") {
-    @world.jar = replaced
-    @world.choose(:hand)
+    @world.bring_back(replaced)
   }
 }
 
-pub type Command =
-  | choose(Tool)
-  | send_to(Perch)
-  | pour
-  | open_or_seal
-  | turn
-  | look_around
-  | show_climate
-  | hurry
-
 pub fn run(command: Command) {
-  match command {
-    :choose(tool) => @world.choose(tool)
-    :send_to(perch) => @world.carriage.send_to(perch)
-    :pour => if not @world.jar.add_measure() { toasts.show("The jar can't hold any more.") }
-    :open_or_seal => {
-      @world.jar.set_lid(not @world.jar.water.is_shut)
-
-      // Any other tool might open the jar again at the next touch.
-      if @world.jar.water.is_shut { @world.choose(:hand) }
-    }
-    :turn => @world.carriage.turn_around()
-    :look_around => @world.shows_room = not @world.shows_room
-    :show_climate => @world.shows_climate = not @world.shows_climate
-    :hurry => @world.is_fast = not @world.is_fast
-  }
+  if not @world.run(command) { toasts.show("The jar can't hold any more.") }
 }

@@ -1,8 +1,9 @@
 // The controls along the bottom of the window.
 import icons { Drawing, Icon }
 import ./rules/shapes { Shape }
-import ./session { Command }
+import ./session
 import ./tools { Tool }
+import ./world { Command }
 
 table icon_of(tool: Tool) -> Drawing {
   :hand   => icons.hand

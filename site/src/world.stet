@@ -2,9 +2,9 @@
 import shading { Camera2d, Vec2, mix }
 import ./camera { Camera }
 import ./carriage { Carriage }
-import ./rules/jar { Jar, steps_a_second }
+import ./rules/jar { Jar, is_sealed_with, steps_a_second }
 import ./rules/nursery
-import ./rules/room { Hour }
+import ./rules/room { Hour, Perch }
 import ./rules/vessel { Vessel }
 import ./tools { Tool }
 
@@ -17,12 +17,12 @@ data Press { start: Vec2, at: Vec2, is_on_jar: Bool, steps: Int = 0 }
 // `seconds` is the time in the jar, `aspect` is the window's width over its height, and `lift` is
 // how far the lid is raised.
 pub type World {
-  pub jar: Jar,
-  pub carriage: Carriage,
+  pub readonly jar: Jar,
+  pub readonly carriage: Carriage,
   pub aspect: F32 = 1.6,
-  pub is_fast: Bool = false,
-  pub shows_room: Bool = false,
-  pub shows_climate: Bool = false,
+  pub readonly is_fast: Bool = false,
+  pub readonly shows_room: Bool = false,
+  pub readonly shows_climate: Bool = false,
   pub readonly tool: Tool = :hand,
   pub readonly camera: Camera,
   pub readonly seconds: F64 = 0.0,
@@ -30,6 +30,14 @@ pub type World {
   pub readonly sketch: List<Vec2> = [],
   press: Press? = none,
 }
+  // The page can only reach the jar through these methods, and two of them swap it for another.
+  claim every pub method except [start_over, bring_back] { @jar.respects_lid(old @jar) }
+  claim every pub method except [start_over, bring_back, run, step, start_press] {
+    is_sealed_with(@jar.water, old @jar.water)
+  }
+
+// A shut lid only opens by itself for a tool that has to get past it.
+spec fn reaches_inside(tool: Tool) -> Bool { tool is :soil | :gravel | :stone | :dig | :sow }
 
 pub fn World.new() -> World {
   carriage = Carriage()
@@ -46,11 +54,17 @@ fn World.in_jar(self, at: Vec2) -> Vec2 { @carriage.stance().to_jar(@in_room(at)
 
 // Moves on by a sixtieth of a second.
 pub fn World.step(edit self) {
+  claim (old @press is not none and reaches_inside(old @tool))
+    or is_sealed_with(@jar.water, old @jar.water)
+
   @use_tool()
   @carriage.step()
   @camera.step(@carriage.stance().foot, @shows_room or @carriage.is_traveling())
   @lift = mix(@lift, if @jar.water.is_shut { 0 } else { 4 }, 0.15)
+  spec after_tool = @jar
   for _ in 0..(if @is_fast { fast_forward } else { 1 }) {
+    invariant @jar.water.is_shut == after_tool.water.is_shut and @jar.respects_lid(after_tool)
+
     @seconds += 1.0 / F64(steps_a_second)
     @jar.step(@carriage.stance(), @hour())
   }
@@ -63,6 +77,8 @@ pub fn World.choose(edit self, tool: Tool) {
 }
 
 pub fn World.start_press(edit self, at: Vec2) {
+  claim reaches_inside(old @tool) or is_sealed_with(@jar.water, old @jar.water)
+
   @cancel_press()
   @press = Press { start: at, at, is_on_jar: @jar.vessel.contains(@in_jar(at)) }
   @drag(at)
@@ -89,6 +105,10 @@ pub fn World.cancel_press(edit self) {
 }
 
 fn World.use_tool(edit self) {
+  claim @jar.respects_lid(old @jar)
+  claim (old @press is not none and reaches_inside(old @tool))
+    or is_sealed_with(@jar.water, old @jar.water)
+
   press = @press else return
   @press = Press { ..press, steps: press.steps + 1 }
   at = @in_jar(press.at)
@@ -105,8 +125,56 @@ fn World.use_tool(edit self) {
   }
 }
 
+// What the page's controls can ask for.
+pub type Command =
+  | choose(Tool)
+  | send_to(Perch)
+  | pour
+  | open_or_seal
+  | turn
+  | look_around
+  | show_climate
+  | hurry
+
+// Returns false if the jar has no room for the water that was to be poured.
+pub fn World.run(edit self, command: Command) -> Bool {
+  claim match command {
+    :pour => if result { not @jar.water.is_shut } else { identical(@jar, old @jar) }
+    :open_or_seal => result and @jar.water.is_shut != old @jar.water.is_shut
+    else => result and identical(@jar, old @jar)
+  }
+
+  match command {
+    :choose(tool) => @choose(tool)
+    :send_to(perch) => @carriage.send_to(perch)
+    :pour => return @jar.add_measure()
+    :open_or_seal => {
+      @jar.set_lid(not @jar.water.is_shut)
+
+      // Any other tool might open the jar again at the next touch.
+      if @jar.water.is_shut { @choose(:hand) }
+    }
+    :turn => @carriage.turn_around()
+    :look_around => @shows_room = not @shows_room
+    :show_climate => @shows_climate = not @shows_climate
+    :hurry => @is_fast = not @is_fast
+  }
+
+  true
+}
+
 // Starts again with an empty vessel, and returns the jar that it replaces.
 pub fn World.start_over(edit self, vessel: Vessel) -> Jar {
+  claim identical(result, old @jar) and @jar.water.total == 0 and not @jar.water.is_shut
+
   @choose(:soil)
   replace(edit @jar, Jar.empty(vessel))
+}
+
+// Undoes `start_over`.
+pub fn World.bring_back(edit self, take replaced: Jar) {
+  claim identical(@jar, old replaced)
+
+  @jar = replaced
+  @choose(:hand)
 }

@@ -67,3 +67,16 @@ test "a tool that puts something in, or takes it out, opens the lid" {
   hold(edit world, each(Tool.soil, Tool.gravel, Tool.stone, Tool.dig, Tool.sow), vec2(20, 28), 3)
   expect not world.jar.water.is_shut
 }
+
+test "sealing the jar puts the tool down, and stops a measure that's half poured" {
+  var world = World()
+  world.choose(:dig)
+  expect world.run(:pour)
+  world.start_press(vec2(0.5, 0.5))
+  run_for(edit world, 5)
+  expect world.run(:open_or_seal) and world.jar.to_pour == 0
+
+  sealed = world.jar.water.total
+  run_for(edit world, 60)
+  expect world.tool == :hand and world.jar.water.is_shut and world.jar.water.total == sealed
+}

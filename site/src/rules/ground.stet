@@ -92,10 +92,12 @@ spec fn Ground.has_outline_of(self, other: Ground) -> Bool {
 
 // There's as much soil and gravel, and there are as many stones.
 pub spec fn Ground.has_contents_of(self, other: Ground) -> Bool {
-  @fills.count(fill => fill == :soil) == other.fills.count(fill => fill == :soil)
-    and @fills.count(fill => fill == :gravel) == other.fills.count(fill => fill == :gravel)
+  @grains(:soil) == other.grains(:soil)
+    and @grains(:gravel) == other.grains(:gravel)
     and @stones.size == other.stones.size
 }
+
+spec fn Ground.grains(self, kind: Fill) -> Int { @fills.count(fill => fill == kind) }
 
 // No cell that the vessel contains is counted as outside it.
 pub spec fn Ground.fits(self, vessel: Vessel) -> Bool {

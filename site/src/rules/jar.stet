@@ -102,7 +102,12 @@ pub spec fn is_sealed_with(now: Water, before: Water) -> Bool {
 }
 
 spec fn parts_added_up(water: Water) -> Int {
-  water.in_air() + water.on_glass() + water.in_soil() + water.in_plants()
+  opaque
+
+  claim result == water.total
+
+  (in_air, on_glass) = (water.vapor.sum() + water.drips.sum(), water.dew.sum() + water.beads.sum())
+  in_air + on_glass + water.soil.sum() + water.plants.sum()
 }
 
 fn Jar.move_vapor(edit self) {

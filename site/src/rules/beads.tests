@@ -1,6 +1,6 @@
 import shading { vec2 }
 import ./grid
-import ./helpers { any_vessel, expect_drips_within_glass }
+import ./helpers { any_vessel_and_lid, expect_drips_within_glass }
 import ./shapes { Shape }
 import ./vessel { Vessel }
 
@@ -53,12 +53,7 @@ test "a heavy bead on any pane of any vessel gets to the floor, and stays inside
 ) {
   set_time_limit(120s)
   var rng = random.new(seed)
-  var vessel = any_vessel(edit rng)
-  for _ in 0..rng.below(4) {
-    toward = vec2(F32(rng.below(64)), F32(rng.below(40)))
-    for _ in 0..10 { vessel.pull_lid(toward) }
-  }
-
+  vessel = any_vessel_and_lid(edit rng)
   (glass, ground) = (Glass(vessel), Ground(vessel))
   for pane in 0..pane_count {
     var water = Water(), beads = Beads(), drips = Drips()

@@ -3,7 +3,7 @@ import random
 import shading { Vec2, vec2 }
 import ./glass { Glass }
 import ./grid { Cell, Column, cell_count, columns }
-import ./vessel { Vessel, lid_travel }
+import ./vessel { Vessel }
 import ./water { Water }
 
 // A cell has room for `capacity` units of liquid, and `holds` that many against gravity.
@@ -48,26 +48,28 @@ pub type Ground {
   vessel: Vessel,
   is_at_rest: Bool = true,
 }
+  claim @brim == @vessel.brim()
+  claim every cell in 0..cell_count { not @fills[cell].is_solid or cell >= @brim * columns }
 
 pub fn Ground.new(vessel: Vessel) -> Ground {
-  var ground = Ground {
-    fills: List.filled(cell_count, Fill.outside),
-    brim: vessel.rim + lid_travel + 2,
-    vessel,
-  }
+  claim result.fits(vessel)
 
-  ground.fit(vessel)
-  ground
+  fills = List.filled_by(cell_count, cell => when_empty(cell, vessel))
+  Ground { fills, brim: vessel.brim(), vessel }
+}
+
+fn when_empty(cell: Cell, vessel: Vessel) -> Fill {
+  if vessel.contains(grid.center(cell)) { :air } else { :outside }
 }
 
 // Makes the air follow a lid that has been reshaped.
 pub fn Ground.fit(edit self, vessel: Vessel) {
+  proved require @fits(@vessel) and vessel.differs_only_in_lid(@vessel)
   claim @fits(vessel) and @has_contents_of(old self)
 
   @vessel = vessel
   for cell in 0..cell_count {
-    if @fills[cell].is_solid { continue }
-    @fills[cell] = if vessel.contains(grid.center(cell)) { :air } else { :outside }
+    if not @fills[cell].is_solid { @fills[cell] = when_empty(cell, vessel) }
   }
 }
 
@@ -83,9 +85,9 @@ pub spec fn Ground.reaches(self, glass: Glass) -> Bool {
   every pane in glass.panes { @fills[pane.cell] != :outside }
 }
 
-// The same cells are outside the glass.
+// The vessel is the same, and so are the cells that are outside it.
 spec fn Ground.has_outline_of(self, other: Ground) -> Bool {
-  every cell in 0..cell_count {
+  identical(@vessel, other.vessel) and every cell in 0..cell_count {
     (@fills[cell] == :outside) == (other.fills[cell] == :outside)
   }
 }
@@ -99,10 +101,10 @@ pub spec fn Ground.has_contents_of(self, other: Ground) -> Bool {
 
 spec fn Ground.grains(self, kind: Fill) -> Int { @fills.count(fill => fill == kind) }
 
-// No cell that the vessel contains is counted as outside it.
+// A cell is marked as outside exactly when the vessel doesn't contain its center.
 pub spec fn Ground.fits(self, vessel: Vessel) -> Bool {
-  every cell in 0..cell_count {
-    @fills[cell] != :outside or not vessel.contains(grid.center(cell))
+  identical(@vessel, vessel) and every cell in 0..cell_count {
+    (@fills[cell] == :outside) == not vessel.contains(grid.center(cell))
   }
 }
 
@@ -197,7 +199,7 @@ pub fn Ground.settle(edit self, edit water: Water, edit rng: random.Rng) {
 // A grain falls straight down if it can, or else rolls up to two cells aside. It trades places with
 // whatever water was there.
 fn Ground.tumble(edit self, cell: Cell, side: Int, edit water: Water) {
-  proved require @fills[cell].is_solid
+  proved require @fills[cell].is_solid and side.abs() == 1
   claim @has_outline_of(old self) and @has_contents_of(old self)
   claim if (old self).encloses(old water) { @encloses(water) }
 
@@ -230,9 +232,7 @@ fn Ground.lower_stones(edit self) {
       @stones[k] = placed
     } else {
       @stones[k].is_falling = false
-      for cell in @taken_up_by(@stones[k]) {
-        if @fills[cell] == :air { @fills[cell] = :stone }
-      }
+      for cell in @taken_up_by(@stones[k]) { @add_grain(cell, :stone) }
     }
   }
 }

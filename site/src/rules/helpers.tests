@@ -18,6 +18,17 @@ pub fn any_vessel(edit rng: random.Rng) -> Vessel {
   Vessel.from_sketch(left + right.reversed()) else panic("it's large enough")
 }
 
+// The same, with up to three dips and domes in its lid.
+pub fn any_vessel_and_lid(edit rng: random.Rng) -> Vessel {
+  var vessel = any_vessel(edit rng)
+  for _ in 0..rng.below(4) {
+    toward = vec2(F32(rng.below(64)), F32(rng.below(40)))
+    for _ in 0..10 { vessel.pull_lid(toward) }
+  }
+
+  vessel
+}
+
 // The glass is only known to the nearest cell, so a drip may graze it by that much.
 fn is_within_glass(vessel: Vessel, at: Vec2) -> Bool {
   for k in 0..16 {

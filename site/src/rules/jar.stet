@@ -38,11 +38,16 @@ pub type Jar {
   beat: Int = 0,
 }
   // Whatever is done to a jar, open or shut, none of its water is left outside the glass.
-  claim @ground.encloses(@water)
+  claim @ground.fits(@vessel) and @ground.encloses(@water)
   claim @ground.reaches(@glass)
   // These cover any tool that's added later too. Only the weather sheds spores in a shut jar.
   claim every pub method { @respects_lid(old self) }
   claim every pub method except [step] { not @water.is_shut or identical(@spores, old @spores) }
+
+// This holds of every jar, and goes by the vessel's own shape, whatever the cells are marked as.
+pub proof fn has_no_water_outside(jar: Jar, cell: grid.Cell) {
+  claim jar.vessel.contains(grid.center(cell)) or jar.water.vapor[cell] + jar.water.soil[cell] == 0
+}
 
 // Unless the lid is left open, nothing has gone in or come out: no water, grain or stone.
 pub spec fn Jar.respects_lid(self, before: Jar) -> Bool {

@@ -18,7 +18,14 @@ const most_reach = middle - 2
 
 // `left` and `right` say how far each wall is from the middle, at the top edge of each row. `lid`
 // has heights above the rim, evenly spaced from the left rim to the right.
-pub type Vessel { pub readonly rim: Row, left: List<F32>, right: List<F32>, lid: List<F32> }
+pub type Vessel {
+  pub readonly rim: Row,
+  left: List<F32> where it.size == grid.rows,
+  right: List<F32> where it.size == grid.rows,
+  lid: List<F32> where it.size == lid_points,
+}
+  // However it's pulled, the lid stays above the brim.
+  claim every height in @lid { not (height < -lid_travel) }
 
 // Blows a vessel around whatever was drawn, stands it on the floor and gives it a domed lid. A
 // sketch that's too small to hold a garden gives none.
@@ -41,10 +48,10 @@ pub fn Vessel.from_sketch(sketch: [Vec2]) -> Vessel? {
     right.push(within_reach(to_right * scale))
   }
 
-  var vessel = Vessel { rim, left: smoothed(left), right: smoothed(right), lid: [] }
-  dome = min(vessel.mouth() * 0.11, lid_travel)
-  vessel.lid = List.filled_by(lid_points, k => sin(F32(k) / F32(lid_points - 1) * pi) * dome)
-  vessel
+  (left, right) = (smoothed(left), smoothed(right))
+  dome = min((left[rim] + right[rim]) * 0.11, lid_travel)
+  lid = List.filled_by(lid_points, k => (sin(F32(k) / F32(lid_points - 1) * pi) * dome).abs())
+  Vessel { rim, left, right, lid }
 }
 
 fn within_reach(reach: F32) -> F32 { min(reach.max_ignoring_nan(least_reach), most_reach) }
@@ -92,15 +99,33 @@ pub fn Vessel.lid_point(self, k: Int) -> Vec2 {
 
 fn Vessel.is_between_walls(self, at: Vec2) -> Bool { @left_at(at.y) < at.x < @right_at(at.y) }
 
+// From this row down, the jar is out of the lid's reach.
+pub fn Vessel.brim(self) -> Int { @rim + lid_travel + 2 }
+
+// The two are the same from the brim down.
+pub spec fn Vessel.differs_only_in_lid(self, other: Vessel) -> Bool {
+  @rim == other.rim and every cell in 0..grid.cell_count {
+    cell < @brim() * grid.columns
+      or @contains(grid.center(cell)) == other.contains(grid.center(cell))
+  }
+}
+
 pub fn Vessel.contains(self, at: Vec2) -> Bool {
+  claim never panics
+
+  at.y < F32(floor_row) and @is_between_walls(at) and (at.y > F32(@brim()) or @is_under_lid(at))
+}
+
+fn Vessel.is_under_lid(self, at: Vec2) -> Bool {
   across = (at.x - @left_at(F32(@rim))) / @mouth()
-  roof = F32(@rim) - between(@lid, across * F32(lid_points - 1))
-  roof < at.y < F32(floor_row) and @is_between_walls(at)
+  at.y > F32(@rim) - between(@lid, across * F32(lid_points - 1))
 }
 
 // Draws the lid part of the way to a point, as if the glass were soft. Pulling down makes a wide
 // funnel, which gathers drops from far around, and pushing up makes a dome.
 pub fn Vessel.pull_lid(edit self, toward: Vec2) {
+  claim @differs_only_in_lid(old self)
+
   if not @is_between_walls(vec2(toward.x, F32(@rim))) { return }
   height = (F32(@rim) - toward.y).clamp(-lid_travel, lid_travel)
   for k in 1..lid_points - 1 {
@@ -109,14 +134,26 @@ pub fn Vessel.pull_lid(edit self, toward: Vec2) {
     (funnel, dome) = (height + ((spread + 1).pow(0.27) - 1) * 2.2, height - spread * 0.03)
     slack = min(F32(min(k, lid_points - 1 - k)).sqrt() * 2.5, lid_travel)  // The edges are fixed.
     goal = max(min(@lid[k], funnel), dome).clamp(-min(slack, @room_to_dip(x)), slack)
-    @lid[k] = mix(@lid[k], goal, 0.3)
+    @lid[k] = max(mix(@lid[k], goal, 0.3), -lid_travel)
   }
 
   for _ in 0..6 { @round_peaks() }
+  proof only_the_walls_matter_below(self, old self)
+}
+
+proof fn only_the_walls_matter_below(now: Vessel, before: Vessel) {
+  require identical(now, Vessel { ..before, lid: now.lid })
+  claim now.differs_only_in_lid(before)
+
+  prove every cell in now.brim() * grid.columns..grid.cell_count {
+    grid.center(cell).y > F32(now.brim())
+  }
 }
 
 // Soft glass can hang in a point, but it can't stand up in one.
 fn Vessel.round_peaks(edit self) {
+  claim identical(self, Vessel { ..old self, lid: @lid })
+
   for k in 1..lid_points - 1 {
     @lid[k] = min(@lid[k], (@lid[k - 1] + @lid[k + 1]) / 2 + 0.11)
   }

@@ -1,6 +1,6 @@
 import math { pi }
 import shading { direction, mix }
-import ./helpers { any_vessel }
+import ./helpers { any_vessel, any_vessel_and_lid }
 import ./shapes { Shape }
 
 fn settle_fully(edit ground: Ground, edit water: Water) {
@@ -37,6 +37,36 @@ test "nothing can be put outside the glass, or where the lid could reach" {
   ground.add_grain(grid.cell(32, 15), :soil)
   expect not ground.add_stone(vec2(3, 30), 3) and not ground.add_stone(vec2(-40, 300), 3)
   expect not ground.fills.any(fill => fill.is_solid)
+}
+
+// How far a place is inside the chain of panes, which is the glass that's drawn. It's negative for
+// a place that's outside.
+fn depth_within(panes: Glass, at: Vec2) -> F32 {
+  var nearest: F32 = 99, crossings = 0, from = panes.panes[panes.panes.size - 1].at
+  for pane in panes.panes {
+    span = pane.at - from
+    along = ((at - from).dot(span) / span.length_squared()).clamp(0, 1)
+    nearest = min(nearest, (at - from - span * along).length())
+    if (from.y < at.y) != (pane.at.y < at.y) and from.x + span.x * (at.y - from.y) / span.y < at.x {
+      crossings += 1
+    }
+
+    from = pane.at
+  }
+
+  if crossings % 2 == 1 { nearest } else { -nearest }
+}
+
+test "in any vessel, the cells that are marked as outside are those beyond the panes" (seed: u64) {
+  set_time_limit(120s)
+  var rng = random.new(seed)
+  vessel = any_vessel_and_lid(edit rng)
+  panes = Glass(vessel)
+  for cell, fill in Ground(vessel).fills {
+    // Panes are straight, so they cut the corners of a wall by a little.
+    depth = depth_within(panes, grid.center(cell))
+    if depth.abs() > 0.3 { expect (fill == :outside) == (depth < 0) }
+  }
 }
 
 test "a stone beds into the soil, sinks when it's undermined, and can be dug out" {

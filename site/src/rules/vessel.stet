@@ -49,6 +49,8 @@ pub fn Vessel.from_sketch(sketch: [Vec2]) -> Vessel? {
   }
 
   (left, right) = (smoothed(left), smoothed(right))
+  left[..rim].fill(left[rim])  // Smoothing mustn't pinch the space under a dome.
+  right[..rim].fill(right[rim])
   dome = min((left[rim] + right[rim]) * 0.11, lid_travel)
   lid = List.filled_by(lid_points, k => (sin(F32(k) / F32(lid_points - 1) * pi) * dome).abs())
   Vessel { rim, left, right, lid }
@@ -155,7 +157,8 @@ fn Vessel.round_peaks(edit self) {
   claim identical(self, Vessel { ..old self, lid: @lid })
 
   for k in 1..lid_points - 1 {
-    @lid[k] = min(@lid[k], (@lid[k - 1] + @lid[k + 1]) / 2 + 0.11)
+    rounded = (@lid[k - 1] + @lid[k + 1]) / 2 + 0.11
+    if rounded < @lid[k] { @lid[k] = max(rounded, -@room_to_dip(@lid_point(k).x)) }
   }
 }
 

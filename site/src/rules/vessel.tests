@@ -1,5 +1,7 @@
+import random
 import shading { direction }
 import ./glass { Glass }
+import ./helpers { any_vessel_and_lid }
 import ./shapes { Shape }
 
 test "a drawn circle becomes a round vessel that stands on the floor" {
@@ -51,7 +53,28 @@ test "pulling the lid down makes a low point there, and leaves its far side alon
 test "the lid can't be pushed through a wall" {
   var funnel = Vessel.from_sketch([vec2(0, 0), vec2(30, 24), vec2(60, 0)]) else panic("refused")
   for _ in 0..50 { funnel.pull_lid(vec2(8, 50)) }
-  for k in 1..lid_points - 1 { expect funnel.is_between_walls(funnel.lid_point(k)) }
+  expect_lid_between_walls(funnel)
+}
+
+fn expect_lid_between_walls(vessel: Vessel) {
+  for k in 1..lid_points - 1 { expect vessel.is_between_walls(vessel.lid_point(k)) }
+}
+
+test "a deep dip doesn't drag the lid beside it through a wall" {
+  var rng = random.new(each(419, 430, 664))
+  expect_lid_between_walls(any_vessel_and_lid(edit rng))
+}
+
+test "all of a dome is inside the vessel, even over a flat shoulder" {
+  sketch = [vec2(-8, 0), vec2(-28, 8), vec2(-28, 36), vec2(28, 36), vec2(28, 8), vec2(8, 0)]
+  var vessel = Vessel.from_sketch(sketch) else panic("refused")
+  for _ in 0..50 { vessel.pull_lid(vec2(32, 0)) }
+  for k in 1..lid_points - 1 { expect vessel.contains(vessel.lid_point(k) + vec2(0, 0.1)) }
+}
+
+test "no lid goes through a wall of any vessel" (seed: u64) {
+  var rng = random.new(seed)
+  expect_lid_between_walls(any_vessel_and_lid(edit rng))
 }
 
 test "a pull beside the jar leaves the lid alone" {

@@ -15,9 +15,34 @@ pub const level_grip = 60_000
 pub data Pane { at: Vec2, inward: Vec2, width: F32, cell: Cell, depth: Int, grip: Int }
 
 pub type Glass { pub readonly panes: List<Pane> where it.size == pane_count }
+  claim every pane in @panes { pane.depth == depth_of(pane.at) }
+  // No pane lets a light bead fall, and none where a bead has to stop can hold a heavy one.
+  claim every pane in @panes { pane.grip >= 60_000 }
+  claim every k, pane in @panes { not is_low_point(@panes, k) or pane.grip == 60_000 }
+  // On its way there, a bead can only fall from glass that overhangs.
+  claim every k, pane in @panes {
+    is_low_point(@panes, k) or not (pane.inward.y <= 0) or pane.grip == Int.max_value()
+  }
+
+// Neither of a pane's neighbors is lower than it.
+spec fn is_low_point(panes: [Pane], k: Int) -> Bool {
+  every other in max(k - 1, 0)..min(k + 2, panes.size) { panes[other].depth <= panes[k].depth }
+}
+
+fn depth_of(at: Vec2) -> Int {
+  claim if 0 <= at.y <= 54 { (F64(result) - F64(at.y) * 50.0).abs() <= 1.01 }
+
+  (at.y * 50).to_int_clamped()
+}
+
+// The panes run along this vessel's lid, and each has a cell inside it.
+pub spec fn Glass.lines(self, vessel: Vessel) -> Bool {
+  (every k in 0..lid_points { identical(@panes[wall_panes + k].at, vessel.lid_point(k)) })
+    and every pane in @panes { vessel.contains(grid.center(pane.cell)) }
+}
 
 pub fn Glass.new(vessel: Vessel) -> Glass {
-  claim every pane in result.panes { vessel.contains(grid.center(pane.cell)) }
+  claim result.lines(vessel)
 
   points = wall(vessel, y => vessel.left_at(y))
     + List.filled_by(lid_points, k => vessel.lid_point(k))
@@ -26,13 +51,14 @@ pub fn Glass.new(vessel: Vessel) -> Glass {
     (before, at, after) = (points[max(k - 1, 0)], points[k], points[min(k + 1, pane_count - 1)])
     along = after - before
     inward = along.normalize_or_zero().perpendicular()
+    depth = depth_of(at)
     Pane {
       at,
       inward,
       width: along.length() / 2,
       cell: cell_within(vessel, at, inward),
-      depth: (at.y * 50).to_int_clamped(),
-      grip: if at.y > max(before.y, after.y) { level_grip } else { grip(inward) },
+      depth,
+      grip: if depth >= max(depth_of(before), depth_of(after)) { level_grip } else { grip(inward) },
     }
   })
 
@@ -41,6 +67,8 @@ pub fn Glass.new(vessel: Vessel) -> Glass {
 
 // Points that are evenly spaced along a wall, from the floor to just under the rim.
 fn wall(vessel: Vessel, x_at: fn(F32) -> F32) -> List<Vec2> {
+  claim result.size == wall_panes
+
   var corners = List<Vec2>(), lengths = List<F32>(), length: F32 = 0
   for row in reverse vessel.rim..=floor_row {
     corner = vec2(x_at(F32(row)), F32(row))
@@ -72,7 +100,8 @@ fn cell_within(vessel: Vessel, at: Vec2, inward: Vec2) -> Cell {
 
 // The more that glass overhangs, the less it can hold. A bead can't fall off glass that's under it.
 fn grip(inward: Vec2) -> Int {
-  if inward.y < 0.1 { Int.max_value() } else { (level_grip / inward.y.powi(3)).to_int_clamped() }
+  if inward.y < 0.1 { return Int.max_value() }
+  (level_grip / inward.y.powi(3)).to_int_clamped(level_grip, Int.max_value())
 }
 
 pub fn is_lid(pane: PaneId) -> Bool { wall_panes <= pane < wall_panes + lid_points }

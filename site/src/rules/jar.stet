@@ -39,7 +39,7 @@ pub type Jar {
 }
   // Whatever is done to a jar, open or shut, none of its water is left outside the glass.
   claim @ground.fits(@vessel) and @ground.encloses(@water)
-  claim @ground.reaches(@glass)
+  claim @glass.lines(@vessel) and @ground.reaches(@glass)
   // These cover any tool that's added later too. Only the weather sheds spores in a shut jar.
   claim every pub method { @respects_lid(old self) }
   claim every pub method except [step] { not @water.is_shut or identical(@spores, old @spores) }

@@ -14,6 +14,7 @@ const pane_length = 1000
 
 // How far each pane's bead has crept toward the next pane down, out of `pane_length`.
 pub type Beads { progress: List<Int> where it.size == pane_count }
+  claim every crept in @progress { 0 <= crept < pane_length }
 
 pub fn Beads.new() -> Beads { Beads { progress: List.filled(pane_count, 0) } }
 
@@ -33,18 +34,45 @@ pub fn Beads.step(
   proved require ground.reaches(glass)
   claim if ground.encloses(old water) { ground.encloses(water) }
 
-  for pane in 0..pane_count {
-    (cell, is_on_floor) = (glass.panes[pane].cell, pane == 0 or pane == pane_count - 1)
-    if ground.fills[cell] != :air or water.soil[cell] > level_grip or is_on_floor {
-      water.move_all(:dew(pane), :soil(cell))
-      water.move_all(:bead(pane), :soil(cell))
-    } else if water.beads[pane] > 0 {
-      // A bead mops up the dew that it passes over, and leaves a clear track.
-      water.move(:dew(pane), :bead(pane), water.dew[pane] / 8)
-      @run(pane, glass, edit water, edit drips)
-    } else if water.dew[pane] > heavy_dew and rng.below(200) == 0 {
-      @gather(pane, edit water)
+  // Lower panes go first, or a bead could be moved again as soon as it had arrived.
+  soaking = List.filled_by(pane_count, pane => meets_ground(pane, glass, ground, water))
+  for pane in reverse 0..pane_count {
+    if glass.downhill(pane) >= pane {
+      @tend(pane, soaking[pane], glass, edit water, edit drips, edit rng)
     }
+  }
+
+  for pane in 0..pane_count {
+    if glass.downhill(pane) < pane {
+      @tend(pane, soaking[pane], glass, edit water, edit drips, edit rng)
+    }
+  }
+}
+
+// The pane is on the floor, under the ground or in a pond.
+fn meets_ground(pane: PaneId, glass: Glass, ground: Ground, water: Water) -> Bool {
+  cell = glass.panes[pane].cell
+  ground.fills[cell] != :air or water.soil[cell] > level_grip or pane == 0 or pane == pane_count - 1
+}
+
+fn Beads.tend(
+  edit self,
+  pane: PaneId,
+  is_soaking: Bool,
+  glass: Glass,
+  edit water: Water,
+  edit drips: Drips,
+  edit rng: random.Rng,
+) {
+  if is_soaking {
+    water.move_all(:dew(pane), :soil(glass.panes[pane].cell))
+    water.move_all(:bead(pane), :soil(glass.panes[pane].cell))
+  } else if water.beads[pane] > 0 {
+    // A bead mops up the dew that it passes over, and leaves a clear track.
+    water.move(:dew(pane), :bead(pane), water.dew[pane] / 8)
+    @run(pane, glass, edit water, edit drips)
+  } else if water.dew[pane] > heavy_dew and rng.below(200) == 0 {
+    @gather(pane, edit water)
   }
 }
 

@@ -30,6 +30,24 @@ test "a bead on a wall runs down it to the floor" {
   expect landing(dipped(), vec2(2, 35), 30_000) < 8
 }
 
+fn steps_to_floor(start: Vec2, weight: Size) -> Int {
+  vessel = Shape.bowl.vessel()
+  (glass, ground) = (Glass(vessel), Ground(vessel))
+  var water = Water(), beads = Beads(), drips = Drips(), rng = random.new(1), steps = 0
+  water.pour(:bead(glass.nearest(start)), weight)
+  while water.on_glass() > 0 {
+    beads.step(glass, ground, edit water, edit drips, edit rng)
+    steps += 1
+  }
+
+  steps
+}
+
+test "a bead takes as long to run down the right wall as the left" {
+  weight = each(1, 30_000, 400_000)
+  expect steps_to_floor(vec2(62, 24), weight) == steps_to_floor(vec2(2, 24), weight) > 40
+}
+
 test "a heavy bead runs down the lid, and drips from its low point" {
   expect 43 <= landing(dipped(), vec2(38, 15), 62_000) <= 44
 }

@@ -3,17 +3,19 @@
 import random
 import shading { Vec2, vec2 }
 import ./drips { Drips }
+import ./fates { is_so_far, start_of }
 import ./glass { Glass, level_grip }
+import ./grid
 import ./ground { Ground }
 import ./water { PaneId, Water, pane_count }
 
 // Dew that's thicker than this may run together at any moment.
 pub const heavy_dew = 7000
 
-const pane_length = 1000
+pub const pane_length = 1000
 
 // How far each pane's bead has crept toward the next pane down, out of `pane_length`.
-pub type Beads { progress: List<Int> where it.size == pane_count }
+pub type Beads { pub readonly progress: List<Int> where it.size == pane_count }
   claim every crept in @progress { 0 <= crept < pane_length }
 
 pub fn Beads.new() -> Beads { Beads { progress: List.filled(pane_count, 0) } }
@@ -34,15 +36,36 @@ pub fn Beads.step(
   proved require ground.reaches(glass)
   claim if ground.encloses(old water) { ground.encloses(water) }
 
+  // Each pane ends up with what it kept and what ran down to it, and the air with what fell.
+  spec starts = fates.starts(old self, glass, ground, old water)
+  claim every pane in 0..pane_count {
+    water.dew[pane] + water.beads[pane] == fates.due(starts, pane)
+  }
+
+  claim water.drips.sum() == (old water).drips.sum() + starts.sum(start => start.dropped())
+  claim every start in starts { start.has_crept(self, water) }
+
   // Lower panes go first, or a bead could be moved again as soon as it had arrived.
   soaking = List.filled_by(pane_count, pane => meets_ground(pane, glass, ground, water))
   for pane in reverse 0..pane_count {
+    invariant every k in 0..pane_count { is_so_far(starts, k, pane, 0, self, water) }
+    invariant water.drips.sum()
+      == (old water).drips.sum() + starts[pane..].sum(start => start.dropped_going(true))
+    invariant if ground.encloses(old water) { ground.encloses(water) }
+
     if glass.downhill(pane) >= pane {
       @tend(pane, soaking[pane], glass, edit water, edit drips, edit rng)
     }
   }
 
   for pane in 0..pane_count {
+    invariant every k in 0..pane_count { is_so_far(starts, k, 0, pane, self, water) }
+    invariant water.drips.sum()
+      == (old water).drips.sum()
+        + starts.sum(start => start.dropped_going(true))
+        + starts[..pane].sum(start => start.dropped_going(false))
+    invariant if ground.encloses(old water) { ground.encloses(water) }
+
     if glass.downhill(pane) < pane {
       @tend(pane, soaking[pane], glass, edit water, edit drips, edit rng)
     }
@@ -64,6 +87,22 @@ fn Beads.tend(
   edit drips: Drips,
   edit rng: random.Rng,
 ) {
+  spec start = start_of(pane, is_soaking, old self, glass, old water)
+  claim water.dew[pane] + water.beads[pane] == start.kept() and start.has_crept(self, water)
+  claim water.drips.sum() == (old water).drips.sum() + start.dropped()
+  claim every other in 0..pane_count {
+    other == pane
+      or (water.dew[other] == (old water).dew[other]
+        and water.beads[other] == (old water).beads[other] + start.passed(other)
+        and (@progress[other] == (old @progress)[other]
+          or (start.passed(other) > 0 and (old water).beads[other] == 0)))
+  }
+
+  claim water.vapor == (old water).vapor
+  claim every cell in 0..grid.cell_count {
+    cell == glass.panes[pane].cell or water.soil[cell] == (old water).soil[cell]
+  }
+
   if is_soaking {
     water.move_all(:dew(pane), :soil(glass.panes[pane].cell))
     water.move_all(:bead(pane), :soil(glass.panes[pane].cell))

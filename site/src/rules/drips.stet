@@ -5,7 +5,7 @@ import ./glass { Glass }
 import ./grid
 import ./ground { Fill, Ground }
 import ./vessel { Vessel }
-import ./water { DripId, Water, drip_count }
+import ./water { DripId, Water, drip_count, pane_count }
 
 // In cells and steps. A drip never moves by a whole cell, so it can't pass through anything.
 const gravity: F32 = 0.018
@@ -34,6 +34,7 @@ pub fn Drips.launch(edit self, at: Vec2) -> DripId {
 pub fn Drips.step(edit self, glass: Glass, ground: Ground, edit water: Water) {
   proved require ground.reaches(glass)
   claim if ground.encloses(old water) { ground.encloses(water) }
+  claim every pane in 0..pane_count { water.beads[pane] >= (old water).beads[pane] }
 
   for edit splash in @splashes { splash.age += 1 }
   @splashes.retain(splash => splash.age < splash_steps)

@@ -181,6 +181,7 @@ pub fn Ground.dig(edit self, at: Vec2, radius: F32) {
 pub fn Ground.settle(edit self, edit water: Water, edit rng: random.Rng) {
   claim @has_outline_of(old self) and @has_contents_of(old self)
   claim if (old self).encloses(old water) { @encloses(water) }
+  claim water.beads == old water.beads
 
   if @is_at_rest { return }
   before = copy @fills
@@ -202,6 +203,7 @@ fn Ground.tumble(edit self, cell: Cell, side: Int, edit water: Water) {
   proved require @fills[cell].is_solid and side.abs() == 1
   claim @has_outline_of(old self) and @has_contents_of(old self)
   claim if (old self).encloses(old water) { @encloses(water) }
+  claim water.beads == old water.beads
 
   for offset in [0, side, -side, side * 2, -side * 2] {
     to = cell + columns + offset

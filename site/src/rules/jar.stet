@@ -3,6 +3,7 @@ import random
 import shading { Vec2, vec2 }
 import ./beads { Beads }
 import ./drips { Drips }
+import ./fates
 import ./garden { Garden }
 import ./glass { Glass }
 import ./grid { cell_count, columns }
@@ -77,6 +78,11 @@ pub fn Jar.step(edit self, stance: Stance, hour: Hour) {
   claim is_sealed_with(@water, old @water)
   claim @water.is_shut == old @water.is_shut
 
+  // No other part of the weather takes a bead off the glass, or holds it back.
+  claim every start in fates.starts(old @beads, old @glass, old @ground, old @water) {
+    start.has_crept(@beads, @water)
+  }
+
   @beat = (@beat + 1) % steps_a_second
   @beads.step(@glass, @ground, edit @water, edit @drips, edit @rng)
   @drips.step(@glass, @ground, edit @water)
@@ -116,12 +122,16 @@ spec fn parts_added_up(water: Water) -> Int {
 }
 
 fn Jar.move_vapor(edit self) {
+  claim @water.beads == old @water.beads
+
   vapor.evaporate(@ground, @heat, edit @water)
   vapor.drift(@ground, @wind, edit @water)
   vapor.condense(@glass, @ground, @heat, edit @water)
 }
 
 fn Jar.tend_garden(edit self) {
+  claim @water.beads == old @water.beads
+
   @garden.grow(@ground, edit @water)
   @spores.shed(@garden, @water, edit @rng)
   for seed in @garden.runners(@water, edit @rng) { @garden.sprout(seed, @ground, @water) }
@@ -130,6 +140,8 @@ fn Jar.tend_garden(edit self) {
 
 // A measure goes in as a shower across the mouth.
 fn Jar.sprinkle(edit self) {
+  claim @water.beads == old @water.beads
+
   for _ in 0..2 {
     if @to_pour == 0 { return }
     from = @vessel.lid_point(2 + @rng.below(lid_points - 4)) + vec2(F32(@rng.float()) - 0.5, 1)

@@ -9,6 +9,7 @@ const wicking = 14
 
 pub fn step(ground: Ground, edit water: Water) {
   claim if ground.encloses(old water) { ground.encloses(water) }
+  claim water.beads == old water.beads
 
   for cell in reverse columns..cell_count - columns {
     fill = ground.fills[cell]

@@ -74,6 +74,7 @@ pub fn condense(jar_glass: Glass, ground: Ground, heat: Heat, edit water: Water)
 // turns to liquid where it is, or the plants there would fill it without end.
 pub fn clear_gaps(jar_glass: Glass, ground: Ground, edit water: Water) {
   claim if ground.encloses(old water) { ground.encloses(water) }
+  claim water.beads == old water.beads
 
   var meets_pane = List.filled(cell_count, false)
   var to_visit: List<Int> = jar_glass.panes.map(pane => pane.cell)
@@ -92,7 +93,7 @@ pub fn clear_gaps(jar_glass: Glass, ground: Ground, edit water: Water) {
 
 // Vapor that reaches the mouth leaves the jar, if the lid is open.
 pub fn vent(jar_glass: Glass, edit water: Water) {
-  claim water.soil == old water.soil
+  claim water.soil == old water.soil and water.beads == old water.beads
   claim every cell in 0..cell_count { water.vapor[cell] <= (old water).vapor[cell] }
 
   for k, pane in jar_glass.panes {

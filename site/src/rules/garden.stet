@@ -2,7 +2,7 @@
 import random
 import ./grid { Cell, columns }
 import ./ground { Ground }
-import ./species { Species, bed }
+import ./species { Species, bed, may_start }
 import ./water { Plot, Water, plot_count }
 
 pub const steps_a_second = 5
@@ -29,22 +29,40 @@ pub fn Garden.count(self, kind: Species) -> Int { @plants.count(plant => plant?.
 // From 0 for a seedling to 1 for a plant that's full-grown.
 pub fn Plant.growth(self, held: Size) -> F32 { min(F32(held) / F32(@kind.grown), 1) }
 
+// Every plant was there before, or else it stands where its kind may start.
+pub spec fn Garden.follows_from(self, before: Garden, ground: Ground, water: Water) -> Bool {
+  every plot in 0..plot_count {
+    if @plants[plot] is some(plant) {
+      plant.is_same_as(before.plants[plot])
+        or may_start(plant.kind, plot, plant.root, ground, water)
+    }
+  }
+}
+
+spec fn Plant.is_same_as(self, before: Plant?) -> Bool {
+  before is some(was)
+    and @kind == was.kind
+    and @root == was.root
+    and @look == was.look
+    and @age >= was.age
+}
+
+// Every root is inside the glass, and out of the lid's reach.
+pub spec fn Garden.is_rooted_in(self, ground: Ground) -> Bool {
+  every found in @plants {
+    if found is some(plant) {
+      ground.fills[plant.root] != :outside and plant.root >= ground.brim * columns
+    }
+  }
+}
+
 // Every plant starts here, however its seed arrived.
 pub fn Garden.sprout(edit self, seed: Seed, ground: Ground, water: Water) {
   spec takes = old @plants[seed.plot] is none
-    and bed(ground, water, seed.plot) is some(place)
-    and seed.kind.suits(place)
+    and any root in 0..grid.cell_count { may_start(seed.kind, seed.plot, root, ground, water) }
   claim if takes { @plants[seed.plot]?.kind == seed.kind } else { identical(self, old self) }
   claim every plot in 0..plot_count { plot == seed.plot or @plants[plot] == (old @plants)[plot] }
-
-  // In the ledger's own terms, a new plant is never in midair, or in ground too dry or wet for it.
-  claim if old @plants[seed.plot] is none and @plants[seed.plot] is some(plant) {
-    (fill, liquid) = (ground.fills[plant.root], water.soil[plant.root])
-    fill.is_solid
-      and plant.root % columns == seed.plot / 2
-      and liquid * 100 >= plant.kind.driest * fill.capacity
-      and min(liquid, fill.capacity) * 100 < (plant.kind.wettest + 1) * fill.capacity
-  }
+  claim @follows_from(old self, ground, water)
 
   found = bed(ground, water, seed.plot) else return
   if @plants[seed.plot] is none and seed.kind.suits(found) {
@@ -54,10 +72,13 @@ pub fn Garden.sprout(edit self, seed: Seed, ground: Ground, water: Water) {
 
 // A plant drinks and grows while its bed suits it. Otherwise it gives its water back, and dies.
 pub fn Garden.grow(edit self, ground: Ground, edit water: Water) {
+  proved require @is_rooted_in(ground)
   claim if ground.encloses(old water) { ground.encloses(water) }
   claim every plot in 0..plot_count {
-    @plants[plot] is none or @plants[plot]?.kind == (old @plants)[plot]?.kind
+    if @plants[plot] is some(plant) { plant.is_same_as((old @plants)[plot]) }
   }
+
+  claim water.beads == old water.beads
 
   for plot in 0..plot_count {
     var plant = @plants[plot] else continue
@@ -67,8 +88,10 @@ pub fn Garden.grow(edit self, ground: Ground, edit water: Water) {
 }
 
 fn Plant.live(edit self, plot: Plot, ground: Ground, edit water: Water) {
-  require ground.fills[@root] != :outside  // The lid can't be pulled down as far as the ground.
+  proved require ground.fills[@root] != :outside
   claim if ground.encloses(old water) { ground.encloses(water) }
+  claim @is_same_as(old self)
+  claim water.beads == old water.beads
 
   if ground.surface(plot / 2) != @root {
     water.move_all(:plant(plot), :soil(@root))  // It has been buried or dug up.

@@ -108,8 +108,19 @@ pub spec fn Ground.fits(self, vessel: Vessel) -> Bool {
   }
 }
 
+// A cell is solid, and nothing above it is.
+pub spec fn Ground.is_top(self, cell: Cell) -> Bool {
+  @fills[cell].is_solid
+    and every row in 0..cell / columns { not @fills[row * columns + cell % columns].is_solid }
+}
+
 // The highest solid cell of a column, which is where a plant would stand.
 pub fn Ground.surface(self, column: Column) -> Cell? {
+  claim if result is some(top) { top >= columns and top % columns == column and @is_top(top) }
+  claim every cell in 0..cell_count {
+    cell % columns != column or not @is_top(cell) or result == cell
+  }
+
   for row in 1..grid.rows {
     if @fills[grid.cell(column, row)].is_solid { return grid.cell(column, row) }
   }

@@ -41,8 +41,10 @@ pub type Jar {
   // Whatever is done to a jar, open or shut, none of its water is left outside the glass.
   claim @ground.fits(@vessel) and @ground.encloses(@water)
   claim @glass.lines(@vessel) and @ground.reaches(@glass)
+  claim @garden.is_rooted_in(@ground)
   // These cover any tool that's added later too. Only the weather sheds spores in a shut jar.
   claim every pub method { @respects_lid(old self) }
+  claim every pub method { @garden.follows_from(old @garden, @ground, @water) }
   claim every pub method except [step] { not @water.is_shut or identical(@spores, old @spores) }
 
 // This holds of every jar, and goes by the vessel's own shape, whatever the cells are marked as.
@@ -67,6 +69,7 @@ pub fn Jar.new(
   take garden: Garden,
 ) -> Jar {
   proved require ground.fits(vessel) and ground.encloses(water)
+  proved require garden.follows_from(Garden(), ground, water)
 
   Jar { glass: Glass(vessel), vessel, ground, water, garden }
 }
@@ -86,7 +89,6 @@ pub fn Jar.step(edit self, stance: Stance, hour: Hour) {
   @beat = (@beat + 1) % steps_a_second
   @beads.step(@glass, @ground, edit @water, edit @drips, edit @rng)
   @drips.step(@glass, @ground, edit @water)
-  for seed in @spores.drift(@ground, @wind, edit @rng) { @garden.sprout(seed, @ground, @water) }
   if @beat % 2 == 0 { @ground.settle(edit @water, edit @rng) } else { @move_vapor() }
   match @beat % 4 {
     0 => @heat.step(@glass, @ground, @wind, stance, hour)
@@ -96,11 +98,13 @@ pub fn Jar.step(edit self, stance: Stance, hour: Hour) {
   }
 
   if @beat == 0 { vapor.clear_gaps(@glass, @ground, edit @water) }
-  if @beat % (steps_a_second / garden.steps_a_second) == 0 { @tend_garden() }
   if not @water.is_shut {
     @sprinkle()
     vapor.vent(@glass, edit @water)
   }
+
+  // Plants come last, so that a new one is judged by the moisture that the step leaves.
+  @tend_garden()
 }
 
 // If the lid was shut, it still is, and the four parts of the water add up to what they did.
@@ -131,11 +135,21 @@ fn Jar.move_vapor(edit self) {
 
 fn Jar.tend_garden(edit self) {
   claim @water.beads == old @water.beads
+  claim @garden.follows_from(old @garden, @ground, @water)
 
-  @garden.grow(@ground, edit @water)
-  @spores.shed(@garden, @water, edit @rng)
-  for seed in @garden.runners(@water, edit @rng) { @garden.sprout(seed, @ground, @water) }
-  if @rng.below(4) == 0 { @garden.sprout(spores.dormant(edit @rng), @ground, @water) }
+  var seeds = @spores.drift(@ground, @wind, edit @rng)
+  if @beat % (steps_a_second / garden.steps_a_second) == 0 {
+    @garden.grow(@ground, edit @water)
+    @spores.shed(@garden, @water, edit @rng)
+    seeds += @garden.runners(@water, edit @rng)
+    if @rng.below(4) == 0 { seeds.push(spores.dormant(edit @rng)) }
+  }
+
+  for seed in seeds {
+    invariant @garden.follows_from(old @garden, @ground, @water)
+
+    @garden.sprout(seed, @ground, @water)
+  }
 }
 
 // A measure goes in as a shower across the mouth.

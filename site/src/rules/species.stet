@@ -31,3 +31,17 @@ pub fn Species.suits(self, place: Bed) -> Bool {
 claim every moisture in 14..101 {
   any kind: Species { kind.suits(Bed { cell: 0, fill: :soil, moisture }) }
 }
+
+// The rule as README.md gives it. It has its own figures and uses none of the code above, so that a
+// slip there breaks a proof.
+pub spec fn may_start(kind: Species, plot: Plot, root: Cell, ground: Ground, water: Water) -> Bool {
+  if root % columns != plot / 2 or root < columns or not ground.is_top(root) { return false }
+  fill = ground.fills[root]
+  percent = water.soil[root] * 100 / fill.capacity
+  is_under_pond = water.soil[root - columns] > 120_000
+  not is_under_pond and match kind {
+    :moss => 14 <= percent <= 46
+    :fern => 40 <= percent <= 60 and fill == :soil
+    :mushroom => 54 <= percent and fill == :soil
+  }
+}

@@ -1,4 +1,7 @@
+import random
 import shading { vec2 }
+import ./rules/helpers { any_vessel, expect_drips_within_glass, has_trapped_vapor }
+import ./rules/water { pane_count }
 
 fn run_for(edit world: World, steps: Int) {
   for _ in 0..steps { world.step() }
@@ -79,4 +82,108 @@ test "sealing the jar puts the tool down, and stops a measure that's half poured
   sealed = world.jar.water.total
   run_for(edit world, 60)
   expect world.tool == :hand and world.jar.water.is_shut and world.jar.water.total == sealed
+}
+
+// Anywhere in the jar, or a little way beyond its glass.
+fn any_spot(vessel: Vessel, edit rng: random.Rng) -> Vec2 {
+  y = mix(F32(vessel.rim - 8), 54, F32(rng.float()))
+  vec2(mix(vessel.left_at(y) - 1, vessel.right_at(y) + 1, F32(rng.float())), y)
+}
+
+fn watch_for(edit world: World, steps: Int) {
+  for _ in 0..steps {
+    world.step()
+    expect_drips_within_glass(world.jar.vessel, world.jar.drips, world.jar.water)
+  }
+}
+
+// Presses with a tool, and drags it to a second spot.
+fn stroke(edit world: World, tool: Tool, edit rng: random.Rng) {
+  world.choose(tool)
+  (from, to) = (any_spot(world.jar.vessel, edit rng), any_spot(world.jar.vessel, edit rng))
+  world.start_press(in_window(world, world.carriage.stance().to_room(from)))
+  moves = rng.below(30)
+  for k in 0..moves {
+    at = from.mix(to, F32(k) / F32(moves))
+    world.drag(in_window(world, world.carriage.stance().to_room(at)))
+    watch_for(edit world, 3)
+  }
+
+  _ = world.end_press()
+}
+
+// A drawn vessel with soil and water, whose plants have had time to come up.
+fn any_garden(edit rng: random.Rng) -> World {
+  var world = World()
+  _ = world.start_over(any_vessel(edit rng))
+  for _ in 0..1 + rng.below(3) { hold(edit world, :soil, vec2(32, 34), 60) }
+  expect world.run(:pour)
+  while world.jar.to_pour > 0 { watch_for(edit world, 1) }
+  hold(edit world, :sow, vec2(32, 34), 60)
+  watch_for(edit world, 600)
+  world
+}
+
+// These are the ways that water could drop out of the weather while it's still in the total.
+fn expect_no_hoards(jar: Jar) {
+  for cell, fill in jar.ground.fills { expect jar.water.soil[cell] < fill.capacity + 200_000 }
+  for pane in 0..pane_count { expect jar.water.dew[pane] + jar.water.beads[pane] < 400_000 }
+  for plot, plant in jar.garden.plants {
+    expect jar.water.plants[plot] <= (plant?.kind.grown else 0)
+  }
+}
+
+fn expect_to_have_settled(jar: Jar) {
+  expect jar.spores.all.size < 150 and jar.heat.cells.all(degrees => 0 < degrees < 45)
+  for stone in jar.ground.stones {
+    expect not stone.is_falling and jar.vessel.contains(stone.at)
+  }
+
+  for plot, found in jar.garden.plants {
+    if found is some(plant) { expect jar.ground.surface(plot / 2) == plant.root }
+  }
+}
+
+// Seals the jar, and leaves it on a perch for a day.
+fn expect_sound_weather(edit world: World, perch: Perch) {
+  if not world.jar.water.is_shut { expect world.run(:open_or_seal) }
+  if world.is_fast { expect world.run(:hurry) }
+  expect world.run(:send_to(perch))
+  sealed = world.jar.water.total
+
+  // An eddy can heap up vapor for a while, but what's trapped stays.
+  var was_clear = false
+  for quarter in 0..4 {
+    watch_for(edit world, 40 * steps_a_second)
+    was_clear = was_clear or (quarter > 0 and not has_trapped_vapor(world.jar))
+  }
+
+  expect was_clear and world.jar.water.total == sealed and world.carriage.perch() == perch
+  expect_no_hoards(world.jar)
+  expect_to_have_settled(world.jar)
+}
+
+type Deed = stroke(Tool) | run(Command) | wait
+type Deeds = List<Deed> where it.size <= 20
+
+test "after any deeds in any vessel, a day on any perch leaves all the water in the weather" (
+  seed: u64,
+  perch: Perch,
+  deeds: Deeds,
+) {
+  set_time_limit(300s)
+  var rng = random.new(seed)
+  var world = any_garden(edit rng)
+
+  // Few lists of deeds would have both of these.
+  for tool in [Tool.dig, :lid] { stroke(edit world, tool, edit rng) }
+  for deed in deeds {
+    match deed {
+      :stroke(tool) => stroke(edit world, tool, edit rng)
+      :run(command) => _ = world.run(command)
+      :wait => watch_for(edit world, rng.below(600))
+    }
+  }
+
+  expect_sound_weather(edit world, perch)
 }

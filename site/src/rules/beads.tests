@@ -1,6 +1,6 @@
 import shading { vec2 }
 import ./grid
-import ./helpers { any_vessel_and_lid, expect_drips_within_glass }
+import ./helpers { any_vessel, any_vessel_and_lid, expect_drips_within_glass }
 import ./shapes { Shape }
 import ./vessel { Vessel }
 
@@ -85,6 +85,49 @@ test "a heavy bead on any pane of any vessel gets to the floor, and stays inside
 
     expect water.in_soil() == 400_000
   }
+}
+
+// Lets a drip go from each place, and follows them all to the floor.
+fn expect_to_land(vessel: Vessel, places: [Vec2]) {
+  (glass, ground) = (Glass(vessel), Ground(vessel))
+  var water = Water(), beads = Beads(), drips = Drips(), rng = random.new(1)
+  for at in places { water.pour(:drip(drips.launch(at)), 61_000) }
+  for _ in 0..3000 {
+    drips.step(glass, ground, edit water)
+    expect_drips_within_glass(vessel, drips, water)
+    beads.step(glass, ground, edit water, edit drips, edit rng)
+    if water.in_soil() == water.total { break }
+  }
+
+  expect water.in_soil() == places.size * 61_000
+}
+
+test "a drip doesn't fall through the tip of a sharp waist" {
+  var rng = random.new(8)
+  vessel = any_vessel(edit rng)  // Its left wall comes to a point at (19, 44).
+  height = 20 + F32(each(0..20)) / 20
+  expect_to_land(vessel, List.filled_by(40, k => vec2(16 + F32(k) / 10, height)))
+}
+
+test "a drip from the very edge of the lid is caught by a wall that slopes in under it" {
+  var rng = random.new(642)
+  vessel = any_vessel(edit rng)
+  (edge, next) = (vessel.lid_point(0), vessel.lid_point(1))
+  expect_to_land(vessel, List.filled_by(20, k => edge.mix(next, F32(k) / 20) + vec2(0, 0.9)))
+}
+
+test "a drip from anywhere in any vessel gets to the floor, and stays inside on its way" (
+  seed: u64,
+) {
+  set_time_limit(120s)
+  var rng = random.new(seed), places = List<Vec2>()
+  vessel = any_vessel_and_lid(edit rng)
+  while places.size < 100 {
+    at = vec2(F32(rng.float()) * 64, F32(rng.float()) * 53)
+    if vessel.contains(at) { places.push(at) }
+  }
+
+  expect_to_land(vessel, places)
 }
 
 test "light beads hang at the low point until together they're too heavy" {

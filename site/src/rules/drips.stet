@@ -44,6 +44,10 @@ pub fn Drips.step(edit self, glass: Glass, ground: Ground, edit water: Water) {
 }
 
 fn Drips.fall(edit self, id: DripId, glass: Glass, ground: Ground, edit water: Water) {
+  proved require ground.reaches(glass)
+  claim if ground.encloses(old water) { ground.encloses(water) }
+  claim every pane in 0..pane_count { water.beads[pane] >= (old water).beads[pane] }
+
   edit drip = @all[id]
   from = grid.cell_at(drip.at)
   drip.speed = min(drip.speed + gravity, top_speed)
@@ -58,13 +62,16 @@ fn Drips.fall(edit self, id: DripId, glass: Glass, ground: Ground, edit water: W
     return
   }
 
-  // A wall that slopes in catches the drip. Overhanging glass is only brushed past, as far as the
-  // floor.
-  pane = glass.nearest(drip.at)
+  nearest = glass.nearest(drip.at)
   if is_on_floor {
-    water.move_all(:drip(id), :soil(glass.panes[pane].cell))
-  } else if glass.panes[pane].inward.y < 0.1 {
-    water.move_all(:drip(id), :bead(pane))
+    water.move_all(:drip(id), :soil(glass.panes[nearest].cell))
+    return
+  }
+
+  // A wall that slopes in catches the drip, and overhanging glass is only brushed past, as far as
+  // the floor. At a waist or at the rim the two meet, and the nearest pane may be the wrong one.
+  for pane in [nearest, glass.nearest(drip.at - vec2(0, drip.speed)), glass.downhill(nearest)] {
+    if glass.panes[pane].inward.y < 0.1 { water.move_all(:drip(id), :bead(pane)) }
   }
 }
 

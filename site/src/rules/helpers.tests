@@ -2,6 +2,8 @@ import math { pi }
 import random
 import shading { Vec2, direction, vec2 }
 import ./drips { Drips }
+import ./jar { Jar }
+import ./vapor
 import ./vessel { Vessel }
 import ./water { Water }
 
@@ -42,4 +44,14 @@ pub fn expect_drips_within_glass(vessel: Vessel, drips: Drips, water: Water) {
   for id, weight in water.drips {
     if weight > 0 { expect is_within_glass(vessel, drips.all[id].at) }
   }
+}
+
+// No air in the room is as warm as 45 degrees. An eddy can heap up more vapor than that would hold,
+// and then carries it on, but in still air that much has had no way to become dew.
+pub fn has_trapped_vapor(jar: Jar) -> Bool {
+  for cell, held in jar.water.vapor {
+    if F32(held) > vapor.saturation(45) and jar.wind.at(cell).length() < 0.01 { return true }
+  }
+
+  false
 }

@@ -1,5 +1,5 @@
 import ./ground { Stone, stone_height }
-import ./helpers { any_vessel, expect_drips_within_glass }
+import ./helpers { any_vessel, expect_drips_within_glass, has_trapped_vapor }
 import ./nursery { planted_jar }
 import ./room { Perch }
 import ./shapes { Shape }
@@ -126,16 +126,6 @@ test "a jar that's filled to its shoulders keeps its water for five days" {
   var jar = filled(Shape.jar.vessel(), 26)
   water_and_seal(edit jar)
   expect_to_keep_its_water(edit jar, 5)
-}
-
-// No air in the room is as warm as 45 degrees. An eddy can heap up more vapor than that would hold,
-// and then carries it on, but in still air that much has had no way to become dew.
-fn has_trapped_vapor(jar: Jar) -> Bool {
-  for cell, held in jar.water.vapor {
-    if F32(held) > vapor.saturation(45) and jar.wind.at(cell).length() < 0.01 { return true }
-  }
-
-  false
 }
 
 test "plants in the gaps under a flat shoulder don't fill them with vapor" {

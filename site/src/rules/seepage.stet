@@ -1,7 +1,8 @@
 // How liquid moves through the ground. What a cell can't hold drains and finds its level, and what
 // it does hold wicks slowly toward drier ground.
-import ./grid { Cell, cell_count, columns }
+import ./grid { Cell, cell_count, columns, middle_column }
 import ./ground { Fill, Ground }
+import ./vessel { lid_travel }
 import ./water { Water }
 
 // Each step evens out one part in this many of the difference between two damp neighbors.
@@ -14,11 +15,12 @@ pub fn step(ground: Ground, edit water: Water) {
   for cell in reverse columns..cell_count - columns {
     fill = ground.fills[cell]
     if fill == :outside { continue }
-    (above, below) = (cell - columns, cell + columns)
+    below = cell + columns
     if water.soil[cell] > fill.holds {
       drain(ground, edit water, cell, below)
-      if ground.fills[above] != :outside {
-        water.move(:soil(cell), :soil(above), water.soil[cell] - fill.capacity)
+      excess = water.soil[cell] - fill.capacity
+      if excess > 0 and outlet(ground, cell) is some(to) {
+        water.move(:soil(cell), :soil(to), excess)
       }
     }
 
@@ -40,6 +42,24 @@ fn drain(ground: Ground, edit water: Water, cell: Cell, below: Cell) {
   free = loose(ground.fills[cell], water.soil[cell])
   falling = if ground.fills[below] == :soil { free.ceil_div(6) } else { free }
   water.move(:soil(cell), :soil(below), min(falling, room(ground.fills[below], water.soil[below])))
+}
+
+// What a cell has no room for wells up. Under overhanging glass it's pushed toward the middle of
+// the jar instead, and from a crack between the lid and a wall it's squeezed out downward.
+fn outlet(ground: Ground, cell: Cell) -> Cell? {
+  claim if result is some(to) { ground.fills[to] != :outside }
+
+  inward = if cell % columns < middle_column { 1 } else { -1 }
+  for to in [cell - columns, cell + inward] {
+    if ground.fills[to] != :outside { return to }
+  }
+
+  for down in 1..=lid_travel {
+    to = try Cell.of(cell + down * (columns + inward))
+    if ground.fills[to] != :outside { return to }
+  }
+
+  none
 }
 
 fn level(ground: Ground, edit water: Water, left: Cell, right: Cell) {

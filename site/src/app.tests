@@ -238,3 +238,108 @@ test "the climate view shows cool air under the dip, warm air over the stone, an
   expect cool.b > cool.r + 50 and warm.r > warm.b + 50
   expect color(tab, in_jar(52, 44)).is_moss() and color(tab, in_jar(27, 45)).is_cap()
 }
+
+// The colors in a box between two places in the jar, this many pixels apart.
+fn patch(tab: BrowserTab, from: Vec2, to: Vec2, spacing: F32) -> List<Color> {
+  var colors = List<Color>()
+  (corner, steps) = (in_jar(from.x, from.y), (to - from) * 7 / spacing)
+  for down in 0..=steps.y.to_int_clamped() {
+    for across in 0..=steps.x.to_int_clamped() {
+      colors.push(color(tab, corner + vec2(F32(across), F32(down)) * spacing))
+    }
+  }
+
+  colors
+}
+
+fn empty_the_jar(tab: BrowserTab) {
+  tab.click("Glass")
+  tab.click("Jar")
+}
+
+test "vapor pales the air in the first jar, and not in a dry one" {
+  set_time_limit(300s)
+  tab = open_jar()
+  draw(tab)
+  damp = mean_brightness(patch(tab, vec2(46, 25), vec2(52, 29), 7))
+  empty_the_jar(tab)
+  draw(tab)
+  dry = mean_brightness(patch(tab, vec2(46, 25), vec2(52, 29), 7))
+  expect damp > dry + 12
+}
+
+fn Color.is_golden(self) -> Bool { @r > 150 and @r > @b + 40 }
+
+test "sowing lifts the lid, and golden and blue spores fall under the hand" {
+  set_time_limit(300s)
+  tab = open_jar()
+  empty_the_jar(tab)
+  tab.click("Sow")
+  stroke(tab, [in_jar(40, 22)], 1500ms)
+  draw(tab)
+  under_hand = patch(tab, vec2(38.5, 23), vec2(41.5, 31), 2)
+  expect under_hand.count(Color.is_golden) > 0 and under_hand.count(Color.is_foxfire) > 0
+  expect patch(tab, vec2(22.5, 23), vec2(25.5, 31), 4).all(air => air.brightness() < 90)
+  expect color(tab, in_jar(32, 2.8)).brightness() > color(tab, in_jar(32, 6.8)).brightness() + 40
+}
+
+test "the last drips of a measure throw up spray, which soon settles" {
+  set_time_limit(300s)
+  tab = open_jar()
+  empty_the_jar(tab)
+  tab.click("Water")
+  wait(3450ms)
+  draw(tab)
+  expect patch(tab, vec2(14, 45), vec2(50, 47), 7).all(air => air.brightness() < 120)
+  expect patch(tab, vec2(14, 49), vec2(50, 49.6), 2).count(spray => spray.brightness() > 120) >= 10
+  wait(600ms)
+  draw(tab)
+  expect patch(tab, vec2(14, 49), vec2(50, 49.6), 2).all(air => air.brightness() <= 120)
+}
+
+fn Color.is_molten(self) -> Bool { @r > 235 and @g > 170 and @r > @b + 60 }
+
+test "a glowing line follows the hand that draws a vessel, and the old jar fades behind it" {
+  set_time_limit(300s)
+  tab = open_jar()
+  tab.click("Glass")
+  point(tab, in_jar(14, 20))
+  tab.pointer_down()
+  for corner in [in_jar(14, 30), in_jar(44, 30)] {
+    wait(20ms)
+    point(tab, corner)
+  }
+
+  draw(tab)
+  expect along(tab, vec2(14, 21), vec2(14, 29)).all(Color.is_molten)
+  expect along(tab, vec2(15, 30), vec2(43, 30)).all(Color.is_molten)
+  expect not along(tab, vec2(16, 21), vec2(42, 28)).any(Color.is_molten)
+  expect not color(tab, in_jar(50, 44)).is_soil()
+}
+
+test "while the jar is carried, the perch that it would land on glows" {
+  set_time_limit(300s)
+  (desk, chest) = (vec2(365, 296), vec2(570, 343))
+  tab = open_jar()
+  point(tab, in_jar(32, 30))
+  tab.pointer_down()
+  wait(50ms)
+  point(tab, vec2(470, 250))
+  wait(1500ms)
+  draw(tab)
+  expect color(tab, desk).is_molten() and not color(tab, chest).is_molten()
+
+  point(tab, vec2(640, 305))
+  wait(300ms)
+  draw(tab)
+  expect color(tab, chest).is_molten() and not color(tab, desk).is_molten()
+}
+
+test "a full jar says that it can't take another measure" {
+  set_time_limit(300s)
+  tab = open_jar()
+  tab.click("Water")
+  expect not tab.is_visible("The jar can't hold any more.")
+  for _ in 0..12 { tab.click("Water") }
+  expect tab.has_text(css("main"), "The jar can't hold any more.")
+}

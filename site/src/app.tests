@@ -90,6 +90,9 @@ test "dew mists the glass on the window's side, and a drop swells and falls from
 
   // Between drops there's only dew here, which is dimmer.
   expect under_tip.any(drop => drop > 190 and under_tip.any(dew => dew < drop - 50))
+
+  // A drip that's passing would only be seen once, but a bead hangs there for seconds.
+  expect under_tip.count(drop => drop > 190) >= 3
 }
 
 fn Color.is_fern(self) -> Bool { @g > @r + 35 and @g > @b + 35 }
@@ -237,6 +240,9 @@ test "the climate view shows cool air under the dip, warm air over the stone, an
   (cool, warm) = (color(tab, in_jar(24, 25)), color(tab, in_jar(46, 29)))
   expect cool.b > cool.r + 50 and warm.r > warm.b + 50
   expect color(tab, in_jar(52, 44)).is_moss() and color(tab, in_jar(27, 45)).is_cap()
+
+  // White streaks show the wind.
+  expect patch(tab, vec2(18, 21), vec2(36, 29), 3).count(seen => min(seen.r, seen.g) > 170) >= 6
 }
 
 // The colors in a box between two places in the jar, this many pixels apart.
@@ -342,4 +348,20 @@ test "a full jar says that it can't take another measure" {
   expect not tab.is_visible("The jar can't hold any more.")
   for _ in 0..12 { tab.click("Water") }
   expect tab.has_text(css("main"), "The jar can't hold any more.")
+}
+
+fn plants_shown(tab: BrowserTab) -> List<Int> {
+  tab.texts(css(".census b")).map(text => text.to_int() else -1)
+}
+
+test "burying the mossy hill lowers the label's count of moss, and no other" {
+  set_time_limit(300s)
+  tab = open_jar()
+  expect tab.texts(css(".census p span"))[..3] == ["Moss", "Ferns", "Mushrooms"]
+  before = plants_shown(tab)
+  tab.click("Gravel")
+  stroke(tab, [in_jar(54, 30)], 300ms)
+  wait(1s)
+  after = plants_shown(tab)
+  expect after[0] < before[0] - 10 and after[1] >= before[1] and after[2] >= before[2]
 }

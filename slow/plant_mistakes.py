@@ -1,0 +1,79 @@
+#!/usr/bin/env python3
+"""Plants one mistake at a time in a copy of the page, and checks that a page test catches it.
+
+Run it from the project's top, when the page tests pass. It takes about five minutes. Give it words
+to plant only the mistakes whose names have one of them.
+"""
+import shutil
+import subprocess
+import sys
+import tempfile
+from concurrent.futures import ThreadPoolExecutor
+from pathlib import Path
+
+
+def without(items):
+    return f"edit pass, maps, {items},", f"edit pass, maps, {items}[..0],"
+
+
+def faded(call):
+    return f"at => {call}", f"at => transparent * {call}"
+
+
+# A name, a file, what to replace and with what, and some of the title of the test that should fail.
+MISTAKES = [
+    ("no vapor", "draw/painter", *faded("mist.vapor_at"), "vapor pales"),
+    ("no dew", "draw/painter", *faded("mist.dew_at"), "dew mists"),
+    ("no earth", "draw/painter", *faded("earth.color_at"), "has glass"),
+    ("no glass", "draw/painter", *faded("glazing.color_at"), "has glass"),
+    ("no climate", "draw/painter", *faded("climate.color_at"), "climate view"),
+    ("no stones", "draw/painter", *without("stones"), "has glass"),
+    ("no ferns", "draw/painter", *without("fronds"), "each grow"),
+    ("no mushrooms", "draw/painter", *without("caps"), "each grow"),
+    ("no moss", "draw/painter", *without("cushions"), "each grow"),
+    ("no spores", "draw/painter", *without("spores"), "sowing"),
+    ("no gusts", "draw/painter", *without("climate.gusts(jar, stage.time)"), "climate view"),
+    ("no furniture", "draw/painter", "of(furniture.all)", "of(furniture.all[..1])", "first screen"),
+    ("no fading", "draw/painter", "with_alpha(0.92)", "with_alpha(0)", "glowing line"),
+    ("lid stays on", "draw/painter", "lift: world.lift", "lift: 0", "sowing"),
+    ("spores all gold", "draw/motes", "{ foxfire }", "{ foxfire * 0 + rgb(1, 1, 0) }", "sowing"),
+    ("no beads", "draw/drops", "if weight > 0 { found", "if weight > 9_000_000 { found", "dew mists"),
+    ("no drips", "draw/drops", "if weight > 0 {\n", "if weight > 9_000_000 {\n", "drawn vessel"),
+    ("no spray", "draw/drops", "splashes.flat_map", "splashes[..0].flat_map", "spray"),
+    ("spray stays", "rules/drips", "splash.age += 1", "splash.age = 15", "spray"),
+    ("no pond", "draw/maps", "max(soil, 0.001), flood)", "max(soil, 0.001), flood * 0)", "drawn vessel"),
+    ("no sketch", "draw/guides", "radius: 0.7", "radius: 0.7, strength: 0", "glowing line"),
+    ("all perches glow", "draw/guides", "else { 0.12 }", "else { 0.8 }", "is carried"),
+    ("no perch glows", "draw/guides", "{ 0.8 }", "{ 0.12 }", "is carried"),
+    ("wrong figure", "label", "(@water.glass)", "(@water.plants)", "label's figures"),
+    ("wrong census", "label", "plants[Int(kind)]", "plants[2 - Int(kind)]", "mossy hill"),
+    ("no undo", "session", "bring_back(replaced)", "bring_back(@world.jar)", "drawn vessel"),
+    ("no refusal", "session", "if not @world.run(command)", "if @world.run(command)", "full jar"),
+]
+
+
+def outcome(mistake):
+    _, module, right, wrong, title = mistake
+    with tempfile.TemporaryDirectory() as folder:
+        shutil.copy("package.stet", folder)
+        shutil.copytree("site", f"{folder}/site")
+        file = Path(folder, "site/src", f"{module}.stet")
+        source = file.read_text()
+        if right not in source:
+            return "out of date"
+        file.write_text(wrong.join(source.rsplit(right, 1)))
+        command = ["stet", "test", "site/src/app.tests", "--only", title]
+        run = subprocess.run(command, cwd=folder, capture_output=True, text=True)
+    if run.returncode == 0:
+        return "missed"
+    return "caught" if "| expect" in run.stdout + run.stderr else "didn't run"
+
+
+words = sys.argv[1:] or [""]
+chosen = [mistake for mistake in MISTAKES if any(word in mistake[0] for word in words)]
+all_caught = True
+with ThreadPoolExecutor(4) as pool:
+    for mistake, result in zip(chosen, pool.map(outcome, chosen)):
+        print(f"{mistake[0]}: {result}", flush=True)
+        all_caught = all_caught and result == "caught"
+sys.exit(0 if all_caught else 1)

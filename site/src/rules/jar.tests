@@ -53,6 +53,27 @@ test "mushrooms come up under a dip in the lid, and moss away from it" {
   expect growing(jar, :moss, away - 3, away + 3) >= 8
 }
 
+test "spores that are sown come up under the hand, and plants creep into patches" {
+  var jar = bare_jar()
+  run_for(edit jar, 10, under_lamp)
+  jar.garden = Garden()
+  for _ in 0..30 { jar.sow(vec2(32, 42)) }
+  jar.set_lid(true)
+  run_for(edit jar, 2, under_lamp)
+  expect jar.garden.plants[56..72].count(plant => plant is not none) >= 6
+
+  // The spores that sleep in the soil come up one here and one there, and would make few pairs.
+  run_for(edit jar, 60, under_lamp)
+  var pairs = 0
+  for plot in 1..jar.garden.plants.size {
+    if jar.garden.plants[plot - 1] is not none and jar.garden.plants[plot] is not none {
+      pairs += 1
+    }
+  }
+
+  expect pairs >= 18
+}
+
 test "the first jar still has weather, and all three plants, after five days" {
   set_time_limit(120s)
   var jar = planted_jar()

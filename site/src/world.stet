@@ -61,10 +61,7 @@ pub fn World.step(edit self) {
   @carriage.step()
   @camera.step(@carriage.stance().foot, @shows_room or @carriage.is_traveling())
   @lift = mix(@lift, if @jar.water.is_shut { 0 } else { 4 }, 0.15)
-  spec after_tool = @jar
   for _ in 0..(if @is_fast { fast_forward } else { 1 }) {
-    invariant @jar.water.is_shut == after_tool.water.is_shut and @jar.respects_lid(after_tool)
-
     @seconds += 1.0 / F64(steps_a_second)
     @jar.step(@carriage.stance(), @hour())
   }

@@ -45,8 +45,9 @@ pub fn Beads.step(
   claim water.drips.sum() == (old water).drips.sum() + starts.sum(start => start.dropped())
   claim every start in starts { start.has_crept(self, water) }
 
-  // Lower panes go first, or a bead could be moved again as soon as it had arrived.
   soaking = List.filled_by(pane_count, pane => meets_ground(pane, glass, ground, water))
+
+  // Lower panes go first, or a bead could be moved again as soon as it had arrived.
   for pane in reverse 0..pane_count {
     invariant every k in 0..pane_count { is_so_far(starts, k, pane, 0, self, water) }
     invariant water.drips.sum()

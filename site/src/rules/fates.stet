@@ -77,6 +77,7 @@ pub spec fn Start.kept(self) -> Int {
   }
 }
 
+// What runs from this pane onto another.
 pub spec fn Start.passed(self, to: PaneId) -> Int {
   opaque
 
@@ -115,6 +116,7 @@ spec fn is_tended(all: [Start], pane: Int, rightward: Int, leftward: Int) -> Boo
   0 <= pane < all.size and (if all[pane].next < pane { pane < leftward } else { pane >= rightward })
 }
 
+// The panes that have been tended have what they're due so far, and the rest are untouched.
 pub spec fn is_so_far(
   all: [Start],
   pane: PaneId,
@@ -147,6 +149,7 @@ pub spec fn is_so_far(
   }
 }
 
+// What the pane drops, if it's tended in this pass.
 pub spec fn Start.dropped_going(self, is_rightward: Bool) -> Int {
   if (@next >= @pane) == is_rightward { @dropped() } else { 0 }
 }

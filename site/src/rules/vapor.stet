@@ -17,6 +17,9 @@ const lid_condensation: F32 = 0.04
 pub fn saturation(degrees: F32) -> F32 { 6000 * exp((degrees - 20) * 0.06) }
 
 pub fn evaporate(ground: Ground, heat: Heat, edit water: Water) {
+  claim if ground.encloses(old water) { ground.encloses(water) }
+  claim water.beads == old water.beads
+
   for cell in 0..cell_count - columns {
     (fill, below) = (ground.fills[cell], cell + columns)
 
@@ -41,6 +44,9 @@ fn given_up(degrees: F32, vapor: Size, wetness: F32) -> Int {
 }
 
 pub fn drift(ground: Ground, wind: Wind, edit water: Water) {
+  claim if ground.encloses(old water) { ground.encloses(water) }
+  claim water.beads == old water.beads
+
   before = copy water.vapor
   for cell in 0..cell_count - columns {
     if ground.fills[cell] != :air { continue }
@@ -62,6 +68,9 @@ fn carried(vapor: [Size], from: Cell, to: Cell, speed: F32) -> Int {
 
 // A pane mists over if it's cooler than the air's dew point, and clears if it's warmer.
 pub fn condense(jar_glass: Glass, ground: Ground, heat: Heat, edit water: Water) {
+  claim if ground.encloses(old water) { ground.encloses(water) }
+  claim water.beads == old water.beads
+
   for k, pane in jar_glass.panes {
     if ground.fills[pane.cell] != :air { continue }
     excess = F32(water.vapor[pane.cell]) - saturation(heat.panes[k])

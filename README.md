@@ -15,19 +15,25 @@ The jar isn't saved, so a reload starts again.
 
 ## The rules that it keeps
 
-**While the lid is shut, the water in air, glass, soil and plants adds up to the same number.** This is proved of each step of the weather, wherever the jar stands, and of reshaping the lid and tapping the glass (`jar.stet`). Water is kept in whole units, in a ledger whose ways in and out are proved to leave the total alone while the lid is shut (`water.stet`). The four rounded figures for the label are proved to add up to its total (`tally.stet`). The tools that put things in or dig them out open the lid, which is only tested.
+**While the lid is shut, the water in air, glass, soil and plants adds up to the same number.** This is proved of every step, press and command that the page can give the world (`world.stet`), and of everything that can be done to a jar (`jar.stet`), including whatever is added later. If the lid is shut afterward, there's as much water, soil and gravel as before, there are as many stones, and no tool has sown anything. It's also proved that a shut lid only opens for Open, Water, or a press with a tool that reaches inside. The four rounded figures for the label are proved to add up to its total (`tally.stet`).
 
-**No water is left outside the glass, in any vessel, open or shut.** It's proved that no step or tool leaves vapor or liquid in a cell that's marked as outside (`jar.stet`). That a plant's root and each pane's cell are inside is checked as the jar runs. It's only tested that the marks match the vessel, that a falling drip stays within a cell of the inside and reaches the ground, and that an open jar's total shows its loss.
+Starting a new jar and undoing that are the two exceptions, and the compiler checks that only the action that offers Undo does either (`app.stet`). No claim stops `session.stet` from replacing the whole world, and it's only tested that each button gives the right command.
 
-The water also stays part of the weather, which is only tested. A plant that's pressed against the glass gives off no vapor. Vapor in a gap that has no glass to make dew on turns back to liquid, and a drip that the lid overtakes clings to it.
+**No water is left outside the glass, in any vessel, open or shut.** It's proved that no jar has vapor or liquid in a cell whose center is outside its vessel, that the cells which are marked as outside are exactly those, and that every root is inside (`jar.stet`, `ground.stet`). The lid is proved to stay above the brim, and the ground below it. That each pane has a cell inside is checked whenever the glass is shaped. It's only tested that the vessel's inside matches the panes that are drawn, to within 0.3 of a cell, that the lid doesn't go through a wall, that a falling drip stays within a cell of the inside and reaches the ground, and that an open jar's total shows its loss.
+
+The water also stays part of the weather, which is only tested. A plant that's pressed against the glass gives off no vapor. Vapor in a gap that has no glass to make dew on turns back to liquid, and a drip that the lid overtakes clings to it. Liquid that a cell has no room for wells up, or is pushed out from under the glass.
 
 **No stone comes to rest held up only by one steep wall.** A stone slides down any wall that's steeper than about 27 degrees, and stays between the walls as it goes. It stops on the floor, the ground, another stone or a flatter ledge, or where it's wedged, and moves on if its support is dug away. One that's put down just touching a wall is nudged clear of it. All this is only tested, in ready-made and drawn vessels.
 
-**Drops follow the glass until they grow too heavy.** It's proved that a bead's move takes it off the glass, whole, exactly when it outweighs its pane's grip, and that otherwise it can only go to a lower pane next to its own (`beads.stet`). It's only tested that the panes' heights and grips match the vessel, that beads keep moving, that they soak in where the glass meets the ground, and that drips land in the right place.
+**Drops follow the glass until they grow too heavy.** It's proved what the beads' step leaves on every pane (`beads.stet`, with the rule in `fates.stet`). A bead leaves the glass where it meets the ground or a pond. Otherwise it falls, whole, exactly when it outweighs its pane's grip, or else stays whole, and moves by one pane at most, to a lower one. It's proved of the jar's whole step that such a bead gets at least a hundredth of the way to the next pane, unless it's at a low point.
 
-**Each plant spreads only into moisture that suits it.** Moss needs 14 to 46%, ferns 40 to 60% and mushrooms 54% or more, and only moss grows on stone or gravel. Runners and spores all start plants through one function. It's proved to start one exactly when the plot is free and suits it, and only in a solid cell of that plot whose water is in the plant's range. Growing is proved to start none (`garden.stet`). Finding the top of the ground, drowning and withering are only tested.
+It's proved that a pane's depth is its real height, that the lid's panes are on the jar's present lid, that every pane can hold 0.6 ml and a low point no more, and that elsewhere only overhanging glass drops a bead (`glass.stet`). It's only tested that the other panes are on the walls, which way each faces, how the grip varies with the slope, that dew gathers into beads, and where drips and soaked-up beads end up.
 
-The rest is only tested: that the side by the window gets the rain, that mushrooms come up under a dip in the lid, and that a scribble makes a sound vessel. No claim covers the picture. Page tests run the shaders on a software GPU, look for the glass, ground, stones, dew, drops, pond and each kind of plant, and read the label. It hasn't been run on a real GPU.
+**Each plant spreads only into moisture that suits it.** Moss needs 14 to 46%, ferns 40 to 60% and mushrooms 54% or more, and only moss grows on stone or gravel. It's proved that after any step or tool, and in the first jar, each new plant stands on the top of the ground in its plot, not under a pond, in such moisture (`jar.stet`). The claim has its own copy of those figures (`species.stet`). A seed is proved to take exactly when its plot is free and suits it (`garden.stet`). It's only tested that runners and spores bring seeds, and that plants grow and wither.
+
+The rest is only tested: that the side by the window gets the rain, that mushrooms come up under a dip in the lid, and that a scribble makes a sound vessel. One test plants a drawn vessel, digs it, pulls its lid, gives it any strokes and commands, and then leaves it for a day on any perch (`world.tests`). The proofs are about calls that return, so it's only tested that nothing panics.
+
+No claim covers the picture. Page tests run the shaders on a software GPU, and read the label. They look for the glass, ground, stones, vapor, dew, beads, drips, spray, pond, spores, each kind of plant, the climate view and the guide lines. `slow/plant_mistakes.py` plants 27 mistakes in the page, one at a time, and checks that those tests catch each. The page hasn't been run on a real GPU.
 
 ## The code
 
@@ -35,6 +41,6 @@ It's all in `site/src`.
 
 - `rules/` is the jar and its room, on the CPU. Start with `jar.stet`.
 - `draw/` has the shaders. Start with `painter.stet`. There are no images, since each shape is cut out of a quad.
-- `world.stet` joins the jar to the pointer and the camera, `session.stet` has the page's state, and `app.stet`, `toolbar.stet` and `label.stet` are its views.
+- `world.stet` joins the jar to the pointer, the commands and the camera, `session.stet` has the page's state, and `app.stet`, `toolbar.stet` and `label.stet` are its views.
 
 The page uses Stet's look, icons and toasts. It leaves out tooltips, since each button has a word and the tool's hint is always shown; shortcuts, since every command is one visible button; and dialog, since a new jar offers Undo in place of a question.

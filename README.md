@@ -15,7 +15,7 @@ The jar isn't saved, so a reload starts again.
 
 ## The rules that it keeps
 
-**While the lid is shut, the water in air, glass, soil and plants adds up to the same number.** This is proved of every step, press and command that the page can give the world (`world.stet`), and of everything that can be done to a jar (`jar.stet`), including whatever is added later. If the lid is shut afterward, there's as much water, soil and gravel as before, there are as many stones, and no tool has sown anything. It's also proved that a shut lid only opens for Open, Water, or a press with a tool that reaches inside. The four rounded figures for the label are proved to add up to its total (`tally.stet`).
+**While the lid is shut, the water in air, glass, soil and plants adds up to the same number.** This is proved of every step, press and command that the page can give the world (`world.stet`), and of every public method of a jar (`jar.stet`), including any that's added later. If the lid is shut afterward, there's as much water, soil and gravel as before, there are as many stones, and no tool has sown anything. It's also proved that a shut lid only opens for Open, Water, or a press with a tool that reaches inside. The four rounded figures for the label are proved to add up to its total (`tally.stet`).
 
 Starting a new jar and undoing that are the two exceptions, and the compiler checks that only the action that offers Undo does either (`app.stet`). No claim stops `session.stet` from replacing the whole world, and it's only tested that each button gives the right command.
 

@@ -258,9 +258,9 @@ fn patch(tab: BrowserTab, from: Vec2, to: Vec2, spacing: F32) -> List<Color> {
   colors
 }
 
-fn empty_the_jar(tab: BrowserTab) {
+fn begin(tab: BrowserTab, shape: Str) {
   tab.click("Glass")
-  tab.click("Jar")
+  tab.click(shape)
 }
 
 test "vapor pales the air in the first jar, and not in a dry one" {
@@ -268,7 +268,7 @@ test "vapor pales the air in the first jar, and not in a dry one" {
   tab = open_jar()
   draw(tab)
   damp = mean_brightness(patch(tab, vec2(46, 25), vec2(52, 29), 7))
-  empty_the_jar(tab)
+  begin(tab, "Jar")
   draw(tab)
   dry = mean_brightness(patch(tab, vec2(46, 25), vec2(52, 29), 7))
   expect damp > dry + 12
@@ -279,7 +279,7 @@ fn Color.is_golden(self) -> Bool { @r > 150 and @r > @b + 40 }
 test "sowing lifts the lid, and golden and blue spores fall under the hand" {
   set_time_limit(300s)
   tab = open_jar()
-  empty_the_jar(tab)
+  begin(tab, "Jar")
   tab.click("Sow")
   stroke(tab, [in_jar(40, 22)], 1500ms)
   draw(tab)
@@ -292,7 +292,7 @@ test "sowing lifts the lid, and golden and blue spores fall under the hand" {
 test "the last drips of a measure throw up spray, which soon settles" {
   set_time_limit(300s)
   tab = open_jar()
-  empty_the_jar(tab)
+  begin(tab, "Jar")
   tab.click("Water")
   wait(3450ms)
   draw(tab)
@@ -364,4 +364,19 @@ test "burying the mossy hill lowers the label's count of moss, and no other" {
   wait(1s)
   after = plants_shown(tab)
   expect after[0] < before[0] - 10 and after[1] >= before[1] and after[2] >= before[2]
+}
+
+const lowest_undo = css(".toast:last-of-type button", text: "Undo")
+
+test "after trying two vessels, pressing each Undo in turn brings the garden back" {
+  set_time_limit(300s)
+  tab = open_jar()
+  begin(tab, "Bowl")
+  begin(tab, "Flask")
+  for _ in 0..2 {
+    tab.click(lowest_undo)
+    wait(500ms)
+  }
+
+  expect water_shown(tab)[4] == 3748
 }

@@ -380,3 +380,23 @@ test "after trying two vessels, pressing each Undo in turn brings the garden bac
 
   expect water_shown(tab)[4] == 3748
 }
+
+test "while any Undo is on offer, it leads back to the garden, one jar at a time" {
+  set_time_limit(300s)
+  (tried, pause) = each((1, 0s), (3, 0s), (2, 6s))
+  undo = each(lowest_undo, css(".toast:first-of-type button", text: "Undo"))
+  tab = open_jar()
+  for shape in ["Bowl", "Flask", "Globe"][..tried] {
+    begin(tab, shape)
+    wait(pause)
+  }
+
+  for _ in 0..tried {
+    wait(300ms)
+    expect water_shown(tab)[4] == 0
+    tab.click(undo)
+  }
+
+  wait(300ms)
+  expect water_shown(tab)[4] == 3748 and not tab.is_visible("Undo")
+}

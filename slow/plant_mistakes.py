@@ -47,7 +47,7 @@ MISTAKES = [
     ("no perch glows", "draw/guides", "{ 0.8 }", "{ 0.12 }", "is carried"),
     ("wrong figure", "label", "(@water.glass)", "(@water.plants)", "label's figures"),
     ("wrong census", "label", "plants[Int(kind)]", "plants[2 - Int(kind)]", "mossy hill"),
-    ("no undo", "session", "bring_back(replaced)", "bring_back(@world.jar)", "drawn vessel"),
+    ("no undo", "session", "@world.bring_back()", "@world.forget_earlier()", "drawn vessel"),
     ("no refusal", "session", "if not @world.run(command)", "if @world.run(command)", "full jar"),
 ]
 

@@ -9,6 +9,7 @@ import ./world { World }
 // No handler or task swaps the jar for another, except the one that says so and offers Undo.
 claim never uses World.start_over except [session.start_over]
 claim never uses World.bring_back except [session.start_over]
+claim never uses World.forget_earlier except [session.start_over]
 
 view Page() {
   live tool = session.world.tool

@@ -381,17 +381,13 @@ test "after trying two vessels, pressing each Undo in turn brings the garden bac
   expect water_shown(tab)[4] == 3748
 }
 
-test "while any Undo is on offer, it leads back to the garden, one jar at a time" {
-  set_time_limit(300s)
-  (tried, pause) = each((1, 0s), (3, 0s), (2, 6s))
-  undo = each(lowest_undo, css(".toast:first-of-type button", text: "Undo"))
-  tab = open_jar()
-  for shape in ["Bowl", "Flask", "Globe"][..tried] {
+fn expect_to_undo(tab: BrowserTab, shapes: [Str], pause: Duration, undo: Str) {
+  for shape in shapes {
     begin(tab, shape)
     wait(pause)
   }
 
-  for _ in 0..tried {
+  for _ in shapes {
     wait(300ms)
     expect water_shown(tab)[4] == 0
     tab.click(undo)
@@ -399,4 +395,22 @@ test "while any Undo is on offer, it leads back to the garden, one jar at a time
 
   wait(300ms)
   expect water_shown(tab)[4] == 3748 and not tab.is_visible("Undo")
+}
+
+test "while any Undo is on offer, it leads back to the garden, one jar at a time" {
+  set_time_limit(300s)
+  tab = open_jar()
+  for undo in [lowest_undo, css(".toast:first-of-type button", text: "Undo")] {
+    expect_to_undo(tab, ["Bowl"], 0s, undo)
+    expect_to_undo(tab, ["Bowl", "Flask", "Globe"], 0s, undo)
+    expect_to_undo(tab, ["Bowl", "Flask"], 6s, undo)
+  }
+
+  // Once an Undo has lapsed, a later one goes no further back than its own jar.
+  begin(tab, "Bowl")
+  wait(11s)
+  begin(tab, "Flask")
+  tab.click("Undo")
+  wait(300ms)
+  expect not tab.is_visible("Undo")
 }

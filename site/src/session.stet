@@ -98,13 +98,17 @@ pub fn cancel() {
 
 // ## The controls
 
+// There's one Undo at a time, which goes back by one jar.
 pub action start_over(vessel: Vessel) {
-  overlap if running
+  restart if running
 
-  replaced = @world.start_over(vessel)
-  if await toasts.show_with_button("You've begun a new jar.", "Undo") {
-    @world.bring_back(replaced)
+  @world.start_over(vessel)
+  while not @world.earlier.is_empty() {
+    if not await toasts.show_with_button("You've begun a new jar.", "Undo") { break }
+    @world.bring_back()
   }
+
+  @world.forget_earlier()
 }
 
 pub fn run(command: Command) {

@@ -15,9 +15,10 @@ const fast_forward = 6
 data Press { start: Vec2, at: Vec2, is_on_jar: Bool, steps: Int = 0 }
 
 // `seconds` is the time in the jar, `aspect` is the window's width over its height, and `lift` is
-// how far the lid is raised.
+// how far the lid is raised. `earlier` has the jars that Undo can bring back, with the newest last.
 pub type World {
   pub readonly jar: Jar,
+  pub readonly earlier: List<Jar> = [],
   pub readonly carriage: Carriage,
   pub aspect: F32 = 1.6,
   pub readonly is_fast: Bool = false,
@@ -160,18 +161,22 @@ pub fn World.run(edit self, command: Command) -> Bool {
   true
 }
 
-// Starts again with an empty vessel, and returns the jar that it replaces.
-pub fn World.start_over(edit self, vessel: Vessel) -> Jar {
-  claim identical(result, old @jar) and @jar.water.total == 0 and not @jar.water.is_shut
+// Starts again with an empty vessel.
+pub fn World.start_over(edit self, vessel: Vessel) {
+  claim identical(@earlier, old @earlier + [old @jar])
+  claim @jar.water.total == 0 and not @jar.water.is_shut
 
   @choose(:soil)
-  replace(edit @jar, Jar.empty(vessel))
+  @earlier.push(replace(edit @jar, Jar.empty(vessel)))
 }
 
-// Undoes `start_over`.
-pub fn World.bring_back(edit self, take replaced: Jar) {
-  claim identical(@jar, old replaced)
+// Undoes the latest `start_over`.
+pub fn World.bring_back(edit self) {
+  require not @earlier.is_empty()
+  claim identical(@earlier + [@jar], old @earlier)
 
-  @jar = replaced
+  @jar = @earlier.pop() else panic("there's an earlier jar")
   @choose(:hand)
 }
+
+pub fn World.forget_earlier(edit self) { @earlier.clear() }

@@ -115,7 +115,7 @@ fn stroke(edit world: World, tool: Tool, edit rng: random.Rng) {
 // A drawn vessel with soil and water, whose plants have had time to come up.
 fn any_garden(edit rng: random.Rng) -> World {
   var world = World()
-  _ = world.start_over(any_vessel(edit rng))
+  world.start_over(any_vessel(edit rng))
   for _ in 0..1 + rng.below(3) { hold(edit world, :soil, vec2(32, 34), 60) }
   expect world.run(:pour)
   while world.jar.to_pour > 0 { watch_for(edit world, 1) }

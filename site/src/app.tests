@@ -414,3 +414,27 @@ test "while any Undo is on offer, it leads back to the garden, one jar at a time
   wait(300ms)
   expect not tab.is_visible("Undo")
 }
+
+// Draws a U, and lets something else happen halfway through.
+fn draw_vessel(tab: BrowserTab, meanwhile: fn()) {
+  tab.click("Glass")
+  point(tab, in_jar(14, 20))
+  tab.pointer_down()
+  point(tab, in_jar(14, 45))
+  meanwhile()
+  point(tab, in_jar(50, 45))
+  point(tab, in_jar(50, 20))
+  tab.pointer_up()
+  wait(300ms)
+}
+
+test "a palm that the browser rejects doesn't wipe out the vessel that's being drawn" {
+  set_time_limit(300s)
+  tab = open_jar()
+  draw_vessel(tab, () => {
+    tab.finger_down(css("canvas"), 500.0, 300.0)
+    tab.cancel_touch()
+  })
+
+  expect tab.is_visible("It needs soil.")
+}

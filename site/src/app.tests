@@ -438,3 +438,32 @@ test "a palm that the browser rejects doesn't wipe out the vessel that's being d
 
   expect tab.is_visible("It needs soil.")
 }
+
+type Meddling = tap | swipe | get_canceled
+
+fn meddle(tab: BrowserTab, how: Meddling) {
+  tab.finger_down(css("canvas"), 500.0, 300.0)
+  if how == :swipe { tab.finger_move(css("canvas"), 580.0, 20.0) }
+  if how == :get_canceled { tab.cancel_touch() } else { tab.finger_up() }
+}
+
+// A measure goes by the vessel's size, in steps of 10 ml, so it tells one vessel from another.
+fn measure_of_drawn_vessel(tab: BrowserTab) -> Int {
+  expect tab.is_visible("It needs soil.")
+  tab.click("Water")
+  wait(1500ms)
+  poured = water_shown(tab)[4]
+  tab.click("Undo")
+  poured
+}
+
+test "whatever a second pointer does, the first one draws the same vessel" {
+  set_time_limit(300s)
+  tab = open_jar()
+  draw_vessel(tab, () => {})
+  alone = measure_of_drawn_vessel(tab)
+  for how in Meddling.all {
+    draw_vessel(tab, () => meddle(tab, how))
+    expect (measure_of_drawn_vessel(tab) - alone).abs() < 50
+  }
+}

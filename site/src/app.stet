@@ -23,7 +23,7 @@ view Page() {
       on.pointerdown={session.press(event)}
       on.pointermove={session.drag(event)}
       on.pointerup={session.release(event)}
-      on.pointercancel={session.cancel()}
+      on.pointercancel={session.cancel(event)}
     ></canvas>
     if session.has_gpu == false {
       <p class="apology">"This page needs WebGPU."</p>

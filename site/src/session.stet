@@ -91,7 +91,8 @@ pub fn release(event: PointerEvent) {
   }
 }
 
-pub fn cancel() {
+pub fn cancel(event: PointerEvent) {
+  if @pointer != event.id { return }
   @pointer = none
   @world.cancel_press()
 }

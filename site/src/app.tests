@@ -467,3 +467,23 @@ test "whatever a second pointer does, the first one draws the same vessel" {
     expect (measure_of_drawn_vessel(tab) - alone).abs() < 50
   }
 }
+
+// ## The keyboard
+
+fn press_times(tab: BrowserTab, key: Str, times: Int) {
+  for _ in 0..times { tab.press(key) }
+}
+
+// The picture comes just before the label's menu.
+fn tab_to_picture(tab: BrowserTab) { tab.press_in("Place", "shift+tab") }
+
+test "with only a keyboard, a new vessel can be given soil" {
+  set_time_limit(300s)
+  tab = open_jar()
+  for button in ["Glass", "Bowl"] { tab.press_in(button, "enter") }
+  tab_to_picture(tab)
+  tab.key_down("space")
+  wait(300ms)
+  tab.key_up("space")
+  expect tab.is_visible("It needs a measure of water.")
+}

@@ -1,5 +1,6 @@
 import shading { Vec2, vec2 }
 import test_tabs { BrowserTab, css, open_blank_tab, open_tab, wait }
+import ./tools { Tool }
 
 with test_tabs
 
@@ -486,4 +487,45 @@ test "with only a keyboard, a new vessel can be given soil" {
   wait(300ms)
   tab.key_up("space")
   expect tab.is_visible("It needs a measure of water.")
+}
+
+fn hold_space(tab: BrowserTab, moves: [(Str, Int)], pause: Duration) {
+  tab.key_down("space")
+  for (key, times) in moves { press_times(tab, key, times) }
+  wait(pause)
+  tab.key_up("space")
+  wait(300ms)
+}
+
+test "every tool can be used with only a keyboard" {
+  set_time_limit(300s)
+  tab = open_jar()
+
+  // Carrying comes last, since it changes the light.
+  for tool in Tool.all.reversed() {
+    tab.press_in(tool.label, "enter")
+    tab_to_picture(tab)
+    match tool {
+      :soil | :gravel | :stone | :dig | :sow => {
+        hold_space(tab, [], 20ms)
+        tab.press_in("Seal", "enter")
+      }
+      :glass => {
+        hold_space(tab, [("down", 15), ("right", 12), ("up", 15)], 20ms)
+        expect tab.is_visible("It needs soil.")
+        tab.press_in("Undo", "enter")
+      }
+      :lid => {
+        draw(tab)
+        under_dome = mean_brightness(along(tab, vec2(43, 15), vec2(45, 16)))
+        hold_space(tab, [], 300ms)
+        draw(tab)
+        expect mean_brightness(along(tab, vec2(43, 15), vec2(45, 16))) > under_dome + 20
+      }
+      :hand => {
+        hold_space(tab, [("left", 6)], 1s)
+        expect tab.value("Place") == "desk"
+      }
+    }
+  }
 }

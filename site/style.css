@@ -9,6 +9,11 @@ canvas.using-hand { cursor: grab; }
 canvas.using-hand:active { cursor: grabbing; }
 canvas.using-lid { cursor: ns-resize; }
 
+/* The ring stands in for the pointer while the keyboard is in use. */
+.aim { position: fixed; z-index: 1; display: none; width: 22px; height: 22px; translate: -50% -50%; border: 2px solid var(--brass); border-radius: 50%; box-shadow: 0 0 0 2px var(--smoke); pointer-events: none; }
+canvas:focus-visible + .aim { display: block; }
+.aim span { position: absolute; bottom: 28px; left: 50%; translate: -50%; padding: 2px 8px; border-radius: 10px; font-size: 12px; white-space: nowrap; background: var(--smoke); }
+
 .apology { position: fixed; inset: 45% 0 auto; text-align: center; }
 .toasts { --toasts-inset: 1rem auto auto 1rem; }
 

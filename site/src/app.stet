@@ -16,7 +16,9 @@ view Page() {
 
   <main class="dark">
     <canvas
-      role="img"
+      role="application"
+      tabindex="0"
+      aria-describedby="keys"
       aria-label="A planted glass jar in a room. Dew gathers on the glass, and drips on moss, ferns and mushrooms."
       class="using-{@tool.name}"
       on.mount={session.attach(element)}
@@ -24,7 +26,13 @@ view Page() {
       on.pointermove={session.drag(event)}
       on.pointerup={session.release(event)}
       on.pointercancel={session.cancel(event)}
+      on.keydown={session.key_down(event)}
+      on.keyup={session.key_up(event)}
+      on.blur={session.lose_focus()}
     ></canvas>
+    <div class="aim" style.left="{session.aim.x * 100}%" style.top="{session.aim.y * 100}%">
+      <span id="keys">"Arrow keys move. Hold Space to press."</span>
+    </div>
     if session.has_gpu == false {
       <p class="apology">"This page needs WebGPU."</p>
     } else {

@@ -516,16 +516,31 @@ test "every tool can be used with only a keyboard" {
         tab.press_in("Undo", "enter")
       }
       :lid => {
+        press_times(tab, "up", 15)  // After the vessel was drawn, this comes to (44, 18).
         draw(tab)
-        under_dome = mean_brightness(along(tab, vec2(43, 15), vec2(45, 16)))
+        air = color(tab, in_jar(44, 18))
         hold_space(tab, [], 300ms)
         draw(tab)
-        expect mean_brightness(along(tab, vec2(43, 15), vec2(45, 16))) > under_dome + 20
+        expect color(tab, in_jar(44, 18)).brightness() > air.brightness() + 60
       }
       :hand => {
-        hold_space(tab, [("left", 6)], 1s)
+        hold_space(tab, [("down", 15), ("left", 6)], 1s)
         expect tab.value("Place") == "desk"
       }
     }
   }
+}
+
+test "a press from the keyboard ends when the focus leaves the picture" {
+  set_time_limit(300s)
+  tab = open_jar()
+  tab.click("Glass")
+  expect not tab.is_visible(css(".aim"))
+  tab_to_picture(tab)
+  expect tab.is_visible(css(".aim"))
+  tab.key_down("space")
+  tab.press("tab")
+  tab.key_up("space")
+  draw_vessel(tab, () => {})
+  expect tab.is_visible("It needs soil.")
 }

@@ -17,8 +17,13 @@ pub var latest = Report(@world)
 pub var has_gpu: Bool? = none
 var screen: HTMLCanvasElement? = none
 
-// The finger or mouse that's down. Any others are ignored until it's lifted.
-var pointer: Int? = none
+// Whatever is pressing on the picture. Any others are ignored until it lets go.
+type Presser = pointer(id: Int) | keyboard
+
+var presser: Presser? = none
+
+// The place in the window where the keyboard presses.
+pub var aim = vec2(0.5, 0.5)
 
 pub fn attach(canvas: HTMLCanvasElement) { @screen = canvas }
 
@@ -65,25 +70,21 @@ task take_readings {
   }
 }
 
-// ## The pointer
+// ## Presses
 
-fn place_of(event: PointerEvent) -> Vec2 {
-  vec2(F32(event.x / max(event.width, 1.0)), F32(event.y / max(event.height, 1.0)))
+fn start_press(by: Presser, at: Vec2) {
+  if (@presser else by) != by { return }
+  @presser = by
+  @world.start_press(at)
 }
 
-pub fn press(event: PointerEvent) {
-  if event.button != 0 or (@pointer else event.id) != event.id { return }
-  @pointer = event.id
-  @world.start_press(place_of(event))
+fn move_press(by: Presser, to: Vec2) {
+  if @presser == by { @world.drag(to) }
 }
 
-pub fn drag(event: PointerEvent) {
-  if @pointer == event.id { @world.drag(place_of(event)) }
-}
-
-pub fn release(event: PointerEvent) {
-  if @pointer != event.id { return }
-  @pointer = none
+fn end_press(by: Presser) {
+  if @presser != by { return }
+  @presser = none
   sketch = @world.end_press() else return
   match Vessel.from_sketch(sketch) {
     some(vessel) => start_over(vessel)
@@ -91,11 +92,57 @@ pub fn release(event: PointerEvent) {
   }
 }
 
-pub fn cancel(event: PointerEvent) {
-  if @pointer != event.id { return }
-  @pointer = none
+fn cancel_press(by: Presser) {
+  if @presser != by { return }
+  @presser = none
   @world.cancel_press()
 }
+
+// ## The pointer
+
+fn place_of(event: PointerEvent) -> Vec2 {
+  vec2(F32(event.x / max(event.width, 1.0)), F32(event.y / max(event.height, 1.0)))
+}
+
+pub fn press(event: PointerEvent) {
+  if event.button == 0 { start_press(:pointer(event.id), place_of(event)) }
+}
+
+pub fn drag(event: PointerEvent) { move_press(:pointer(event.id), place_of(event)) }
+pub fn release(event: PointerEvent) { end_press(:pointer(event.id)) }
+pub fn cancel(event: PointerEvent) { cancel_press(:pointer(event.id)) }
+
+// ## The keyboard
+
+// From close up in a wide window, that's one cell of the jar.
+const key_stride: F32 = 1.0 / 70.0
+
+pub fn key_down(event: KeyEvent) {
+  if event.ctrl or event.alt or event.meta { return }
+  match event.key {
+    " " => if not event.repeat { start_press(:keyboard, @aim) }
+    "ArrowLeft" => move_aim(-1, 0)
+    "ArrowRight" => move_aim(1, 0)
+    "ArrowUp" => move_aim(0, -1)
+    "ArrowDown" => move_aim(0, 1)
+    else => return
+  }
+
+  event.prevent_default()
+}
+
+fn move_aim(right: F32, down: F32) {
+  moved = @aim + vec2(right / @world.aspect, down) * key_stride
+  @aim = vec2(moved.x.clamp(0, 1), moved.y.clamp(0, 1))
+  move_press(:keyboard, @aim)
+}
+
+pub fn key_up(event: KeyEvent) {
+  if event.key == " " { end_press(:keyboard) }
+}
+
+// A key that's let go after the focus has left is never reported.
+pub fn lose_focus() { cancel_press(:keyboard) }
 
 // ## The controls
 

@@ -59,6 +59,21 @@ test "tools work where they point, whichever way the jar faces" {
   expect not world.jar.water.is_shut
 }
 
+// How high the lid is drawn, at its nearest point to x.
+fn lid_seen_at(world: World, x: F32) -> F32 {
+  points = List.filled_by(vessel.lid_points, k => world.jar.vessel.lid_point(k))
+  nearest = points.min_by(point => (point.x - x).abs()) else panic("a lid has points")
+  nearest.y - world.lift
+}
+
+test "an open lid comes to the hand that pulls it" {
+  var world = World()
+  expect world.run(:open_or_seal)
+  run_for(edit world, 60)
+  hold(edit world, :lid, vec2(42, 13), 30)
+  expect lid_seen_at(world, 42).is_near(13, 0.5)
+}
+
 test "a tool that misses the jar doesn't break its seal" {
   var world = World()
   hold(edit world, each(Tool.all), each(vec2(-9, 30), vec2(30, 58), vec2(30, 1)), 3)

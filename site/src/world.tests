@@ -1,6 +1,7 @@
 import random
 import shading { vec2 }
 import ./rules/helpers { any_vessel, expect_drips_within_glass, has_trapped_vapor }
+import ./rules/shapes { Shape }
 import ./rules/water { pane_count }
 
 fn run_for(edit world: World, steps: Int) {
@@ -72,6 +73,24 @@ test "an open lid comes to the hand that pulls it" {
   run_for(edit world, 60)
   hold(edit world, :lid, vec2(42, 13), 30)
   expect lid_seen_at(world, 42).is_near(13, 0.5)
+}
+
+type Across = Int where 18 <= it <= 46
+type LidHeight = Int where 8 <= it <= 15
+
+test "the lid comes to the hand, whether it's open or shut, and whichever way it faces" (
+  x: Across,
+  y: LidHeight,
+  is_open: Bool,
+  is_turned: Bool,
+) {
+  var world = World()
+  world.start_over(Shape.jar.vessel())
+  if not is_open { expect world.run(:open_or_seal) }
+  if is_turned { expect world.run(:turn) }
+  run_for(edit world, 60)
+  hold(edit world, :lid, vec2(F32(x), F32(y)), 30)
+  expect lid_seen_at(world, F32(x)).is_near(F32(y), 0.5)
 }
 
 test "a tool that misses the jar doesn't break its seal" {

@@ -1,5 +1,5 @@
 // The jar in its room as time goes by, and what the pointer does to it.
-import shading { Camera2d, Vec2, mix }
+import shading { Camera2d, Vec2, mix, vec2 }
 import ./camera { Camera }
 import ./carriage { Carriage }
 import ./rules/jar { Jar, is_sealed_with, steps_a_second }
@@ -113,7 +113,7 @@ fn World.use_tool(edit self) {
   has_moved = @carriage.is_held or (press.at - press.start).length() > 0.02
   match @tool {
     :hand => if press.is_on_jar and has_moved { @carriage.hold_at(@in_room(press.at)) }
-    :lid => @jar.pull_lid(at)
+    :lid => @jar.pull_lid(at + vec2(0, @lift))
     :glass => {}
     :soil => @jar.add_grains(at, :soil)
     :gravel => @jar.add_grains(at, :gravel)

@@ -1,5 +1,4 @@
 import random
-import shading { vec2 }
 import ./rules/helpers { any_vessel, expect_drips_within_glass, has_trapped_vapor }
 import ./rules/shapes { Shape }
 import ./rules/water { pane_count }

@@ -18,6 +18,13 @@ test "a lopsided sketch keeps its two sides" {
   expect vessel.left_at(17).is_near(12, 0.1) and vessel.right_at(17) < 40
 }
 
+test "a boot keeps its leg, which is all on one side of its middle" {
+  boot = [vec2(0, 0), vec2(0, 40), vec2(50, 40), vec2(50, 25), vec2(16, 22), vec2(16, 0)]
+  vessel = Vessel.from_sketch(boot) else panic("refused")
+  expect vessel.contains(vec2(15, 25)) and vessel.contains(vec2(50, 48))
+  expect not vessel.contains(vec2(50, 25))
+}
+
 test "a dot, a line or nothing at all makes no vessel" {
   expect Vessel.from_sketch([]) is none
   expect Vessel.from_sketch([vec2(3, 3)]) is none

@@ -25,6 +25,28 @@ test "a boot keeps its leg, which is all on one side of its middle" {
   expect not vessel.contains(vec2(50, 25))
 }
 
+type Wall = Int where -28 <= it <= 28
+data Neck { left: Wall, right: Wall } where right - left >= 4
+
+// No wall comes within five cells of the middle, which is at 32.
+test "a vessel's walls are where they were drawn, or as near as they may go" (neck: Neck) {
+  (left, right) = (F32(neck.left), F32(neck.right))
+  base: List<Vec2> = [vec2(-28, 30), vec2(-28, 42), vec2(28, 42), vec2(28, 30)]
+  sketch = [vec2(left, 0), vec2(left, 20)] + base + [vec2(right, 20), vec2(right, 0)]
+  vessel = Vessel.from_sketch(sketch) else panic("refused")
+  expect vessel.left_at(20).is_near(32 + min(left, -5), 0.01)
+  expect vessel.right_at(20).is_near(32 + max(right, 5), 0.01)
+}
+
+test "where only one wall was drawn, even if it was gone over twice, the other mirrors it" {
+  once: List<Vec2> = [vec2(-12, 0), vec2(-12, 20)]
+  retraced = [vec2(-11, 20)] + once
+  sketch = each(once, retraced) + [vec2(-20, 30), vec2(-20, 42), vec2(20, 42), vec2(20, 30)]
+  side: F32 = each(1, -1)
+  vessel = Vessel.from_sketch(sketch.map(point => point * vec2(side, 1))) else panic("refused")
+  expect vessel.left_at(20).is_near(20, 0.01) and vessel.right_at(20).is_near(44, 0.01)
+}
+
 test "a dot, a line or nothing at all makes no vessel" {
   expect Vessel.from_sketch([]) is none
   expect Vessel.from_sketch([vec2(3, 3)]) is none

@@ -58,18 +58,21 @@ pub fn Vessel.from_sketch(sketch: [Vec2]) -> Vessel? {
 
 fn within_reach(reach: F32) -> F32 { min(reach.max_ignoring_nan(least_reach), most_reach) }
 
-// How far the sketch goes to the left and right of its axis at this height. Where only one side was
+// Lines that are closer together than this are one wall that was gone over again.
+const least_gap: F32 = 3
+
+// How far the sketch goes to the left and right of its axis at this height. Where only one wall was
 // drawn, the other mirrors it.
 fn reaches(sketch: [Vec2], axis: F32, y: F32) -> (F32, F32) {
-  var left: F32 = 0, right: F32 = 0
+  var crossings = List<F32>()
   for k in 1..sketch.size {
     (from, to) = (sketch[k - 1], sketch[k])
     if (from.y < y) == (to.y < y) { continue }
-    x = mix(from.x, to.x, (y - from.y) / (to.y - from.y)) - axis
-    (left, right) = (max(left, -x), max(right, x))
+    crossings.push(mix(from.x, to.x, (y - from.y) / (to.y - from.y)) - axis)
   }
 
-  (if left > 0 { left } else { right }, if right > 0 { right } else { left })
+  (left, right) = (-(crossings.min() else 0), crossings.max() else 0)
+  if left + right < least_gap { (max(left, right), max(left, right)) } else { (left, right) }
 }
 
 // Takes the tremble out of a hand-drawn line.

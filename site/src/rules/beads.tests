@@ -56,6 +56,10 @@ test "a bead that's too heavy for a slope falls before the low point" {
   expect 36 <= landing(dipped(), vec2(38, 15), 400_000) <= 38
 }
 
+test "a light bead doesn't hang at the very top of a globe's or a flask's dome" {
+  expect (landing(each(Shape.globe, Shape.flask).vessel(), vec2(32, 0), 30_000) - 32).abs() > 10
+}
+
 test "a drip that meets a wall runs on down it" {
   expect landing(Shape.bowl.vessel(), vec2(8, 16), 200_000) > 14
 }

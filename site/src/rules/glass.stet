@@ -111,7 +111,7 @@ pub fn Glass.downhill(self, pane: PaneId) -> PaneId {
   claim pane - 1 <= result <= pane + 1
   claim result == pane or @panes[result].depth > @panes[pane].depth
   claim every other in max(pane - 1, 0)..min(pane + 2, pane_count) {
-    @panes[result].depth >= @panes[other].depth
+    @panes[result].depth >= @panes[other].depth and not (@panes[other].at.y > @panes[result].at.y)
   }
 
   var lowest: PaneId = pane

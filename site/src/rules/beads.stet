@@ -4,7 +4,7 @@ import random
 import shading { Vec2, vec2 }
 import ./drips { Drips }
 import ./fates { is_so_far, start_of }
-import ./glass { Glass, level_grip }
+import ./glass { Fall, Glass, level_grip }
 import ./grid
 import ./ground { Ground }
 import ./water { PaneId, Water, pane_count }
@@ -134,7 +134,7 @@ fn Beads.run(edit self, pane: PaneId, glass: Glass, edit water: Water, edit drip
   // It never climbs, and never jumps over a pane.
   claim every other in 0..pane_count {
     if water.beads[other] > (old water).beads[other] {
-      (other - pane).abs() == 1 and glass.panes[other].depth > glass.panes[pane].depth
+      (other - pane).abs() == 1 and glass.panes[other].at.y > glass.panes[pane].at.y
     }
   }
 
@@ -145,7 +145,7 @@ fn Beads.run(edit self, pane: PaneId, glass: Glass, edit water: Water, edit drip
     return
   }
 
-  @progress[pane] += speed(water.beads[pane], glass.panes[next].depth - here.depth)
+  @progress[pane] += speed(water.beads[pane], here.fall_to(glass.panes[next]))
   if @progress[pane] >= pane_length {
     @progress[pane] = 0
     if water.beads[next] == 0 { @progress[next] = 0 }
@@ -154,4 +154,4 @@ fn Beads.run(edit self, pane: PaneId, glass: Glass, edit water: Water, edit drip
 }
 
 // Heavy beads on steep glass run fastest.
-fn speed(weight: Size, fall: Int) -> Int { (10 + min(fall, 40)) * (weight + 12_000) / 9000 }
+fn speed(weight: Size, fall: Fall) -> Int { (10 + fall) * (weight + 12_000) / 9000 }

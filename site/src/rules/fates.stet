@@ -1,7 +1,7 @@
 // What one step has to do with the water on each pane. It's only used by claims, and beads.stet is
 // proved to follow it.
 import ./beads { Beads, pane_length }
-import ./glass { Glass }
+import ./glass { Fall, Glass }
 import ./ground { Ground }
 import ./water { PaneId, Water, pane_count }
 
@@ -17,7 +17,7 @@ pub spec data Start {
   progress: Int,
   grip: Int,
   next: PaneId,
-  fall: Int,
+  fall: Fall,
 }
 
 pub spec fn start_of(
@@ -36,7 +36,7 @@ pub spec fn start_of(
     progress: beads.progress[pane],
     grip: here.grip,
     next,
-    fall: glass.panes[next].depth - here.depth,
+    fall: here.fall_to(glass.panes[next]),
   }
 }
 
@@ -58,7 +58,7 @@ pub spec fn Start.weight(self) -> Int {
   if @bead > 0 { @bead + @dew / 8 } else { 0 }
 }
 
-spec fn Start.stride(self) -> Int { (10 + min(@fall, 40)) * (@weight() + 12_000) / 9000 }
+spec fn Start.stride(self) -> Int { (10 + @fall) * (@weight() + 12_000) / 9000 }
 
 pub spec fn Start.fate(self) -> Fate {
   if @is_soaking { return :soaks_in }

@@ -10,12 +10,16 @@ pub const wall_panes = (pane_count - lid_points) / 2
 // The heaviest bead that can hang from level glass, or from a low point.
 pub const level_grip = 60_000
 
-// `inward` points into the jar, and `cell` is the one that the pane touches. `depth` is `at.y` as a
-// whole number, in fiftieths of a cell. `grip` is the heaviest bead that the pane can hold.
-pub data Pane { at: Vec2, inward: Vec2, width: F32, cell: Cell, depth: Int, grip: Int }
+// `inward` points into the jar, and `cell` is the one that the pane touches. `grip` is the heaviest
+// bead that the pane can hold.
+pub data Pane { at: Vec2, inward: Vec2, width: F32, cell: Cell, grip: Int }
+
+// In fiftieths of a cell. Glass that's any steeper makes a bead run no faster.
+pub type Fall = Int where 0 <= it <= 40
+
+pub fn Pane.fall_to(self, next: Pane) -> Fall { ((next.at.y - @at.y) * 50).to_int_clamped(0, 40) }
 
 pub type Glass { pub readonly panes: List<Pane> where it.size == pane_count }
-  claim every pane in @panes { pane.depth == depth_of(pane.at) }
   // No pane lets a light bead fall, and none where a bead has to stop can hold a heavy one.
   claim every pane in @panes { pane.grip >= 60_000 }
   claim every k, pane in @panes { not is_low_point(@panes, k) or pane.grip == 60_000 }
@@ -26,13 +30,7 @@ pub type Glass { pub readonly panes: List<Pane> where it.size == pane_count }
 
 // Neither of a pane's neighbors is lower than it.
 spec fn is_low_point(panes: [Pane], k: Int) -> Bool {
-  every other in max(k - 1, 0)..min(k + 2, panes.size) { panes[other].depth <= panes[k].depth }
-}
-
-fn depth_of(at: Vec2) -> Int {
-  claim if 0 <= at.y <= 54 { (F64(result) - F64(at.y) * 50.0).abs() <= 1.01 }
-
-  (at.y * 50).to_int_clamped()
+  every other in max(k - 1, 0)..min(k + 2, panes.size) { not (panes[other].at.y > panes[k].at.y) }
 }
 
 // The panes run along this vessel's lid, and each has a cell inside it.
@@ -51,14 +49,12 @@ pub fn Glass.new(vessel: Vessel) -> Glass {
     (before, at, after) = (points[max(k - 1, 0)], points[k], points[min(k + 1, pane_count - 1)])
     along = after - before
     inward = along.normalize_or_zero().perpendicular()
-    depth = depth_of(at)
     Pane {
       at,
       inward,
       width: along.length() / 2,
       cell: cell_within(vessel, at, inward),
-      depth,
-      grip: if depth >= max(depth_of(before), depth_of(after)) { level_grip } else { grip(inward) },
+      grip: if before.y > at.y or after.y > at.y { grip(inward) } else { level_grip },
     }
   })
 
@@ -109,14 +105,14 @@ pub fn is_lid(pane: PaneId) -> Bool { wall_panes <= pane < wall_panes + lid_poin
 // The lowest of a pane and its two neighbors. At a low point, that's the pane itself.
 pub fn Glass.downhill(self, pane: PaneId) -> PaneId {
   claim pane - 1 <= result <= pane + 1
-  claim result == pane or @panes[result].depth > @panes[pane].depth
+  claim result == pane or @panes[result].at.y > @panes[pane].at.y
   claim every other in max(pane - 1, 0)..min(pane + 2, pane_count) {
-    @panes[result].depth >= @panes[other].depth and not (@panes[other].at.y > @panes[result].at.y)
+    not (@panes[other].at.y > @panes[result].at.y)
   }
 
   var lowest: PaneId = pane
-  if pane > 0 and @panes[pane - 1].depth > @panes[lowest].depth { lowest = pane - 1 }
-  if pane + 1 < pane_count and @panes[pane + 1].depth > @panes[lowest].depth { lowest = pane + 1 }
+  if pane > 0 and @panes[pane - 1].at.y > @panes[lowest].at.y { lowest = pane - 1 }
+  if pane + 1 < pane_count and @panes[pane + 1].at.y > @panes[lowest].at.y { lowest = pane + 1 }
   lowest
 }
 

@@ -10,7 +10,7 @@ test "the panes of any vessel lie along its walls, each higher than the last" (s
     (left, right) = (panes[k], panes[pane_count - 1 - k])
     expect left.at.x.is_near(vessel.left_at(left.at.y), 0.01) and left.inward.x > 0
     expect right.at.x.is_near(vessel.right_at(right.at.y), 0.01) and right.inward.x < 0
-    expect left.depth > panes[k + 1].depth and right.depth > panes[pane_count - 2 - k].depth
+    expect left.at.y > panes[k + 1].at.y and right.at.y > panes[pane_count - 2 - k].at.y
   }
 
   for k in wall_panes + 1..wall_panes + lid_points - 1 { expect panes[k].inward.y > 0 }

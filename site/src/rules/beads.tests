@@ -70,6 +70,12 @@ test "a drip from a wall that flares out along the floor reaches the floor" {
   expect landing(flared, Glass(flared).panes[1].at, 200_000) < 16
 }
 
+test "a bead at the foot of a leaning wall soaks in there, and not in the middle of the jar" {
+  var rng = random.new(973)
+  vessel = any_vessel(edit rng)  // Its right wall leans out to meet the floor at x = 57.
+  expect landing(vessel, vec2(57, 53), 30_000) > 52
+}
+
 test "a heavy bead on any pane of any vessel gets to the floor, and stays inside on its way" (
   seed: u64,
 ) {

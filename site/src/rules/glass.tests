@@ -16,6 +16,17 @@ test "the panes of any vessel lie along its walls, each higher than the last" (s
   for k in wall_panes + 1..wall_panes + lid_points - 1 { expect panes[k].inward.y > 0 }
 }
 
+test "in any vessel, each pane trades its water with about the nearest cell inside" (seed: u64) {
+  set_time_limit(120s)
+  var rng = random.new(seed)
+  vessel = any_vessel_and_lid(edit rng)
+  for pane in Glass(vessel).panes {
+    // The cell that's just in from a pane can have its center this much further off.
+    nearer = grid.cells_near(pane.at, max((grid.center(pane.cell) - pane.at).length() - 1.4, 0))
+    expect not nearer.any(cell => vessel.contains(grid.center(cell)))
+  }
+}
+
 // Each wall is drawn straight, and goes this far outward for each cell that it goes down. The
 // vessel comes out a little steeper, so a flare of 1 holds a little over 60,000 / cos³ 45°, or
 // 170,000.

@@ -81,14 +81,16 @@ fn wall(vessel: Vessel, x_at: fn(F32) -> F32) -> List<Vec2> {
   })
 }
 
-// A fold of glass can be too tight to have a cell of its own, and then it borrows one further in.
+// A fold of glass can be too tight to have a cell of its own, and then it borrows one nearby.
 fn cell_within(vessel: Vessel, at: Vec2, inward: Vec2) -> Cell {
   claim vessel.contains(grid.center(result))
 
-  heart = vec2(F32(grid.middle_column), F32(vessel.rim + floor_row) / 2)
-  for k in 0..=40 {
-    cell = grid.cell_at((at + inward * 0.6).mix(heart, F32(k) / 40))
-    if vessel.contains(grid.center(cell)) { return cell }
+  own = grid.cell_at(at + inward * 0.6)
+  if vessel.contains(grid.center(own)) { return own }
+  for radius in 1..grid.columns {
+    for cell in grid.cells_near(at, F32(radius)) {
+      if vessel.contains(grid.center(cell)) { return cell }
+    }
   }
 
   panic("neither the walls nor the lid can reach the heart of a vessel")

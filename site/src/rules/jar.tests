@@ -83,6 +83,12 @@ test "the first jar still has weather, and all three plants, after five days" {
   expect Tally(jar.water).total == 3748 and water_outside(jar) == 0
 }
 
+test "no air in the first jar holds more vapor than its warmest ground could give it" {
+  var jar = planted_jar()
+  run_for(edit jar, 40, each(on_sill, under_lamp))
+  expect F32(jar.water.vapor.max() else 0) < vapor.saturation(jar.heat.cells.max() else 0)
+}
+
 const day = 160
 
 fn hold_soil(edit jar: Jar, at: Vec2, seconds: Int) {

@@ -1,5 +1,7 @@
+import random
 import shading { vec2 }
-import ./room { Hour, Stance }
+import ./helpers { any_vessel_and_lid }
+import ./room { Hour, Perch, Stance }
 import ./shapes { Shape }
 
 // A minute or two of damp soil by the window, with nothing to clear the dew.
@@ -26,6 +28,35 @@ test "dew forms on the wall that faces the window, whichever that is" {
   (ahead, turned) = (misted(1, true), misted(-1, true))
   expect ahead.dew[..50].sum() > ahead.dew[91..].sum() * 2 and ahead.total == 20_000_000
   expect turned.dew[91..].sum() > turned.dew[..50].sum() * 2
+}
+
+test "in any vessel on any perch, the wind leaves evenly damp air even" (seed: u64, perch: Perch) {
+  set_time_limit(120s)
+  var rng = random.new(seed), heat = Heat(), air = Wind(), water = Water()
+  vessel = any_vessel_and_lid(edit rng)
+  (jar_glass, stance) = (Glass(vessel), Stance { foot: perch.spot(vec2(275, 0)) })
+  var ground = Ground(vessel)
+
+  // Each heap lands in a wind that's already blowing.
+  for _ in 0..3 {
+    for cell in grid.cells_near(vec2(F32(rng.below(64)), 53), F32(6 + rng.below(14))) {
+      ground.add_grain(cell, :soil)
+    }
+
+    for _ in 0..60 {
+      heat.step(jar_glass, ground, air, stance, Hour.after(0.0))
+      air.step(ground, heat.cells)
+    }
+  }
+
+  for cell, fill in ground.fills {
+    if fill == :air { water.pour(:vapor(cell), 6000) }
+  }
+
+  for _ in 0..100 { drift(ground, air, edit water) }
+  for cell, fill in ground.fills {
+    if fill == :air { expect 5950 < water.vapor[cell] < 6050 }
+  }
 }
 
 test "an open jar loses water" { expect misted(1, false).total < 19_000_000 }

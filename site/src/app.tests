@@ -524,7 +524,8 @@ test "every tool can be used with only a keyboard" {
         expect color(tab, in_jar(44, 18)).brightness() > air.brightness() + 60
       }
       :hand => {
-        hold_space(tab, [("down", 15), ("left", 6)], 1s)
+        press_times(tab, "down", 15)
+        hold_space(tab, [("left", 6)], 1s)
         expect tab.value("Place") == "desk"
       }
     }

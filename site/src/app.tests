@@ -209,7 +209,7 @@ test "the label's figures add up to the same total until the lid is opened" {
   wait(3s)
   later = water_shown(tab)
   expect later[0] != first[0] and later[..4].sum() == later[4] == first[4]
-  expect tab.has_text(css(".conditions"), "Day 1, 11:00 · glass 2")
+  expect tab.has_text(css(".conditions"), "Day 1, 11:00 · glass 19 to 35 °C")
 
   tab.click("Open")
   wait(1s)
@@ -238,7 +238,7 @@ test "the climate view shows cool air under the dip, warm air over the stone, an
   tab.click("Climate")
   wait(20s)
   draw(tab)
-  (cool, warm) = (color(tab, in_jar(24, 25)), color(tab, in_jar(46, 29)))
+  (cool, warm) = (color(tab, in_jar(28, 25)), color(tab, in_jar(46, 29)))
   expect cool.b > cool.r + 50 and warm.r > warm.b + 50
   expect color(tab, in_jar(52, 44)).is_moss() and color(tab, in_jar(27, 45)).is_cap()
 

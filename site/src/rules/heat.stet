@@ -14,6 +14,9 @@ const soil_warmth: F32 = 3.5
 const lid_chill: F32 = 3.5
 const light_warmth: F32 = 7
 
+// A pane takes on the warmth of what it faces, such as the window, from this far to its side.
+const outlook = vec2(40, 0)
+
 pub type Heat {
   pub readonly cells: List<F32> where it.size == cell_count,
   pub readonly panes: List<F32> where it.size == pane_count,
@@ -61,8 +64,8 @@ fn openness(ground: Ground, cell: Cell, sunward: Vec2) -> F32 {
 
 fn Heat.cool_glass(edit self, jar_glass: Glass, stance: Stance, hour: Hour) {
   for k, pane in jar_glass.panes {
-    outside =
-      hour.temperature(stance.to_room(pane.at)) - (if glass.is_lid(k) { lid_chill } else { 0 })
+    faced = stance.to_room(pane.at - pane.inward * outlook)
+    outside = hour.temperature(faced) - (if glass.is_lid(k) { lid_chill } else { 0 })
     @panes[k] = mix(@panes[k], outside, 0.04)
     @cells[pane.cell] = mix(@cells[pane.cell], @panes[k], 0.15)
   }

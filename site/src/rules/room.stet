@@ -77,6 +77,6 @@ pub fn Hour.lamplight(self, at: Vec2) -> F32 {
 // In degrees Celsius. The window is cold, and colder still at night.
 pub fn Hour.temperature(self, at: Vec2) -> F32 {
   to_window = ((at - window_at).abs() - window_half * 0.6).max(Vec2.zero()).length()
-  draft = (10.5 - @daylight * 1.5) * exp(-to_window / 60)
+  draft = (14 - @daylight * 1.5) * exp(-to_window / 50)
   19 + @daylight * 1.5 - draft + 16 * exp(-(at - stove_at).length() / 70)
 }

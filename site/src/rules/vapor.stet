@@ -10,7 +10,7 @@ import ./wind { Wind }
 const evaporation: F32 = 0.05
 
 // The lid is thinner than the walls, so it sheds the heat of its dew faster, and can make more.
-const wall_condensation: F32 = 0.011
+const wall_condensation: F32 = 0.02
 const lid_condensation: F32 = 0.04
 
 // The most vapor that a cell of air keeps at this temperature.

@@ -30,13 +30,23 @@ pub fn Wind.step(edit self, ground: Ground, degrees: [F32]) {
       continue
     }
 
-    around = @stream[cell - 1] + @stream[cell + 1] + @stream[above] + @stream[cell + columns]
+    around = [@stream[cell - 1], @stream[cell + 1], @stream[above], @stream[cell + columns]]
     warmer_on_left = (degrees[cell - 1] + degrees[above - 1] - degrees[cell] - degrees[above]) / 2
-    @stream[cell] = around * 0.249 + warmer_on_left * buoyancy
+    @stream[cell] = within_top_speed(around.sum() * 0.249 + warmer_on_left * buoyancy, around)
   }
 }
 
-// The wind across a cell's right edge.
+// The slope of the stream is what's limited. Cutting the speed at one edge of a cell would let more
+// air in than out.
+fn within_top_speed(height: F32, around: [F32; 4]) -> F32 {
+  least = max(max(around[0], around[1]), max(around[2], around[3])) - top_speed
+  most = min(min(around[0], around[1]), min(around[2], around[3])) + top_speed
+
+  // Beside ground that has just landed, no height suits every neighbor, so it sinks toward zero.
+  if least <= most { height.clamp(least, most) } else { F32(0).clamp(most, least) }
+}
+
+// The wind across a cell's right edge. The limit only matters just after the ground has changed.
 pub fn Wind.rightward(self, cell: Cell) -> F32 {
   (@stream[cell + columns + 1] - @stream[cell + 1]).clamp(-top_speed, top_speed)
 }

@@ -183,15 +183,12 @@ fn expect_sound_weather(edit world: World, perch: Perch) {
   if world.is_fast { expect world.run(:hurry) }
   expect world.run(:send_to(perch))
   sealed = world.jar.water.total
-
-  // An eddy can heap up vapor for a while, but what's trapped stays.
-  var was_clear = false
-  for quarter in 0..4 {
+  for _ in 0..4 {
     watch_for(edit world, 40 * steps_a_second)
-    was_clear = was_clear or (quarter > 0 and not has_trapped_vapor(world.jar))
+    expect not has_trapped_vapor(world.jar)
   }
 
-  expect was_clear and world.jar.water.total == sealed and world.carriage.perch() == perch
+  expect world.jar.water.total == sealed and world.carriage.perch() == perch
   expect_no_hoards(world.jar)
   expect_to_have_settled(world.jar)
 }

@@ -46,12 +46,7 @@ pub fn expect_drips_within_glass(vessel: Vessel, drips: Drips, water: Water) {
   }
 }
 
-// No air in the room is as warm as 45 degrees. An eddy can heap up more vapor than that would hold,
-// and then carries it on, but in still air that much has had no way to become dew.
+// No air in the room is as warm as 45 degrees, so that much vapor has had no way to become dew.
 pub fn has_trapped_vapor(jar: Jar) -> Bool {
-  for cell, held in jar.water.vapor {
-    if F32(held) > vapor.saturation(45) and jar.wind.at(cell).length() < 0.01 { return true }
-  }
-
-  false
+  jar.water.vapor.any(held => F32(held) > vapor.saturation(45))
 }

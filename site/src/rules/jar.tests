@@ -47,7 +47,7 @@ test "mushrooms come up under a dip in the lid, and moss away from it" {
   (dip, away) = each((20, 44), (44, 20))
   var jar = bare_jar()
   for _ in 0..20 { jar.pull_lid(vec2(F32(dip), 21)) }
-  run_for(edit jar, 440, under_lamp)  // On the warmer side, the soil takes this long to get wet.
+  run_for(edit jar, 280, under_lamp)
   expect growing(jar, :mushroom, dip - 3, dip + 3) >= 4
   expect growing(jar, :fern, dip - 10, dip + 10) >= 4
   expect growing(jar, :moss, away - 3, away + 3) >= 8

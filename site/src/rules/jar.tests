@@ -200,6 +200,22 @@ test "a measure goes in whole, and a full jar refuses another" {
   expect 15 < measures < 30
 }
 
+// A full cell may also have a drip that has only just landed.
+fn expect_water_to_fit(jar: Jar) {
+  for cell, fill in jar.ground.fills { expect jar.water.soil[cell] < fill.capacity + 100_000 }
+  expect jar.water.soil[..jar.vessel.rim * columns].sum() == 0
+}
+
+test "soil that's poured into a full flask makes it overflow" {
+  var jar = Jar.empty(Shape.flask.vessel())
+  while jar.add_measure() {}
+  while jar.to_pour > 0 { jar.step(on_sill, Hour.after(0.0)) }
+  hold_soil(edit jar, vec2(32, 16), 6)
+  run_for(edit jar, 10, on_sill)
+  expect_water_to_fit(jar)
+  expect jar.water.soil[grid.cell(32, jar.vessel.rim + 1)] > 150_000
+}
+
 test "a lid that's pulled down past falling drips doesn't leave them above it" {
   var jar = Jar.empty(Shape.jar.vessel())
   expect jar.add_measure()

@@ -1,5 +1,5 @@
 import ./ground { Stone, stone_height }
-import ./helpers { any_vessel, expect_drips_within_glass, has_trapped_vapor }
+import ./helpers { any_vessel, any_vessel_and_lid, expect_drips_within_glass, has_trapped_vapor }
 import ./nursery { planted_jar }
 import ./room { Perch }
 import ./shapes { Shape }
@@ -214,6 +214,21 @@ test "soil that's poured into a full flask makes it overflow" {
   run_for(edit jar, 10, on_sill)
   expect_water_to_fit(jar)
   expect jar.water.soil[grid.cell(32, jar.vessel.rim + 1)] > 150_000
+}
+
+test "however an open vessel is overfilled, it keeps only what fits under its rim" (seed: u64) {
+  set_time_limit(300s)
+  var rng = random.new(seed)
+  var jar = Jar.empty(any_vessel_and_lid(edit rng))
+  grain = if rng.below(2) == 0 { Fill.soil } else { :gravel }
+  ground_from = (jar.vessel.brim() + rng.below(10)) * columns
+  for cell in jar.vessel.brim() * columns..cell_count {
+    jar.water.pour(:soil(cell), jar.ground.fills[cell].capacity)
+    if cell >= ground_from { jar.ground.add_grain(cell, grain) }
+  }
+
+  run_for(edit jar, 20, on_sill)
+  expect_water_to_fit(jar)
 }
 
 test "a lid that's pulled down past falling drips doesn't leave them above it" {

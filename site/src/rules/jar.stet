@@ -101,6 +101,7 @@ pub fn Jar.step(edit self, stance: Stance, hour: Hour) {
   if not @water.is_shut {
     @sprinkle()
     vapor.vent(@glass, edit @water)
+    seepage.spill(@vessel.rim, @glass, @ground, edit @water)
   }
 
   // Plants come last, so that a new one is judged by the moisture that the step leaves.

@@ -1,6 +1,7 @@
 // How liquid moves through the ground. What a cell can't hold drains and finds its level, and what
 // it does hold wicks slowly toward drier ground.
-import ./grid { Cell, cell_count, columns, middle_column }
+import ./glass { Glass }
+import ./grid { Cell, Row, cell_count, columns, middle_column }
 import ./ground { Fill, Ground }
 import ./vessel { lid_travel }
 import ./water { Water }
@@ -30,6 +31,18 @@ pub fn step(ground: Ground, edit water: Water) {
   }
 
   level_ponds(ground, edit water)
+}
+
+// An open jar overflows at its rim, or wherever water is pressed against a lid that dips below that.
+pub fn spill(rim: Row, jar_glass: Glass, ground: Ground, edit water: Water) {
+  claim water.vapor == old water.vapor and water.beads == old water.beads
+  claim every cell in 0..cell_count { water.soil[cell] <= (old water).soil[cell] }
+
+  for cell in 0..rim * columns { water.escape(:soil(cell), water.soil[cell]) }
+  for k, pane in jar_glass.panes {
+    excess = water.soil[pane.cell] - ground.fills[pane.cell].capacity
+    if glass.is_lid(k) and excess > 0 { water.escape(:soil(pane.cell), excess) }
+  }
 }
 
 fn loose(fill: Fill, liquid: Size) -> Int { max(liquid - fill.holds, 0) }

@@ -200,6 +200,17 @@ test "a measure goes in whole, and a full jar refuses another" {
   expect 15 < measures < 30
 }
 
+test "a dry goblet with a stone in its stem takes a measure" {
+  left = [vec2(-30, 0), vec2(-30, 6), vec2(-5, 7), vec2(-5, 20)]
+  sketch = left + left.reversed().map(point => point * vec2(-1, 1))
+  var jar = Jar.empty(Vessel.from_sketch(sketch) else panic("refused"))
+  jar.add_stone(vec2(32, 45))
+  run_for(edit jar, 1, on_sill)
+  hold_soil(edit jar, vec2(32, 44), 2)
+  water_and_seal(edit jar)
+  expect jar.water.total > 50 * units_per_ml
+}
+
 // A full cell may also have a drip that has only just landed.
 fn expect_water_to_fit(jar: Jar) {
   for cell, fill in jar.ground.fills { expect jar.water.soil[cell] < fill.capacity + 100_000 }

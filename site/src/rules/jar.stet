@@ -221,6 +221,11 @@ pub fn Jar.set_lid(edit self, is_shut: Bool) {
 pub fn Jar.add_measure(edit self) -> Bool {
   claim if result { not @water.is_shut } else { identical(self, old self) }
 
+  // It's only refused within 10 ml of the brim, and it never fills the jar past that.
+  spec under_brim = (old @ground).fills[old @ground.brim * columns..].sum(fill => fill.capacity)
+  claim result or old @water.total + old @to_pour > under_brim - 1_000_000
+  claim not result or @water.total + @to_pour <= under_brim
+
   spoon = 10 * units_per_ml
   thirst = @ground.fills.sum(fill => if fill == :air { 6000 } else { fill.holds * 3 / 5 })
   measure = thirst.ceil_div(spoon) * spoon

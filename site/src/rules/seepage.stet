@@ -33,7 +33,8 @@ pub fn step(ground: Ground, edit water: Water) {
   level_ponds(ground, edit water)
 }
 
-// An open jar overflows at its rim, or wherever water is pressed against a lid that dips below that.
+// An open jar overflows at its rim, or wherever water is pressed against a lid that dips below
+// that.
 pub fn spill(rim: Row, jar_glass: Glass, ground: Ground, edit water: Water) {
   claim water.vapor == old water.vapor and water.beads == old water.beads
   claim every cell in 0..cell_count { water.soil[cell] <= (old water).soil[cell] }

@@ -216,8 +216,8 @@ pub fn Jar.set_lid(edit self, is_shut: Bool) {
   if is_shut { @to_pour = 0 }
 }
 
-// Starts pouring enough to dampen the ground and the air, or returns false if the jar has no room
-// for that.
+// Starts pouring enough to dampen the ground and the air, or as much of that as there's room for.
+// Returns false if the jar is full.
 pub fn Jar.add_measure(edit self) -> Bool {
   claim if result { not @water.is_shut } else { identical(self, old self) }
 
@@ -228,11 +228,11 @@ pub fn Jar.add_measure(edit self) -> Bool {
 
   spoon = 10 * units_per_ml
   thirst = @ground.fills.sum(fill => if fill == :air { 6000 } else { fill.holds * 3 / 5 })
-  measure = thirst.ceil_div(spoon) * spoon
   space = @ground.fills[@ground.brim * columns..].sum(fill => fill.capacity)
-  if @water.total + @to_pour + measure > space { return false }
+  spare = space - @water.total - @to_pour
+  if spare < spoon { return false }
   @set_lid(false)
-  @to_pour += measure
+  @to_pour += min(thirst.ceil_div(spoon), spare / spoon) * spoon
   true
 }
 

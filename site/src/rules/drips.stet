@@ -77,6 +77,8 @@ fn Drips.fall(edit self, id: DripId, glass: Glass, ground: Ground, edit water: W
 
 // Drips that a moving lid has overtaken cling to it.
 pub fn Drips.catch_overtaken(self, vessel: Vessel, glass: Glass, edit water: Water) {
+  claim every pane in 0..pane_count { water.beads[pane] >= (old water).beads[pane] }
+
   for id in 0..drip_count {
     at = @all[id].at
     if water.drips[id] > 0 and not vessel.contains(at) {

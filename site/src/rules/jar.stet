@@ -46,6 +46,10 @@ pub type Jar {
   claim every pub method { @respects_lid(old self) }
   claim every pub method { @garden.follows_from(old @garden, @ground, @water) }
   claim every pub method except [step] { not @water.is_shut or identical(@spores, old @spores) }
+  // No tool knocks a bead off the glass.
+  claim every pub method except [step] {
+    every pane in 0..pane_count { @water.beads[pane] >= (old @water).beads[pane] }
+  }
 
 // This holds of every jar, and goes by the vessel's own shape, whatever the cells are marked as.
 pub proof fn has_no_water_outside(jar: Jar, cell: grid.Cell) {
@@ -181,7 +185,7 @@ pub fn Jar.pull_lid(edit self, toward: Vec2) {
 // The lid pushes water ahead of it, and leaves none outside.
 fn push_inside(glass: Glass, ground: Ground, edit water: Water) {
   proved require ground.reaches(glass)
-  claim ground.encloses(water)
+  claim ground.encloses(water) and water.beads == old water.beads
 
   for cell in 0..cell_count {
     invariant every done in 0..cell {

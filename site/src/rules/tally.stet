@@ -9,8 +9,9 @@ pub data Tally { air: Int, glass: Int, soil: Int, plants: Int, total: Int }
 pub fn Tally.new(water: Water) -> Tally {
   claim result.air + result.glass + result.soil + result.plants == result.total
   claim result.total == water.total / tenth
-  claim is_close(result.air, water.in_air()) and is_close(result.glass, water.on_glass())
-  claim is_close(result.soil, water.in_soil()) and is_close(result.plants, water.in_plants())
+  claim is_close(result.air, water.vapor.sum() + water.drips.sum())
+  claim is_close(result.glass, water.dew.sum() + water.beads.sum())
+  claim is_close(result.soil, water.soil.sum()) and is_close(result.plants, water.plants.sum())
 
   air = water.in_air()
   with_glass = air + water.on_glass()

@@ -545,3 +545,18 @@ test "a press from the keyboard ends when the focus leaves the picture" {
   draw_vessel(tab, () => {})
   expect tab.is_visible("It needs soil.")
 }
+
+// ## The layout
+
+fn expect_label_to_be_clear(tab: BrowserTab, width: Int, height: Int) {
+  tab.resize(width, height)
+  controls = tab.bounding_boxes(css(".tray, .hint"))
+  for part in tab.bounding_boxes(css(".label header, .water, .state, .census")) {
+    expect part.y + part.height <= F64(height) and not controls.any(other => other.overlaps(part))
+  }
+}
+
+test "on a phone that's held sideways, the controls don't cover the label" {
+  set_time_limit(300s)
+  expect_label_to_be_clear(open_jar(), 760, 360)
+}

@@ -22,7 +22,7 @@ canvas:focus-visible + .aim { display: block; }
 .hint { display: flex; flex-wrap: wrap; gap: 6px; align-items: center; justify-content: center; margin: 0; padding: 4px 14px; border-radius: 16px; font-size: 14px; text-align: center; background: var(--smoke); }
 .trays { display: flex; flex-wrap: wrap; justify-content: center; gap: 6px 10px; }
 .tray { display: flex; padding: 4px; border-radius: 14px; background: var(--smoke); }
-.tray button { flex-direction: column; gap: 3px; width: clamp(44px, 5.8vw, 58px); height: 52px; padding: 0; border-radius: 10px; font-size: 11.5px; color: var(--ink); }
+.tray button { flex-direction: column; gap: 3px; width: clamp(42px, 5.8vw, 58px); height: 52px; padding: 0; border-radius: 10px; font-size: 11.5px; color: var(--ink); }
 .tray svg { width: 20px; height: 20px; }
 .tray button[aria-pressed=true] { color: #20180a; background: var(--brass); }
 
@@ -42,6 +42,12 @@ canvas:focus-visible + .aim { display: block; }
 .kind-moss { background: #b4c93a; }
 .kind-fern { background: #3fb873; }
 .kind-mushroom { background: #f0703c; }
+
+/* In a low window, the plants' counts go on the other side of the jar. */
+@media (min-aspect-ratio: 1.001) and (max-height: 479px) {
+  .label { top: 6px; right: 6px; gap: 8px; padding: 8px 12px; }
+  .census { position: fixed; inset: 6px auto auto 6px; width: 160px; padding: 8px 12px; border-radius: 14px; background: var(--smoke); }
+}
 
 /* In a tall window, the label goes across the top. */
 @media (max-aspect-ratio: 1) {

@@ -6,8 +6,9 @@ A sealed terrarium that waters itself, though rarely evenly. Warm soil gives up 
 - Pull the **lid** into a funnel, and it drips there.
 - Draw your own **glass**, fill it with **gravel**, **soil** and **stones**, add a measure of **water**, and **seal** it. Plants come up by themselves, or you can **sow** them. More water makes a swamp, and then a pond.
 - **Climate** shows the air's warmth and wind, and what each part of the soil would suit. **Faster** runs at six times the speed.
+- With a keyboard, Tab to the picture, move the ring with the arrow keys, and hold Space to press there.
 
-The jar isn't saved, so a reload starts again.
+A new vessel offers **Undo** for ten seconds, which goes back one jar at a time. The jar isn't saved, so a reload starts again.
 
     stet run      # serves it at http://127.0.0.1:8080
     stet prove    # proves the claims
@@ -15,25 +16,27 @@ The jar isn't saved, so a reload starts again.
 
 ## The rules that it keeps
 
-**While the lid is shut, the water in air, glass, soil and plants adds up to the same number.** This is proved of every step, press and command that the page can give the world (`world.stet`), and of every public method of a jar (`jar.stet`), including any that's added later. If the lid is shut afterward, there's as much water, soil and gravel as before, there are as many stones, and no tool has sown anything. It's also proved that a shut lid only opens for Open, Water, or a press with a tool that reaches inside. The four rounded figures for the label are proved to add up to its total (`tally.stet`).
+**While the lid is shut, the water in air, glass, soil and plants adds up to the same number.** This is proved of every step, press and command that the page can give the world (`world.stet`), and of every public method of a jar (`jar.stet`), including any that's added later. If the lid is shut afterward, there's as much water, soil and gravel as before, there are as many stones, and no tool has sown anything. It's also proved that a shut lid only opens for Open, Water, or a press with a tool that reaches inside. The label's four rounded figures are each proved to be within 0.1 ml of its part, and to add up to the total (`tally.stet`).
 
-Starting a new jar and undoing that are the two exceptions, and the compiler checks that only the action that offers Undo does either (`app.stet`). No claim stops `session.stet` from replacing the whole world, and it's only tested that each button gives the right command.
+Starting a new jar and undoing that are the two exceptions, and the compiler checks that only the action that offers Undo does either (`app.stet`). Undo is proved to bring back the jar that was last replaced. No claim stops `session.stet` from replacing the whole world, and it's only tested that each button gives the right command.
 
-**No water is left outside the glass, in any vessel, open or shut.** It's proved that no jar has vapor or liquid in a cell whose center is outside its vessel, that the cells which are marked as outside are exactly those, and that every root is inside (`jar.stet`, `ground.stet`). The lid is proved to stay above the brim, and the ground below it. That each pane has a cell inside is checked whenever the glass is shaped. It's only tested that the vessel's inside matches the panes that are drawn, to within 0.3 of a cell, that the lid doesn't go through a wall, that a falling drip stays within a cell of the inside and reaches the ground, and that an open jar's total shows its loss.
+**No water is left outside the glass, in any vessel, open or shut.** It's proved that no jar has vapor or liquid in a cell whose center is outside its vessel, that the cells which are marked as outside are exactly those, and that every root is inside (`jar.stet`, `ground.stet`). The lid is proved to stay above the brim, and the ground below it. That each pane has a cell inside is checked whenever the glass is shaped. It's only tested that this is about the nearest such cell, that the vessel's inside matches the panes that are drawn, to within 0.3 of a cell, that the lid doesn't go through a wall, that a falling drip stays within a cell of the inside and reaches the ground, and that an open jar's total shows its loss.
 
-The water also stays part of the weather, which is only tested. A plant that's pressed against the glass gives off no vapor. Vapor in a gap that has no glass to make dew on turns back to liquid, and a drip that the lid overtakes clings to it. Liquid that a cell has no room for wells up, or is pushed out from under the glass.
+The water also stays part of the weather, which is only tested. A plant that's pressed against the glass gives off no vapor. Vapor in a gap that has no glass to make dew on turns back to liquid, and a drip that the lid overtakes clings to it. The wind only carries air round, so it doesn't heap up vapor, except for a moment after the ground or the lid has moved. Liquid that a cell has no room for wells up, or is pushed out from under the glass, and an open jar overflows at its rim. A shut one can't, so a lid that's pulled down into a flood packs the water in tighter.
+
+**Water is only refused when the jar is full.** It's proved that a measure is only refused within 10 ml of the brim, and never fills the jar past it (`jar.stet`). The brim is ten cells under the rim, out of the lid's reach. The size of a measure is only tested.
 
 **No stone comes to rest held up only by one steep wall.** A stone slides down any wall that's steeper than about 27 degrees, and stays between the walls as it goes. It stops on the floor, the ground, another stone or a flatter ledge, or where it's wedged, and moves on if its support is dug away. One that's put down just touching a wall is nudged clear of it. All this is only tested, in ready-made and drawn vessels.
 
-**Drops follow the glass until they grow too heavy.** It's proved what the beads' step leaves on every pane (`beads.stet`, with the rule in `fates.stet`). A bead leaves the glass where it meets the ground or a pond. Otherwise it falls, whole, exactly when it outweighs its pane's grip, or else stays whole, and moves by one pane at most, to a lower one. It's proved of the jar's whole step that such a bead gets at least a hundredth of the way to the next pane, unless it's at a low point.
+**Drops follow the glass until they grow too heavy.** It's proved what the beads' step leaves on every pane (`beads.stet`, with the rule in `fates.stet`). A bead leaves the glass where it meets the ground or a pond. Otherwise it falls, whole, exactly when it outweighs its pane's grip, or else stays whole, and moves by one pane at most, to a lower one. It's proved of the jar's whole step that such a bead gets at least a hundredth of the way to the next pane, unless it's at a low point, and that no tool knocks a bead off the glass.
 
-It's proved that a pane's depth is its real height, that the lid's panes are on the jar's present lid, that every pane can hold 0.6 ml and a low point no more, and that elsewhere only overhanging glass drops a bead (`glass.stet`). It's only tested that the other panes are on the walls, which way each faces, how the grip varies with the slope, that dew gathers into beads, and where drips and soaked-up beads end up.
+It's proved that a low point has no lower pane beside it, that the lid's panes are on the jar's present lid, that every pane can hold 0.6 ml and a low point no more, and that elsewhere only overhanging glass drops a bead (`glass.stet`). It's only tested that the other panes are on the walls, which way each faces, how the grip varies with the slope, that dew gathers into beads, and where drips and soaked-up beads end up.
 
-**Each plant spreads only into moisture that suits it.** Moss needs 14 to 46%, ferns 40 to 60% and mushrooms 54% or more, and only moss grows on stone or gravel. It's proved that after any step or tool, and in the first jar, each new plant stands on the top of the ground in its plot, not under a pond, in such moisture (`jar.stet`). The claim has its own copy of those figures (`species.stet`). A seed is proved to take exactly when its plot is free and suits it (`garden.stet`). It's only tested that runners and spores bring seeds, and that plants grow and wither.
+**Each plant spreads only into moisture that suits it.** Moss needs 14 to 46%, ferns 40 to 60% and mushrooms 54% or more, and only moss grows on stone or gravel. It's proved that after any step or tool, and in the first jar, each new plant stands on the top of the ground in its plot, not under a pond, in such moisture (`jar.stet`). The claim has its own copy of those figures (`species.stet`). A seed is proved to take exactly when its plot is free and suits it (`garden.stet`). It's only tested that runners and spores bring seeds, and that plants grow and wither. Only the highest ground in a plot counts, so soil or a stone on a ledge kills the plants beneath it, and keeps that patch bare.
 
-The rest is only tested: that the side by the window gets the rain, that mushrooms come up under a dip in the lid, and that a scribble makes a sound vessel. One test plants a drawn vessel, digs it, pulls its lid, gives it any strokes and commands, and then leaves it for a day on any perch (`world.tests`). The proofs are about calls that return, so it's only tested that nothing panics.
+The rest is only tested: that the side by the window gets the rain, that mushrooms come up under a dip in the lid, that the lid comes to the hand, and that a scribble makes a sound vessel whose walls are where they were drawn. No wall comes within five cells of the middle, so a neck that's drawn to one side is widened to there. One test plants a drawn vessel, digs it, pulls its lid, gives it any strokes and commands, and then leaves it for a day on any perch (`world.tests`). The proofs are about calls that return, so it's only tested that nothing panics.
 
-No claim covers the picture. Page tests run the shaders on a software GPU, and read the label. They look for the glass, ground, stones, vapor, dew, beads, drips, spray, pond, spores, each kind of plant, the climate view and the guide lines. `slow/plant_mistakes.py` plants 27 mistakes in the page, one at a time, and checks that those tests catch each. The page hasn't been run on a real GPU.
+No claim covers the picture. Page tests run the shaders on a software GPU, and read the label. They look for the glass, ground, stones, vapor, dew, beads, drips, spray, pond, spores, each kind of plant, the climate view and the guide lines. They also use every tool from the keyboard, and check that the controls don't cover the label. `slow/plant_mistakes.py` plants 27 mistakes in the page, one at a time, and checks that those tests catch each. The page hasn't been run on a real GPU.
 
 ## The code
 
@@ -41,6 +44,6 @@ It's all in `site/src`.
 
 - `rules/` is the jar and its room, on the CPU. Start with `jar.stet`.
 - `draw/` has the shaders. Start with `painter.stet`. There are no images, since each shape is cut out of a quad.
-- `world.stet` joins the jar to the pointer, the commands and the camera, `session.stet` has the page's state, and `app.stet`, `toolbar.stet` and `label.stet` are its views.
+- `world.stet` joins the jar to presses, the commands and the camera, `session.stet` has the page's state, and `app.stet`, `toolbar.stet` and `label.stet` are its views.
 
 The page uses Stet's look, icons and toasts. It leaves out tooltips, since each button has a word and the tool's hint is always shown; shortcuts, since every command is one visible button; and dialog, since a new jar offers Undo in place of a question.

@@ -36,6 +36,9 @@ pub type World {
   claim every pub method except [start_over, bring_back, run, step, start_press] {
     is_sealed_with(@jar.water, old @jar.water)
   }
+  claim every pub method except [start_over, bring_back, forget_earlier] {
+    identical(@earlier, old @earlier)
+  }
 
 // A shut lid only opens by itself for a tool that has to get past it.
 spec fn reaches_inside(tool: Tool) -> Bool { tool is :soil | :gravel | :stone | :dig | :sow }

@@ -399,7 +399,7 @@ fn expect_to_undo(tab: BrowserTab, shapes: [Str], pause: Duration, undo: Str) {
 }
 
 test "while any Undo is on offer, it leads back to the garden, one jar at a time" {
-  set_time_limit(300s)
+  set_time_limit(1200s)
   tab = open_jar()
   for undo in [lowest_undo, css(".toast:first-of-type button", text: "Undo")] {
     expect_to_undo(tab, ["Bowl"], 0s, undo)

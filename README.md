@@ -8,11 +8,24 @@ A sealed terrarium that waters itself, though rarely evenly. Warm soil gives up 
 - **Climate** shows the air's warmth and wind, and what each part of the soil would suit. **Faster** runs at six times the speed.
 - With a keyboard, Tab to the picture, move the ring with the arrow keys, and hold Space to press there.
 
-A new vessel offers **Undo** for ten seconds, which goes back one jar at a time. The jar isn't saved, so a reload starts again.
+A new vessel offers **Undo** for ten seconds, which goes back one jar at a time. **Planted**, beside the ready-made vessels, gives the jar of a first visit where the present one stands.
+
+The page saves the jar in the browser, and opens on it. All of the jar comes back, with where it stands, which way it faces, and the day and hour. The tool and the views start afresh, and no time passes while the page is closed.
+
+- A reload loses nothing that you finished doing, and five seconds of watching at most. While Undo is on offer, it acts as Undo, all the way back.
+- If what's saved can't be read, or breaks a rule of the jar, the page says so and starts as on a first visit. If the browser won't save, it says so once, and play goes on.
+- A hidden tab doesn't save. When it's shown again, it takes up any newer jar that another tab saved.
 
     stet run      # serves it at http://127.0.0.1:8080
     stet prove    # proves the claims
     stet test     # runs the tests, which need Chromium
+
+## Its limits
+
+- Of two tabs in view, the last to save wins, whole.
+- Nothing grows under a ledge that holds soil or a stone. Only the highest ground in a plot counts, so the plants beneath it die, and that patch stays bare.
+- A shut lid can be pulled into a flood, which packs the water in tighter.
+- Hanging beads don't dry up, even in an open jar.
 
 ## The rules that it keeps
 
@@ -22,7 +35,7 @@ Starting a new jar and undoing that are the two exceptions, and the compiler che
 
 **No water is left outside the glass, in any vessel, open or shut.** It's proved that no jar has vapor or liquid in a cell whose center is outside its vessel, that the cells which are marked as outside are exactly those, and that every root is inside (`jar.stet`, `ground.stet`). The lid is proved to stay above the brim, and the ground below it. That each pane has a cell inside is checked whenever the glass is shaped. It's only tested that this is about the nearest such cell, that the vessel's inside matches the panes that are drawn, to within 0.3 of a cell, that the lid doesn't go through a wall, that a falling drip stays within a cell of the inside and reaches the ground, and that an open jar's total shows its loss.
 
-The water also stays part of the weather, which is only tested. A plant that's pressed against the glass gives off no vapor. Vapor in a gap that has no glass to make dew on turns back to liquid, and a drip that the lid overtakes clings to it. The wind only carries air round, so it doesn't heap up vapor, except for a moment after the ground or the lid has moved. Liquid that a cell has no room for wells up, or is pushed out from under the glass, and an open jar overflows at its rim. A shut one can't, so a lid that's pulled down into a flood packs the water in tighter.
+The water also stays part of the weather, which is only tested. A plant that's pressed against the glass gives off no vapor. Vapor in a gap that has no glass to make dew on turns back to liquid, and a drip that the lid overtakes clings to it. The wind only carries air round, so it doesn't heap up vapor, except for a moment after the ground or the lid has moved. Liquid that a cell has no room for wells up, or is pushed out from under the glass, and an open jar overflows at its rim.
 
 **Water is only refused when the jar is full.** It's proved that a measure is only refused within 10 ml of the brim, and never fills the jar past it (`jar.stet`). The brim is ten cells under the rim, out of the lid's reach. The size of a measure is only tested.
 
@@ -32,7 +45,7 @@ The water also stays part of the weather, which is only tested. A plant that's p
 
 It's proved that a bead only stops where no pane beside it is lower, that the lid's panes are on the jar's present lid, that every pane can hold 0.6 ml and a low point no more, and that elsewhere only overhanging glass drops a bead (`glass.stet`). It's only tested that the other panes are on the walls, which way each faces, how the grip varies with the slope, that dew gathers into beads, and where drips and soaked-up beads end up.
 
-**Each plant spreads only into moisture that suits it.** Moss needs 14 to 46%, ferns 40 to 60% and mushrooms 54% or more, and only moss grows on stone or gravel. It's proved that after any step or tool, and in the first jar, each new plant stands on the top of the ground in its plot, not under a pond, in such moisture (`jar.stet`). The claim has its own copy of those figures (`species.stet`). A seed is proved to take exactly when its plot is free and suits it (`garden.stet`). It's only tested that runners and spores bring seeds, and that plants grow and wither. Only the highest ground in a plot counts, so soil or a stone on a ledge kills the plants beneath it, and keeps that patch bare.
+**Each plant spreads only into moisture that suits it.** Moss needs 14 to 46%, ferns 40 to 60% and mushrooms 54% or more, and only moss grows on stone or gravel. It's proved that after any step or tool, and in the first jar, each new plant stands on the top of the ground in its plot, not under a pond, in such moisture (`jar.stet`). The claim has its own copy of those figures (`species.stet`). A seed is proved to take exactly when its plot is free and suits it (`garden.stet`). It's only tested that runners and spores bring seeds, and that plants grow and wither.
 
 The rest is only tested: that the side by the window gets the rain, that mushrooms come up under a dip in the lid, that the lid comes to the hand, and that a scribble makes a sound vessel whose walls are where they were drawn. No wall comes within five cells of the middle, so a neck that's drawn to one side is widened to there. One test plants a drawn vessel, digs it, pulls its lid, gives it any strokes and commands, and then leaves it for a day on any perch (`world.tests`). The proofs are about calls that return, so it's only tested that nothing panics.
 

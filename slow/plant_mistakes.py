@@ -49,6 +49,7 @@ MISTAKES = [
     ("wrong census", "label", "plants[Int(kind)]", "plants[2 - Int(kind)]", "mossy hill"),
     ("no undo", "session", "@world.bring_back()", "@world.forget_earlier()", "drawn vessel"),
     ("no refusal", "session", "if not @world.run(command)", "if @world.run(command)", "full jar"),
+    ("full jar lost", "session", 'any more.") }', 'any more."); @world = World() }', "full jar"),
 ]
 
 

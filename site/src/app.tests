@@ -342,13 +342,17 @@ test "while the jar is carried, the perch that it would land on glows" {
   expect color(tab, chest).is_molten() and not color(tab, desk).is_molten()
 }
 
-test "a full jar says that it can't take another measure" {
+test "a full jar says that it can't take another measure, and is kept" {
   set_time_limit(300s)
   tab = open_jar()
+  tab.type("Place", "By the stove")
   tab.click("Water")
   expect not tab.is_visible("The jar can't hold any more.")
   for _ in 0..12 { tab.click("Water") }
   expect tab.has_text(css("main"), "The jar can't hold any more.")
+
+  wait(5s)
+  expect tab.value("Place") == "chest" and water_shown(tab)[4] > 3748
 }
 
 fn plants_shown(tab: BrowserTab) -> List<Int> {

@@ -31,7 +31,7 @@ The page saves the jar in the browser, and opens on it. All of the jar comes bac
 
 **While the lid is shut, the water in air, glass, soil and plants adds up to the same number.** This is proved of every step, press and command that the page can give the world (`world.stet`), and of every public method of a jar (`jar.stet`), including any that's added later. If the lid is shut afterward, there's as much water, soil and gravel as before, there are as many stones, and no tool has sown anything. It's also proved that a shut lid only opens for Open, Water, or a press with a tool that reaches inside. The label's four rounded figures are each proved to be within 0.1 ml of its part, and to add up to the total (`tally.stet`).
 
-Starting a new jar and undoing that are the two exceptions, and the compiler checks that only the action that offers Undo does either (`app.stet`). Undo is proved to bring back the jar that was last replaced. No claim stops `session.stet` from replacing the whole world, and it's only tested that each button gives the right command.
+**Nothing replaces the jar but a new vessel or Undo,** which are the exceptions to that rule. The compiler checks that only the action that offers Undo does either, that no handler or task makes a second world (`app.stet`), and that no file but `keeper.stet` assigns to the world. It's only tested that this file doesn't put the first world back, and that each button gives the right command. Undo is proved to bring back the jar that was last replaced.
 
 **No water is left outside the glass, in any vessel, open or shut.** It's proved that no jar has vapor or liquid in a cell whose center is outside its vessel, that the cells which are marked as outside are exactly those, and that every root is inside (`jar.stet`, `ground.stet`). The lid is proved to stay above the brim, and the ground below it. That each pane has a cell inside is checked whenever the glass is shaped. It's only tested that this is about the nearest such cell, that the vessel's inside matches the panes that are drawn, to within 0.3 of a cell, that the lid doesn't go through a wall, that a falling drip stays within a cell of the inside and reaches the ground, and that an open jar's total shows its loss.
 
@@ -57,6 +57,6 @@ It's all in `site/src`.
 
 - `rules/` is the jar and its room, on the CPU. Start with `jar.stet`.
 - `draw/` has the shaders. Start with `painter.stet`. There are no images, since each shape is cut out of a quad.
-- `world.stet` joins the jar to presses, the commands and the camera, `session.stet` has the page's state, and `app.stet`, `toolbar.stet` and `label.stet` are its views.
+- `world.stet` joins the jar to presses, the commands and the camera, `keeper.stet` holds it, `session.stet` runs the page, and `app.stet`, `toolbar.stet` and `label.stet` are its views.
 
 The page uses Stet's look, icons and toasts. It leaves out tooltips, since each button has a word and the tool's hint is always shown; shortcuts, since every command is one visible button; and dialog, since a new jar offers Undo in place of a question.

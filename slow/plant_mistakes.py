@@ -1,5 +1,5 @@
 #!/usr/bin/env python3
-"""Plants one mistake at a time in a copy of the page, and checks that a page test catches it.
+"""Plants one mistake at a time in a copy of the page, and checks that it's caught.
 
 Run it from the project's top, when the page tests pass. It takes about five minutes. Give it words
 to plant only the mistakes whose names have one of them.
@@ -21,6 +21,7 @@ def faded(call):
 
 
 # A name, a file, what to replace and with what, and some of the title of the test that should fail.
+# A mistake that has no title shouldn't compile.
 MISTAKES = [
     ("no vapor", "draw/painter", *faded("mist.vapor_at"), "vapor pales"),
     ("no dew", "draw/painter", *faded("mist.dew_at"), "dew mists"),
@@ -47,9 +48,11 @@ MISTAKES = [
     ("no perch glows", "draw/guides", "{ 0.8 }", "{ 0.12 }", "is carried"),
     ("wrong figure", "label", "(@water.glass)", "(@water.plants)", "label's figures"),
     ("wrong census", "label", "plants[Int(kind)]", "plants[2 - Int(kind)]", "mossy hill"),
-    ("no undo", "session", "@world.bring_back()", "@world.forget_earlier()", "drawn vessel"),
-    ("no refusal", "session", "if not @world.run(command)", "if @world.run(command)", "full jar"),
-    ("full jar lost", "session", 'any more.") }', 'any more."); @world = World() }', "full jar"),
+    ("no undo", "keeper", "@world.bring_back()", "@world.forget_earlier()", "drawn vessel"),
+    ("no refusal", "session", "if not keeper.run(command)", "if keeper.run(command)", "full jar"),
+    ("full jar lost", "session", 'any more.") }', 'any more."); keeper.world = keeper.world }', None),
+    ("second world", "keeper", "@world.drag(to)", "@world = World()", None),
+    ("first world again", "keeper", "@world.cancel_press()", "@world = first_world()", "replaces the jar"),
 ]
 
 
@@ -63,11 +66,12 @@ def outcome(mistake):
         if right not in source:
             return "out of date"
         file.write_text(wrong.join(source.rsplit(right, 1)))
-        command = ["stet", "test", "site/src/app.tests", "--only", title]
+        command = ["stet", "test", "site/src/app.tests", "--only", title] if title else ["stet", "check"]
         run = subprocess.run(command, cwd=folder, capture_output=True, text=True)
     if run.returncode == 0:
         return "missed"
-    return "caught" if "| expect" in run.stdout + run.stderr else "didn't run"
+    signs = ["| expect"] if title else ["Only a var's own file", "other-route"]
+    return "caught" if any(sign in run.stdout + run.stderr for sign in signs) else "didn't run"
 
 
 words = sys.argv[1:] or [""]

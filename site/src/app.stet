@@ -1,18 +1,20 @@
 // The page: a canvas that fills the window, with the controls laid over it.
 import browser
 import widgets/toasts
+import ./keeper
 import ./label { Label }
 import ./session
 import ./toolbar { Toolbar }
 import ./world { World }
 
-// No handler or task swaps the jar for another, except the one that says so and offers Undo.
-claim never uses World.start_over except [session.start_over]
-claim never uses World.bring_back except [session.start_over]
-claim never uses World.forget_earlier except [session.start_over]
+// No handler or task makes a second world, or swaps the jar for another without offering Undo.
+claim never uses World.new except [keeper.first_world]
+claim never uses World.start_over except [keeper.start_over]
+claim never uses World.bring_back except [keeper.start_over]
+claim never uses World.forget_earlier except [keeper.start_over]
 
 view Page() {
-  live tool = session.world.tool
+  live tool = keeper.world.tool
 
   <main class="dark">
     <canvas

@@ -473,6 +473,24 @@ test "whatever a second pointer does, the first one draws the same vessel" {
   }
 }
 
+test "no button, tool or broken-off press replaces the jar" {
+  set_time_limit(300s)
+  tab = open_jar()
+  tab.type("Place", "By the stove")
+  tab.click("Water")
+  wait(6s)
+  for tool in Tool.all {
+    tab.click(tool.label)
+    for at in [in_jar(20, 28), in_jar(30, 47), in_jar(-9, 30)] { stroke(tab, [at], 20ms) }
+    meddle(tab, :get_canceled)
+    expect tab.value("Place") == "chest"
+  }
+
+  for button in ["Seal", "Open", "Turn", "Room", "Climate", "Faster"] { tab.click(button) }
+  wait(300ms)
+  expect tab.value("Place") == "chest" and water_shown(tab)[4] > 7000
+}
+
 // ## The keyboard
 
 fn press_times(tab: BrowserTab, key: Str, times: Int) {

@@ -1,4 +1,5 @@
 // The jar's label: where it stands, where its water is, and what grows in it.
+import ./keeper
 import ./report { milliliters }
 import ./rules/room { Perch }
 import ./rules/species { Species }
@@ -6,9 +7,9 @@ import ./session
 
 pub view Label() {
   live water = session.latest.water
-  live perch = session.world.carriage.perch()
-  live is_carried = session.world.carriage.is_held
-  live is_open = not session.world.jar.water.is_shut
+  live perch = keeper.world.carriage.perch()
+  live is_carried = keeper.world.carriage.is_held
+  live is_open = not keeper.world.jar.water.is_shut
 
   <aside class="label" class.faded={@is_carried}>
     <header>

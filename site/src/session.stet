@@ -1,4 +1,4 @@
-// The page's state. It steps the world 60 times a second, draws it on each frame, and passes it
+// Runs the page. It steps the world 60 times a second, draws it on each frame, and passes it
 // whatever the person does.
 import browser
 import gpu
@@ -6,14 +6,14 @@ import graphics
 import shading { Vec2, vec2 }
 import widgets/toasts
 import ./draw/painter { Painter }
+import ./keeper
 import ./report { Report }
 import ./rules/vessel { Vessel }
-import ./world { Command, World }
+import ./world { Command }
 
 const step_seconds = 1.0 / 60.0
 
-pub var world = World()
-pub var latest = Report(@world)
+pub var latest = Report(keeper.world)
 pub var has_gpu: Bool? = none
 var screen: HTMLCanvasElement? = none
 
@@ -52,13 +52,13 @@ task play {
     unspent = min(unspent + (now - last_frame) / 1000.0, 4.25 * step_seconds)
     last_frame = now
     graphics.resize_to_display(canvas, most_pixels: 3_000_000)
-    @world.aspect = F32(canvas.width) / F32(max(canvas.height, 1))
+    keeper.set_aspect(F32(canvas.width) / F32(max(canvas.height, 1)))
     while unspent >= step_seconds {
-      @world.step()
+      keeper.step()
       unspent -= step_seconds
     }
 
-    painter.draw(@world, canvas)
+    painter.draw(keeper.world, canvas)
   }
 }
 
@@ -66,7 +66,7 @@ task play {
 task take_readings {
   loop {
     await sleep(250ms)
-    @latest = Report(@world)
+    @latest = Report(keeper.world)
   }
 }
 
@@ -75,19 +75,19 @@ task take_readings {
 fn start_press(by: Presser, at: Vec2) {
   if (@presser else by) != by { return }
   @presser = by
-  @world.start_press(at)
+  keeper.start_press(at)
 }
 
 fn move_press(by: Presser, to: Vec2) {
-  if @presser == by { @world.drag(to) }
+  if @presser == by { keeper.drag(to) }
 }
 
 fn end_press(by: Presser) {
   if @presser != by { return }
   @presser = none
-  sketch = @world.end_press() else return
+  sketch = keeper.end_press() else return
   match Vessel.from_sketch(sketch) {
-    some(vessel) => start_over(vessel)
+    some(vessel) => keeper.start_over(vessel)
     none => toasts.show("That's too small for a garden. Try a large U, or a circle.")
   }
 }
@@ -95,7 +95,7 @@ fn end_press(by: Presser) {
 fn cancel_press(by: Presser) {
   if @presser != by { return }
   @presser = none
-  @world.cancel_press()
+  keeper.cancel_press()
 }
 
 // ## The pointer
@@ -132,7 +132,7 @@ pub fn key_down(event: KeyEvent) {
 }
 
 fn move_aim(right: F32, down: F32) {
-  moved = @aim + vec2(right / @world.aspect, down) * key_stride
+  moved = @aim + vec2(right / keeper.world.aspect, down) * key_stride
   @aim = vec2(moved.x.clamp(0, 1), moved.y.clamp(0, 1))
   move_press(:keyboard, @aim)
 }
@@ -146,19 +146,6 @@ pub fn lose_focus() { cancel_press(:keyboard) }
 
 // ## The controls
 
-// There's one Undo at a time, which goes back by one jar.
-pub action start_over(vessel: Vessel) {
-  restart if running
-
-  @world.start_over(vessel)
-  while not @world.earlier.is_empty() {
-    if not await toasts.show_with_button("You've begun a new jar.", "Undo") { break }
-    @world.bring_back()
-  }
-
-  @world.forget_earlier()
-}
-
 pub fn run(command: Command) {
-  if not @world.run(command) { toasts.show("The jar can't hold any more.") }
+  if not keeper.run(command) { toasts.show("The jar can't hold any more.") }
 }

@@ -1,5 +1,6 @@
 // The controls along the bottom of the window.
 import icons { Drawing, Icon }
+import ./keeper
 import ./rules/shapes { Shape }
 import ./session
 import ./tools { Tool }
@@ -17,11 +18,11 @@ table icon_of(tool: Tool) -> Drawing {
 }
 
 pub view Toolbar() {
-  live tool = session.world.tool
-  live is_shut = session.world.jar.water.is_shut
-  live shows_room = session.world.shows_room
-  live shows_climate = session.world.shows_climate
-  live is_fast = session.world.is_fast
+  live tool = keeper.world.tool
+  live is_shut = keeper.world.jar.water.is_shut
+  live shows_room = keeper.world.shows_room
+  live shows_climate = keeper.world.shows_climate
+  live is_fast = keeper.world.is_fast
 
   <footer class="toolbar">
     <p class="hint">
@@ -34,7 +35,7 @@ pub view Toolbar() {
       </span>
       if @tool == :glass {
         for shape in Shape.all {
-          <button class="small" on.click={session.start_over(shape.vessel())}>{shape.label}</button>
+          <button class="small" on.click={keeper.start_over(shape.vessel())}>{shape.label}</button>
         }
       }
     </p>

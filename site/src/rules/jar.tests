@@ -275,6 +275,20 @@ test "a stone that's dropped by the wall of a bowl or a globe slides down to the
   expect lies_on_floor(dropped_stone(shape, each(-23, 23), up))
 }
 
+test "in a bowl, a press just inside either wall drops one stone, which slides to the floor" {
+  (inside, is_left) = (each(F32(1), F32(2), F32(3)), each(true, false))
+  vessel = Shape.bowl.vessel()
+  x = if is_left { vessel.left_at(37) + inside } else { vessel.right_at(37) - inside }
+
+  // Each seed gives a stone of another size.
+  for seed in 0..40 {
+    var jar = Jar { ..Jar.empty(vessel), rng: random.new(seed) }
+    jar.add_stone(vec2(x, 37))
+    for _ in 0..60 { jar.step(on_sill, Hour.after(0.0)) }
+    expect jar.ground.stones is [stone] and lies_on_floor(stone)
+  }
+}
+
 test "a stone that meets no wall falls straight to the floor" {
   stone = dropped_stone(:jar, 0, 30)
   expect lies_on_floor(stone) and stone.at.x == 32

@@ -1,3 +1,4 @@
+import shading { mix }
 import ./ground { Stone, stone_height }
 import ./helpers { any_vessel, any_vessel_and_lid, expect_drips_within_glass, has_trapped_vapor }
 import ./nursery { planted_jar }
@@ -259,10 +260,7 @@ fn dropped_stone(shape: Shape, right: F32, up: F32) -> Stone {
   jar.add_stone(vec2(F32(grid.middle_column) + right, F32(grid.floor_row) - up))
   run_for(edit jar, 10, on_sill)
   [stone] = jar.ground.stones else panic("it didn't fit")
-  for cell in grid.cells_near(stone.at, stone.radius) {
-    expect jar.vessel.contains(grid.center(cell)) or not stone.covers(grid.center(cell))
-  }
-
+  expect is_clear_of_glass(stone, jar.vessel)
   stone
 }
 
@@ -287,6 +285,61 @@ test "in a bowl, a press just inside either wall drops one stone, which slides t
     for _ in 0..60 { jar.step(on_sill, Hour.after(0.0)) }
     expect jar.ground.stones is [stone] and lies_on_floor(stone)
   }
+}
+
+// Anywhere in the vessel, and as often within a cell or two of a wall as not.
+fn any_place_in(vessel: Vessel, edit rng: random.Rng) -> Vec2 {
+  loop {
+    (y, gap) = (F32(rng.float()) * 53, F32(rng.float()) * 2)
+    (left, right) = (vessel.left_at(y), vessel.right_at(y))
+    x = [left + gap, right - gap, mix(left, right, gap / 2), mix(left, right, gap / 2)][rng.below(
+      4
+    )]
+    if vessel.contains(vec2(x, y)) { return vec2(x, y) }
+  }
+}
+
+test "in any vessel, a press in the air drops one stone, and one in the ground does nothing" (
+  seed: u64,
+) {
+  var rng = random.new(seed)
+  vessel = any_vessel_and_lid(edit rng)
+
+  // The smallest stone needs four rows under the brim.
+  depth = rng.below(grid.floor_row - vessel.brim() - 3)
+  var sealed = filled(vessel, depth)
+  sealed.set_lid(true)
+  for k in 0..20 {
+    at = any_place_in(vessel, edit rng)
+    var jar = Jar { ..sealed, rng: random.new(k) }
+    jar.add_stone(at)
+    if at.y < F32(grid.floor_row - depth) {
+      expect jar.ground.stones is [stone] and is_clear_of_glass(stone, vessel)
+      expect not jar.water.is_shut
+    } else {
+      expect jar.ground.stones.is_empty() and jar.water.is_shut
+    }
+  }
+}
+
+fn is_clear_of_glass(stone: Stone, vessel: Vessel) -> Bool {
+  grid.cells_near(stone.at, stone.radius)
+    .all(cell => vessel.contains(grid.center(cell)) or not stone.covers(grid.center(cell)))
+}
+
+test "a stone is only nudged, so its edge starts within two cells of the hand" (
+  shape: Shape,
+  seed: u64,
+) {
+  var rng = random.new(seed)
+  var jar = Jar { ..Jar.empty(shape.vessel()), rng }
+  at = any_place_in(jar.vessel, edit rng)
+  jar.add_stone(at)
+  [stone] = jar.ground.stones else panic("it didn't fit")
+
+  // A stone starts under the brim, however high the hand is.
+  hand = vec2(at.x, max(at.y, F32(jar.vessel.brim()) + stone.radius))
+  expect (stone.at - hand).length() < stone.radius + 2
 }
 
 test "a stone that meets no wall falls straight to the floor" {

@@ -39,7 +39,7 @@ The water also stays part of the weather, which is only tested. A plant that's p
 
 **Water is only refused when the jar is full.** It's proved that a measure is only refused within 10 ml of the brim, and never fills the jar past it (`jar.stet`). The brim is ten cells under the rim, out of the lid's reach. The size of a measure is only tested.
 
-**No stone comes to rest held up only by one steep wall.** A stone slides down any wall that's steeper than about 27 degrees, and stays between the walls as it goes. It stops on the floor, the ground, another stone or a flatter ledge, or where it's wedged, and moves on if its support is dug away. One that's put down just touching a wall is nudged clear of it. All this is only tested, in ready-made and drawn vessels.
+**No stone comes to rest held up only by one steep wall.** A stone slides down any wall that's steeper than about 27 degrees, and stays between the walls as it goes. It stops on the floor, the ground, another stone or a flatter ledge, or where it's wedged, and moves on if its support is dug away. A press in the jar's air drops one stone, nudged clear of the glass and the ground, and a small one if a large one won't fit. Where none fits, the page says so. It's proved that the water and the lid are then as they were (`world.stet`). The rest is only tested, in ready-made and drawn vessels.
 
 **Drops follow the glass until they grow too heavy.** It's proved what the beads' step leaves on every pane (`beads.stet`, with the rule in `fates.stet`). A bead leaves the glass where it meets the ground or a pond. Otherwise it falls, whole, exactly when it outweighs its pane's grip, or else stays whole, and moves by one pane at most, to a lower one. It's proved of the jar's whole step that such a bead gets at least a hundredth of the way to the next pane, unless it's at a low point, and that no tool knocks a bead off the glass.
 

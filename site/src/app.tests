@@ -165,6 +165,21 @@ test "a stone that's dropped by the bowl's wall ends up on its floor" {
   expect by_wall.brightness() < 90 and by_wall.g > by_wall.r + 10
 }
 
+test "a stone has no room in the soil, which the page says, and the jar stays sealed" {
+  set_time_limit(300s)
+  no_room = "There's no room for a stone there."
+  tab = open_jar()
+  tab.click("Stone")
+  stroke(tab, [in_jar(-9, 30)], 20ms)
+  expect not tab.is_visible(no_room)
+  stroke(tab, [in_jar(32, 46)], 300ms)
+  expect tab.is_visible(no_room) and tab.is_visible("Sealed. No water gets in or out.")
+
+  wait(6s)
+  stroke(tab, [in_jar(3, 30)], 300ms)
+  expect not tab.is_visible(no_room) and tab.is_visible("Open, and drying. Seal it.")
+}
+
 test "a sketch that's too small is refused, and the jar is kept" {
   set_time_limit(300s)
   tab = open_jar()

@@ -15,7 +15,7 @@ fn first_world() -> World { World() }
 pub fn set_aspect(aspect: F32) { @world.aspect = aspect }
 pub fn step() { @world.step() }
 pub fn run(command: Command) -> Bool { @world.run(command) }
-pub fn start_press(at: Vec2) { @world.start_press(at) }
+pub fn start_press(at: Vec2) -> Bool { @world.start_press(at) }
 pub fn drag(to: Vec2) { @world.drag(to) }
 pub fn end_press() -> List<Vec2>? { @world.end_press() }
 pub fn cancel_press() { @world.cancel_press() }

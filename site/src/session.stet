@@ -75,7 +75,7 @@ task take_readings {
 fn start_press(by: Presser, at: Vec2) {
   if (@presser else by) != by { return }
   @presser = by
-  keeper.start_press(at)
+  if not keeper.start_press(at) { toasts.show("There's no room for a stone there.") }
 }
 
 fn move_press(by: Presser, to: Vec2) {

@@ -77,13 +77,19 @@ pub fn World.choose(edit self, tool: Tool) {
   if tool != :hand { @shows_room = false }
 }
 
-pub fn World.start_press(edit self, at: Vec2) {
+// Returns false if the press is in the jar, and there's no room there for the stone that it'd drop.
+pub fn World.start_press(edit self, at: Vec2) -> Bool {
   claim reaches_inside(old @tool) or is_sealed_with(@jar.water, old @jar.water)
+  claim result or (@tool == :stone and identical(@jar.water, old @jar.water))
 
   @cancel_press()
-  @press = Press { start: at, at, is_on_jar: @jar.vessel.contains(@in_jar(at)) }
+  is_on_jar = @jar.vessel.contains(@in_jar(at))
+  @press = Press { start: at, at, is_on_jar }
   @drag(at)
   @use_tool()
+
+  // However long it lasts, a press drops one stone.
+  if @tool == :stone and is_on_jar { @jar.add_stone(@in_jar(at)) } else { true }
 }
 
 pub fn World.drag(edit self, at: Vec2) {
@@ -117,10 +123,9 @@ fn World.use_tool(edit self) {
   match @tool {
     :hand => if press.is_on_jar and has_moved { @carriage.hold_at(@in_room(press.at)) }
     :lid => @jar.pull_lid(at + vec2(0, @lift))
-    :glass => {}
+    :glass | :stone => {}
     :soil => @jar.add_grains(at, :soil)
     :gravel => @jar.add_grains(at, :gravel)
-    :stone => if press.steps == 0 { @jar.add_stone(at) }
     :dig => @jar.dig(at)
     :sow => if press.steps % 6 == 0 { @jar.sow(at) }
   }

@@ -13,14 +13,14 @@ fn in_window(world: World, place: Vec2) -> Vec2 {
 
 fn hold(edit world: World, tool: Tool, at: Vec2, steps: Int) {
   world.choose(tool)
-  world.start_press(in_window(world, world.carriage.stance().to_room(at)))
+  _ = world.start_press(in_window(world, world.carriage.stance().to_room(at)))
   run_for(edit world, steps)
   _ = world.end_press()
 }
 
 test "a dragged jar shows the room, and settles on the perch where it's let go" {
   var world = World()
-  world.start_press(vec2(0.5, 0.5))
+  _ = world.start_press(vec2(0.5, 0.5))
   world.drag(vec2(0.6, 0.5))
   run_for(edit world, 60)
   expect world.camera.distance == 1
@@ -35,7 +35,7 @@ test "a dragged jar shows the room, and settles on the perch where it's let go" 
 
 test "a drag that begins beside the jar leaves it where it is" {
   var world = World()
-  world.start_press(vec2(0.05, 0.5))
+  _ = world.start_press(vec2(0.05, 0.5))
   world.drag(vec2(0.5, 0.5))
   run_for(edit world, 10)
   expect not world.carriage.is_traveling()
@@ -108,7 +108,7 @@ test "sealing the jar puts the tool down, and stops a measure that's half poured
   var world = World()
   world.choose(:dig)
   expect world.run(:pour)
-  world.start_press(vec2(0.5, 0.5))
+  _ = world.start_press(vec2(0.5, 0.5))
   run_for(edit world, 5)
   expect world.run(:open_or_seal) and world.jar.to_pour == 0
 
@@ -134,7 +134,7 @@ fn watch_for(edit world: World, steps: Int) {
 fn stroke(edit world: World, tool: Tool, edit rng: random.Rng) {
   world.choose(tool)
   (from, to) = (any_spot(world.jar.vessel, edit rng), any_spot(world.jar.vessel, edit rng))
-  world.start_press(in_window(world, world.carriage.stance().to_room(from)))
+  _ = world.start_press(in_window(world, world.carriage.stance().to_room(from)))
   moves = rng.below(30)
   for k in 0..moves {
     at = from.mix(to, F32(k) / F32(moves))

@@ -18,25 +18,36 @@ pub table Fill | capacity: Int | holds: Int | is_solid: Bool {
 // A stone is an ellipse that's this much as high as it's wide.
 pub const stone_height: F32 = 0.75
 
+pub const least_radius: F32 = 2.5
+pub const most_radius: F32 = 5
+
 pub data Stone { at: Vec2, radius: F32, is_falling: Bool = true }
 
 pub fn Stone.covers(self, at: Vec2) -> Bool {
   ((at - @at) / vec2(1, stone_height)).length() < @radius
 }
 
-// This tries each tenth of a row, which takes in the walls' corners and the cells' centers.
-fn Stone.crosses_wall(self, vessel: Vessel) -> Bool {
+// How far left and right a stone's center can go at its present height. This tries each tenth of a
+// row, which takes in the walls' corners and the cells' centers.
+fn Stone.leeway(self, vessel: Vessel) -> (F32, F32) {
   height = @radius * stone_height
   (top, bottom) = (@at.y - height, @at.y + height)
+  var leftmost: F32 = 0, rightmost = F32(columns)
   for tenths in (top * 10).to_int_clamped()..=(bottom * 10).to_int_clamped() {
     y = F32(tenths) / 10
     rise = (y - @at.y) / height
     if rise.abs() > 1 { continue }
     reach = @radius * (1 - rise * rise).sqrt()
-    if @at.x - reach < vessel.left_at(y) or @at.x + reach > vessel.right_at(y) { return true }
+    leftmost = max(leftmost, vessel.left_at(y) + reach)
+    rightmost = min(rightmost, vessel.right_at(y) - reach)
   }
 
-  false
+  (leftmost, rightmost)
+}
+
+fn Stone.crosses_wall(self, vessel: Vessel) -> Bool {
+  (leftmost, rightmost) = @leeway(vessel)
+  not (leftmost <= @at.x <= rightmost)
 }
 
 // Nothing is put above the row `brim`, so the lid never meets the ground. `is_at_rest` saves
@@ -137,14 +148,45 @@ pub fn Ground.add_grain(edit self, cell: Cell, grain: Fill) {
   @is_at_rest = false
 }
 
-// Returns false if the stone wouldn't fit there.
+// Puts a stone as near to `at` as it fits, under the brim. It's nudged up or down by no more than
+// its radius, and never through the ground. Returns false if there's no such place.
 pub fn Ground.add_stone(edit self, at: Vec2, radius: F32) -> Bool {
-  stone = Stone { at: vec2(at.x, max(at.y, F32(@brim) + radius)), radius }
-  if not @has_room_for(stone) { return false }
-  placed = @place_for(stone) else return false
-  @stones.push(placed)
+  if not @vessel.is_between_walls(at) { return false }
+  highest = F32(@brim) + radius
+  wanted = vec2(at.x, max(at.y, highest))
+  most_halves = (radius * 2).to_int_clamped()
+  var places = List<Stone>()
+  for halves in -most_halves..=most_halves {
+    var stone = Stone { at: vec2(at.x, max(wanted.y + F32(halves) / 2, highest)), radius }
+    (leftmost, rightmost) = stone.leeway(@vessel)
+    if leftmost > rightmost { continue }
+    stone.at.x = at.x.clamp(leftmost, rightmost)
+    if @has_room_for(stone) and not @lies_between(at, stone.at) { places.push(stone) }
+  }
+
+  @stones.push(places.min_by(stone => (stone.at - wanted).length()) else return false)
   @is_at_rest = false
   true
+}
+
+// Whether there's ground on the line from one place to another.
+fn Ground.lies_between(self, from: Vec2, to: Vec2) -> Bool {
+  strides = ((to - from).length() * 2).to_int_clamped() + 1
+  for k in 0..=strides {
+    if @is_solid_at(from.mix(to, F32(k) / F32(strides))) { return true }
+  }
+
+  false
+}
+
+// The ground goes right up to a wall, so a cell that's outside counts as the next one in.
+fn Ground.is_solid_at(self, at: Vec2) -> Bool {
+  var cell = grid.cell_at(at)
+  while @fills[cell] == :outside and cell % columns != grid.middle_column {
+    cell += if cell % columns < grid.middle_column { 1 } else { -1 }
+  }
+
+  @fills[cell].is_solid
 }
 
 // A stone beds itself a little way into the ground, but never into the glass.

@@ -1,13 +1,13 @@
 // A terrarium: the weather's whole round, and all that a person can do to it.
 import random
-import shading { Vec2, vec2 }
+import shading { Vec2, mix, vec2 }
 import ./beads { Beads }
 import ./drips { Drips }
 import ./fates
 import ./garden { Garden }
 import ./glass { Glass }
 import ./grid { cell_count, columns }
-import ./ground { Fill, Ground }
+import ./ground { Fill, Ground, least_radius, most_radius }
 import ./heat { Heat }
 import ./room { Hour, Stance }
 import ./seepage
@@ -250,15 +250,19 @@ pub fn Jar.add_grains(edit self, at: Vec2, grain: Fill) {
   }
 }
 
-pub fn Jar.add_stone(edit self, at: Vec2) {
-  claim if @ground.stones.size > old @ground.stones.size {
-    not @water.is_shut
+// Drops a stone of any size, or the smallest if that one won't fit. Returns false if neither does.
+pub fn Jar.add_stone(edit self, at: Vec2) -> Bool {
+  claim if result {
+    @ground.stones.size == old @ground.stones.size + 1 and not @water.is_shut
   } else {
     identical(self, Jar { ..old self, rng: @rng })
   }
 
-  if not @vessel.contains(at) { return }
-  if @ground.add_stone(at, 2.5 + F32(@rng.float()) * 2.5) { @set_lid(false) }
+  if not @vessel.contains(at) { return false }
+  radius = mix(least_radius, most_radius, F32(@rng.float()))
+  if not (@ground.add_stone(at, radius) or @ground.add_stone(at, least_radius)) { return false }
+  @set_lid(false)
+  true
 }
 
 pub fn Jar.dig(edit self, at: Vec2) {

@@ -1,4 +1,3 @@
-import shading { mix }
 import ./ground { Stone, stone_height }
 import ./helpers { any_vessel, any_vessel_and_lid, expect_drips_within_glass, has_trapped_vapor }
 import ./nursery { planted_jar }
@@ -205,7 +204,7 @@ test "a dry goblet with a stone in its stem takes a measure" {
   left = [vec2(-30, 0), vec2(-30, 6), vec2(-5, 7), vec2(-5, 20)]
   sketch = left + left.reversed().map(point => point * vec2(-1, 1))
   var jar = Jar.empty(Vessel.from_sketch(sketch) else panic("refused"))
-  jar.add_stone(vec2(32, 45))
+  expect jar.add_stone(vec2(32, 45))
   run_for(edit jar, 1, on_sill)
   hold_soil(edit jar, vec2(32, 44), 2)
   water_and_seal(edit jar)
@@ -257,7 +256,7 @@ test "a lid that's pulled down past falling drips doesn't leave them above it" {
 // it ten seconds later.
 fn dropped_stone(shape: Shape, right: F32, up: F32) -> Stone {
   var jar = Jar.empty(shape.vessel())
-  jar.add_stone(vec2(F32(grid.middle_column) + right, F32(grid.floor_row) - up))
+  expect jar.add_stone(vec2(F32(grid.middle_column) + right, F32(grid.floor_row) - up))
   run_for(edit jar, 10, on_sill)
   [stone] = jar.ground.stones else panic("it didn't fit")
   expect is_clear_of_glass(stone, jar.vessel)
@@ -281,7 +280,7 @@ test "in a bowl, a press just inside either wall drops one stone, which slides t
   // Each seed gives a stone of another size.
   for seed in 0..40 {
     var jar = Jar { ..Jar.empty(vessel), rng: random.new(seed) }
-    jar.add_stone(vec2(x, 37))
+    expect jar.add_stone(vec2(x, 37))
     for _ in 0..60 { jar.step(on_sill, Hour.after(0.0)) }
     expect jar.ground.stones is [stone] and lies_on_floor(stone)
   }
@@ -312,14 +311,21 @@ test "in any vessel, a press in the air drops one stone, and one in the ground d
   for k in 0..20 {
     at = any_place_in(vessel, edit rng)
     var jar = Jar { ..sealed, rng: random.new(k) }
-    jar.add_stone(at)
-    if at.y < F32(grid.floor_row - depth) {
+    is_in_air = at.y < F32(grid.floor_row - depth)
+    expect jar.add_stone(at) == is_in_air
+    if is_in_air {
       expect jar.ground.stones is [stone] and is_clear_of_glass(stone, vessel)
       expect not jar.water.is_shut
     } else {
       expect jar.ground.stones.is_empty() and jar.water.is_shut
     }
   }
+}
+
+test "a stone isn't nudged through the ground, into a hollow beneath it" {
+  var jar = filled(Shape.jar.vessel(), 33)
+  jar.ground.dig(vec2(32, 26), 3)
+  expect not jar.add_stone(vec2(32, 16)) and jar.add_stone(vec2(32, 26))
 }
 
 fn is_clear_of_glass(stone: Stone, vessel: Vessel) -> Bool {
@@ -334,7 +340,7 @@ test "a stone is only nudged, so its edge starts within two cells of the hand" (
   var rng = random.new(seed)
   var jar = Jar { ..Jar.empty(shape.vessel()), rng }
   at = any_place_in(jar.vessel, edit rng)
-  jar.add_stone(at)
+  expect jar.add_stone(at)
   [stone] = jar.ground.stones else panic("it didn't fit")
 
   // A stone starts under the brim, however high the hand is.
@@ -374,7 +380,7 @@ test "whatever is done, water stays inside the glass, and is kept while the lid 
       :shut => jar.set_lid(true)
       :pour => _ = jar.add_measure()
       :soil(x, y) => jar.add_grains(vec2(F32(x), F32(y)), :soil)
-      :stone(x, y) => jar.add_stone(vec2(F32(x), F32(y)))
+      :stone(x, y) => _ = jar.add_stone(vec2(F32(x), F32(y)))
       :dig(x, y) => jar.dig(vec2(F32(x), F32(y)))
       :sow(x, y) => jar.sow(vec2(F32(x), F32(y)))
     }

@@ -102,7 +102,7 @@ pub fn Vessel.lid_point(self, k: Int) -> Vec2 {
   vec2(@left_at(F32(@rim)) + @mouth() * F32(k) / F32(lid_points - 1), F32(@rim) - @lid[k])
 }
 
-fn Vessel.is_between_walls(self, at: Vec2) -> Bool { @left_at(at.y) < at.x < @right_at(at.y) }
+pub fn Vessel.is_between_walls(self, at: Vec2) -> Bool { @left_at(at.y) < at.x < @right_at(at.y) }
 
 // From this row down, the jar is out of the lid's reach.
 pub fn Vessel.brim(self) -> Int { @rim + lid_travel + 2 }

@@ -1,4 +1,5 @@
 import random
+import ./draw/drops
 import ./rules/helpers { any_vessel, expect_drips_within_glass, has_trapped_vapor }
 import ./rules/shapes { Shape }
 import ./rules/water { pane_count }
@@ -90,6 +91,29 @@ test "the lid comes to the hand, whether it's open or shut, and whichever way it
   run_for(edit world, 60)
   hold(edit world, :lid, vec2(F32(x), F32(y)), 30)
   expect lid_seen_at(world, F32(x)).is_near(F32(y), 0.5)
+}
+
+// Where the beads are drawn, and where the drips are.
+fn drops_seen(world: World) -> (List<Vec2>, List<Vec2>) {
+  places = drops.in_jar(world.jar, world.lift).map(drop => drop.at)
+  beads = world.jar.water.beads.count(weight => weight > 0)
+  drips = world.jar.water.drips.count(weight => weight > 0)
+  (copy places[..beads], copy places[beads..beads + drips])
+}
+
+test "a drip from the dip in a raised lid is first seen where its bead hung" {
+  var world = World()
+  expect world.run(:send_to(:chest)) and world.run(:open_or_seal)
+  for _ in 0..60 * steps_a_second {
+    (beads, _) = drops_seen(world)
+    world.step()
+    drip = drops_seen(world).1.first() else continue
+    expect drip.x.is_near(27, 1) and world.lift > 3.9
+    expect beads.any(bead => (bead - drip).length() < 1)
+    return
+  }
+
+  panic("nothing dripped")
 }
 
 test "a tool that misses the jar doesn't break its seal" {

@@ -116,6 +116,26 @@ test "a drip from the dip in a raised lid is first seen where its bead hung" {
   panic("nothing dripped")
 }
 
+test "under any lid, open or shut, each drip is within a cell of a drop of the frame before" (
+  seed: u64,
+  is_open: Bool,
+) {
+  set_time_limit(120s)
+  var rng = random.new(seed), world = World()
+  for _ in 0..rng.below(3) { stroke(edit world, :lid, edit rng) }
+  if is_open { expect world.run(:open_or_seal) }
+  run_for(edit world, 60)
+  hold(edit world, :hand, vec2(32, 30), 0)
+
+  for _ in 0..5 * steps_a_second {
+    (beads, drips) = drops_seen(world)
+    world.step()
+    for drip in drops_seen(world).1 {
+      expect (beads + drips).any(before => (before - drip).length() < 1)
+    }
+  }
+}
+
 test "a tool that misses the jar doesn't break its seal" {
   var world = World()
   hold(edit world, each(Tool.all), each(vec2(-9, 30), vec2(30, 58), vec2(30, 1)), 3)

@@ -43,7 +43,7 @@ The water also stays part of the weather, which is only tested. A plant that's p
 
 **Drops follow the glass until they grow too heavy.** It's proved what the beads' step leaves on every pane (`beads.stet`, with the rule in `fates.stet`). A bead leaves the glass where it meets the ground or a pond. Otherwise it falls, whole, exactly when it outweighs its pane's grip, or else stays whole, and moves by one pane at most, to a lower one. It's proved of the jar's whole step that such a bead gets at least a hundredth of the way to the next pane, unless it's at a low point, and that no tool knocks a bead off the glass.
 
-It's proved that a bead only stops where no pane beside it is lower, that the lid's panes are on the jar's present lid, that every pane can hold 0.6 ml and a low point no more, and that elsewhere only overhanging glass drops a bead (`glass.stet`). It's only tested that the other panes are on the walls, which way each faces, how the grip varies with the slope, that dew gathers into beads, and where drips and soaked-up beads end up.
+It's proved that a bead only stops where no pane beside it is lower, that the lid's panes are on the jar's present lid, that every pane can hold 0.6 ml and a low point no more, and that elsewhere only overhanging glass drops a bead (`glass.stet`). It's only tested that the other panes are on the walls, which way each faces, how the grip varies with the slope, that dew gathers into beads, that a drip is seen to fall from where its bead hung, even under a raised lid, and where drips and soaked-up beads end up.
 
 **Each plant spreads only into moisture that suits it.** Moss needs 14 to 46%, ferns 40 to 60% and mushrooms 54% or more, and only moss grows on stone or gravel. It's proved that after any step or tool, and in the first jar, each new plant stands on the top of the ground in its plot, not under a pond, in such moisture (`jar.stet`). The claim has its own copy of those figures (`species.stet`). A seed is proved to take exactly when its plot is free and suits it (`garden.stet`). It's only tested that runners and spores bring seeds, and that plants grow and wither.
 

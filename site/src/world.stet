@@ -67,7 +67,7 @@ pub fn World.step(edit self) {
   @lift = mix(@lift, if @jar.water.is_shut { 0 } else { 4 }, 0.15)
   for _ in 0..(if @is_fast { fast_forward } else { 1 }) {
     @seconds += 1.0 / F64(steps_a_second)
-    @jar.step(@carriage.stance(), @hour())
+    @jar.step(@carriage.stance(), @hour(), lift: @lift)
   }
 }
 

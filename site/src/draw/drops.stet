@@ -19,7 +19,8 @@ pub fn in_jar(jar: Jar, lift: F32) -> List<Drop> {
   for k, weight in jar.water.drips {
     drip = jar.drips.all[k]
     if weight > 0 {
-      found.push(Drop { at: drip.at, radius: radius_of(weight) * 0.7, stretch: 1.3 + drip.speed })
+      at = drip.at - vec2(0, min(drip.above, lift))  // A lid that's closing pushes it down.
+      found.push(Drop { at, radius: radius_of(weight) * 0.7, stretch: 1.3 + drip.speed })
     }
   }
 
@@ -35,7 +36,7 @@ fn bead(jar: Jar, k: Int, lift: F32) -> Drop {
   at = jar.beads.position(jar.glass, k) - vec2(0, if glass.is_lid(k) { lift } else { 0 })
   match uphill {
     some(up) => Drop { at: at + pane.inward * (0.35 + radius * 0.5), radius, up, stretch: 1.4 }
-    none => Drop { at: at + vec2(0, 0.35 + radius * radius), radius, stretch: 0.8 + radius * 0.55 }
+    none => Drop { at: at + vec2(0, 0.35 + min(radius * radius, 1)), radius, stretch: 0.8 + radius * 0.55 }
   }
 }
 

@@ -4,7 +4,7 @@ import random
 import shading { Vec2, vec2 }
 import ./drips { Drips }
 import ./fates { is_so_far, start_of }
-import ./glass { Fall, Glass, level_grip }
+import ./glass { Fall, Glass, is_lid, level_grip }
 import ./grid
 import ./ground { Ground }
 import ./water { PaneId, Water, pane_count }
@@ -25,6 +25,7 @@ pub fn Beads.position(self, glass: Glass, pane: PaneId) -> Vec2 {
   glass.panes[pane].at.mix(next.at, F32(@progress[pane]) / pane_length)
 }
 
+// `lift` is how far the lid is raised.
 pub fn Beads.step(
   edit self,
   glass: Glass,
@@ -32,6 +33,7 @@ pub fn Beads.step(
   edit water: Water,
   edit drips: Drips,
   edit rng: random.Rng,
+  lift: F32 = 0,
 ) {
   proved require ground.reaches(glass)
   claim if ground.encloses(old water) { ground.encloses(water) }
@@ -55,7 +57,7 @@ pub fn Beads.step(
     invariant if ground.encloses(old water) { ground.encloses(water) }
 
     if glass.downhill(pane) >= pane {
-      @tend(pane, soaking[pane], glass, edit water, edit drips, edit rng)
+      @tend(pane, soaking[pane], glass, lift, edit water, edit drips, edit rng)
     }
   }
 
@@ -68,7 +70,7 @@ pub fn Beads.step(
     invariant if ground.encloses(old water) { ground.encloses(water) }
 
     if glass.downhill(pane) < pane {
-      @tend(pane, soaking[pane], glass, edit water, edit drips, edit rng)
+      @tend(pane, soaking[pane], glass, lift, edit water, edit drips, edit rng)
     }
   }
 }
@@ -84,6 +86,7 @@ fn Beads.tend(
   pane: PaneId,
   is_soaking: Bool,
   glass: Glass,
+  lift: F32,
   edit water: Water,
   edit drips: Drips,
   edit rng: random.Rng,
@@ -110,7 +113,7 @@ fn Beads.tend(
   } else if water.beads[pane] > 0 {
     // A bead mops up the dew that it passes over, and leaves a clear track.
     water.move(:dew(pane), :bead(pane), water.dew[pane] / 8)
-    @run(pane, glass, edit water, edit drips)
+    @run(pane, glass, lift, edit water, edit drips)
   } else if water.dew[pane] > heavy_dew and rng.below(200) == 0 {
     @gather(pane, edit water)
   }
@@ -121,7 +124,14 @@ pub fn Beads.gather(edit self, pane: PaneId, edit water: Water) {
   water.move(:dew(pane), :bead(pane), water.dew[pane] / 4)
 }
 
-fn Beads.run(edit self, pane: PaneId, glass: Glass, edit water: Water, edit drips: Drips) {
+fn Beads.run(
+  edit self,
+  pane: PaneId,
+  glass: Glass,
+  lift: F32,
+  edit water: Water,
+  edit drips: Drips,
+) {
   spec weight = old water.beads[pane]
   spec is_too_heavy = weight > glass.panes[pane].grip
 
@@ -140,7 +150,10 @@ fn Beads.run(edit self, pane: PaneId, glass: Glass, edit water: Water, edit drip
 
   (here, next) = (glass.panes[pane], glass.downhill(pane))
   if water.beads[pane] > here.grip {
-    drip = drips.launch(@position(glass, pane) + vec2(0, 0.9))
+    drip = drips.launch(
+      @position(glass, pane) + vec2(0, 0.9),
+      above: if is_lid(pane) { lift } else { 0 },
+    )
     water.move_all(:bead(pane), :drip(drip))
     return
   }

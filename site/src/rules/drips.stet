@@ -13,7 +13,8 @@ const top_speed: F32 = 0.9
 
 pub const splash_steps = 30
 
-pub data Drip { at: Vec2 = Vec2.zero(), speed: F32 = 0 }
+// One that's from a raised lid is still `above` its place in the vessel, and falls that far first.
+pub data Drip { at: Vec2 = Vec2.zero(), speed: F32 = 0, above: F32 = 0 }
 pub data Splash { at: Vec2, age: Int = 0 }
 
 pub type Drips {
@@ -25,9 +26,9 @@ pub type Drips {
 pub fn Drips.new() -> Drips { Drips { all: List.filled(drip_count, Drip {}) } }
 
 // Starts a drip, for the caller to put water in. It reuses the oldest, which has long since landed.
-pub fn Drips.launch(edit self, at: Vec2) -> DripId {
+pub fn Drips.launch(edit self, at: Vec2, above: F32 = 0) -> DripId {
   @latest = (@latest + 1) % drip_count
-  @all[@latest] = Drip { at }
+  @all[@latest] = Drip { at, above }
   @latest
 }
 
@@ -51,7 +52,9 @@ fn Drips.fall(edit self, id: DripId, glass: Glass, ground: Ground, edit water: W
   edit drip = @all[id]
   from = grid.cell_at(drip.at)
   drip.speed = min(drip.speed + gravity, top_speed)
-  drip.at += vec2(0, drip.speed)
+  drip.at += vec2(0, max(drip.speed - drip.above, 0))
+  drip.above = max(drip.above - drip.speed, 0)
+  if drip.above > 0 { return }
   to = grid.cell_at(drip.at)
   if ground.fills[to] == :air and water.soil[to] < Fill.air.capacity / 2 { return }
 

@@ -80,8 +80,9 @@ pub fn Jar.new(
 
 pub fn Jar.empty(vessel: Vessel) -> Jar { Jar(vessel, Ground(vessel), Water(), Garden()) }
 
-// What the eye follows moves at every step, and the slower work takes turns.
-pub fn Jar.step(edit self, stance: Stance, hour: Hour) {
+// What the eye follows moves at every step, and the slower work takes turns. `lift` is how far
+// the lid is raised.
+pub fn Jar.step(edit self, stance: Stance, hour: Hour, lift: F32 = 0) {
   claim is_sealed_with(@water, old @water)
   claim @water.is_shut == old @water.is_shut
 
@@ -91,7 +92,7 @@ pub fn Jar.step(edit self, stance: Stance, hour: Hour) {
   }
 
   @beat = (@beat + 1) % steps_a_second
-  @beads.step(@glass, @ground, edit @water, edit @drips, edit @rng)
+  @beads.step(@glass, @ground, edit @water, edit @drips, edit @rng, lift)
   @drips.step(@glass, @ground, edit @water)
   if @beat % 2 == 0 { @ground.settle(edit @water, edit @rng) } else { @move_vapor() }
   match @beat % 4 {

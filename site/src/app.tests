@@ -608,3 +608,31 @@ test "in a window of any size from a small phone's up, the controls don't cover 
     }
   }
 }
+
+// Digging anywhere in the jar opens it, so this feels for the jar along the label's edges.
+fn expect_jar_to_be_clear(tab: BrowserTab, width: Int, height: Int) {
+  tab.resize(width, height)
+  wait(34ms)
+  var edges: List<Vec2> = [vec2(1, 1)]
+  for part in tab.bounding_boxes(css(".label, .census")) {
+    x = (F64(width) / 2).clamp(part.x - 2, part.x + part.width + 2)
+    for k in 1..=5 {
+      edges.push(vec2(F32(x), F32(part.y + (part.height + 2) * F64(k) / 5)))
+    }
+  }
+
+  stroke(tab, edges, 17ms)
+  expect tab.is_visible("Open")
+}
+
+test "at 1024 by 768 and 840 by 490, the label doesn't cover the jar" {
+  set_time_limit(300s)
+  tab = open_jar()
+  tab.click("Dig")
+  expect_jar_to_be_clear(tab, 1024, 768)
+  expect_jar_to_be_clear(tab, 840, 490)
+
+  // The jar's right wall is just short of the label, and not shrunk or out of sight.
+  stroke(tab, [vec2(575, 230)], 17ms)
+  expect tab.is_visible("Seal")
+}

@@ -1,5 +1,5 @@
 import shading { Vec2, vec2 }
-import test_tabs { BrowserTab, css, open_blank_tab, open_tab, wait }
+import test_tabs { BrowserTab, css, open_blank_tab, open_tab, role, wait }
 import ./tools { Tool }
 
 with test_tabs
@@ -622,7 +622,7 @@ fn expect_jar_to_be_clear(tab: BrowserTab, width: Int, height: Int) {
   }
 
   stroke(tab, edges, 17ms)
-  expect tab.is_visible("Open")
+  expect tab.is_visible(role(:button, "Open"))
 }
 
 test "at 1024 by 768 and 840 by 490, the label doesn't cover the jar" {
@@ -635,4 +635,16 @@ test "at 1024 by 768 and 840 by 490, the label doesn't cover the jar" {
   // The jar's right wall is just short of the label, and not shrunk or out of sight.
   stroke(tab, [vec2(575, 230)], 17ms)
   expect tab.is_visible("Seal")
+}
+
+test "in a window of any size from a small phone's up, the label doesn't cover the jar" {
+  set_time_limit(600s)
+  tab = open_jar()
+  tab.click("Dig")
+  for long in [568, 667, 900, 1400] {
+    for short in [320, 420, 480, 560] {
+      expect_jar_to_be_clear(tab, long, short)
+      expect_jar_to_be_clear(tab, short, long)
+    }
+  }
 }

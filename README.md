@@ -49,6 +49,8 @@ It's proved that a bead only stops where no pane beside it is lower, that the li
 
 The rest is only tested: that the side by the window gets the rain, that mushrooms come up under a dip in the lid, that the lid comes to the hand, and that a scribble makes a sound vessel whose walls are where they were drawn. No wall comes within five cells of the middle, so a neck that's drawn to one side is widened to there. One test plants a drawn vessel, digs it, pulls its lid, gives it any strokes and commands, and then leaves it for a day on any perch (`world.tests`). The proofs are about calls that return, so it's only tested that nothing panics.
 
+**From close up, the label covers none of the jar.** The jar moves aside, or shrinks, by as little as will clear it. That's tested in 32 sizes of window, from 320 by 568 up.
+
 No claim covers the picture. Page tests run the shaders on a software GPU, and read the label. They look for the glass, ground, stones, vapor, dew, beads, drips, spray, pond, spores, each kind of plant, the climate view and the guide lines. They also use every tool from the keyboard, and check that the controls don't cover the label. `slow/plant_mistakes.py` plants 27 mistakes in the page, one at a time, and checks that those tests catch each. The page hasn't been run on a real GPU.
 
 ## The code

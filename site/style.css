@@ -53,5 +53,9 @@ canvas:focus-visible + .aim { display: block; }
 @media (max-aspect-ratio: 1) {
   .label { inset: 6px 6px auto; grid-template-columns: 1fr 1fr; gap: 4px 16px; width: auto; padding: 8px 12px; }
   .label header { display: grid; grid-column: 1 / -1; grid-template-columns: 1fr auto; }
-  .label select { grid-area: 1 / 2 / 3; margin: 0; }
+  .label select { grid-area: 1 / 2; margin: 0; }
+
+  /* The jar is fitted in under the label, whose height mustn't change with its words. */
+  .conditions { grid-column: 1 / -1; }
+  .state { min-height: 2lh; }
 }

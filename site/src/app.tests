@@ -45,8 +45,8 @@ test "without WebGPU, the page says so" {
   expect open_tab("/").is_visible("This page needs WebGPU.")
 }
 
-// The pixel that shows a place in the jar from close up.
-fn in_jar(x: F32, y: F32) -> Vec2 { vec2(28 + x, 2 + y) * 7 }
+// The pixel that shows a place in the jar from close up. The label moves the jar 44 pixels left.
+fn in_jar(x: F32, y: F32) -> Vec2 { vec2(28 + x, 2 + y) * 7 - vec2(44, 0) }
 
 // The colors along a line between two places in the jar.
 fn along(tab: BrowserTab, from: Vec2, to: Vec2) -> List<Color> {
@@ -553,12 +553,12 @@ test "every tool can be used with only a keyboard" {
         tab.press_in("Undo", "enter")
       }
       :lid => {
-        press_times(tab, "up", 15)  // After the vessel was drawn, this comes to (44, 18).
+        press_times(tab, "up", 15)  // After the vessel was drawn, this comes to (50, 18).
         draw(tab)
-        air = color(tab, in_jar(44, 18))
+        air = color(tab, in_jar(50, 18))
         hold_space(tab, [], 300ms)
         draw(tab)
-        expect color(tab, in_jar(44, 18)).brightness() > air.brightness() + 60
+        expect color(tab, in_jar(50, 18)).brightness() > air.brightness() + 60
       }
       :hand => {
         press_times(tab, "down", 15)

@@ -2,6 +2,7 @@
 // functions below, and none of them puts another world in its place.
 import shading { Vec2 }
 import widgets/toasts
+import ./camera { Margins }
 import ./rules/vessel { Vessel }
 import ./world { Command, World }
 
@@ -13,6 +14,7 @@ fn first_world() -> World { World() }
 // ## What keeps the jar
 
 pub fn set_aspect(aspect: F32) { @world.aspect = aspect }
+pub fn set_margins(margins: Margins) { @world.margins = margins }
 pub fn step() { @world.step() }
 pub fn run(command: Command) -> Bool { @world.run(command) }
 pub fn start_press(at: Vec2) -> Bool { @world.start_press(at) }

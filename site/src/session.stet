@@ -3,8 +3,10 @@
 import browser
 import gpu
 import graphics
+import page
 import shading { Vec2, vec2 }
 import widgets/toasts
+import ./camera { Margins }
 import ./draw/painter { Painter }
 import ./keeper
 import ./report { Report }
@@ -53,12 +55,28 @@ task play {
     last_frame = now
     graphics.resize_to_display(canvas, most_pixels: 3_000_000)
     keeper.set_aspect(F32(canvas.width) / F32(max(canvas.height, 1)))
+    keeper.set_margins(label_margins())
     while unspent >= step_seconds {
       keeper.step()
       unspent -= step_seconds
     }
 
     painter.draw(keeper.world, canvas)
+  }
+}
+
+// The style sheet puts the label across the top, or else on the right. In a low window, its plants'
+// counts go on the left.
+fn label_margins() -> Margins {
+  (some(picture), some(label), some(census)) =
+    (page.rect("canvas"), page.rect(".label"), page.rect(".census")) else return Margins {}
+  if label.width > picture.width * 0.75 {
+    return Margins { top: F32((label.y + label.height) / picture.height) }
+  }
+
+  Margins {
+    left: if census.x < label.x { F32((census.x + census.width) / picture.width) } else { 0 },
+    right: F32(1 - label.x / picture.width),
   }
 }
 

@@ -1,6 +1,6 @@
 // The jar in its room as time goes by, and what the pointer does to it.
 import shading { Camera2d, Vec2, mix, vec2 }
-import ./camera { Camera }
+import ./camera { Camera, Margins }
 import ./carriage { Carriage }
 import ./rules/jar { Jar, is_sealed_with, steps_a_second }
 import ./rules/nursery
@@ -21,6 +21,7 @@ pub type World {
   pub readonly earlier: List<Jar> = [],
   pub readonly carriage: Carriage,
   pub aspect: F32 = 1.6,
+  pub margins: Margins = Margins {},
   pub readonly is_fast: Bool = false,
   pub readonly shows_room: Bool = false,
   pub readonly shows_climate: Bool = false,
@@ -50,7 +51,7 @@ pub fn World.new() -> World {
 
 pub fn World.hour(self) -> Hour { Hour.after(@seconds) }
 
-pub fn World.view(self) -> Camera2d { @camera.view(@aspect) }
+pub fn World.view(self) -> Camera2d { @camera.view(@aspect, @margins) }
 
 fn World.in_room(self, at: Vec2) -> Vec2 { @view().top_left + at * @view().size }
 

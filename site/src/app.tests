@@ -435,6 +435,27 @@ test "while any Undo is on offer, it leads back to the garden, one jar at a time
   expect not tab.is_visible("Undo")
 }
 
+test "Planted gives the first jar where the present one stands, and offers Undo" {
+  set_time_limit(300s)
+  tab = open_jar()
+  tab.type("Place", "By the stove")
+  tab.click("Water")
+  wait(1s)
+  tab.click("Seal")
+  wait(300ms)
+  watered = water_shown(tab)[4]
+
+  begin(tab, "Planted")
+  wait(300ms)
+  expect water_shown(tab)[4] == 3748 and tab.value("Place") == "chest"
+  expect tab.is_visible("Sealed. No water gets in or out.") and not plants_shown(tab).has(0)
+  expect tab.attribute("Carry", "aria-pressed") == "true"
+
+  tab.click("Undo")
+  wait(300ms)
+  expect water_shown(tab)[4] == watered and watered > 4000
+}
+
 // Draws a U, and lets something else happen halfway through.
 fn draw_vessel(tab: BrowserTab, meanwhile: fn()) {
   tab.click("Glass")

@@ -3,8 +3,7 @@
 import shading { Vec2 }
 import widgets/toasts
 import ./camera { Margins }
-import ./rules/vessel { Vessel }
-import ./world { Command, World }
+import ./world { Command, NewJar, World }
 
 pub var world = first_world()
 
@@ -25,10 +24,10 @@ pub fn cancel_press() { @world.cancel_press() }
 // ## What replaces it
 
 // There's one Undo at a time, which goes back by one jar.
-pub action start_over(vessel: Vessel) {
+pub action start_over(new_jar: NewJar) {
   restart if running
 
-  @world.start_over(vessel)
+  @world.start_over(new_jar)
   while not @world.earlier.is_empty() {
     if not await toasts.show_with_button("You've begun a new jar.", "Undo") { break }
     @world.bring_back()

@@ -170,13 +170,21 @@ pub fn World.run(edit self, command: Command) -> Bool {
   true
 }
 
-// Starts again with an empty vessel.
-pub fn World.start_over(edit self, vessel: Vessel) {
-  claim identical(@earlier, old @earlier + [old @jar])
-  claim @jar.water.total == 0 and not @jar.water.is_shut
+// `planted` is the jar of a first visit.
+pub type NewJar = empty(Vessel) | planted
 
-  @choose(:soil)
-  @earlier.push(replace(edit @jar, Jar.empty(vessel)))
+// Starts again, where the present jar stands.
+pub fn World.start_over(edit self, new_jar: NewJar) {
+  claim identical(@earlier, old @earlier + [old @jar])
+  claim if new_jar is :empty(_) { @jar.water.total == 0 and not @jar.water.is_shut }
+
+  (jar, tool) = match new_jar {
+    :empty(vessel) => (Jar.empty(vessel), Tool.soil)
+    :planted => (nursery.planted_jar(), Tool.hand)
+  }
+
+  @choose(tool)
+  @earlier.push(replace(edit @jar, jar))
 }
 
 // Undoes the latest `start_over`.

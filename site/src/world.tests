@@ -85,7 +85,7 @@ test "the lid comes to the hand, whether it's open or shut, and whichever way it
   is_turned: Bool,
 ) {
   var world = World()
-  world.start_over(Shape.jar.vessel())
+  world.start_over(:empty(Shape.jar.vessel()))
   if not is_open { expect world.run(:open_or_seal) }
   if is_turned { expect world.run(:turn) }
   run_for(edit world, 60)
@@ -192,7 +192,7 @@ fn stroke(edit world: World, tool: Tool, edit rng: random.Rng) {
 // A drawn vessel with soil and water, whose plants have had time to come up.
 fn any_garden(edit rng: random.Rng) -> World {
   var world = World()
-  world.start_over(any_vessel(edit rng))
+  world.start_over(:empty(any_vessel(edit rng)))
   for _ in 0..1 + rng.below(3) { hold(edit world, :soil, vec2(32, 34), 60) }
   expect world.run(:pour)
   while world.jar.to_pour > 0 { watch_for(edit world, 1) }

@@ -68,8 +68,11 @@ task play {
 // The style sheet puts the label across the top, or else on the right. In a low window, its plants'
 // counts go on the left.
 fn label_margins() -> Margins {
-  (some(picture), some(label), some(census)) =
-    (page.rect("canvas"), page.rect(".label"), page.rect(".census")) else return Margins {}
+  (some(picture), some(label), some(census)) = (
+    page.rect("canvas"),
+    page.rect(".label"),
+    page.rect(".census"),
+  ) else return Margins {}
   if label.width > picture.width * 0.75 {
     return Margins { top: F32((label.y + label.height) / picture.height) }
   }

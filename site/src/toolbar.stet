@@ -35,7 +35,9 @@ pub view Toolbar() {
       </span>
       if @tool == :glass {
         for shape in Shape.all {
-          <button class="small" on.click={keeper.start_over(:empty(shape.vessel()))}>{shape.label}</button>
+          <button class="small" on.click={keeper.start_over(:empty(shape.vessel()))}>
+            {shape.label}
+          </button>
         }
         <button class="small" on.click={keeper.start_over(:planted)}>"Planted"</button>
       }

@@ -36,7 +36,11 @@ fn bead(jar: Jar, k: Int, lift: F32) -> Drop {
   at = jar.beads.position(jar.glass, k) - vec2(0, if glass.is_lid(k) { lift } else { 0 })
   match uphill {
     some(up) => Drop { at: at + pane.inward * (0.35 + radius * 0.5), radius, up, stretch: 1.4 }
-    none => Drop { at: at + vec2(0, 0.35 + min(radius * radius, 1)), radius, stretch: 0.8 + radius * 0.55 }
+    none => Drop {
+      at: at + vec2(0, 0.35 + min(radius * radius, 1)),
+      radius,
+      stretch: 0.8 + radius * 0.55,
+    }
   }
 }
 

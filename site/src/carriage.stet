@@ -8,12 +8,16 @@ pub type Carriage {
   foot: Vec2,
   goal: Vec2,
   turn: F32 = 0,
-  is_turned: Bool = false,
+  pub readonly is_turned: Bool = false,
   pub readonly is_held: Bool = false,
 }
 
 pub fn Carriage.new() -> Carriage {
   Carriage { foot: usual_spot(:sill), goal: usual_spot(:sill) }
+}
+
+pub fn Carriage.standing(spot: Vec2, is_turned: Bool) -> Carriage {
+  Carriage { foot: spot, goal: spot, turn: if is_turned { 1 } else { 0 }, is_turned }
 }
 
 // On the sill that's beside the window, and on the chest it's beside the stove.

@@ -6,6 +6,7 @@ import ./rules/jar { Jar, is_sealed_with, steps_a_second }
 import ./rules/nursery
 import ./rules/room { Hour, Perch }
 import ./rules/vessel { Vessel }
+import ./saving { Saved }
 import ./tools { Tool }
 
 const fast_forward = 6
@@ -32,12 +33,12 @@ pub type World {
   pub readonly sketch: List<Vec2> = [],
   press: Press? = none,
 }
-  // The page can only reach the jar through these methods, and two of them swap it for another.
-  claim every pub method except [start_over, bring_back] { @jar.respects_lid(old @jar) }
-  claim every pub method except [start_over, bring_back, run, step, start_press] {
+  // The page can only reach the jar through these methods, and three of them swap it for another.
+  claim every pub method except [start_over, bring_back, load] { @jar.respects_lid(old @jar) }
+  claim every pub method except [start_over, bring_back, load, run, step, start_press] {
     is_sealed_with(@jar.water, old @jar.water)
   }
-  claim every pub method except [start_over, bring_back, forget_earlier] {
+  claim every pub method except [start_over, bring_back, load, forget_earlier] {
     identical(@earlier, old @earlier)
   }
 
@@ -57,6 +58,10 @@ fn World.in_room(self, at: Vec2) -> Vec2 { @view().top_left + at * @view().size 
 
 fn World.in_jar(self, at: Vec2) -> Vec2 { @carriage.stance().to_jar(@in_room(at)) }
 
+fn World.resting_lift(self) -> F32 {
+  if @jar.water.is_shut { 0 } else { 4 }
+}
+
 // Moves on by a sixtieth of a second.
 pub fn World.step(edit self) {
   claim (old @press is not none and reaches_inside(old @tool))
@@ -65,7 +70,7 @@ pub fn World.step(edit self) {
   @use_tool()
   @carriage.step()
   @camera.step(@carriage.stance().foot, @shows_room or @carriage.is_traveling())
-  @lift = mix(@lift, if @jar.water.is_shut { 0 } else { 4 }, 0.15)
+  @lift = mix(@lift, @resting_lift(), 0.15)
   for _ in 0..(if @is_fast { fast_forward } else { 1 }) {
     @seconds += 1.0 / F64(steps_a_second)
     @jar.step(@carriage.stance(), @hour(), lift: @lift)
@@ -197,3 +202,29 @@ pub fn World.bring_back(edit self) {
 }
 
 pub fn World.forget_earlier(edit self) { @earlier.clear() }
+
+// ## Saving
+
+// While Undo is on offer, the jar that's saved is the one that it leads back to in the end.
+pub fn World.to_text(self) -> Text {
+  jar = @earlier.first() else @jar
+  Saved {
+    jar: jar.saved(),
+    spot: @carriage.landing(),
+    is_turned: @carriage.is_turned,
+    seconds: @seconds,
+  }.to_text()
+}
+
+// Takes up a saved jar, with nothing to undo. Returns false if the text isn't one.
+pub fn World.load(edit self, text: Str) -> Bool {
+  claim if result { @earlier.is_empty() } else { identical(self, old self) }
+
+  saved = Saved.from_text(text) else return false
+  @jar = Jar.restore(saved.jar) else return false
+  @earlier.clear()
+  @choose(:hand)
+  (@carriage, @camera) = (Carriage.standing(saved.spot, saved.is_turned), Camera(saved.spot))
+  (@seconds, @lift) = (saved.seconds, @resting_lift())
+  true
+}

@@ -261,3 +261,76 @@ test "after any deeds in any vessel, a day on any perch leaves all the water in 
 
   expect_sound_weather(edit world, perch)
 }
+
+// ## Saving
+
+fn reloaded(world: World) -> World {
+  var next_visit = World()
+  expect next_visit.load(world.to_text())
+  next_visit
+}
+
+fn expect_same_jar(now: Jar, before: Jar) {
+  expect now.vessel == before.vessel and now.glass == before.glass
+  expect now.ground.fills == before.ground.fills and now.ground.stones == before.ground.stones
+  expect now.water == before.water and now.to_pour == before.to_pour
+  expect now.heat == before.heat and now.wind == before.wind
+  expect now.beads == before.beads and now.drips == before.drips
+  expect now.garden == before.garden and now.spores == before.spores
+}
+
+test "a drawn, planted jar comes back on day 3 as it was, with the tool and views as at first" {
+  var rng = random.new(7)
+  var world = any_garden(edit rng)
+  world.forget_earlier()
+  hold(edit world, :stone, vec2(32, 28), 60)
+  expect world.run(:open_or_seal)
+  hold(edit world, :lid, vec2(32, 40), 30)
+  for command in [Command.send_to(:shelf), :turn, :hurry, :show_climate, :look_around] {
+    expect world.run(command)
+  }
+
+  while world.seconds < 345.0 { world.step() }
+  expect world.jar.ground.stones.size == 1 and world.jar.garden.plants.any(it => it is not none)
+
+  later = reloaded(world)
+  expect_same_jar(later.jar, world.jar)
+  expect later.seconds == world.seconds and later.carriage.perch() == :shelf
+  expect (later.carriage.stance().foot - world.carriage.stance().foot).length() < 0.01
+  expect later.carriage.stance().facing == -1
+  expect later.tool == :hand and not (later.is_fast or later.shows_climate or later.shows_room)
+}
+
+test "the rest of a measure that was being poured goes in once" {
+  var world = World()
+  expect world.run(:pour)
+  run_for(edit world, 60)
+  var later = reloaded(world)
+  expect later.jar.to_pour == world.jar.to_pour > 0
+  run_for(edit world, 600)
+  run_for(edit later, 600)
+
+  // An open jar loses a little, and how much is a matter of luck.
+  expect later.jar.to_pour == 0 and (later.jar.water.total - world.jar.water.total).abs() < 100_000
+}
+
+test "a jar that's being carried comes back on the perch where it would have landed" {
+  var world = World()
+  _ = world.start_press(vec2(0.5, 0.5))
+  world.drag(vec2(0.6, 0.5))
+  run_for(edit world, 60)
+  world.drag(in_window(world, vec2(390, 50)))
+  run_for(edit world, 5)
+  carriage = reloaded(world).carriage
+  expect (carriage.stance().foot - vec2(390, 92)).length() < 0.1 and not carriage.is_traveling()
+}
+
+test "while Undo is on offer, the jar that's saved is the first that was replaced" {
+  var world = World()
+  expect world.run(:pour)
+  first = copy world.jar
+  for shape in [Shape.bowl, :flask] { world.start_over(:empty(shape.vessel())) }
+  expect_same_jar(reloaded(world).jar, first)
+  world.forget_earlier()
+  expect reloaded(world).jar.vessel == Shape.flask.vessel()
+}

@@ -1,5 +1,6 @@
 // Dew gathers into beads, which run down the glass until they reach the ground or grow too heavy.
 // A pane has one bead at most, so beads that meet become one.
+import json { Json }
 import random
 import shading { Vec2, vec2 }
 import ./drips { Drips }
@@ -17,6 +18,8 @@ pub const pane_length = 1000
 // How far each pane's bead has crept toward the next pane down, out of `pane_length`.
 pub type Beads { pub readonly progress: List<Int> where it.size == pane_count }
   claim every crept in @progress { 0 <= crept < pane_length }
+
+pub Beads is Json
 
 pub fn Beads.new() -> Beads { Beads { progress: List.filled(pane_count, 0) } }
 

@@ -1,5 +1,6 @@
 // Drops that are falling through the air. The ledger says how much water each one has, and one
 // with none isn't there.
+import json { Json }
 import shading { Vec2, vec2 }
 import ./glass { Glass }
 import ./grid
@@ -22,6 +23,8 @@ pub type Drips {
   pub readonly splashes: List<Splash> = [],
   latest: DripId = 0,
 }
+
+pub Drips is Json
 
 pub fn Drips.new() -> Drips { Drips { all: List.filled(drip_count, Drip {}) } }
 

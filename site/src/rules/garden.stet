@@ -1,4 +1,5 @@
 // The plants, one to a plot. A plant's size is the water that the ledger says it holds.
+import json { Json }
 import random
 import ./grid { Cell, columns }
 import ./ground { Ground }
@@ -21,6 +22,8 @@ pub fn Seed.new(kind: Species, plot: Plot, edit rng: random.Rng) -> Seed {
 }
 
 pub type Garden { pub readonly plants: List<Plant?> where it.size == plot_count }
+
+pub Garden is Json
 
 pub fn Garden.new() -> Garden { Garden { plants: List.filled(plot_count, none) } }
 

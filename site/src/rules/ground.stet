@@ -69,6 +69,22 @@ pub fn Ground.new(vessel: Vessel) -> Ground {
   Ground { fills, brim: vessel.brim(), vessel }
 }
 
+// Gives none if the cells don't follow the vessel, or any is solid above the brim. It starts out
+// unsettled, so whatever has nothing under it falls.
+pub fn Ground.restore(vessel: Vessel, take fills: List<Fill>, take stones: List<Stone>) -> Ground? {
+  claim if result is some(ground) {
+    ground.fits(vessel) and ground.fills == fills and identical(ground.stones, stones)
+  }
+
+  if fills.size != cell_count { return none }
+  for cell, fill in fills {
+    if (fill == :outside) == vessel.contains(grid.center(cell)) { return none }
+    if fill.is_solid and cell < vessel.brim() * columns { return none }
+  }
+
+  Ground { fills, stones, brim: vessel.brim(), vessel, is_at_rest: false }
+}
+
 fn when_empty(cell: Cell, vessel: Vessel) -> Fill {
   if vessel.contains(grid.center(cell)) { :air } else { :outside }
 }

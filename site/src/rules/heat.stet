@@ -1,5 +1,6 @@
 // How warm each part of the jar is. Light warms the ground, the room cools the glass, and the air
 // carries heat from one to the other.
+import json { Json }
 import shading { Vec2, mix, vec2 }
 import ./glass { Glass }
 import ./grid { Cell, cell_count, columns }
@@ -21,6 +22,8 @@ pub type Heat {
   pub readonly cells: List<F32> where it.size == cell_count,
   pub readonly panes: List<F32> where it.size == pane_count,
 }
+
+pub Heat is Json
 
 pub fn Heat.new() -> Heat {
   Heat { cells: List.filled(cell_count, F32(19)), panes: List.filled(pane_count, F32(17)) }

@@ -7,7 +7,7 @@ import ./fates
 import ./garden { Garden }
 import ./glass { Glass }
 import ./grid { cell_count, columns }
-import ./ground { Fill, Ground, least_radius, most_radius }
+import ./ground { Fill, Ground, Stone, least_radius, most_radius }
 import ./heat { Heat }
 import ./room { Hour, Stance }
 import ./seepage
@@ -79,6 +79,68 @@ pub fn Jar.new(
 }
 
 pub fn Jar.empty(vessel: Vessel) -> Jar { Jar(vessel, Ground(vessel), Water(), Garden()) }
+
+// All of a jar that can't be worked out again, apart from its luck.
+pub data SavedJar {
+  vessel: Vessel,
+  fills: List<Fill>,
+  stones: List<Stone>,
+  water: Water,
+  heat: Heat,
+  wind: Wind,
+  beads: Beads,
+  drips: Drips,
+  garden: Garden,
+  spores: Spores,
+  to_pour: Size,
+}
+
+pub fn Jar.saved(self) -> SavedJar {
+  SavedJar {
+    vessel: @vessel,
+    fills: @ground.fills,
+    stones: @ground.stones,
+    water: @water,
+    heat: @heat,
+    wind: @wind,
+    beads: @beads,
+    drips: @drips,
+    garden: @garden,
+    spores: @spores,
+    to_pour: @to_pour,
+  }
+}
+
+// Gives none for what would break the claims of a jar.
+pub fn Jar.restore(take saved: SavedJar) -> Jar? {
+  claim if result is some(jar) { identical(jar.saved(), saved) }
+
+  SavedJar { vessel, fills, stones, water, heat, wind, beads, drips, garden, spores, to_pour } =
+    take saved
+  ground = try Ground.restore(vessel, fills, stones)
+  for cell, fill in ground.fills {
+    if fill == :outside and (water.vapor[cell] > 0 or water.soil[cell] > 0) { return none }
+  }
+
+  for found in garden.plants {
+    plant = found else continue
+    if ground.fills[plant.root] == :outside or plant.root < ground.brim * columns { return none }
+  }
+
+  Jar {
+    glass: Glass(vessel),
+    vessel,
+    ground,
+    water,
+    heat,
+    wind,
+    beads,
+    drips,
+    garden,
+    spores,
+    to_pour,
+  }
+}
 
 // What the eye follows moves at every step, and the slower work takes turns. `lift` is how far
 // the lid is raised.

@@ -1,4 +1,5 @@
 // Spores ride the wind, which lets a plant reach a patch that suits it across one that doesn't.
+import json { Json }
 import random
 import shading { Vec2, sin, vec2 }
 import ./garden { Garden, Seed }
@@ -11,6 +12,8 @@ import ./wind { Wind }
 pub data Spore { kind: Species, at: Vec2, phase: F32, age: Int = 0 }
 
 pub type Spores { pub readonly all: List<Spore> = [] }
+
+pub Spores is Json
 
 pub fn Spores.new() -> Spores { Spores {} }
 

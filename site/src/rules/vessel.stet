@@ -1,4 +1,5 @@
 // The shape of a jar: two walls that stand on a flat floor, and a lid that spans their rims.
+import json { Json }
 import math { pi }
 import shading { Vec2, mix, sin, vec2 }
 import ./grid { Row, floor_row, middle_column }
@@ -26,6 +27,8 @@ pub type Vessel {
 }
   // However it's pulled, the lid stays above the brim.
   claim every height in @lid { not (height < -lid_travel) }
+
+pub Vessel is Json
 
 // Blows a vessel around whatever was drawn, stands it on the floor and gives it a domed lid. A
 // sketch that's too small to hold a garden gives none.

@@ -1,5 +1,6 @@
 // All the water in a jar, in whole units. Other modules can only change it through these methods,
 // so whatever the weather does, none is made or lost while the lid is shut.
+import json { Json }
 import ./grid { Cell, cell_count }
 
 pub const units_per_ml = 100_000
@@ -28,6 +29,8 @@ pub type Water {
 }
   claim @total
     == @vapor.sum() + @drips.sum() + @dew.sum() + @beads.sum() + @soil.sum() + @plants.sum()
+
+pub Water is Json
 
 // A dry jar, with its lid open.
 pub fn Water.new() -> Water {

@@ -1,4 +1,5 @@
 // The slow circling of the air, which rises where it's warm and sinks where it's cool.
+import json { Json }
 import shading { Vec2, vec2 }
 import ./grid { Cell, cell_count, columns }
 import ./ground { Ground }
@@ -13,6 +14,8 @@ const buoyancy: F32 = 0.1
 // `stream` has a height for the top left corner of each cell, and the air flows along its contours.
 // It's zero wherever there's glass or ground, so the air goes round and never piles up.
 pub type Wind { stream: List<F32> where it.size == cell_count + columns + 1 }
+
+pub Wind is Json
 
 pub fn Wind.new() -> Wind {
   Wind { stream: List.filled(cell_count + columns + 1, F32(0)) }

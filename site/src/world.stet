@@ -206,7 +206,7 @@ pub fn World.forget_earlier(edit self) { @earlier.clear() }
 // ## Saving
 
 // While Undo is on offer, the jar that's saved is the one that it leads back to in the end.
-pub fn World.to_text(self) -> Text {
+pub fn World.to_text(self) -> Text? {
   jar = @earlier.first() else @jar
   Saved {
     jar: jar.saved(),

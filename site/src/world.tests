@@ -193,6 +193,7 @@ fn stroke(edit world: World, tool: Tool, edit rng: random.Rng) {
 fn any_garden(edit rng: random.Rng) -> World {
   var world = World()
   world.start_over(:empty(any_vessel(edit rng)))
+  world.forget_earlier()
   for _ in 0..1 + rng.below(3) { hold(edit world, :soil, vec2(32, 34), 60) }
   expect world.run(:pour)
   while world.jar.to_pour > 0 { watch_for(edit world, 1) }
@@ -257,16 +258,19 @@ test "after any deeds in any vessel, a day on any perch leaves all the water in 
       :run(command) => _ = world.run(command)
       :wait => watch_for(edit world, rng.below(600))
     }
+
+    expect_same_jar(reloaded(world).jar, world.jar)
   }
 
   expect_sound_weather(edit world, perch)
+  expect_same_jar(reloaded(world).jar, world.jar)
 }
 
 // ## Saving
 
 fn reloaded(world: World) -> World {
   var next_visit = World()
-  expect next_visit.load(world.to_text())
+  expect next_visit.load(world.to_text() else panic("it can't be saved"))
   next_visit
 }
 
@@ -282,7 +286,6 @@ fn expect_same_jar(now: Jar, before: Jar) {
 test "a drawn, planted jar comes back on day 3 as it was, with the tool and views as at first" {
   var rng = random.new(7)
   var world = any_garden(edit rng)
-  world.forget_earlier()
   hold(edit world, :stone, vec2(32, 28), 60)
   expect world.run(:open_or_seal)
   hold(edit world, :lid, vec2(32, 40), 30)

@@ -5,7 +5,7 @@ import shading { Vec2, vec2 }
 import ./glass { Glass }
 import ./grid
 import ./ground { Fill, Ground }
-import ./vessel { Vessel }
+import ./vessel { Vessel, lid_travel }
 import ./water { DripId, Water, drip_count, pane_count }
 
 // In cells and steps. A drip never moves by a whole cell, so it can't pass through anything.
@@ -25,6 +25,30 @@ pub type Drips {
 }
 
 pub Drips is Json
+
+pub fn Drips.is_sound(self, vessel: Vessel, water: Water) -> Bool {
+  for id, drip in @all {
+    if water.drips[id] > 0 and not drip.is_sound(vessel) { return false }
+  }
+
+  @splashes.size <= drip_count * splash_steps
+    and @splashes.all(splash => splash.at.is_finite() and 0 <= splash.age < splash_steps)
+}
+
+// The glass is only known to the nearest cell, so a drip may graze it.
+fn Drip.is_sound(self, vessel: Vessel) -> Bool {
+  if not (0 <= @speed <= top_speed and 0 <= @above <= lid_travel and @at.is_finite()) {
+    return false
+  }
+
+  for down in -4..=4 {
+    for across in -4..=4 {
+      if vessel.contains(@at + vec2(F32(across), F32(down)) / 4) { return true }
+    }
+  }
+
+  false
+}
 
 pub fn Drips.new() -> Drips { Drips { all: List.filled(drip_count, Drip {}) } }
 

@@ -8,6 +8,7 @@ import ./water { Plot, Water, plot_count }
 
 pub const steps_a_second = 5
 
+const looks = 100_000
 const steps_to_grow = 22 * steps_a_second
 const steps_to_wither = 18 * steps_a_second
 
@@ -18,12 +19,30 @@ pub data Plant { kind: Species, root: Cell, look: Int, age: Int = 0, wilt: Int =
 pub data Seed { kind: Species, plot: Plot, look: Int }
 
 pub fn Seed.new(kind: Species, plot: Plot, edit rng: random.Rng) -> Seed {
-  Seed { kind, plot, look: rng.below(100_000) }
+  Seed { kind, plot, look: rng.below(looks) }
 }
 
 pub type Garden { pub readonly plants: List<Plant?> where it.size == plot_count }
 
 pub Garden is Json
+
+// A plot only holds water if it has a plant, and no more than that does when it's full-grown.
+pub fn Garden.is_sound(self, water: Water) -> Bool {
+  for plot, found in @plants {
+    if water.plants[plot] > (found?.kind.grown else 0) { return false }
+    if found is some(plant) and not plant.is_sound(plot) { return false }
+  }
+
+  true
+}
+
+// Even the hardiest has withered away long before three times its lifespan.
+fn Plant.is_sound(self, plot: Plot) -> Bool {
+  @root % columns == plot / 2
+    and 0 <= @look < looks
+    and 0 <= @age < @kind.lifespan * steps_a_second * 3
+    and 0 <= @wilt <= 100
+}
 
 pub fn Garden.new() -> Garden { Garden { plants: List.filled(plot_count, none) } }
 

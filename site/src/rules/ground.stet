@@ -50,6 +50,14 @@ fn Stone.crosses_wall(self, vessel: Vessel) -> Bool {
   not (leftmost <= @at.x <= rightmost)
 }
 
+// It's under the brim and inside the glass, and beds no more than a cell into the floor.
+pub fn Stone.is_sound(self, vessel: Vessel) -> Bool {
+  least_radius <= @radius <= most_radius
+    and F32(vessel.brim()) + @radius <= @at.y
+    and @at.y + @radius * stone_height < grid.floor_row + 1
+    and not @crosses_wall(vessel)
+}
+
 // Nothing is put above the row `brim`, so the lid never meets the ground. `is_at_rest` saves
 // looking for loose grains when nothing has changed.
 pub type Ground {
@@ -72,11 +80,11 @@ pub fn Ground.new(vessel: Vessel) -> Ground {
 // Gives none if the cells don't follow the vessel, or any is solid above the brim. It starts out
 // unsettled, so whatever has nothing under it falls.
 pub fn Ground.restore(vessel: Vessel, take fills: List<Fill>, take stones: List<Stone>) -> Ground? {
+  require fills.size == cell_count
   claim if result is some(ground) {
     ground.fits(vessel) and ground.fills == fills and identical(ground.stones, stones)
   }
 
-  if fills.size != cell_count { return none }
   for cell, fill in fills {
     if (fill == :outside) == vessel.contains(grid.center(cell)) { return none }
     if fill.is_solid and cell < vessel.brim() * columns { return none }

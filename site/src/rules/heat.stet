@@ -25,6 +25,9 @@ pub type Heat {
 
 pub Heat is Json
 
+// Nowhere in the room comes near these.
+pub fn Heat.is_sound(self) -> Bool { (@cells + @panes).all(degrees => -50 < degrees < 100) }
+
 pub fn Heat.new() -> Heat {
   Heat { cells: List.filled(cell_count, F32(19)), panes: List.filled(pane_count, F32(17)) }
 }

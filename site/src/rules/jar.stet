@@ -1,6 +1,6 @@
 // A terrarium: the weather's whole round, and all that a person can do to it.
 import random
-import shading { Vec2, mix, vec2 }
+import shading { Vec2, vec2 }
 import ./beads { Beads }
 import ./drips { Drips }
 import ./fates
@@ -83,7 +83,7 @@ pub fn Jar.empty(vessel: Vessel) -> Jar { Jar(vessel, Ground(vessel), Water(), G
 // All of a jar that can't be worked out again, apart from its luck.
 pub data SavedJar {
   vessel: Vessel,
-  fills: List<Fill>,
+  fills: List<Fill> where it.size == cell_count,
   stones: List<Stone>,
   water: Water,
   heat: Heat,
@@ -111,10 +111,27 @@ pub fn Jar.saved(self) -> SavedJar {
   }
 }
 
-// Gives none for what would break the claims of a jar.
+// What else is true of any jar that the page has made, besides its claims. The weather relies on
+// it, and a text can say anything.
+pub fn SavedJar.is_sound(self) -> Bool {
+  if not @vessel.is_sound() { return false }
+  space = @fills[@vessel.brim() * columns..].count(fill => fill != :outside) * Fill.air.capacity
+  @water.total <= space - @to_pour
+    and (@to_pour == 0 or not @water.is_shut)
+    and @stones.size <= cell_count
+    and @stones.all(stone => stone.is_sound(@vessel))
+    and @heat.is_sound()
+    and @wind.is_sound()
+    and @drips.is_sound(@vessel, @water)
+    and @garden.is_sound(@water)
+    and @spores.is_sound()
+}
+
+// Gives none for what isn't sound, or would break the claims of a jar.
 pub fn Jar.restore(take saved: SavedJar) -> Jar? {
   claim if result is some(jar) { identical(jar.saved(), saved) }
 
+  if not saved.is_sound() { return none }
   SavedJar { vessel, fills, stones, water, heat, wind, beads, drips, garden, spores, to_pour } =
     take saved
   ground = try Ground.restore(vessel, fills, stones)
@@ -322,7 +339,7 @@ pub fn Jar.add_stone(edit self, at: Vec2) -> Bool {
   }
 
   if not @vessel.contains(at) { return false }
-  radius = mix(least_radius, most_radius, F32(@rng.float()))
+  radius = least_radius + F32(@rng.float()) * (most_radius - least_radius)
   if not (@ground.add_stone(at, radius) or @ground.add_stone(at, least_radius)) { return false }
   @set_lid(false)
   true

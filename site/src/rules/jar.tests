@@ -1,3 +1,4 @@
+import shading { mix }
 import ./ground { Stone, stone_height }
 import ./helpers { any_vessel, any_vessel_and_lid, expect_drips_within_glass, has_trapped_vapor }
 import ./nursery { planted_jar }

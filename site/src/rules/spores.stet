@@ -15,6 +15,14 @@ pub type Spores { pub readonly all: List<Spore> = [] }
 
 pub Spores is Json
 
+// Every spore has landed long before it's this old, so there are never many.
+pub fn Spores.is_sound(self) -> Bool {
+  @all.size <= grid.cell_count
+    and @all.all(
+      spore => spore.at.is_finite() and 0 <= spore.phase <= 100 and 0 <= spore.age < 100_000
+    )
+}
+
 pub fn Spores.new() -> Spores { Spores {} }
 
 // A spore that's sown by hand starts out old, so that it falls near the hand.

@@ -30,6 +30,21 @@ pub type Vessel {
 
 pub Vessel is Json
 
+pub fn Vessel.is_sound(self) -> Bool {
+  rounding: F32 = 0.001
+  highest_rim <= @rim <= lowest_rim
+    and is_sound_wall(@left, @rim)
+    and is_sound_wall(@right, @rim)
+    and @lid.all(height => height < lid_travel + rounding)
+    and @lid[0].abs() + @lid[lid_points - 1].abs() < rounding
+    and List.filled_by(lid_points - 2, k => @lid_point(k + 1)).all(at => @is_between_walls(at))
+}
+
+fn is_sound_wall(wall: [F32], rim: Row) -> Bool {
+  wall.all(reach => least_reach <= reach <= most_reach)
+    and wall[..rim].all(reach => reach == wall[rim])
+}
+
 // Blows a vessel around whatever was drawn, stands it on the floor and gives it a domed lid. A
 // sketch that's too small to hold a garden gives none.
 pub fn Vessel.from_sketch(sketch: [Vec2]) -> Vessel? {

@@ -59,6 +59,7 @@ test "any scribble, with any lid, fits the grid and has room inside" (
 ) {
   var vessel = Vessel.from_sketch(scribble.map(((x, y)) => vec2(F32(x), F32(y)))) else return
   for (x, y) in pulls { vessel.pull_lid(vec2(F32(x) / 4, F32(y))) }
+  expect vessel.is_sound()
   for pane in Glass(vessel).panes {
     expect 1 < pane.at.x < 63 and 1 < pane.at.y <= 53
     expect vessel.contains(grid.center(pane.cell))

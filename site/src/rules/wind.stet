@@ -17,6 +17,9 @@ pub type Wind { stream: List<F32> where it.size == cell_count + columns + 1 }
 
 pub Wind is Json
 
+// The stream is zero at the glass, and its slope is limited.
+pub fn Wind.is_sound(self) -> Bool { @stream.all(height => height.abs() <= top_speed * columns) }
+
 pub fn Wind.new() -> Wind {
   Wind { stream: List.filled(cell_count + columns + 1, F32(0)) }
 }

@@ -7,8 +7,10 @@ import ./session
 import ./toolbar { Toolbar }
 import ./world { World }
 
-// No handler or task makes a second world, or swaps the jar for another without offering Undo.
+// No handler or task makes a second world, or swaps the jar for any but the saved one without
+// offering Undo.
 claim never uses World.new except [keeper.first_world]
+claim never uses World.load except [keeper.load]
 claim never uses World.start_over except [keeper.start_over]
 claim never uses World.bring_back except [keeper.start_over]
 claim never uses World.forget_earlier except [keeper.start_over]

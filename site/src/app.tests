@@ -1,5 +1,6 @@
+import json
 import shading { Vec2, vec2 }
-import test_tabs { BrowserTab, css, open_blank_tab, open_tab, role, wait }
+import test_tabs { BrowserTab, becomes_true, css, open_blank_tab, open_tab, role, wait }
 import ./tools { Tool }
 
 with test_tabs
@@ -525,6 +526,158 @@ test "no button, tool or broken-off press replaces the jar" {
   for button in ["Seal", "Open", "Turn", "Room", "Climate", "Faster"] { tab.click(button) }
   wait(300ms)
   expect tab.value("Place") == "chest" and water_shown(tab)[4] > 7000
+}
+
+// ## Saving
+
+const unreadable = "Your saved jar couldn't be read."
+const sealed = "Sealed. No water gets in or out."
+
+fn reload(tab: BrowserTab) {
+  tab.reload()
+  wait(100ms)
+}
+
+// Gives the jar a measure by the stove, turned, and seals it. Returns its total.
+fn water_and_seal(tab: BrowserTab) -> Int {
+  tab.type("Place", "By the stove")
+  tab.click("Turn")
+  tab.click("Water")
+  wait(6s)
+  expect tab.is_visible("Open, and drying. Seal it.")
+  tab.click("Seal")
+  wait(250ms)
+  expect water_shown(tab)[4] > 7000
+  water_shown(tab)[4]
+}
+
+fn expect_sealed_by_stove(tab: BrowserTab, total: Int) {
+  expect water_shown(tab)[4] == total and tab.value("Place") == "chest" and tab.is_visible(sealed)
+}
+
+test "a sealed jar comes back by the stove, turned, with the same water, at every reload" {
+  set_time_limit(900s)
+  tab = open_jar()
+  total = water_and_seal(tab)
+  reload(tab)
+  expect_sealed_by_stove(tab, total)
+  expect not tab.is_visible(unreadable)
+
+  // The mossy hill was on the right.
+  draw(tab)
+  expect along(tab, vec2(12, 38), vec2(7, 39)).count(Color.is_moss) >= 5
+  expect along(tab, vec2(45, 37), vec2(53, 37)).count(Color.is_fern) >= 3
+
+  for _ in 0..5 {
+    wait(10s)
+    reload(tab)
+    expect_sealed_by_stove(tab, total)
+  }
+}
+
+test "a page that's closed for an hour opens at the same day and hour, and no longer faster" {
+  set_time_limit(900s)
+  tab = open_jar()
+  draw_vessel(tab, () => {})
+  wait(11s)
+  stroke(tab, [in_jar(32, 40)], 500ms)
+  tab.click("Water")
+  wait(4s)
+  tab.click("Seal")
+  tab.click("Faster")
+  while not tab.has_text(css(".conditions"), "Day 3, 12:00") { wait(500ms) }
+  total = water_shown(tab)[4]
+  tab.close()
+  wait(1h)
+
+  later = open_jar()
+  expect ["07", "08", "09", "10", "11", "12"].any(
+    hour => later.has_text(css(".conditions"), "Day 3, {hour}:00")
+  )
+  expect water_shown(later)[4] == total and 0 < total < 3748 and later.is_visible(sealed)
+  expect later.attribute("Faster", "aria-pressed") == "false"
+}
+
+test "a reload in the middle of a pour goes on with the rest of that measure" {
+  set_time_limit(300s)
+  tab = open_jar()
+  tab.click("Water")
+  wait(1s)
+  reload(tab)
+  expect tab.is_visible("Pouring…")
+  wait(6s)
+
+  // The measure is 390 ml, and a few have dried off.
+  expect tab.is_visible("Open, and drying. Seal it.") and 7548 < water_shown(tab)[4] < 3748 + 3900
+}
+
+test "what a press did is saved as soon as it ends" {
+  set_time_limit(300s)
+  tab = open_jar()
+  tab.click("Stone")
+  stroke(tab, [in_jar(20, 28)], 20ms)
+  reload(tab)
+  expect tab.is_visible("Open, and drying. Seal it.")
+  expect tab.attribute("Carry", "aria-pressed") == "true"
+}
+
+test "a reload undoes every new jar while Undo is on offer, and none once it has lapsed" {
+  set_time_limit(600s)
+  tab = open_jar()
+  total = water_and_seal(tab)
+  for shape in ["Bowl", "Flask"] { begin(tab, shape) }
+  wait(9s)
+  reload(tab)
+  expect_sealed_by_stove(tab, total)
+
+  begin(tab, "Planted")
+  wait(300ms)
+  expect_sealed_by_stove(tab, 3748)
+  tab.click("Undo")
+  wait(300ms)
+  expect_sealed_by_stove(tab, total)
+
+  begin(tab, "Bowl")
+  expect becomes_true(11s, () => not tab.is_visible("Undo"))
+  reload(tab)
+  expect tab.is_visible("It needs soil.")
+}
+
+test "a saved jar that's cut in half, or has water outside its glass, gives way to the first jar" {
+  set_time_limit(300s)
+  tab = open_jar()
+  tab.type("Place", "By the stove")
+  text = tab.stored(:local, "jar") else panic("it wasn't saved")
+
+  // The first cell is in a corner of the grid. The total is edited too, so that it still adds up.
+  total = json.parse(text).at("jar").at("water").at("total").int()
+  spilled = text
+    .replace(`"vapor":[0,`, `"vapor":[500,`)
+    .replace("\"total\":{total}", "\"total\":{total + 500}")
+
+  for spoiled in [text[..text.size / 2], spilled[..]] {
+    tab.store(:local, "jar", spoiled)
+    reload(tab)
+    expect tab.is_visible(unreadable) and water_shown(tab)[4] == 3748
+    expect tab.value("Place") == "sill"
+  }
+}
+
+test "when storage is full, the page says so once in a minute's play, and the weather goes on" {
+  set_time_limit(900s)
+  tab = open_jar()
+  tab.set_storage_full(true)
+  var times_said = 0, was_showing = false
+  for second in 0..60 {
+    if second == 30 { tab.click("Turn") }
+    wait(1s)
+    showing = tab.count(css(".toast"), showing: "This jar can't be saved.")
+    times_said += showing - (if was_showing and showing > 0 { 1 } else { 0 })
+    was_showing = showing > 0
+  }
+
+  expect times_said == 1 and not was_showing
+  expect tab.has_text(css(".conditions"), "Day 1, 17:00")
 }
 
 // ## The keyboard

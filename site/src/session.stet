@@ -14,6 +14,7 @@ import ./rules/vessel { Vessel }
 import ./world { Command }
 
 const step_seconds = 1.0 / 60.0
+const seconds_between_saves = 3.0
 
 pub var latest = Report(keeper.world)
 pub var has_gpu: Bool? = none
@@ -28,6 +29,11 @@ var presser: Presser? = none
 pub var aim = vec2(0.5, 0.5)
 
 pub fn attach(canvas: HTMLCanvasElement) { @screen = canvas }
+
+task open_saved_jar {
+  keeper.load()
+  @latest = Report(keeper.world)
+}
 
 // A browser may take its GPU away, as after a long sleep. The jar is kept on the CPU, and waits.
 task find_gpu {
@@ -47,6 +53,7 @@ task play {
 
   var painter = Painter()
   var last_frame = await Window.next_frame(), unspent = step_seconds / 4.0
+  var last_save = last_frame
   loop {
     now = await Window.next_frame()
 
@@ -62,6 +69,10 @@ task play {
     }
 
     painter.draw(keeper.world, canvas)
+    if (now - last_save) / 1000.0 >= seconds_between_saves {
+      keeper.save()
+      last_save = now
+    }
   }
 }
 

@@ -680,6 +680,58 @@ test "when storage is full, the page says so once in a minute's play, and the we
   expect tab.has_text(css(".conditions"), "Day 1, 17:00")
 }
 
+test "a hidden tab doesn't save, and takes up another tab's jar when it's shown again" {
+  set_time_limit(600s)
+  first = open_jar()
+  first.hide()
+  second = open_jar()
+  total = water_and_seal(second)
+  second.close()
+  saved = first.stored(:local, "jar")
+  wait(1m)
+  expect first.stored(:local, "jar") == saved
+
+  first.show()
+  expect_sealed_by_stove(first, total)
+  wait(4s)
+  reload(first)
+  expect_sealed_by_stove(first, total)
+}
+
+test "a tab's Undo can't bring back a jar in place of another tab's newer one" {
+  set_time_limit(600s)
+  first = open_jar()
+  begin(first, "Bowl")
+
+  // With nothing newer saved, a tab that's shown again carries on.
+  first.hide()
+  first.show()
+  wait(300ms)
+  expect first.is_visible("It needs soil.") and first.is_visible("Undo")
+
+  first.hide()
+  second = open_jar()
+  total = water_and_seal(second)
+  second.hide()
+  first.show()
+  wait(300ms)
+  expect_sealed_by_stove(first, total)
+  expect not first.is_visible("Undo")
+}
+
+test "of two tabs in view, each keeps its own jar, and the last to save wins" {
+  set_time_limit(600s)
+  (first, second) = (open_jar(), open_jar())
+  first.type("Place", "By the stove")
+  second.click("Open")
+  wait(4s)
+  expect first.is_visible(sealed) and second.value("Place") == "sill"
+
+  first.click("Turn")
+  reload(second)
+  expect_sealed_by_stove(second, 3748)
+}
+
 // ## The keyboard
 
 fn press_times(tab: BrowserTab, key: Str, times: Int) {

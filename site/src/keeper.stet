@@ -55,19 +55,36 @@ pub action start_over(new_jar: NewJar) {
   save()
 }
 
-pub fn load() {
+// Takes up the saved jar, unless it's one that this tab has already read or saved.
+fn load() {
   text = Storage.get(:local, storage_key) else return
-  if not @world.load(text) { toasts.show("Your saved jar couldn't be read.") }
+  if text == @last_text { return }
+  @last_text = text
+  if @world.load(text) { start_over.stop() } else { toasts.show("Your saved jar couldn't be read.") }
 }
 
 // ## Saving
 
 const storage_key = "jar"
 
+var last_text: Text? = none
 var has_warned = false
 
+// It's only true once the tab has caught up with the others, so that it can't save over a newer jar.
+var may_save = false
+
+// For when the page opens, and whenever its tab is hidden or shown.
+pub fn follow_tab() {
+  @may_save = Window.is_visible()
+  if @may_save { load() }
+}
+
 pub fn save() {
-  if @world.to_text() is some(text) and Storage.set(:local, storage_key, text) { return }
-  if not @has_warned { toasts.show("This jar can't be saved.") }
-  @has_warned = true
+  if not (@may_save and Window.is_visible()) { return }
+  if @world.to_text() is some(text) and Storage.set(:local, storage_key, text) {
+    @last_text = text
+  } else if not @has_warned {
+    @has_warned = true
+    toasts.show("This jar can't be saved.")
+  }
 }

@@ -30,9 +30,12 @@ pub var aim = vec2(0.5, 0.5)
 
 pub fn attach(canvas: HTMLCanvasElement) { @screen = canvas }
 
-task open_saved_jar {
-  keeper.load()
-  @latest = Report(keeper.world)
+task follow_tab {
+  loop {
+    keeper.follow_tab()
+    @latest = Report(keeper.world)
+    await Window.wait_for(["visibilitychange"])
+  }
 }
 
 // A browser may take its GPU away, as after a long sleep. The jar is kept on the CPU, and waits.

@@ -60,7 +60,11 @@ fn load() {
   text = Storage.get(:local, storage_key) else return
   if text == @last_text { return }
   @last_text = text
-  if @world.load(text) { start_over.stop() } else { toasts.show("Your saved jar couldn't be read.") }
+  if @world.load(text) {
+    start_over.stop()
+  } else {
+    toasts.show("Your saved jar couldn't be read.")
+  }
 }
 
 // ## Saving
@@ -70,7 +74,8 @@ const storage_key = "jar"
 var last_text: Text? = none
 var has_warned = false
 
-// It's only true once the tab has caught up with the others, so that it can't save over a newer jar.
+// It's only true once the tab has caught up with the others, so that it can't save over a newer
+// jar.
 var may_save = false
 
 // For when the page opens, and whenever its tab is hidden or shown.

@@ -18,12 +18,20 @@ fn Saved.is_sound(self) -> Bool {
     and @jar.is_sound()
 }
 
+pub spec fn Saved.is_written_as(self, text: Str) -> Bool {
+  json.spells(text, self) and @is_sound() and @jar.fits_together()
+}
+
 // Gives none for what wouldn't be read back, so that it can't take the place of a good jar.
 pub fn Saved.to_text(self) -> Text? {
   if @is_sound() { json.encode(self) } else { none }
 }
 
 pub fn Saved.from_text(text: Str) -> Saved? {
+  claim every saved: Saved {
+    if saved.is_written_as(text) { identical(result, some(saved)) }
+  }
+
   saved = try json.try_decode<Saved>(text)
   if saved.is_sound() { saved } else { none }
 }

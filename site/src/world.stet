@@ -206,19 +206,33 @@ pub fn World.forget_earlier(edit self) { @earlier.clear() }
 // ## Saving
 
 // While Undo is on offer, the jar that's saved is the one that it leads back to in the end.
-pub fn World.to_text(self) -> Text? {
+fn World.saved(self) -> Saved {
   jar = @earlier.first() else @jar
   Saved {
     jar: jar.saved(),
     spot: @carriage.landing(),
     is_turned: @carriage.is_turned,
     seconds: @seconds,
-  }.to_text()
+  }
+}
+
+pub fn World.to_text(self) -> Text? {
+  claim if result is some(text) { @saved().is_written_as(text) }
+
+  @saved().to_text()
 }
 
 // Takes up a saved jar, with nothing to undo. Returns false if the text isn't one.
 pub fn World.load(edit self, text: Str) -> Bool {
   claim if result { @earlier.is_empty() } else { identical(self, old self) }
+  claim every saved: Saved {
+    if saved.is_written_as(text) {
+      result
+        and identical(@jar.saved(), saved.jar)
+        and identical(@carriage, Carriage.standing(saved.spot, saved.is_turned))
+        and identical(@seconds, saved.seconds)
+    }
+  }
 
   saved = Saved.from_text(text) else return false
   @jar = Jar.restore(saved.jar) else return false
@@ -227,4 +241,18 @@ pub fn World.load(edit self, text: Str) -> Bool {
   (@carriage, @camera) = (Carriage.standing(saved.spot, saved.is_turned), Camera(saved.spot))
   (@seconds, @lift) = (saved.seconds, @resting_lift())
   true
+}
+
+// A sealed jar comes back sealed, with the same water in the same places.
+pub proof fn keeps_its_water(world: World, next_visit: World) {
+  claim if world.to_text() is some(text) {
+    if after_loading(next_visit, text) returns loaded {
+      loaded is some(later)
+        and identical(later.jar.water, (world.earlier.first() else world.jar).water)
+    }
+  }
+}
+
+fn after_loading(take world: World, text: Str) -> World? {
+  if world.load(text) { world } else { none }
 }

@@ -81,6 +81,7 @@ pub fn Ground.new(vessel: Vessel) -> Ground {
 // unsettled, so whatever has nothing under it falls.
 pub fn Ground.restore(vessel: Vessel, take fills: List<Fill>, take stones: List<Stone>) -> Ground? {
   require fills.size == cell_count
+  claim (result is not none) == could_fill(fills, vessel)
   claim if result is some(ground) {
     ground.fits(vessel) and ground.fills == fills and identical(ground.stones, stones)
   }
@@ -91,6 +92,15 @@ pub fn Ground.restore(vessel: Vessel, take fills: List<Fill>, take stones: List<
   }
 
   Ground { fills, stones, brim: vessel.brim(), vessel, is_at_rest: false }
+}
+
+pub spec fn could_fill(fills: [Fill], vessel: Vessel) -> Bool {
+  require fills.size == cell_count
+
+  every cell, fill in fills {
+    (fill == :outside) == not vessel.contains(grid.center(cell))
+      and (not fill.is_solid or cell >= vessel.brim() * columns)
+  }
 }
 
 fn when_empty(cell: Cell, vessel: Vessel) -> Fill {

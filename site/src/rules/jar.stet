@@ -7,7 +7,7 @@ import ./fates
 import ./garden { Garden }
 import ./glass { Glass }
 import ./grid { cell_count, columns }
-import ./ground { Fill, Ground, Stone, least_radius, most_radius }
+import ./ground { Fill, Ground, Stone, could_fill, least_radius, most_radius }
 import ./heat { Heat }
 import ./room { Hour, Stance }
 import ./seepage
@@ -96,6 +96,8 @@ pub data SavedJar {
 }
 
 pub fn Jar.saved(self) -> SavedJar {
+  claim result.fits_together()
+
   SavedJar {
     vessel: @vessel,
     fills: @ground.fills,
@@ -109,6 +111,19 @@ pub fn Jar.saved(self) -> SavedJar {
     spores: @spores,
     to_pour: @to_pour,
   }
+}
+
+// The ground follows the vessel, and neither water nor a root is outside it.
+pub spec fn SavedJar.fits_together(self) -> Bool {
+  could_fill(@fills, @vessel)
+    and (every cell, fill in @fills {
+      fill != :outside or (@water.vapor[cell] == 0 and @water.soil[cell] == 0)
+    })
+    and every found in @garden.plants {
+      if found is some(plant) {
+        @fills[plant.root] != :outside and plant.root >= @vessel.brim() * columns
+      }
+    }
 }
 
 // What else is true of any jar that the page has made, besides its claims. The weather relies on
@@ -130,6 +145,7 @@ pub fn SavedJar.is_sound(self) -> Bool {
 // Gives none for what isn't sound, or would break the claims of a jar.
 pub fn Jar.restore(take saved: SavedJar) -> Jar? {
   claim if result is some(jar) { identical(jar.saved(), saved) }
+  claim (result is not none) == (saved.is_sound() and saved.fits_together())
 
   if not saved.is_sound() { return none }
   SavedJar { vessel, fills, stones, water, heat, wind, beads, drips, garden, spores, to_pour } =

@@ -719,6 +719,19 @@ test "a tab's Undo can't bring back a jar in place of another tab's newer one" {
   expect not first.is_visible("Undo")
 }
 
+test "a new jar whose Undo ends in a hidden tab is saved when that's shown again" {
+  set_time_limit(300s)
+  tab = open_jar()
+  begin(tab, "Bowl")
+  wait(9500ms)
+  tab.hide()
+  wait(1s)
+  tab.show()
+  expect not tab.is_visible("Undo")
+  reload(tab)
+  expect tab.is_visible("It needs soil.")
+}
+
 test "of two tabs in view, each keeps its own jar, and the last to save wins" {
   set_time_limit(600s)
   (first, second) = (open_jar(), open_jar())

@@ -81,7 +81,9 @@ var may_save = false
 // For when the page opens, and whenever its tab is hidden or shown.
 pub fn follow_tab() {
   @may_save = Window.is_visible()
-  if @may_save { load() }
+  if not @may_save { return }
+  load()
+  save()  // An Undo may have lapsed while it was hidden.
 }
 
 pub fn save() {

@@ -840,6 +840,7 @@ test "on a phone that's held sideways, the controls don't cover the label" {
 test "in a window of any size from a small phone's up, the controls don't cover the label" {
   set_time_limit(300s)
   tab = open_jar()
+  tab.click(each("Carry", "Glass"))  // Glass has the longest hint.
   for long in [667, 760, 900, 1400] {
     for short in [360, 420, 480, 540, 660] {
       expect_label_to_be_clear(tab, long, short)

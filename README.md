@@ -14,7 +14,7 @@ The page saves the jar in the browser, and opens on it. All of the jar comes bac
 
 - A reload loses nothing that you finished doing, and five seconds of watching at most. While Undo is on offer, it acts as Undo, all the way back.
 - If what's saved can't be read, or breaks a rule of the jar, the page says so and starts as on a first visit. If the browser won't save, it says so once, and play goes on.
-- A hidden tab doesn't save. When it's shown again, it takes up any newer jar that another tab saved.
+- A hidden tab doesn't save. When it's shown again, it takes up any newer jar that another tab saved, and its Undo ends. If that jar can't be read, it says so and keeps its own.
 
     stet run      # serves it at http://127.0.0.1:8080
     stet prove    # proves the claims
@@ -23,6 +23,7 @@ The page saves the jar in the browser, and opens on it. All of the jar comes bac
 ## Its limits
 
 - Of two tabs in view, the last to save wins, whole.
+- A saved jar that can't be read is written over. A browser that's killed, and not closed, may lose its last minute of saves.
 - Nothing grows under a ledge that holds soil or a stone. Only the highest ground in a plot counts, so the plants beneath it die, and that patch stays bare.
 - A shut lid can be pulled into a flood, which packs the water in tighter.
 - Hanging beads don't dry up, even in an open jar.
@@ -31,7 +32,11 @@ The page saves the jar in the browser, and opens on it. All of the jar comes bac
 
 **While the lid is shut, the water in air, glass, soil and plants adds up to the same number.** This is proved of every step, press and command that the page can give the world (`world.stet`), and of every public method of a jar (`jar.stet`), including any that's added later. If the lid is shut afterward, there's as much water, soil and gravel as before, there are as many stones, and no tool has sown anything. It's also proved that a shut lid only opens for Open, Water, or a press with a tool that reaches inside. The label's four rounded figures are each proved to be within 0.1 ml of its part, and to add up to the total (`tally.stet`).
 
-**Nothing replaces the jar but a new vessel or Undo,** which are the exceptions to that rule. The compiler checks that only the action that offers Undo does either, that no handler or task makes a second world (`app.stet`), and that no file but `keeper.stet` assigns to the world. It's only tested that this file doesn't put the first world back, and that each button gives the right command. Undo is proved to bring back the jar that was last replaced.
+**Nothing replaces the jar but a new vessel, Undo, or loading the saved one,** which are the exceptions to that rule. The compiler checks that only the action that offers Undo does the first two, that one function does the third, that no handler or task makes a second world (`app.stet`), and that no file but `keeper.stet` assigns to the world. It's only tested that this file doesn't put the first world back, and that each button gives the right command. Undo is proved to bring back the jar that was last replaced.
+
+**A sealed jar comes back sealed, with exactly the water that it had.** It's proved that any text which a world writes is taken up again, with the same water in the same places. So are the vessel, ground, plants, heat, wind, pour, place and time that were written (`world.stet`, `saving.stet`). A jar is checked before each save, and one that wouldn't be read back isn't written. It's only tested that every jar which play can make passes that check, when the page saves and loads, and what its tabs do.
+
+**A saved jar that breaks a rule is never loaded.** The rules that are proved of every jar, such as that its water adds up and none is in a cell outside the glass, are proved of a loaded one too. A text that's refused is proved to leave the world as it was. The other rules are checked on every load, such as that stones are between the walls and drips within a cell of the inside (`SavedJar.is_sound`). It's only tested, by editing saved texts, that those checks are enough to keep the page from stopping.
 
 **No water is left outside the glass, in any vessel, open or shut.** It's proved that no jar has vapor or liquid in a cell whose center is outside its vessel, that the cells which are marked as outside are exactly those, and that every root is inside (`jar.stet`, `ground.stet`). The lid is proved to stay above the brim, and the ground below it. That each pane has a cell inside is checked whenever the glass is shaped. It's only tested that this is about the nearest such cell, that the vessel's inside matches the panes that are drawn, to within 0.3 of a cell, that the lid doesn't go through a wall, that a falling drip stays within a cell of the inside and reaches the ground, and that an open jar's total shows its loss.
 
@@ -39,7 +44,7 @@ The water also stays part of the weather, which is only tested. A plant that's p
 
 **Water is only refused when the jar is full.** It's proved that a measure is only refused within 10 ml of the brim, and never fills the jar past it (`jar.stet`). The brim is ten cells under the rim, out of the lid's reach. The size of a measure is only tested.
 
-**No stone comes to rest held up only by one steep wall.** A stone slides down any wall that's steeper than about 27 degrees, and stays between the walls as it goes. It stops on the floor, the ground, another stone or a flatter ledge, or where it's wedged, and moves on if its support is dug away. A press in the jar's air drops one stone, nudged clear of the glass and the ground, and a small one if a large one won't fit. Where none fits, the page says so. It's proved that the water and the lid are then as they were (`world.stet`). The rest is only tested, in ready-made and drawn vessels.
+**No stone comes to rest held up only by one steep wall.** A stone slides down any wall that's steeper than about 27 degrees, and stays between the walls as it goes. It stops on the floor, the ground, another stone or a flatter ledge, or where it's wedged, and moves on if its support is dug away. A press in the jar's air drops one stone, nudged clear of the glass and the ground, and a small one if a large one won't fit. Where none fits, the page says so, though not for a press outside the jar. It's proved that the water and the lid are then as they were (`world.stet`). The rest is only tested, in ready-made and drawn vessels.
 
 **Drops follow the glass until they grow too heavy.** It's proved what the beads' step leaves on every pane (`beads.stet`, with the rule in `fates.stet`). A bead leaves the glass where it meets the ground or a pond. Otherwise it falls, whole, exactly when it outweighs its pane's grip, or else stays whole, and moves by one pane at most, to a lower one. It's proved of the jar's whole step that such a bead gets at least a hundredth of the way to the next pane, unless it's at a low point, and that no tool knocks a bead off the glass.
 
@@ -51,7 +56,7 @@ The rest is only tested: that the side by the window gets the rain, that mushroo
 
 **From close up, the label covers none of the jar.** The jar moves aside, or shrinks, by as little as will clear it. That's tested in 32 sizes of window, from 320 by 568 up.
 
-No claim covers the picture. Page tests run the shaders on a software GPU, and read the label. They look for the glass, ground, stones, vapor, dew, beads, drips, spray, pond, spores, each kind of plant, the climate view and the guide lines. They also use every tool from the keyboard, and check that the controls don't cover the label. `slow/plant_mistakes.py` plants 27 mistakes in the page, one at a time, and checks that those tests catch each. The page hasn't been run on a real GPU.
+No claim covers the picture. Page tests run the shaders on a software GPU, and read the label. They look for the glass, ground, stones, vapor, dew, beads, drips, spray, pond, spores, each kind of plant, the climate view and the guide lines. They also use every tool from the keyboard, and check that the controls don't cover the label. `slow/plant_mistakes.py` plants 35 mistakes in the page, one at a time, and checks that those tests or the compiler catch each. The page hasn't been run on a real GPU.
 
 ## The code
 
@@ -59,6 +64,8 @@ It's all in `site/src`.
 
 - `rules/` is the jar and its room, on the CPU. Start with `jar.stet`.
 - `draw/` has the shaders. Start with `painter.stet`. There are no images, since each shape is cut out of a quad.
-- `world.stet` joins the jar to presses, the commands and the camera, `keeper.stet` holds it, `session.stet` runs the page, and `app.stet`, `toolbar.stet` and `label.stet` are its views.
+- `world.stet` joins the jar to presses, the commands and the camera, `keeper.stet` holds it and saves it, in the form that `saving.stet` gives, `session.stet` runs the page, and `app.stet`, `toolbar.stet` and `label.stet` are its views.
 
-The page uses Stet's look, icons and toasts. It leaves out tooltips, since each button has a word and the tool's hint is always shown; shortcuts, since every command is one visible button; and dialog, since a new jar offers Undo in place of a question.
+The page uses Stet's look, icons and toasts. It leaves out tooltips, since each button has a word and the tool's hint is always shown; shortcuts, since every command is one visible button; and dialog, since a new jar offers Undo in place of a question. It saves with `Storage` and not `storage.slot`, since a slot follows every other tab's saves as they're made.
+
+`saved/` records the saved types. After changing one, run `stet accept`.

@@ -53,6 +53,11 @@ MISTAKES = [
     ("full jar lost", "session", 'any more.") }', 'any more."); keeper.world = keeper.world }', None),
     ("second world", "keeper", "@world.drag(to)", "@world = World()", None),
     ("first world again", "keeper", "@world.cancel_press()", "@world = first_world()", "replaces the jar"),
+    ("no stone refusal", "session", "if not keeper.start_press", "if keeper.start_press", "no room"),
+    ("no margins", "keeper", "margins = margins", "margins = Margins { top: margins.top }", "840 by 490"),
+    ("press not saved", "keeper", "  save()\n  sketch", "  sketch", "as soon as it ends"),
+    ("watching not saved", "session", "between_saves = 3.0", "between_saves = 60.0", "closed for an hour"),
+    ("always warns", "keeper", "@has_warned = true", "@has_warned = false", "storage is full"),
 ]
 
 

@@ -8,13 +8,20 @@ A sealed terrarium that waters itself, though rarely evenly. Warm soil gives up 
 - **Climate** shows the air's warmth and wind, and what each part of the soil would suit. **Faster** runs at six times the speed.
 - With a keyboard, Tab to the picture, move the ring with the arrow keys, and hold Space to press there.
 
-A new vessel offers **Undo** for ten seconds, which goes back one jar at a time. **Planted**, beside the ready-made vessels, gives the jar of a first visit where the present one stands.
+The room holds one to four jars, one in each place, and they share one clock. One of them is always picked, and the label, the close-up and the tools concern it alone.
 
-The page saves the jar in the browser, and opens on it. All of the jar comes back, with where it stands, which way it faces, and the day and hour. The tool and the views start afresh, and no time passes while the page is closed.
+- **New jar** adds an empty one, and **Copy** an exact copy of the picked one. Either takes the first free place and the lowest free name. **Remove** takes the picked jar away, unless it's the only one.
+- Pick a jar from the **Jar** list, or press on it with Carry.
+- Put a jar in a place that's taken, and the other glides to the spot that yours left. A carried jar keeps its own place until it's let go.
+- **Room** shows every jar, with a table that compares them.
+
+New jar, Copy, Remove and a new vessel each offer **Undo** for ten seconds. It takes those steps back one at a time, and picks the jar that was picked before each. Whatever has happened to the other jars stays. A removed jar returns as it was, to its place, or to the first free one if that's taken. **Planted**, beside the ready-made vessels, gives the jar of a first visit where the present one stands.
+
+The page saves the room in the browser, and opens on it. All of each jar comes back, with its name, where it stands and which way it faces, and so do the day and hour, and which jar is picked. The tool and the views start afresh, and no time passes while the page is closed. A save from when the room had only one jar opens as Jar 1.
 
 - A reload loses nothing that you finished doing, and five seconds of watching at most. While Undo is on offer, it acts as Undo, all the way back.
-- If what's saved can't be read, or breaks a rule of the jar, the page says so and starts as on a first visit. If the browser won't save, it says so once, and play goes on.
-- A hidden tab doesn't save. When it's shown again, it takes up any newer jar that another tab saved, and its Undo ends. If that jar can't be read, it says so and keeps its own.
+- If what's saved can't be read, or breaks a rule, as two jars in one place would, the page says so and starts as on a first visit. If the browser won't save, it says so once, and play goes on.
+- A hidden tab doesn't save. When it's shown again, it takes up any newer room that another tab saved, and its Undo ends. If that can't be read, it says so and keeps its own.
 
     stet run      # serves it at http://127.0.0.1:8080
     stet prove    # proves the claims

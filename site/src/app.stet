@@ -11,9 +11,9 @@ import ./world { World }
 // offering Undo.
 claim never uses World.new except [keeper.first_world]
 claim never uses World.load except [keeper.load]
-claim never uses World.start_over except [keeper.start_over]
-claim never uses World.bring_back except [keeper.start_over]
-claim never uses World.forget_earlier except [keeper.start_over]
+claim never uses World.make except [keeper.start_over]
+claim never uses World.undo except [keeper.start_over]
+claim never uses World.forget_steps except [keeper.start_over]
 
 view Page() {
   live tool = keeper.world.tool

@@ -4,7 +4,8 @@
 import shading { Vec2 }
 import widgets/toasts
 import ./camera { Margins }
-import ./world { Command, NewJar, World }
+import ./collection { Change }
+import ./world { Command, World }
 
 pub var world = first_world()
 
@@ -41,17 +42,17 @@ pub fn run(command: Command) -> Bool {
 // ## What replaces it
 
 // There's one Undo at a time, which goes back by one jar.
-pub action start_over(new_jar: NewJar) {
+pub action start_over(change: Change) {
   restart if running
 
-  @world.start_over(new_jar)
+  @world.make(change)
   save()
-  while not @world.earlier.is_empty() {
+  while not @world.jars.steps.is_empty() {
     if not await toasts.show_with_button("You've begun a new jar.", "Undo") { break }
-    @world.bring_back()
+    @world.undo()
   }
 
-  @world.forget_earlier()
+  @world.forget_steps()
   save()
 }
 

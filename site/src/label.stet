@@ -7,9 +7,9 @@ import ./session
 
 pub view Label() {
   live water = session.latest.water
-  live perch = keeper.world.carriage.perch()
-  live is_carried = keeper.world.carriage.is_held
-  live is_open = not keeper.world.jar.water.is_shut
+  live perch = keeper.world.carriage().landing().perch
+  live is_carried = keeper.world.carriage().is_held()
+  live is_open = not keeper.world.jar().water.is_shut
 
   <aside class="label" class.faded={@is_carried}>
     <header>

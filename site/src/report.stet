@@ -8,13 +8,13 @@ import ./world { World }
 pub data Report { clock: Text, status: Text, water: Tally, glass: Text, plants: List<Int> }
 
 pub fn Report.new(world: World) -> Report {
-  degrees = world.jar.heat.panes
+  degrees = world.jar().heat.panes
   Report {
     clock: clock(world.seconds),
     status: status(world),
-    water: Tally(world.jar.water),
+    water: Tally(world.jar().water),
     glass: "{(degrees.min() else 0).to_fixed(0)} to {(degrees.max() else 0).to_fixed(0)} °C",
-    plants: Species.all.map(kind => world.jar.garden.count(kind)),
+    plants: Species.all.map(kind => world.jar().garden.count(kind)),
   }
 }
 
@@ -25,7 +25,7 @@ fn clock(seconds: F64) -> Text {
 
 // While a jar is being made, this says what it needs next.
 fn status(world: World) -> Text {
-  jar = world.jar
+  jar = world.jar()
   if not jar.ground.fills.has(:soil) { return "It needs soil." }
   if jar.to_pour > 0 { return "Pouring…" }
   if jar.water.total == 0 { return "It needs a measure of water." }

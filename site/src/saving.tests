@@ -67,7 +67,7 @@ test "a text that's empty, cut short or something else is refused" {
 
 test "a jar with water outside its glass is refused, even if its total adds up" {
   text = text_of(World())
-  total = World().jar.water.total
+  total = World().jar().water.total
   for part in ["vapor", "soil", "drips"] {
     spilled = with_value(text, place_of(text, "water {part}"), "500")
     expect_to_be_refused(with_value(spilled, place_of(spilled, "total"), "{total + 500}"))
@@ -161,8 +161,8 @@ fn play(edit world: World) {
   for tool in [Tool.hand, :lid, :stone, :soil, :dig, :sow] {
     use(edit world, tool, 11)
     _ = Report(world)
-    expect drops.in_jar(world.jar, world.lift).all(drop => drop.at.is_finite())
-    for kind in Species.all { _ = Foliage().sprigs(world.jar, kind) }
+    expect drops.in_jar(world.jar(), world.lift()).all(drop => drop.at.is_finite())
+    for kind in Species.all { _ = Foliage().sprigs(world.jar(), kind) }
   }
 
   _ = world.run(:pour)
@@ -180,10 +180,10 @@ test "however a text is edited, it's either refused or gives a jar that goes on 
     if not world.load(with_value(text, any_place(text, edit rng), value)) { continue }
     play(edit world)
     for cell in 0..grid.cell_count {
-      is_dry = world.jar.water.vapor[cell] + world.jar.water.soil[cell] == 0
-      expect is_dry or world.jar.vessel.contains(grid.center(cell))
+      is_dry = world.jar().water.vapor[cell] + world.jar().water.soil[cell] == 0
+      expect is_dry or world.jar().vessel.contains(grid.center(cell))
     }
 
-    expect world.jar.heat.cells.all(degrees => degrees.is_finite())
+    expect world.jar().heat.cells.all(degrees => degrees.is_finite())
   }
 }

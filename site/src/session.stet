@@ -122,7 +122,7 @@ fn end_press(by: Presser) {
   @presser = none
   sketch = keeper.end_press() else return
   match Vessel.from_sketch(sketch) {
-    some(vessel) => keeper.start_over(:empty(vessel))
+    some(vessel) => keeper.start_over(:new_vessel(vessel))
     none => toasts.show("That's too small for a garden. Try a large U, or a circle.")
   }
 }

@@ -19,7 +19,7 @@ table icon_of(tool: Tool) -> Drawing {
 
 pub view Toolbar() {
   live tool = keeper.world.tool
-  live is_shut = keeper.world.jar.water.is_shut
+  live is_shut = keeper.world.jar().water.is_shut
   live shows_room = keeper.world.shows_room
   live shows_climate = keeper.world.shows_climate
   live is_fast = keeper.world.is_fast
@@ -35,7 +35,7 @@ pub view Toolbar() {
       </span>
       if @tool == :glass {
         for shape in Shape.all {
-          <button class="small" on.click={keeper.start_over(:empty(shape.vessel()))}>
+          <button class="small" on.click={keeper.start_over(:new_vessel(shape.vessel()))}>
             {shape.label}
           </button>
         }

@@ -1,7 +1,9 @@
 import random
+import shading { mix }
 import ./draw/drops
 import ./rules/helpers { any_vessel, expect_drips_within_glass, has_trapped_vapor }
 import ./rules/shapes { Shape }
+import ./rules/vessel { Vessel }
 import ./rules/water { pane_count }
 
 fn run_for(edit world: World, steps: Int) {
@@ -14,7 +16,7 @@ fn in_window(world: World, place: Vec2) -> Vec2 {
 
 fn hold(edit world: World, tool: Tool, at: Vec2, steps: Int) {
   world.choose(tool)
-  _ = world.start_press(in_window(world, world.carriage.stance().to_room(at)))
+  _ = world.start_press(in_window(world, world.carriage().stance().to_room(at)))
   run_for(edit world, steps)
   _ = world.end_press()
 }
@@ -30,8 +32,8 @@ test "a dragged jar shows the room, and settles on the perch where it's let go" 
   run_for(edit world, 5)
   _ = world.end_press()
   run_for(edit world, 200)
-  expect (world.carriage.stance().foot - vec2(390, 92)).length() < 0.1
-  expect world.camera.distance == 0 and world.jar.water.is_shut
+  expect (world.carriage().stance().foot - vec2(390, 92)).length() < 0.1
+  expect world.camera.distance == 0 and world.jar().water.is_shut
 }
 
 test "a drag that begins beside the jar leaves it where it is" {
@@ -39,32 +41,32 @@ test "a drag that begins beside the jar leaves it where it is" {
   _ = world.start_press(vec2(0.05, 0.5))
   world.drag(vec2(0.5, 0.5))
   run_for(edit world, 10)
-  expect not world.carriage.is_traveling()
+  expect not world.carriage().is_traveling()
 }
 
 test "a tap shakes the dew into beads" {
   var world = World()
   hold(edit world, :hand, vec2(32, 30), 0)
-  expect world.jar.water.beads.count(weight => weight > 0) > 20
+  expect world.jar().water.beads.count(weight => weight > 0) > 20
 }
 
 test "tools work where they point, whichever way the jar faces" {
   var world = World()
-  if each(false, true) { world.carriage.turn_around() }
+  if each(false, true) { expect world.run(:turn) }
   run_for(edit world, 60)
   hold(edit world, :lid, vec2(45, 18), 20)
-  expect not world.jar.vessel.contains(vec2(45, 17)) and world.jar.water.is_shut
+  expect not world.jar().vessel.contains(vec2(45, 17)) and world.jar().water.is_shut
 
   hold(edit world, :stone, vec2(14, 28), 60)
-  expect world.jar.ground.stones.count(stone => stone.at.x.is_near(14, 0.1)) == 1
-  expect not world.jar.water.is_shut
+  expect world.jar().ground.stones.count(stone => stone.at.x.is_near(14, 0.1)) == 1
+  expect not world.jar().water.is_shut
 }
 
 // How high the lid is drawn, at its nearest point to x.
 fn lid_seen_at(world: World, x: F32) -> F32 {
-  points = List.filled_by(vessel.lid_points, k => world.jar.vessel.lid_point(k))
+  points = List.filled_by(vessel.lid_points, k => world.jar().vessel.lid_point(k))
   nearest = points.min_by(point => (point.x - x).abs()) else panic("a lid has points")
-  nearest.y - world.lift
+  nearest.y - world.lift()
 }
 
 test "an open lid comes to the hand that pulls it" {
@@ -85,7 +87,7 @@ test "the lid comes to the hand, whether it's open or shut, and whichever way it
   is_turned: Bool,
 ) {
   var world = World()
-  world.start_over(:empty(Shape.jar.vessel()))
+  world.make(:new_vessel(Shape.jar.vessel()))
   if not is_open { expect world.run(:open_or_seal) }
   if is_turned { expect world.run(:turn) }
   run_for(edit world, 60)
@@ -95,9 +97,9 @@ test "the lid comes to the hand, whether it's open or shut, and whichever way it
 
 // Where the beads are drawn, and where the drips are.
 fn drops_seen(world: World) -> (List<Vec2>, List<Vec2>) {
-  places = drops.in_jar(world.jar, world.lift).map(drop => drop.at)
-  beads = world.jar.water.beads.count(weight => weight > 0)
-  drips = world.jar.water.drips.count(weight => weight > 0)
+  places = drops.in_jar(world.jar(), world.lift()).map(drop => drop.at)
+  beads = world.jar().water.beads.count(weight => weight > 0)
+  drips = world.jar().water.drips.count(weight => weight > 0)
   (copy places[..beads], copy places[beads..beads + drips])
 }
 
@@ -108,7 +110,7 @@ test "a drip from the dip in a raised lid is first seen where its bead hung" {
     (beads, _) = drops_seen(world)
     world.step()
     drip = drops_seen(world).1.first() else continue
-    expect drip.x.is_near(27, 1) and world.lift > 3.9
+    expect drip.x.is_near(27, 1) and world.lift() > 3.9
     expect beads.any(bead => (bead - drip).length() < 1)
     return
   }
@@ -139,13 +141,13 @@ test "under any lid, open or shut, each drip is within a cell of a drop of the f
 test "a tool that misses the jar doesn't break its seal" {
   var world = World()
   hold(edit world, each(Tool.all), each(vec2(-9, 30), vec2(30, 58), vec2(30, 1)), 3)
-  expect world.jar.water.is_shut
+  expect world.jar().water.is_shut
 }
 
 test "a tool that puts something in, or takes it out, opens the lid" {
   var world = World()
   hold(edit world, each(Tool.soil, Tool.gravel, Tool.stone, Tool.dig, Tool.sow), vec2(20, 28), 3)
-  expect not world.jar.water.is_shut
+  expect not world.jar().water.is_shut
 }
 
 test "sealing the jar puts the tool down, and stops a measure that's half poured" {
@@ -154,11 +156,11 @@ test "sealing the jar puts the tool down, and stops a measure that's half poured
   expect world.run(:pour)
   _ = world.start_press(vec2(0.5, 0.5))
   run_for(edit world, 5)
-  expect world.run(:open_or_seal) and world.jar.to_pour == 0
+  expect world.run(:open_or_seal) and world.jar().to_pour == 0
 
-  sealed = world.jar.water.total
+  sealed = world.jar().water.total
   run_for(edit world, 60)
-  expect world.tool == :hand and world.jar.water.is_shut and world.jar.water.total == sealed
+  expect world.tool == :hand and world.jar().water.is_shut and world.jar().water.total == sealed
 }
 
 // Anywhere in the jar, or a little way beyond its glass.
@@ -170,19 +172,19 @@ fn any_spot(vessel: Vessel, edit rng: random.Rng) -> Vec2 {
 fn watch_for(edit world: World, steps: Int) {
   for _ in 0..steps {
     world.step()
-    expect_drips_within_glass(world.jar.vessel, world.jar.drips, world.jar.water)
+    expect_drips_within_glass(world.jar().vessel, world.jar().drips, world.jar().water)
   }
 }
 
 // Presses with a tool, and drags it to a second spot.
 fn stroke(edit world: World, tool: Tool, edit rng: random.Rng) {
   world.choose(tool)
-  (from, to) = (any_spot(world.jar.vessel, edit rng), any_spot(world.jar.vessel, edit rng))
-  _ = world.start_press(in_window(world, world.carriage.stance().to_room(from)))
+  (from, to) = (any_spot(world.jar().vessel, edit rng), any_spot(world.jar().vessel, edit rng))
+  _ = world.start_press(in_window(world, world.carriage().stance().to_room(from)))
   moves = rng.below(30)
   for k in 0..moves {
     at = from.mix(to, F32(k) / F32(moves))
-    world.drag(in_window(world, world.carriage.stance().to_room(at)))
+    world.drag(in_window(world, world.carriage().stance().to_room(at)))
     watch_for(edit world, 3)
   }
 
@@ -192,11 +194,11 @@ fn stroke(edit world: World, tool: Tool, edit rng: random.Rng) {
 // A drawn vessel with soil and water, whose plants have had time to come up.
 fn any_garden(edit rng: random.Rng) -> World {
   var world = World()
-  world.start_over(:empty(any_vessel(edit rng)))
-  world.forget_earlier()
+  world.make(:new_vessel(any_vessel(edit rng)))
+  world.forget_steps()
   for _ in 0..1 + rng.below(3) { hold(edit world, :soil, vec2(32, 34), 60) }
   expect world.run(:pour)
-  while world.jar.to_pour > 0 { watch_for(edit world, 1) }
+  while world.jar().to_pour > 0 { watch_for(edit world, 1) }
   hold(edit world, :sow, vec2(32, 34), 60)
   watch_for(edit world, 600)
   world
@@ -224,18 +226,18 @@ fn expect_to_have_settled(jar: Jar) {
 
 // Seals the jar, and leaves it on a perch for a day.
 fn expect_sound_weather(edit world: World, perch: Perch) {
-  if not world.jar.water.is_shut { expect world.run(:open_or_seal) }
+  if not world.jar().water.is_shut { expect world.run(:open_or_seal) }
   if world.is_fast { expect world.run(:hurry) }
   expect world.run(:send_to(perch))
-  sealed = world.jar.water.total
+  sealed = world.jar().water.total
   for _ in 0..4 {
     watch_for(edit world, 40 * steps_a_second)
-    expect not has_trapped_vapor(world.jar)
+    expect not has_trapped_vapor(world.jar())
   }
 
-  expect world.jar.water.total == sealed and world.carriage.perch() == perch
-  expect_no_hoards(world.jar)
-  expect_to_have_settled(world.jar)
+  expect world.jar().water.total == sealed and world.carriage().landing().perch == perch
+  expect_no_hoards(world.jar())
+  expect_to_have_settled(world.jar())
 }
 
 type Deed = stroke(Tool) | run(Command) | wait
@@ -259,11 +261,11 @@ test "after any deeds in any vessel, a day on any perch leaves all the water in 
       :wait => watch_for(edit world, rng.below(600))
     }
 
-    expect_same_jar(reloaded(world).jar, world.jar)
+    expect_same_jar(reloaded(world).jar(), world.jar())
   }
 
   expect_sound_weather(edit world, perch)
-  expect_same_jar(reloaded(world).jar, world.jar)
+  expect_same_jar(reloaded(world).jar(), world.jar())
 }
 
 // ## Saving
@@ -294,13 +296,13 @@ test "a drawn, planted jar comes back on day 3 as it was, with the tool and view
   }
 
   while world.seconds < 345.0 { world.step() }
-  expect world.jar.ground.stones.size == 1 and world.jar.garden.plants.any(it => it is not none)
+  expect world.jar().ground.stones.size == 1 and world.jar().garden.plants.any(it => it is not none)
 
   later = reloaded(world)
-  expect_same_jar(later.jar, world.jar)
-  expect later.seconds == world.seconds and later.carriage.perch() == :shelf
-  expect (later.carriage.stance().foot - world.carriage.stance().foot).length() < 0.01
-  expect later.carriage.stance().facing == -1
+  expect_same_jar(later.jar(), world.jar())
+  expect later.seconds == world.seconds and later.carriage().landing().perch == :shelf
+  expect (later.carriage().stance().foot - world.carriage().stance().foot).length() < 0.01
+  expect later.carriage().stance().facing == -1
   expect later.tool == :hand and not (later.is_fast or later.shows_climate or later.shows_room)
 }
 
@@ -309,12 +311,13 @@ test "the rest of a measure that was being poured goes in once" {
   expect world.run(:pour)
   run_for(edit world, 60)
   var later = reloaded(world)
-  expect later.jar.to_pour == world.jar.to_pour > 0
+  expect later.jar().to_pour == world.jar().to_pour > 0
   run_for(edit world, 600)
   run_for(edit later, 600)
 
   // An open jar loses a little, and how much is a matter of luck.
-  expect later.jar.to_pour == 0 and (later.jar.water.total - world.jar.water.total).abs() < 100_000
+  expect later.jar().to_pour == 0
+    and (later.jar().water.total - world.jar().water.total).abs() < 100_000
 }
 
 test "a jar that's being carried comes back on the perch where it would have landed" {
@@ -324,16 +327,16 @@ test "a jar that's being carried comes back on the perch where it would have lan
   run_for(edit world, 60)
   world.drag(in_window(world, vec2(390, 50)))
   run_for(edit world, 5)
-  carriage = reloaded(world).carriage
+  carriage = reloaded(world).carriage()
   expect (carriage.stance().foot - vec2(390, 92)).length() < 0.1 and not carriage.is_traveling()
 }
 
 test "while Undo is on offer, the jar that's saved is the first that was replaced" {
   var world = World()
   expect world.run(:pour)
-  first = copy world.jar
-  for shape in [Shape.bowl, :flask] { world.start_over(:empty(shape.vessel())) }
-  expect_same_jar(reloaded(world).jar, first)
-  world.forget_earlier()
-  expect reloaded(world).jar.vessel == Shape.flask.vessel()
+  first = copy world.jar()
+  for shape in [Shape.bowl, :flask] { world.make(:new_vessel(shape.vessel())) }
+  expect_same_jar(reloaded(world).jar(), first)
+  world.forget_steps()
+  expect reloaded(world).jar().vessel == Shape.flask.vessel()
 }

@@ -12,14 +12,14 @@ pub data Guide { from: Vec2, to: Vec2, radius: F32, strength: F32 = 1 }
 
 pub fn in_world(world: World) -> List<Guide> {
   var found = List<Guide>()
-  sketch = world.sketch.map(point => world.carriage.stance().to_room(point))
+  sketch = world.sketch.map(point => world.carriage().stance().to_room(point))
   for k in 1..sketch.size {
     found.push(Guide { from: sketch[k - 1], to: sketch[k], radius: 0.7 })
   }
 
-  if not world.carriage.is_held { return found }
+  if not world.carriage().is_held() { return found }
   for perch in Perch.all {
-    strength: F32 = if perch == world.carriage.perch() { 0.8 } else { 0.12 }
+    strength: F32 = if perch == world.carriage().landing().perch { 0.8 } else { 0.12 }
     found.push(Guide {
       from: vec2(perch.left, perch.top),
       to: vec2(perch.right, perch.top),

@@ -30,19 +30,19 @@ pub type Painter { furniture: gpu.Buffer<Prop>, foliage: Foliage = Foliage() }
 pub fn Painter.new() -> Painter { Painter { furniture: gpu.Buffer.of(furniture.all) } }
 
 pub fn Painter.draw(edit self, world: World, canvas: HTMLCanvasElement) {
-  @foliage.follow(world.jar)
+  @foliage.follow(world.jar())
   var frame = Frame(canvas)
   (width, height) = (frame.width, frame.height)
   stage = stage_of(world, height)
-  maps = Maps(edit frame, world.jar)
+  maps = Maps(edit frame, world.jar())
   room =
     frame.render_to_texture(width, height, transparent, (edit pass) => @draw_room(edit pass, stage))
   scene = frame.render_to_texture(width, height, transparent, (edit pass) => {
     pass.camera = stage.view
     pass.fill(pixel => glazing.seen_through(room, pixel.position_2d(), maps, stage))
     pass.camera = stage.jar_view()
-    @draw_contents(edit pass, world.jar, maps, stage)
-    if world.shows_climate { draw_climate(edit pass, world.jar, maps, stage) }
+    @draw_contents(edit pass, world.jar(), maps, stage)
+    if world.shows_climate { draw_climate(edit pass, world.jar(), maps, stage) }
     draw_glass(edit pass, world, maps, stage)
 
     // The old jar fades while a new one is being drawn.
@@ -63,7 +63,7 @@ pub fn Painter.draw(edit self, world: World, canvas: HTMLCanvasElement) {
 fn stage_of(world: World, height: Int) -> Stage {
   // An F32 would lose its fractions of a second if it counted for days.
   time = F32(world.seconds.floor_mod(3600.0))
-  Stage(world.view(), height, time, world.hour(), world.carriage.stance())
+  Stage(world.view(), height, time, world.hour(), world.carriage().stance())
 }
 
 fn Painter.draw_room(self, edit pass: RenderPass, stage: Stage) {
@@ -100,12 +100,17 @@ fn draw_climate(edit pass: RenderPass, jar: Jar, maps: Maps, stage: Stage) {
 }
 
 fn draw_glass(edit pass: RenderPass, world: World, maps: Maps, stage: Stage) {
-  vessel = world.jar.vessel
-  rim = Rim { left: vessel.lid_point(0), right: vessel.lid_point(lid_points - 1), lift: world.lift }
+  vessel = world.jar().vessel
+  rim = Rim {
+    left: vessel.lid_point(0),
+    right: vessel.lid_point(lid_points - 1),
+    lift: world.lift(),
+  }
+
   draw_layer(edit pass, at => mist.dew_at(at, maps, stage))
   draw_each(
     edit pass,
-    drops.in_jar(world.jar, world.lift),
+    drops.in_jar(world.jar(), world.lift()),
     drop => drop.quad(),
     (drop, at) => drop.color_at(at, stage),
   )

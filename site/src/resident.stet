@@ -1,0 +1,28 @@
+// A jar as it lives in the room. It knows nothing of any other jar.
+import shading { Vec2, mix }
+import ./carriage { Carriage }
+import ./rules/jar { Jar }
+import ./rules/room { Hour }
+
+// `lift` is how far the lid is raised.
+pub data Resident { jar: Jar, carriage: Carriage, lift: F32 }
+
+pub fn Resident.new(take jar: Jar, carriage: Carriage) -> Resident {
+  Resident { lift: resting_lift(jar), jar, carriage }
+}
+
+fn resting_lift(jar: Jar) -> F32 {
+  if jar.water.is_shut { 0 } else { 4 }
+}
+
+// `at` is in the room.
+pub fn Resident.contains(self, at: Vec2) -> Bool {
+  @jar.vessel.contains(@carriage.stance().to_jar(at))
+}
+
+// Moves on by a sixtieth of a second, in which the weather takes a step for each of `hours`.
+pub fn Resident.step(edit self, hours: [Hour]) {
+  @carriage.step()
+  @lift = mix(@lift, resting_lift(@jar), 0.15)
+  for hour in hours { @jar.step(@carriage.stance(), hour, lift: @lift) }
+}

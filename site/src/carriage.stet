@@ -30,6 +30,11 @@ pub fn Carriage.standing(place: Place, is_turned: Bool = false) -> Carriage {
   Carriage { place, foot: place.spot, turn: if is_turned { 1 } else { 0 }, is_turned }
 }
 
+// It's there at once, and faces as it did.
+pub fn Carriage.standing_in(self, place: Place) -> Carriage {
+  Carriage { ..self, place, foot: place.spot, held_at: none }
+}
+
 pub fn Carriage.stance(self) -> Stance { Stance { foot: @foot, facing: cos(@turn * pi) } }
 
 pub fn Carriage.is_held(self) -> Bool { @held_at is not none }

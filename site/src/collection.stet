@@ -5,7 +5,8 @@ import ./carriage { Carriage, Place }
 import ./resident { Resident }
 import ./rules/jar { Jar, is_sealed_with }
 import ./rules/nursery
-import ./rules/room { Hour }
+import ./rules/room { Hour, Perch }
+import ./rules/shapes { Shape }
 import ./rules/vessel { Vessel }
 
 pub table Name | label: Str {
@@ -17,8 +18,9 @@ pub table Name | label: Str {
 
 pub const most_jars = 4
 
-// Something that Undo can take back: what had the `name` before it, and which jar was picked.
-pub data Step { name: Name, before: Resident, picked: Name }
+// Something that Undo can take back: what had the `name` before it, if anything did, and which jar
+// was picked.
+pub data Step { name: Name, before: Resident?, picked: Name }
 
 // `slots` has an item for each name, and `steps` has the newest last.
 pub type Collection {
@@ -27,6 +29,17 @@ pub type Collection {
   pub readonly steps: List<Step> = [],
 }
   claim @slots[Int(@picked)] is not none
+  claim every later in 0..most_jars {
+    every earlier in 0..later { stand_apart(@slots[earlier], @slots[later]) }
+  }
+
+spec fn stand_apart(one: Resident?, other: Resident?) -> Bool {
+  if one is some(a) and other is some(b) {
+    a.carriage.place.perch != b.carriage.place.perch
+  } else {
+    true
+  }
+}
 
 pub fn Collection.new(take only: Resident) -> Collection {
   Collection { slots: [only, none, none, none], picked: :jar_1 }
@@ -68,9 +81,35 @@ pub fn Collection.hold_at(edit self, hand: Vec2) { @picked_resident().carriage.h
 
 pub fn Collection.let_go(edit self) { @put_in(@resident().carriage.landing()) }
 
-pub fn Collection.put_in(edit self, place: Place) { @picked_resident().carriage.send_to(place) }
+// Any jar that's there glides to the spot that this one leaves.
+pub fn Collection.put_in(edit self, place: Place) {
+  left = @resident().carriage.place
+  if @standing_on(place.perch) is some(name) and edit @slots[Int(name)] is some(other) {
+    other.carriage.send_to(left)
+  }
+
+  @picked_resident().carriage.send_to(place)
+}
 
 // ## All of them
+
+pub fn Collection.has(self, name: Name) -> Bool { @slots[Int(name)] is not none }
+
+pub fn Collection.names(self) -> List<Name> { Name.all.filter(name => @has(name)) }
+
+fn Collection.standing_on(self, perch: Perch) -> Name? {
+  Name.all.first_where(name => @slots[Int(name)]?.carriage.place.perch == perch)
+}
+
+fn Collection.free_place(self) -> Place {
+  perch = Perch.all.first_where(perch => @standing_on(perch) is none)
+  Place.usual(perch else panic("there's a perch for each name"))
+}
+
+// A jar that has just left the room can't be picked.
+pub fn Collection.pick(edit self, name: Name) {
+  if @has(name) { @picked = name }
+}
 
 pub fn Collection.step(edit self, hours: [Hour]) {
   for edit slot in @slots {
@@ -80,33 +119,78 @@ pub fn Collection.step(edit self, hours: [Hour]) {
 
 // ## What Undo takes back
 
-// `planted` is the jar of a first visit.
-pub type Change = new_vessel(Vessel) | planted
+// `planted` is the jar of a first visit. It and `new_vessel` replace the picked jar.
+pub type Change = new_vessel(Vessel) | planted | new_jar | duplicate | remove
+
+pub fn Collection.allows(self, change: Change) -> Bool {
+  match change {
+    :new_vessel(_) | :planted => true
+    :new_jar | :duplicate => Name.all.any(name => not @has(name))
+    :remove => Name.all.any(name => name != @picked and @has(name))
+  }
+}
 
 pub fn Collection.make(edit self, change: Change) {
-  claim identical(
-    @steps,
-    old @steps + [Step { name: @picked, before: (old self).resident(), picked: @picked }],
-  )
-  claim if change is :new_vessel(_) { @jar().water.total == 0 and not @jar().water.is_shut }
-
-  jar = match change {
-    :new_vessel(vessel) => Jar.empty(vessel)
-    :planted => nursery.planted_jar()
+  require @allows(change)
+  claim @steps.last() is some(last)
+    and identical(@steps, old @steps + [last])
+    and identical(last.before, (old @slots)[Int(last.name)])
+    and last.picked == old @picked
+  claim if change is :new_vessel(_) | :new_jar {
+    @jar().water.total == 0 and not @jar().water.is_shut
   }
 
-  @steps.push(Step { name: @picked, before: @resident(), picked: @picked })
+  match change {
+    :new_vessel(vessel) => @replace(Jar.empty(vessel))
+    :planted => @replace(nursery.planted_jar())
+    :new_jar => @add(Resident(Jar.empty(Shape.jar.vessel()), Carriage.standing(@free_place())))
+    :duplicate => @add(@resident().standing_in(@free_place()))
+    :remove => @remove()
+  }
+}
+
+fn Collection.record(edit self, name: Name) {
+  @steps.push(Step { name, before: @slots[Int(name)], picked: @picked })
+}
+
+fn Collection.replace(edit self, take jar: Jar) {
+  @record(@picked)
   @jar() = jar
+}
+
+fn Collection.add(edit self, take resident: Resident) {
+  name = Name.all.first_where(name => not @has(name)) else panic("a name is free")
+  @record(name)
+  (@slots[Int(name)], @picked) = (resident, name)
+}
+
+fn Collection.remove(edit self) {
+  next = Name.all.first_where(name => name != @picked and @has(name)) else panic("one is left")
+  @record(@picked)
+  @slots[Int(@picked)] = none
+  @picked = next
 }
 
 pub fn Collection.undo(edit self) {
   require not @steps.is_empty()
   claim (old @steps).last() is some(last)
     and identical(@steps + [last], old @steps)
-    and identical(@jar(), last.before.jar)
+    and identical(@slots[Int(last.name)]?.jar, last.before?.jar)
+    and @picked == last.picked
 
   step = @steps.pop() else panic("there's a step")
-  @jar() = step.before.jar
+  @slots[Int(step.name)] = match (step.before, @slots[Int(step.name)]) {
+    (none, _) => none
+    (some(replaced), some(now)) => Resident { ..now, jar: replaced.jar }
+    (some(removed), none) => {
+      place = removed.carriage.place
+      removed.standing_in(if @standing_on(place.perch) is none { place } else { @free_place() })
+    }
+  }
+
+  // Steps are undone newest first, so the room has the names that it had before this one.
+  if not @has(step.picked) { panic("the jar that was picked is in the room") }
+  @picked = step.picked
 }
 
 pub fn Collection.forget_steps(edit self) { @steps.clear() }

@@ -1,6 +1,6 @@
 // A jar as it lives in the room. It knows nothing of any other jar.
 import shading { Vec2, mix }
-import ./carriage { Carriage }
+import ./carriage { Carriage, Place }
 import ./rules/jar { Jar }
 import ./rules/room { Hour }
 
@@ -13,6 +13,10 @@ pub fn Resident.new(take jar: Jar, carriage: Carriage) -> Resident {
 
 fn resting_lift(jar: Jar) -> F32 {
   if jar.water.is_shut { 0 } else { 4 }
+}
+
+pub fn Resident.standing_in(self, place: Place) -> Resident {
+  Resident { ..self, carriage: @carriage.standing_in(place) }
 }
 
 // `at` is in the room.

@@ -2,7 +2,7 @@
 import shading { Camera2d, Vec2, vec2 }
 import ./camera { Camera, Margins }
 import ./carriage { Carriage, Place }
-import ./collection { Change, Collection }
+import ./collection { Change, Collection, Name }
 import ./resident { Resident }
 import ./rules/jar { Jar, steps_a_second }
 import ./rules/nursery
@@ -82,6 +82,11 @@ pub fn World.choose(edit self, tool: Tool) {
   if tool != :hand { @shows_room = false }
 }
 
+fn World.pick(edit self, name: Name) {
+  @choose(:hand)
+  @jars.pick(name)
+}
+
 // Returns false if the press is in the jar, and there's no room there for the stone that it'd drop.
 pub fn World.start_press(edit self, at: Vec2) -> Bool {
   claim reaches_inside(old @tool) or @jars.keeps_seals(old @jars)
@@ -138,6 +143,7 @@ fn World.use_tool(edit self) {
 // What the page's controls can ask for.
 pub type Command =
   | choose(Tool)
+  | pick(Name)
   | send_to(Perch)
   | pour
   | open_or_seal
@@ -156,6 +162,7 @@ pub fn World.run(edit self, command: Command) -> Bool {
 
   match command {
     :choose(tool) => @choose(tool)
+    :pick(name) => @pick(name)
     :send_to(perch) => if not @carriage().is_held() { @jars.put_in(Place.usual(perch)) }
     :pour => return @jars.jar().add_measure()
     :open_or_seal => {
@@ -173,8 +180,16 @@ pub fn World.run(edit self, command: Command) -> Bool {
   true
 }
 
+table tool_after(change: Change) -> Tool {
+  :new_vessel(_) => :soil
+  :new_jar       => :glass
+  else           => :hand
+}
+
 pub fn World.make(edit self, change: Change) {
-  @choose(if change is :planted { :hand } else { :soil })
+  require @jars.allows(change)
+
+  @choose(tool_after(change))
   @jars.make(change)
 }
 

@@ -1,7 +1,8 @@
 import random
 import shading { mix }
 import ./draw/drops
-import ./rules/helpers { any_vessel, expect_drips_within_glass, has_trapped_vapor }
+import ./report { Report }
+import ./rules/helpers { any_vessel, expect_drips_within_glass, expect_same_jar, has_trapped_vapor }
 import ./rules/shapes { Shape }
 import ./rules/vessel { Vessel }
 import ./rules/water { pane_count }
@@ -276,15 +277,6 @@ fn reloaded(world: World) -> World {
   next_visit
 }
 
-fn expect_same_jar(now: Jar, before: Jar) {
-  expect now.vessel == before.vessel and now.glass == before.glass
-  expect now.ground.fills == before.ground.fills and now.ground.stones == before.ground.stones
-  expect now.water == before.water and now.to_pour == before.to_pour
-  expect now.heat == before.heat and now.wind == before.wind
-  expect now.beads == before.beads and now.drips == before.drips
-  expect now.garden == before.garden and now.spores == before.spores
-}
-
 test "a drawn, planted jar comes back on day 3 as it was, with the tool and views as at first" {
   var rng = random.new(7)
   var world = any_garden(edit rng)
@@ -339,4 +331,84 @@ test "while Undo is on offer, the jar that's saved is the first that was replace
   expect_same_jar(reloaded(world).jar(), first)
   world.forget_steps()
   expect reloaded(world).jar().vessel == Shape.flask.vessel()
+}
+
+// ## Several jars
+
+fn resident(world: World, name: Name) -> read Resident {
+  world.jars.slots[Int(name)] else panic("it isn't in the room")
+}
+
+fn foot_of(world: World, name: Name) -> Vec2 { resident(world, name).carriage.stance().foot }
+
+fn with_copies(count: Int) -> World {
+  var world = World()
+  for _ in 0..count { world.make(:duplicate) }
+  world.forget_steps()
+  world
+}
+
+test "New jar leaves Glass in hand, and picking, Copy and Remove leave Carry" {
+  var world = World()
+  world.make(:new_jar)
+  expect world.tool == :glass and world.run(:pick(:jar_1)) and world.tool == :hand
+  for change in [Change.duplicate, :remove] {
+    world.choose(:dig)
+    world.make(change)
+    expect world.tool == :hand
+  }
+}
+
+test "a copy that's made during a turn and a pour is exact, and is in its place at once" {
+  var world = World()
+  expect world.run(:pour) and world.run(:turn)
+  run_for(edit world, 10)
+  world.make(:duplicate)
+  first = resident(world, :jar_1)
+  expect_same_jar(world.jar(), first.jar)
+  expect world.jar().to_pour > 0 and world.lift() == first.lift
+  expect world.carriage().stance().facing == first.carriage.stance().facing
+  expect foot_of(world, :jar_2) == vec2(275, 184)
+}
+
+test "a jar that's carried past another moves nothing, and one that's put in its place swaps" {
+  var world = with_copies(1)
+  run_for(edit world, 60)
+  _ = world.start_press(vec2(0.5, 0.5))
+  world.drag(vec2(0.6, 0.5))
+  run_for(edit world, 60)
+  for hand in [vec2(172, 140), vec2(60, 140)] {
+    world.drag(in_window(world, hand))
+    run_for(edit world, 30)
+    expect foot_of(world, :jar_1) == vec2(172, 162)
+  }
+
+  // The two wouldn't touch, but the sill only holds one.
+  _ = world.end_press()
+  run_for(edit world, 5)
+  expect 172 < foot_of(world, :jar_1).x < 220
+  run_for(edit world, 200)
+  expect (foot_of(world, :jar_1) - vec2(275, 184)).length() < 0.1
+  expect (foot_of(world, :jar_2) - vec2(60, 162)).length() < 0.1
+}
+
+test "on day 6, the first of four jars is just as it would be alone, and the shelf's has few mushrooms" {
+  set_time_limit(600s)
+  var alone = World(), world = World()
+  run_for(edit alone, 600)
+  run_for(edit world, 600)
+  for _ in 0..3 { world.make(:duplicate) }
+  expect alone.run(:hurry) and world.run(:hurry)
+  while Report(world).clock != "Day 6, 09:00" {
+    run_for(edit alone, 10)
+    run_for(edit world, 10)
+  }
+
+  for name in Name.all {
+    expect resident(world, name).jar.water.total == World().jar().water.total
+  }
+
+  expect_same_jar(resident(world, :jar_1).jar, alone.jar())
+  expect alone.jar().garden.count(:mushroom) > 10
+  expect resident(world, :jar_3).jar.garden.count(:mushroom) < 5
 }

@@ -50,3 +50,12 @@ pub fn expect_drips_within_glass(vessel: Vessel, drips: Drips, water: Water) {
 pub fn has_trapped_vapor(jar: Jar) -> Bool {
   jar.water.vapor.any(held => F32(held) > vapor.saturation(45))
 }
+
+pub fn expect_same_jar(now: Jar, before: Jar) {
+  expect now.vessel == before.vessel and now.glass == before.glass
+  expect now.ground.fills == before.ground.fills and now.ground.stones == before.ground.stones
+  expect now.water == before.water and now.to_pour == before.to_pour
+  expect now.heat == before.heat and now.wind == before.wind
+  expect now.beads == before.beads and now.drips == before.drips
+  expect now.garden == before.garden and now.spores == before.spores
+}

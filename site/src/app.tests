@@ -650,7 +650,7 @@ test "a saved jar that's cut in half, or has water outside its glass, gives way 
   text = tab.stored(:local, "jar") else panic("it wasn't saved")
 
   // The first cell is in a corner of the grid. The total is edited too, so that it still adds up.
-  total = json.parse(text).at("jar").at("water").at("total").int()
+  total = json.parse(text).at("slots").item(0).at("jar").at("water").at("total").int()
   spilled = text
     .replace(`"vapor":[0,`, `"vapor":[500,`)
     .replace("\"total\":{total}", "\"total\":{total + 500}")

@@ -28,10 +28,14 @@ pub type Collection {
   pub readonly picked: Name,
   pub readonly steps: List<Step> = [],
 }
-  claim @slots[Int(@picked)] is not none
-  claim every later in 0..most_jars {
-    every earlier in 0..later { stand_apart(@slots[earlier], @slots[later]) }
+  claim is_room(@slots, @picked)
+
+// There's a jar to be the picked one, and no two have the same perch.
+spec fn is_room(slots: [Resident?], picked: Name) -> Bool {
+  slots[Int(picked)] is not none and every later in 0..most_jars {
+    every earlier in 0..later { stand_apart(slots[earlier], slots[later]) }
   }
+}
 
 spec fn stand_apart(one: Resident?, other: Resident?) -> Bool {
   if one is some(a) and other is some(b) {
@@ -43,6 +47,12 @@ spec fn stand_apart(one: Resident?, other: Resident?) -> Bool {
 
 pub fn Collection.new(take only: Resident) -> Collection {
   Collection { slots: [only, none, none, none], picked: :jar_1 }
+}
+
+pub fn Collection.of(take slots: List<Resident?>, picked: Name) -> Collection {
+  proved require slots.size == most_jars and is_room(slots, picked)
+
+  Collection { slots, picked }
 }
 
 // The same jars are in the room, and nothing has gone in or out of one unless its lid is left open.

@@ -171,6 +171,9 @@ test "after any deeds, the room agrees with a plain list of jars that each live 
     expect_to_agree(world.jars, model)
   }
 
+  // A reload acts as Undo, all the way back.
+  var later = World()
+  expect later.load(world.to_text() else panic("it can't be saved"))
   while not model.done.is_empty() { model.undo() }
-  expect_to_agree(world.jars.undone(), model)
+  expect_to_agree(later.jars, model)
 }

@@ -4,6 +4,7 @@ import ./draw/drops
 import ./draw/foliage { Foliage }
 import ./report { Report }
 import ./rules/grid
+import ./rules/helpers { expect_same_jar }
 import ./rules/species { Species }
 import ./tools { Tool }
 import ./world { World }
@@ -77,6 +78,49 @@ test "a jar with water outside its glass is refused, even if its total adds up" 
   misted = with_value(text, place_of(text, "dew"), "500")
   var world = World()
   expect world.load(with_value(misted, place_of(misted, "total"), "{total + 500}"))
+}
+
+test "a room is refused if two jars share a place, or the picked one isn't there" {
+  var world = World()
+  world.make(:duplicate)
+  world.forget_steps()
+  text = text_of(world)
+  desk = `"spot":{"x":275,"y":184}`
+  expect world.load(text.replace(desk, `"spot":{"x":390,"y":92}`))
+  expect world.carriage().place.perch == :shelf
+
+  for edited in [
+    text.replace(desk, `"spot":{"x":172,"y":162}`),
+    text.replace(desk, `"spot":{"x":50,"y":162}`),
+    text.replace("jar_2", "jar_3"),
+    text.replace("jar_2", "jar_5"),
+    text.replace("null,null],\"picked", "null],\"picked"),
+    text.replace("null,null],\"picked", "null,null,null],\"picked"),
+    `{"stet_version":2,"slots":[null,null,null,null],"picked":"jar_1","seconds":0}`,
+  ] {
+    _ = json.parse(edited)
+    expect_to_be_refused(edited)
+  }
+}
+
+test "a room is refused if a jar that isn't picked breaks a rule" {
+  var world = World()
+  world.make(:duplicate)
+  world.forget_steps()
+  text = text_of(world)
+  expect_to_be_refused(with_value(text, place_of(text, "rim"), "53"))
+  expect_to_be_refused(with_value(text, place_of(text, "root"), "0"))
+}
+
+test "a save from when the room had one jar opens as Jar 1, with nothing lost" {
+  var before = World(), world = World()
+  expect before.load(busy_text())
+  jar = json.parse(text_of(before)).at("slots").item(0).at("jar").json()
+  rest = `"spot":{"x":410,"y":214},"is_turned":true,"seconds":345.5`
+  expect world.load("\{\"jar\":{jar},{rest}}")
+  expect world.jars.names() == [:jar_1] and world.jars.picked == :jar_1 and world.seconds == 345.5
+  expect world.carriage().place == Place.usual(:chest) and world.carriage().is_turned
+  expect_same_jar(world.jar(), before.jar())
 }
 
 test "a jar that breaks any other rule is refused" {

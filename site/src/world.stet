@@ -204,17 +204,8 @@ pub fn World.forget_steps(edit self) { @jars.forget_steps() }
 
 // ## Saving
 
-// While Undo is on offer, the jar that's saved is the one that it leads back to in the end.
-fn World.saved(self) -> Saved {
-  undone = @jars.undone()
-  resident = undone.resident()
-  Saved {
-    jar: resident.jar.saved(),
-    spot: resident.carriage.place.spot,
-    is_turned: resident.carriage.is_turned,
-    seconds: @seconds,
-  }
-}
+// While Undo is on offer, the room that's saved is the one that it leads back to in the end.
+fn World.saved(self) -> Saved { Saved(@jars.undone(), @seconds) }
 
 pub fn World.to_text(self) -> Text? {
   claim if result is some(text) { @saved().is_written_as(text) }
@@ -222,32 +213,32 @@ pub fn World.to_text(self) -> Text? {
   @saved().to_text()
 }
 
-// Takes up a saved jar, with nothing to undo. Returns false if the text isn't one.
+// Takes up a saved room, with nothing to undo. Returns false if the text isn't one.
 pub fn World.load(edit self, text: Str) -> Bool {
   claim if result { @jars.steps.is_empty() } else { identical(self, old self) }
   claim every saved: Saved {
     if saved.is_written_as(text) {
-      result
-        and identical(@jar().saved(), saved.jar)
-        and identical(@carriage(), Carriage.standing(Place.nearest(saved.spot), saved.is_turned))
-        and identical(@seconds, saved.seconds)
+      result and saved.gives(@jars) and identical(@seconds, saved.seconds)
     }
   }
 
   saved = Saved.from_text(text) else return false
-  jar = Jar.restore(saved.jar) else return false
+  jars = saved.restore() else return false
   @choose(:hand)
-  @jars = Collection(Resident(jar, Carriage.standing(Place.nearest(saved.spot), saved.is_turned)))
-  (@camera, @seconds) = (Camera(saved.spot), saved.seconds)
+  (@jars, @seconds) = (jars, saved.seconds)
+  @camera = Camera(@carriage().place.spot)
   true
 }
 
-// A sealed jar comes back sealed, with the same water in the same places.
-pub proof fn keeps_its_water(world: World, next_visit: World) {
+// Each jar comes back by its name, sealed if it was, and with the same water in the same places.
+pub proof fn keeps_its_water(world: World, next_visit: World, name: Name) {
   claim if world.to_text() is some(text) {
     if after_loading(next_visit, text) returns loaded {
       loaded is some(later)
-        and identical(later.jar().water, world.jars.undone().resident().jar.water)
+        and identical(
+          later.jars.slots[Int(name)]?.jar.water,
+          world.jars.undone().slots[Int(name)]?.jar.water,
+        )
     }
   }
 }

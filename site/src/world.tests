@@ -412,3 +412,15 @@ test "on day 6, the first of four jars is just as it would be alone, and the she
   expect alone.jar().garden.count(:mushroom) > 10
   expect resident(world, :jar_3).jar.garden.count(:mushroom) < 5
 }
+
+test "a jar that's carried over another's place comes back there, and the other in its own" {
+  var world = with_copies(1)
+  run_for(edit world, 60)
+  _ = world.start_press(vec2(0.5, 0.5))
+  world.drag(vec2(0.6, 0.5))
+  run_for(edit world, 60)
+  world.drag(in_window(world, vec2(60, 140)))
+  run_for(edit world, 5)
+  later = reloaded(world)
+  expect foot_of(later, :jar_1) == vec2(275, 184) and later.carriage().place.perch == :sill
+}

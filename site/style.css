@@ -30,7 +30,12 @@ canvas:focus-visible + .aim { display: block; }
 .label.faded { opacity: 0.15; }
 .label :is(h1, p, dl, dd) { margin: 0; }
 .label h1 { font: italic 21px/1.2 Georgia, serif; color: var(--brass); }
-.label select { width: 100%; margin-top: 8px; font-size: 13px; pointer-events: auto; }
+.choices { display: flex; flex-wrap: wrap; gap: 4px; }
+.choices :is(select, button) { min-height: 28px; height: 28px; font-size: 12px; pointer-events: auto; }
+.choices select { width: 60px; padding: 0 18px 0 6px; background-position: right 3px center; }
+.choices select + select { flex: 1 1 130px; }
+.choices div { display: flex; flex: 1 1 200px; gap: 4px; }
+.choices button { flex: auto; padding: 0 6px; }
 .conditions, .state, .ends { font-size: 12px; color: var(--faint); }
 .state.open { color: var(--brass); }
 .water { display: block; }
@@ -43,6 +48,10 @@ canvas:focus-visible + .aim { display: block; }
 .kind-fern { background: #3fb873; }
 .kind-mushroom { background: #f0703c; }
 
+@media (max-height: 640px) {
+  .label { top: 6px; gap: 6px; padding-block: 8px; line-height: 1.3; }
+}
+
 /* In a low window, the plants' counts go on the other side of the jar. */
 @media (min-aspect-ratio: 1.001) and (max-height: 479px) {
   .label { top: 6px; right: 6px; gap: 8px; padding: 8px 12px; }
@@ -52,10 +61,11 @@ canvas:focus-visible + .aim { display: block; }
 /* In a tall window, the label goes across the top. */
 @media (max-aspect-ratio: 1) {
   .label { inset: 6px 6px auto; grid-template-columns: 1fr 1fr; gap: 4px 16px; width: auto; padding: 8px 12px; }
-  .label header { display: grid; grid-column: 1 / -1; grid-template-columns: 1fr auto; }
-  .label select { grid-area: 1 / 2; margin: 0; }
+  .label header, .choices { grid-column: 1 / -1; }
+
+  /* A toast covers the top of the label, so the controls go at its foot. */
+  .choices { order: 1; }
 
   /* The jar is fitted in under the label, whose height mustn't change with its words. */
-  .conditions { grid-column: 1 / -1; }
   .state { min-height: 2lh; }
 }

@@ -7,13 +7,13 @@ import ./session
 import ./toolbar { Toolbar }
 import ./world { World }
 
-// No handler or task makes a second world, or swaps the jar for any but the saved one without
-// offering Undo.
+// No handler or task makes a second world, and apart from loading the saved room, none adds,
+// removes or replaces a jar without offering Undo.
 claim never uses World.new except [keeper.first_world]
 claim never uses World.load except [keeper.load]
-claim never uses World.make except [keeper.start_over]
-claim never uses World.undo except [keeper.start_over]
-claim never uses World.forget_steps except [keeper.start_over]
+claim never uses World.make except [keeper.make_with_undo]
+claim never uses World.undo except [keeper.make_with_undo]
+claim never uses World.forget_steps except [keeper.make_with_undo]
 
 view Page() {
   live tool = keeper.world.tool

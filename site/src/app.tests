@@ -277,7 +277,7 @@ fn patch(tab: BrowserTab, from: Vec2, to: Vec2, spacing: F32) -> List<Color> {
 
 fn begin(tab: BrowserTab, shape: Str) {
   tab.click("Glass")
-  tab.click(shape)
+  tab.click(role(:button, shape))
 }
 
 test "vapor pales the air in the first jar, and not in a dry one" {
@@ -745,14 +745,159 @@ test "of two tabs in view, each keeps its own jar, and the last to save wins" {
   expect_sealed_by_stove(second, 3748)
 }
 
+// ## Several jars
+
+const jar_list = css("select[aria-label=Jar]")
+const no_place = "There's no free place for another jar."
+
+// Gives the picked jar's name, its place and its total, and whether it's sealed.
+fn picked(tab: BrowserTab) -> (Text, Text, Int, Bool) {
+  (tab.value(jar_list), tab.value("Place"), water_shown(tab)[4], tab.is_visible(sealed))
+}
+
+// The same for each jar in the list. It picks them in turn, and then the one that was picked.
+fn every_jar(tab: BrowserTab) -> List<(Text, Text, Int, Bool)> {
+  first = tab.value(jar_list)
+  var jars = List<(Text, Text, Int, Bool)>()
+  for name in tab.texts(css("select[aria-label=Jar] option")) {
+    tab.type(jar_list, name)
+    jars.push(picked(tab))
+  }
+
+  tab.type(jar_list, first)
+  jars
+}
+
+fn let_undo_lapse(tab: BrowserTab) {
+  expect tab.is_visible("Undo") and becomes_true(11s, () => not tab.is_visible("Undo"))
+}
+
+fn with_copies(count: Int) -> BrowserTab {
+  tab = open_jar()
+  for _ in 0..count { tab.click("Copy") }
+  tab
+}
+
+test "three copies fill the room in order, and then it has no place for another" {
+  set_time_limit(300s)
+  tab = with_copies(3)
+  expect tab.is_visible("You've added Jar 4.") and not tab.is_visible(no_place)
+  wait(4s)
+  for button in ["Copy", "New jar"] { tab.click(button) }
+  expect tab.count(css(".toast"), showing: no_place) == 2
+  expect tab.value(jar_list) == "jar_4" and tab.attribute("Carry", "aria-pressed") == "true"
+  expect every_jar(tab) == [
+    ("jar_1", "sill", 3748, true),
+    ("jar_2", "desk", 3748, true),
+    ("jar_3", "shelf", 3748, true),
+    ("jar_4", "chest", 3748, true),
+  ]
+
+  // A refusal doesn't put off the end of Undo.
+  wait(6500ms)
+  expect not tab.is_visible("Undo")
+}
+
+test "the only jar can't be removed, and Undo brings another back to the first free place" {
+  set_time_limit(300s)
+  tab = open_jar()
+  tab.click("Remove")
+  expect tab.is_visible("The room needs one jar.") and not tab.is_visible("Undo")
+  tab.click("Copy")
+  let_undo_lapse(tab)
+  tab.click("Remove")
+  expect tab.is_visible("You've removed Jar 2.")
+    and every_jar(tab) == [("jar_1", "sill", 3748, true)]
+  tab.type("Place", "Under the lamp")
+  tab.click("Open")
+  tab.click("Undo")
+  expect picked(tab) == ("jar_2", "sill", 3748, true)
+  tab.type(jar_list, "Jar 1")
+  expect tab.value("Place") == "desk" and tab.is_visible("Open, and drying. Seal it.")
+}
+
+fn is_turned(tab: BrowserTab, number: Int) -> Bool {
+  text = tab.stored(:local, "jar") else panic("it wasn't saved")
+  json.parse(text).at("slots").item(number - 1).at("is_turned").bool() catch _ {
+    panic("no such jar")
+  }
+}
+
+test "Undo takes back Bowl, New jar and Remove, whichever jar is picked, and so does a reload" {
+  set_time_limit(300s)
+  tab = with_copies(1)
+  let_undo_lapse(tab)
+  for button in ["Remove", "New jar", "Bowl"] { tab.click(button) }
+  tab.type(jar_list, "Jar 1")
+  tab.click("Turn")
+  if each(false, true) {
+    reload(tab)
+  } else {
+    tab.click("Undo")
+    expect picked(tab) == ("jar_2", "desk", 0, false) and tab.is_visible("You've added Jar 2.")
+    tab.click("Undo")
+    expect every_jar(tab) == [("jar_1", "sill", 3748, true)]
+    tab.click("Undo")
+  }
+
+  expect picked(tab) == ("jar_2", "desk", 3748, true) and not tab.is_visible("Undo")
+  expect is_turned(tab, 1) and not is_turned(tab, 2)
+}
+
+test "four jars come back as they were, unless the save has two in one place" {
+  set_time_limit(600s)
+  tab = with_copies(3)
+  let_undo_lapse(tab)
+  tab.type(jar_list, "Jar 2")
+  tab.click("Water")
+  wait(6s)
+  tab.click("Seal")
+  wait(250ms)
+  before = every_jar(tab)
+  expect before.map(jar => jar.2 > 7000) == [false, true, false, false]
+  reload(tab)
+  expect tab.value(jar_list) == "jar_2" and every_jar(tab) == before
+
+  text = tab.stored(:local, "jar") else panic("it wasn't saved")
+  tab.store(:local, "jar", text.replace(`{"x":275,"y":184}`, `{"x":60,"y":162}`))
+  reload(tab)
+  expect tab.is_visible(unreadable) and every_jar(tab) == [("jar_1", "sill", 3748, true)]
+}
+
+test "a jar that was saved when the room had only one opens as Jar 1" {
+  set_time_limit(300s)
+  tab = open_jar()
+  total = water_and_seal(tab)
+  text = tab.stored(:local, "jar") else panic("it wasn't saved")
+  jar = json.parse(text).at("slots").item(0).at("jar").json()
+  rest = `"spot":{"x":410,"y":214},"is_turned":true,"seconds":345.5`
+  tab.store(:local, "jar", "\{\"jar\":{jar},{rest}}")
+  reload(tab)
+  expect every_jar(tab) == [("jar_1", "chest", total, true)] and is_turned(tab, 1)
+  expect tab.has_text(css(".conditions"), "Day 3, 12:00") and not tab.is_visible(unreadable)
+}
+
+test "a hidden tab takes up the whole room that another tab saved" {
+  set_time_limit(300s)
+  first = with_copies(2)
+  first.hide()
+  second = with_copies(1)
+  let_undo_lapse(second)
+  second.type("Place", "By the stove")
+  second.close()
+  first.show()
+  expect first.value(jar_list) == "jar_2" and not first.is_visible("Undo")
+  expect every_jar(first) == [("jar_1", "sill", 3748, true), ("jar_2", "chest", 3748, true)]
+}
+
 // ## The keyboard
 
 fn press_times(tab: BrowserTab, key: Str, times: Int) {
   for _ in 0..times { tab.press(key) }
 }
 
-// The picture comes just before the label's menu.
-fn tab_to_picture(tab: BrowserTab) { tab.press_in("Place", "shift+tab") }
+// The picture comes just before the label's first menu.
+fn tab_to_picture(tab: BrowserTab) { tab.press_in(jar_list, "shift+tab") }
 
 test "with only a keyboard, a new vessel can be given soil" {
   set_time_limit(300s)
@@ -808,6 +953,23 @@ test "every tool can be used with only a keyboard" {
   }
 }
 
+test "with only a keyboard, a jar can be copied, and the other picked, removed and brought back" {
+  set_time_limit(300s)
+  tab = open_jar()
+  press_times(tab, "tab", 5)
+  expect tab.is_focused("Copy")
+  tab.press("enter")
+  press_times(tab, "shift+tab", 3)
+  tab.press("up")
+  expect picked(tab) == ("jar_1", "sill", 3748, true)
+  press_times(tab, "tab", 4)
+  tab.press("space")
+  expect tab.count(css("select[aria-label=Jar] option")) == 1 and tab.value(jar_list) == "jar_2"
+  tab.press("f8")
+  tab.press("enter")
+  expect picked(tab) == ("jar_1", "sill", 3748, true) and tab.is_focused("Remove")
+}
+
 test "a press from the keyboard ends when the focus leaves the picture" {
   set_time_limit(300s)
   tab = open_jar()
@@ -827,7 +989,7 @@ test "a press from the keyboard ends when the focus leaves the picture" {
 fn expect_label_to_be_clear(tab: BrowserTab, width: Int, height: Int) {
   tab.resize(width, height)
   controls = tab.bounding_boxes(css(".tray, .hint"))
-  for part in tab.bounding_boxes(css(".label header, .water, .state, .census")) {
+  for part in tab.bounding_boxes(css(".label header, .choices, .water, .state, .census")) {
     expect part.y + part.height <= F64(height) and not controls.any(other => other.overlaps(part))
   }
 }

@@ -5,6 +5,7 @@ import shading { Vec2 }
 import widgets/toasts
 import ./camera { Margins }
 import ./collection { Change }
+import ./report
 import ./world { Command, World }
 
 pub var world = first_world()
@@ -12,7 +13,7 @@ pub var world = first_world()
 // A claim can't make an exception of a var, so its first value comes from here.
 fn first_world() -> World { World() }
 
-// ## What keeps the jar
+// ## What keeps the jars
 
 pub fn set_aspect(aspect: F32) { @world.aspect = aspect }
 pub fn set_margins(margins: Margins) { @world.margins = margins }
@@ -39,16 +40,23 @@ pub fn run(command: Command) -> Bool {
   was_done
 }
 
-// ## What replaces it
+// ## What adds, removes or replaces a jar
 
-// There's one Undo at a time, which goes back by one jar.
-pub action start_over(change: Change) {
+// Returns false if the room can't have another jar, or one fewer. Any Undo then runs on as it was.
+pub fn make(change: Change) -> Bool {
+  if not @world.jars.allows(change) { return false }
+  make_with_undo(change)
+  true
+}
+
+// There's one Undo at a time, which goes back by one step.
+action make_with_undo(change: Change) {
   restart if running
 
   @world.make(change)
   save()
-  while not @world.jars.steps.is_empty() {
-    if not await toasts.show_with_button("You've begun a new jar.", "Undo") { break }
+  while report.latest_step(@world.jars) is some(news) {
+    if not await toasts.show_with_button(news, "Undo") { break }
     @world.undo()
   }
 
@@ -56,13 +64,13 @@ pub action start_over(change: Change) {
   save()
 }
 
-// Takes up the saved jar, unless it's one that this tab has already read or saved.
+// Takes up the saved room, unless it's one that this tab has already read or saved.
 fn load() {
   text = Storage.get(:local, storage_key) else return
   if text == @last_text { return }
   @last_text = text
   if @world.load(text) {
-    start_over.stop()
+    make_with_undo.stop()
   } else {
     toasts.show("Your saved jar couldn't be read.")
   }
@@ -76,7 +84,7 @@ var last_text: Text? = none
 var has_warned = false
 
 // It's only true once the tab has caught up with the others, so that it can't save over a newer
-// jar.
+// room.
 var may_save = false
 
 // For when the page opens, and whenever its tab is hidden or shown.

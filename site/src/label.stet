@@ -1,4 +1,4 @@
-// The jar's label: where it stands, where its water is, and what grows in it.
+// The picked jar's label: which it is, where it stands, where its water is, and what grows in it.
 import ./keeper
 import ./report { milliliters }
 import ./rules/room { Perch }
@@ -7,7 +7,6 @@ import ./session
 
 pub view Label() {
   live water = session.latest.water
-  live perch = keeper.world.carriage().landing().perch
   live is_carried = keeper.world.carriage().is_held()
   live is_open = not keeper.world.jar().water.is_shut
 
@@ -15,13 +14,9 @@ pub view Label() {
     <header>
       <h1>"Weather in a Jar"</h1>
       <p class="conditions">"{session.latest.clock} · glass {session.latest.glass}"</p>
-      <select aria-label="Place" value={@perch} on.change={session.run(:send_to(value))}>
-        for choice in Perch.all {
-          <option value={choice.name}>{choice.label}</option>
-        }
-      </select>
     </header>
-    <div>
+    <Choices/>
+    <div class="readings">
       <dl class="water">
         <Figure name="In the air" amount={milliliters(@water.air)}/>
         <Figure name="On the glass" amount={milliliters(@water.glass)}/>
@@ -45,6 +40,30 @@ pub view Label() {
       <p class="ends"><span>"dry soil"</span><span>"wet soil"</span></p>
     </div>
   </aside>
+}
+
+view Choices() {
+  live names = keeper.world.jars.names()
+  live picked = keeper.world.jars.picked
+  live perch = keeper.world.carriage().landing().perch
+
+  <div class="choices">
+    <select aria-label="Jar" value={@picked} on.change={session.run(:pick(value))}>
+      for name in @names {
+        <option value={name.name}>{name.label}</option>
+      }
+    </select>
+    <select aria-label="Place" value={@perch} on.change={session.run(:send_to(value))}>
+      for choice in Perch.all {
+        <option value={choice.name}>{choice.label}</option>
+      }
+    </select>
+    <div role="group" aria-label="The room's jars">
+      <button class="small" on.click={session.make(:new_jar)}>"New jar"</button>
+      <button class="small" on.click={session.make(:duplicate)}>"Copy"</button>
+      <button class="small" on.click={session.make(:remove)}>"Remove"</button>
+    </div>
+  </div>
 }
 
 view Figure(name: Str, amount: Str) {

@@ -1,4 +1,5 @@
 // What the page says about the world.
+import ./collection { Collection }
 import ./rules/room
 import ./rules/species { Species }
 import ./rules/tally { Tally }
@@ -30,6 +31,13 @@ fn status(world: World) -> Text {
   if jar.to_pour > 0 { return "Pouring…" }
   if jar.water.total == 0 { return "It needs a measure of water." }
   if jar.water.is_shut { "Sealed. No water gets in or out." } else { "Open, and drying. Seal it." }
+}
+
+// What Undo would take back.
+pub fn latest_step(jars: Collection) -> Text? {
+  step = try jars.steps.last()
+  if step.before is none { return "You've added {step.name.label}." }
+  if jars.has(step.name) { "You've begun a new jar." } else { "You've removed {step.name.label}." }
 }
 
 pub fn milliliters(tenths: Int) -> Text { "{tenths / 10}.{tenths % 10} ml" }

@@ -7,6 +7,7 @@ import page
 import shading { Vec2, vec2 }
 import widgets/toasts
 import ./camera { Margins }
+import ./collection { Change }
 import ./draw/painter { Painter }
 import ./keeper
 import ./report { Report }
@@ -97,11 +98,14 @@ fn label_margins() -> Margins {
   }
 }
 
-// Figures that changed on every frame would be too quick to read.
+// Figures that changed on every frame would be too quick to read. But they mustn't be another
+// jar's.
 task take_readings {
+  restart on keeper.world.jars.picked, keeper.world.jars.steps.size
+
   loop {
-    await sleep(250ms)
     @latest = Report(keeper.world)
+    await sleep(250ms)
   }
 }
 
@@ -122,7 +126,7 @@ fn end_press(by: Presser) {
   @presser = none
   sketch = keeper.end_press() else return
   match Vessel.from_sketch(sketch) {
-    some(vessel) => keeper.start_over(:new_vessel(vessel))
+    some(vessel) => make(:new_vessel(vessel))
     none => toasts.show("That's too small for a garden. Try a large U, or a circle.")
   }
 }
@@ -183,4 +187,15 @@ pub fn lose_focus() { cancel_press(:keyboard) }
 
 pub fn run(command: Command) {
   if not keeper.run(command) { toasts.show("The jar can't hold any more.") }
+}
+
+pub fn make(change: Change) {
+  if keeper.make(change) { return }
+  toasts.show(
+    if change is :remove {
+      "The room needs one jar."
+    } else {
+      "There's no free place for another jar."
+    }
+  )
 }

@@ -35,11 +35,11 @@ pub view Toolbar() {
       </span>
       if @tool == :glass {
         for shape in Shape.all {
-          <button class="small" on.click={keeper.start_over(:new_vessel(shape.vessel()))}>
+          <button class="small" on.click={session.make(:new_vessel(shape.vessel()))}>
             {shape.label}
           </button>
         }
-        <button class="small" on.click={keeper.start_over(:planted)}>"Planted"</button>
+        <button class="small" on.click={session.make(:planted)}>"Planted"</button>
       }
     </p>
     <div class="trays">

@@ -32,7 +32,7 @@ canvas:focus-visible + .aim { display: block; }
 .label h1 { font: italic 21px/1.2 Georgia, serif; color: var(--brass); }
 .choices { display: flex; flex-wrap: wrap; gap: 4px; }
 .choices :is(select, button) { min-height: 28px; height: 28px; font-size: 12px; pointer-events: auto; }
-.choices select { width: 60px; padding: 0 18px 0 6px; background-position: right 3px center; }
+.choices select { width: 60px; padding: 0 18px 0 6px; background-position: right 12px center, right 7px center; }
 .choices select + select { flex: 1 1 130px; }
 .choices div { display: flex; flex: 1 1 200px; gap: 4px; }
 .choices button { flex: auto; padding: 0 6px; }

@@ -77,7 +77,7 @@ pub spec fn Collection.keeps_seals(self, before: Collection) -> Bool {
 
 // ## The picked jar
 
-pub fn Collection.resident(self) -> read Resident { @picked_resident() }
+pub fn Collection.resident(self) -> read Resident { @named(@picked) }
 
 pub fn Collection.jar(self) -> edit Jar { @picked_resident().jar }
 
@@ -106,6 +106,15 @@ pub fn Collection.put_in(edit self, place: Place) {
 pub fn Collection.has(self, name: Name) -> Bool { @slots[Int(name)] is not none }
 
 pub fn Collection.names(self) -> List<Name> { Name.all.filter(name => @has(name)) }
+
+pub fn Collection.named(self, name: Name) -> read Resident {
+  @slots[Int(name)] else panic("it's in the room")
+}
+
+// The picked jar passes in front of the others.
+pub fn Collection.back_to_front(self) -> List<Name> {
+  @names().filter(name => name != @picked) + [@picked]
+}
 
 fn Collection.standing_on(self, perch: Perch) -> Name? {
   Name.all.first_where(name => @slots[Int(name)]?.carriage.place.perch == perch)

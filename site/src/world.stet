@@ -13,8 +13,8 @@ import ./tools { Tool }
 const fast_forward = 6
 
 // A press that began at `start`, and has lasted for `steps`. Its places are in the window, which
-// runs from (0, 0) to (1, 1).
-data Press { start: Vec2, at: Vec2, is_on_jar: Bool, steps: Int = 0 }
+// runs from (0, 0) to (1, 1). `has_picked` is true if it picked the jar that it's on.
+data Press { start: Vec2, at: Vec2, is_on_jar: Bool, has_picked: Bool, steps: Int = 0 }
 
 // `seconds` is the time in the room, and `aspect` is the window's width over its height.
 pub type World {
@@ -61,6 +61,10 @@ fn World.in_room(self, at: Vec2) -> Vec2 { @view().top_left + at * @view().size 
 
 fn World.in_jar(self, at: Vec2) -> Vec2 { @carriage().stance().to_jar(@in_room(at)) }
 
+fn World.jar_at(self, at: Vec2) -> Name? {
+  @jars.back_to_front().last_where(name => @jars.named(name).contains(@in_room(at)))
+}
+
 // Moves on by a sixtieth of a second.
 pub fn World.step(edit self) {
   claim (old @press is not none and reaches_inside(old @tool)) or @jars.keeps_seals(old @jars)
@@ -93,8 +97,10 @@ pub fn World.start_press(edit self, at: Vec2) -> Bool {
   claim result or (@tool == :stone and identical(@jar().water, old @jar().water))
 
   @cancel_press()
+  was_picked = @jars.picked
+  if @tool == :hand and @jar_at(at) is some(name) { @jars.pick(name) }
   is_on_jar = @jars.resident().contains(@in_room(at))
-  @press = Press { start: at, at, is_on_jar }
+  @press = Press { start: at, at, is_on_jar, has_picked: @jars.picked != was_picked }
   @drag(at)
   @use_tool()
 
@@ -110,7 +116,8 @@ pub fn World.drag(edit self, at: Vec2) {
 // Returns the sketch that the press drew, if it drew one.
 pub fn World.end_press(edit self) -> List<Vec2>? {
   press = try @press
-  if @tool == :hand and press.is_on_jar and not @carriage().is_held() { @jars.jar().tap() }
+  is_tap = press.is_on_jar and not (press.has_picked or @carriage().is_held())
+  if @tool == :hand and is_tap { @jars.jar().tap() }
   drawn = replace(edit @sketch, [])
   @cancel_press()
   if @tool == :glass { drawn } else { none }

@@ -335,11 +335,7 @@ test "while Undo is on offer, the jar that's saved is the first that was replace
 
 // ## Several jars
 
-fn resident(world: World, name: Name) -> read Resident {
-  world.jars.slots[Int(name)] else panic("it isn't in the room")
-}
-
-fn foot_of(world: World, name: Name) -> Vec2 { resident(world, name).carriage.stance().foot }
+fn foot_of(world: World, name: Name) -> Vec2 { world.jars.named(name).carriage.stance().foot }
 
 fn with_copies(count: Int) -> World {
   var world = World()
@@ -364,7 +360,7 @@ test "a copy that's made during a turn and a pour is exact, and is in its place 
   expect world.run(:pour) and world.run(:turn)
   run_for(edit world, 10)
   world.make(:duplicate)
-  first = resident(world, :jar_1)
+  first = world.jars.named(:jar_1)
   expect_same_jar(world.jar(), first.jar)
   expect world.jar().to_pour > 0 and world.lift() == first.lift
   expect world.carriage().stance().facing == first.carriage.stance().facing
@@ -392,6 +388,53 @@ test "a jar that's carried past another moves nothing, and one that's put in its
   expect (foot_of(world, :jar_2) - vec2(60, 162)).length() < 0.1
 }
 
+// Two jars in Room view, with Jar 2 picked, and where the other is in the window.
+fn looking_at_two() -> (World, Vec2) {
+  var world = with_copies(1)
+  expect world.run(:look_around)
+  run_for(edit world, 60)
+  at = in_window(world, vec2(172, 140))
+  (world, at)
+}
+
+fn tap(edit world: World, at: Vec2) {
+  _ = world.start_press(at)
+  _ = world.end_press()
+}
+
+test "a press with Carry picks a jar without shaking its dew, and the next one shakes it" {
+  (start, at) = looking_at_two()
+  var world = copy start
+  tap(edit world, at)
+  expect world.jars.picked == :jar_1 and world.shows_room
+  expect_same_jar(world.jar(), start.jars.named(:jar_1).jar)
+  tap(edit world, at)
+  expect world.jar().water.beads.count(weight => weight > 0) > 20
+  expect_same_jar(world.jars.named(:jar_2).jar, start.jar())
+}
+
+test "a drag that picks a jar goes on to carry it" {
+  (start, at) = looking_at_two()
+  var world = copy start
+  _ = world.start_press(at)
+  world.drag(in_window(world, vec2(390, 50)))
+  run_for(edit world, 5)
+  _ = world.end_press()
+  expect Name.all[..2].map(name => world.jars.named(name).carriage.place.perch) == [:shelf, :desk]
+}
+
+test "no other tool picks a jar, or touches one that isn't picked" {
+  (start, at) = looking_at_two()
+  var world = copy start
+  world.choose(each(Tool.all[1..]))
+  expect world.run(:look_around)
+  tap(edit world, at)
+  expect world.jars.picked == :jar_2
+  for name in [Name.jar_1, :jar_2] {
+    expect_same_jar(world.jars.named(name).jar, start.jars.named(name).jar)
+  }
+}
+
 test "on day 6, the first of four jars is just as it would be alone, and the shelf's has few mushrooms" {
   set_time_limit(600s)
   var alone = World(), world = World()
@@ -405,12 +448,12 @@ test "on day 6, the first of four jars is just as it would be alone, and the she
   }
 
   for name in Name.all {
-    expect resident(world, name).jar.water.total == World().jar().water.total
+    expect world.jars.named(name).jar.water.total == World().jar().water.total
   }
 
-  expect_same_jar(resident(world, :jar_1).jar, alone.jar())
+  expect_same_jar(world.jars.named(:jar_1).jar, alone.jar())
   expect alone.jar().garden.count(:mushroom) > 10
-  expect resident(world, :jar_3).jar.garden.count(:mushroom) < 5
+  expect world.jars.named(:jar_3).jar.garden.count(:mushroom) < 5
 }
 
 test "a jar that's carried over another's place comes back there, and the other in its own" {

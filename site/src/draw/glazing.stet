@@ -1,6 +1,6 @@
 // The glass itself: how it bends the room behind it, and how it catches the light.
 import graphics { Texture }
-import shading { Rgb, Rgba, Vec2, abs, exp, noise, rgb, saturate, smoothstep, vec2 }
+import shading { Rgba, Vec2, abs, black, exp, noise, rgb, saturate, smoothstep, vec2 }
 import ./figures { cover, line_distance, over }
 import ./maps { Maps }
 import ./stage { Stage }
@@ -11,18 +11,18 @@ const brass = rgb(0.75, 0.45, 0.13)
 // The two ends of the rim, and how far the lid has been lifted off it.
 pub data Rim { left: Vec2, right: Vec2, lift: F32 }
 
-// `place` is in the room.
-pub fn seen_through(room: Texture, place: Vec2, maps: Maps, stage: Stage) -> Rgb {
+// `place` is in the room. Outside the glass, there's only its shadow.
+pub fn seen_through(room: Texture, place: Vec2, maps: Maps, stage: Stage) -> Rgba {
   at = stage.stance.to_jar(place)
   edge = maps.outline_at(at).edge
   under = (place - stage.stance.foot) / vec2(27, 1.6)
-  shadow = 1 - exp(-under.x.powi(4) - under.y * under.y) * 0.7
-  if edge > 0 { return room.sample(stage.on_screen(place)).rgb() * shadow }
+  shadow = exp(-under.x.powi(4) - under.y * under.y) * 0.7
+  if edge > 0 { return black.with_alpha(shadow) }
 
   // The flat base bends nothing, or the wood beneath it would muddy a pond.
   bend = maps.outward(at).min(vec2(1, 0)) * (exp(edge / 2.2) * 5)
   bent = stage.stance.to_room(at + bend)
-  room.sample(stage.on_screen(bent)).rgb() * rgb(0.4, 0.48, 0.52)
+  (room.sample(stage.on_screen(bent)).rgb() * rgb(0.4, 0.48, 0.52)).opaque()
 }
 
 pub fn color_at(at: Vec2, rim: Rim, maps: Maps, stage: Stage) -> Rgba {

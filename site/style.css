@@ -1,7 +1,7 @@
 @import "stet/look";
 @palette { color: #d9a648; gray: cool }
 
-:root { --smoke: rgb(9 20 24 / 0.78); --ink: #ece7d8; --faint: #a9b8b4; --brass: #f0c46c; }
+:root { --smoke: rgb(9 20 24 / 0.78); --ink: #ece7d8; --faint: #a9b8b4; --brass: #f0c46c; --beside-label: 246px; }
 
 html, body { margin: 0; height: 100%; overflow: hidden; color: var(--ink); background: #0c1c20; }
 canvas { position: fixed; inset: 0; width: 100%; height: 100%; touch-action: none; cursor: crosshair; }
@@ -15,7 +15,7 @@ canvas:focus-visible + .aim { display: block; }
 .aim span { position: absolute; bottom: 28px; left: 50%; translate: -50%; padding: 2px 8px; border-radius: 10px; font-size: 12px; white-space: nowrap; background: var(--smoke); }
 
 .apology { position: fixed; inset: 45% 0 auto; text-align: center; }
-.toasts { --toasts-inset: 1rem auto auto 1rem; }
+.toasts { --toasts-inset: 1rem auto auto 1rem; max-width: calc(100vw - var(--beside-label) - 12px); }
 
 .toolbar { position: fixed; inset: auto 6px 10px; display: grid; justify-items: center; gap: 8px; pointer-events: none; user-select: none; }
 .toolbar button { pointer-events: auto; }
@@ -48,24 +48,44 @@ canvas:focus-visible + .aim { display: block; }
 .kind-fern { background: #3fb873; }
 .kind-mushroom { background: #f0703c; }
 
+@media (max-width: 659px) {
+  .hint { gap: 4px; padding-inline: 6px; font-size: 12px; line-height: 1.3; }
+  .trays { gap: 4px 6px; }
+  .hint button { padding-inline: 8px; }
+  .tray button { width: min(42px, 11.5vmin); font-size: 10.5px; }
+}
+
 @media (max-height: 640px) {
-  .label { top: 6px; gap: 6px; padding-block: 8px; line-height: 1.3; }
+  .label { top: 6px; gap: 6px; padding-block: 8px; }
+  .toolbar { bottom: 6px; gap: 4px; }
+  .tray button { height: 46px; }
 }
 
-/* In a low window, the plants' counts go on the other side of the jar. */
-@media (min-aspect-ratio: 1.001) and (max-height: 479px) {
-  .label { top: 6px; right: 6px; gap: 8px; padding: 8px 12px; }
-  .census { position: fixed; inset: 6px auto auto 6px; width: 160px; padding: 8px 12px; border-radius: 14px; background: var(--smoke); }
+@media (max-height: 640px), (max-aspect-ratio: 1) {
+  .label { line-height: 1.3; }
 }
 
-/* In a tall window, the label goes across the top. */
-@media (max-aspect-ratio: 1) {
-  .label { inset: 6px 6px auto; grid-template-columns: 1fr 1fr; gap: 4px 16px; width: auto; padding: 8px 12px; }
-  .label header, .choices { grid-column: 1 / -1; }
-
-  /* A toast covers the top of the label, so the controls go at its foot. */
+/* In a low or a tall window, the label has two columns. */
+@media (max-height: 479px), (max-aspect-ratio: 1) {
+  :root { --beside-label: 306px; }
+  .label { inset: 6px 6px auto auto; grid-template-columns: 1fr 1fr; gap: 4px 16px; width: 300px; padding: 6px 12px; }
+  .readings { display: contents; }
+  .census { grid-area: 2 / 2; }
+  .label header, .state, .choices { grid-column: 1 / -1; }
   .choices { order: 1; }
+  .moisture { margin-bottom: 2px; }
 
-  /* The jar is fitted in under the label, whose height mustn't change with its words. */
-  .state { min-height: 2lh; }
+  /* Two toasts fit above the label's controls, or beside them. */
+  .toasts { --toasts-inset: 4px auto auto 6px; gap: 0; width: 340px; padding: 0; }
+  .toast { min-height: 0; margin: 0 0 2px; padding-block: 2px; font-size: 13px; }
+  .toast button { min-height: 26px; height: 26px; }
 }
+
+/* In a tall window, it goes across the top. */
+@media (max-aspect-ratio: 1) {
+  :root { --beside-label: 0px; }
+  .label { left: 6px; width: auto; }
+}
+
+@media (max-width: 559px) { .hint span { flex-basis: 100%; } }
+@media (max-height: 359px) { .label h1 { display: none; } }

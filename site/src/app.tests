@@ -49,6 +49,9 @@ test "without WebGPU, the page says so" {
 // The pixel that shows a place in the jar from close up. The label moves the jar 44 pixels left.
 fn in_jar(x: F32, y: F32) -> Vec2 { vec2(28 + x, 2 + y) * 7 - vec2(44, 0) }
 
+// The pixel that shows a place in the room from afar, when its perches fit beside the label.
+fn in_room(x: F32, y: F32) -> Vec2 { vec2(x - 14, y + 26) * 600 / 434 }
+
 // The colors along a line between two places in the jar.
 fn along(tab: BrowserTab, from: Vec2, to: Vec2) -> List<Color> {
   var colors = List<Color>()
@@ -198,7 +201,7 @@ test "turning shows the jar's other side, and carrying it to the shelf makes its
   expect along(tab, vec2(12, 38), vec2(7, 39)).count(Color.is_moss) >= 5
   expect not along(tab, vec2(33, 37), vec2(42, 38)).any(Color.is_foxfire)
 
-  stroke(tab, [in_jar(32, 30), vec2(605, 110)], 700ms)
+  stroke(tab, [in_jar(32, 30), in_room(389, 64)], 700ms)
   wait(2500ms)
   draw(tab)
   expect color(tab, in_jar(-4, 15)).brightness() < 50  // This was the window.
@@ -342,17 +345,17 @@ test "a glowing line follows the hand that draws a vessel, and the old jar fades
 
 test "while the jar is carried, the perch that it would land on glows" {
   set_time_limit(300s)
-  (desk, chest) = (vec2(365, 296), vec2(570, 343))
+  (desk, chest) = (in_room(235, 184), in_room(366, 214))
   tab = open_jar()
   point(tab, in_jar(32, 30))
   tab.pointer_down()
   wait(50ms)
-  point(tab, vec2(470, 250))
+  point(tab, in_room(302, 154))
   wait(1500ms)
   draw(tab)
   expect color(tab, desk).is_molten() and not color(tab, chest).is_molten()
 
-  point(tab, vec2(640, 305))
+  point(tab, in_room(411, 190))
   wait(300ms)
   draw(tab)
   expect color(tab, chest).is_molten() and not color(tab, desk).is_molten()
@@ -946,7 +949,7 @@ test "every tool can be used with only a keyboard" {
       }
       :hand => {
         press_times(tab, "down", 15)
-        hold_space(tab, [("left", 6)], 1s)
+        hold_space(tab, [("left", 14)], 1s)
         expect tab.value("Place") == "desk"
       }
     }
@@ -1011,7 +1014,33 @@ test "in a window of any size from a small phone's up, the controls don't cover 
   }
 }
 
-// Digging anywhere in the jar opens it, so this feels for the jar along the label's edges.
+const windows = [(320, 568), (390, 660), (570, 568), (667, 360), (760, 480), (1024, 768)]
+
+// Each control is whole in the window, and neither another control nor a toast is over it.
+fn expect_controls_to_be_whole(tab: BrowserTab, width: Int, height: Int) {
+  controls = tab.bounding_boxes(css(".label :is(button, select), .toolbar button"))
+  toasts = tab.bounding_boxes(css(".toast"))
+  for part in controls + toasts {
+    expect part.x >= 0 and part.x + part.width <= F64(width) and part.width >= 24
+    expect part.y >= 0 and part.y + part.height <= F64(height) and part.height >= 24
+    expect (controls + toasts).count(other => other.overlaps(part)) == 1
+  }
+}
+
+test "from 320 by 568 up, and 667 by 360 sideways, every control is whole on screen" {
+  set_time_limit(600s)
+  tab = with_copies(4)
+  tab.click("Glass")
+  wait(300ms)
+  expect tab.count(css(".toast")) == 2
+  for (width, height) in windows {
+    expect_label_to_be_clear(tab, width, height)
+    expect_controls_to_be_whole(tab, width, height)
+  }
+}
+
+// Digging anywhere in the jar opens it, so this feels for the jar along the edges of the label
+// and the hint.
 fn expect_jar_to_be_clear(tab: BrowserTab, width: Int, height: Int) {
   tab.resize(width, height)
   wait(34ms)
@@ -1023,15 +1052,19 @@ fn expect_jar_to_be_clear(tab: BrowserTab, width: Int, height: Int) {
     }
   }
 
+  hint = tab.bounding_box(css(".hint"))
+  for k in 1..=4 { edges.push(vec2(F32(width * k / 5), F32(hint.y))) }
+
   stroke(tab, edges, 17ms)
   expect tab.is_visible(role(:button, "Open"))
 }
 
-test "at 1024 by 768 and 840 by 490, the label doesn't cover the jar" {
+test "at 1024 by 768, 667 by 360 and 840 by 490, the label doesn't cover the jar" {
   set_time_limit(300s)
   tab = open_jar()
   tab.click("Dig")
   expect_jar_to_be_clear(tab, 1024, 768)
+  expect_jar_to_be_clear(tab, 667, 360)
   expect_jar_to_be_clear(tab, 840, 490)
 
   // The jar's right wall is just short of the label, and not shrunk or out of sight.
@@ -1039,7 +1072,7 @@ test "at 1024 by 768 and 840 by 490, the label doesn't cover the jar" {
   expect tab.is_visible("Seal")
 }
 
-test "in a window of any size from a small phone's up, the label doesn't cover the jar" {
+test "in a window of any size from a small phone's up, neither the label nor the hint covers the jar" {
   set_time_limit(600s)
   tab = open_jar()
   tab.click("Dig")

@@ -15,8 +15,7 @@ fn first_world() -> World { World() }
 
 // ## What keeps the jars
 
-pub fn set_aspect(aspect: F32) { @world.aspect = aspect }
-pub fn set_margins(margins: Margins) { @world.margins = margins }
+pub fn set_window(aspect: F32, margins: Margins) { @world.set_window(aspect, margins) }
 pub fn step() { @world.step() }
 pub fn start_press(at: Vec2) -> Bool { @world.start_press(at) }
 pub fn drag(to: Vec2) { @world.drag(to) }

@@ -65,8 +65,7 @@ task play {
     unspent = min(unspent + (now - last_frame) / 1000.0, 4.25 * step_seconds)
     last_frame = now
     graphics.resize_to_display(canvas, most_pixels: 3_000_000)
-    keeper.set_aspect(F32(canvas.width) / F32(max(canvas.height, 1)))
-    keeper.set_margins(label_margins())
+    keeper.set_window(F32(canvas.width) / F32(max(canvas.height, 1)), margins())
     while unspent >= step_seconds {
       keeper.step()
       unspent -= step_seconds
@@ -80,21 +79,18 @@ task play {
   }
 }
 
-// The style sheet puts the label across the top, or else on the right. In a low window, its plants'
-// counts go on the left.
-fn label_margins() -> Margins {
-  (some(picture), some(label), some(census)) = (
+// The style sheet puts the label across the top, or else on the right.
+fn margins() -> Margins {
+  (some(picture), some(label), some(toolbar)) = (
     page.rect("canvas"),
     page.rect(".label"),
-    page.rect(".census"),
+    page.rect(".toolbar"),
   ) else return Margins {}
+  bottom = F32(1 - toolbar.y / picture.height)
   if label.width > picture.width * 0.75 {
-    return Margins { top: F32((label.y + label.height) / picture.height) }
-  }
-
-  Margins {
-    left: if census.x < label.x { F32((census.x + census.width) / picture.width) } else { 0 },
-    right: F32(1 - label.x / picture.width),
+    Margins { top: F32((label.y + label.height) / picture.height), bottom }
+  } else {
+    Margins { right: F32(1 - label.x / picture.width), bottom }
   }
 }
 

@@ -19,8 +19,8 @@ data Press { start: Vec2, at: Vec2, is_on_jar: Bool, has_picked: Bool, steps: In
 // `seconds` is the time in the room, and `aspect` is the window's width over its height.
 pub type World {
   pub readonly jars: Collection,
-  pub aspect: F32 = 1.6,
-  pub margins: Margins = Margins {},
+  pub readonly aspect: F32 = 1.6,
+  margins: Margins = Margins {},
   pub readonly is_fast: Bool = false,
   pub readonly shows_room: Bool = false,
   pub readonly shows_climate: Bool = false,
@@ -56,6 +56,12 @@ pub fn World.lift(self) -> F32 { @jars.resident().lift }
 pub fn World.hour(self) -> Hour { Hour.after(@seconds) }
 
 pub fn World.view(self) -> Camera2d { @camera.view(@aspect, @margins) }
+
+// The picture fits a new window at once, and gives way to the controls by degrees.
+pub fn World.set_window(edit self, aspect: F32, margins: Margins) {
+  is_new = aspect != @aspect or @margins == Margins {}
+  (@aspect, @margins) = (aspect, if is_new { margins } else { @margins.toward(margins) })
+}
 
 fn World.in_room(self, at: Vec2) -> Vec2 { @view().top_left + at * @view().size }
 

@@ -26,6 +26,14 @@ canvas:focus-visible + .aim { display: block; }
 .tray svg { width: 20px; height: 20px; }
 .tray button[aria-pressed=true] { color: #20180a; background: var(--brass); }
 
+.comparison { max-width: 100%; padding: 4px 6px; border: 0; border-radius: 14px; overflow: visible; background: var(--smoke); }
+.comparison table { width: auto; min-width: 0; table-layout: auto; font-size: 13px; font-variant-numeric: tabular-nums; background: none; }
+.comparison :is(th, td) { width: auto; height: auto; padding: 2px 10px; border: 0; font-size: inherit; line-height: 1.3; white-space: nowrap; color: inherit; background: none; box-shadow: none; }
+.comparison th { font-weight: 400; color: var(--faint); }
+.comparison tr { height: auto; background: none; }
+.comparison tr:has([aria-current=true]), .name-tag.picked { color: #20180a; background: var(--brass); }
+.name-tag { position: fixed; translate: -50% 2px; padding: 0 6px; border-radius: 7px; font-size: 11px; line-height: 14px; white-space: nowrap; background: var(--smoke); pointer-events: none; user-select: none; }
+
 .label { position: fixed; inset: 12px 12px auto auto; display: grid; gap: 12px; width: 228px; padding: 14px; border-radius: 14px; font-size: 13px; font-variant-numeric: tabular-nums; background: var(--smoke); pointer-events: none; transition: opacity 0.4s; }
 .label.faded { opacity: 0.15; }
 .label :is(h1, p, dl, dd) { margin: 0; }
@@ -87,5 +95,22 @@ canvas:focus-visible + .aim { display: block; }
   .label { left: 6px; width: auto; }
 }
 
+@media (max-width: 799px), (max-height: 640px) {
+  .comparison { margin-right: max(0px, var(--beside-label) - 6px); }
+  .comparison table { font-size: 12px; }
+  .comparison :is(th, td) { padding: 0 4px; }
+}
+
+/* A short phone has no space for both the picked jar's figures and the table. */
+@media (max-aspect-ratio: 1) and (max-height: 640px) {
+  .shows-room :is(.water, .census) { display: none; }
+}
+
 @media (max-width: 559px) { .hint span { flex-basis: 100%; } }
+/* On a phone held sideways, a toast stops short of the jar on the shelf. */
+@media (max-height: 479px) {
+  .toasts { pointer-events: none; }
+  .toast { width: fit-content; pointer-events: auto; }
+}
+
 @media (max-height: 359px) { .label h1 { display: none; } }

@@ -1,6 +1,7 @@
 // The page: a canvas that fills the window, with the controls laid over it.
 import browser
 import widgets/toasts
+import ./comparison { NameTags }
 import ./keeper
 import ./label { Label }
 import ./session
@@ -17,13 +18,14 @@ claim never uses World.forget_steps except [keeper.make_with_undo]
 
 view Page() {
   live tool = keeper.world.tool
+  live shows_room = keeper.world.shows_room
 
-  <main class="dark">
+  <main class="dark" class.shows-room={@shows_room}>
     <canvas
       role="application"
       tabindex="0"
       aria-describedby="keys"
-      aria-label="A planted glass jar in a room. Dew gathers on the glass, and drips on moss, ferns and mushrooms."
+      aria-label="Planted glass jars in a room. Dew gathers on the glass, and drips on moss, ferns and mushrooms."
       class="using-{@tool.name}"
       on.mount={session.attach(element)}
       on.pointerdown={session.press(event)}
@@ -40,6 +42,7 @@ view Page() {
     if session.has_gpu == false {
       <p class="apology">"This page needs WebGPU."</p>
     } else {
+      if @shows_room { <NameTags/> }
       <Label/>
       <Toolbar/>
     }

@@ -1,6 +1,8 @@
 import json
 import shading { Vec2, vec2 }
-import test_tabs { BrowserTab, becomes_true, css, open_blank_tab, open_tab, role, wait }
+import test_tabs {
+  BoundingBox, BrowserTab, becomes_true, css, open_blank_tab, open_tab, role, wait,
+}
 import ./tools { Tool }
 
 with test_tabs
@@ -801,6 +803,102 @@ test "three copies fill the room in order, and then it has no place for another"
   expect not tab.is_visible("Undo")
 }
 
+fn look_around(tab: BrowserTab) {
+  tab.click("Room")
+  wait(700ms)
+}
+
+// The pixel at the foot of each jar in Room view, going by its name.
+fn feet(tab: BrowserTab) -> List<Vec2> {
+  tab.bounding_boxes(css(".name-tag")).map(tag => vec2(F32(tag.x + tag.width / 2), F32(tag.y - 2)))
+}
+
+fn row(tab: BrowserTab, number: Int) -> List<Text> {
+  tab.texts(css(".comparison tbody tr:nth-child({number}) td"))
+}
+
+fn marked(tab: BrowserTab) -> List<Text> {
+  tab.texts(css(".comparison [aria-current=true], .name-tag.picked"))
+}
+
+test "Room view gives each jar's own figures, and marks the picked one" {
+  set_time_limit(300s)
+  tab = with_copies(1)
+  tab.click("Gravel")
+  wait(500ms)
+  stroke(tab, [in_jar(54, 30)], 300ms)
+  tab.click("New jar")
+  expect tab.count(css(".comparison")) == 0
+  look_around(tab)
+  expect tab.texts(css(".comparison th"))
+    == ["Name", "All water", "Lid", "Moss", "Ferns", "Mushrooms"]
+  expect row(tab, 1)[..3] == ["Jar 1", "374.8 ml", "Sealed"]
+  expect row(tab, 3) == ["Jar 3", "0.0 ml", "Open", "0", "0", "0"] and row(tab, 4).is_empty()
+  expect marked(tab) == ["Jar 3", "Jar 3"]
+
+  // The gravel buried some of the second jar's moss.
+  tab.type(jar_list, "Jar 2")
+  expect row(tab, 2)
+    == ["Jar 2", tab.texts(css(".water dd"))[4], "Open"] + tab.texts(css(".census b"))
+  expect row(tab, 1)[3] != row(tab, 2)[3] and marked(tab) == ["Jar 2", "Jar 2"]
+}
+
+test "Room view draws every jar in its place, and Climate shows in each" {
+  set_time_limit(300s)
+  tab = with_copies(3)
+  look_around(tab)
+  draw(tab)
+  expect feet(tab).size == 4
+  for foot in feet(tab) {
+    (soil, air) = (color(tab, foot + vec2(18, -10)), color(tab, foot + vec2(0, -37)))
+    expect soil.r > soil.g and soil.r > soil.b and air.b < air.g + 40
+  }
+
+  tab.click("Climate")
+  draw(tab)
+  for foot in feet(tab) {
+    air = color(tab, foot + vec2(0, -37))
+    expect air.b > air.g + 40
+  }
+}
+
+test "a jar's pour goes on while another is picked, and a press in Room view picks it again" {
+  set_time_limit(300s)
+  tab = with_copies(1)
+  let_undo_lapse(tab)
+  while not tab.is_visible("The jar can't hold any more.") { tab.click("Water") }
+  tab.type(jar_list, "Jar 1")
+  wait(4300ms)
+  look_around(tab)
+  expect picked(tab) == ("jar_1", "sill", 3748, true) and not tab.is_visible("Undo")
+  expect row(tab, 2)[2] == "Open" and (row(tab, 2)[1].replace(" ml", "").to_float() else 0) > 600
+
+  stroke(tab, [feet(tab)[1] - vec2(0, 25)], 20ms)
+  expect tab.value(jar_list) == "jar_2" and tab.is_visible("Pouring…")
+}
+
+test "a jar that's put in a taken place swaps with the other, and one that's carried past doesn't" {
+  set_time_limit(300s)
+  tab = with_copies(1)
+  look_around(tab)
+  (sill, desk) = (feet(tab)[0], feet(tab)[1])
+  tab.click("Turn")
+  tab.type("Place", "On the windowsill")
+  let_undo_lapse(tab)
+  expect (feet(tab)[0] - desk).length() < 1 and (feet(tab)[1] - sill).length() < 1
+  expect is_turned(tab, 2) and not is_turned(tab, 1)
+
+  stroke(tab, [sill, desk, desk + vec2(175, 40)].map(foot => foot - vec2(0, 30)), 500ms)
+  expect tab.value("Place") == "chest" and (feet(tab)[0] - desk).length() < 1
+  tab.click("New jar")
+  expect tab.is_visible("It needs soil.") and tab.attribute("Glass", "aria-pressed") == "true"
+  expect every_jar(tab) == [
+    ("jar_1", "desk", 3748, true),
+    ("jar_2", "chest", 3748, true),
+    ("jar_3", "sill", 0, false),
+  ]
+}
+
 test "the only jar can't be removed, and Undo brings another back to the first free place" {
   set_time_limit(300s)
   tab = open_jar()
@@ -1036,6 +1134,40 @@ test "from 320 by 568 up, and 667 by 360 sideways, every control is whole on scr
   for (width, height) in windows {
     expect_label_to_be_clear(tab, width, height)
     expect_controls_to_be_whole(tab, width, height)
+  }
+}
+
+// The first two jars are 103 cells apart, and any jar is within 31 of its middle and 55 high.
+fn spaces_of_jars(tab: BrowserTab) -> List<BoundingBox> {
+  cell = F64(feet(tab)[1].x - feet(tab)[0].x) / 103
+  feet(tab).map(foot => BoundingBox {
+    x: F64(foot.x) - cell * 31,
+    y: F64(foot.y) - cell * 55,
+    width: cell * 62,
+    height: cell * 55,
+  })
+}
+
+test "in Room view, four jars, their figures and the controls are all on screen and uncovered" {
+  set_time_limit(600s)
+  tab = with_copies(4)
+  look_around(tab)
+  for (width, height) in windows {
+    tab.resize(width, height)
+    wait(34ms)
+    expect_controls_to_be_whole(tab, width, height)
+    parts = tab.bounding_boxes(css(".label, .hint, .tray, .comparison table")) + spaces_of_jars(tab)
+    expect parts.size == 10 and not tab.overflows_horizontally(css(".comparison"))
+    for part in parts {
+      expect part.x >= 0 and part.x + part.width <= F64(width) and part.width > 36
+      expect part.y >= 0 and parts.count(other => other.overlaps(part)) == 1
+    }
+
+    // The jars are where their names say.
+    for k, foot in feet(tab) {
+      stroke(tab, [foot - vec2(0, 5)], 0s)
+      expect tab.value(jar_list) == "jar_{k + 1}"
+    }
   }
 }
 

@@ -1,12 +1,24 @@
 // What the page says about the world.
-import ./collection { Collection }
+import fields
+import ./collection { Collection, Name }
+import ./rules/jar { Jar }
 import ./rules/room
 import ./rules/species { Species }
 import ./rules/tally { Tally }
 import ./world { World }
 
-// `plants` has a count for each species.
-pub data Report { clock: Text, status: Text, water: Tally, glass: Text, plants: List<Int> }
+// `plants` has a count for each species. Only `jars` tells of those that aren't picked.
+pub data Report {
+  clock: Text,
+  status: Text,
+  water: Tally,
+  glass: Text,
+  plants: List<Int>,
+  jars: List<Summary>,
+}
+
+pub data Summary { name: Text, water: Text, lid: Text, moss: Int, ferns: Int, mushrooms: Int }
+pub Summary is fields.Fields
 
 pub fn Report.new(world: World) -> Report {
   degrees = world.jar().heat.panes
@@ -16,6 +28,18 @@ pub fn Report.new(world: World) -> Report {
     water: Tally(world.jar().water),
     glass: "{(degrees.min() else 0).to_fixed(0)} to {(degrees.max() else 0).to_fixed(0)} °C",
     plants: Species.all.map(kind => world.jar().garden.count(kind)),
+    jars: world.jars.names().map(name => summary(name, world.jars.named(name).jar)),
+  }
+}
+
+fn summary(name: Name, jar: Jar) -> Summary {
+  Summary {
+    name: name.label,
+    water: milliliters(Tally(jar.water).total),
+    lid: if jar.water.is_shut { "Sealed" } else { "Open" },
+    moss: jar.garden.count(:moss),
+    ferns: jar.garden.count(:fern),
+    mushrooms: jar.garden.count(:mushroom),
   }
 }
 

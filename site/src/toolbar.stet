@@ -1,5 +1,6 @@
 // The controls along the bottom of the window.
 import icons { Drawing, Icon }
+import ./comparison { Comparison }
 import ./keeper
 import ./rules/shapes { Shape }
 import ./session
@@ -25,6 +26,7 @@ pub view Toolbar() {
   live is_fast = keeper.world.is_fast
 
   <footer class="toolbar">
+    if @shows_room { <Comparison/> }
     <p class="hint">
       <span>
         if @shows_climate and @tool == :hand {

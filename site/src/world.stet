@@ -67,6 +67,11 @@ fn World.in_room(self, at: Vec2) -> Vec2 { @view().top_left + at * @view().size 
 
 fn World.in_jar(self, at: Vec2) -> Vec2 { @carriage().stance().to_jar(@in_room(at)) }
 
+pub fn World.foot_in_window(self, name: Name) -> Vec2? {
+  foot = try @jars.slots[Int(name)]?.carriage.stance().foot
+  (foot - @view().top_left) / @view().size
+}
+
 fn World.jar_at(self, at: Vec2) -> Name? {
   @jars.back_to_front().last_where(name => @jars.named(name).contains(@in_room(at)))
 }

@@ -75,6 +75,25 @@ pub spec fn Collection.keeps_seals(self, before: Collection) -> Bool {
   }
 }
 
+// Nothing inside any jar has changed, and none has come or gone, apart from the one that's `but`.
+pub spec fn Collection.has_jars_of(self, before: Collection, but: Name?) -> Bool {
+  every name: Name {
+    name == but or identical(@jar_named(name), before.jar_named(name))
+  }
+}
+
+pub spec fn Collection.jar_named(self, name: Name) -> Jar? { @slots[Int(name)]?.jar }
+
+spec fn Collection.perch_of(self, name: Name) -> Perch? { @slots[Int(name)]?.carriage.place.perch }
+
+spec fn Collection.is_free(self, perch: Perch) -> Bool {
+  every name: Name { @perch_of(name) != perch }
+}
+
+spec fn Collection.is_first_free(self, perch: Perch) -> Bool {
+  @is_free(perch) and every other: Perch { Int(other) >= Int(perch) or not @is_free(other) }
+}
+
 // ## The picked jar
 
 pub fn Collection.resident(self) -> read Resident { @named(@picked) }
@@ -93,6 +112,15 @@ pub fn Collection.let_go(edit self) { @put_in(@resident().carriage.landing()) }
 
 // Any jar that's there glides to the spot that this one leaves.
 pub fn Collection.put_in(edit self, place: Place) {
+  claim @has_jars_of(old self, but: none)
+    and @picked == old @picked
+    and @perch_of(@picked) == place.perch
+  claim every name: Name {
+    spec was = (old self).perch_of(name)
+    name == @picked
+      or @perch_of(name) == (if was == place.perch { (old self).perch_of(@picked) } else { was })
+  }
+
   left = @resident().carriage.place
   if @standing_on(place.perch) is some(name) and edit @slots[Int(name)] is some(other) {
     other.carriage.send_to(left)
@@ -121,6 +149,8 @@ fn Collection.standing_on(self, perch: Perch) -> Name? {
 }
 
 fn Collection.free_place(self) -> Place {
+  claim @is_first_free(result.perch)
+
   perch = Perch.all.first_where(perch => @standing_on(perch) is none)
   Place.usual(perch else panic("there's a perch for each name"))
 }
@@ -131,9 +161,25 @@ pub fn Collection.pick(edit self, name: Name) {
 }
 
 pub fn Collection.step(edit self, hours: [Hour]) {
+  claim @respects_lids(old self) and @keeps_seals(old self)
+  claim every k in 0..most_jars {
+    @slots[k]?.jar.water.is_shut == (old @slots)[k]?.jar.water.is_shut
+  }
+
+  // Each jar goes just as it would alone, whether or not it's picked.
+  claim every k in 0..most_jars {
+    if alone((old @slots)[k], hours) returns later { identical(@slots[k], later) }
+  }
+
   for edit slot in @slots {
     if edit slot is some(resident) { resident.step(hours) }
   }
+}
+
+fn alone(take slot: Resident?, hours: [Hour]) -> Resident? {
+  var resident = try slot
+  resident.step(hours)
+  resident
 }
 
 // ## What Undo takes back
@@ -155,6 +201,19 @@ pub fn Collection.make(edit self, change: Change) {
     and identical(@steps, old @steps + [last])
     and identical(last.before, (old @slots)[Int(last.name)])
     and last.picked == old @picked
+    and @has_jars_of(old self, but: last.name)
+    and last.name == (if change is :new_jar | :duplicate { @picked } else { old @picked })
+  claim if change is :new_jar | :duplicate {
+    not (old self).has(@picked)
+      and (every name: Name { Int(name) >= Int(@picked) or (old self).has(name) })
+      and (old self).is_first_free(@resident().carriage.place.perch)
+  }
+
+  claim if change is :duplicate { identical(@jar(), (old self).jar()) }
+  claim if change is :remove {
+    not @has(old @picked) and every name: Name { Int(name) >= Int(@picked) or not @has(name) }
+  }
+
   claim if change is :new_vessel(_) | :new_jar {
     @jar().water.total == 0 and not @jar().water.is_shut
   }
@@ -178,6 +237,8 @@ fn Collection.replace(edit self, take jar: Jar) {
 }
 
 fn Collection.add(edit self, take resident: Resident) {
+  proved require @is_free(resident.carriage.place.perch)
+
   name = Name.all.first_where(name => not @has(name)) else panic("a name is free")
   @record(name)
   (@slots[Int(name)], @picked) = (resident, name)
@@ -194,7 +255,8 @@ pub fn Collection.undo(edit self) {
   require not @steps.is_empty()
   claim (old @steps).last() is some(last)
     and identical(@steps + [last], old @steps)
-    and identical(@slots[Int(last.name)]?.jar, last.before?.jar)
+    and identical(@jar_named(last.name), last.before?.jar)
+    and @has_jars_of(old self, but: last.name)
     and @picked == last.picked
 
   step = @steps.pop() else panic("there's a step")
@@ -208,7 +270,7 @@ pub fn Collection.undo(edit self) {
   }
 
   // Steps are undone newest first, so the room has the names that it had before this one.
-  if not @has(step.picked) { panic("the jar that was picked is in the room") }
+  if @slots[Int(step.picked)] is none { panic("the jar that was picked is in the room") }
   @picked = step.picked
 }
 
@@ -216,8 +278,24 @@ pub fn Collection.forget_steps(edit self) { @steps.clear() }
 
 // The room as it would be if any carried jar were let go, and every step were undone.
 pub fn Collection.undone(self) -> Collection {
+  claim every name: Name { identical(result.jar_named(name), @earliest(name)) }
+
   var jars = self
   jars.let_go()
-  while not jars.steps.is_empty() { jars.undo() }
+  while not jars.steps.is_empty() {
+    invariant every name: Name { identical(jars.earliest(name), @earliest(name)) }
+
+    jars.undo()
+  }
+
   jars
+}
+
+// The jar that had this name before any of the steps.
+pub spec fn Collection.earliest(self, name: Name) -> Jar? {
+  if @steps.first_where(step => step.name == name) is some(step) {
+    step.before?.jar
+  } else {
+    @jar_named(name)
+  }
 }

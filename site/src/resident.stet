@@ -1,7 +1,7 @@
 // A jar as it lives in the room. It knows nothing of any other jar.
 import shading { Vec2, mix }
 import ./carriage { Carriage, Place }
-import ./rules/jar { Jar }
+import ./rules/jar { Jar, is_sealed_with }
 import ./rules/room { Hour }
 
 // `lift` is how far the lid is raised.
@@ -26,6 +26,10 @@ pub fn Resident.contains(self, at: Vec2) -> Bool {
 
 // Moves on by a sixtieth of a second, in which the weather takes a step for each of `hours`.
 pub fn Resident.step(edit self, hours: [Hour]) {
+  claim @jar.respects_lid(old @jar) and is_sealed_with(@jar.water, old @jar.water)
+  claim @jar.water.is_shut == old @jar.water.is_shut
+  claim @carriage.place.perch == old @carriage.place.perch
+
   @carriage.step()
   @lift = mix(@lift, resting_lift(@jar), 0.15)
   for hour in hours { @jar.step(@carriage.stance(), hour, lift: @lift) }

@@ -35,6 +35,9 @@ pub type World {
   claim every pub method except [make, undo, load, run, step, start_press] {
     @jars.keeps_seals(old @jars)
   }
+  claim every pub method except [make, undo, load, step] {
+    @jars.has_jars_of(old @jars, but: old @jars.picked)
+  }
   claim every pub method except [make, undo, load, forget_steps] {
     identical(@jars.steps, old @jars.steps)
   }
@@ -105,6 +108,7 @@ fn World.pick(edit self, name: Name) {
 // Returns false if the press is in the jar, and there's no room there for the stone that it'd drop.
 pub fn World.start_press(edit self, at: Vec2) -> Bool {
   claim reaches_inside(old @tool) or @jars.keeps_seals(old @jars)
+  claim @tool != :hand or @jars.has_jars_of(old @jars, but: none)
   claim result or (@tool == :stone and identical(@jar().water, old @jar().water))
 
   @cancel_press()
@@ -135,12 +139,16 @@ pub fn World.end_press(edit self) -> List<Vec2>? {
 }
 
 pub fn World.cancel_press(edit self) {
+  claim @jars.has_jars_of(old @jars, but: none) and @jars.picked == old @jars.picked
+
   (@press, @sketch) = (none, [])
   @jars.let_go()
 }
 
 fn World.use_tool(edit self) {
-  claim @jars.respects_lids(old @jars)
+  claim @jars.respects_lids(old @jars) and @jars.has_jars_of(old @jars, but: old @jars.picked)
+  claim if @tool is :hand | :stone { @jars.has_jars_of(old @jars, but: none) }
+  claim @jars.picked == old @jars.picked
   claim (old @press is not none and reaches_inside(old @tool)) or @jars.keeps_seals(old @jars)
 
   press = @press else return
@@ -175,7 +183,7 @@ pub fn World.run(edit self, command: Command) -> Bool {
   claim match command {
     :pour => if result { not @jar().water.is_shut } else { identical(@jar(), old @jar()) }
     :open_or_seal => result and @jar().water.is_shut != old @jar().water.is_shut
-    else => result and identical(@jar(), old @jar())
+    else => result and @jars.has_jars_of(old @jars, but: none)
   }
 
   match command {
@@ -206,6 +214,13 @@ table tool_after(change: Change) -> Tool {
 
 pub fn World.make(edit self, change: Change) {
   require @jars.allows(change)
+  claim @jars.steps.last() is some(last)
+    and identical(@jars.steps, old @jars.steps + [last])
+    and identical(last.before?.jar, (old @jars).jar_named(last.name))
+    and @jars.has_jars_of(old @jars, but: last.name)
+  claim if change is :new_vessel(_) | :new_jar {
+    @jar().water.total == 0 and not @jar().water.is_shut
+  }
 
   @choose(tool_after(change))
   @jars.make(change)
@@ -213,6 +228,10 @@ pub fn World.make(edit self, change: Change) {
 
 pub fn World.undo(edit self) {
   require not @jars.steps.is_empty()
+  claim (old @jars.steps).last() is some(last)
+    and identical(@jars.steps + [last], old @jars.steps)
+    and identical(@jars.jar_named(last.name), last.before?.jar)
+    and @jars.has_jars_of(old @jars, but: last.name)
 
   @choose(:hand)
   @jars.undo()
@@ -253,10 +272,7 @@ pub proof fn keeps_its_water(world: World, next_visit: World, name: Name) {
   claim if world.to_text() is some(text) {
     if after_loading(next_visit, text) returns loaded {
       loaded is some(later)
-        and identical(
-          later.jars.slots[Int(name)]?.jar.water,
-          world.jars.undone().slots[Int(name)]?.jar.water,
-        )
+        and identical(later.jars.jar_named(name)?.water, world.jars.earliest(name)?.water)
     }
   }
 }

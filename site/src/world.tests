@@ -388,6 +388,39 @@ test "a jar that's carried past another moves nothing, and one that's put in its
   expect (foot_of(world, :jar_2) - vec2(60, 162)).length() < 0.1
 }
 
+// Jar 2 is in the hand, over the sill, where Jar 1 stands.
+fn carrying_over_sill() -> World {
+  var world = with_copies(1)
+  run_for(edit world, 60)
+  _ = world.start_press(vec2(0.5, 0.5))
+  world.drag(vec2(0.6, 0.5))
+  run_for(edit world, 60)
+  world.drag(in_window(world, vec2(60, 140)))
+  run_for(edit world, 5)
+  world
+}
+
+fn perches(world: World) -> List<Perch> {
+  world.jars.names().map(name => world.jars.named(name).carriage.place.perch)
+}
+
+test "a second hand that picks, copies or removes makes the first let go, and Place does nothing" {
+  var world = carrying_over_sill()
+  expect world.run(:send_to(:shelf)) and perches(world) == [:sill, :desk]
+  change = each(none, some(Change.duplicate), some(Change.remove))
+  if change is some(made) { world.make(made) } else { expect world.run(:pick(:jar_1)) }
+
+  // The first hand is still down, and no longer carries anything.
+  world.drag(in_window(world, vec2(390, 50)))
+  run_for(edit world, 5)
+  _ = world.end_press()
+  expect perches(world) == match change {
+    none => [:desk, :sill]
+    some(:remove) => [:desk]
+    else => [:desk, :sill, :shelf]
+  }
+}
+
 // Two jars in Room view, with Jar 2 picked, and where the other is in the window.
 fn looking_at_two() -> (World, Vec2) {
   var world = with_copies(1)
@@ -420,7 +453,7 @@ test "a drag that picks a jar goes on to carry it" {
   world.drag(in_window(world, vec2(390, 50)))
   run_for(edit world, 5)
   _ = world.end_press()
-  expect Name.all[..2].map(name => world.jars.named(name).carriage.place.perch) == [:shelf, :desk]
+  expect perches(world) == [:shelf, :desk]
 }
 
 test "no other tool picks a jar, or touches one that isn't picked" {
@@ -457,13 +490,6 @@ test "on day 6, the first of four jars is just as it would be alone, and the she
 }
 
 test "a jar that's carried over another's place comes back there, and the other in its own" {
-  var world = with_copies(1)
-  run_for(edit world, 60)
-  _ = world.start_press(vec2(0.5, 0.5))
-  world.drag(vec2(0.6, 0.5))
-  run_for(edit world, 60)
-  world.drag(in_window(world, vec2(60, 140)))
-  run_for(edit world, 5)
-  later = reloaded(world)
+  later = reloaded(carrying_over_sill())
   expect foot_of(later, :jar_1) == vec2(275, 184) and later.carriage().place.perch == :sill
 }

@@ -12,8 +12,8 @@ The room holds one to four jars, one in each place, and they share one clock. On
 
 - **New jar** adds an empty one, and **Copy** an exact copy of the picked one. Either takes the first free place and the lowest free name. **Remove** takes the picked jar away, unless it's the only one.
 - Pick a jar from the **Jar** list, or press on it with Carry.
-- Put a jar in a place that's taken, and the other glides to the spot that yours left. A carried jar keeps its own place until it's let go.
-- **Room** shows every jar, with a table that compares them.
+- Put a jar in a place that's taken, and the other glides to the spot that yours left. A carried jar keeps its own place until it's let go, and Place does nothing meanwhile. Picking another jar, or any step that Undo covers, lets go of it.
+- **Room** shows every jar, with its name under it and a table that compares them. On an upright phone that's 640 pixels high or less, the table takes the place of the label's figures.
 
 New jar, Copy, Remove and a new vessel each offer **Undo** for ten seconds. It takes those steps back one at a time, and picks the jar that was picked before each. Whatever has happened to the other jars stays. A removed jar returns as it was, to its place, or to the first free one if that's taken. **Planted**, beside the ready-made vessels, gives the jar of a first visit where the present one stands.
 
@@ -30,18 +30,22 @@ The page saves the room in the browser, and opens on it. All of each jar comes b
 ## Its limits
 
 - Of two tabs in view, the last to save wins, whole.
-- A saved jar that can't be read is written over. A browser that's killed, and not closed, may lose its last minute of saves.
+- A saved room that can't be read is written over, and a tab that still has the one-jar page open can't read one. A browser that's killed, and not closed, may lose its last minute of saves.
 - Nothing grows under a ledge that holds soil or a stone. Only the highest ground in a plot counts, so the plants beneath it die, and that patch stays bare.
 - A shut lid can be pulled into a flood, which packs the water in tighter.
 - Hanging beads don't dry up, even in an open jar.
 
 ## The rules that it keeps
 
-**While the lid is shut, the water in air, glass, soil and plants adds up to the same number.** This is proved of every step, press and command that the page can give the world (`world.stet`), and of every public method of a jar (`jar.stet`), including any that's added later. If the lid is shut afterward, there's as much water, soil and gravel as before, there are as many stones, and no tool has sown anything. It's also proved that a shut lid only opens for Open, Water, or a press with a tool that reaches inside. The label's four rounded figures are each proved to be within 0.1 ml of its part, and to add up to the total (`tally.stet`).
+**While the lid is shut, the water in air, glass, soil and plants adds up to the same number.** This is proved of every jar in the room, for every step, press and command that the page can give the world (`world.stet`), and of every public method of a jar (`jar.stet`), including any that's added later. If the lid is shut afterward, there's as much water, soil and gravel as before, there are as many stones, and no tool has sown anything. It's also proved that a shut lid only opens for Open, Water, or a press with a tool that reaches inside. The label's four rounded figures are each proved to be within 0.1 ml of its part, and to add up to the total (`tally.stet`).
 
-**Nothing replaces the jar but a new vessel, Undo, or loading the saved one,** which are the exceptions to that rule. The compiler checks that only the action that offers Undo does the first two, that one function does the third, that no handler or task makes a second world (`app.stet`), and that no file but `keeper.stet` assigns to the world. It's only tested that this file doesn't put the first world back, and that each button gives the right command. Undo is proved to bring back the jar that was last replaced.
+**Jars never affect each other's insides.** It's proved that no tool, press or command changes anything inside a jar that isn't picked, that picking or moving a jar changes nothing inside any, and that when the jars take a step, each ends up exactly as it would by itself (`world.stet`, `collection.stet`). It's only tested that they're given the same hours as a lone jar would be: against a plain model, and over five days.
 
-**A sealed jar comes back sealed, with exactly the water that it had.** It's proved that any text which a world writes is taken up again, with the same water in the same places. So are the vessel, ground, plants, heat, wind, pour, place and time that were written (`world.stet`, `saving.stet`). A jar is checked before each save, and one that wouldn't be read back isn't written. It's only tested that every jar which play can make passes that check, when the page saves and loads, and what its tabs do.
+**The room has one to four jars, and never two in one place.** That's proved of every room, loaded or not, and so is that one of them is picked (`collection.stet`). It's proved that a jar which is put in a taken place swaps with the other and moves no third, that a new jar or a copy takes the lowest free name and the first free place, that a copy's insides are exact, and that Remove picks the lowest one left. It's only tested when those are refused, which way a copy faces, that each jar glides to its place and is drawn there, and that the table's figures are its own.
+
+**Only a new vessel, Remove, Undo or loading takes away or replaces a jar.** Those, with New jar and Copy, are the exceptions to the rule about the lid. The compiler checks that only the action that offers Undo does any but loading, that one function does that, that no handler or task makes a second world (`app.stet`), and that no file but `keeper.stet` assigns to the world. It's only tested that this file doesn't put the first world back, and that each button gives the right command. Each step is proved to change one jar at most. Undo is proved to bring back just what the last step replaced or removed, or to take away what it added, to leave the other jars' insides alone, and to pick the jar that was picked before. That this jar is still in the room is checked on every call. Where a removed jar comes back is only tested.
+
+**A sealed jar comes back sealed, with exactly the water that it had.** It's proved that any text which a world writes is taken up again, and that each name then has the same water in the same places as it did, or as it did before the first step that Undo could take back for it. So are the vessels, ground, plants, heat, wind, pours, places, pick and time that were written (`world.stet`, `saving.stet`). A room is checked before each save, and one that wouldn't be read back isn't written. It's only tested that every room which play can make passes that check, that the places and the pick which are written are those that Undo would leave, that an older save opens as Jar 1, when the page saves and loads, and what its tabs do.
 
 **A saved jar that breaks a rule is never loaded.** The rules that are proved of every jar, such as that its water adds up and none is in a cell outside the glass, are proved of a loaded one too. A text that's refused is proved to leave the world as it was. The other rules are checked on every load, such as that stones are between the walls and drips within a cell of the inside (`SavedJar.is_sound`). It's only tested, by editing saved texts, that those checks are enough to keep the page from stopping.
 
@@ -61,9 +65,9 @@ It's proved that a bead only stops where no pane beside it is lower, that the li
 
 The rest is only tested: that the side by the window gets the rain, that mushrooms come up under a dip in the lid, that the lid comes to the hand, and that a scribble makes a sound vessel whose walls are where they were drawn. No wall comes within five cells of the middle, so a neck that's drawn to one side is widened to there. One test plants a drawn vessel, digs it, pulls its lid, gives it any strokes and commands, and then leaves it for a day on any perch (`world.tests`). The proofs are about calls that return, so it's only tested that nothing panics.
 
-**From close up, the label covers none of the jar.** The jar moves aside, or shrinks, by as little as will clear it. That's tested in 32 sizes of window, from 320 by 568 up.
+**Neither the label nor the hint covers the picked jar, or in Room view any jar.** The picture moves aside, or shrinks, by as little as will clear them. That's tested from close up in 32 sizes of window, and in Room view in six, from 320 by 568 and 667 by 360 up. In those six, it's also tested that every control is whole on screen, with no toast over it.
 
-No claim covers the picture. Page tests run the shaders on a software GPU, and read the label. They look for the glass, ground, stones, vapor, dew, beads, drips, spray, pond, spores, each kind of plant, the climate view and the guide lines. They also use every tool from the keyboard, and check that the controls don't cover the label. `slow/plant_mistakes.py` plants 35 mistakes in the page, one at a time, and checks that those tests or the compiler catch each. The page hasn't been run on a real GPU.
+No claim covers the picture. Page tests run the shaders on a software GPU, and read the label. They look for the glass, ground, stones, vapor, dew, beads, drips, spray, pond, spores, each kind of plant, the climate view, the guide lines and each of four jars. They also use every tool from the keyboard, and check that the controls don't cover the label. `slow/plant_mistakes.py` plants 45 mistakes in the page, one at a time, and checks that those tests or the compiler catch each. The page hasn't been run on a real GPU.
 
 ## The code
 
@@ -71,8 +75,9 @@ It's all in `site/src`.
 
 - `rules/` is the jar and its room, on the CPU. Start with `jar.stet`.
 - `draw/` has the shaders. Start with `painter.stet`. There are no images, since each shape is cut out of a quad.
-- `world.stet` joins the jar to presses, the commands and the camera, `keeper.stet` holds it and saves it, in the form that `saving.stet` gives, `session.stet` runs the page, and `app.stet`, `toolbar.stet` and `label.stet` are its views.
+- `resident.stet` is one jar with its carriage, and `collection.stet` is all of them, with the pick and Undo.
+- `world.stet` joins those to presses, the commands and the camera, `keeper.stet` holds it and saves it, in the form that `saving.stet` gives, `session.stet` runs the page, and `app.stet`, `toolbar.stet`, `label.stet` and `comparison.stet` are its views.
 
-The page uses Stet's look, icons and toasts. It leaves out tooltips, since each button has a word and the tool's hint is always shown; shortcuts, since every command is one visible button; and dialog, since a new jar offers Undo in place of a question. It saves with `Storage` and not `storage.slot`, since a slot follows every other tab's saves as they're made.
+The page uses Stet's look, icons, toasts and data_table. It leaves out tooltips, since each button has a word and the tool's hint is always shown; shortcuts, since every command is one visible button; dialog, since a new jar offers Undo in place of a question; and extra/undo, since it puts back a whole value, and the other jars have to stay as they are. It saves with `Storage` and not `storage.slot`, since a slot follows every other tab's saves as they're made.
 
 `saved/` records the saved types. After changing one, run `stet accept`.

@@ -1,7 +1,7 @@
 #!/usr/bin/env python3
 """Plants one mistake at a time in a copy of the page, and checks that it's caught.
 
-Run it from the project's top, when the page tests pass. It takes about five minutes. Give it words
+Run it from the project's top, when the page tests pass. It takes about ten minutes. Give it words
 to plant only the mistakes whose names have one of them.
 """
 import shutil
@@ -35,8 +35,8 @@ MISTAKES = [
     ("no spores", "draw/painter", *without("spores"), "sowing"),
     ("no gusts", "draw/painter", *without("climate.gusts(jar, stage.time)"), "climate view"),
     ("no furniture", "draw/painter", "of(furniture.all)", "of(furniture.all[..1])", "first screen"),
-    ("no fading", "draw/painter", "with_alpha(0.92)", "with_alpha(0)", "glowing line"),
-    ("lid stays on", "draw/painter", "lift: world.lift", "lift: 0", "sowing"),
+    ("no fading", "draw/painter", "opaque() * 0.92", "opaque() * 0", "glowing line"),
+    ("lid stays on", "draw/painter", "lift: resident.lift", "lift: 0", "sowing"),
     ("spores all gold", "draw/motes", "{ foxfire }", "{ foxfire * 0 + rgb(1, 1, 0) }", "sowing"),
     ("no beads", "draw/drops", "if weight > 0 { found", "if weight > 9_000_000 { found", "dew mists"),
     ("no drips", "draw/drops", "if weight > 0 {\n", "if weight > 9_000_000 {\n", "drawn vessel"),
@@ -48,16 +48,26 @@ MISTAKES = [
     ("no perch glows", "draw/guides", "{ 0.8 }", "{ 0.12 }", "is carried"),
     ("wrong figure", "label", "(@water.glass)", "(@water.plants)", "label's figures"),
     ("wrong census", "label", "plants[Int(kind)]", "plants[2 - Int(kind)]", "mossy hill"),
-    ("no undo", "keeper", "@world.bring_back()", "@world.forget_earlier()", "drawn vessel"),
+    ("no undo", "keeper", "@world.undo()", "@world.forget_steps()", "drawn vessel"),
     ("no refusal", "session", "if not keeper.run(command)", "if keeper.run(command)", "full jar"),
     ("full jar lost", "session", 'any more.") }', 'any more."); keeper.world = keeper.world }', None),
     ("second world", "keeper", "@world.drag(to)", "@world = World()", None),
     ("first world again", "keeper", "@world.cancel_press()", "@world = first_world()", "replaces the jar"),
     ("no stone refusal", "session", "if not keeper.start_press", "if keeper.start_press", "no room"),
-    ("no margins", "keeper", "margins = margins", "margins = Margins { top: margins.top }", "840 by 490"),
+    ("no margins", "keeper", "(aspect, margins)", "(aspect, Margins { ..margins, right: 0 })", "840 by 490"),
     ("press not saved", "keeper", "  save()\n  sketch", "  sketch", "as soon as it ends"),
     ("watching not saved", "session", "between_saves = 3.0", "between_saves = 60.0", "closed for an hour"),
     ("always warns", "keeper", "@has_warned = true", "@has_warned = false", "storage is full"),
+    ("hint on the jar", "keeper", "(aspect, margins)", "(aspect, Margins { ..margins, bottom: 0 })", "840 by 490"),
+    ("table on the jars", "session", '".toolbar"', '".hint"', "in Room view, four"),
+    ("one jar drawn", "draw/painter", "back_to_front()", "names()[..1]", "Room view draws"),
+    ("one climate", "draw/painter", "if world.shows_climate", "if world.shows_climate and k == 0", "Room view draws"),
+    ("wrong column", "report", "count(:fern)", "count(:moss)", "Room view gives"),
+    ("wrong jar's row", "report", "world.jars.named(name).jar", "world.jar()", "Room view gives"),
+    ("wrong mark", "comparison", "jar.name == @picked.label", "jar.name != @picked.label", "Room view gives"),
+    ("stale label", "session", "keeper.world.jars.picked, ", "", "Room view gives"),
+    ("copy is empty", "label", "make(:duplicate)", "make(:new_jar)", "three copies"),
+    ("removed for good", "keeper", "  make_with_undo(change)\n", "  @world.make(change)\n", None),
 ]
 
 

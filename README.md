@@ -39,11 +39,11 @@ The page saves the room in the browser, and opens on it. All of each jar comes b
 
 **While the lid is shut, the water in air, glass, soil and plants adds up to the same number.** This is proved of every jar in the room, for every step, press and command that the page can give the world (`world.stet`), and of every public method of a jar (`jar.stet`), including any that's added later. If the lid is shut afterward, there's as much water, soil and gravel as before, there are as many stones, and no tool has sown anything. It's also proved that a shut lid only opens for Open, Water, or a press with a tool that reaches inside. The label's four rounded figures are each proved to be within 0.1 ml of its part, and to add up to the total (`tally.stet`).
 
-**Jars never affect each other's insides.** It's proved that no tool, press or command changes anything inside a jar that isn't picked, that picking or moving a jar changes nothing inside any, and that when the jars take a step, each ends up exactly as it would by itself (`world.stet`, `collection.stet`). It's only tested that they're given the same hours as a lone jar would be: against a plain model, and over five days.
+**Jars never affect each other's insides.** It's proved that no tool, press or command changes anything inside a jar that isn't picked, that the Jar list and Place change nothing inside any, and that when the jars take a step, each ends up exactly as it would by itself (`world.stet`, `collection.stet`). It's only tested that they're given the same hours as a lone jar would be: against a plain model, and over five days. So is that a press which picks or carries a jar doesn't shake its dew.
 
 **The room has one to four jars, and never two in one place.** That's proved of every room, loaded or not, and so is that one of them is picked (`collection.stet`). It's proved that a jar which is put in a taken place swaps with the other and moves no third, that a new jar or a copy takes the lowest free name and the first free place, that a copy's insides are exact, and that Remove picks the lowest one left. It's only tested when those are refused, which way a copy faces, that each jar glides to its place and is drawn there, and that the table's figures are its own.
 
-**Only a new vessel, Remove, Undo or loading takes away or replaces a jar.** Those, with New jar and Copy, are the exceptions to the rule about the lid. The compiler checks that only the action that offers Undo does any but loading, that one function does that, that no handler or task makes a second world (`app.stet`), and that no file but `keeper.stet` assigns to the world. It's only tested that this file doesn't put the first world back, and that each button gives the right command. Each step is proved to change one jar at most. Undo is proved to bring back just what the last step replaced or removed, or to take away what it added, to leave the other jars' insides alone, and to pick the jar that was picked before. That this jar is still in the room is checked on every call. Where a removed jar comes back is only tested.
+**Only a new vessel, Remove, Undo or loading takes away or replaces a jar.** Those, with New jar and Copy, are the exceptions to the rule about the lid. The compiler checks that only the action that offers Undo does any but loading, that one function does that, that no handler or task makes a second world (`app.stet`), and that no file but `keeper.stet` assigns to the world. It's only tested that this file doesn't put the first world back, and that each button gives the right command. Each step is proved to leave the insides of all jars but one as they were. Undo is proved to bring back just what the last step replaced or removed, or to take away what it added, to leave the other jars' insides alone, and to pick the jar that was picked before. That this jar is still in the room is checked on every call. Where a removed jar comes back is only tested.
 
 **A sealed jar comes back sealed, with exactly the water that it had.** It's proved that any text which a world writes is taken up again, and that each name then has the same water in the same places as it did, or as it did before the first step that Undo could take back for it. So are the vessels, ground, plants, heat, wind, pours, places, pick and time that were written (`world.stet`, `saving.stet`). A room is checked before each save, and one that wouldn't be read back isn't written. It's only tested that every room which play can make passes that check, that the places and the pick which are written are those that Undo would leave, that an older save opens as Jar 1, when the page saves and loads, and what its tabs do.
 

@@ -5,8 +5,16 @@ A sealed terrarium that waters itself, though rarely evenly. Warm soil gives up 
 - **Carry** the jar to the cold window, the lamp, the stove or the dark shelf, where the mushrooms glow. **Turn** it, and the other side gets the rain. Tap it to shake down the dew.
 - Pull the **lid** into a funnel, and it drips there.
 - Draw your own **glass**, fill it with **gravel**, **soil** and **stones**, add a measure of **water**, and **seal** it. Plants come up by themselves, or you can **sow** them. More water makes a swamp, and then a pond.
+- **Mist** sprays in just 10 ml more, and seals the jar again if it was sealed.
 - **Climate** shows the air's warmth and wind, and what each part of the soil would suit. **Faster** runs at six times the speed.
 - With a keyboard, Tab to the picture, move the ring with the arrow keys, and hold Space to press there.
+
+A mist is in the jar within a second, or sooner with Faster, and its last specks then settle. The tool and the view stay as they were, and there's no Undo.
+
+- Presses add up, with each other and with a measure that's pouring, and none waits for another. The label says "Misting…" where it would say "Pouring…", unless a measure is pouring too.
+- A sealed jar's lid lifts for the mist, and nothing escapes meanwhile, so it gains exactly 10 ml. If Water or a tool reaches inside before the mist is over, the lid stays open.
+- Mist is refused just when Water would be. Both count the measures and the mist that have yet to go in.
+- As with a pour, Seal stops a mist, and a copy gets the rest of it too. It goes on while another jar is picked, after a reload, and when Undo brings its jar back.
 
 The room holds one to four jars, one in each place, and they share one clock. One of them is always picked, and the label, the close-up and the tools concern it alone.
 

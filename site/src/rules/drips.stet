@@ -15,7 +15,8 @@ const top_speed: F32 = 0.9
 pub const splash_steps = 30
 
 // One that's from a raised lid is still `above` its place in the vessel, and falls that far first.
-pub data Drip { at: Vec2 = Vec2.zero(), speed: F32 = 0, above: F32 = 0 }
+// One that `is_mist` stands for a puff of fine specks, and makes no splash.
+pub data Drip { at: Vec2 = Vec2.zero(), speed: F32 = 0, above: F32 = 0, is_mist: Bool = false }
 pub data Splash { at: Vec2, age: Int = 0 }
 
 pub type Drips {
@@ -59,6 +60,13 @@ pub fn Drips.launch(edit self, at: Vec2, above: F32 = 0) -> DripId {
   @latest
 }
 
+// The same for a puff of mist, which is sprayed down at full speed.
+pub fn Drips.puff(edit self, at: Vec2) -> DripId {
+  id = @launch(at)
+  @all[id] = Drip { at, speed: top_speed, is_mist: true }
+  id
+}
+
 pub fn Drips.step(edit self, glass: Glass, ground: Ground, edit water: Water) {
   proved require ground.reaches(glass)
   claim if ground.encloses(old water) { ground.encloses(water) }
@@ -88,7 +96,7 @@ fn Drips.fall(edit self, id: DripId, glass: Glass, ground: Ground, edit water: W
   is_on_floor = to / grid.columns == grid.floor_row
   if ground.fills[from] != :outside and (ground.fills[to] != :outside or is_on_floor) {
     water.move_all(:drip(id), :soil(from))
-    @splashes.push(Splash { at: drip.at })
+    if not drip.is_mist { @splashes.push(Splash { at: drip.at }) }
     return
   }
 

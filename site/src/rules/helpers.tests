@@ -54,7 +54,7 @@ pub fn has_trapped_vapor(jar: Jar) -> Bool {
 pub fn expect_same_jar(now: Jar, before: Jar) {
   expect now.vessel == before.vessel and now.glass == before.glass
   expect now.ground.fills == before.ground.fills and now.ground.stones == before.ground.stones
-  expect now.water == before.water and now.to_pour == before.to_pour
+  expect now.water == before.water and now.to_pour == before.to_pour and now.mist == before.mist
   expect now.heat == before.heat and now.wind == before.wind
   expect now.beads == before.beads and now.drips == before.drips
   expect now.garden == before.garden and now.spores == before.spores

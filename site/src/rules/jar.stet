@@ -22,6 +22,27 @@ pub const steps_a_second = 60
 
 const poured_drip = 60_000
 
+// A mist is one of these, and a measure is several.
+const spoon = 10 * units_per_ml
+
+const mist_steps = 40
+
+// `left` has yet to go in, and does so over this many `steps`. `will_seal` is true while the lid
+// is only open for the mist.
+pub data Mist {
+  left: Size = 0,
+  steps: Int where 0 <= it <= mist_steps = 0,
+  will_seal: Bool = false,
+}
+
+pub fn Mist.is_on(self) -> Bool { @left > 0 or @will_seal }
+
+fn Mist.is_sound(self, water: Water, to_pour: Size) -> Bool {
+  (@left == 0 or @steps > 0)
+    and not (@is_on() and water.is_shut)
+    and not (@will_seal and to_pour > 0)
+}
+
 // `to_pour` is the part of a measure that hasn't gone in yet.
 pub type Jar {
   pub readonly vessel: Vessel,
@@ -35,6 +56,7 @@ pub type Jar {
   pub readonly garden: Garden,
   pub readonly spores: Spores = Spores(),
   pub readonly to_pour: Size = 0,
+  pub readonly mist: Mist = Mist {},
   rng: random.Rng = random.new(1),
   beat: Int = 0,
 }
@@ -93,6 +115,7 @@ pub data SavedJar {
   garden: Garden,
   spores: Spores,
   to_pour: Size,
+  mist: Mist = Mist {},
 }
 
 pub fn Jar.saved(self) -> SavedJar {
@@ -110,6 +133,7 @@ pub fn Jar.saved(self) -> SavedJar {
     garden: @garden,
     spores: @spores,
     to_pour: @to_pour,
+    mist: @mist,
   }
 }
 
@@ -131,8 +155,9 @@ pub spec fn SavedJar.fits_together(self) -> Bool {
 pub fn SavedJar.is_sound(self) -> Bool {
   if not @vessel.is_sound() { return false }
   space = @fills[@vessel.brim() * columns..].count(fill => fill != :outside) * Fill.air.capacity
-  @water.total <= space - @to_pour
+  @water.total <= space - @to_pour - @mist.left
     and (@to_pour == 0 or not @water.is_shut)
+    and @mist.is_sound(@water, @to_pour)
     and @stones.size <= cell_count
     and @stones.all(stone => stone.is_sound(@vessel))
     and @heat.is_sound()
@@ -148,8 +173,21 @@ pub fn Jar.restore(take saved: SavedJar) -> Jar? {
   claim (result is not none) == (saved.is_sound() and saved.fits_together())
 
   if not saved.is_sound() { return none }
-  SavedJar { vessel, fills, stones, water, heat, wind, beads, drips, garden, spores, to_pour } =
-    take saved
+  SavedJar {
+    vessel,
+    fills,
+    stones,
+    water,
+    heat,
+    wind,
+    beads,
+    drips,
+    garden,
+    spores,
+    to_pour,
+    mist,
+  } = take saved
+
   ground = try Ground.restore(vessel, fills, stones)
   for cell, fill in ground.fills {
     if fill == :outside and (water.vapor[cell] > 0 or water.soil[cell] > 0) { return none }
@@ -172,6 +210,7 @@ pub fn Jar.restore(take saved: SavedJar) -> Jar? {
     garden,
     spores,
     to_pour,
+    mist,
   }
 }
 
@@ -200,8 +239,13 @@ pub fn Jar.step(edit self, stance: Stance, hour: Hour, lift: F32 = 0) {
   if @beat == 0 { vapor.clear_gaps(@glass, @ground, edit @water) }
   if not @water.is_shut {
     @sprinkle()
-    vapor.vent(@glass, edit @water)
-    seepage.spill(@vessel.rim, @glass, @ground, edit @water)
+    @spray()
+
+    // A lid that's only open for a mist lets nothing out, or the jar would gain less than 10 ml.
+    if not @mist.will_seal {
+      vapor.vent(@glass, edit @water)
+      seepage.spill(@vessel.rim, @glass, @ground, edit @water)
+    }
   }
 
   // Plants come last, so that a new one is judged by the moisture that the step leaves.
@@ -259,11 +303,26 @@ fn Jar.sprinkle(edit self) {
 
   for _ in 0..2 {
     if @to_pour == 0 { return }
-    from = @vessel.lid_point(2 + @rng.below(lid_points - 4)) + vec2(F32(@rng.float()) - 0.5, 1)
+    from = anywhere_in_mouth(@vessel, edit @rng)
     amount = min(@to_pour, poured_drip)
     @water.pour(:drip(@drips.launch(from)), amount)
     @to_pour -= amount
   }
+}
+
+// So does a mist. It's one puff at each step, however much there is, so that there are enough
+// drips for it and a measure together.
+fn Jar.spray(edit self) {
+  claim @water.beads == old @water.beads
+
+  if @mist.left == 0 { return }
+  amount = @mist.left / @mist.steps
+  @water.pour(:drip(@drips.puff(anywhere_in_mouth(@vessel, edit @rng))), amount)
+  @mist = Mist { ..@mist, left: @mist.left - amount, steps: @mist.steps - 1 }
+}
+
+fn anywhere_in_mouth(vessel: Vessel, edit rng: random.Rng) -> Vec2 {
+  vessel.lid_point(2 + rng.below(lid_points - 4)) + vec2(F32(rng.float()) - 0.5, 1)
 }
 
 // ## What can be done with the lid shut
@@ -313,7 +372,13 @@ pub fn Jar.set_lid(edit self, is_shut: Bool) {
   claim @water.is_shut == is_shut
 
   @water.set_lid(is_shut)
-  if is_shut { @to_pour = 0 }
+  if is_shut { (@to_pour, @mist) = (0, Mist {}) } else { @mist.will_seal = false }
+}
+
+// How much more would fit under the brim, once all that's on its way has gone in.
+fn Jar.spare(self) -> Int {
+  space = @ground.fills[@ground.brim * columns..].sum(fill => fill.capacity)
+  space - @water.total - @to_pour - @mist.left
 }
 
 // Starts pouring enough to dampen the ground and the air, or as much of that as there's room for.
@@ -323,17 +388,30 @@ pub fn Jar.add_measure(edit self) -> Bool {
 
   // It's only refused within 10 ml of the brim, and it never fills the jar past that.
   spec under_brim = (old @ground).fills[old @ground.brim * columns..].sum(fill => fill.capacity)
-  claim result or old @water.total + old @to_pour > under_brim - 1_000_000
-  claim not result or @water.total + @to_pour <= under_brim
+  claim result or old @water.total + old @to_pour + old @mist.left > under_brim - 1_000_000
+  claim not result or @water.total + @to_pour + @mist.left <= under_brim
 
-  spoon = 10 * units_per_ml
   thirst = @ground.fills.sum(fill => if fill == :air { 6000 } else { fill.holds * 3 / 5 })
-  space = @ground.fills[@ground.brim * columns..].sum(fill => fill.capacity)
-  spare = space - @water.total - @to_pour
+  spare = @spare()
   if spare < spoon { return false }
   @set_lid(false)
   @to_pour += min(thirst.ceil_div(spoon), spare / spoon) * spoon
   true
+}
+
+// Starts a mist of 10 ml, which takes along the rest of any earlier one. Returns false if the jar
+// is full.
+pub fn Jar.add_mist(edit self) -> Bool {
+  if @spare() < spoon { return false }
+  will_seal = @water.is_shut or @mist.will_seal
+  @water.set_lid(false)
+  @mist = Mist { left: @mist.left + spoon, steps: mist_steps, will_seal }
+  true
+}
+
+// It's no part of `step`, so that water never goes in during a call that leaves the lid shut.
+pub fn Jar.seal_after_mist(edit self) {
+  if @mist.will_seal and @mist.left == 0 { @set_lid(true) }
 }
 
 pub fn Jar.add_grains(edit self, at: Vec2, grain: Fill) {

@@ -253,6 +253,104 @@ test "a lid that's pulled down past falling drips doesn't leave them above it" {
   }
 }
 
+// ## Mist
+
+fn take_steps(edit jar: Jar, steps: Int) {
+  for _ in 0..steps {
+    jar.seal_after_mist()
+    jar.step(on_sill, Hour.after(0.0))
+    expect_drips_within_glass(jar.vessel, jar.drips, jar.water)
+  }
+}
+
+test "in any sealed vessel, each mist adds exactly 10 ml, and a second later it's sealed again" (
+  seed: u64,
+) {
+  set_time_limit(120s)
+  var rng = random.new(seed)
+  var jar = filled(any_vessel_and_lid(edit rng), rng.below(8))
+  jar.set_lid(true)
+  presses = 1 + rng.below(4)
+  for _ in 0..presses {
+    take_steps(edit jar, rng.below(60))
+    expect jar.add_mist() and not jar.water.is_shut
+  }
+
+  take_steps(edit jar, 60)
+  expect jar.water.is_shut and jar.water.total == presses * 10 * units_per_ml
+  take_steps(edit jar, 60)
+
+  // Beads may still be dripping from a ledge that caught the mist.
+  for id, weight in jar.water.drips { expect weight == 0 or not jar.drips.all[id].is_mist }
+}
+
+test "none of a sealed jar's vapor escapes while it's misted" {
+  var jar = planted_jar()
+  expect jar.add_mist()
+  take_steps(edit jar, 60)
+  expect jar.water.is_shut and jar.water.total == planted_jar().water.total + 10 * units_per_ml
+}
+
+test "a mist doesn't wait for a measure, and leaves an open jar open" {
+  var jar = Jar.empty(Shape.jar.vessel())
+  expect jar.add_measure() and jar.add_mist()
+  take_steps(edit jar, 60)
+  expect jar.to_pour > 0 and not jar.mist.is_on() and not jar.water.is_shut
+  expect jar.water.total + jar.to_pour == 160 * units_per_ml
+}
+
+test "in the tallest jar, every drip of a long mist and a measure lands before it's used again" {
+  var jar = Jar.empty(Shape.flask.vessel())
+  for _ in 0..20 { jar.pull_lid(vec2(32, 0)) }
+  for _ in 0..3 { expect jar.add_measure() }
+  for _ in 0..10 {
+    expect jar.add_mist()
+    take_steps(edit jar, 20)
+    expect jar.water.drips.all(weight => weight <= poured_drip)
+  }
+}
+
+test "Seal stops a mist, whether the jar was open or sealed" {
+  var jar = planted_jar()
+  jar.set_lid(each(false, true))
+  expect jar.add_mist()
+  take_steps(edit jar, 10)
+  jar.set_lid(true)
+  sealed = jar.water.total
+  jar.set_lid(false)
+  take_steps(edit jar, 60)
+  expect sealed < planted_jar().water.total + 5 * units_per_ml
+  expect jar.water.total <= sealed and not jar.water.is_shut
+}
+
+test "Mist and Water are refused together, and each counts what the other has yet to put in" {
+  var jar = Jar.empty(Shape.flask.vessel())
+  for _ in 0..each(0, 1, 15) { expect jar.add_measure() }
+  var has_room = true
+  while has_room {
+    var watered = copy jar
+    has_room = jar.add_mist()
+    expect watered.add_measure() == has_room
+  }
+
+  // The flask has room for 2358.4 ml under its brim.
+  expect jar.to_pour + jar.mist.left == 2350 * units_per_ml
+  jar = Jar.empty(Shape.flask.vessel())
+  while jar.add_measure() {}
+  expect jar.to_pour == 2350 * units_per_ml and not jar.add_mist() and not jar.mist.is_on()
+}
+
+test "four mists take the first jar to nearly 60 mushrooms by the fifth day, and spare its ferns" {
+  set_time_limit(120s)
+  var jar = planted_jar()
+  for _ in 0..4 { expect jar.add_mist() }
+  take_steps(edit jar, 60)
+  run_for(edit jar, 4 * day, on_sill)
+  expect jar.garden.count(:mushroom) > 50 and jar.garden.count(:fern) > 20
+}
+
+// ## Stones
+
 // Drops a stone in an empty vessel, this far right of its middle and above its floor, and returns
 // it ten seconds later.
 fn dropped_stone(shape: Shape, right: F32, up: F32) -> Stone {
@@ -354,6 +452,8 @@ test "a stone that meets no wall falls straight to the floor" {
   expect lies_on_floor(stone) and stone.at.x == 32
 }
 
+// ## Any deeds
+
 type Spot = Int where -4 <= it < 68
 
 type Deed =
@@ -362,6 +462,7 @@ type Deed =
   | tap
   | shut
   | pour
+  | mist
   | soil(Spot, Spot)
   | stone(Spot, Spot)
   | dig(Spot, Spot)
@@ -380,6 +481,7 @@ test "whatever is done, water stays inside the glass, and is kept while the lid 
       :tap => jar.tap()
       :shut => jar.set_lid(true)
       :pour => _ = jar.add_measure()
+      :mist => _ = jar.add_mist()
       :soil(x, y) => jar.add_grains(vec2(F32(x), F32(y)), :soil)
       :stone(x, y) => _ = jar.add_stone(vec2(F32(x), F32(y)))
       :dig(x, y) => jar.dig(vec2(F32(x), F32(y)))

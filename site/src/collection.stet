@@ -163,7 +163,7 @@ pub fn Collection.pick(edit self, name: Name) {
 pub fn Collection.step(edit self, hours: [Hour]) {
   claim @respects_lids(old self) and @keeps_seals(old self)
   claim every k in 0..most_jars {
-    @slots[k]?.jar.water.is_shut == (old @slots)[k]?.jar.water.is_shut
+    @slots[k]?.jar.water.is_shut == (old @slots)[k]?.jar.is_to_be_shut()
   }
 
   // Each jar goes just as it would alone, whether or not it's picked.

@@ -4,9 +4,18 @@ import ./world { World }
 
 // ## A plain model, written from the rules in README.md
 
-// `number` is from 1 to 4, and `place` is a position in the Place list.
-data Entry { number: Int, place: Int, jar: Jar, is_turned: Bool = false, lift: F32 }
-type Done = added(number: Int, picked: Int) | removed(Entry) | replaced(number: Int, jar: Jar)
+// `number` is from 1 to 4, and `place` is a position in the Place list. `was_sealed` is true if
+// it was a mist that opened the lid, and nothing else has touched it since.
+data Entry {
+  number: Int,
+  place: Int,
+  jar: Jar,
+  is_turned: Bool = false,
+  lift: F32,
+  was_sealed: Bool = false,
+}
+
+type Done = added(number: Int, picked: Int) | removed(Entry) | replaced(Entry)
 data Model { entries: List<Entry>, picked: Int, done: List<Done> = [], seconds: F64 = 0.0 }
 
 fn Model.entry(self, number: Int) -> edit Entry {
@@ -36,8 +45,9 @@ fn Model.remove(edit self) -> Bool {
 }
 
 fn Model.replace(edit self, jar: Jar) -> Bool {
-  @done.push(:replaced(@picked, @entry(@picked).jar))
+  @done.push(:replaced(@entry(@picked)))
   @entry(@picked).jar = jar
+  @entry(@picked).was_sealed = false
   true
 }
 
@@ -56,9 +66,10 @@ fn Model.undo(edit self) {
 
       @picked = entry.number
     }
-    :replaced(number, jar) => {
-      @entry(number).jar = jar
-      @picked = number
+    :replaced(entry) => {
+      @entry(entry.number).jar = entry.jar
+      @entry(entry.number).was_sealed = entry.was_sealed
+      @picked = entry.number
     }
   }
 }
@@ -72,12 +83,31 @@ fn Model.move_to(edit self, place: Int) {
   @entry(@picked).place = place
 }
 
+fn Entry.set_lid(edit self, is_shut: Bool) {
+  @jar.set_lid(is_shut)
+  @was_sealed = false
+}
+
+fn Entry.pour(edit self) -> Bool {
+  if not @jar.add_measure() { return false }
+  @was_sealed = false
+  true
+}
+
+fn Entry.mist(edit self) -> Bool {
+  is_sealed = @jar.water.is_shut
+  if not @jar.add_mist() { return false }
+  if is_sealed { @was_sealed = true }
+  true
+}
+
 // Each jar has its weather by itself, wherever the world has got it to.
 fn Model.step(edit self, world: World) {
   @seconds += 1.0 / 60.0
   hour = Hour.after(@seconds)
   for edit entry in @entries {
     stance = world.jars.slots[entry.number - 1]?.carriage.stance() else panic("no such jar")
+    if entry.was_sealed and entry.jar.mist.left == 0 { entry.set_lid(true) }
     entry.lift = mix(entry.lift, if entry.jar.water.is_shut { 0 } else { 4 }, 0.15)
     entry.jar.step(stance, hour, lift: entry.lift)
   }
@@ -105,7 +135,10 @@ type Deed =
   | move(Perch)
   | turn
   | pour
+  | mist
+  | open_or_seal
   | wait
+  | wait_longer
 
 type Deeds = List<Deed> where it.size <= 40
 
@@ -148,8 +181,14 @@ fn do_in_both(deed: Deed, edit world: World, edit model: Model) {
       expect world.run(:turn)
       model.entry(model.picked).is_turned = not model.entry(model.picked).is_turned
     }
-    :pour => expect world.run(:pour) == model.entry(model.picked).jar.add_measure()
-    :wait => for _ in 0..4 {
+    :pour => expect world.run(:pour) == model.entry(model.picked).pour()
+    :mist => expect world.run(:mist) == model.entry(model.picked).mist()
+    :open_or_seal => {
+      expect world.run(:open_or_seal)
+      edit entry = model.entry(model.picked)
+      entry.set_lid(not entry.jar.water.is_shut)
+    }
+    :wait | :wait_longer => for _ in 0..(if deed == :wait { 4 } else { 40 }) {
       world.step()
       model.step(world)
     }

@@ -27,10 +27,11 @@ pub fn Resident.contains(self, at: Vec2) -> Bool {
 // Moves on by a sixtieth of a second, in which the weather takes a step for each of `hours`.
 pub fn Resident.step(edit self, hours: [Hour]) {
   claim @jar.respects_lid(old @jar) and is_sealed_with(@jar.water, old @jar.water)
-  claim @jar.water.is_shut == old @jar.water.is_shut
+  claim @jar.water.is_shut == (old @jar).is_to_be_shut()
   claim @carriage.place.perch == old @carriage.place.perch
 
   @carriage.step()
+  @jar.seal_after_mist()
   @lift = mix(@lift, resting_lift(@jar), 0.15)
   for hour in hours { @jar.step(@carriage.stance(), hour, lift: @lift) }
 }

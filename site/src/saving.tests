@@ -18,11 +18,12 @@ fn use(edit world: World, tool: Tool, steps: Int) {
   _ = world.end_press()
 }
 
-// The first jar, with drips, splashes, spores and a stone in its air.
+// The first jar, with drips, mist, splashes, spores and a stone in its air.
 fn busy_text() -> Text {
   var world = World()
   expect world.run(:pour)
   use(edit world, :sow, 90)
+  expect world.run(:mist)
   use(edit world, :stone, 2)
   text_of(world)
 }
@@ -123,6 +124,24 @@ test "a save from when the room had one jar opens as Jar 1, with nothing lost" {
   expect_same_jar(world.jar(), before.jar())
 }
 
+test "a save from before there was mist opens with nothing lost" {
+  var before = World(), world = World()
+  expect before.run(:pour)
+  use(edit before, :sow, 90)
+  text = text_of(before)
+    .replace(`,"mist":{"left":0,"steps":0,"will_seal":false}`, "")
+    .replace(`,"is_mist":false`, "")
+  expect not text.contains("mist") and world.load(text)
+  expect_same_jar(world.jar(), before.jar())
+}
+
+test "a sealed jar that still has mist to go in is refused" {
+  var world = World()
+  expect world.run(:open_or_seal) and world.run(:mist)
+  text = text_of(world)
+  expect_to_be_refused(with_value(text, place_of(text, "is_shut"), "true"))
+}
+
 test "a jar that breaks any other rule is refused" {
   text = busy_text()
   for (names, value) in [
@@ -150,6 +169,10 @@ test "a jar that breaks any other rule is refused" {
     ("wilt", "101"),
     ("spores age", "9223372036854775807"),
     ("to_pour", "900000000"),
+    ("mist left", "900000000"),
+    ("mist steps", "0"),
+    ("mist steps", "41"),
+    ("will_seal", "true"),
     ("spot y", "30"),
     ("seconds", "-1"),
   ] {
@@ -210,6 +233,7 @@ fn play(edit world: World) {
   }
 
   _ = world.run(:pour)
+  _ = world.run(:mist)
 }
 
 test "however a text is edited, it's either refused or gives a jar that goes on as any would" (

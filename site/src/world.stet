@@ -172,16 +172,17 @@ pub type Command =
   | pick(Name)
   | send_to(Perch)
   | pour
+  | mist
   | open_or_seal
   | turn
   | look_around
   | show_climate
   | hurry
 
-// Returns false if the jar has no room for the water that was to be poured.
+// Returns false if the jar has no room for the water that was to be poured or sprayed.
 pub fn World.run(edit self, command: Command) -> Bool {
   claim match command {
-    :pour => if result { not @jar().water.is_shut } else { identical(@jar(), old @jar()) }
+    :pour | :mist => if result { not @jar().water.is_shut } else { identical(@jar(), old @jar()) }
     :open_or_seal => result and @jar().water.is_shut != old @jar().water.is_shut
     else => result and @jars.has_jars_of(old @jars, but: none)
   }
@@ -191,6 +192,7 @@ pub fn World.run(edit self, command: Command) -> Bool {
     :pick(name) => @pick(name)
     :send_to(perch) => if not @carriage().is_held() { @jars.put_in(Place.usual(perch)) }
     :pour => return @jars.jar().add_measure()
+    :mist => return @jars.jar().add_mist()
     :open_or_seal => {
       @jars.jar().set_lid(not @jar().water.is_shut)
 

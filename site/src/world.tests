@@ -493,3 +493,110 @@ test "a jar that's carried over another's place comes back there, and the other 
   later = reloaded(carrying_over_sill())
   expect foot_of(later, :jar_1) == vec2(275, 184) and later.carriage().place.perch == :sill
 }
+
+// ## Mist
+
+const first_total = World().jar().water.total
+
+// Each of these jars is sealed, with this many ml more than the first jar has.
+fn expect_sealed_with_more(world: World, more: [Int]) {
+  expect world.jars.names().size == more.size
+  for k, name in world.jars.names() {
+    water = world.jars.named(name).jar.water
+    expect water.is_shut and water.total == first_total + more[k] * 100_000
+  }
+}
+
+test "a mist needs no other press, is sooner over with Faster, and leaves the tool and the view" {
+  var world = World()
+  (is_fast, tool) = (each(false, true), each(Tool.hand, Tool.soil))
+  world.choose(tool)
+  if is_fast { expect world.run(:hurry) }
+  expect world.run(:look_around) and world.run(:show_climate) and world.run(:mist)
+  run_for(edit world, if is_fast { 10 } else { 60 })
+  expect_sealed_with_more(world, [10])
+  expect world.tool == tool and world.shows_room and world.shows_climate
+  expect world.jars.steps.is_empty()
+}
+
+test "a press adds to a mist at any moment of it, and the jar is sealed after both" {
+  var world = World()
+  expect world.run(:mist)
+  run_for(edit world, each(0..45))
+  expect world.run(:mist)
+  run_for(edit world, 60)
+  expect_sealed_with_more(world, [20])
+}
+
+test "the lid stays open after a mist if Water, or a tool that reaches inside, came meanwhile" {
+  var world = World()
+  expect world.run(:mist)
+
+  // After 40 steps the mist is all in, and the lid is about to shut.
+  run_for(edit world, each(5, 40))
+  tool =
+    each(none, some(Tool.soil), some(Tool.gravel), some(Tool.stone), some(Tool.dig), some(Tool.sow))
+  if tool is some(used) { hold(edit world, used, vec2(20, 28), 3) } else { expect world.run(:pour) }
+  run_for(edit world, 60)
+  expect not world.jar().water.is_shut and not world.jar().mist.is_on()
+}
+
+test "a tap, a pull on the lid, a tool that misses or a stone with no room doesn't keep it open" {
+  var world = World()
+  expect world.run(:mist)
+  (tool, at) = each(
+    (Tool.hand, vec2(32, 30)),
+    (Tool.lid, vec2(45, 18)),
+    (Tool.soil, vec2(-9, 30)),
+    (Tool.stone, vec2(32, 46)),
+  )
+  hold(edit world, tool, at, 10)
+  run_for(edit world, 50)
+  expect_sealed_with_more(world, [10])
+}
+
+test "a mist stays with its jar when another is picked, and a copy gets the rest of it too" {
+  var world = with_copies(1)
+  expect world.run(:mist)
+  run_for(edit world, 10)
+  world.make(:duplicate)
+  expect world.run(:pick(:jar_1))
+  run_for(edit world, 50)
+  expect_sealed_with_more(world, [0, 10, 10])
+}
+
+test "a mist leaves with a jar that's removed or replaced, and goes on when Undo brings that back" {
+  var world = with_copies(1)
+  expect world.run(:mist)
+  run_for(edit world, 10)
+  world.make(each(Change.remove, Change.planted))
+  run_for(edit world, 60)
+  expect world.jar().water.total == first_total
+  world.undo()
+  run_for(edit world, 50)
+  expect_sealed_with_more(world, [0, 10])
+}
+
+test "after a reload at any moment of a mist, the rest goes in once, and the jar is sealed" {
+  var world = World()
+  expect world.run(:mist)
+  run_for(edit world, each(0..45))
+  var later = reloaded(world)
+  run_for(edit later, 60)
+  expect_sealed_with_more(later, [10])
+}
+
+test "a sealed jar that's filled by mist alone keeps it all, and can be saved" {
+  var world = World(), presses = 0
+  pause = each(0, 2)
+  while world.run(:mist) {
+    presses += 1
+    run_for(edit world, pause)
+  }
+
+  world = reloaded(world)
+  watch_for(edit world, 300)
+  expect presses == 197 and not world.run(:pour) and not world.run(:mist)
+  expect_sealed_with_more(reloaded(world), [1970])
+  expect_no_hoards(world.jar())
+}

@@ -414,6 +414,11 @@ pub fn Jar.seal_after_mist(edit self) {
   if @mist.will_seal and @mist.left == 0 { @set_lid(true) }
 }
 
+// The lid is shut, or was only open for a mist that has now all gone in.
+pub spec fn Jar.is_to_be_shut(self) -> Bool {
+  @water.is_shut or (@mist.will_seal and @mist.left == 0)
+}
+
 pub fn Jar.add_grains(edit self, at: Vec2, grain: Fill) {
   claim if @vessel.contains(at) { not @water.is_shut } else { identical(self, old self) }
 

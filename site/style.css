@@ -22,7 +22,7 @@ canvas:focus-visible + .aim { display: block; }
 .hint { display: flex; flex-wrap: wrap; gap: 6px; align-items: center; justify-content: center; margin: 0; padding: 4px 14px; border-radius: 16px; font-size: 14px; text-align: center; background: var(--smoke); }
 .trays { display: flex; flex-wrap: wrap; justify-content: center; gap: 6px 10px; }
 .tray { display: flex; padding: 4px; border-radius: 14px; background: var(--smoke); }
-.tray button { flex-direction: column; gap: 3px; width: clamp(42px, 5.8vw, 58px); height: 52px; padding: 0; border-radius: 10px; font-size: 11.5px; color: var(--ink); }
+.tray button { flex-direction: column; gap: 3px; width: min(5.8vw, 58px); min-width: fit-content; height: 52px; padding: 0 2px; border-radius: 10px; font-size: 11.5px; color: var(--ink); }
 .tray svg { width: 20px; height: 20px; }
 .tray button[aria-pressed=true] { color: #20180a; background: var(--brass); }
 
@@ -60,7 +60,12 @@ canvas:focus-visible + .aim { display: block; }
   .hint { gap: 4px; padding-inline: 6px; font-size: 12px; line-height: 1.3; }
   .trays { gap: 4px 6px; }
   .hint button { padding-inline: 8px; }
-  .tray button { width: min(42px, 11.5vmin); font-size: 10.5px; }
+  .tray button { font-size: 10.5px; }
+}
+
+/* The trays take two rows if one would be cramped, unless the window is too low for that. */
+@media (max-width: 559px), (max-width: 635px) and (min-height: 360px) {
+  .tray button { width: min(42px, 11.5vmin); }
 }
 
 @media (max-height: 640px) {

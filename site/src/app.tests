@@ -528,7 +528,7 @@ test "no button, tool or broken-off press replaces the jar" {
     expect tab.value("Place") == "chest"
   }
 
-  for button in ["Seal", "Open", "Turn", "Room", "Climate", "Faster"] { tab.click(button) }
+  for button in ["Seal", "Open", "Mist", "Turn", "Room", "Climate", "Faster"] { tab.click(button) }
   wait(300ms)
   expect tab.value("Place") == "chest" and water_shown(tab)[4] > 7000
 }
@@ -991,6 +991,93 @@ test "a hidden tab takes up the whole room that another tab saved" {
   expect every_jar(first) == [("jar_1", "sill", 3748, true), ("jar_2", "chest", 3748, true)]
 }
 
+// ## Mist
+
+const drying = "Open, and drying. Seal it."
+const too_full = "The jar can't hold any more."
+
+test "a mist goes into a jar of soil, which stays open, with Soil in hand" {
+  set_time_limit(300s)
+  tab = open_jar()
+  tab.click("New jar")
+  tab.click("Soil")
+  wait(1s)
+  stroke(tab, [in_jar(32, 30)], 2s)
+  tab.click("Mist")
+  expect tab.is_visible("Misting…")
+  wait(3s)
+  expect tab.is_visible(drying) and 98 <= water_shown(tab)[4] <= 100
+  expect tab.attribute("Soil", "aria-pressed") == "true"
+}
+
+test "three quick mists add up, and a jar with no soil still asks for that" {
+  set_time_limit(300s)
+  tab = open_jar()
+  for button in ["New jar", "Mist", "Mist", "Mist"] { tab.click(button) }
+  expect tab.is_visible("It needs soil.")
+  wait(5s)
+  expect tab.is_visible("It needs soil.") and 298 <= water_shown(tab)[4] <= 300
+}
+
+test "a mist adds to a measure that's still pouring" {
+  set_time_limit(300s)
+  tab = open_jar()
+  for button in ["New jar", "Water", "Mist"] { tab.click(button) }
+  wait(5s)
+  expect 1598 <= water_shown(tab)[4] <= 1600
+}
+
+test "a sealed jar says that it's being misted, even with Faster, and is then sealed again" {
+  set_time_limit(300s)
+  tab = open_jar()
+  is_fast = each(false, true)
+  if is_fast { tab.click("Faster") }
+  tab.click("Mist")
+  expect tab.is_visible("Misting…") and tab.is_visible("Seal")
+  wait(if is_fast { 200ms } else { 1s })
+  expect picked(tab) == ("jar_1", "sill", 3848, true) and not tab.is_visible("Undo")
+
+  // A measure has the last word, on the label and on the lid.
+  for button in ["Mist", "Water"] { tab.click(button) }
+  wait(300ms)
+  expect tab.is_visible("Pouring…")
+  wait(6s)
+  expect tab.is_visible(drying)
+}
+
+test "a mist goes into the jar that was picked when it was pressed" {
+  set_time_limit(300s)
+  tab = open_jar()
+  for button in ["New jar", "Mist"] { tab.click(button) }
+  tab.type(jar_list, "Jar 1")
+  wait(2300ms)
+  look_around(tab)
+  expect row(tab, 1)[..3] == ["Jar 1", "374.8 ml", "Sealed"]
+  expect ["9.8 ml", "9.9 ml", "10.0 ml"].has(row(tab, 2)[1]) and row(tab, 2)[2] == "Open"
+}
+
+test "a mist goes on after a reload, and offers no Undo" {
+  set_time_limit(300s)
+  tab = open_jar()
+  tab.click("New jar")
+  let_undo_lapse(tab)
+  tab.click("Mist")
+  expect not tab.is_visible("Undo")
+  reload(tab)
+  wait(3s)
+  expect tab.value(jar_list) == "jar_2" and 98 <= water_shown(tab)[4] <= 100
+  expect not tab.is_visible("Undo")
+}
+
+test "once Water is refused, so is Mist" {
+  set_time_limit(300s)
+  tab = open_jar()
+  tab.click("New jar")
+  while not tab.is_visible(too_full) { tab.click("Water") }
+  tab.click("Mist")
+  expect tab.count(css(".toast"), showing: too_full) == 2
+}
+
 // ## The keyboard
 
 fn press_times(tab: BrowserTab, key: Str, times: Int) {
@@ -1071,6 +1158,22 @@ test "with only a keyboard, a jar can be copied, and the other picked, removed a
   expect picked(tab) == ("jar_1", "sill", 3748, true) and tab.is_focused("Remove")
 }
 
+test "with only a keyboard, a new jar can be added and misted" {
+  set_time_limit(300s)
+  tab = open_jar()
+  (width, height) = each((320, 568), (667, 360))
+  tab.resize(width, height)
+  press_times(tab, "tab", 4)
+  tab.press("enter")
+
+  // Copy, Remove, five vessels, eight tools and Water come between.
+  press_times(tab, "tab", 17)
+  expect tab.is_focused("Mist")
+  tab.press("space")
+  wait(1s)
+  expect tab.value(jar_list) == "jar_2" and water_shown(tab)[4] == 100
+}
+
 test "a press from the keyboard ends when the focus leaves the picture" {
   set_time_limit(300s)
   tab = open_jar()
@@ -1122,6 +1225,14 @@ fn expect_controls_to_be_whole(tab: BrowserTab, width: Int, height: Int) {
     expect part.x >= 0 and part.x + part.width <= F64(width) and part.width >= 24
     expect part.y >= 0 and part.y + part.height <= F64(height) and part.height >= 24
     expect (controls + toasts).count(other => other.overlaps(part)) == 1
+  }
+
+  // The gap between two buttons' words is wider than a space.
+  words = tab.bounding_boxes(css(".tray button span"))
+  expect words.size == 15
+  for word in words {
+    padded = BoundingBox { ..word, width: word.width + 5 }
+    expect words.count(other => other.overlaps(padded)) == 1
   }
 }
 

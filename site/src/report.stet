@@ -53,6 +53,7 @@ fn status(world: World) -> Text {
   jar = world.jar()
   if not jar.ground.fills.has(:soil) { return "It needs soil." }
   if jar.to_pour > 0 { return "Pouring…" }
+  if jar.mist.is_on() { return "Misting…" }
   if jar.water.total == 0 { return "It needs a measure of water." }
   if jar.water.is_shut { "Sealed. No water gets in or out." } else { "Open, and drying. Seal it." }
 }

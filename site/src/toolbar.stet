@@ -57,6 +57,7 @@ pub view Toolbar() {
       </div>
       <div class="tray" role="group" aria-label="The jar">
         <Control label="Water" icon={icons.droplet} command={:pour}/>
+        <Control label="Mist" icon={icons.spray_can} command={:mist}/>
         <Control
           label={if @is_shut { "Open" } else { "Seal" }}
           icon={if @is_shut { icons.lock_open } else { icons.lock }}
@@ -81,6 +82,6 @@ pub view Toolbar() {
 view Control(label: Str, icon: Drawing, command: Command, is_on: Bool? = none) {
   <button class="ghost" aria-pressed={is_on} on.click={session.run(command)}>
     <Icon name={icon}/>
-    {label}
+    <span>{label}</span>
   </button>
 }

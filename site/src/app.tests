@@ -1010,6 +1010,20 @@ test "a mist goes into a jar of soil, which stays open, with Soil in hand" {
   expect tab.attribute("Soil", "aria-pressed") == "true"
 }
 
+test "a mist is seen as fine specks, which are gone once they have landed" {
+  set_time_limit(300s)
+  tab = open_jar()
+  begin(tab, "Jar")
+  tab.click("Mist")
+  wait(600ms)
+  draw(tab)
+  air = patch(tab, vec2(24, 22), vec2(40, 24), 2).map(seen => seen.brightness())
+  expect 10 <= air.count(speck => speck > 120) < air.size / 4
+  wait(1s)
+  draw(tab)
+  expect patch(tab, vec2(24, 22), vec2(40, 50), 14).all(seen => seen.brightness() < 90)
+}
+
 test "three quick mists add up, and a jar with no soil still asks for that" {
   set_time_limit(300s)
   tab = open_jar()

@@ -1,6 +1,7 @@
 import random
 import shading { mix }
 import ./draw/drops
+import ./draw/puffs
 import ./report { Report }
 import ./rules/helpers { any_vessel, expect_drips_within_glass, expect_same_jar, has_trapped_vapor }
 import ./rules/shapes { Shape }
@@ -517,6 +518,19 @@ test "a mist needs no other press, is sooner over with Faster, and leaves the to
   expect_sealed_with_more(world, [10])
   expect world.tool == tool and world.shows_room and world.shows_climate
   expect world.jars.steps.is_empty()
+}
+
+test "a mist is drawn as puffs, with no drips or splashes, until it has landed" {
+  var world = World()
+  world.make(:new_jar)
+  expect world.run(:mist)
+  for step in 1..=120 {
+    world.step()
+    expect drops.in_jar(world.jar(), world.lift()).is_empty()
+    if step <= 40 { expect not puffs.in_jar(world.jar()).is_empty() }
+  }
+
+  expect puffs.in_jar(world.jar()).is_empty()
 }
 
 test "a press adds to a mist at any moment of it, and the jar is sealed after both" {

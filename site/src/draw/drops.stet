@@ -18,7 +18,7 @@ pub fn in_jar(jar: Jar, lift: F32) -> List<Drop> {
 
   for k, weight in jar.water.drips {
     drip = jar.drips.all[k]
-    if weight > 0 {
+    if weight > 0 and not drip.is_mist {
       at = drip.at - vec2(0, min(drip.above, lift))  // A lid that's closing pushes it down.
       found.push(Drop { at, radius: radius_of(weight) * 0.7, stretch: 1.3 + drip.speed })
     }

@@ -28,10 +28,56 @@ pub fn Resident.contains(self, at: Vec2) -> Bool {
 pub fn Resident.step(edit self, hours: [Hour]) {
   claim @jar.respects_lid(old @jar) and is_sealed_with(@jar.water, old @jar.water)
   claim @jar.water.is_shut == (old @jar).is_to_be_shut()
+  claim @jar.mist.will_seal == (old @jar.mist.will_seal and old @jar.mist.left > 0)
+  claim hours.is_empty() or @jar.mist.is_further_on(old @jar.mist)
+  claim if (old @jar).counts_as_sealed() { @jar.promised() == (old @jar).promised() }
+
   claim @carriage.place.perch == old @carriage.place.perch
 
   @carriage.step()
   @jar.seal_after_mist()
   @lift = mix(@lift, resting_lift(@jar), 0.15)
-  for hour in hours { @jar.step(@carriage.stance(), hour, lift: @lift) }
+  for k, hour in hours {
+    invariant if k == 0 {
+      @jar.mist.left == old @jar.mist.left and (@jar.mist.left == 0 or @jar.mist == old @jar.mist)
+    } else {
+      @jar.mist.is_further_on(old @jar.mist)
+    }
+
+    @jar.step(@carriage.stance(), hour, lift: @lift)
+  }
+}
+
+// This holds at any speed, in any jar that isn't too full.
+pub proof fn mists_within_a_second(resident: Resident, hours: [Hour]) {
+  require not hours.is_empty()
+  claim if a_second_after_mist(resident, hours) returns found {
+    if found is some(jar) { has_had_mist(jar, resident.jar) }
+  }
+}
+
+// It has all gone in, and the lid is as it was. A sealed jar has exactly 10 ml more.
+spec fn has_had_mist(now: Jar, before: Jar) -> Bool {
+  now.mist.left == 0
+    and now.water.is_shut == before.counts_as_sealed()
+    and (not now.water.is_shut or now.water.total == before.promised() + 1_000_000)
+}
+
+fn a_second_after_mist(take resident: Resident, hours: [Hour]) -> Jar? {
+  require not hours.is_empty()
+  spec before = (old resident).jar
+  claim if result is some(jar) { has_had_mist(jar, before) }
+
+  if not resident.jar.add_mist() { return none }
+  for frame in 0..60 {
+    invariant resident.jar.counts_as_sealed() == before.counts_as_sealed()
+    invariant not before.counts_as_sealed()
+      or resident.jar.promised() == before.promised() + 1_000_000
+    invariant resident.jar.mist.left == 0 or resident.jar.mist.steps + frame < 59
+    invariant frame < 60 or not resident.jar.mist.will_seal
+
+    resident.step(hours)
+  }
+
+  resident.jar
 }

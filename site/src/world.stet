@@ -147,6 +147,7 @@ pub fn World.cancel_press(edit self) {
 
 fn World.use_tool(edit self) {
   claim @jars.respects_lids(old @jars) and @jars.has_jars_of(old @jars, but: old @jars.picked)
+  claim not @jar().mist.will_seal or @jar().has_contents_of(old @jar())
   claim if @tool is :hand | :stone { @jars.has_jars_of(old @jars, but: none) }
   claim @jars.picked == old @jars.picked
   claim (old @press is not none and reaches_inside(old @tool)) or @jars.keeps_seals(old @jars)
@@ -185,6 +186,13 @@ pub fn World.run(edit self, command: Command) -> Bool {
     :pour | :mist => if result { not @jar().water.is_shut } else { identical(@jar(), old @jar()) }
     :open_or_seal => result and @jar().water.is_shut != old @jar().water.is_shut
     else => result and @jars.has_jars_of(old @jars, but: none)
+  }
+
+  // Mist leaves the tool, the view and the pick as they were.
+  claim if command is :mist {
+    identical(self, World { ..old self, jars: @jars })
+      and @jars.picked == old @jars.picked
+      and (not result or @jar().is_misted_from(old @jar()))
   }
 
   match command {

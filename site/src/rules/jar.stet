@@ -64,10 +64,14 @@ pub type Jar {
   claim @ground.fits(@vessel) and @ground.encloses(@water)
   claim @glass.lines(@vessel) and @ground.reaches(@glass)
   claim @garden.is_rooted_in(@ground)
+  claim (@to_pour == 0 or not @water.is_shut) and @mist.is_sound(@water, @to_pour)
   // These cover any tool that's added later too. Only the weather sheds spores in a shut jar.
   claim every pub method { @respects_lid(old self) }
+  claim every pub method except [step] { not @mist.will_seal or @has_contents_of(old self) }
   claim every pub method { @garden.follows_from(old @garden, @ground, @water) }
   claim every pub method except [step] { not @water.is_shut or identical(@spores, old @spores) }
+  // No tool cuts a mist short.
+  claim every pub method except [step, set_lid, add_mist] { @mist.left == old @mist.left }
   // No tool knocks a bead off the glass.
   claim every pub method except [step] {
     every pane in 0..pane_count { @water.beads[pane] >= (old @water).beads[pane] }
@@ -80,12 +84,11 @@ pub proof fn has_no_water_outside(jar: Jar, cell: grid.Cell) {
 
 // Unless the lid is left open, nothing has gone in or come out: no water, grain or stone.
 pub spec fn Jar.respects_lid(self, before: Jar) -> Bool {
-  if @water.is_shut {
-    parts_added_up(@water) == parts_added_up(before.water)
-      and @ground.has_contents_of(before.ground)
-  } else {
-    true
-  }
+  not @water.is_shut or @has_contents_of(before)
+}
+
+pub spec fn Jar.has_contents_of(self, before: Jar) -> Bool {
+  parts_added_up(@water) == parts_added_up(before.water) and @ground.has_contents_of(before.ground)
 }
 
 pub fn Jar.new(
@@ -220,6 +223,11 @@ pub fn Jar.step(edit self, stance: Stance, hour: Hour, lift: F32 = 0) {
   claim is_sealed_with(@water, old @water)
   claim @water.is_shut == old @water.is_shut
 
+  // No more goes in than was asked for, and a jar that was sealed keeps all of its mist.
+  claim @promised() <= (old self).promised()
+  claim if old @mist.will_seal { @promised() == (old self).promised() }
+  claim @mist.will_seal == old @mist.will_seal and @mist.is_further_on(old @mist)
+
   // No other part of the weather takes a bead off the glass, or holds it back.
   claim every start in fates.starts(old @beads, old @glass, old @ground, old @water) {
     start.has_crept(@beads, @water)
@@ -250,6 +258,17 @@ pub fn Jar.step(edit self, stance: Stance, hour: Hour, lift: F32 = 0) {
 
   // Plants come last, so that a new one is judged by the moisture that the step leaves.
   @tend_garden()
+}
+
+// The water that it has, and all that has yet to go in.
+pub spec fn Jar.promised(self) -> Int { @water.total + @to_pour + @mist.left }
+
+// The lid is shut, or only open for a mist.
+pub spec fn Jar.counts_as_sealed(self) -> Bool { @water.is_shut or @mist.will_seal }
+
+// It has all gone in, or it has fewer steps to go than it had.
+pub spec fn Mist.is_further_on(self, before: Mist) -> Bool {
+  @left == 0 or (before.left > 0 and @steps < before.steps)
 }
 
 // If the lid was shut, it still is, and the four parts of the water add up to what they did.
@@ -299,7 +318,9 @@ fn Jar.tend_garden(edit self) {
 
 // A measure goes in as a shower across the mouth.
 fn Jar.sprinkle(edit self) {
+  proved require not @water.is_shut
   claim @water.beads == old @water.beads
+  claim @water.total + @to_pour == old @water.total + old @to_pour
 
   for _ in 0..2 {
     if @to_pour == 0 { return }
@@ -313,7 +334,10 @@ fn Jar.sprinkle(edit self) {
 // So does a mist. It's one puff at each step, however much there is, so that there are enough
 // drips for it and a measure together.
 fn Jar.spray(edit self) {
+  proved require not @water.is_shut
   claim @water.beads == old @water.beads
+  claim @water.total + @mist.left == old @water.total + old @mist.left
+  claim @mist.is_further_on(old @mist)
 
   if @mist.left == 0 { return }
   amount = @mist.left / @mist.steps
@@ -375,6 +399,10 @@ pub fn Jar.set_lid(edit self, is_shut: Bool) {
   if is_shut { (@to_pour, @mist) = (0, Mist {}) } else { @mist.will_seal = false }
 }
 
+spec fn Jar.under_brim(self) -> Int {
+  @ground.fills[@ground.brim * columns..].sum(fill => fill.capacity)
+}
+
 // How much more would fit under the brim, once all that's on its way has gone in.
 fn Jar.spare(self) -> Int {
   space = @ground.fills[@ground.brim * columns..].sum(fill => fill.capacity)
@@ -387,9 +415,11 @@ pub fn Jar.add_measure(edit self) -> Bool {
   claim if result { not @water.is_shut } else { identical(self, old self) }
 
   // It's only refused within 10 ml of the brim, and it never fills the jar past that.
-  spec under_brim = (old @ground).fills[old @ground.brim * columns..].sum(fill => fill.capacity)
-  claim result or old @water.total + old @to_pour + old @mist.left > under_brim - 1_000_000
-  claim not result or @water.total + @to_pour + @mist.left <= under_brim
+  claim result == ((old self).promised() <= (old self).under_brim() - 1_000_000)
+  claim not result or @promised() <= (old self).under_brim()
+
+  // Any mist goes on, and the lid stays open after it.
+  claim not result or (@mist.left == old @mist.left and not @mist.will_seal)
 
   thirst = @ground.fills.sum(fill => if fill == :air { 6000 } else { fill.holds * 3 / 5 })
   spare = @spare()
@@ -402,11 +432,22 @@ pub fn Jar.add_measure(edit self) -> Bool {
 // Starts a mist of 10 ml, which takes along the rest of any earlier one. Returns false if the jar
 // is full.
 pub fn Jar.add_mist(edit self) -> Bool {
+  claim result == ((old self).promised() <= (old self).under_brim() - 1_000_000)
+  claim if result { @is_misted_from(old self) } else { identical(self, old self) }
+  claim not result or @promised() <= (old self).under_brim()
+
   if @spare() < spoon { return false }
   will_seal = @water.is_shut or @mist.will_seal
   @water.set_lid(false)
   @mist = Mist { left: @mist.left + spoon, steps: mist_steps, will_seal }
   true
+}
+
+// There's 10 ml more on its way, and the lid is to end up as it would have.
+pub spec fn Jar.is_misted_from(self, before: Jar) -> Bool {
+  @mist.left == before.mist.left + 1_000_000
+    and @promised() == before.promised() + 1_000_000
+    and @mist.will_seal == before.counts_as_sealed()
 }
 
 // It's no part of `step`, so that water never goes in during a call that leaves the lid shut.

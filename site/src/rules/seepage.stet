@@ -37,6 +37,7 @@ pub fn step(ground: Ground, edit water: Water) {
 // that.
 pub fn spill(rim: Row, jar_glass: Glass, ground: Ground, edit water: Water) {
   claim water.vapor == old water.vapor and water.beads == old water.beads
+  claim water.total <= old water.total
   claim every cell in 0..cell_count { water.soil[cell] <= (old water).soil[cell] }
 
   for cell in 0..rim * columns { water.escape(:soil(cell), water.soil[cell]) }

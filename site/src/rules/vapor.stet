@@ -103,6 +103,7 @@ pub fn clear_gaps(jar_glass: Glass, ground: Ground, edit water: Water) {
 // Vapor that reaches the mouth leaves the jar, if the lid is open.
 pub fn vent(jar_glass: Glass, edit water: Water) {
   claim water.soil == old water.soil and water.beads == old water.beads
+  claim water.total <= old water.total
   claim every cell in 0..cell_count { water.vapor[cell] <= (old water).vapor[cell] }
 
   for k, pane in jar_glass.panes {

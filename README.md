@@ -38,14 +38,14 @@ The page saves the room in the browser, and opens on it. All of each jar comes b
 ## Its limits
 
 - Of two tabs in view, the last to save wins, whole.
-- A saved room that can't be read is written over, and a tab that still has the one-jar page open can't read one. A browser that's killed, and not closed, may lose its last minute of saves.
+- A saved room that can't be read is written over, and a tab that still has the one-jar page open can't read one. A tab from before Mist drops a mist that was saved halfway, and leaves its lid open. A browser that's killed, and not closed, may lose its last minute of saves.
 - Nothing grows under a ledge that holds soil or a stone. Only the highest ground in a plot counts, so the plants beneath it die, and that patch stays bare.
 - A shut lid can be pulled into a flood, which packs the water in tighter.
 - Hanging beads don't dry up, even in an open jar.
 
 ## The rules that it keeps
 
-**While the lid is shut, the water in air, glass, soil and plants adds up to the same number.** This is proved of every jar in the room, for every step, press and command that the page can give the world (`world.stet`), and of every public method of a jar (`jar.stet`), including any that's added later. If the lid is shut afterward, there's as much water, soil and gravel as before, there are as many stones, and no tool has sown anything. It's also proved that a shut lid only opens for Open, Water, or a press with a tool that reaches inside. The label's four rounded figures are each proved to be within 0.1 ml of its part, and to add up to the total (`tally.stet`).
+**While the lid is shut, the water in air, glass, soil and plants adds up to the same number.** This is proved of every jar in the room, for every step, press and command that the page can give the world (`world.stet`), and of every public method of a jar (`jar.stet`), including any that's added later. If the lid is shut afterward, there's as much water, soil and gravel as before, there are as many stones, and no tool has sown anything. It's also proved that a shut lid only opens for Open, Water, Mist, or a press with a tool that reaches inside. The label's four rounded figures are each proved to be within 0.1 ml of its part, and to add up to the total (`tally.stet`).
 
 **Jars never affect each other's insides.** It's proved that no tool, press or command changes anything inside a jar that isn't picked, that the Jar list and Place change nothing inside any, and that when the jars take a step, each ends up exactly as it would by itself (`world.stet`, `collection.stet`). It's only tested that they're given the same hours as a lone jar would be: against a plain model, and over five days. So is that a press which picks or carries a jar doesn't shake its dew.
 
@@ -53,7 +53,7 @@ The page saves the room in the browser, and opens on it. All of each jar comes b
 
 **Only a new vessel, Remove, Undo or loading takes away or replaces a jar.** Those, with New jar and Copy, are the exceptions to the rule about the lid. The compiler checks that only the action that offers Undo does any but loading, that one function does that, that no handler or task makes a second world (`app.stet`), and that no file but `keeper.stet` assigns to the world. It's only tested that this file doesn't put the first world back, and that each button gives the right command. Each step is proved to leave the insides of all jars but one as they were. Undo is proved to bring back just what the last step replaced or removed, or to take away what it added, to leave the other jars' insides alone, and to pick the jar that was picked before. That this jar is still in the room is checked on every call. Where a removed jar comes back is only tested.
 
-**A sealed jar comes back sealed, with exactly the water that it had.** It's proved that any text which a world writes is taken up again, and that each name then has the same water in the same places as it did, or as it did before the first step that Undo could take back for it. So are the vessels, ground, plants, heat, wind, pours, places, pick and time that were written (`world.stet`, `saving.stet`). A room is checked before each save, and one that wouldn't be read back isn't written. It's only tested that every room which play can make passes that check, that the places and the pick which are written are those that Undo would leave, that an older save opens as Jar 1, when the page saves and loads, and what its tabs do.
+**A sealed jar comes back sealed, with exactly the water that it had.** It's proved that any text which a world writes is taken up again, and that each name then has the same water in the same places as it did, or as it did before the first step that Undo could take back for it. So are the vessels, ground, plants, heat, wind, pours, mists, places, pick and time that were written (`world.stet`, `saving.stet`). A room is checked before each save, and one that wouldn't be read back isn't written. It's only tested that every room which play can make passes that check, that the places and the pick which are written are those that Undo would leave, that an older save opens, with a lone jar as Jar 1, when the page saves and loads, and what its tabs do.
 
 **A saved jar that breaks a rule is never loaded.** The rules that are proved of every jar, such as that its water adds up and none is in a cell outside the glass, are proved of a loaded one too. A text that's refused is proved to leave the world as it was. The other rules are checked on every load, such as that stones are between the walls and drips within a cell of the inside (`SavedJar.is_sound`). It's only tested, by editing saved texts, that those checks are enough to keep the page from stopping.
 
@@ -61,7 +61,9 @@ The page saves the room in the browser, and opens on it. All of each jar comes b
 
 The water also stays part of the weather, which is only tested. A plant that's pressed against the glass gives off no vapor. Vapor in a gap that has no glass to make dew on turns back to liquid, and a drip that the lid overtakes clings to it. The wind only carries air round, so it doesn't heap up vapor, except for a moment after the ground or the lid has moved. Liquid that a cell has no room for wells up, or is pushed out from under the glass, and an open jar overflows at its rim.
 
-**Water is only refused when the jar is full.** It's proved that a measure is only refused within 10 ml of the brim, and never fills the jar past it (`jar.stet`). The brim is ten cells under the rim, out of the lid's reach. The size of a measure is only tested.
+**Water and Mist are only refused when the jar is full.** It's proved that each is refused exactly when there's less than 10 ml of room under the brim, counting what has yet to go in, that the jar is then as it was, and that neither fills it past the brim (`jar.stet`). The brim is ten cells under the rim, out of the lid's reach. The size of a measure is only tested.
+
+**A mist that runs to its end puts in exactly 10 ml, and only into the jar that was picked.** It's proved that a press which isn't refused adds 10 ml to what that jar has yet to take, and changes nothing in any other, nor the tool, the view or Undo (`world.stet`). It's proved that each puff adds just what it takes off that amount, and that no tool cuts it short (`jar.stet`). If the jar is then left alone for a second, at any speed, it's proved that the mist has all gone in, that the lid is as it was, and that a sealed jar has exactly 10 ml more (`resident.stet`). It's also proved that a lid doesn't shut by itself once a measure has been started, or a tool has changed how much soil or gravel there is, or how many stones. It's only tested that Sow keeps it open too, that a tap or a pull on the lid doesn't, how little an open jar dries meanwhile, and what the label says.
 
 **No stone comes to rest held up only by one steep wall.** A stone slides down any wall that's steeper than about 27 degrees, and stays between the walls as it goes. It stops on the floor, the ground, another stone or a flatter ledge, or where it's wedged, and moves on if its support is dug away. A press in the jar's air drops one stone, nudged clear of the glass and the ground, and a small one if a large one won't fit. Where none fits, the page says so, though not for a press outside the jar. It's proved that the water and the lid are then as they were (`world.stet`). The rest is only tested, in ready-made and drawn vessels.
 
@@ -73,9 +75,9 @@ It's proved that a bead only stops where no pane beside it is lower, that the li
 
 The rest is only tested: that the side by the window gets the rain, that mushrooms come up under a dip in the lid, that the lid comes to the hand, and that a scribble makes a sound vessel whose walls are where they were drawn. No wall comes within five cells of the middle, so a neck that's drawn to one side is widened to there. One test plants a drawn vessel, digs it, pulls its lid, gives it any strokes and commands, and then leaves it for a day on any perch (`world.tests`). The proofs are about calls that return, so it's only tested that nothing panics.
 
-**Neither the label nor the hint covers the picked jar, or in Room view any jar.** The picture moves aside, or shrinks, by as little as will clear them. That's tested from close up in 32 sizes of window, and in Room view in six, from 320 by 568 and 667 by 360 up. In those six, it's also tested that every control is whole on screen, with no toast over it.
+**Neither the label nor the hint covers the picked jar, or in Room view any jar.** The picture moves aside, or shrinks, by as little as will clear them. That's tested from close up in 32 sizes of window, and in Room view in six, from 320 by 568 and 667 by 360 up. In those six, it's also tested that every control is whole on screen, with no toast over it, and that no two words in the trays run together.
 
-No claim covers the picture. Page tests run the shaders on a software GPU, and read the label. They look for the glass, ground, stones, vapor, dew, beads, drips, spray, pond, spores, each kind of plant, the climate view, the guide lines and each of four jars. They also use every tool from the keyboard, and check that the controls don't cover the label. `slow/plant_mistakes.py` plants 45 mistakes in the page, one at a time, and checks that those tests or the compiler catch each. The page hasn't been run on a real GPU.
+No claim covers the picture. Page tests run the shaders on a software GPU, and read the label. They look for the glass, ground, stones, vapor, dew, beads, drips, spray, mist, pond, spores, each kind of plant, the climate view, the guide lines and each of four jars. They also use every tool from the keyboard, and check that the controls don't cover the label. `slow/plant_mistakes.py` plants 50 mistakes in the page, one at a time, and checks that those tests or the compiler catch each. The page hasn't been run on a real GPU.
 
 ## The code
 

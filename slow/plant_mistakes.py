@@ -39,7 +39,7 @@ MISTAKES = [
     ("lid stays on", "draw/painter", "lift: resident.lift", "lift: 0", "sowing"),
     ("spores all gold", "draw/motes", "{ foxfire }", "{ foxfire * 0 + rgb(1, 1, 0) }", "sowing"),
     ("no beads", "draw/drops", "if weight > 0 { found", "if weight > 9_000_000 { found", "dew mists"),
-    ("no drips", "draw/drops", "if weight > 0 {\n", "if weight > 9_000_000 {\n", "drawn vessel"),
+    ("no drips", "draw/drops", "if weight > 0 and", "if weight > 9_000_000 and", "drawn vessel"),
     ("no spray", "draw/drops", "splashes.flat_map", "splashes[..0].flat_map", "spray"),
     ("spray stays", "rules/drips", "splash.age += 1", "splash.age = 15", "spray"),
     ("no pond", "draw/maps", "max(soil, 0.001), flood)", "max(soil, 0.001), flood * 0)", "drawn vessel"),
@@ -68,6 +68,11 @@ MISTAKES = [
     ("stale label", "session", "keeper.world.jars.picked, ", "", "Room view gives"),
     ("copy is empty", "label", "make(:duplicate)", "make(:new_jar)", "three copies"),
     ("removed for good", "keeper", "  make_with_undo(change)\n", "  @world.make(change)\n", None),
+    ("no mist drawn", "draw/painter", *without("puffs.in_jar(jar)"), "fine specks"),
+    ("mist pours", "toolbar", "command={:mist}", "command={:pour}", "three quick mists"),
+    ("mist missed", "session", ", keeper.world.jar().mist.is_on()", "", "being misted"),
+    ("mist over pour", "report", "jar.to_pour > 0", "jar.to_pour > 0 and not jar.mist.is_on()", "being misted"),
+    ("mist not saved", "rules/jar", "mist: @mist,", "mist: Mist {},", "goes on after a reload"),
 ]
 
 

@@ -48,10 +48,10 @@ pub fn Resident.step(edit self, hours: [Hour]) {
   }
 }
 
-// This holds at any speed, in any jar that isn't too full.
-pub proof fn mists_within_a_second(resident: Resident, hours: [Hour]) {
-  require not hours.is_empty()
-  claim if a_second_after_mist(resident, hours) returns found {
+// `frames` has the hours for each sixtieth of a second, so this holds at any speed.
+pub proof fn mists_within_a_second(resident: Resident, frames: [List<Hour>]) {
+  require frames.size == 60 and every hours in frames { not hours.is_empty() }
+  claim if a_second_after_mist(resident, frames) returns found {
     if found is some(jar) { has_had_mist(jar, resident.jar) }
   }
 }
@@ -63,13 +63,13 @@ spec fn has_had_mist(now: Jar, before: Jar) -> Bool {
     and (not now.water.is_shut or now.water.total == before.promised() + 1_000_000)
 }
 
-fn a_second_after_mist(take resident: Resident, hours: [Hour]) -> Jar? {
-  require not hours.is_empty()
+fn a_second_after_mist(take resident: Resident, frames: [List<Hour>]) -> Jar? {
+  require frames.size == 60 and every hours in frames { not hours.is_empty() }
   spec before = (old resident).jar
   claim if result is some(jar) { has_had_mist(jar, before) }
 
   if not resident.jar.add_mist() { return none }
-  for frame in 0..60 {
+  for frame, hours in frames {
     invariant resident.jar.counts_as_sealed() == before.counts_as_sealed()
     invariant not before.counts_as_sealed()
       or resident.jar.promised() == before.promised() + 1_000_000

@@ -11,7 +11,7 @@ A sealed terrarium that waters itself, though rarely evenly. Warm soil gives up 
 
 A mist is in the jar within a second, or sooner with Faster, and its last specks then settle. The tool and the view stay as they were, and there's no Undo.
 
-- Presses add up, with each other and with a measure that's pouring, and none waits for another. The label says "Misting…" where it would say "Pouring…", unless a measure is pouring too.
+- Presses add up, with each other and with a measure that's pouring, and go in together. But an open jar only takes mist about as fast as a measure pours, since much more would spill, so over five presses at once take longer there. The label says "Misting…" where it would say "Pouring…", unless a measure is pouring too.
 - A sealed jar's lid lifts for the mist, and nothing escapes meanwhile, so it gains exactly 10 ml. If Water or a tool reaches inside before the mist is over, the lid stays open.
 - Mist is refused just when Water would be. Both count the measures and the mist that have yet to go in.
 - As with a pour, Seal stops a mist, and a copy gets the rest of it too. It goes on while another jar is picked, after a reload, and when Undo brings its jar back.
@@ -41,6 +41,7 @@ The page saves the room in the browser, and opens on it. All of each jar comes b
 - A saved room that can't be read is written over, and a tab that still has the one-jar page open can't read one. A tab from before Mist drops a mist that was saved halfway, and leaves its lid open. A browser that's killed, and not closed, may lose its last minute of saves.
 - Nothing grows under a ledge that holds soil or a stone. Only the highest ground in a plot counts, so the plants beneath it die, and that patch stays bare.
 - A shut lid can be pulled into a flood, which packs the water in tighter.
+- A drawn vessel with a wide ledge just under its rim can overflow there in a long shower of Water or Mist.
 - Hanging beads don't dry up, even in an open jar.
 
 ## The rules that it keeps
@@ -63,7 +64,7 @@ The water also stays part of the weather, which is only tested. A plant that's p
 
 **Water and Mist are only refused when the jar is full.** It's proved that each is refused exactly when there's less than 10 ml of room under the brim, counting what has yet to go in, that the jar is then as it was, and that neither fills it past the brim (`jar.stet`). The brim is ten cells under the rim, out of the lid's reach. The size of a measure is only tested.
 
-**A mist that runs to its end puts in exactly 10 ml, and only into the jar that was picked.** It's proved that a press which isn't refused adds 10 ml to what that jar has yet to take, and changes nothing in any other, nor the tool, the view or Undo (`world.stet`). It's proved that each puff adds just what it takes off that amount, and that no tool cuts it short (`jar.stet`). If the jar is then left alone for a second, at any speed, it's proved that the mist has all gone in, that the lid is as it was, and that a sealed jar has exactly 10 ml more (`resident.stet`). It's also proved that a lid doesn't shut by itself once a measure has been started, or a tool has changed how much soil or gravel there is, or how many stones. It's only tested that Sow keeps it open too, that a tap or a pull on the lid doesn't, how little an open jar dries meanwhile, and what the label says.
+**A mist that runs to its end puts in exactly 10 ml, and only into the jar that was picked.** It's proved that a press which isn't refused adds 10 ml to what that jar has yet to take, and changes nothing in any other, nor the tool, the view or Undo (`world.stet`). It's proved that each puff adds just what it takes off that amount, and that no tool cuts it short (`jar.stet`). If the jar is then left alone for a second, at any speed, it's proved that the mist has all gone in, that the lid is as it was, and that a sealed jar has exactly 10 ml more (`resident.stet`). In an open jar, that covers up to five presses at once. It's also proved that a lid doesn't shut by itself once a measure has been started, or a tool has changed how much soil or gravel there is, or how many stones. It's only tested that Sow keeps it open too, that a tap or a pull on the lid doesn't, that an open jar only dries a little meanwhile and doesn't spill it, and what the label says.
 
 **No stone comes to rest held up only by one steep wall.** A stone slides down any wall that's steeper than about 27 degrees, and stays between the walls as it goes. It stops on the floor, the ground, another stone or a flatter ledge, or where it's wedged, and moves on if its support is dug away. A press in the jar's air drops one stone, nudged clear of the glass and the ground, and a small one if a large one won't fit. Where none fits, the page says so, though not for a press outside the jar. It's proved that the water and the lid are then as they were (`world.stet`). The rest is only tested, in ready-made and drawn vessels.
 

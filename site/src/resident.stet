@@ -48,9 +48,11 @@ pub fn Resident.step(edit self, hours: [Hour]) {
   }
 }
 
-// `frames` has the hours for each sixtieth of a second, so this holds at any speed.
+// `frames` has the hours for each sixtieth of a second, so this holds at any speed. In an open jar,
+// it holds of up to five presses at once.
 pub proof fn mists_within_a_second(resident: Resident, frames: [List<Hour>]) {
   require frames.size == 60 and every hours in frames { not hours.is_empty() }
+  require resident.jar.counts_as_sealed() or resident.jar.mist.left <= 4_000_000
   claim if a_second_after_mist(resident, frames) returns found {
     if found is some(jar) { has_had_mist(jar, resident.jar) }
   }
@@ -64,7 +66,8 @@ spec fn has_had_mist(now: Jar, before: Jar) -> Bool {
 }
 
 fn a_second_after_mist(take resident: Resident, frames: [List<Hour>]) -> Jar? {
-  require frames.size == 60 and every hours in frames { not hours.is_empty() }
+  proved require frames.size == 60 and every hours in frames { not hours.is_empty() }
+  proved require resident.jar.counts_as_sealed() or resident.jar.mist.left <= 4_000_000
   spec before = (old resident).jar
   claim if result is some(jar) { has_had_mist(jar, before) }
 
@@ -74,6 +77,7 @@ fn a_second_after_mist(take resident: Resident, frames: [List<Hour>]) -> Jar? {
     invariant not before.counts_as_sealed()
       or resident.jar.promised() == before.promised() + 1_000_000
     invariant resident.jar.mist.left == 0 or resident.jar.mist.steps + frame < 59
+    invariant not resident.jar.mist.is_backed_up()
     invariant frame < 60 or not resident.jar.mist.will_seal
 
     resident.step(hours)

@@ -27,6 +27,9 @@ const spoon = 10 * units_per_ml
 
 const mist_steps = 40
 
+// This is about as fast as a measure pours. Much more would heap up, and spill from an open jar.
+const heaviest_puff = 125_000
+
 // `left` has yet to go in, and does so over this many `steps`. `will_seal` is true while the lid
 // is only open for the mist.
 pub data Mist {
@@ -36,6 +39,9 @@ pub data Mist {
 }
 
 pub fn Mist.is_on(self) -> Bool { @left > 0 or @will_seal }
+
+// In an open jar, more than five presses at once have to wait their turn.
+pub fn Mist.is_backed_up(self) -> Bool { not @will_seal and @left > @steps * heaviest_puff }
 
 fn Mist.is_sound(self, water: Water, to_pour: Size) -> Bool {
   (@left == 0 or @steps > 0)
@@ -266,9 +272,14 @@ pub spec fn Jar.promised(self) -> Int { @water.total + @to_pour + @mist.left }
 // The lid is shut, or only open for a mist.
 pub spec fn Jar.counts_as_sealed(self) -> Bool { @water.is_shut or @mist.will_seal }
 
-// It has all gone in, or it has fewer steps to go than it had.
+// It has all gone in, or it has fewer steps to go than it had. One that was backed up has less
+// left.
 pub spec fn Mist.is_further_on(self, before: Mist) -> Bool {
-  @left == 0 or (before.left > 0 and @steps < before.steps)
+  if before.is_backed_up() {
+    @left < before.left
+  } else {
+    @left == 0 or (@left <= before.left and @steps < before.steps and not @is_backed_up())
+  }
 }
 
 // If the lid was shut, it still is, and the four parts of the water add up to what they did.
@@ -340,9 +351,14 @@ fn Jar.spray(edit self) {
   claim @mist.is_further_on(old @mist)
 
   if @mist.left == 0 { return }
-  amount = @mist.left / @mist.steps
+  (amount, steps) = if @mist.is_backed_up() {
+    (heaviest_puff, @mist.steps)
+  } else {
+    (@mist.left / @mist.steps, @mist.steps - 1)
+  }
+
   @water.pour(:drip(@drips.puff(anywhere_in_mouth(@vessel, edit @rng))), amount)
-  @mist = Mist { ..@mist, left: @mist.left - amount, steps: @mist.steps - 1 }
+  @mist = Mist { ..@mist, left: @mist.left - amount, steps }
 }
 
 fn anywhere_in_mouth(vessel: Vessel, edit rng: random.Rng) -> Vec2 {
@@ -448,6 +464,7 @@ pub spec fn Jar.is_misted_from(self, before: Jar) -> Bool {
   @mist.left == before.mist.left + 1_000_000
     and @promised() == before.promised() + 1_000_000
     and @mist.will_seal == before.counts_as_sealed()
+    and (@mist.left > 5_000_000 or not @mist.is_backed_up())
 }
 
 // It's no part of `step`, so that water never goes in during a call that leaves the lid shut.

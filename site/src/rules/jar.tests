@@ -310,6 +310,37 @@ test "in the tallest jar, every drip of a long mist and a measure lands before i
   }
 }
 
+test "five presses at once go into an open jar within a second" {
+  var jar = Jar.empty(Shape.jar.vessel())
+  for _ in 0..5 { expect jar.add_mist() }
+  take_steps(edit jar, 60)
+  expect not jar.mist.is_on() and jar.water.total == 50 * units_per_ml
+}
+
+// Drying takes far less than a milliliter at each step, and a spill takes more.
+fn expect_mists_not_to_spill(edit jar: Jar) {
+  while jar.mist.is_on() or jar.water.drips.sum() > 0 {
+    before = jar.water.total + jar.mist.left
+    jar.step(on_sill, Hour.after(0.0))
+    expect before - (jar.water.total + jar.mist.left) < units_per_ml / 20
+  }
+}
+
+test "an open jar that's given all the mist it can take at once spills none of it" {
+  var jar = Jar.empty(each(Shape.all).vessel())
+  while jar.add_mist() {}
+  expect_mists_not_to_spill(edit jar)
+}
+
+// A ledge just under the rim can overflow in a much longer shower, whether that's Mist or Water.
+test "no open vessel spills any of five presses at once" (seed: u64) {
+  set_time_limit(300s)
+  var rng = random.new(seed)
+  var jar = filled(any_vessel(edit rng), rng.below(8))
+  for _ in 0..5 { expect jar.add_mist() }
+  expect_mists_not_to_spill(edit jar)
+}
+
 test "Seal stops a mist, whether the jar was open or sealed" {
   var jar = planted_jar()
   jar.set_lid(each(false, true))

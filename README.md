@@ -41,42 +41,93 @@ The page saves the room in the browser, and opens on it. All of each jar comes b
 - A saved room that can't be read is written over, and a tab that still has the one-jar page open can't read one. A tab from before Mist drops a mist that was saved halfway, and leaves its lid open. A browser that's killed, and not closed, may lose its last minute of saves.
 - Nothing grows under a ledge that holds soil or a stone. Only the highest ground in a plot counts, so the plants beneath it die, and that patch stays bare.
 - A shut lid can be pulled into a flood, which packs the water in tighter.
-- A drawn vessel with a wide ledge just under its rim can overflow there in a long shower of Water or Mist.
+- An open jar can overflow before it's full. A Flask with soil up to its neck does in one measure, and so can a drawn vessel with a wide ledge just under its rim, in a long shower of Water or Mist.
 - Hanging beads don't dry up, even in an open jar.
 
 ## The rules that it keeps
 
-**While the lid is shut, the water in air, glass, soil and plants adds up to the same number.** This is proved of every jar in the room, for every step, press and command that the page can give the world (`world.stet`), and of every public method of a jar (`jar.stet`), including any that's added later. If the lid is shut afterward, there's as much water, soil and gravel as before, there are as many stones, and no tool has sown anything. It's also proved that a shut lid only opens for Open, Water, Mist, or a press with a tool that reaches inside. The label's four rounded figures are each proved to be within 0.1 ml of its part, and to add up to the total (`tally.stet`).
+The proofs are about the world behind the page. So for every rule below, it's only tested that each button gives the right command and the jar is asked to carry it out, that time passes for every jar at the right pace, that the label and the table show the right jar's figures and words, and that nothing panics.
 
-**Jars never affect each other's insides.** It's proved that no tool, press or command changes anything inside a jar that isn't picked, that the Jar list and Place change nothing inside any, and that when the jars take a step, each ends up exactly as it would by itself (`world.stet`, `collection.stet`). It's only tested that they're given the same hours as a lone jar would be: against a plain model, and over five days. So is that a press which picks or carries a jar doesn't shake its dew.
+A vessel's *rim* is its top edge. Its *brim* is a line ten cells lower, which the lid can't reach. The glass is a chain of small *panes*, and the ground is divided into narrow *plots*, with room for one plant each.
 
-**The room has one to four jars, and never two in one place.** That's proved of every room, loaded or not, and so is that one of them is picked (`collection.stet`). It's proved that a jar which is put in a taken place swaps with the other and moves no third, that a new jar or a copy takes the lowest free name and the first free place, that a copy's insides are exact, and that Remove picks the lowest one left. It's only tested when those are refused, which way a copy faces, that each jar glides to its place and is drawn there, and that the table's figures are its own.
+**While the lid is shut, the water in air, glass, soil and plants adds up to the same number** (`world.stet`, `jar.stet`, `tally.stet`).
 
-**Only a new vessel, Remove, Undo or loading takes away or replaces a jar.** Those, with New jar and Copy, are the exceptions to the rule about the lid. The compiler checks that only the action that offers Undo does any but loading, that one function does that, that no handler or task makes a second world (`app.stet`), and that no file but `keeper.stet` assigns to the world. It's only tested that this file doesn't put the first world back, and that each button gives the right command. Each step is proved to leave the insides of all jars but one as they were. Undo is proved to bring back just what the last step replaced or removed, or to take away what it added, to leave the other jars' insides alone, and to pick the jar that was picked before. That this jar is still in the room is checked on every call. Where a removed jar comes back is only tested.
+- Proved: whatever step, press or command leaves a lid shut, that jar has as much water, soil and gravel as before, and as many stones, and no tool has sown anything in it. That covers any tool that's added later.
+- Proved: a shut lid only opens for Open, Water, Mist, or a press with a tool that reaches inside.
+- Proved: the label's four rounded figures are each within 0.1 ml, and add up to the total.
 
-**A sealed jar comes back sealed, with exactly the water that it had.** It's proved that any text which a world writes is taken up again, and that each name then has the same water in the same places as it did, or as it did before the first step that Undo could take back for it. So are the vessels, ground, plants, heat, wind, pours, mists, places, pick and time that were written (`world.stet`, `saving.stet`). A room is checked before each save, and one that wouldn't be read back isn't written. It's only tested that every room which play can make passes that check, that the places and the pick which are written are those that Undo would leave, that an older save opens, with a lone jar as Jar 1, when the page saves and loads, and what its tabs do.
+**Jars never affect each other's insides** (`world.stet`, `collection.stet`).
 
-**A saved jar that breaks a rule is never loaded.** The rules that are proved of every jar, such as that its water adds up and none is in a cell outside the glass, are proved of a loaded one too. A text that's refused is proved to leave the world as it was. The other rules are checked on every load, such as that stones are between the walls and drips within a cell of the inside (`SavedJar.is_sound`). It's only tested, by editing saved texts, that those checks are enough to keep the page from stopping.
+- Proved: no tool, press or command changes anything inside a jar that isn't picked, and the Jar list and Place change nothing inside any. When the jars take a step, each ends up exactly as it would by itself.
+- Only tested: a press that picks or carries a jar doesn't shake its dew.
 
-**No water is left outside the glass, in any vessel, open or shut.** It's proved that no jar has vapor or liquid in a cell whose center is outside its vessel, that the cells which are marked as outside are exactly those, and that every root is inside (`jar.stet`, `ground.stet`). The lid is proved to stay above the brim, and the ground below it. That each pane has a cell inside is checked whenever the glass is shaped. It's only tested that this is about the nearest such cell, that the vessel's inside matches the panes that are drawn, to within 0.3 of a cell, that the lid doesn't go through a wall, that a falling drip stays within a cell of the inside and reaches the ground, and that an open jar's total shows its loss.
+**The room has one to four jars, and never two in one place** (`collection.stet`).
 
-The water also stays part of the weather, which is only tested. A plant that's pressed against the glass gives off no vapor. Vapor in a gap that has no glass to make dew on turns back to liquid, and a drip that the lid overtakes clings to it. The wind only carries air round, so it doesn't heap up vapor, except for a moment after the ground or the lid has moved. Liquid that a cell has no room for wells up, or is pushed out from under the glass, and an open jar overflows at its rim.
+- Proved: that holds of every room, loaded or not, and one jar is always picked. A jar that's put in a taken place swaps with the other, and moves no third.
+- Proved: a new jar or a copy takes the lowest free name and the first free place, a copy's insides are exact, and Remove picks the lowest jar left.
+- Only tested: when those are refused, which way a copy faces, and that each jar glides to its place and is drawn there.
 
-**Water and Mist are only refused when the jar is full.** It's proved that each is refused exactly when there's less than 10 ml of room under the brim, counting what has yet to go in, that the jar is then as it was, and that neither fills it past the brim (`jar.stet`). The brim is ten cells under the rim, out of the lid's reach. The size of a measure is only tested.
+**Only a new vessel, Remove, Undo or loading takes away or replaces a jar** (`collection.stet`, `app.stet`). Those, with New jar and Copy, are the exceptions to the rule about the lid.
 
-**A mist that runs to its end puts in exactly 10 ml, and only into the jar that was picked.** It's proved that a press which isn't refused adds 10 ml to what that jar has yet to take, and changes nothing in any other, nor the tool, the view or Undo (`world.stet`). It's proved that each puff adds just what it takes off that amount, and that no tool cuts it short (`jar.stet`). If the jar is then left alone for a second, at any speed, it's proved that the mist has all gone in, that the lid is as it was, and that a sealed jar has exactly 10 ml more (`resident.stet`). In an open jar, that covers up to five presses at once. It's also proved that a lid doesn't shut by itself once a measure has been started, or a tool has changed how much soil or gravel there is, or how many stones. It's only tested that Sow keeps it open too, that a tap or a pull on the lid doesn't, that an open jar only dries a little meanwhile and doesn't spill it, and what the label says.
+- Proved: a new vessel, New jar, Copy or Remove leaves the insides of all jars but one as they were. Undo brings back just what the last step replaced or removed, or takes away what it added. It leaves the other jars' insides alone, and picks the jar that was picked before.
+- Checked by the compiler: apart from loading, only the code that offers Undo adds, removes or replaces a jar. Nothing makes a second world, and only `keeper.stet` can assign to the one there is.
+- Checked on every call: the jar that Undo picks is still in the room.
+- Only tested: where a removed jar comes back, and that `keeper.stet` doesn't put the first world back.
 
-**No stone comes to rest held up only by one steep wall.** A stone slides down any wall that's steeper than about 27 degrees, and stays between the walls as it goes. It stops on the floor, the ground, another stone or a flatter ledge, or where it's wedged, and moves on if its support is dug away. A press in the jar's air drops one stone, nudged clear of the glass and the ground, and a small one if a large one won't fit. Where none fits, the page says so, though not for a press outside the jar. It's proved that the water and the lid are then as they were (`world.stet`). The rest is only tested, in ready-made and drawn vessels.
+**A sealed jar comes back sealed, with exactly the water that it had** (`world.stet`, `saving.stet`).
 
-**Drops follow the glass until they grow too heavy.** It's proved what the beads' step leaves on every pane (`beads.stet`, with the rule in `fates.stet`). A bead leaves the glass where it meets the ground or a pond. Otherwise it falls, whole, exactly when it outweighs its pane's grip, or else stays whole, and moves by one pane at most, to a lower one. It's proved of the jar's whole step that such a bead gets at least a hundredth of the way to the next pane, unless it's at a low point, and that no tool knocks a bead off the glass.
+- Proved: any save that's written can be loaded. Each jar then has the same water in the same places, and is sealed if it was. While Undo is on offer, that's the jar which Undo would lead back to. Everything else comes back as it was written.
+- Checked before each save: a room that wouldn't be read back isn't written.
+- Only tested: that the rest of the room is written correctly, such as the time, the pick, and where each jar stands and which way it faces. So is that every room which play can make can be saved, that an older save opens, when the page saves and loads, and what its tabs do.
 
-It's proved that a bead only stops where no pane beside it is lower, that the lid's panes are on the jar's present lid, that every pane can hold 0.6 ml and a low point no more, and that elsewhere only overhanging glass drops a bead (`glass.stet`). It's only tested that the other panes are on the walls, which way each faces, how the grip varies with the slope, that dew gathers into beads, that a drip is seen to fall from where its bead hung, even under a raised lid, and where drips and soaked-up beads end up.
+**A saved jar that breaks a rule is never loaded** (`jar.stet`, `saving.stet`).
 
-**Each plant spreads only into moisture that suits it.** Moss needs 14 to 46%, ferns 40 to 60% and mushrooms 54% or more, and only moss grows on stone or gravel. It's proved that after any step or tool, and in the first jar, each new plant stands on the top of the ground in its plot, not under a pond, in such moisture (`jar.stet`). The claim has its own copy of those figures (`species.stet`). A seed is proved to take exactly when its plot is free and suits it (`garden.stet`). It's only tested that runners and spores bring seeds, and that plants grow and wither.
+- Proved: a loaded jar keeps the rules that are proved of every jar, such as that its water adds up. A save that's refused leaves the world as it was.
+- Checked on every load: the other rules, such as that stones are between the walls and drips are within a cell of the inside.
+- Only tested, by editing saves: that those checks are enough to keep the page from stopping.
 
-The rest is only tested: that the side by the window gets the rain, that mushrooms come up under a dip in the lid, that the lid comes to the hand, and that a scribble makes a sound vessel whose walls are where they were drawn. No wall comes within five cells of the middle, so a neck that's drawn to one side is widened to there. One test plants a drawn vessel, digs it, pulls its lid, gives it any strokes and commands, and then leaves it for a day on any perch (`world.tests`). The proofs are about calls that return, so it's only tested that nothing panics.
+**No water is left outside the glass, in any vessel, open or shut** (`jar.stet`, `ground.stet`).
 
-**Neither the label nor the hint covers the picked jar, or in Room view any jar.** The picture moves aside, or shrinks, by as little as will clear them. That's tested from close up in 32 sizes of window, and in Room view in six, from 320 by 568 and 667 by 360 up. In those six, it's also tested that every control is whole on screen, with no toast over it, and that no two words in the trays run together.
+- Proved: no vapor, liquid or root is in a cell whose center is outside the vessel. The lid stays above the brim, and the ground below it.
+- Checked whenever the glass is shaped: each pane has a cell inside the jar to give its water to.
+- Only tested: that this is about the nearest such cell, that the vessel's inside matches the glass that's drawn to within 0.3 of a cell, and that the lid doesn't go through a wall. So is that a falling drip stays within a cell of the inside and reaches the ground, and that an open jar's total shows its loss.
+
+**No water drops out of the weather.** This is only tested. A plant that's pressed against the glass gives off no vapor. Vapor in a gap that has no glass to make dew on turns back to liquid, and a drip that the lid overtakes clings to it. The wind doesn't heap up vapor, except for a moment after the ground or the lid has moved. Liquid that a cell has no room for wells up, or is pushed out from under the glass, and an open jar overflows at its rim.
+
+**Water and Mist are only refused when the jar is full** (`jar.stet`).
+
+- Proved: the jar refuses each exactly when there's less than 10 ml of room under the brim, counting what has yet to go in, and is then as it was. Neither gives it more than would fit under the brim.
+- That limits the amount, and not the level. Room in dry soil counts, so water that soaks in slowly can rise past the brim, and spill from an open jar.
+- Only tested: the size of a measure.
+
+**A mist that runs to its end puts in exactly 10 ml, and only into the jar that was picked** (`world.stet`, `jar.stet`, `resident.stet`).
+
+- Proved: a press that isn't refused adds 10 ml to what the picked jar has yet to take. It changes no other jar, nor the tool, the view or Undo, and no tool cuts it short.
+- Proved of a sealed jar: if it's then left alone for a second, at any speed, it's sealed again, with exactly 10 ml more.
+- Proved of an open jar: after that second, up to five presses at once are over, no more has gone in than was asked for, and the lid is still open. That it gets the whole 10 ml, and only dries a little meanwhile, is only tested. It loses more if it's overflowing.
+- Proved: the lid doesn't shut by itself once a measure has been started, or a tool has changed how much soil or gravel there is, or how many stones.
+- Only tested: that Sow keeps the lid open too, and that a tap or a pull on the lid doesn't.
+
+**No stone comes to rest held up only by one steep wall.** A stone slides down any wall that's steeper than about 27 degrees, and stays between the walls as it goes. It stops on the floor, the ground, another stone or a flatter ledge, or where it's wedged, and moves on if its support is dug away. A press in the jar's air drops one stone, nudged clear of the glass and the ground, and a small one if a large one won't fit. Where none fits, the page says so, though not for a press outside the jar.
+
+- Proved: when a stone is refused, the water and the lid are as they were (`world.stet`).
+- Only tested, in ready-made and drawn vessels: all the rest.
+
+**Drops follow the glass until they grow too heavy** (`beads.stet`, `fates.stet`, `glass.stet`).
+
+- Proved: a bead leaves the glass where it meets the ground or a pond. Anywhere else, it falls, whole, exactly when it's heavier than its pane can hold. No tool knocks one off.
+- Proved: any other bead stays whole, and at each step creeps at least a hundredth of the way to a lower pane beside it. It never skips a pane, and only stops at a low point.
+- Proved: every pane can hold 0.6 ml, and a low point no more. Elsewhere, only overhanging glass drops a bead. The lid's panes follow the lid as it's pulled.
+- Only tested: that the other panes are on the walls, which way each faces, and how much a sloping one holds. So is that dew gathers into beads, that a drip is seen to fall from where its bead hung, and where drips and soaked-up beads end up.
+
+**Each plant spreads only into moisture that suits it** (`jar.stet`, `garden.stet`, `species.stet`). Moss needs 14 to 46%, ferns 40 to 60% and mushrooms 54% or more, and only moss grows on stone or gravel.
+
+- Proved: each new plant, and each in the first jar, stands on the top of the ground in its plot, not under a pond, in such moisture. A seed takes exactly when its plot is free and suits it.
+- Only tested: that runners and spores bring seeds, and that plants grow and wither.
+
+**Neither the label nor the hint covers the picked jar, or in Room view any jar.** The picture moves aside, or shrinks, by as little as will clear them. That's only tested, from close up in 32 sizes of window, and in Room view in six, from 320 by 568 and 667 by 360 up. In those six, it's also tested that every control is whole on screen and clear of two toasts, and that no two words in the trays run together.
+
+The rest is only tested: that the side by the window gets the rain, that mushrooms come up under a dip in the lid, that the lid comes to the hand, and that a scribble makes a sound vessel whose walls are where they were drawn. No wall comes within five cells of the middle, so a neck that's drawn to one side is widened to there. One test plants a drawn vessel, digs it, pulls its lid, gives it any strokes and commands, and then leaves it for a day in any place (`world.tests`).
 
 No claim covers the picture. Page tests run the shaders on a software GPU, and read the label. They look for the glass, ground, stones, vapor, dew, beads, drips, spray, mist, pond, spores, each kind of plant, the climate view, the guide lines and each of four jars. They also use every tool from the keyboard, and check that the controls don't cover the label. `slow/plant_mistakes.py` plants 50 mistakes in the page, one at a time, and checks that those tests or the compiler catch each. The page hasn't been run on a real GPU.
 

@@ -23,7 +23,7 @@ All three were seen in the page, in a test's tab.
 
 - Input: press New jar and Room, then Water until it's refused, and then Mist. That's the ticket's case 6, in Room view.
 - Right answer: every control is whole on screen, as the ticket says that it must be.
-- What it did: the third toast hid the Jar and Place lists. After one more press of Mist, New jar, Copy and Remove were hidden too. They come back as the toasts lapse or are dismissed. From close up, and at 667 by 360, four toasts covered no control.
+- What it did: the third toast hid the Jar and Place lists. After one more press of Mist, New jar, Copy and Remove were hidden too. They come back as the toasts lapse or are dismissed. From close up, four toasts covered no control, at that size or at 667 by 360.
 
 ### For the owner to decide
 

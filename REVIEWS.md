@@ -51,3 +51,45 @@ It wasn't run on a real GPU or a real phone.
 ### What's called proved
 
 In a scratch copy, every claim was still proved with all of these slips in it: Water and Mist are refused whenever Faster is on; an open jar throws its mist away; no jar takes a step while Climate is on; and the time and the way each jar faces are saved wrongly. README.md now says that those parts are only tested, and that the brim limits the amount of water and not its level.
+
+## 2027-01-09, at 99a9fa2 (a second look)
+
+The program is the same as above, so those three bugs still stand. This review looked at the plants, ponds and picture, and drove the built page in headless Chromium, in real time.
+
+### Bugs, worst first
+
+**1. Mushrooms come up at the bottom of a flooded Flask, and the label counts ones that can't be seen.** This was seen in a test's tab.
+
+- Input: press Glass, then Flask. Hold Soil in the middle of its neck for six seconds. Press Water three times, 15 seconds apart, and 15 seconds later press Seal and Faster. All the soil is now under water.
+- Right answer: no plants. README.md calls it proved that each new plant is "not under a pond", and a Jar or Globe whose soil is all under water has none.
+- What it did: the label gave 15 mushrooms on day 2, and 16 on day 5. The picture has only two or three stalks, where the soil meets the right wall, about 11 cells under the surface. The claims allow this, so they say less than README.md does.
+- Without a flood, the count is still more than the picture shows. With nine seconds of soil and one measure, the label gave 20 mushrooms on day 3, and there were a few stalks and no caps. In a like run, 12 of 24 mushrooms and 26 of 55 mosses had glass right on top of their soil.
+
+**2. With four jars, a browser that's killed loses over two minutes of finished work.** This was seen in Chromium.
+
+- Input: in a new profile, press Copy three times. Three and a half minutes later, give Jar 4 a measure and seal it, at 755.3 ml. Watch for two and a half minutes more, kill the browser with SIGKILL, and open the page again.
+- Right answer: Jar 4 with 755.3 ml. README.md says that a killed browser "may lose its last minute of saves".
+- What it did: Jar 4 had 374.8 ml, and the clock had gone back a whole day, with no message. The timing matters: the browser's storage was written to disk 3, 57 and 208 seconds in, and not again by 369.
+
+### For the owner to decide
+
+Each was tried. The last is a gap that README.md names.
+
+- **Lid reshapes the picked jar from anywhere above or below it, with no Undo.** A click on the hint's words pulled a full funnel. In Room view with Jar 3 picked, a press on Jar 4's lid put a funnel in Jar 3, on the shelf above it.
+- **A press that's let go in another tab goes on.** Press Soil in the first jar, switch tabs, and let go there. Back on the page, soil poured under the mouse with no button down, and in five seconds took about 100 plants to one. The input was emulated, so a desktop may differ.
+- **Soil heaps to the right of the hand.** Held in the middle of the Jar for four seconds, it put 419 grains on the right and 295 on the left. In the Flask, six seconds left it about eight cells higher at the right wall. With Faster it lies evenly.
+- **A pond counts as air.** In a Jar that's filled to the brim, over half of the 100 ml or so "In the air" is under water. Climate draws wind through the pond, and colors the drowned soil as suiting mushrooms.
+- **A tab that still has the one-jar page wipes out the room.** Showing it replaced a three-jar save with its own jar.
+
+### What else was tried, and held
+
+- Rooms that were saved in the middle of a pour by real builds of the one-jar page and the page before Mist. Both opened, and finished their measures.
+- Leaving the page and coming Back, a frozen tab, and real switches of tab. Saving went on after each.
+- Undo by touch and by F8, and under a dozen other toasts. It was never pushed out, and lapsed after a touch or a key.
+- 500 random sessions of lid pulls, tools, Water and Mist. The jar passed the checks for a save at every one of their 560,000 steps.
+- Each ready-made vessel in each place for ten days, with and without gravel. All 32 had all three kinds of plant at the end.
+- A funnel at five points of each ready-made lid, in each place. Most of the drips fell under it in all 80.
+- Four jars with Faster, with the drawing turned off. The page kept 38 frames a second or more, and the save was 500 KB.
+- Room view with Glass in hand, in six small windows, and windows down to one pixel. The label, table and hint didn't overlap in the six, and the page ran on after the rest.
+
+It wasn't run on a real GPU or a real phone. README.md's list of what's proved wasn't gone through again.

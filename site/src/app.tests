@@ -737,6 +737,42 @@ test "a new jar whose Undo ends in a hidden tab is saved when that's shown again
   expect tab.is_visible("It needs soil.")
 }
 
+// Makes a bowl, fills it and seals it, all before its Undo lapses. Returns its total.
+fn seal_new_bowl(tab: BrowserTab) -> Int {
+  begin(tab, "Bowl")
+  stroke(tab, [in_jar(32, 30)], 2s)
+  tab.click("Water")
+  wait(5s)
+  tab.click("Seal")
+  wait(250ms)
+  expect tab.is_visible("Undo") and 2500 < water_shown(tab)[4] < 3000
+  water_shown(tab)[4]
+}
+
+test "a new bowl is kept if its Undo lapses in a hidden tab, which is then closed" {
+  set_time_limit(600s)
+  tab = open_jar()
+  total = seal_new_bowl(tab)
+  tab.hide()
+  wait(1m)
+  tab.close()
+  later = open_jar()
+  expect water_shown(later)[4] == total and later.is_visible(sealed)
+}
+
+test "a new bowl whose Undo lapses in a hidden tab gives way to another tab's newer jar" {
+  set_time_limit(600s)
+  first = open_jar()
+  _ = seal_new_bowl(first)
+  first.hide()
+  second = open_jar()
+  total = water_and_seal(second)
+  second.close()
+  wait(1m)
+  first.close()
+  expect_sealed_by_stove(open_jar(), total)
+}
+
 test "of two tabs in view, each keeps its own jar, and the last to save wins" {
   set_time_limit(600s)
   (first, second) = (open_jar(), open_jar())

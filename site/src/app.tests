@@ -1027,6 +1027,43 @@ test "a hidden tab takes up the whole room that another tab saved" {
   expect every_jar(first) == [("jar_1", "sill", 3748, true), ("jar_2", "chest", 3748, true)]
 }
 
+// Time passes quickly in a hidden tab, since it has no frames.
+fn hide_for(tab: BrowserTab, time: Duration) {
+  tab.hide()
+  wait(time)
+}
+
+type Leaving = before_lapse | after_lapse | after_another_saved
+
+test "however a hidden tab is closed, the page opens on the newest room that Undo can't take back" {
+  set_time_limit(900s)
+  (buttons, leaving) = (each("Glass,Bowl", "Remove", "New jar,Flask,Copy"), each(Leaving.all))
+  tab = with_copies(1)
+  hide_for(tab, 11s)
+  tab.show()
+  before = every_jar(tab)
+  for button in buttons.split(',') { tab.click(button) }
+  after = every_jar(tab)
+  expect after != before
+
+  saved = tab.stored(:local, "jar")
+  hide_for(tab, 9s)
+  expect tab.stored(:local, "jar") == saved
+  if leaving == :after_another_saved {
+    other = open_jar()
+    other.type("Place", "By the stove")
+    other.close()
+  }
+
+  if leaving != :before_lapse { wait(1m) }
+  tab.close()
+  expect every_jar(open_jar()) == match leaving {
+    :before_lapse => before
+    :after_lapse => after
+    :after_another_saved => [before[0], ("jar_2", "chest", 3748, true)]
+  }
+}
+
 // ## Mist
 
 const drying = "Open, and drying. Seal it."

@@ -29,7 +29,7 @@ The page saves the room in the browser, and opens on it. All of each jar comes b
 
 - A reload loses nothing that you finished doing, and five seconds of watching at most. While Undo is on offer, it acts as Undo, all the way back.
 - If what's saved can't be read, or breaks a rule, as two jars in one place would, the page says so and starts as on a first visit. If the browser won't save, it says so once, and play goes on.
-- A hidden tab doesn't save. When it's shown again, it takes up any newer room that another tab saved, and its Undo ends. If that can't be read, it says so and keeps its own.
+- A hidden tab only saves when its Undo lapses, and not if another tab has saved a newer room. When it's shown again, it takes up any newer room that another tab saved, and its Undo ends. If that can't be read, it says so and keeps its own.
 
     stet run      # serves it at http://127.0.0.1:8080
     stet prove    # proves the claims

@@ -737,6 +737,12 @@ test "a new jar whose Undo ends in a hidden tab is saved when that's shown again
   expect tab.is_visible("It needs soil.")
 }
 
+// Time passes quickly in a hidden tab, since it has no frames.
+fn hide_for(tab: BrowserTab, time: Duration) {
+  tab.hide()
+  wait(time)
+}
+
 // Makes a bowl, fills it and seals it, all before its Undo lapses. Returns its total.
 fn seal_new_bowl(tab: BrowserTab) -> Int {
   begin(tab, "Bowl")
@@ -753,8 +759,7 @@ test "a new bowl is kept if its Undo lapses in a hidden tab, which is then close
   set_time_limit(600s)
   tab = open_jar()
   total = seal_new_bowl(tab)
-  tab.hide()
-  wait(1m)
+  hide_for(tab, 1m)
   tab.close()
   later = open_jar()
   expect water_shown(later)[4] == total and later.is_visible(sealed)
@@ -771,6 +776,16 @@ test "a new bowl whose Undo lapses in a hidden tab gives way to another tab's ne
   wait(1m)
   first.close()
   expect_sealed_by_stove(open_jar(), total)
+}
+
+test "if a hidden tab can't save when its Undo lapses, it says so once it's shown" {
+  set_time_limit(300s)
+  tab = open_jar()
+  begin(tab, "Bowl")
+  tab.set_storage_full(true)
+  hide_for(tab, 1m)
+  tab.show()
+  expect tab.is_visible("This jar can't be saved.")
 }
 
 test "of two tabs in view, each keeps its own jar, and the last to save wins" {
@@ -1025,12 +1040,6 @@ test "a hidden tab takes up the whole room that another tab saved" {
   first.show()
   expect first.value(jar_list) == "jar_2" and not first.is_visible("Undo")
   expect every_jar(first) == [("jar_1", "sill", 3748, true), ("jar_2", "chest", 3748, true)]
-}
-
-// Time passes quickly in a hidden tab, since it has no frames.
-fn hide_for(tab: BrowserTab, time: Duration) {
-  tab.hide()
-  wait(time)
 }
 
 type Leaving = before_lapse | after_lapse | after_another_saved

@@ -60,13 +60,13 @@ action make_with_undo(change: Change) {
   }
 
   @world.forget_steps()
-  save()
+
+  // This is the only time that a hidden tab saves, since it may never be shown again.
+  if is_in_use() { save() } else if newer_text() is none { _ = write() }
 }
 
-// Takes up the saved room, unless it's one that this tab has already read or saved.
 fn load() {
-  text = Storage.get(:local, storage_key) else return
-  if text == @last_text { return }
+  text = newer_text() else return
   @last_text = text
   if @world.load(text) {
     make_with_undo.stop()
@@ -86,20 +86,34 @@ var has_warned = false
 // room.
 var may_save = false
 
+fn is_in_use() -> Bool { @may_save and Window.is_visible() }
+
+// The saved room, unless it's one that this tab has already read or saved.
+fn newer_text() -> Text? {
+  text = Storage.get(:local, storage_key)
+  if text == @last_text { none } else { text }
+}
+
 // For when the page opens, and whenever its tab is hidden or shown.
 pub fn follow_tab() {
   @may_save = Window.is_visible()
   if not @may_save { return }
   load()
-  save()  // An Undo may have lapsed while it was hidden.
+  save()
 }
 
 pub fn save() {
-  if not (@may_save and Window.is_visible()) { return }
-  if @world.to_text() is some(text) and Storage.set(:local, storage_key, text) {
-    @last_text = text
-  } else if not @has_warned {
+  if not is_in_use() { return }
+  was_written = write()
+  if not (was_written or @has_warned) {
     @has_warned = true
     toasts.show("This jar can't be saved.")
   }
+}
+
+fn write() -> Bool {
+  text = @world.to_text() else return false
+  if not Storage.set(:local, storage_key, text) { return false }
+  @last_text = text
+  true
 }

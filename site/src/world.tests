@@ -3,6 +3,7 @@ import shading { mix }
 import ./draw/drops
 import ./draw/puffs
 import ./report { Report }
+import ./rules/grid { center, columns }
 import ./rules/helpers { any_vessel, expect_drips_within_glass, expect_same_jar, has_trapped_vapor }
 import ./rules/shapes { Shape }
 import ./rules/vessel { Vessel }
@@ -613,4 +614,63 @@ test "a sealed jar that's filled by mist alone keeps it all, and can be saved" {
   expect presses == 197 and not world.run(:pour) and not world.run(:mist)
   expect_sealed_with_more(reloaded(world), [1970])
   expect_no_hoards(world.jar())
+}
+
+// ## A flask with deep soil
+
+fn flask_of_soil(seconds: Int) -> World {
+  var world = World()
+  world.make(:new_vessel(Shape.flask.vessel()))
+  world.forget_steps()
+  hold(edit world, :soil, vec2(32, 16), seconds * steps_a_second)
+  world
+}
+
+// Returns how many seconds it took.
+fn finish_pouring(edit world: World) -> Int {
+  var steps = 0
+  while world.jar().to_pour > 0 {
+    world.step()
+    steps += 1
+  }
+
+  steps / steps_a_second
+}
+
+fn sealed_flask(seconds_of_soil: Int, measures: Int) -> World {
+  var world = flask_of_soil(seconds_of_soil)
+  for _ in 0..measures {
+    expect world.run(:pour)
+    _ = finish_pouring(edit world)
+  }
+
+  expect world.run(:open_or_seal) and world.run(:hurry)
+  world
+}
+
+fn run_until(edit world: World, clock: Str) {
+  while not Report(world).clock.starts_with(clock) { run_for(edit world, 10) }
+}
+
+fn plants_under_glass(jar: Jar) -> Int {
+  jar.garden.plants.count(
+    found => found is some(plant) and not jar.vessel.contains(center(plant.root - columns))
+  )
+}
+
+test "from day 3 to day 5, nothing grows in a flask whose soil is all under water" {
+  set_time_limit(300s)
+  var world = sealed_flask(6, 3)
+  run_until(edit world, "Day 3")
+  while not Report(world).clock.starts_with("Day 6") {
+    expect Report(world).plants == [0, 0, 0]
+    run_for(edit world, 2)
+  }
+}
+
+test "on day 3, a deep flask has at least 40 plants, and none has glass right above its root" {
+  set_time_limit(300s)
+  var world = sealed_flask(9, 1)
+  run_until(edit world, "Day 3")
+  expect Report(world).plants.sum() >= 40 and plants_under_glass(world.jar()) == 0
 }

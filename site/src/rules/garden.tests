@@ -1,7 +1,10 @@
 import shading { vec2 }
+import ./grid { cell_count, middle_column }
 import ./ground { Fill }
+import ./helpers { any_vessel_and_lid }
 import ./shapes { Shape }
 import ./spores { Spores }
+import ./vessel { Vessel }
 import ./wind { Wind }
 
 // Level ground, whose moisture is twice each column's number, in percent.
@@ -74,4 +77,96 @@ test "in still air, a spore lands under where it was let go" {
   for _ in 0..2000 { seeds += adrift.drift(ground, still, edit rng) }
   expect seeds is [seed] and seed.kind == :fern and 47 <= seed.plot <= 52
   expect adrift.all.is_empty()
+}
+
+// ## Open air
+
+// Heaps of soil, which may lie against the glass or shut off a gap under it.
+fn any_heaps(vessel: Vessel, edit rng: random.Rng) -> Ground {
+  var ground = Ground(vessel), water = Water()
+  for _ in 0..1 + rng.below(3) {
+    spout = grid.cells_near(vec2(F32(22 + rng.below(20)), F32(vessel.brim() + 2)), 3)
+    for _ in 0..rng.below(90) {
+      for cell in spout { ground.add_grain(cell, :soil) }
+      ground.settle(edit water, edit rng)
+    }
+  }
+
+  for _ in 0..60 { ground.settle(edit water, edit rng) }
+  ground
+}
+
+// The cells of air that can be reached from the mouth.
+fn reached(ground: Ground) -> Set<Int> {
+  var found = Set<Int>(), to_visit: List<Int> = [(ground.brim - 1) * columns + middle_column]
+  while to_visit.pop() is some(cell) {
+    if found.has(cell) or ground.fills[cell] != :air { continue }
+    _ = found.add(cell)
+    to_visit.extend([cell - 1, cell + 1, cell - columns, cell + columns])
+  }
+
+  found
+}
+
+// Wet soil, and a pond from row `level` down. Gaps that the pond can't reach keep their air.
+fn flooded(ground: Ground, level: Int) -> Water {
+  var water = Water()
+  open = reached(ground)
+  for cell, fill in ground.fills {
+    if fill == :soil or (open.has(cell) and cell / columns >= level) {
+      water.pour(:soil(cell), fill.capacity)
+    }
+  }
+
+  water
+}
+
+// Whether a root has open air. It gives none for a gap that's beside the pond, and not under it.
+fn has_open_air(root: Cell, ground: Ground, water: Water, level: Int) -> Bool? {
+  above = root - columns
+  if ground.fills[above] == :outside { return false }
+  if above / columns < level { return true }
+  is_wet = [above, above - columns - 1, above - columns + 1].any(
+    cell => ground.fills[cell] == :air and water.soil[cell] > 0
+  )
+  is_all_under = not ground.fills[..(level + 1) * columns].has(:soil)
+  if is_wet or is_all_under { false } else { none }
+}
+
+// A full-grown mushroom on the top of the ground in every plot, whatever is above it.
+fn overgrown(ground: Ground, edit water: Water) -> Garden {
+  var garden = Garden()
+  for plot in 0..plot_count {
+    root = ground.surface(plot / 2) else continue
+    garden.plants[plot] = Plant { kind: :mushroom, root, look: 99 }
+    water.pour(:plant(plot), Species.mushroom.grown)
+  }
+
+  garden
+}
+
+test "in any vessel, at any depth of flood, plants start and last just where they have open air" (
+  seed: u64,
+  shape: Shape?,
+) {
+  set_time_limit(300s)
+  var rng = random.new(seed)
+  ground = any_heaps(shape?.vessel() else any_vessel_and_lid(edit rng), edit rng)
+  level = ground.brim - 1 + rng.below(grid.rows - ground.brim)
+  water = flooded(ground, level)
+
+  var sown = Garden(), later = copy water
+  for plot in 0..plot_count {
+    sown.sprout(Seed { kind: :mushroom, plot, look: 0 }, ground, water)
+  }
+
+  var grown = overgrown(ground, edit later)
+  for _ in 0..30 * steps_a_second { grown.grow(ground, edit later) }
+
+  for plot in 0..plot_count {
+    root = ground.surface(plot / 2) else continue
+    has_started = sown.plants[plot] is not none
+    expect has_started == (has_open_air(root, ground, water, level) else has_started)
+    expect has_started == (grown.plants[plot] is not none)
+  }
 }

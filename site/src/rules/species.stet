@@ -1,5 +1,5 @@
 // What each kind of plant needs.
-import ./grid { Cell, columns }
+import ./grid { Cell, columns, middle_column }
 import ./ground { Fill, Ground }
 import ./water { Plot, Water }
 
@@ -38,10 +38,22 @@ pub spec fn may_start(kind: Species, plot: Plot, root: Cell, ground: Ground, wat
   if root % columns != plot / 2 or root < columns or not ground.is_top(root) { return false }
   fill = ground.fills[root]
   percent = water.soil[root] * 100 / fill.capacity
-  is_under_pond = water.soil[root - columns] > 120_000
-  not is_under_pond and match kind {
+  has_air = ground.fills[root - columns] == :air and water.soil[root - columns] <= 120_000
+  has_air and not is_flooded_above(root / columns, ground, water) and match kind {
     :moss => 14 <= percent <= 46
     :fern => 40 <= percent <= 60 and fill == :soil
     :mushroom => 54 <= percent and fill == :soil
+  }
+}
+
+// A pond reaches from wall to wall, somewhere higher up.
+spec fn is_flooded_above(row: Int, ground: Ground, water: Water) -> Bool {
+  require row <= grid.rows
+
+  any higher in 0..row {
+    ground.fills[higher * columns + middle_column] == :air and every column in 0..columns {
+      cell = higher * columns + column
+      ground.fills[cell] == :outside or (ground.fills[cell] == :air and water.soil[cell] > 120_000)
+    }
   }
 }

@@ -92,7 +92,7 @@ A vessel's *rim* is its top edge. Its *brim* is a line ten cells lower, which th
 - Checked whenever the glass is shaped: each pane has a cell inside the jar to give its water to.
 - Only tested: that this is about the nearest such cell, that the vessel's inside matches the glass that's drawn to within 0.3 of a cell, and that the lid doesn't go through a wall. So is that a falling drip stays within a cell of the inside and reaches the ground, and that an open jar's total shows its loss.
 
-**No water drops out of the weather.** This is only tested. A plant that's pressed against the glass gives off no vapor. Vapor in a gap that has no glass to make dew on turns back to liquid, and a drip that the lid overtakes clings to it. The wind doesn't heap up vapor, except for a moment after the ground or the lid has moved. Liquid that a cell has no room for wells up, or is pushed out from under the glass, and an open jar overflows at its rim.
+**No water drops out of the weather.** This is only tested. Vapor in a gap that has no glass to make dew on turns back to liquid, and a drip that the lid overtakes clings to it. The wind doesn't heap up vapor, except for a moment after the ground or the lid has moved. Liquid that a cell has no room for wells up, or is pushed out from under the glass, and an open jar overflows at its rim.
 
 **Water and Mist are only refused when the jar is full** (`jar.stet`).
 
@@ -120,10 +120,11 @@ A vessel's *rim* is its top edge. Its *brim* is a line ten cells lower, which th
 - Proved: every pane can hold 0.6 ml, and a low point no more. Elsewhere, only overhanging glass drops a bead. The lid's panes follow the lid as it's pulled.
 - Only tested: that the other panes are on the walls, which way each faces, and how much a sloping one holds. So is that dew gathers into beads, that a drip is seen to fall from where its bead hung, and where drips and soaked-up beads end up.
 
-**Each plant spreads only into moisture that suits it** (`jar.stet`, `garden.stet`, `species.stet`). Moss needs 14 to 46%, ferns 40 to 60% and mushrooms 54% or more, and only moss grows on stone or gravel.
+**Each plant spreads only into moisture that suits it** (`jar.stet`, `garden.stet`, `species.stet`). Moss needs 14 to 46%, ferns 40 to 60% and mushrooms 54% or more, and only moss grows on stone or gravel. A plant also needs open air right above its root: not glass, a pond, or a bubble that's trapped under one. One that loses that withers away, as do any such in an older save. Water counts as a pond once it's over three quarters of a cell deep, and a dry gap between the soil and the glass counts as open air.
 
-- Proved: each new plant, and each in the first jar, stands on the top of the ground in its plot, not under a pond, in such moisture. A seed takes exactly when its plot is free and suits it.
-- Only tested: that runners and spores bring seeds, and that plants grow and wither.
+- Proved: each new plant, and each in the first jar, stands on the top of the ground in its plot, in such moisture. It has neither glass nor a pond right above it, nor a pond from wall to wall anywhere higher up.
+- Proved: a seed takes exactly when its plot is free and suits it, and isn't found to be under a pond. That's never found unless there is a pond, as high as the plant or higher.
+- Only tested: finding a bubble in a jar that's partly flooded, that runners and spores bring seeds, and that plants grow and wither.
 
 **Neither the label nor the hint covers the picked jar, or in Room view any jar.** The picture moves aside, or shrinks, by as little as will clear them. That's only tested, from close up in 32 sizes of window, and in Room view in six, from 320 by 568 and 667 by 360 up. In those six, it's also tested that every control is whole on screen and clear of two toasts, and that no two words in the trays run together.
 

@@ -3,8 +3,9 @@ import shading { mix }
 import ./draw/drops
 import ./draw/puffs
 import ./report { Report }
-import ./rules/grid { center, columns }
-import ./rules/helpers { any_vessel, expect_drips_within_glass, expect_same_jar, has_trapped_vapor }
+import ./rules/helpers {
+  any_vessel, expect_drips_within_glass, expect_same_jar, has_trapped_vapor, plants_under_glass,
+}
 import ./rules/shapes { Shape }
 import ./rules/vessel { Vessel }
 import ./rules/water { pane_count }
@@ -650,12 +651,6 @@ fn sealed_flask(seconds_of_soil: Int, measures: Int) -> World {
 
 fn run_until(edit world: World, clock: Str) {
   while not Report(world).clock.starts_with(clock) { run_for(edit world, 10) }
-}
-
-fn plants_under_glass(jar: Jar) -> Int {
-  jar.garden.plants.count(
-    found => found is some(plant) and not jar.vessel.contains(center(plant.root - columns))
-  )
 }
 
 test "from day 3 to day 5, nothing grows in a flask whose soil is all under water" {

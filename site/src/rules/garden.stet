@@ -125,19 +125,13 @@ fn Plant.live(edit self, plot: Plot, ground: Ground, edit water: Water) {
   if is_young and bed(ground, water, plot) is some(place) and @kind.suits(place) {
     thirst = min(@kind.grown - water.plants[plot], @kind.grown / steps_to_grow)
     water.move(:soil(@root), :plant(plot), min(thirst, water.soil[@root] / 100))
-    breathe(plot, @root - columns, ground, edit water)
+    water.move(:plant(plot), :vapor(@root - columns), water.plants[plot] / 600)  // It breathes.
     @wilt = max(@wilt - 4, 0)
   } else {
     // A brief soaking or drought does little harm.
     water.move(:plant(plot), :soil(@root), @kind.grown * @wilt / (100 * steps_to_wither))
     @wilt = min(@wilt + 2, 100)
   }
-}
-
-// A plant gives off vapor into the cell above its root, unless the glass is there.
-fn breathe(plot: Plot, above: Cell, ground: Ground, edit water: Water) {
-  if ground.fills[above] != :air { return }
-  water.move(:plant(plot), :vapor(above), water.plants[plot] / 600)
 }
 
 // Healthy plants that are half grown creep into the plots beside them.

@@ -1,7 +1,9 @@
 import shading { vec2 }
 import ./grid { cell_count, middle_column }
 import ./ground { Fill }
-import ./helpers { any_vessel_and_lid }
+import ./helpers { any_vessel_and_lid, plants_under_glass }
+import ./jar { Jar, SavedJar }
+import ./room { Hour, Stance }
 import ./shapes { Shape }
 import ./spores { Spores }
 import ./vessel { Vessel }
@@ -169,4 +171,24 @@ test "in any vessel, at any depth of flood, plants start and last just where the
     expect has_started == (has_open_air(root, ground, water, level) else has_started)
     expect has_started == (grown.plants[plot] is not none)
   }
+}
+
+test "an older save with plants under glass opens with all its water, and they soon wither" {
+  var ground = Ground(Shape.flask.vessel())
+  for cell in 30 * columns..cell_count { ground.add_grain(cell, :soil) }
+  var water = flooded(ground, grid.rows)
+  garden = overgrown(ground, edit water)
+  water.set_lid(true)
+  saved = SavedJar { ..Jar.empty(Shape.flask.vessel()).saved(), fills: ground.fills, water, garden }
+
+  var opened = Jar.restore(saved) else panic("it was refused")
+  expect plants_under_glass(opened) > 30
+
+  // None is old enough to die of age by then.
+  for _ in 0..60 * jar.steps_a_second {
+    opened.step(Stance { foot: vec2(172, 162) }, Hour.after(0.0))
+  }
+
+  expect plants_under_glass(opened) == 0 and opened.garden.count(:mushroom) > 30
+  expect opened.water.is_shut and opened.water.total == water.total
 }

@@ -214,13 +214,19 @@ fn Ground.lies_between(self, from: Vec2, to: Vec2) -> Bool {
 }
 
 // The ground goes right up to a wall, so a cell that's outside counts as the next one in.
-fn Ground.is_solid_at(self, at: Vec2) -> Bool {
-  var cell = grid.cell_at(at)
+fn Ground.is_solid_at(self, at: Vec2) -> Bool { @fills[@first_inside(grid.cell_at(at))].is_solid }
+
+// Goes along a row toward the middle, until it's inside the glass.
+pub fn Ground.first_inside(self, from: Cell) -> Cell {
+  claim result / columns == from / columns and (result == from or @fills[from] == :outside)
+  claim @fills[result] != :outside or result % columns == grid.middle_column
+
+  var cell = from
   while @fills[cell] == :outside and cell % columns != grid.middle_column {
     cell += if cell % columns < grid.middle_column { 1 } else { -1 }
   }
 
-  @fills[cell].is_solid
+  cell
 }
 
 // A stone beds itself a little way into the ground, but never into the glass.

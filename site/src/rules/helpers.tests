@@ -2,6 +2,7 @@ import math { pi }
 import random
 import shading { Vec2, direction, vec2 }
 import ./drips { Drips }
+import ./grid { center, columns }
 import ./jar { Jar }
 import ./vapor
 import ./vessel { Vessel }
@@ -49,6 +50,11 @@ pub fn expect_drips_within_glass(vessel: Vessel, drips: Drips, water: Water) {
 // No air in the room is as warm as 45 degrees, so that much vapor has had no way to become dew.
 pub fn has_trapped_vapor(jar: Jar) -> Bool {
   jar.water.vapor.any(held => F32(held) > vapor.saturation(45))
+}
+
+pub fn plants_under_glass(jar: Jar) -> Int {
+  roots = jar.garden.plants.filter_map(plant => plant?.root)
+  roots.count(root => not jar.vessel.contains(center(root - columns)))
 }
 
 pub fn expect_same_jar(now: Jar, before: Jar) {

@@ -8,7 +8,7 @@ import ./rules/helpers {
 }
 import ./rules/shapes { Shape }
 import ./rules/vessel { Vessel }
-import ./rules/water { pane_count }
+import ./rules/water { pane_count, units_per_ml }
 
 fn run_for(edit world: World, steps: Int) {
   for _ in 0..steps { world.step() }
@@ -668,4 +668,26 @@ test "on day 3, a deep flask has at least 40 plants, and none has glass right ab
   var world = sealed_flask(9, 1)
   run_until(edit world, "Day 3")
   expect Report(world).plants.sum() >= 40 and plants_under_glass(world.jar()) == 0
+}
+
+test "a flask with soil up to its neck keeps two measures and a mist, less a little drying" {
+  set_time_limit(300s)
+  var world = flask_of_soil(15)
+  expect world.run(:pour) and finish_pouring(edit world) < 90
+  expect world.jar().water.total > 680 * units_per_ml and world.run(:open_or_seal)
+
+  run_for(edit world, 60 * steps_a_second)
+  sealed = world.jar().water.total
+  expect world.run(:mist)
+  run_for(edit world, steps_a_second)
+  expect world.jar().water.is_shut and world.jar().water.total == sealed + 10 * units_per_ml
+
+  var refusals = 0
+  for _ in 0..10 {
+    if not world.run(:pour) { refusals += 1 }
+    run_for(edit world, steps_a_second / 5)
+  }
+
+  _ = finish_pouring(edit world)
+  expect refusals > 0 and world.jar().water.total > 1400 * units_per_ml
 }

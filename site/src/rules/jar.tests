@@ -318,12 +318,17 @@ test "five presses at once go into an open jar within a second" {
 }
 
 // Drying takes far less than a milliliter at each step, and a spill takes more.
-fn expect_mists_not_to_spill(edit jar: Jar) {
-  while jar.mist.is_on() or jar.water.drips.sum() > 0 {
-    before = jar.water.total + jar.mist.left
+fn expect_no_spill(edit jar: Jar, steps: Int) {
+  for _ in 0..steps {
+    jar.seal_after_mist()
+    before = jar.water.total + jar.to_pour + jar.mist.left
     jar.step(on_sill, Hour.after(0.0))
-    expect before - (jar.water.total + jar.mist.left) < units_per_ml / 20
+    expect before - (jar.water.total + jar.to_pour + jar.mist.left) < units_per_ml / 20
   }
+}
+
+fn expect_mists_not_to_spill(edit jar: Jar) {
+  while jar.mist.is_on() or jar.water.drips.sum() > 0 { expect_no_spill(edit jar, 1) }
 }
 
 test "an open jar that's given all the mist it can take at once spills none of it" {
@@ -339,6 +344,46 @@ test "no open vessel spills any of five presses at once" (seed: u64) {
   var jar = filled(any_vessel(edit rng), rng.below(8))
   for _ in 0..5 { expect jar.add_mist() }
   expect_mists_not_to_spill(edit jar)
+}
+
+type Lid = domed | funnel | sunken
+
+// A ready-made vessel, whose ground is often right up to the brim.
+fn any_deep_jar(shape: Shape, lid: Lid, edit rng: random.Rng) -> Jar {
+  vessel = shape.vessel()
+  var jar = filled(vessel, grid.floor_row - vessel.brim() - rng.below(1 + rng.below(16)))
+  for _ in 0..rng.below(4) { _ = jar.add_stone(any_place_in(vessel, edit rng)) }
+  hold_soil(edit jar, vec2(F32(24 + rng.below(16)), F32(vessel.brim())), rng.below(2))
+  (first, last) = if lid == :sunken { (2, 62) } else { (24 + rng.below(16), 0) }
+  for x in first..=max(first, last) {
+    for _ in 0..8 {
+      jar.pull_lid(vec2(F32(x), if lid == :domed { 0 } else { 50 }))
+    }
+  }
+
+  jar
+}
+
+test "Water and Mist never make a ready-made vessel spill, whatever its ground and its lid" (
+  shape: Shape,
+  lid: Lid,
+  seed: u64,
+) {
+  set_time_limit(300s)
+  var rng = random.new(seed)
+  var jar = any_deep_jar(shape, lid, edit rng)
+  for _ in 0..4 {
+    if jar.to_pour == 0 and rng.below(3) == 0 { jar.set_lid(true) }
+
+    // A key that's held down presses at every other step.
+    (pause, mists_in_ten) = ([2, 6, 12][rng.below(3)], [0, 9, 10][rng.below(3)])
+    for _ in 0..rng.below(180 / pause) {
+      _ = if rng.below(10) < mists_in_ten { jar.add_mist() } else { jar.add_measure() }
+      expect_no_spill(edit jar, pause)
+    }
+
+    expect_no_spill(edit jar, rng.below(300))
+  }
 }
 
 test "Seal stops a mist, whether the jar was open or sealed" {

@@ -9,9 +9,11 @@ A sealed terrarium that waters itself, though rarely evenly. Warm soil gives up 
 - **Climate** shows the air's warmth and wind, and what each part of the soil would suit. **Faster** runs at six times the speed.
 - With a keyboard, Tab to the picture, move the ring with the arrow keys, and hold Space to press there.
 
+While water stands at the brim, as it does over deep soil in a Flask, a measure waits, and goes on as fast as the water soaks in. The label still says "Pouring…", and Water and Mist are both refused meanwhile. Seal drops the rest of the measure.
+
 A mist is in the jar within a second, or sooner with Faster, and its last specks then settle. The tool and the view stay as they were, and there's no Undo.
 
-- Presses add up, with each other and with a measure that's pouring, and go in together. But an open jar only takes mist about as fast as a measure pours, since much more would spill, so over five presses at once take longer there. The label says "Misting…" where it would say "Pouring…", unless a measure is pouring too.
+- Presses add up, with each other and with a measure that's pouring, and go in together. But an open jar only takes mist about as fast as a measure pours, since much more would spill, so over five presses at once take longer there, and wait at the brim as a measure does. The label says "Misting…" where it would say "Pouring…", unless a measure is pouring too.
 - A sealed jar's lid lifts for the mist, and nothing escapes meanwhile, so it gains exactly 10 ml. If Water or a tool reaches inside before the mist is over, the lid stays open.
 - Mist is refused just when Water would be. Both count the measures and the mist that have yet to go in.
 - As with a pour, Seal stops a mist, and a copy gets the rest of it too. It goes on while another jar is picked, after a reload, and when Undo brings its jar back.
@@ -41,7 +43,7 @@ The page saves the room in the browser, and opens on it. All of each jar comes b
 - A saved room that can't be read is written over, and a tab that still has the one-jar page open can't read one. A tab from before Mist drops a mist that was saved halfway, and leaves its lid open. A browser that's killed, and not closed, may lose its last minute of saves.
 - Nothing grows under a ledge that holds soil or a stone. Only the highest ground in a plot counts, so the plants beneath it die, and that patch stays bare.
 - A shut lid can be pulled into a flood, which packs the water in tighter.
-- An open jar can overflow before it's full. A Flask with soil up to its neck does in one measure, and so can a drawn vessel with a wide ledge just under its rim, in a long shower of Water or Mist.
+- A drawn vessel with a wide ledge just under its rim can overflow before it's full, in a long shower of Water or Mist.
 - Hanging beads don't dry up, even in an open jar.
 
 ## The rules that it keeps
@@ -94,11 +96,13 @@ A vessel's *rim* is its top edge. Its *brim* is a line ten cells lower, which th
 
 **No water drops out of the weather.** This is only tested. Vapor in a gap that has no glass to make dew on turns back to liquid, and a drip that the lid overtakes clings to it. The wind doesn't heap up vapor, except for a moment after the ground or the lid has moved. Liquid that a cell has no room for wells up, or is pushed out from under the glass, and an open jar overflows at its rim.
 
-**Water and Mist are only refused when the jar is full** (`jar.stet`).
+**Water and Mist are only refused when the jar is full, or water stands at its brim** (`jar.stet`). That's when it's a quarter of a cell deep over the brim, on average. A measure keeps it topped up to half a cell.
 
-- Proved: the jar refuses each exactly when there's less than 10 ml of room under the brim, counting what has yet to go in, and is then as it was. Neither gives it more than would fit under the brim.
-- That limits the amount, and not the level. Room in dry soil counts, so water that soaks in slowly can rise past the brim, and spill from an open jar.
-- Only tested: the size of a measure.
+- Proved: the jar refuses each exactly when there's less than 10 ml of room under the brim, counting what has yet to go in, or when it finds water standing there. It's then as it was. Neither gives it more than would fit under the brim.
+- Proved: neither is refused for standing water, and no measure or mist waits, unless there's some liquid above the brim.
+- Only tested: that standing water is noticed, and the size of a measure.
+
+**Water and Mist, pressed by hand, never make a ready-made vessel spill.** This is only tested, with deep ground, domed and sunken lids, and presses as fast as a held key gives them.
 
 **A mist that runs to its end puts in exactly 10 ml, and only into the jar that was picked** (`world.stet`, `jar.stet`, `resident.stet`).
 

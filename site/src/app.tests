@@ -1174,6 +1174,20 @@ test "once Water is refused, so is Mist" {
   expect tab.count(css(".toast"), showing: too_full) == 2
 }
 
+test "a measure that waits at a flask's brim is still pouring, and Water and Mist are refused" {
+  set_time_limit(600s)
+  tab = open_jar()
+  begin(tab, "Flask")
+  stroke(tab, [in_jar(32, 16)], 15s)
+  tab.click("Water")
+  wait(12s)
+  for button in ["Water", "Mist"] { tab.click(button) }
+  expect tab.count(css(".toast"), showing: too_full) == 2 and tab.is_visible("Pouring…")
+
+  tab.click("Faster")
+  expect becomes_true(13s, () => tab.is_visible(drying)) and water_shown(tab)[4] > 6800
+}
+
 // ## The keyboard
 
 fn press_times(tab: BrowserTab, key: Str, times: Int) {

@@ -272,11 +272,11 @@ pub spec fn Jar.promised(self) -> Int { @water.total + @to_pour + @mist.left }
 // The lid is shut, or only open for a mist.
 pub spec fn Jar.counts_as_sealed(self) -> Bool { @water.is_shut or @mist.will_seal }
 
-// It has all gone in, or it has fewer steps to go than it had. One that was backed up has less
-// left.
+// It has all gone in, or it has fewer steps to go than it had. One that was backed up may have had
+// to wait.
 pub spec fn Mist.is_further_on(self, before: Mist) -> Bool {
   if before.is_backed_up() {
-    @left < before.left
+    @left <= before.left
   } else {
     @left == 0 or (@left <= before.left and @steps < before.steps and not @is_backed_up())
   }
@@ -327,12 +327,35 @@ fn Jar.tend_garden(edit self) {
   }
 }
 
+// How much liquid is in the row of cells that's just over the brim, and how much would fill it.
+fn Jar.over_brim(self) -> (Int, Int) {
+  (from, to) = ((@ground.brim - 1) * columns, @ground.brim * columns)
+  (@water.soil[from..to].sum(), @ground.fills[from..to].sum(fill => fill.capacity))
+}
+
+// Water stands at the brim. Under a quarter of a cell of it is only a splash.
+pub fn Jar.is_brimming(self) -> Bool {
+  claim not result or any cell in 0..@ground.brim * columns { @water.soil[cell] > 0 }
+
+  (liquid, room) = @over_brim()
+  liquid > room / 4
+}
+
+// Water at the brim is only topped up to half a cell, counting the drips that are on their way. So
+// a shower goes on just as fast as that soaks in, and the jar is brimming until it's over.
+fn Jar.must_wait(self) -> Bool {
+  (liquid, room) = @over_brim()
+  @is_brimming() and liquid + @water.drips.sum() > room / 2
+}
+
 // A measure goes in as a shower across the mouth.
 fn Jar.sprinkle(edit self) {
   proved require not @water.is_shut
   claim @water.beads == old @water.beads
   claim @water.total + @to_pour == old @water.total + old @to_pour
+  claim (@to_pour < old @to_pour) == (old @to_pour > 0 and not (old self).must_wait())
 
+  if @to_pour == 0 or @must_wait() { return }
   for _ in 0..2 {
     if @to_pour == 0 { return }
     from = anywhere_in_mouth(@vessel, edit @rng)
@@ -349,8 +372,9 @@ fn Jar.spray(edit self) {
   claim @water.beads == old @water.beads
   claim @water.total + @mist.left == old @water.total + old @mist.left
   claim @mist.is_further_on(old @mist)
+  claim if old @mist.is_backed_up() { (@mist.left == old @mist.left) == (old self).must_wait() }
 
-  if @mist.left == 0 { return }
+  if @mist.left == 0 or (@mist.is_backed_up() and @must_wait()) { return }
   (amount, steps) = if @mist.is_backed_up() {
     (heaviest_puff, @mist.steps)
   } else {
@@ -425,13 +449,16 @@ fn Jar.spare(self) -> Int {
   space - @water.total - @to_pour - @mist.left
 }
 
+// It's within 10 ml of all that would fit under the brim, or water stands there.
+spec fn Jar.is_full(self) -> Bool { @promised() > @under_brim() - 1_000_000 or @is_brimming() }
+
 // Starts pouring enough to dampen the ground and the air, or as much of that as there's room for.
 // Returns false if the jar is full.
 pub fn Jar.add_measure(edit self) -> Bool {
   claim if result { not @water.is_shut } else { identical(self, old self) }
 
-  // It's only refused within 10 ml of the brim, and it never fills the jar past that.
-  claim result == ((old self).promised() <= (old self).under_brim() - 1_000_000)
+  // It never gives the jar more than would fit under the brim.
+  claim result == not (old self).is_full()
   claim not result or @promised() <= (old self).under_brim()
 
   // Any mist goes on, and the lid stays open after it.
@@ -439,7 +466,7 @@ pub fn Jar.add_measure(edit self) -> Bool {
 
   thirst = @ground.fills.sum(fill => if fill == :air { 6000 } else { fill.holds * 3 / 5 })
   spare = @spare()
-  if spare < spoon { return false }
+  if spare < spoon or @is_brimming() { return false }
   @set_lid(false)
   @to_pour += min(thirst.ceil_div(spoon), spare / spoon) * spoon
   true
@@ -448,11 +475,11 @@ pub fn Jar.add_measure(edit self) -> Bool {
 // Starts a mist of 10 ml, which takes along the rest of any earlier one. Returns false if the jar
 // is full.
 pub fn Jar.add_mist(edit self) -> Bool {
-  claim result == ((old self).promised() <= (old self).under_brim() - 1_000_000)
+  claim result == not (old self).is_full()
   claim if result { @is_misted_from(old self) } else { identical(self, old self) }
   claim not result or @promised() <= (old self).under_brim()
 
-  if @spare() < spoon { return false }
+  if @spare() < spoon or @is_brimming() { return false }
   will_seal = @water.is_shut or @mist.will_seal
   @water.set_lid(false)
   @mist = Mist { left: @mist.left + spoon, steps: mist_steps, will_seal }

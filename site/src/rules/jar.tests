@@ -346,6 +346,38 @@ test "no open vessel spills any of five presses at once" (seed: u64) {
   expect_mists_not_to_spill(edit jar)
 }
 
+test "while a measure waits at the brim, Water and Mist are refused, until that has soaked in" {
+  vessel = each(Shape.all).vessel()
+  var jar = filled(vessel, grid.floor_row - vessel.brim())
+  expect jar.add_measure()
+  expect_no_spill(edit jar, 5 * steps_a_second)
+  while jar.to_pour > 0 {
+    expect not jar.add_measure() and not jar.add_mist()
+    expect jar.water.soil[grid.cell(32, vessel.brim() - 2)] < 160_000
+    expect_no_spill(edit jar, 1)
+  }
+
+  expect_no_spill(edit jar, 5 * steps_a_second)
+  expect jar.add_mist() and jar.add_measure()
+}
+
+test "none of a measure goes in while water is well over the brim, and it goes on once that falls" {
+  var jar = Jar.empty(Shape.flask.vessel())
+  expect jar.add_measure()
+  for cell in (jar.vessel.brim() - 1) * columns..cell_count {
+    jar.water.pour(:soil(cell), jar.ground.fills[cell].capacity)
+  }
+
+  // The air is dry, so the level soon falls.
+  while jar.water.soil[grid.cell(32, jar.vessel.brim() - 1)] > 100_000 {
+    expect jar.to_pour == 110 * units_per_ml
+    expect_no_spill(edit jar, 1)
+  }
+
+  expect_no_spill(edit jar, steps_a_second)
+  expect jar.to_pour < 110 * units_per_ml
+}
+
 type Lid = domed | funnel | sunken
 
 // A ready-made vessel, whose ground is often right up to the brim.

@@ -94,7 +94,7 @@ A vessel's *rim* is its top edge. Its *brim* is a line ten cells lower, which th
 - Checked whenever the glass is shaped: each pane has a cell inside the jar to give its water to.
 - Only tested: that this is about the nearest such cell, that the vessel's inside matches the glass that's drawn to within 0.3 of a cell, and that the lid doesn't go through a wall. So is that a falling drip stays within a cell of the inside and reaches the ground, and that an open jar's total shows its loss.
 
-**No water drops out of the weather.** This is only tested. Vapor in a gap that has no glass to make dew on turns back to liquid, and a drip that the lid overtakes clings to it. The wind doesn't heap up vapor, except for a moment after the ground or the lid has moved. Liquid that a cell has no room for wells up, or is pushed out from under the glass, and an open jar overflows at its rim.
+**No water drops out of the weather.** This is only tested. Vapor in a gap that has no glass to make dew on turns back to liquid, and a drip that the lid overtakes clings to it. The wind doesn't heap up vapor, except for a moment after the ground or the lid has moved. Liquid that a cell has no room for wells up, or is pushed out from under the glass, and goes round an open lid that dips into it, until the jar overflows at its rim.
 
 **Water and Mist are only refused when the jar is full, or water stands at its brim** (`jar.stet`). That's when it's a quarter of a cell deep over the brim, on average. A measure keeps it topped up to half a cell.
 

@@ -258,6 +258,7 @@ pub fn Jar.step(edit self, stance: Stance, hour: Hour, lift: F32 = 0) {
     // A lid that's only open for a mist lets nothing out, or the jar would gain less than 10 ml.
     if not @mist.will_seal {
       vapor.vent(@glass, edit @water)
+      seepage.go_round_lid(@vessel.rim, @glass, @ground, edit @water)
       seepage.spill(@vessel.rim, @glass, @ground, edit @water)
     }
   }

@@ -33,8 +33,25 @@ pub fn step(ground: Ground, edit water: Water) {
   level_ponds(ground, edit water)
 }
 
-// An open jar overflows at its rim, or wherever water is pressed against a lid that dips below
-// that.
+// Water that's pressed against an open lid goes round it, to the lowest room that's left between
+// the brim and the rim.
+pub fn go_round_lid(rim: Row, jar_glass: Glass, ground: Ground, edit water: Water) {
+  claim if ground.encloses(old water) { ground.encloses(water) }
+  claim water.beads == old water.beads
+
+  for k, pane in jar_glass.panes {
+    if not glass.is_lid(k) { continue }
+    for cell in reverse rim * columns..ground.brim * columns {
+      excess = water.soil[pane.cell] - ground.fills[pane.cell].capacity
+      if excess <= 0 { break }
+      space = room(ground.fills[cell], water.soil[cell])
+      water.move(:soil(pane.cell), :soil(cell), min(excess, space))
+    }
+  }
+}
+
+// An open jar overflows at its rim, or wherever water is still pressed against a lid that dips
+// below that.
 pub fn spill(rim: Row, jar_glass: Glass, ground: Ground, edit water: Water) {
   claim water.vapor == old water.vapor and water.beads == old water.beads
   claim water.total <= old water.total

@@ -1298,6 +1298,43 @@ test "a press from the keyboard ends when the focus leaves the picture" {
   expect tab.is_visible("It needs soil.")
 }
 
+// ## Leaving the tab in the middle of a press
+
+// The release happens in another tab, so this one never hears it.
+fn leave_and_return(tab: BrowserTab) {
+  hide_for(tab, 1s)
+  tab.show()
+}
+
+test "soil stops pouring when the tab is hidden, and a new press pours as usual" {
+  set_time_limit(300s)
+  tab = open_jar()
+  before = plants_shown(tab).sum()
+  tab.click("Soil")
+  point(tab, in_jar(32, 28))
+  tab.pointer_down()
+  wait(200ms)
+  leave_and_return(tab)
+  for x in [12, 22, 32, 42, 52] {
+    point(tab, in_jar(F32(x), 28))
+    wait(1s)
+  }
+
+  left = plants_shown(tab).sum()
+  expect left >= before / 2
+
+  tab.pointer_up()
+  stroke(tab, [in_jar(12, 28), in_jar(52, 28)], 1s)
+  expect plants_shown(tab).sum() < left / 2
+}
+
+test "half of a vessel is dropped when the tab is hidden" {
+  set_time_limit(300s)
+  tab = open_jar()
+  draw_vessel(tab, () => leave_and_return(tab))
+  expect picked(tab) == ("jar_1", "sill", 3748, true) and not tab.is_visible("Undo")
+}
+
 // ## The layout
 
 fn expect_label_to_be_clear(tab: BrowserTab, width: Int, height: Int) {

@@ -1335,6 +1335,84 @@ test "half of a vessel is dropped when the tab is hidden" {
   expect picked(tab) == ("jar_1", "sill", 3748, true) and not tab.is_visible("Undo")
 }
 
+type Means = mouse | finger | keyboard
+
+// Both places are in the jar, from close up.
+fn move_by(tab: BrowserTab, means: Means, from: Vec2, to: Vec2) {
+  (pixel, way) = (in_jar(to.x, to.y), to - from)
+  match means {
+    :mouse => point(tab, pixel)
+    :finger => tab.finger_move(css("canvas"), F64(pixel.x), F64(pixel.y))
+    :keyboard => {
+      press_times(tab, if way.x < 0 { "left" } else { "right" }, way.x.abs().to_int_clamped())
+      press_times(tab, if way.y < 0 { "up" } else { "down" }, way.y.abs().to_int_clamped())
+    }
+  }
+}
+
+// `from` is where the keyboard's ring is.
+fn press_by(tab: BrowserTab, means: Means, from: Vec2, at: Vec2) {
+  pixel = in_jar(at.x, at.y)
+  if means == :keyboard { tab_to_picture(tab) }
+  if means != :finger { move_by(tab, means, from, at) }
+  match means {
+    :mouse => tab.pointer_down()
+    :finger => tab.finger_down(css("canvas"), F64(pixel.x), F64(pixel.y))
+    :keyboard => tab.key_down("space")
+  }
+}
+
+fn release_by(tab: BrowserTab, means: Means) {
+  match means {
+    :mouse => tab.pointer_up()
+    :finger => tab.finger_up()
+    :keyboard => tab.key_up("space")
+  }
+}
+
+fn saved_vessel(tab: BrowserTab, number: Int) -> Text {
+  text = tab.stored(:local, "jar") else panic("it wasn't saved")
+  json.parse(text).at("slots").item(number - 1).at("jar").at("vessel").json()
+}
+
+test "after the tab has been hidden, no tool acts for a press from before, however it was made" {
+  set_time_limit(900s)
+  (tab, means) = (open_jar(), each(Means.all))
+  var hand = vec2(38, 33)
+  for tool in Tool.all {
+    tab.press_in(tool.label, "enter")
+
+    // These two take hold of something. The others act wherever they're dragged to.
+    start = vec2(if tool is :hand | :lid { 40 } else { 64 }, 28)
+    press_by(tab, means, hand, start)
+    leave_and_return(tab)
+    vessel = saved_vessel(tab, 1)
+
+    hand = vec2(24, 44)
+    move_by(tab, means, start, hand)
+    if means == :keyboard { tab.key_repeat("space") }
+    wait(700ms)
+    release_by(tab, means)
+    expect picked(tab) == ("jar_1", "sill", 3748, true) and tab.is_visible("Open")
+    expect saved_vessel(tab, 1) == vessel and not tab.is_visible("Undo")
+  }
+}
+
+test "a carried jar is let go when the tab is hidden" {
+  set_time_limit(300s)
+  tab = open_jar()
+  point(tab, in_jar(32, 30))
+  tab.pointer_down()
+  point(tab, in_room(302, 154))
+  wait(1s)
+  expect tab.is_visible(css(".label.faded"))
+
+  leave_and_return(tab)
+  point(tab, in_room(411, 190))
+  wait(300ms)
+  expect tab.value("Place") == "desk" and not tab.is_visible(css(".label.faded"))
+}
+
 // ## The layout
 
 fn expect_label_to_be_clear(tab: BrowserTab, width: Int, height: Int) {

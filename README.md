@@ -8,6 +8,7 @@ A sealed terrarium that waters itself, though rarely evenly. Warm soil gives up 
 - **Mist** sprays in just 10 ml more, and seals the jar again if it was sealed.
 - **Climate** shows the air's warmth and wind, and what each part of the soil would suit. **Faster** runs at six times the speed.
 - With a keyboard, Tab to the picture, move the ring with the arrow keys, and hold Space to press there.
+- Hiding the tab cancels any press. A carried jar is let go, a half-drawn vessel is dropped, and no tool acts until the next press.
 
 While water stands at the brim, as it does over deep soil in a Flask, a measure waits, and goes on as fast as the water soaks in. The label still says "Pouring…", and Water and Mist are both refused meanwhile. Seal drops the rest of the measure.
 

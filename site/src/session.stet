@@ -34,6 +34,9 @@ pub fn attach(canvas: HTMLCanvasElement) { @screen = canvas }
 task follow_tab {
   loop {
     keeper.follow_tab()
+
+    // A press that's let go in another tab is never reported.
+    if @presser is some(by) { cancel_press(by) }
     @latest = Report(keeper.world)
     await Window.wait_for(["visibilitychange"])
   }

@@ -1413,6 +1413,36 @@ test "a carried jar is let go when the tab is hidden" {
   expect tab.value("Place") == "desk" and not tab.is_visible(css(".label.faded"))
 }
 
+// ## Taking hold of the lid
+
+test "a press with Lid on the hint's words leaves the lid as it was" {
+  set_time_limit(300s)
+  tab = open_jar()
+  tab.click("Lid")
+  wait(300ms)
+  (before, hint) = (saved_vessel(tab, 1), tab.bounding_box(css(".hint span")))
+  stroke(tab, [vec2(F32(hint.x + hint.width / 2), F32(hint.y + hint.height / 2))], 1s)
+  expect saved_vessel(tab, 1) == before
+}
+
+test "in Room view, a press with Lid on another jar's lid changes neither jar" {
+  set_time_limit(300s)
+  tab = with_copies(3)
+  hide_for(tab, 11s)
+  tab.show()
+  tab.type(jar_list, "Jar 3")
+  tab.click("Lid")
+  look_around(tab)
+  before = saved_vessel(tab, 1)
+  foot_to_lid = vec2(-15, -41) * (feet(tab)[1].x - feet(tab)[0].x) / 103
+  stroke(tab, [feet(tab)[3] + foot_to_lid], 500ms)
+  expect saved_vessel(tab, 3) == before and saved_vessel(tab, 4) == before
+
+  // The same press on the picked jar takes hold.
+  stroke(tab, [feet(tab)[2] + foot_to_lid], 500ms)
+  expect saved_vessel(tab, 3) != before and saved_vessel(tab, 4) == before
+}
+
 // ## The layout
 
 fn expect_label_to_be_clear(tab: BrowserTab, width: Int, height: Int) {

@@ -81,6 +81,28 @@ test "an open lid comes to the hand that pulls it" {
   expect lid_seen_at(world, 42).is_near(13, 0.5)
 }
 
+// Presses with Lid at one place in the jar, and holds it at another.
+fn pull(edit world: World, from: Vec2, to: Vec2) {
+  _ = world.start_press(in_window(world, world.carriage().stance().to_room(from)))
+  world.drag(in_window(world, world.carriage().stance().to_room(to)))
+  run_for(edit world, 30)
+  _ = world.end_press()
+}
+
+test "a drag past the jar's foot pulls a funnel, from its lid or from its air" {
+  var world = World()
+  world.choose(:lid)
+  pull(edit world, vec2(40, each(lid_seen_at(world, 40), 28)), vec2(40, 60))
+  expect lid_seen_at(world, 40).is_near(F32(world.jar().vessel.rim + 8), 0.5)
+}
+
+test "a press five cells above the lid pushes it up" {
+  var world = World()
+  before = lid_seen_at(world, 27)
+  hold(edit world, :lid, vec2(27, before - 5), 30)
+  expect lid_seen_at(world, 27).is_near(before - 5, 0.5)
+}
+
 type Across = Int where 18 <= it <= 46
 type LidHeight = Int where 8 <= it <= 15
 

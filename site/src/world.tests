@@ -4,7 +4,8 @@ import ./draw/drops
 import ./draw/puffs
 import ./report { Report }
 import ./rules/helpers {
-  any_vessel, expect_drips_within_glass, expect_same_jar, has_trapped_vapor, plants_under_glass,
+  any_vessel, any_vessel_and_lid, expect_drips_within_glass, expect_same_jar, has_trapped_vapor,
+  plants_under_glass,
 }
 import ./rules/shapes { Shape }
 import ./rules/vessel { Vessel }
@@ -119,6 +120,49 @@ test "the lid comes to the hand, whether it's open or shut, and whichever way it
   run_for(edit world, 60)
   hold(edit world, :lid, vec2(F32(x), F32(y)), 30)
   expect lid_seen_at(world, F32(x)).is_near(F32(y), 0.5)
+}
+
+// How far a place is above the line that the lid is drawn along, if it's over the mouth at all.
+fn height_over_lid(world: World, at: Vec2) -> F32? {
+  for k in 1..vessel.lid_points {
+    (left, right) = (world.jar().vessel.lid_point(k - 1), world.jar().vessel.lid_point(k))
+    if left.x <= at.x < right.x {
+      return mix(left.y, right.y, (at.x - left.x) / (right.x - left.x)) - world.lift() - at.y
+    }
+  }
+
+  none
+}
+
+test "a press takes hold of any lid just if it starts in the jar, or up to ten cells over the lid" (
+  seed: u64,
+  is_open: Bool,
+  is_turned: Bool,
+) {
+  set_time_limit(120s)
+  var rng = random.new(seed), start = World()
+  start.make(:new_vessel(any_vessel_and_lid(edit rng)))
+  start.forget_steps()
+  if not is_open { expect start.run(:open_or_seal) }
+  if is_turned { expect start.run(:turn) }
+  run_for(edit start, 60)
+  start.choose(:lid)
+
+  for _ in 0..20 {
+    at = vec2(F32(rng.float()) * 72 - 4, F32(rng.float()) * 90 - 25)
+
+    // An open lid is raised, and the gap under it counts too.
+    is_by_lid = height_over_lid(start, at) is some(height) and -start.lift() <= height <= 10
+    var world = copy start
+    _ = world.start_press(in_window(world, world.carriage().stance().to_room(at)))
+    for y in [F32(-40), 80] {
+      world.drag(in_window(world, world.carriage().stance().to_room(vec2(32, y))))
+      world.step()
+    }
+
+    has_moved = world.jar().vessel != start.jar().vessel
+    expect has_moved == (is_by_lid or start.jar().vessel.contains(at))
+  }
 }
 
 // Where the beads are drawn, and where the drips are.

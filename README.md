@@ -3,7 +3,7 @@
 A sealed terrarium that waters itself, though rarely evenly. Warm soil gives up vapor, which beads on the coolest glass and runs down to drip from the low points. Moss takes the drier ground, ferns the damp and mushrooms the wet, so the plants slowly draw a map of the rain. It's written in Stet, and drawn in the browser by WebGPU. A day lasts 160 seconds.
 
 - **Carry** the jar to the cold window, the lamp, the stove or the dark shelf, where the mushrooms glow. **Turn** it, and the other side gets the rain. Tap it to shake down the dew.
-- Pull the **lid** into a funnel, and it drips there.
+- Pull the **lid** into a funnel, and it drips there. A press takes hold of it if it starts in the picked jar, on its lid, or at most ten cells above that. Any other does nothing.
 - Draw your own **glass**, fill it with **gravel**, **soil** and **stones**, add a measure of **water**, and **seal** it. Plants come up by themselves, or you can **sow** them. More water makes a swamp, and then a pond.
 - **Mist** sprays in just 10 ml more, and seals the jar again if it was sealed.
 - **Climate** shows the air's warmth and wind, and what each part of the soil would suit. **Faster** runs at six times the speed.
@@ -133,7 +133,7 @@ A vessel's *rim* is its top edge. Its *brim* is a line ten cells lower, which th
 
 **Neither the label nor the hint covers the picked jar, or in Room view any jar.** The picture moves aside, or shrinks, by as little as will clear them. That's only tested, from close up in 32 sizes of window, and in Room view in six, from 320 by 568 and 667 by 360 up. In those six, it's also tested that every control is whole on screen and clear of two toasts, and that no two words in the trays run together.
 
-The rest is only tested: that the side by the window gets the rain, that mushrooms come up under a dip in the lid, that the lid comes to the hand, and that a scribble makes a sound vessel whose walls are where they were drawn. No wall comes within five cells of the middle, so a neck that's drawn to one side is widened to there. One test plants a drawn vessel, digs it, pulls its lid, gives it any strokes and commands, and then leaves it for a day in any place (`world.tests`).
+The rest is only tested: that the side by the window gets the rain, that mushrooms come up under a dip in the lid, which presses take hold of the lid and that it comes to the hand, that hiding the tab cancels a press, and that a scribble makes a sound vessel whose walls are where they were drawn. No wall comes within five cells of the middle, so a neck that's drawn to one side is widened to there. One test plants a drawn vessel, digs it, pulls its lid, gives it any strokes and commands, and then leaves it for a day in any place (`world.tests`).
 
 No claim covers the picture. Page tests run the shaders on a software GPU, and read the label. They look for the glass, ground, stones, vapor, dew, beads, drips, spray, mist, pond, spores, each kind of plant, the climate view, the guide lines and each of four jars. They also use every tool from the keyboard, and check that the controls don't cover the label. `slow/plant_mistakes.py` plants 50 mistakes in the page, one at a time, and checks that those tests or the compiler catch each. The page hasn't been run on a real GPU.
 

@@ -4,6 +4,9 @@ import ./carriage { Carriage, Place }
 import ./rules/jar { Jar, is_sealed_with }
 import ./rules/room { Hour }
 
+// How far above a lid a press can take hold of it.
+const lid_reach = 10
+
 // `lift` is how far the lid is raised.
 pub data Resident { jar: Jar, carriage: Carriage, lift: F32 }
 
@@ -22,6 +25,11 @@ pub fn Resident.standing_in(self, place: Place) -> Resident {
 // `at` is in the room.
 pub fn Resident.contains(self, at: Vec2) -> Bool {
   @jar.vessel.contains(@carriage.stance().to_jar(at))
+}
+
+// A press at `at`, which is in the room, could take hold of the lid.
+pub fn Resident.is_in_reach_of_lid(self, at: Vec2) -> Bool {
+  @contains(at) or @jar.vessel.is_over_lid(@carriage.stance().to_jar(at), @lift + lid_reach)
 }
 
 // Moves on by a sixtieth of a second, in which the weather takes a step for each of `hours`.

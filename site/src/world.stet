@@ -14,7 +14,14 @@ const fast_forward = 6
 
 // A press that began at `start`, and has lasted for `steps`. Its places are in the window, which
 // runs from (0, 0) to (1, 1). `has_picked` is true if it picked the jar that it's on.
-data Press { start: Vec2, at: Vec2, is_on_jar: Bool, has_picked: Bool, steps: Int = 0 }
+data Press {
+  start: Vec2,
+  at: Vec2,
+  is_on_jar: Bool,
+  reaches_lid: Bool,
+  has_picked: Bool,
+  steps: Int = 0,
+}
 
 // `seconds` is the time in the room, and `aspect` is the window's width over its height.
 pub type World {
@@ -115,7 +122,8 @@ pub fn World.start_press(edit self, at: Vec2) -> Bool {
   was_picked = @jars.picked
   if @tool == :hand and @jar_at(at) is some(name) { @jars.pick(name) }
   is_on_jar = @jars.resident().contains(@in_room(at))
-  @press = Press { start: at, at, is_on_jar, has_picked: @jars.picked != was_picked }
+  reaches_lid = @jars.resident().is_in_reach_of_lid(@in_room(at))
+  @press = Press { start: at, at, is_on_jar, reaches_lid, has_picked: @jars.picked != was_picked }
   @drag(at)
   @use_tool()
 
@@ -158,7 +166,7 @@ fn World.use_tool(edit self) {
   has_moved = @carriage().is_held() or (press.at - press.start).length() > 0.02
   match @tool {
     :hand => if press.is_on_jar and has_moved { @jars.hold_at(@in_room(press.at)) }
-    :lid => @jars.jar().pull_lid(at + vec2(0, @lift()))
+    :lid => if press.reaches_lid { @jars.jar().pull_lid(at + vec2(0, @lift())) }
     :glass | :stone => {}
     :soil => @jars.jar().add_grains(at, :soil)
     :gravel => @jars.jar().add_grains(at, :gravel)

@@ -136,12 +136,19 @@ pub spec fn Vessel.differs_only_in_lid(self, other: Vessel) -> Bool {
 pub fn Vessel.contains(self, at: Vec2) -> Bool {
   claim never panics
 
-  at.y < F32(floor_row) and @is_between_walls(at) and (at.y > F32(@brim()) or @is_under_lid(at))
+  at.y < F32(floor_row) and @is_between_walls(at) and (at.y > F32(@brim()) or at.y > @lid_at(at.x))
 }
 
-fn Vessel.is_under_lid(self, at: Vec2) -> Bool {
-  across = (at.x - @left_at(F32(@rim))) / @mouth()
-  at.y > F32(@rim) - between(@lid, across * F32(lid_points - 1))
+fn Vessel.lid_at(self, x: F32) -> F32 {
+  across = (x - @left_at(F32(@rim))) / @mouth()
+  F32(@rim) - between(@lid, across * F32(lid_points - 1))
+}
+
+fn Vessel.mouth_spans(self, x: F32) -> Bool { @is_between_walls(vec2(x, F32(@rim))) }
+
+// A place is on the lid, or no more than `height` above it.
+pub fn Vessel.is_over_lid(self, at: Vec2, height: F32) -> Bool {
+  @mouth_spans(at.x) and 0 <= @lid_at(at.x) - at.y <= height
 }
 
 // Draws the lid part of the way to a point, as if the glass were soft. Pulling down makes a wide
@@ -149,7 +156,7 @@ fn Vessel.is_under_lid(self, at: Vec2) -> Bool {
 pub fn Vessel.pull_lid(edit self, toward: Vec2) {
   claim @differs_only_in_lid(old self)
 
-  if not @is_between_walls(vec2(toward.x, F32(@rim))) { return }
+  if not @mouth_spans(toward.x) { return }
   height = (F32(@rim) - toward.y).clamp(-lid_travel, lid_travel)
   for k in 1..lid_points - 1 {
     x = @lid_point(k).x

@@ -40,12 +40,33 @@ The page saves the room in the browser, and opens on it. All of each jar comes b
 
 ## Its limits
 
-- Of two tabs in view, the last to save wins, whole.
-- A saved room that can't be read is written over, and a tab that still has the one-jar page open can't read one. A tab from before Mist drops a mist that was saved halfway, and leaves its lid open. A browser that's killed, and not closed, may lose its last minute of saves.
+Of saving:
+
+- Of two tabs in view, the last to save wins, whole. So an idle second window can wipe out work, with no message.
+- A saved room that can't be read is written over at once, with all its jars, and no copy is kept.
+- A tab that still has the one-jar page open can't read a room, and saves its own jar over it when it's shown.
+- A tab from before Mist drops a mist that was saved halfway, and leaves its lid open.
+- A browser that's killed, and not closed, can lose several minutes of saves.
+- If a browser freezes a hidden tab before Undo lapses, the new jar isn't saved until that tab wakes, and closing it acts as Undo.
+- Undo doesn't lapse while the mouse rests on its toast, so none of a new jar is saved meanwhile.
+
+Of the controls:
+
+- At 320 by 568 in Room view, three or more toasts cover the label's controls until they lapse or are dismissed.
+- Each arrow key in the Place list is a swap, so going down the list moves the jars in between.
+- Over five presses of Mist at once may take more than a second in an open jar.
+
+Of the jar:
+
 - Nothing grows under a ledge that holds soil or a stone. Only the highest ground in a plot counts, so the plants beneath it die, and that patch stays bare.
+- Soil heaps to the right of the hand, except with Faster.
+- A pond counts as air. "In the air" includes vapor that's under water, and Climate draws wind through a pond, and colors the drowned soil as suiting mushrooms.
 - A shut lid can be pulled into a flood, which packs the water in tighter.
 - A drawn vessel with a wide ledge just under its rim can overflow before it's full, in a long shower of Water or Mist.
+- A measure can wait for minutes over ground that water hardly gets through, such as a neck full of stones.
 - Hanging beads don't dry up, even in an open jar.
+
+The page hasn't been run on a real GPU or a real phone.
 
 ## The rules that it keeps
 
@@ -81,7 +102,7 @@ A vessel's *rim* is its top edge. Its *brim* is a line ten cells lower, which th
 
 - Proved: any save that's written can be loaded. Each jar then has the same water in the same places, and is sealed if it was. While Undo is on offer, that's the jar which Undo would lead back to. Everything else comes back as it was written.
 - Checked before each save: a room that wouldn't be read back isn't written.
-- Only tested: that the rest of the room is written correctly, such as the time, the pick, and where each jar stands and which way it faces. So is that every room which play can make can be saved, that an older save opens, when the page saves and loads, and what its tabs do.
+- Only tested: that the rest of the room is written correctly, such as the time, the pick, and where each jar stands and which way it faces. So is that every room which play can make can be saved, that an older save opens, when the page saves and loads, and what its tabs do, including that closing one doesn't take away a new jar once Undo has lapsed.
 
 **A saved jar that breaks a rule is never loaded** (`jar.stet`, `saving.stet`).
 
@@ -135,7 +156,7 @@ A vessel's *rim* is its top edge. Its *brim* is a line ten cells lower, which th
 
 The rest is only tested: that the side by the window gets the rain, that mushrooms come up under a dip in the lid, which presses take hold of the lid and that it comes to the hand, that hiding the tab cancels a press, and that a scribble makes a sound vessel whose walls are where they were drawn. No wall comes within five cells of the middle, so a neck that's drawn to one side is widened to there. One test plants a drawn vessel, digs it, pulls its lid, gives it any strokes and commands, and then leaves it for a day in any place (`world.tests`).
 
-No claim covers the picture. Page tests run the shaders on a software GPU, and read the label. They look for the glass, ground, stones, vapor, dew, beads, drips, spray, mist, pond, spores, each kind of plant, the climate view, the guide lines and each of four jars. They also use every tool from the keyboard, and check that the controls don't cover the label. `slow/plant_mistakes.py` plants 50 mistakes in the page, one at a time, and checks that those tests or the compiler catch each. The page hasn't been run on a real GPU.
+No claim covers the picture. Page tests run the shaders on a software GPU, and read the label. They look for the glass, ground, stones, vapor, dew, beads, drips, spray, mist, pond, spores, each kind of plant, the climate view, the guide lines and each of four jars. They also use every tool from the keyboard, and check that the controls don't cover the label. `slow/plant_mistakes.py` plants 55 mistakes in the page, one at a time, and checks that those tests or the compiler catch each.
 
 ## The code
 

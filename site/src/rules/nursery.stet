@@ -25,8 +25,9 @@ pub fn planted_jar() -> Jar {
 
   var garden = Garden()
   for _ in 0..600 { garden.sprout(spores.dormant(edit rng), ground, water) }
+  spec sown = water
   for plot, found in garden.plants {
-    invariant ground.encloses(water)
+    invariant ground.encloses(water) and water.soil == sown.soil
 
     plant = found else continue
     water.pour(:plant(plot), plant.kind.grown * min(30 + rng.below(130), 100) / 100)

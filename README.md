@@ -63,7 +63,7 @@ Of the jar:
 - A pond counts as air. "In the air" includes vapor that's under water, and Climate draws wind through a pond, and colors the drowned soil as suiting mushrooms.
 - A shut lid can be pulled into a flood, which packs the water in tighter.
 - A drawn vessel with a wide ledge just under its rim can overflow before it's full, in a long shower of Water or Mist.
-- A measure can wait for minutes over ground that water hardly gets through, such as a neck full of stones.
+- A measure can wait for minutes where the water hardly soaks in.
 - Hanging beads don't dry up, even in an open jar.
 
 The page hasn't been run on a real GPU or a real phone.
@@ -121,8 +121,8 @@ A vessel's *rim* is its top edge. Its *brim* is a line ten cells lower, which th
 **Water and Mist are only refused when the jar is full, or water stands at its brim** (`jar.stet`). That's when it's a quarter of a cell deep over the brim, on average. A measure keeps it topped up to half a cell.
 
 - Proved: the jar refuses each exactly when there's less than 10 ml of room under the brim, counting what has yet to go in, or when it finds water standing there. It's then as it was. Neither gives it more than would fit under the brim.
-- Proved: neither is refused for standing water, and no measure or mist waits, unless there's some liquid above the brim.
-- Only tested: that standing water is noticed, and the size of a measure.
+- Proved: a measure only waits while the jar finds water standing at the brim, and it never finds that unless there's some liquid above the brim.
+- Only tested: that standing water is found, that a measure then waits, and the size of a measure.
 
 **Water and Mist, pressed by hand, never make a ready-made vessel spill.** This is only tested, with deep ground, domed and sunken lids, and presses as fast as a held key gives them.
 
@@ -146,7 +146,7 @@ A vessel's *rim* is its top edge. Its *brim* is a line ten cells lower, which th
 - Proved: every pane can hold 0.6 ml, and a low point no more. Elsewhere, only overhanging glass drops a bead. The lid's panes follow the lid as it's pulled.
 - Only tested: that the other panes are on the walls, which way each faces, and how much a sloping one holds. So is that dew gathers into beads, that a drip is seen to fall from where its bead hung, and where drips and soaked-up beads end up.
 
-**Each plant spreads only into moisture that suits it** (`jar.stet`, `garden.stet`, `species.stet`). Moss needs 14 to 46%, ferns 40 to 60% and mushrooms 54% or more, and only moss grows on stone or gravel. A plant also needs open air right above its root: not glass, a pond, or a bubble that's trapped under one. One that loses that withers away, as do any such in an older save. Water counts as a pond once it's over three quarters of a cell deep, and a dry gap between the soil and the glass counts as open air.
+**Each plant spreads only into moisture that suits it, and never starts under water or glass** (`jar.stet`, `garden.stet`, `species.stet`). Moss needs 14 to 46%, ferns 40 to 60% and mushrooms 54% or more, and only moss grows on stone or gravel. A plant also needs open air right above its root: not glass, a pond, or a bubble that's trapped under one. One that loses that withers away, as do any such in an older save. Water counts as a pond once it's over three quarters of a cell deep, and a dry gap between the soil and the glass counts as open air.
 
 - Proved: each new plant, and each in the first jar, stands on the top of the ground in its plot, in such moisture. It has neither glass nor a pond right above it, nor a pond from wall to wall anywhere higher up.
 - Proved: a seed takes exactly when its plot is free and suits it, and isn't found to be under a pond. That's never found unless there is a pond, as high as the plant or higher.

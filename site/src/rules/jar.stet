@@ -335,7 +335,7 @@ fn Jar.over_brim(self) -> (Int, Int) {
 }
 
 // Water stands at the brim. Under a quarter of a cell of it is only a splash.
-pub fn Jar.is_brimming(self) -> Bool {
+fn Jar.is_brimming(self) -> Bool {
   claim not result or any cell in 0..@ground.brim * columns { @water.soil[cell] > 0 }
 
   (liquid, room) = @over_brim()
@@ -345,6 +345,8 @@ pub fn Jar.is_brimming(self) -> Bool {
 // Water at the brim is only topped up to half a cell, counting the drips that are on their way. So
 // a shower goes on just as fast as that soaks in, and the jar is brimming until it's over.
 fn Jar.must_wait(self) -> Bool {
+  claim not result or @is_brimming()
+
   (liquid, room) = @over_brim()
   @is_brimming() and liquid + @water.drips.sum() > room / 2
 }

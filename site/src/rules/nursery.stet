@@ -24,7 +24,12 @@ pub fn planted_jar() -> Jar {
   dampen(ground, edit water)
 
   var garden = Garden()
-  for _ in 0..600 { garden.sprout(spores.dormant(edit rng), ground, water) }
+  for _ in 0..600 {
+    invariant garden.follows_from(Garden(), ground, water)
+
+    garden.sprout(spores.dormant(edit rng), ground, water)
+  }
+
   spec sown = water
   for plot, found in garden.plants {
     invariant ground.encloses(water) and water.soil == sown.soil

@@ -74,7 +74,7 @@ MISTAKES = [
     ("mist over pour", "report", "jar.to_pour > 0", "jar.to_pour > 0 and not jar.mist.is_on()", "being misted"),
     ("mist not saved", "rules/jar", "mist: @mist,", "mist: Mist {},", "goes on after a reload"),
     ("lapse not saved", "keeper", "{ _ = write() }", "{ save() }", "a new bowl is kept"),
-    ("lapse saves over", "keeper", "else if newer_text() is none {", "else {", "gives way to another tab"),
+    ("lapse saves over", "keeper", "else if newer_text() is none {", "else {", "however a hidden tab"),
     ("press outlasts tab", "session", "some(by) { cancel_press(by) }", "some(by) { move_press(by, @aim) }", "half of a vessel"),
     ("lid from afar", "world", "if press.reaches_lid {", "if press.reaches_lid or press.steps > 0 {", "the hint's words"),
     ("brim not refused", "rules/jar", "if @spare() < spoon or @is_brimming()", "if @spare() < spoon", "waits at a flask"),

@@ -1,7 +1,7 @@
 import shading { vec2 }
-import ./grid { cell_count, middle_column }
+import ./grid { middle_column }
 import ./ground { Fill }
-import ./helpers { any_vessel_and_lid, plants_under_glass }
+import ./helpers { any_vessel_and_lid, level_ground, plants_under_glass }
 import ./jar { Jar, SavedJar }
 import ./room { Hour, Stance }
 import ./shapes { Shape }
@@ -11,8 +11,8 @@ import ./wind { Wind }
 
 // Level ground, whose moisture is twice each column's number, in percent.
 fn slope_of_moisture(fill: Fill) -> (Ground, Water) {
-  var ground = Ground(Shape.jar.vessel()), water = Water()
-  for cell in 42 * columns..grid.cell_count { ground.add_grain(cell, fill) }
+  ground = level_ground(Shape.jar.vessel(), 42, grain: fill)
+  var water = Water()
   for column in 3..=50 {
     water.pour(:soil(grid.cell(column, 42)), column * fill.capacity / 50)
   }
@@ -174,8 +174,7 @@ test "in any vessel, at any depth of flood, plants start and last just where the
 }
 
 test "an older save with plants under glass opens with all its water, and they soon wither" {
-  var ground = Ground(Shape.flask.vessel())
-  for cell in 30 * columns..cell_count { ground.add_grain(cell, :soil) }
+  ground = level_ground(Shape.flask.vessel(), 30)
   var water = flooded(ground, grid.rows)
   garden = overgrown(ground, edit water)
   water.set_lid(true)

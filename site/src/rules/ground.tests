@@ -1,19 +1,12 @@
 import math { pi }
 import shading { direction, mix }
-import ./helpers { any_vessel, any_vessel_and_lid }
+import ./helpers { any_vessel, any_vessel_and_lid, level_ground }
 import ./shapes { Shape }
 
 fn settle_fully(edit ground: Ground, edit water: Water) {
   var rng = random.new(1)
   for _ in 0..200 { ground.settle(edit water, edit rng) }
   expect ground.is_at_rest
-}
-
-// A jar that's full of soil from this row down.
-fn bed(top: Int) -> Ground {
-  var ground = Ground(Shape.jar.vessel())
-  for cell in top * columns..cell_count { ground.add_grain(cell, :soil) }
-  ground
 }
 
 test "poured soil falls into a heap, and takes its water along" {
@@ -70,7 +63,7 @@ test "in any vessel, the cells that are marked as outside are those beyond the p
 }
 
 test "a stone beds into the soil, sinks when it's undermined, and can be dug out" {
-  var ground = bed(42), water = Water()
+  var ground = level_ground(Shape.jar.vessel(), 42), water = Water()
   expect ground.add_stone(vec2(30.5, 0), 4)
   settle_fully(edit ground, edit water)
   expect ground.stones[0].at.y == 40 and ground.surface(30) == grid.cell(30, 37)
@@ -84,8 +77,7 @@ test "a stone beds into the soil, sinks when it's undermined, and can be dug out
 }
 
 test "a stone by a bowl's wall slides to the floor when its soil is dug away" {
-  var ground = Ground(Shape.bowl.vessel()), water = Water()
-  for cell in 40 * columns..cell_count { ground.add_grain(cell, :soil) }
+  var ground = level_ground(Shape.bowl.vessel(), 40), water = Water()
   expect ground.add_stone(vec2(10, 0), 3)
   settle_fully(edit ground, edit water)
   expect ground.stones[0].at.x == 10
@@ -96,7 +88,7 @@ test "a stone by a bowl's wall slides to the floor when its soil is dug away" {
 }
 
 test "a stone that's undermined doesn't hang from the grains that it was bedded in" {
-  var ground = bed(36), water = Water()
+  var ground = level_ground(Shape.jar.vessel(), 36), water = Water()
   expect ground.add_stone(vec2(30.5, 0), 5)
   settle_fully(edit ground, edit water)
   expect ground.stones[0].at.y == 34

@@ -1,3 +1,4 @@
+import ./helpers { level_ground }
 import ./shapes { Shape }
 
 const morning = Hour.after(0.0)
@@ -5,9 +6,8 @@ const morning = Hour.after(0.0)
 // A jar with level soil, just to the right of the window.
 fn settled(facing: F32, hour: Hour) -> (Heat, Wind) {
   vessel = Shape.jar.vessel()
-  jar_glass = Glass(vessel)
-  var ground = Ground(vessel), heat = Heat(), air = Wind()
-  for cell in 42 * columns..cell_count { ground.add_grain(cell, :soil) }
+  (jar_glass, ground) = (Glass(vessel), level_ground(vessel, 42))
+  var heat = Heat(), air = Wind()
   for _ in 0..400 {
     heat.step(jar_glass, ground, air, Stance { foot: vec2(170, 162), facing }, hour)
     air.step(ground, heat.cells)

@@ -2,7 +2,8 @@ import math { pi }
 import random
 import shading { Vec2, direction, vec2 }
 import ./drips { Drips }
-import ./grid { center, columns }
+import ./grid { cell_count, center, columns }
+import ./ground { Fill, Ground }
 import ./jar { Jar }
 import ./vapor
 import ./vessel { Vessel }
@@ -30,6 +31,17 @@ pub fn any_vessel_and_lid(edit rng: random.Rng) -> Vessel {
   }
 
   vessel
+}
+
+// Fills all the air from the row `top` down.
+pub fn lay_level(edit ground: Ground, top: Int, grain: Fill = :soil) {
+  for cell in top * columns..cell_count { ground.add_grain(cell, grain) }
+}
+
+pub fn level_ground(vessel: Vessel, top: Int, grain: Fill = :soil) -> Ground {
+  var ground = Ground(vessel)
+  lay_level(edit ground, top, grain: grain)
+  ground
 }
 
 // The glass is only known to the nearest cell, so a drip may graze it by that much.

@@ -1,6 +1,8 @@
 import shading { mix }
 import ./ground { Stone, stone_height }
-import ./helpers { any_vessel, any_vessel_and_lid, expect_drips_within_glass, has_trapped_vapor }
+import ./helpers {
+  any_vessel, any_vessel_and_lid, expect_drips_within_glass, has_trapped_vapor, lay_level,
+}
 import ./nursery { planted_jar }
 import ./room { Perch }
 import ./shapes { Shape }
@@ -16,7 +18,7 @@ fn run_for(edit jar: Jar, seconds: Int, stance: Stance) {
 // A sealed jar of level soil with one measure of water, and nothing planted.
 fn bare_jar() -> Jar {
   var jar = Jar.empty(Shape.jar.vessel())
-  for cell in 44 * columns..cell_count { jar.ground.add_grain(cell, :soil) }
+  lay_level(edit jar.ground, 44)
   expect jar.add_measure()
   while jar.to_pour > 0 { run_for(edit jar, 1, under_lamp) }
   jar.set_lid(true)
@@ -102,7 +104,7 @@ fn hold_soil(edit jar: Jar, at: Vec2, seconds: Int) {
 // An empty vessel, with level soil up to this many cells above its floor.
 fn filled(vessel: Vessel, depth: Int) -> Jar {
   var jar = Jar.empty(vessel)
-  for cell in (grid.floor_row - depth) * columns..cell_count { jar.ground.add_grain(cell, :soil) }
+  lay_level(edit jar.ground, grid.floor_row - depth)
   jar
 }
 
@@ -233,12 +235,11 @@ test "however an open vessel is overfilled, it keeps only what fits under its ri
   var rng = random.new(seed)
   var jar = Jar.empty(any_vessel_and_lid(edit rng))
   grain = if rng.below(2) == 0 { Fill.soil } else { :gravel }
-  ground_from = (jar.vessel.brim() + rng.below(10)) * columns
   for cell in jar.vessel.brim() * columns..cell_count {
     jar.water.pour(:soil(cell), jar.ground.fills[cell].capacity)
-    if cell >= ground_from { jar.ground.add_grain(cell, grain) }
   }
 
+  lay_level(edit jar.ground, jar.vessel.brim() + rng.below(10), grain: grain)
   run_for(edit jar, 20, on_sill)
   expect_water_to_fit(jar)
 }

@@ -1,14 +1,13 @@
 import random
 import shading { vec2 }
-import ./helpers { any_vessel_and_lid }
+import ./helpers { any_vessel_and_lid, lay_level, level_ground }
 import ./shapes { Shape }
 import ./vessel { Vessel }
 
 // Soil from row 42, over gravel from row 50.
 fn layers() -> Ground {
-  var ground = Ground(Shape.jar.vessel())
-  for cell in 50 * columns..cell_count { ground.add_grain(cell, :gravel) }
-  for cell in 42 * columns..cell_count { ground.add_grain(cell, :soil) }
+  var ground = level_ground(Shape.jar.vessel(), 50, grain: :gravel)
+  lay_level(edit ground, 42)
   ground
 }
 
@@ -37,8 +36,8 @@ test "water that the ground has no room for stands in a level pond" {
 }
 
 test "water that's forced into sodden soil under a shoulder comes up in the middle" {
-  var ground = Ground(Shape.flask.vessel()), water = Water()
-  for cell in 36 * columns..cell_count { ground.add_grain(cell, :soil) }
+  ground = level_ground(Shape.flask.vessel(), 36)
+  var water = Water()
   for cell, fill in ground.fills {
     if fill == :soil { water.pour(:soil(cell), fill.capacity) }
   }

@@ -1,15 +1,14 @@
 import random
 import shading { vec2 }
-import ./helpers { any_vessel_and_lid }
+import ./helpers { any_vessel_and_lid, level_ground }
 import ./room { Hour, Perch, Stance }
 import ./shapes { Shape }
 
 // A minute or two of damp soil by the window, with nothing to clear the dew.
 fn misted(facing: F32, is_shut: Bool) -> Water {
   vessel = Shape.jar.vessel()
-  jar_glass = Glass(vessel)
-  var ground = Ground(vessel), heat = Heat(), air = Wind(), water = Water()
-  for cell in 42 * columns..cell_count { ground.add_grain(cell, :soil) }
+  (jar_glass, ground) = (Glass(vessel), level_ground(vessel, 42))
+  var heat = Heat(), air = Wind(), water = Water()
   for column in 7..57 { water.pour(:soil(grid.cell(column, 42)), 400_000) }
   water.set_lid(is_shut)
   for _ in 0..1500 {

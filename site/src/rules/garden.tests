@@ -1,9 +1,8 @@
 import shading { vec2 }
 import ./grid { middle_column }
 import ./ground { Fill }
-import ./helpers { any_vessel_and_lid, level_ground, plants_under_glass }
+import ./helpers { any_vessel_and_lid, level_ground, plants_under_glass, run_seconds }
 import ./jar { Jar, SavedJar }
-import ./room { Hour, Stance }
 import ./shapes { Shape }
 import ./spores { Spores }
 import ./vessel { Vessel }
@@ -184,10 +183,7 @@ test "an older save with plants under glass opens with all its water, and they s
   expect plants_under_glass(opened) > 30
 
   // None is old enough to die of age by then.
-  for _ in 0..60 * jar.steps_a_second {
-    opened.step(Stance { foot: vec2(172, 162) }, Hour.after(0.0))
-  }
-
+  run_seconds(edit opened, 60)
   expect plants_under_glass(opened) == 0 and opened.garden.count(:mushroom) > 30
   expect opened.water.is_shut and opened.water.total == water.total
 }

@@ -4,7 +4,8 @@ import shading { Vec2, direction, vec2 }
 import ./drips { Drips }
 import ./grid { cell_count, center, columns }
 import ./ground { Fill, Ground }
-import ./jar { Jar }
+import ./jar { Jar, steps_a_second }
+import ./room { Hour, Stance }
 import ./vapor
 import ./vessel { Vessel }
 import ./water { Water }
@@ -42,6 +43,21 @@ pub fn level_ground(vessel: Vessel, top: Int, grain: Fill = :soil) -> Ground {
   var ground = Ground(vessel)
   lay_level(edit ground, top, grain: grain)
   ground
+}
+
+pub const on_sill = Stance { foot: vec2(172, 162) }
+pub const under_lamp = Stance { foot: vec2(275, 184) }
+
+// Steps a jar as the room would. The clock starts from the first morning at each call.
+pub fn run_steps(edit jar: Jar, steps: Int, stance: Stance = on_sill) {
+  for k in 0..steps {
+    jar.seal_after_mist()
+    jar.step(stance, Hour.after(F64(k) / F64(steps_a_second)))
+  }
+}
+
+pub fn run_seconds(edit jar: Jar, seconds: Int, stance: Stance = on_sill) {
+  run_steps(edit jar, seconds * steps_a_second, stance: stance)
 }
 
 // The glass is only known to the nearest cell, so a drip may graze it by that much.

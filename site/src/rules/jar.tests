@@ -1,29 +1,48 @@
 import shading { mix }
 import ./ground { Stone, stone_height }
 import ./helpers {
-  any_vessel, any_vessel_and_lid, expect_drips_within_glass, has_trapped_vapor, lay_level,
+  any_vessel, any_vessel_and_lid, expect_drips_within_glass, has_trapped_vapor, lay_level, on_sill,
+  run_seconds, run_steps, under_lamp,
 }
 import ./nursery { planted_jar }
 import ./room { Perch }
 import ./shapes { Shape }
 import ./tally { Tally }
 
-const on_sill = Stance { foot: vec2(172, 162) }
-const under_lamp = Stance { foot: vec2(275, 184) }
+const day = 160
 
-fn run_for(edit jar: Jar, seconds: Int, stance: Stance) {
-  for k in 0..seconds * steps_a_second { jar.step(stance, Hour.after(F64(k) / 60.0)) }
+// An empty vessel, with level soil up to this many cells above its floor.
+fn filled(vessel: Vessel, depth: Int) -> Jar {
+  var jar = Jar.empty(vessel)
+  lay_level(edit jar.ground, grid.floor_row - depth)
+  jar
+}
+
+fn hold_soil(edit jar: Jar, at: Vec2, seconds: Int) {
+  for _ in 0..seconds * steps_a_second {
+    jar.add_grains(at, :soil)
+    run_steps(edit jar, 1)
+  }
+}
+
+fn finish_pouring(edit jar: Jar) {
+  while jar.to_pour > 0 { run_steps(edit jar, 1) }
+}
+
+fn water_and_seal(edit jar: Jar) {
+  expect jar.add_measure()
+  finish_pouring(edit jar)
+  jar.set_lid(true)
 }
 
 // A sealed jar of level soil with one measure of water, and nothing planted.
 fn bare_jar() -> Jar {
-  var jar = Jar.empty(Shape.jar.vessel())
-  lay_level(edit jar.ground, 44)
-  expect jar.add_measure()
-  while jar.to_pour > 0 { run_for(edit jar, 1, under_lamp) }
-  jar.set_lid(true)
+  var jar = filled(Shape.jar.vessel(), 9)
+  water_and_seal(edit jar)
   jar
 }
+
+// ## The weather
 
 fn water_under(jar: Jar, from: Int, to: Int) -> Int {
   var sum = 0
@@ -40,8 +59,8 @@ fn growing(jar: Jar, kind: Species, from: Int, to: Int) -> Int {
 
 test "the side that's turned to the window gets the rain" {
   var ahead = bare_jar(), turned = bare_jar()
-  run_for(edit ahead, 240, on_sill)
-  run_for(edit turned, 240, Stance { ..on_sill, facing: -1 })
+  run_seconds(edit ahead, 240)
+  run_seconds(edit turned, 240, stance: Stance { ..on_sill, facing: -1 })
   expect water_under(ahead, 0, 16) > water_under(ahead, 48, 64) * 5 / 4
   expect water_under(turned, 48, 64) > water_under(turned, 0, 16) * 5 / 4
 }
@@ -50,7 +69,7 @@ test "mushrooms come up under a dip in the lid, and moss away from it" {
   (dip, away) = each((20, 44), (44, 20))
   var jar = bare_jar()
   for _ in 0..20 { jar.pull_lid(vec2(F32(dip), 21)) }
-  run_for(edit jar, 280, under_lamp)
+  run_seconds(edit jar, 280, stance: under_lamp)
   expect growing(jar, :mushroom, dip - 3, dip + 3) >= 4
   expect growing(jar, :fern, dip - 10, dip + 10) >= 4
   expect growing(jar, :moss, away - 3, away + 3) >= 8
@@ -58,15 +77,15 @@ test "mushrooms come up under a dip in the lid, and moss away from it" {
 
 test "spores that are sown come up under the hand, and plants creep into patches" {
   var jar = bare_jar()
-  run_for(edit jar, 10, under_lamp)
+  run_seconds(edit jar, 10, stance: under_lamp)
   jar.garden = Garden()
   for _ in 0..30 { jar.sow(vec2(32, 42)) }
   jar.set_lid(true)
-  run_for(edit jar, 2, under_lamp)
+  run_seconds(edit jar, 2, stance: under_lamp)
   expect jar.garden.plants[56..72].count(plant => plant is not none) >= 6
 
   // The spores that sleep in the soil come up one here and one there, and would make few pairs.
-  run_for(edit jar, 60, under_lamp)
+  run_seconds(edit jar, 60, stance: under_lamp)
   var pairs = 0
   for plot in 1..jar.garden.plants.size {
     if jar.garden.plants[plot - 1] is not none and jar.garden.plants[plot] is not none {
@@ -80,7 +99,7 @@ test "spores that are sown come up under the hand, and plants creep into patches
 test "the first jar still has weather, and all three plants, after five days" {
   set_time_limit(120s)
   var jar = planted_jar()
-  run_for(edit jar, 880, on_sill)
+  run_seconds(edit jar, 880)
   for kind in Species.all { expect jar.garden.count(kind) >= 5 }
   expect jar.water.beads.any(weight => weight > 0)
   expect Tally(jar.water).total == 3748 and water_outside(jar) == 0
@@ -88,30 +107,8 @@ test "the first jar still has weather, and all three plants, after five days" {
 
 test "no air in the first jar holds more vapor than its warmest ground could give it" {
   var jar = planted_jar()
-  run_for(edit jar, 40, each(on_sill, under_lamp))
+  run_seconds(edit jar, 40, stance: each(on_sill, under_lamp))
   expect F32(jar.water.vapor.max() else 0) < vapor.saturation(jar.heat.cells.max() else 0)
-}
-
-const day = 160
-
-fn hold_soil(edit jar: Jar, at: Vec2, seconds: Int) {
-  for _ in 0..seconds * steps_a_second {
-    jar.add_grains(at, :soil)
-    jar.step(on_sill, Hour.after(0.0))
-  }
-}
-
-// An empty vessel, with level soil up to this many cells above its floor.
-fn filled(vessel: Vessel, depth: Int) -> Jar {
-  var jar = Jar.empty(vessel)
-  lay_level(edit jar.ground, grid.floor_row - depth)
-  jar
-}
-
-fn water_and_seal(edit jar: Jar) {
-  expect jar.add_measure()
-  while jar.to_pour > 0 { jar.step(on_sill, Hour.after(0.0)) }
-  jar.set_lid(true)
 }
 
 fn water_outside(jar: Jar) -> Int {
@@ -127,7 +124,7 @@ fn water_outside(jar: Jar) -> Int {
 fn expect_to_keep_its_water(edit jar: Jar, days: Int) {
   sealed = jar.water.total
   for _ in 0..days {
-    run_for(edit jar, day, on_sill)
+    run_seconds(edit jar, day)
     expect water_outside(jar) == 0 and jar.water.total == sealed
   }
 
@@ -177,7 +174,7 @@ test "in any vessel, however it's filled, all the water stays part of the weathe
   }
 
   water_and_seal(edit jar)
-  run_for(edit jar, day, on_sill)
+  run_seconds(edit jar, day)
   expect water_outside(jar) == 0 and not has_trapped_vapor(jar)
 }
 
@@ -188,14 +185,14 @@ test "an open flask loses water, and its total shows all of the loss" {
   water_and_seal(edit jar)
   poured = jar.water.total
   jar.set_lid(false)
-  run_for(edit jar, day, on_sill)
+  run_seconds(edit jar, day)
   expect water_outside(jar) == 0 and jar.water.total < poured
 }
 
 test "a measure goes in whole, and a full jar refuses another" {
   var jar = Jar.empty(Shape.flask.vessel())
   expect jar.add_measure()
-  for _ in 0..92 { jar.step(on_sill, Hour.after(0.0)) }
+  run_steps(edit jar, 92)
   expect jar.water.total == 110 * units_per_ml and jar.to_pour == 0
 
   var measures = 1
@@ -208,7 +205,7 @@ test "a dry goblet with a stone in its stem takes a measure" {
   sketch = left + left.reversed().map(point => point * vec2(-1, 1))
   var jar = Jar.empty(Vessel.from_sketch(sketch) else panic("refused"))
   expect jar.add_stone(vec2(32, 45))
-  run_for(edit jar, 1, on_sill)
+  run_seconds(edit jar, 1)
   hold_soil(edit jar, vec2(32, 44), 2)
   water_and_seal(edit jar)
   expect jar.water.total > 50 * units_per_ml
@@ -223,9 +220,9 @@ fn expect_water_to_fit(jar: Jar) {
 test "soil that's poured into a full flask makes it overflow" {
   var jar = Jar.empty(Shape.flask.vessel())
   while jar.add_measure() {}
-  while jar.to_pour > 0 { jar.step(on_sill, Hour.after(0.0)) }
+  finish_pouring(edit jar)
   hold_soil(edit jar, vec2(32, 16), 6)
-  run_for(edit jar, 10, on_sill)
+  run_seconds(edit jar, 10)
   expect_water_to_fit(jar)
   expect jar.water.soil[grid.cell(32, jar.vessel.rim + 1)] > 150_000
 }
@@ -240,14 +237,14 @@ test "however an open vessel is overfilled, it keeps only what fits under its ri
   }
 
   lay_level(edit jar.ground, jar.vessel.brim() + rng.below(10), grain: grain)
-  run_for(edit jar, 20, on_sill)
+  run_seconds(edit jar, 20)
   expect_water_to_fit(jar)
 }
 
 test "a lid that's pulled down past falling drips doesn't leave them above it" {
   var jar = Jar.empty(Shape.jar.vessel())
   expect jar.add_measure()
-  for _ in 0..20 { jar.step(on_sill, Hour.after(0.0)) }
+  run_steps(edit jar, 20)
   for _ in 0..10 { jar.pull_lid(vec2(32, 30)) }
   for id, weight in jar.water.drips {
     expect weight == 0 or jar.vessel.contains(jar.drips.all[id].at)
@@ -256,10 +253,10 @@ test "a lid that's pulled down past falling drips doesn't leave them above it" {
 
 // ## Mist
 
-fn take_steps(edit jar: Jar, steps: Int) {
+// The drips are checked after each step.
+fn watch_steps(edit jar: Jar, steps: Int) {
   for _ in 0..steps {
-    jar.seal_after_mist()
-    jar.step(on_sill, Hour.after(0.0))
+    run_steps(edit jar, 1)
     expect_drips_within_glass(jar.vessel, jar.drips, jar.water)
   }
 }
@@ -273,13 +270,13 @@ test "in any sealed vessel, each mist adds exactly 10 ml, and a second later it'
   jar.set_lid(true)
   presses = 1 + rng.below(4)
   for _ in 0..presses {
-    take_steps(edit jar, rng.below(60))
+    watch_steps(edit jar, rng.below(60))
     expect jar.add_mist() and not jar.water.is_shut
   }
 
-  take_steps(edit jar, 60)
+  watch_steps(edit jar, 60)
   expect jar.water.is_shut and jar.water.total == presses * 10 * units_per_ml
-  take_steps(edit jar, 60)
+  watch_steps(edit jar, 60)
 
   // Beads may still be dripping from a ledge that caught the mist.
   for id, weight in jar.water.drips { expect weight == 0 or not jar.drips.all[id].is_mist }
@@ -288,14 +285,14 @@ test "in any sealed vessel, each mist adds exactly 10 ml, and a second later it'
 test "none of a sealed jar's vapor escapes while it's misted" {
   var jar = planted_jar()
   expect jar.add_mist()
-  take_steps(edit jar, 60)
+  watch_steps(edit jar, 60)
   expect jar.water.is_shut and jar.water.total == planted_jar().water.total + 10 * units_per_ml
 }
 
 test "a mist doesn't wait for a measure, and leaves an open jar open" {
   var jar = Jar.empty(Shape.jar.vessel())
   expect jar.add_measure() and jar.add_mist()
-  take_steps(edit jar, 60)
+  watch_steps(edit jar, 60)
   expect jar.to_pour > 0 and not jar.mist.is_on() and not jar.water.is_shut
   expect jar.water.total + jar.to_pour == 160 * units_per_ml
 }
@@ -306,7 +303,7 @@ test "in the tallest jar, every drip of a long mist and a measure lands before i
   for _ in 0..3 { expect jar.add_measure() }
   for _ in 0..10 {
     expect jar.add_mist()
-    take_steps(edit jar, 20)
+    watch_steps(edit jar, 20)
     expect jar.water.drips.all(weight => weight <= poured_drip)
   }
 }
@@ -314,16 +311,15 @@ test "in the tallest jar, every drip of a long mist and a measure lands before i
 test "five presses at once go into an open jar within a second" {
   var jar = Jar.empty(Shape.jar.vessel())
   for _ in 0..5 { expect jar.add_mist() }
-  take_steps(edit jar, 60)
+  watch_steps(edit jar, 60)
   expect not jar.mist.is_on() and jar.water.total == 50 * units_per_ml
 }
 
 // Drying takes far less than a milliliter at each step, and a spill takes more.
 fn expect_no_spill(edit jar: Jar, steps: Int) {
   for _ in 0..steps {
-    jar.seal_after_mist()
     before = jar.water.total + jar.to_pour + jar.mist.left
-    jar.step(on_sill, Hour.after(0.0))
+    run_steps(edit jar, 1)
     expect before - (jar.water.total + jar.to_pour + jar.mist.left) < units_per_ml / 20
   }
 }
@@ -423,11 +419,11 @@ test "Seal stops a mist, whether the jar was open or sealed" {
   var jar = planted_jar()
   jar.set_lid(each(false, true))
   expect jar.add_mist()
-  take_steps(edit jar, 10)
+  watch_steps(edit jar, 10)
   jar.set_lid(true)
   sealed = jar.water.total
   jar.set_lid(false)
-  take_steps(edit jar, 60)
+  watch_steps(edit jar, 60)
   expect sealed < planted_jar().water.total + 5 * units_per_ml
   expect jar.water.total <= sealed and not jar.water.is_shut
 }
@@ -453,8 +449,8 @@ test "four mists take the first jar to nearly 60 mushrooms by the fifth day, and
   set_time_limit(120s)
   var jar = planted_jar()
   for _ in 0..4 { expect jar.add_mist() }
-  take_steps(edit jar, 60)
-  run_for(edit jar, 4 * day, on_sill)
+  watch_steps(edit jar, 60)
+  run_seconds(edit jar, 4 * day)
   expect jar.garden.count(:mushroom) > 50 and jar.garden.count(:fern) > 20
 }
 
@@ -465,7 +461,7 @@ test "four mists take the first jar to nearly 60 mushrooms by the fifth day, and
 fn dropped_stone(shape: Shape, right: F32, up: F32) -> Stone {
   var jar = Jar.empty(shape.vessel())
   expect jar.add_stone(vec2(F32(grid.middle_column) + right, F32(grid.floor_row) - up))
-  run_for(edit jar, 10, on_sill)
+  run_seconds(edit jar, 10)
   [stone] = jar.ground.stones else panic("it didn't fit")
   expect is_clear_of_glass(stone, jar.vessel)
   stone
@@ -489,7 +485,7 @@ test "in a bowl, a press just inside either wall drops one stone, which slides t
   for seed in 0..40 {
     var jar = Jar { ..Jar.empty(vessel), rng: random.new(seed) }
     expect jar.add_stone(vec2(x, 37))
-    for _ in 0..60 { jar.step(on_sill, Hour.after(0.0)) }
+    run_steps(edit jar, 60)
     expect jar.ground.stones is [stone] and lies_on_floor(stone)
   }
 }
@@ -585,7 +581,7 @@ test "whatever is done, water stays inside the glass, and is kept while the lid 
   for deed in deeds {
     (was_shut, before) = (jar.water.is_shut, jar.water.total)
     match deed {
-      :wait(perch) => run_for(edit jar, 2, Stance { foot: perch.spot(vec2(0, 0)) })
+      :wait(perch) => run_seconds(edit jar, 2, stance: Stance { foot: perch.spot(vec2(0, 0)) })
       :pull(x, y) => for _ in 0..4 { jar.pull_lid(vec2(F32(x), F32(y))) }
       :tap => jar.tap()
       :shut => jar.set_lid(true)

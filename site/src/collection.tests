@@ -1,6 +1,6 @@
 import shading { mix }
 import ./rules/helpers { expect_same_jar }
-import ./world { World }
+import ./world { World, reloaded }
 
 // ## A plain model, written from the rules in README.md
 
@@ -211,8 +211,6 @@ test "after any deeds, the room agrees with a plain list of jars that each live 
   }
 
   // A reload acts as Undo, all the way back.
-  var later = World()
-  expect later.load(world.to_text() else panic("it can't be saved"))
   while not model.done.is_empty() { model.undo() }
-  expect_to_agree(later.jars, model)
+  expect_to_agree(reloaded(world).jars, model)
 }

@@ -7,24 +7,17 @@ import ./rules/grid
 import ./rules/helpers { expect_same_jar }
 import ./rules/species { Species }
 import ./tools { Tool }
-import ./world { World }
+import ./world { World, hold, text_of, with_copies }
 
-fn text_of(world: World) -> Text { world.to_text() else panic("it can't be saved") }
-
-fn use(edit world: World, tool: Tool, steps: Int) {
-  world.choose(tool)
-  _ = world.start_press(vec2(0.45, 0.45))
-  for _ in 0..steps { world.step() }
-  _ = world.end_press()
-}
+const in_the_air = vec2(26.4, 29.5)
 
 // The first jar, with drips, mist, splashes, spores and a stone in its air.
 fn busy_text() -> Text {
   var world = World()
   expect world.run(:pour)
-  use(edit world, :sow, 90)
+  hold(edit world, :sow, in_the_air, 90)
   expect world.run(:mist)
-  use(edit world, :stone, 2)
+  hold(edit world, :stone, in_the_air, 2)
   text_of(world)
 }
 
@@ -82,9 +75,7 @@ test "a jar with water outside its glass is refused, even if its total adds up" 
 }
 
 test "a room is refused if two jars share a place, or the picked one isn't there" {
-  var world = World()
-  world.make(:duplicate)
-  world.forget_steps()
+  var world = with_copies(1)
   text = text_of(world)
   desk = `"spot":{"x":275,"y":184}`
   expect world.load(text.replace(desk, `"spot":{"x":390,"y":92}`))
@@ -105,10 +96,7 @@ test "a room is refused if two jars share a place, or the picked one isn't there
 }
 
 test "a room is refused if a jar that isn't picked breaks a rule" {
-  var world = World()
-  world.make(:duplicate)
-  world.forget_steps()
-  text = text_of(world)
+  text = text_of(with_copies(1))
   expect_to_be_refused(with_value(text, place_of(text, "rim"), "53"))
   expect_to_be_refused(with_value(text, place_of(text, "root"), "0"))
 }
@@ -127,7 +115,7 @@ test "a save from when the room had one jar opens as Jar 1, with nothing lost" {
 test "a save from before there was mist opens with nothing lost" {
   var before = World(), world = World()
   expect before.run(:pour)
-  use(edit before, :sow, 90)
+  hold(edit before, :sow, in_the_air, 90)
   text = text_of(before)
     .replace(`,"mist":{"left":0,"steps":0,"will_seal":false}`, "")
     .replace(`,"is_mist":false`, "")
@@ -226,7 +214,7 @@ fn any_place(text: Str, edit rng: random.Rng) -> Int {
 // Does what the page would with the world, short of the GPU.
 fn play(edit world: World) {
   for tool in [Tool.hand, :lid, :stone, :soil, :dig, :sow] {
-    use(edit world, tool, 11)
+    hold(edit world, tool, in_the_air, 11)
     _ = Report(world)
     expect drops.in_jar(world.jar(), world.lift()).all(drop => drop.at.is_finite())
     for kind in Species.all { _ = Foliage().sprigs(world.jar(), kind) }

@@ -11,32 +11,85 @@ import ./rules/shapes { Shape }
 import ./rules/vessel { Vessel }
 import ./rules/water { pane_count, units_per_ml }
 
-fn run_for(edit world: World, steps: Int) {
+// ## Helpers, of which saving.tests and collection.tests use those that are pub
+
+fn run_steps(edit world: World, steps: Int) {
   for _ in 0..steps { world.step() }
 }
 
-fn in_window(world: World, place: Vec2) -> Vec2 {
-  (place - world.view().top_left) / world.view().size
+// The drips are checked after each step.
+fn watch_steps(edit world: World, steps: Int) {
+  for _ in 0..steps {
+    world.step()
+    expect_drips_within_glass(world.jar().vessel, world.jar().drips, world.jar().water)
+  }
 }
 
-fn hold(edit world: World, tool: Tool, at: Vec2, steps: Int) {
-  world.choose(tool)
-  _ = world.start_press(in_window(world, world.carriage().stance().to_room(at)))
-  run_for(edit world, steps)
+fn run_until(edit world: World, clock: Str) {
+  while not Report(world).clock.starts_with(clock) { run_steps(edit world, 10) }
+}
+
+fn room_to_window(world: World, at: Vec2) -> Vec2 {
+  (at - world.view().top_left) / world.view().size
+}
+
+fn jar_to_window(world: World, at: Vec2) -> Vec2 {
+  room_to_window(world, world.carriage().stance().to_room(at))
+}
+
+// Presses at the first of these places in the window, drags to any others, and lets go after
+// this many steps.
+fn press(edit world: World, path: [Vec2], steps: Int) {
+  _ = world.start_press(path[0])
+  for at in path[1..] { world.drag(at) }
+  run_steps(edit world, steps)
   _ = world.end_press()
 }
+
+// Presses with a tool at one place in the picked jar.
+pub fn hold(edit world: World, tool: Tool, at: Vec2, steps: Int) {
+  world.choose(tool)
+  press(edit world, [jar_to_window(world, at)], steps)
+}
+
+// Lifts the picked jar from close up, and waits for the room to come into view.
+fn start_carrying(edit world: World) {
+  _ = world.start_press(vec2(0.5, 0.5))
+  world.drag(vec2(0.6, 0.5))
+  run_steps(edit world, 60)
+}
+
+fn drag_in_room(edit world: World, to: Vec2, steps: Int) {
+  world.drag(room_to_window(world, to))
+  run_steps(edit world, steps)
+}
+
+// There's nothing to undo.
+pub fn with_copies(count: Int) -> World {
+  var world = World()
+  for _ in 0..count { world.make(:duplicate) }
+  world.forget_steps()
+  world
+}
+
+pub fn text_of(world: World) -> Text { world.to_text() else panic("it can't be saved") }
+
+pub fn reloaded(world: World) -> World {
+  var next_visit = World()
+  expect next_visit.load(text_of(world))
+  next_visit
+}
+
+// ## Presses
 
 test "a dragged jar shows the room, and settles on the perch where it's let go" {
   var world = World()
-  _ = world.start_press(vec2(0.5, 0.5))
-  world.drag(vec2(0.6, 0.5))
-  run_for(edit world, 60)
+  start_carrying(edit world)
   expect world.camera.distance == 1
 
-  world.drag(in_window(world, vec2(390, 50)))
-  run_for(edit world, 5)
+  drag_in_room(edit world, vec2(390, 50), 5)
   _ = world.end_press()
-  run_for(edit world, 200)
+  run_steps(edit world, 200)
   expect (world.carriage().stance().foot - vec2(390, 92)).length() < 0.1
   expect world.camera.distance == 0 and world.jar().water.is_shut
 }
@@ -45,7 +98,7 @@ test "a drag that begins beside the jar leaves it where it is" {
   var world = World()
   _ = world.start_press(vec2(0.05, 0.5))
   world.drag(vec2(0.5, 0.5))
-  run_for(edit world, 10)
+  run_steps(edit world, 10)
   expect not world.carriage().is_traveling()
 }
 
@@ -58,7 +111,7 @@ test "a tap shakes the dew into beads" {
 test "tools work where they point, whichever way the jar faces" {
   var world = World()
   if each(false, true) { expect world.run(:turn) }
-  run_for(edit world, 60)
+  run_steps(edit world, 60)
   hold(edit world, :lid, vec2(45, 18), 20)
   expect not world.jar().vessel.contains(vec2(45, 17)) and world.jar().water.is_shut
 
@@ -77,23 +130,16 @@ fn lid_seen_at(world: World, x: F32) -> F32 {
 test "an open lid comes to the hand that pulls it" {
   var world = World()
   expect world.run(:open_or_seal)
-  run_for(edit world, 60)
+  run_steps(edit world, 60)
   hold(edit world, :lid, vec2(42, 13), 30)
   expect lid_seen_at(world, 42).is_near(13, 0.5)
-}
-
-// Presses with Lid at one place in the jar, and holds it at another.
-fn pull(edit world: World, from: Vec2, to: Vec2) {
-  _ = world.start_press(in_window(world, world.carriage().stance().to_room(from)))
-  world.drag(in_window(world, world.carriage().stance().to_room(to)))
-  run_for(edit world, 30)
-  _ = world.end_press()
 }
 
 test "a drag past the jar's foot pulls a funnel, from its lid or from its air" {
   var world = World()
   world.choose(:lid)
-  pull(edit world, vec2(40, each(lid_seen_at(world, 40), 28)), vec2(40, 60))
+  path = [vec2(40, each(lid_seen_at(world, 40), 28)), vec2(40, 60)]
+  press(edit world, path.map(at => jar_to_window(world, at)), 30)
   expect lid_seen_at(world, 40).is_near(F32(world.jar().vessel.rim + 8), 0.5)
 }
 
@@ -117,7 +163,7 @@ test "the lid comes to the hand, whether it's open or shut, and whichever way it
   world.make(:new_vessel(Shape.jar.vessel()))
   if not is_open { expect world.run(:open_or_seal) }
   if is_turned { expect world.run(:turn) }
-  run_for(edit world, 60)
+  run_steps(edit world, 60)
   hold(edit world, :lid, vec2(F32(x), F32(y)), 30)
   expect lid_seen_at(world, F32(x)).is_near(F32(y), 0.5)
 }
@@ -145,7 +191,7 @@ test "a press takes hold of any lid just if it starts in the jar, or up to ten c
   start.forget_steps()
   if not is_open { expect start.run(:open_or_seal) }
   if is_turned { expect start.run(:turn) }
-  run_for(edit start, 60)
+  run_steps(edit start, 60)
   start.choose(:lid)
 
   for _ in 0..20 {
@@ -154,9 +200,9 @@ test "a press takes hold of any lid just if it starts in the jar, or up to ten c
     // An open lid is raised, and the gap under it counts too.
     is_by_lid = height_over_lid(start, at) is some(height) and -start.lift() <= height <= 10
     var world = copy start
-    _ = world.start_press(in_window(world, world.carriage().stance().to_room(at)))
+    _ = world.start_press(jar_to_window(world, at))
     for y in [F32(-40), 80] {
-      world.drag(in_window(world, world.carriage().stance().to_room(vec2(32, y))))
+      world.drag(jar_to_window(world, vec2(32, y)))
       world.step()
     }
 
@@ -196,7 +242,7 @@ test "under any lid, open or shut, each drip is within a cell of a drop of the f
   var rng = random.new(seed), world = World()
   for _ in 0..rng.below(3) { stroke(edit world, :lid, edit rng) }
   if is_open { expect world.run(:open_or_seal) }
-  run_for(edit world, 60)
+  run_steps(edit world, 60)
   hold(edit world, :hand, vec2(32, 30), 0)
 
   for _ in 0..5 * steps_a_second {
@@ -225,11 +271,11 @@ test "sealing the jar puts the tool down, and stops a measure that's half poured
   world.choose(:dig)
   expect world.run(:pour)
   _ = world.start_press(vec2(0.5, 0.5))
-  run_for(edit world, 5)
+  run_steps(edit world, 5)
   expect world.run(:open_or_seal) and world.jar().to_pour == 0
 
   sealed = world.jar().water.total
-  run_for(edit world, 60)
+  run_steps(edit world, 60)
   expect world.tool == :hand and world.jar().water.is_shut and world.jar().water.total == sealed
 }
 
@@ -239,23 +285,16 @@ fn any_spot(vessel: Vessel, edit rng: random.Rng) -> Vec2 {
   vec2(mix(vessel.left_at(y) - 1, vessel.right_at(y) + 1, F32(rng.float())), y)
 }
 
-fn watch_for(edit world: World, steps: Int) {
-  for _ in 0..steps {
-    world.step()
-    expect_drips_within_glass(world.jar().vessel, world.jar().drips, world.jar().water)
-  }
-}
-
 // Presses with a tool, and drags it to a second spot.
 fn stroke(edit world: World, tool: Tool, edit rng: random.Rng) {
   world.choose(tool)
   (from, to) = (any_spot(world.jar().vessel, edit rng), any_spot(world.jar().vessel, edit rng))
-  _ = world.start_press(in_window(world, world.carriage().stance().to_room(from)))
+  _ = world.start_press(jar_to_window(world, from))
   moves = rng.below(30)
   for k in 0..moves {
     at = from.mix(to, F32(k) / F32(moves))
-    world.drag(in_window(world, world.carriage().stance().to_room(at)))
-    watch_for(edit world, 3)
+    world.drag(jar_to_window(world, at))
+    watch_steps(edit world, 3)
   }
 
   _ = world.end_press()
@@ -268,9 +307,9 @@ fn any_garden(edit rng: random.Rng) -> World {
   world.forget_steps()
   for _ in 0..1 + rng.below(3) { hold(edit world, :soil, vec2(32, 34), 60) }
   expect world.run(:pour)
-  while world.jar().to_pour > 0 { watch_for(edit world, 1) }
+  while world.jar().to_pour > 0 { watch_steps(edit world, 1) }
   hold(edit world, :sow, vec2(32, 34), 60)
-  watch_for(edit world, 600)
+  watch_steps(edit world, 600)
   world
 }
 
@@ -301,7 +340,7 @@ fn expect_sound_weather(edit world: World, perch: Perch) {
   expect world.run(:send_to(perch))
   sealed = world.jar().water.total
   for _ in 0..4 {
-    watch_for(edit world, 40 * steps_a_second)
+    watch_steps(edit world, 40 * steps_a_second)
     expect not has_trapped_vapor(world.jar())
   }
 
@@ -328,7 +367,7 @@ test "after any deeds in any vessel, a day on any perch leaves all the water in 
     match deed {
       :stroke(tool) => stroke(edit world, tool, edit rng)
       :run(command) => _ = world.run(command)
-      :wait => watch_for(edit world, rng.below(600))
+      :wait => watch_steps(edit world, rng.below(600))
     }
 
     expect_same_jar(reloaded(world).jar(), world.jar())
@@ -339,12 +378,6 @@ test "after any deeds in any vessel, a day on any perch leaves all the water in 
 }
 
 // ## Saving
-
-fn reloaded(world: World) -> World {
-  var next_visit = World()
-  expect next_visit.load(world.to_text() else panic("it can't be saved"))
-  next_visit
-}
 
 test "a drawn, planted jar comes back on day 3 as it was, with the tool and views as at first" {
   var rng = random.new(7)
@@ -370,11 +403,11 @@ test "a drawn, planted jar comes back on day 3 as it was, with the tool and view
 test "the rest of a measure that was being poured goes in once" {
   var world = World()
   expect world.run(:pour)
-  run_for(edit world, 60)
+  run_steps(edit world, 60)
   var later = reloaded(world)
   expect later.jar().to_pour == world.jar().to_pour > 0
-  run_for(edit world, 600)
-  run_for(edit later, 600)
+  run_steps(edit world, 600)
+  run_steps(edit later, 600)
 
   // An open jar loses a little, and how much is a matter of luck.
   expect later.jar().to_pour == 0
@@ -383,11 +416,8 @@ test "the rest of a measure that was being poured goes in once" {
 
 test "a jar that's being carried comes back on the perch where it would have landed" {
   var world = World()
-  _ = world.start_press(vec2(0.5, 0.5))
-  world.drag(vec2(0.6, 0.5))
-  run_for(edit world, 60)
-  world.drag(in_window(world, vec2(390, 50)))
-  run_for(edit world, 5)
+  start_carrying(edit world)
+  drag_in_room(edit world, vec2(390, 50), 5)
   carriage = reloaded(world).carriage()
   expect (carriage.stance().foot - vec2(390, 92)).length() < 0.1 and not carriage.is_traveling()
 }
@@ -406,13 +436,6 @@ test "while Undo is on offer, the jar that's saved is the first that was replace
 
 fn foot_of(world: World, name: Name) -> Vec2 { world.jars.named(name).carriage.stance().foot }
 
-fn with_copies(count: Int) -> World {
-  var world = World()
-  for _ in 0..count { world.make(:duplicate) }
-  world.forget_steps()
-  world
-}
-
 test "New jar leaves Glass in hand, and picking, Copy and Remove leave Carry" {
   var world = World()
   world.make(:new_jar)
@@ -427,7 +450,7 @@ test "New jar leaves Glass in hand, and picking, Copy and Remove leave Carry" {
 test "a copy that's made during a turn and a pour is exact, and is in its place at once" {
   var world = World()
   expect world.run(:pour) and world.run(:turn)
-  run_for(edit world, 10)
+  run_steps(edit world, 10)
   world.make(:duplicate)
   first = world.jars.named(:jar_1)
   expect_same_jar(world.jar(), first.jar)
@@ -438,21 +461,18 @@ test "a copy that's made during a turn and a pour is exact, and is in its place 
 
 test "a jar that's carried past another moves nothing, and one that's put in its place swaps" {
   var world = with_copies(1)
-  run_for(edit world, 60)
-  _ = world.start_press(vec2(0.5, 0.5))
-  world.drag(vec2(0.6, 0.5))
-  run_for(edit world, 60)
+  run_steps(edit world, 60)
+  start_carrying(edit world)
   for hand in [vec2(172, 140), vec2(60, 140)] {
-    world.drag(in_window(world, hand))
-    run_for(edit world, 30)
+    drag_in_room(edit world, hand, 30)
     expect foot_of(world, :jar_1) == vec2(172, 162)
   }
 
   // The two wouldn't touch, but the sill only holds one.
   _ = world.end_press()
-  run_for(edit world, 5)
+  run_steps(edit world, 5)
   expect 172 < foot_of(world, :jar_1).x < 220
-  run_for(edit world, 200)
+  run_steps(edit world, 200)
   expect (foot_of(world, :jar_1) - vec2(275, 184)).length() < 0.1
   expect (foot_of(world, :jar_2) - vec2(60, 162)).length() < 0.1
 }
@@ -460,12 +480,9 @@ test "a jar that's carried past another moves nothing, and one that's put in its
 // Jar 2 is in the hand, over the sill, where Jar 1 stands.
 fn carrying_over_sill() -> World {
   var world = with_copies(1)
-  run_for(edit world, 60)
-  _ = world.start_press(vec2(0.5, 0.5))
-  world.drag(vec2(0.6, 0.5))
-  run_for(edit world, 60)
-  world.drag(in_window(world, vec2(60, 140)))
-  run_for(edit world, 5)
+  run_steps(edit world, 60)
+  start_carrying(edit world)
+  drag_in_room(edit world, vec2(60, 140), 5)
   world
 }
 
@@ -480,8 +497,7 @@ test "a second hand that picks, copies or removes makes the first let go, and Pl
   if change is some(made) { world.make(made) } else { expect world.run(:pick(:jar_1)) }
 
   // The first hand is still down, and no longer carries anything.
-  world.drag(in_window(world, vec2(390, 50)))
-  run_for(edit world, 5)
+  drag_in_room(edit world, vec2(390, 50), 5)
   _ = world.end_press()
   expect perches(world) == match change {
     none => [:desk, :sill]
@@ -494,23 +510,18 @@ test "a second hand that picks, copies or removes makes the first let go, and Pl
 fn looking_at_two() -> (World, Vec2) {
   var world = with_copies(1)
   expect world.run(:look_around)
-  run_for(edit world, 60)
-  at = in_window(world, vec2(172, 140))
+  run_steps(edit world, 60)
+  at = room_to_window(world, vec2(172, 140))
   (world, at)
-}
-
-fn tap(edit world: World, at: Vec2) {
-  _ = world.start_press(at)
-  _ = world.end_press()
 }
 
 test "a press with Carry picks a jar without shaking its dew, and the next one shakes it" {
   (start, at) = looking_at_two()
   var world = copy start
-  tap(edit world, at)
+  press(edit world, [at], 0)
   expect world.jars.picked == :jar_1 and world.shows_room
   expect_same_jar(world.jar(), start.jars.named(:jar_1).jar)
-  tap(edit world, at)
+  press(edit world, [at], 0)
   expect world.jar().water.beads.count(weight => weight > 0) > 20
   expect_same_jar(world.jars.named(:jar_2).jar, start.jar())
 }
@@ -518,10 +529,7 @@ test "a press with Carry picks a jar without shaking its dew, and the next one s
 test "a drag that picks a jar goes on to carry it" {
   (start, at) = looking_at_two()
   var world = copy start
-  _ = world.start_press(at)
-  world.drag(in_window(world, vec2(390, 50)))
-  run_for(edit world, 5)
-  _ = world.end_press()
+  press(edit world, [at, room_to_window(world, vec2(390, 50))], 5)
   expect perches(world) == [:shelf, :desk]
 }
 
@@ -530,7 +538,7 @@ test "no other tool picks a jar, or touches one that isn't picked" {
   var world = copy start
   world.choose(each(Tool.all[1..]))
   expect world.run(:look_around)
-  tap(edit world, at)
+  press(edit world, [at], 0)
   expect world.jars.picked == :jar_2
   for name in [Name.jar_1, :jar_2] {
     expect_same_jar(world.jars.named(name).jar, start.jars.named(name).jar)
@@ -540,13 +548,13 @@ test "no other tool picks a jar, or touches one that isn't picked" {
 test "on day 6, the first of four jars is just as it would be alone, and the shelf's has few mushrooms" {
   set_time_limit(600s)
   var alone = World(), world = World()
-  run_for(edit alone, 600)
-  run_for(edit world, 600)
+  run_steps(edit alone, 600)
+  run_steps(edit world, 600)
   for _ in 0..3 { world.make(:duplicate) }
   expect alone.run(:hurry) and world.run(:hurry)
   while Report(world).clock != "Day 6, 09:00" {
-    run_for(edit alone, 10)
-    run_for(edit world, 10)
+    run_steps(edit alone, 10)
+    run_steps(edit world, 10)
   }
 
   for name in Name.all {
@@ -582,7 +590,7 @@ test "a mist needs no other press, is sooner over with Faster, and leaves the to
   world.choose(tool)
   if is_fast { expect world.run(:hurry) }
   expect world.run(:look_around) and world.run(:show_climate) and world.run(:mist)
-  run_for(edit world, if is_fast { 10 } else { 60 })
+  run_steps(edit world, if is_fast { 10 } else { 60 })
   expect_sealed_with_more(world, [10])
   expect world.tool == tool and world.shows_room and world.shows_climate
   expect world.jars.steps.is_empty()
@@ -604,9 +612,9 @@ test "a mist is drawn as puffs, with no drips or splashes, until it has landed" 
 test "a press adds to a mist at any moment of it, and the jar is sealed after both" {
   var world = World()
   expect world.run(:mist)
-  run_for(edit world, each(0..45))
+  run_steps(edit world, each(0..45))
   expect world.run(:mist)
-  run_for(edit world, 60)
+  run_steps(edit world, 60)
   expect_sealed_with_more(world, [20])
 }
 
@@ -615,11 +623,11 @@ test "the lid stays open after a mist if Water, or a tool that reaches inside, c
   expect world.run(:mist)
 
   // After 40 steps the mist is all in, and the lid is about to shut.
-  run_for(edit world, each(5, 40))
+  run_steps(edit world, each(5, 40))
   tool =
     each(none, some(Tool.soil), some(Tool.gravel), some(Tool.stone), some(Tool.dig), some(Tool.sow))
   if tool is some(used) { hold(edit world, used, vec2(20, 28), 3) } else { expect world.run(:pour) }
-  run_for(edit world, 60)
+  run_steps(edit world, 60)
   expect not world.jar().water.is_shut and not world.jar().mist.is_on()
 }
 
@@ -633,38 +641,38 @@ test "a tap, a pull on the lid, a tool that misses or a stone with no room doesn
     (Tool.stone, vec2(32, 46)),
   )
   hold(edit world, tool, at, 10)
-  run_for(edit world, 50)
+  run_steps(edit world, 50)
   expect_sealed_with_more(world, [10])
 }
 
 test "a mist stays with its jar when another is picked, and a copy gets the rest of it too" {
   var world = with_copies(1)
   expect world.run(:mist)
-  run_for(edit world, 10)
+  run_steps(edit world, 10)
   world.make(:duplicate)
   expect world.run(:pick(:jar_1))
-  run_for(edit world, 50)
+  run_steps(edit world, 50)
   expect_sealed_with_more(world, [0, 10, 10])
 }
 
 test "a mist leaves with a jar that's removed or replaced, and goes on when Undo brings that back" {
   var world = with_copies(1)
   expect world.run(:mist)
-  run_for(edit world, 10)
+  run_steps(edit world, 10)
   world.make(each(Change.remove, Change.planted))
-  run_for(edit world, 60)
+  run_steps(edit world, 60)
   expect world.jar().water.total == first_total
   world.undo()
-  run_for(edit world, 50)
+  run_steps(edit world, 50)
   expect_sealed_with_more(world, [0, 10])
 }
 
 test "after a reload at any moment of a mist, the rest goes in once, and the jar is sealed" {
   var world = World()
   expect world.run(:mist)
-  run_for(edit world, each(0..45))
+  run_steps(edit world, each(0..45))
   var later = reloaded(world)
-  run_for(edit later, 60)
+  run_steps(edit later, 60)
   expect_sealed_with_more(later, [10])
 }
 
@@ -673,11 +681,11 @@ test "a sealed jar that's filled by mist alone keeps it all, and can be saved" {
   pause = each(0, 2)
   while world.run(:mist) {
     presses += 1
-    run_for(edit world, pause)
+    run_steps(edit world, pause)
   }
 
   world = reloaded(world)
-  watch_for(edit world, 300)
+  watch_steps(edit world, 300)
   expect presses == 197 and not world.run(:pour) and not world.run(:mist)
   expect_sealed_with_more(reloaded(world), [1970])
   expect_no_hoards(world.jar())
@@ -715,17 +723,13 @@ fn sealed_flask(seconds_of_soil: Int, measures: Int) -> World {
   world
 }
 
-fn run_until(edit world: World, clock: Str) {
-  while not Report(world).clock.starts_with(clock) { run_for(edit world, 10) }
-}
-
 test "from day 3 to day 5, nothing grows in a flask whose soil is all under water" {
   set_time_limit(300s)
   var world = sealed_flask(6, 3)
   run_until(edit world, "Day 3")
   while not Report(world).clock.starts_with("Day 6") {
     expect Report(world).plants == [0, 0, 0]
-    run_for(edit world, 2)
+    run_steps(edit world, 2)
   }
 }
 
@@ -742,16 +746,16 @@ test "a flask with soil up to its neck keeps two measures and a mist, less a lit
   expect world.run(:pour) and finish_pouring(edit world) < 90
   expect world.jar().water.total > 680 * units_per_ml and world.run(:open_or_seal)
 
-  run_for(edit world, 60 * steps_a_second)
+  run_steps(edit world, 60 * steps_a_second)
   sealed = world.jar().water.total
   expect world.run(:mist)
-  run_for(edit world, steps_a_second)
+  run_steps(edit world, steps_a_second)
   expect world.jar().water.is_shut and world.jar().water.total == sealed + 10 * units_per_ml
 
   var refusals = 0
   for _ in 0..10 {
     if not world.run(:pour) { refusals += 1 }
-    run_for(edit world, steps_a_second / 5)
+    run_steps(edit world, steps_a_second / 5)
   }
 
   _ = finish_pouring(edit world)

@@ -7,6 +7,22 @@ import ./tools { Tool }
 
 with test_tabs
 
+// What the label says of a jar.
+const sealed = "Sealed. No water gets in or out."
+const drying = "Open, and drying. Seal it."
+const needs_soil = "It needs soil."
+const pouring = "Pouring…"
+const misting = "Misting…"
+
+// What the toasts say.
+const too_full = "The jar can't hold any more."
+const no_place = "There's no free place for another jar."
+const unreadable = "Your saved jar couldn't be read."
+const cannot_save = "This jar can't be saved."
+
+// The water in the jar of a first visit, in tenths of a milliliter.
+const first_total = 3748
+
 // From close up, this window has seven pixels to a cell.
 fn open_jar() -> BrowserTab {
   tab = open_blank_tab()
@@ -179,11 +195,11 @@ test "a stone has no room in the soil, which the page says, and the jar stays se
   stroke(tab, [in_jar(-9, 30)], 20ms)
   expect not tab.is_visible(no_room)
   stroke(tab, [in_jar(32, 46)], 300ms)
-  expect tab.is_visible(no_room) and tab.is_visible("Sealed. No water gets in or out.")
+  expect tab.is_visible(no_room) and tab.is_visible(sealed)
 
   wait(6s)
   stroke(tab, [in_jar(3, 30)], 300ms)
-  expect not tab.is_visible(no_room) and tab.is_visible("Open, and drying. Seal it.")
+  expect not tab.is_visible(no_room) and tab.is_visible(drying)
 }
 
 test "a sketch that's too small is refused, and the jar is kept" {
@@ -217,12 +233,14 @@ fn water_shown(tab: BrowserTab) -> List<Int> {
   tab.texts(css(".water dd")).map(text => text.replace(".", "").replace(" ml", "").to_int() else -1)
 }
 
+fn total_shown(tab: BrowserTab) -> Int { water_shown(tab)[4] }
+
 test "the label's figures add up to the same total until the lid is opened" {
   set_time_limit(300s)
   tab = open_jar()
   first = water_shown(tab)
   expect first[2] > first[0] > first[3] > first[1] > 0
-  expect tab.texts(css(".state")) == ["Sealed. No water gets in or out."]
+  expect tab.texts(css(".state")) == [sealed]
   expect not tab.texts(css(".census b")).has("0")
 
   tab.type("Place", "By the stove")
@@ -234,12 +252,12 @@ test "the label's figures add up to the same total until the lid is opened" {
 
   tab.click("Open")
   wait(1s)
-  expect water_shown(tab)[4] < first[4] and tab.is_visible("Open, and drying. Seal it.")
+  expect total_shown(tab) < first[4] and tab.is_visible(drying)
 
   tab.click("Glass")
   tab.click("Globe")
   wait(300ms)
-  expect water_shown(tab) == [0, 0, 0, 0, 0] and tab.is_visible("It needs soil.")
+  expect water_shown(tab) == [0, 0, 0, 0, 0] and tab.is_visible(needs_soil)
   expect tab.texts(css(".census b")) == ["0", "0", "0"]
 }
 
@@ -368,12 +386,12 @@ test "a full jar says that it can't take another measure, and is kept" {
   tab = open_jar()
   tab.type("Place", "By the stove")
   tab.click("Water")
-  expect not tab.is_visible("The jar can't hold any more.")
+  expect not tab.is_visible(too_full)
   for _ in 0..12 { tab.click("Water") }
-  expect tab.has_text(css("main"), "The jar can't hold any more.")
+  expect tab.has_text(css("main"), too_full)
 
   wait(5s)
-  expect tab.value("Place") == "chest" and water_shown(tab)[4] > 3748
+  expect tab.value("Place") == "chest" and total_shown(tab) > first_total
 }
 
 fn plants_shown(tab: BrowserTab) -> List<Int> {
@@ -404,7 +422,7 @@ test "after trying two vessels, pressing each Undo in turn brings the garden bac
     wait(500ms)
   }
 
-  expect water_shown(tab)[4] == 3748
+  expect total_shown(tab) == first_total
 }
 
 fn expect_to_undo(tab: BrowserTab, shapes: [Str], pause: Duration, undo: Str) {
@@ -415,12 +433,12 @@ fn expect_to_undo(tab: BrowserTab, shapes: [Str], pause: Duration, undo: Str) {
 
   for _ in shapes {
     wait(300ms)
-    expect water_shown(tab)[4] == 0
+    expect total_shown(tab) == 0
     tab.click(undo)
   }
 
   wait(300ms)
-  expect water_shown(tab)[4] == 3748 and not tab.is_visible("Undo")
+  expect total_shown(tab) == first_total and not tab.is_visible("Undo")
 }
 
 test "while any Undo is on offer, it leads back to the garden, one jar at a time" {
@@ -449,17 +467,17 @@ test "Planted gives the first jar where the present one stands, and offers Undo"
   wait(1s)
   tab.click("Seal")
   wait(300ms)
-  watered = water_shown(tab)[4]
+  watered = total_shown(tab)
 
   begin(tab, "Planted")
   wait(300ms)
-  expect water_shown(tab)[4] == 3748 and tab.value("Place") == "chest"
-  expect tab.is_visible("Sealed. No water gets in or out.") and not plants_shown(tab).has(0)
+  expect total_shown(tab) == first_total and tab.value("Place") == "chest"
+  expect tab.is_visible(sealed) and not plants_shown(tab).has(0)
   expect tab.attribute("Carry", "aria-pressed") == "true"
 
   tab.click("Undo")
   wait(300ms)
-  expect water_shown(tab)[4] == watered and watered > 4000
+  expect total_shown(tab) == watered and watered > 4000
 }
 
 // Draws a U, and lets something else happen halfway through.
@@ -483,7 +501,7 @@ test "a palm that the browser rejects doesn't wipe out the vessel that's being d
     tab.cancel_touch()
   })
 
-  expect tab.is_visible("It needs soil.")
+  expect tab.is_visible(needs_soil)
 }
 
 type Meddling = tap | swipe | get_canceled
@@ -496,10 +514,10 @@ fn meddle(tab: BrowserTab, how: Meddling) {
 
 // A measure goes by the vessel's size, in steps of 10 ml, so it tells one vessel from another.
 fn measure_of_drawn_vessel(tab: BrowserTab) -> Int {
-  expect tab.is_visible("It needs soil.")
+  expect tab.is_visible(needs_soil)
   tab.click("Water")
   wait(1500ms)
-  poured = water_shown(tab)[4]
+  poured = total_shown(tab)
   tab.click("Undo")
   poured
 }
@@ -530,13 +548,10 @@ test "no button, tool or broken-off press replaces the jar" {
 
   for button in ["Seal", "Open", "Mist", "Turn", "Room", "Climate", "Faster"] { tab.click(button) }
   wait(300ms)
-  expect tab.value("Place") == "chest" and water_shown(tab)[4] > 7000
+  expect tab.value("Place") == "chest" and total_shown(tab) > 7000
 }
 
 // ## Saving
-
-const unreadable = "Your saved jar couldn't be read."
-const sealed = "Sealed. No water gets in or out."
 
 fn reload(tab: BrowserTab) {
   tab.reload()
@@ -549,15 +564,15 @@ fn water_and_seal(tab: BrowserTab) -> Int {
   tab.click("Turn")
   tab.click("Water")
   wait(6s)
-  expect tab.is_visible("Open, and drying. Seal it.")
+  expect tab.is_visible(drying)
   tab.click("Seal")
   wait(250ms)
-  expect water_shown(tab)[4] > 7000
-  water_shown(tab)[4]
+  expect total_shown(tab) > 7000
+  total_shown(tab)
 }
 
 fn expect_sealed_by_stove(tab: BrowserTab, total: Int) {
-  expect water_shown(tab)[4] == total and tab.value("Place") == "chest" and tab.is_visible(sealed)
+  expect total_shown(tab) == total and tab.value("Place") == "chest" and tab.is_visible(sealed)
 }
 
 test "a sealed jar comes back by the stove, turned, with the same water, at every reload" {
@@ -591,7 +606,7 @@ test "a page that's closed for an hour opens at the same day and hour, and no lo
   tab.click("Seal")
   tab.click("Faster")
   while not tab.has_text(css(".conditions"), "Day 3, 12:00") { wait(500ms) }
-  total = water_shown(tab)[4]
+  total = total_shown(tab)
   tab.close()
   wait(1h)
 
@@ -599,7 +614,7 @@ test "a page that's closed for an hour opens at the same day and hour, and no lo
   expect ["07", "08", "09", "10", "11", "12"].any(
     hour => later.has_text(css(".conditions"), "Day 3, {hour}:00")
   )
-  expect water_shown(later)[4] == total and 0 < total < 3748 and later.is_visible(sealed)
+  expect total_shown(later) == total and 0 < total < first_total and later.is_visible(sealed)
   expect later.attribute("Faster", "aria-pressed") == "false"
 }
 
@@ -609,11 +624,11 @@ test "a reload in the middle of a pour goes on with the rest of that measure" {
   tab.click("Water")
   wait(1s)
   reload(tab)
-  expect tab.is_visible("Pouring…")
+  expect tab.is_visible(pouring)
   wait(6s)
 
   // The measure is 390 ml, and a few have dried off.
-  expect tab.is_visible("Open, and drying. Seal it.") and 7548 < water_shown(tab)[4] < 3748 + 3900
+  expect tab.is_visible(drying) and 3800 < total_shown(tab) - first_total < 3900
 }
 
 test "what a press did is saved as soon as it ends" {
@@ -622,7 +637,7 @@ test "what a press did is saved as soon as it ends" {
   tab.click("Stone")
   stroke(tab, [in_jar(20, 28)], 20ms)
   reload(tab)
-  expect tab.is_visible("Open, and drying. Seal it.")
+  expect tab.is_visible(drying)
   expect tab.attribute("Carry", "aria-pressed") == "true"
 }
 
@@ -637,7 +652,7 @@ test "a reload undoes every new jar while Undo is on offer, and none once it has
 
   begin(tab, "Planted")
   wait(300ms)
-  expect_sealed_by_stove(tab, 3748)
+  expect_sealed_by_stove(tab, first_total)
   tab.click("Undo")
   wait(300ms)
   expect_sealed_by_stove(tab, total)
@@ -645,7 +660,7 @@ test "a reload undoes every new jar while Undo is on offer, and none once it has
   begin(tab, "Bowl")
   expect becomes_true(11s, () => not tab.is_visible("Undo"))
   reload(tab)
-  expect tab.is_visible("It needs soil.")
+  expect tab.is_visible(needs_soil)
 }
 
 test "a saved jar that's cut in half, or has water outside its glass, gives way to the first jar" {
@@ -663,7 +678,7 @@ test "a saved jar that's cut in half, or has water outside its glass, gives way 
   for spoiled in [text[..text.size / 2], spilled[..]] {
     tab.store(:local, "jar", spoiled)
     reload(tab)
-    expect tab.is_visible(unreadable) and water_shown(tab)[4] == 3748
+    expect tab.is_visible(unreadable) and total_shown(tab) == first_total
     expect tab.value("Place") == "sill"
   }
 }
@@ -676,7 +691,7 @@ test "when storage is full, the page says so once in a minute's play, and the we
   for second in 0..60 {
     if second == 30 { tab.click("Turn") }
     wait(1s)
-    showing = tab.count(css(".toast"), showing: "This jar can't be saved.")
+    showing = tab.count(css(".toast"), showing: cannot_save)
     times_said += showing - (if was_showing and showing > 0 { 1 } else { 0 })
     was_showing = showing > 0
   }
@@ -712,7 +727,7 @@ test "a tab's Undo can't bring back a jar in place of another tab's newer one" {
   first.hide()
   first.show()
   wait(300ms)
-  expect first.is_visible("It needs soil.") and first.is_visible("Undo")
+  expect first.is_visible(needs_soil) and first.is_visible("Undo")
 
   first.hide()
   second = open_jar()
@@ -734,7 +749,7 @@ test "a new jar whose Undo ends in a hidden tab is saved when that's shown again
   tab.show()
   expect not tab.is_visible("Undo")
   reload(tab)
-  expect tab.is_visible("It needs soil.")
+  expect tab.is_visible(needs_soil)
 }
 
 // Time passes quickly in a hidden tab, since it has no frames.
@@ -751,8 +766,8 @@ fn seal_new_bowl(tab: BrowserTab) -> Int {
   wait(5s)
   tab.click("Seal")
   wait(250ms)
-  expect tab.is_visible("Undo") and 2500 < water_shown(tab)[4] < 3000
-  water_shown(tab)[4]
+  expect tab.is_visible("Undo") and 2500 < total_shown(tab) < 3000
+  total_shown(tab)
 }
 
 test "a new bowl is kept if its Undo lapses in a hidden tab, which is then closed" {
@@ -762,7 +777,7 @@ test "a new bowl is kept if its Undo lapses in a hidden tab, which is then close
   hide_for(tab, 1m)
   tab.close()
   later = open_jar()
-  expect water_shown(later)[4] == total and later.is_visible(sealed)
+  expect total_shown(later) == total and later.is_visible(sealed)
 }
 
 test "a new bowl whose Undo lapses in a hidden tab gives way to another tab's newer jar" {
@@ -785,7 +800,7 @@ test "if a hidden tab can't save when its Undo lapses, it says so once it's show
   tab.set_storage_full(true)
   hide_for(tab, 1m)
   tab.show()
-  expect tab.is_visible("This jar can't be saved.")
+  expect tab.is_visible(cannot_save)
 }
 
 test "of two tabs in view, each keeps its own jar, and the last to save wins" {
@@ -798,23 +813,37 @@ test "of two tabs in view, each keeps its own jar, and the last to save wins" {
 
   first.click("Turn")
   reload(second)
-  expect_sealed_by_stove(second, 3748)
+  expect_sealed_by_stove(second, first_total)
 }
 
 // ## Several jars
 
 const jar_list = css("select[aria-label=Jar]")
-const no_place = "There's no free place for another jar."
 
-// Gives the picked jar's name, its place and its total, and whether it's sealed.
-fn picked(tab: BrowserTab) -> (Text, Text, Int, Bool) {
-  (tab.value(jar_list), tab.value("Place"), water_shown(tab)[4], tab.is_visible(sealed))
+// A jar as the label gives it. `name` and `place` are the values of its two lists.
+data ShownJar { name: Text, place: Text, total: Int, is_sealed: Bool }
+
+const first_jar = ShownJar { name: "jar_1", place: "sill", total: first_total, is_sealed: true }
+
+fn copy_of_first(name: Str, place: Str) -> ShownJar { ShownJar { ..first_jar, name, place } }
+
+fn empty_jar(name: Str, place: Str) -> ShownJar {
+  ShownJar { name, place, total: 0, is_sealed: false }
+}
+
+fn picked(tab: BrowserTab) -> ShownJar {
+  ShownJar {
+    name: tab.value(jar_list),
+    place: tab.value("Place"),
+    total: total_shown(tab),
+    is_sealed: tab.is_visible(sealed),
+  }
 }
 
 // The same for each jar in the list. It picks them in turn, and then the one that was picked.
-fn every_jar(tab: BrowserTab) -> List<(Text, Text, Int, Bool)> {
+fn every_jar(tab: BrowserTab) -> List<ShownJar> {
   first = tab.value(jar_list)
-  var jars = List<(Text, Text, Int, Bool)>()
+  var jars = List<ShownJar>()
   for name in tab.texts(css("select[aria-label=Jar] option")) {
     tab.type(jar_list, name)
     jars.push(picked(tab))
@@ -843,10 +872,10 @@ test "three copies fill the room in order, and then it has no place for another"
   expect tab.count(css(".toast"), showing: no_place) == 2
   expect tab.value(jar_list) == "jar_4" and tab.attribute("Carry", "aria-pressed") == "true"
   expect every_jar(tab) == [
-    ("jar_1", "sill", 3748, true),
-    ("jar_2", "desk", 3748, true),
-    ("jar_3", "shelf", 3748, true),
-    ("jar_4", "chest", 3748, true),
+    first_jar,
+    copy_of_first("jar_2", "desk"),
+    copy_of_first("jar_3", "shelf"),
+    copy_of_first("jar_4", "chest"),
   ]
 
   // A refusal doesn't put off the end of Undo.
@@ -917,15 +946,15 @@ test "a jar's pour goes on while another is picked, and a press in Room view pic
   set_time_limit(300s)
   tab = with_copies(1)
   let_undo_lapse(tab)
-  while not tab.is_visible("The jar can't hold any more.") { tab.click("Water") }
+  while not tab.is_visible(too_full) { tab.click("Water") }
   tab.type(jar_list, "Jar 1")
   wait(4300ms)
   look_around(tab)
-  expect picked(tab) == ("jar_1", "sill", 3748, true) and not tab.is_visible("Undo")
+  expect picked(tab) == first_jar and not tab.is_visible("Undo")
   expect row(tab, 2)[2] == "Open" and (row(tab, 2)[1].replace(" ml", "").to_float() else 0) > 600
 
   stroke(tab, [feet(tab)[1] - vec2(0, 25)], 20ms)
-  expect tab.value(jar_list) == "jar_2" and tab.is_visible("Pouring…")
+  expect tab.value(jar_list) == "jar_2" and tab.is_visible(pouring)
 }
 
 test "a jar that's put in a taken place swaps with the other, and one that's carried past doesn't" {
@@ -942,11 +971,11 @@ test "a jar that's put in a taken place swaps with the other, and one that's car
   stroke(tab, [sill, desk, desk + vec2(175, 40)].map(foot => foot - vec2(0, 30)), 500ms)
   expect tab.value("Place") == "chest" and (feet(tab)[0] - desk).length() < 1
   tab.click("New jar")
-  expect tab.is_visible("It needs soil.") and tab.attribute("Glass", "aria-pressed") == "true"
+  expect tab.is_visible(needs_soil) and tab.attribute("Glass", "aria-pressed") == "true"
   expect every_jar(tab) == [
-    ("jar_1", "desk", 3748, true),
-    ("jar_2", "chest", 3748, true),
-    ("jar_3", "sill", 0, false),
+    copy_of_first("jar_1", "desk"),
+    copy_of_first("jar_2", "chest"),
+    empty_jar("jar_3", "sill"),
   ]
 }
 
@@ -958,14 +987,13 @@ test "the only jar can't be removed, and Undo brings another back to the first f
   tab.click("Copy")
   let_undo_lapse(tab)
   tab.click("Remove")
-  expect tab.is_visible("You've removed Jar 2.")
-    and every_jar(tab) == [("jar_1", "sill", 3748, true)]
+  expect tab.is_visible("You've removed Jar 2.") and every_jar(tab) == [first_jar]
   tab.type("Place", "Under the lamp")
   tab.click("Open")
   tab.click("Undo")
-  expect picked(tab) == ("jar_2", "sill", 3748, true)
+  expect picked(tab) == copy_of_first("jar_2", "sill")
   tab.type(jar_list, "Jar 1")
-  expect tab.value("Place") == "desk" and tab.is_visible("Open, and drying. Seal it.")
+  expect tab.value("Place") == "desk" and tab.is_visible(drying)
 }
 
 fn is_turned(tab: BrowserTab, number: Int) -> Bool {
@@ -986,13 +1014,13 @@ test "Undo takes back Bowl, New jar and Remove, whichever jar is picked, and so 
     reload(tab)
   } else {
     tab.click("Undo")
-    expect picked(tab) == ("jar_2", "desk", 0, false) and tab.is_visible("You've added Jar 2.")
+    expect picked(tab) == empty_jar("jar_2", "desk") and tab.is_visible("You've added Jar 2.")
     tab.click("Undo")
-    expect every_jar(tab) == [("jar_1", "sill", 3748, true)]
+    expect every_jar(tab) == [first_jar]
     tab.click("Undo")
   }
 
-  expect picked(tab) == ("jar_2", "desk", 3748, true) and not tab.is_visible("Undo")
+  expect picked(tab) == copy_of_first("jar_2", "desk") and not tab.is_visible("Undo")
   expect is_turned(tab, 1) and not is_turned(tab, 2)
 }
 
@@ -1006,14 +1034,14 @@ test "four jars come back as they were, unless the save has two in one place" {
   tab.click("Seal")
   wait(250ms)
   before = every_jar(tab)
-  expect before.map(jar => jar.2 > 7000) == [false, true, false, false]
+  expect before.map(jar => jar.total > 7000) == [false, true, false, false]
   reload(tab)
   expect tab.value(jar_list) == "jar_2" and every_jar(tab) == before
 
   text = tab.stored(:local, "jar") else panic("it wasn't saved")
   tab.store(:local, "jar", text.replace(`{"x":275,"y":184}`, `{"x":60,"y":162}`))
   reload(tab)
-  expect tab.is_visible(unreadable) and every_jar(tab) == [("jar_1", "sill", 3748, true)]
+  expect tab.is_visible(unreadable) and every_jar(tab) == [first_jar]
 }
 
 test "a jar that was saved when the room had only one opens as Jar 1" {
@@ -1025,7 +1053,7 @@ test "a jar that was saved when the room had only one opens as Jar 1" {
   rest = `"spot":{"x":410,"y":214},"is_turned":true,"seconds":345.5`
   tab.store(:local, "jar", "\{\"jar\":{jar},{rest}}")
   reload(tab)
-  expect every_jar(tab) == [("jar_1", "chest", total, true)] and is_turned(tab, 1)
+  expect every_jar(tab) == [ShownJar { ..first_jar, place: "chest", total }] and is_turned(tab, 1)
   expect tab.has_text(css(".conditions"), "Day 3, 12:00") and not tab.is_visible(unreadable)
 }
 
@@ -1039,7 +1067,7 @@ test "a hidden tab takes up the whole room that another tab saved" {
   second.close()
   first.show()
   expect first.value(jar_list) == "jar_2" and not first.is_visible("Undo")
-  expect every_jar(first) == [("jar_1", "sill", 3748, true), ("jar_2", "chest", 3748, true)]
+  expect every_jar(first) == [first_jar, copy_of_first("jar_2", "chest")]
 }
 
 type Leaving = before_lapse | after_lapse | after_another_saved
@@ -1069,14 +1097,11 @@ test "however a hidden tab is closed, the page opens on the newest room that Und
   expect every_jar(open_jar()) == match leaving {
     :before_lapse => before
     :after_lapse => after
-    :after_another_saved => [before[0], ("jar_2", "chest", 3748, true)]
+    :after_another_saved => [before[0], copy_of_first("jar_2", "chest")]
   }
 }
 
 // ## Mist
-
-const drying = "Open, and drying. Seal it."
-const too_full = "The jar can't hold any more."
 
 test "a mist goes into a jar of soil, which stays open, with Soil in hand" {
   set_time_limit(300s)
@@ -1086,9 +1111,9 @@ test "a mist goes into a jar of soil, which stays open, with Soil in hand" {
   wait(1s)
   stroke(tab, [in_jar(32, 30)], 2s)
   tab.click("Mist")
-  expect tab.is_visible("Misting…")
+  expect tab.is_visible(misting)
   wait(3s)
-  expect tab.is_visible(drying) and 98 <= water_shown(tab)[4] <= 100
+  expect tab.is_visible(drying) and 98 <= total_shown(tab) <= 100
   expect tab.attribute("Soil", "aria-pressed") == "true"
 }
 
@@ -1110,9 +1135,9 @@ test "three quick mists add up, and a jar with no soil still asks for that" {
   set_time_limit(300s)
   tab = open_jar()
   for button in ["New jar", "Mist", "Mist", "Mist"] { tab.click(button) }
-  expect tab.is_visible("It needs soil.")
+  expect tab.is_visible(needs_soil)
   wait(5s)
-  expect tab.is_visible("It needs soil.") and 298 <= water_shown(tab)[4] <= 300
+  expect tab.is_visible(needs_soil) and 298 <= total_shown(tab) <= 300
 }
 
 test "a mist adds to a measure that's still pouring" {
@@ -1120,7 +1145,7 @@ test "a mist adds to a measure that's still pouring" {
   tab = open_jar()
   for button in ["New jar", "Water", "Mist"] { tab.click(button) }
   wait(5s)
-  expect 1598 <= water_shown(tab)[4] <= 1600
+  expect 1598 <= total_shown(tab) <= 1600
 }
 
 test "a sealed jar says that it's being misted, even with Faster, and is then sealed again" {
@@ -1129,14 +1154,15 @@ test "a sealed jar says that it's being misted, even with Faster, and is then se
   is_fast = each(false, true)
   if is_fast { tab.click("Faster") }
   tab.click("Mist")
-  expect tab.is_visible("Misting…") and tab.is_visible("Seal")
+  expect tab.is_visible(misting) and tab.is_visible("Seal")
   wait(if is_fast { 200ms } else { 1s })
-  expect picked(tab) == ("jar_1", "sill", 3848, true) and not tab.is_visible("Undo")
+  expect picked(tab) == ShownJar { ..first_jar, total: first_total + 100 }
+    and not tab.is_visible("Undo")
 
   // A measure has the last word, on the label and on the lid.
   for button in ["Mist", "Water"] { tab.click(button) }
   wait(300ms)
-  expect tab.is_visible("Pouring…")
+  expect tab.is_visible(pouring)
   wait(6s)
   expect tab.is_visible(drying)
 }
@@ -1161,7 +1187,7 @@ test "a mist goes on after a reload, and offers no Undo" {
   expect not tab.is_visible("Undo")
   reload(tab)
   wait(3s)
-  expect tab.value(jar_list) == "jar_2" and 98 <= water_shown(tab)[4] <= 100
+  expect tab.value(jar_list) == "jar_2" and 98 <= total_shown(tab) <= 100
   expect not tab.is_visible("Undo")
 }
 
@@ -1182,10 +1208,10 @@ test "a measure that waits at a flask's brim is still pouring, and Water and Mis
   tab.click("Water")
   wait(12s)
   for button in ["Water", "Mist"] { tab.click(button) }
-  expect tab.count(css(".toast"), showing: too_full) == 2 and tab.is_visible("Pouring…")
+  expect tab.count(css(".toast"), showing: too_full) == 2 and tab.is_visible(pouring)
 
   tab.click("Faster")
-  expect becomes_true(13s, () => tab.is_visible(drying)) and water_shown(tab)[4] > 6800
+  expect becomes_true(13s, () => tab.is_visible(drying)) and total_shown(tab) > 6800
 }
 
 // ## The keyboard
@@ -1231,7 +1257,7 @@ test "every tool can be used with only a keyboard" {
       }
       :glass => {
         hold_space(tab, [("down", 15), ("right", 12), ("up", 15)], 20ms)
-        expect tab.is_visible("It needs soil.")
+        expect tab.is_visible(needs_soil)
         tab.press_in("Undo", "enter")
       }
       :lid => {
@@ -1259,13 +1285,13 @@ test "with only a keyboard, a jar can be copied, and the other picked, removed a
   tab.press("enter")
   press_times(tab, "shift+tab", 3)
   tab.press("up")
-  expect picked(tab) == ("jar_1", "sill", 3748, true)
+  expect picked(tab) == first_jar
   press_times(tab, "tab", 4)
   tab.press("space")
   expect tab.count(css("select[aria-label=Jar] option")) == 1 and tab.value(jar_list) == "jar_2"
   tab.press("f8")
   tab.press("enter")
-  expect picked(tab) == ("jar_1", "sill", 3748, true) and tab.is_focused("Remove")
+  expect picked(tab) == first_jar and tab.is_focused("Remove")
 }
 
 test "with only a keyboard, a new jar can be added and misted" {
@@ -1281,7 +1307,7 @@ test "with only a keyboard, a new jar can be added and misted" {
   expect tab.is_focused("Mist")
   tab.press("space")
   wait(1s)
-  expect tab.value(jar_list) == "jar_2" and water_shown(tab)[4] == 100
+  expect tab.value(jar_list) == "jar_2" and total_shown(tab) == 100
 }
 
 test "a press from the keyboard ends when the focus leaves the picture" {
@@ -1295,7 +1321,7 @@ test "a press from the keyboard ends when the focus leaves the picture" {
   tab.press("tab")
   tab.key_up("space")
   draw_vessel(tab, () => {})
-  expect tab.is_visible("It needs soil.")
+  expect tab.is_visible(needs_soil)
 }
 
 // ## Leaving the tab in the middle of a press
@@ -1332,7 +1358,7 @@ test "half of a vessel is dropped when the tab is hidden" {
   set_time_limit(300s)
   tab = open_jar()
   draw_vessel(tab, () => leave_and_return(tab))
-  expect picked(tab) == ("jar_1", "sill", 3748, true) and not tab.is_visible("Undo")
+  expect picked(tab) == first_jar and not tab.is_visible("Undo")
 }
 
 type Means = mouse | finger | keyboard
@@ -1393,7 +1419,7 @@ test "after the tab has been hidden, no tool acts for a press from before, howev
     if means == :keyboard { tab.key_repeat("space") }
     wait(700ms)
     release_by(tab, means)
-    expect picked(tab) == ("jar_1", "sill", 3748, true) and tab.is_visible("Open")
+    expect picked(tab) == first_jar and tab.is_visible("Open")
     expect saved_vessel(tab, 1) == vessel and not tab.is_visible("Undo")
   }
 }

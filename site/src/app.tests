@@ -452,7 +452,7 @@ test "while any Undo is on offer, it leads back to the garden, one jar at a time
 
   // Once an Undo has lapsed, a later one goes no further back than its own jar.
   begin(tab, "Bowl")
-  wait(11s)
+  let_undo_lapse(tab)
   begin(tab, "Flask")
   tab.click("Undo")
   wait(300ms)
@@ -558,6 +558,31 @@ fn reload(tab: BrowserTab) {
   wait(100ms)
 }
 
+const storage_key = "jar"
+
+fn saved_text(tab: BrowserTab) -> Text {
+  tab.stored(:local, storage_key) else panic("nothing was saved")
+}
+
+// The JSON that a path of names, such as "jar vessel", leads to in the save of Jar `number`.
+fn saved_part(tab: BrowserTab, number: Int, path: Str) -> Text {
+  tree = json.parse(saved_text(tab))
+  var part = tree.at("slots").item(number - 1)
+  for name in path.words() { part = part.at(name) }
+  part.json()
+}
+
+fn saved_vessel(tab: BrowserTab, number: Int) -> Text { saved_part(tab, number, "jar vessel") }
+
+fn is_turned(tab: BrowserTab, number: Int) -> Bool {
+  json.decode<Bool>(saved_part(tab, number, "is_turned"))
+}
+
+fn reload_with(tab: BrowserTab, saved: Str) {
+  tab.store(:local, storage_key, saved)
+  reload(tab)
+}
+
 // Gives the jar a measure by the stove, turned, and seals it. Returns its total.
 fn water_and_seal(tab: BrowserTab) -> Int {
   tab.type("Place", "By the stove")
@@ -599,7 +624,7 @@ test "a page that's closed for an hour opens at the same day and hour, and no lo
   set_time_limit(900s)
   tab = open_jar()
   draw_vessel(tab, () => {})
-  wait(11s)
+  let_undo_lapse(tab)
   stroke(tab, [in_jar(32, 40)], 500ms)
   tab.click("Water")
   wait(4s)
@@ -658,7 +683,7 @@ test "a reload undoes every new jar while Undo is on offer, and none once it has
   expect_sealed_by_stove(tab, total)
 
   begin(tab, "Bowl")
-  expect becomes_true(11s, () => not tab.is_visible("Undo"))
+  let_undo_lapse(tab)
   reload(tab)
   expect tab.is_visible(needs_soil)
 }
@@ -667,17 +692,16 @@ test "a saved jar that's cut in half, or has water outside its glass, gives way 
   set_time_limit(300s)
   tab = open_jar()
   tab.type("Place", "By the stove")
-  text = tab.stored(:local, "jar") else panic("it wasn't saved")
+  text = saved_text(tab)
 
   // The first cell is in a corner of the grid. The total is edited too, so that it still adds up.
-  total = json.parse(text).at("slots").item(0).at("jar").at("water").at("total").int()
+  total = json.decode<Int>(saved_part(tab, 1, "jar water total"))
   spilled = text
     .replace(`"vapor":[0,`, `"vapor":[500,`)
     .replace("\"total\":{total}", "\"total\":{total + 500}")
 
   for spoiled in [text[..text.size / 2], spilled[..]] {
-    tab.store(:local, "jar", spoiled)
-    reload(tab)
+    reload_with(tab, spoiled)
     expect tab.is_visible(unreadable) and total_shown(tab) == first_total
     expect tab.value("Place") == "sill"
   }
@@ -707,9 +731,9 @@ test "a hidden tab doesn't save, and takes up another tab's jar when it's shown 
   second = open_jar()
   total = water_and_seal(second)
   second.close()
-  saved = first.stored(:local, "jar")
+  saved = saved_text(first)
   wait(1m)
-  expect first.stored(:local, "jar") == saved
+  expect saved_text(first) == saved
 
   first.show()
   expect_sealed_by_stove(first, total)
@@ -853,8 +877,17 @@ fn every_jar(tab: BrowserTab) -> List<ShownJar> {
   jars
 }
 
-fn let_undo_lapse(tab: BrowserTab) {
-  expect tab.is_visible("Undo") and becomes_true(11s, () => not tab.is_visible("Undo"))
+// It's much quicker `out_of_sight`, in a hidden tab, but then no time passes for the jars.
+fn let_undo_lapse(tab: BrowserTab, out_of_sight: Bool = false) {
+  expect tab.is_visible("Undo")
+  if out_of_sight {
+    hide_for(tab, 11s)
+    tab.show()
+  } else {
+    _ = becomes_true(11s, () => not tab.is_visible("Undo"))
+  }
+
+  expect not tab.is_visible("Undo")
 }
 
 fn with_copies(count: Int) -> BrowserTab {
@@ -996,13 +1029,6 @@ test "the only jar can't be removed, and Undo brings another back to the first f
   expect tab.value("Place") == "desk" and tab.is_visible(drying)
 }
 
-fn is_turned(tab: BrowserTab, number: Int) -> Bool {
-  text = tab.stored(:local, "jar") else panic("it wasn't saved")
-  json.parse(text).at("slots").item(number - 1).at("is_turned").bool() catch _ {
-    panic("no such jar")
-  }
-}
-
 test "Undo takes back Bowl, New jar and Remove, whichever jar is picked, and so does a reload" {
   set_time_limit(300s)
   tab = with_copies(1)
@@ -1038,9 +1064,8 @@ test "four jars come back as they were, unless the save has two in one place" {
   reload(tab)
   expect tab.value(jar_list) == "jar_2" and every_jar(tab) == before
 
-  text = tab.stored(:local, "jar") else panic("it wasn't saved")
-  tab.store(:local, "jar", text.replace(`{"x":275,"y":184}`, `{"x":60,"y":162}`))
-  reload(tab)
+  text = saved_text(tab)
+  reload_with(tab, text.replace(`{"x":275,"y":184}`, `{"x":60,"y":162}`))
   expect tab.is_visible(unreadable) and every_jar(tab) == [first_jar]
 }
 
@@ -1048,11 +1073,9 @@ test "a jar that was saved when the room had only one opens as Jar 1" {
   set_time_limit(300s)
   tab = open_jar()
   total = water_and_seal(tab)
-  text = tab.stored(:local, "jar") else panic("it wasn't saved")
-  jar = json.parse(text).at("slots").item(0).at("jar").json()
+  jar = saved_part(tab, 1, "jar")
   rest = `"spot":{"x":410,"y":214},"is_turned":true,"seconds":345.5`
-  tab.store(:local, "jar", "\{\"jar\":{jar},{rest}}")
-  reload(tab)
+  reload_with(tab, "\{\"jar\":{jar},{rest}}")
   expect every_jar(tab) == [ShownJar { ..first_jar, place: "chest", total }] and is_turned(tab, 1)
   expect tab.has_text(css(".conditions"), "Day 3, 12:00") and not tab.is_visible(unreadable)
 }
@@ -1076,16 +1099,15 @@ test "however a hidden tab is closed, the page opens on the newest room that Und
   set_time_limit(900s)
   (buttons, leaving) = (each("Glass,Bowl", "Remove", "New jar,Flask,Copy"), each(Leaving.all))
   tab = with_copies(1)
-  hide_for(tab, 11s)
-  tab.show()
+  let_undo_lapse(tab, out_of_sight: true)
   before = every_jar(tab)
   for button in buttons.split(',') { tab.click(button) }
   after = every_jar(tab)
   expect after != before
 
-  saved = tab.stored(:local, "jar")
+  saved = saved_text(tab)
   hide_for(tab, 9s)
-  expect tab.stored(:local, "jar") == saved
+  expect saved_text(tab) == saved
   if leaving == :after_another_saved {
     other = open_jar()
     other.type("Place", "By the stove")
@@ -1396,11 +1418,6 @@ fn release_by(tab: BrowserTab, means: Means) {
   }
 }
 
-fn saved_vessel(tab: BrowserTab, number: Int) -> Text {
-  text = tab.stored(:local, "jar") else panic("it wasn't saved")
-  json.parse(text).at("slots").item(number - 1).at("jar").at("vessel").json()
-}
-
 test "after the tab has been hidden, no tool acts for a press from before, however it was made" {
   set_time_limit(900s)
   (tab, means) = (open_jar(), each(Means.all))
@@ -1454,8 +1471,7 @@ test "a press with Lid on the hint's words leaves the lid as it was" {
 test "in Room view, a press with Lid on another jar's lid changes neither jar" {
   set_time_limit(300s)
   tab = with_copies(3)
-  hide_for(tab, 11s)
-  tab.show()
+  let_undo_lapse(tab, out_of_sight: true)
   tab.type(jar_list, "Jar 3")
   tab.click("Lid")
   look_around(tab)

@@ -1,54 +1,18 @@
 import json
 import shading { Vec2, vec2 }
-import test_tabs {
-  BoundingBox, BrowserTab, becomes_true, css, open_blank_tab, open_tab, role, wait,
+import test_tabs { BoundingBox, BrowserTab, becomes_true, css, open_tab, role, wait }
+import ./page_tests/helpers {
+  Meddling, ShownJar, begin, cannot_save, copy_of_first, draw_vessel, drying, empty_jar, every_jar,
+  expect_sealed_by_stove, feet, first_jar, first_total, hide_for, in_jar, in_room, is_turned,
+  jar_list, let_undo_lapse, look_around, meddle, misting, needs_soil, no_place, open_jar, picked,
+  plants_shown, point, pouring, press_times, reload, reload_with, row, saved_part, saved_text,
+  saved_vessel, sealed, stroke, tab_to_picture, too_full, total_shown, unreadable, water_and_seal,
+  water_shown, with_copies,
 }
+import ./page_tests/pixels { Color, along, color, draw, mean_brightness, patch }
 import ./tools { Tool }
 
 with test_tabs
-
-// What the label says of a jar.
-const sealed = "Sealed. No water gets in or out."
-const drying = "Open, and drying. Seal it."
-const needs_soil = "It needs soil."
-const pouring = "Pouring…"
-const misting = "Misting…"
-
-// What the toasts say.
-const too_full = "The jar can't hold any more."
-const no_place = "There's no free place for another jar."
-const unreadable = "Your saved jar couldn't be read."
-const cannot_save = "This jar can't be saved."
-
-// The water in the jar of a first visit, in tenths of a milliliter.
-const first_total = 3748
-
-// From close up, this window has seven pixels to a cell.
-fn open_jar() -> BrowserTab {
-  tab = open_blank_tab()
-  tab.add_gpu()
-  tab.resize(840, 490)
-  tab.set_gpu_drawing(false)
-  tab.visit("/")
-  wait(100ms)
-  tab
-}
-
-// Drawing in software is slow, so it's only on for the frames that a test looks at.
-fn draw(tab: BrowserTab) {
-  tab.set_gpu_drawing(true)
-  wait(34ms)
-  tab.set_gpu_drawing(false)
-}
-
-data Color { r: Int, g: Int, b: Int }
-
-fn Color.brightness(self) -> Int { (@r + @g + @b) / 3 }
-
-fn color(tab: BrowserTab, pixel: Vec2) -> Color {
-  seen = tab.color_at(css("canvas"), F64(pixel.x), F64(pixel.y))
-  Color { r: seen.r, g: seen.g, b: seen.b }
-}
 
 test "the first screen has a bright window, dark wallpaper and a wooden sill" {
   set_time_limit(300s)
@@ -63,25 +27,6 @@ test "the first screen has a bright window, dark wallpaper and a wooden sill" {
 test "without WebGPU, the page says so" {
   expect open_tab("/").is_visible("This page needs WebGPU.")
 }
-
-// The pixel that shows a place in the jar from close up. The label moves the jar 44 pixels left.
-fn in_jar(x: F32, y: F32) -> Vec2 { vec2(28 + x, 2 + y) * 7 - vec2(44, 0) }
-
-// The pixel that shows a place in the room from afar, when its perches fit beside the label.
-fn in_room(x: F32, y: F32) -> Vec2 { vec2(x - 14, y + 26) * 600 / 434 }
-
-// The colors along a line between two places in the jar.
-fn along(tab: BrowserTab, from: Vec2, to: Vec2) -> List<Color> {
-  var colors = List<Color>()
-  for k in 0..8 {
-    at = from.mix(to, F32(k) / 7)
-    colors.push(color(tab, in_jar(at.x, at.y)))
-  }
-
-  colors
-}
-
-fn mean_brightness(colors: [Color]) -> Int { colors.sum(seen => seen.brightness()) / colors.size }
 
 test "the jar has glass, a stone, gravel, and soil that's darker where it's wet" {
   set_time_limit(300s)
@@ -118,10 +63,6 @@ test "dew mists the glass on the window's side, and a drop swells and falls from
   expect under_tip.count(drop => drop > 190) >= 3
 }
 
-fn Color.is_fern(self) -> Bool { @g > @r + 35 and @g > @b + 35 }
-fn Color.is_moss(self) -> Bool { @g > @r and @r > @b + 40 }
-fn Color.is_cap(self) -> Bool { @r > 150 and @r > @g + 45 }
-
 test "ferns, mushrooms and moss each grow in their own part of the first jar" {
   set_time_limit(300s)
   tab = open_jar()
@@ -130,22 +71,6 @@ test "ferns, mushrooms and moss each grow in their own part of the first jar" {
   expect along(tab, vec2(22, 38), vec2(30, 38)).any(Color.is_cap)
   expect along(tab, vec2(52, 38), vec2(57, 39)).count(Color.is_moss) >= 5
 }
-
-fn point(tab: BrowserTab, pixel: Vec2) { tab.point_at(css("canvas"), F64(pixel.x), F64(pixel.y)) }
-
-// Presses at the first pixel, and stops at each for a while.
-fn stroke(tab: BrowserTab, pixels: [Vec2], pause: Duration) {
-  for k, pixel in pixels {
-    point(tab, pixel)
-    if k == 0 { tab.pointer_down() }
-    wait(pause)
-  }
-
-  tab.pointer_up()
-}
-
-fn Color.is_soil(self) -> Bool { @r > @g > @b }
-fn Color.is_water(self) -> Bool { @b > @r + 50 }
 
 test "a drawn vessel is empty, takes soil and water, and can be undone" {
   set_time_limit(300s)
@@ -226,15 +151,6 @@ test "turning shows the jar's other side, and carrying it to the shelf makes its
   expect along(tab, vec2(33, 37), vec2(42, 38)).any(Color.is_foxfire)
 }
 
-fn Color.is_foxfire(self) -> Bool { @b > 140 and @b > @r + 40 and @g > @b }
-
-// The label's five figures, in tenths of a milliliter.
-fn water_shown(tab: BrowserTab) -> List<Int> {
-  tab.texts(css(".water dd")).map(text => text.replace(".", "").replace(" ml", "").to_int() else -1)
-}
-
-fn total_shown(tab: BrowserTab) -> Int { water_shown(tab)[4] }
-
 test "the label's figures add up to the same total until the lid is opened" {
   set_time_limit(300s)
   tab = open_jar()
@@ -285,24 +201,6 @@ test "the climate view shows cool air under the dip, warm air over the stone, an
   expect patch(tab, vec2(18, 21), vec2(36, 29), 3).count(seen => min(seen.r, seen.g) > 170) >= 6
 }
 
-// The colors in a box between two places in the jar, this many pixels apart.
-fn patch(tab: BrowserTab, from: Vec2, to: Vec2, spacing: F32) -> List<Color> {
-  var colors = List<Color>()
-  (corner, steps) = (in_jar(from.x, from.y), (to - from) * 7 / spacing)
-  for down in 0..=steps.y.to_int_clamped() {
-    for across in 0..=steps.x.to_int_clamped() {
-      colors.push(color(tab, corner + vec2(F32(across), F32(down)) * spacing))
-    }
-  }
-
-  colors
-}
-
-fn begin(tab: BrowserTab, shape: Str) {
-  tab.click("Glass")
-  tab.click(role(:button, shape))
-}
-
 test "vapor pales the air in the first jar, and not in a dry one" {
   set_time_limit(300s)
   tab = open_jar()
@@ -313,8 +211,6 @@ test "vapor pales the air in the first jar, and not in a dry one" {
   dry = mean_brightness(patch(tab, vec2(46, 25), vec2(52, 29), 7))
   expect damp > dry + 12
 }
-
-fn Color.is_golden(self) -> Bool { @r > 150 and @r > @b + 40 }
 
 test "sowing lifts the lid, and golden and blue spores fall under the hand" {
   set_time_limit(300s)
@@ -342,8 +238,6 @@ test "the last drips of a measure throw up spray, which soon settles" {
   draw(tab)
   expect patch(tab, vec2(14, 49), vec2(50, 49.6), 2).all(air => air.brightness() <= 120)
 }
-
-fn Color.is_molten(self) -> Bool { @r > 235 and @g > 170 and @r > @b + 60 }
 
 test "a glowing line follows the hand that draws a vessel, and the old jar fades behind it" {
   set_time_limit(300s)
@@ -392,10 +286,6 @@ test "a full jar says that it can't take another measure, and is kept" {
 
   wait(5s)
   expect tab.value("Place") == "chest" and total_shown(tab) > first_total
-}
-
-fn plants_shown(tab: BrowserTab) -> List<Int> {
-  tab.texts(css(".census b")).map(text => text.to_int() else -1)
 }
 
 test "burying the mossy hill lowers the label's count of moss, and no other" {
@@ -480,19 +370,6 @@ test "Planted gives the first jar where the present one stands, and offers Undo"
   expect total_shown(tab) == watered and watered > 4000
 }
 
-// Draws a U, and lets something else happen halfway through.
-fn draw_vessel(tab: BrowserTab, meanwhile: fn()) {
-  tab.click("Glass")
-  point(tab, in_jar(14, 20))
-  tab.pointer_down()
-  point(tab, in_jar(14, 45))
-  meanwhile()
-  point(tab, in_jar(50, 45))
-  point(tab, in_jar(50, 20))
-  tab.pointer_up()
-  wait(300ms)
-}
-
 test "a palm that the browser rejects doesn't wipe out the vessel that's being drawn" {
   set_time_limit(300s)
   tab = open_jar()
@@ -502,14 +379,6 @@ test "a palm that the browser rejects doesn't wipe out the vessel that's being d
   })
 
   expect tab.is_visible(needs_soil)
-}
-
-type Meddling = tap | swipe | get_canceled
-
-fn meddle(tab: BrowserTab, how: Meddling) {
-  tab.finger_down(css("canvas"), 500.0, 300.0)
-  if how == :swipe { tab.finger_move(css("canvas"), 580.0, 20.0) }
-  if how == :get_canceled { tab.cancel_touch() } else { tab.finger_up() }
 }
 
 // A measure goes by the vessel's size, in steps of 10 ml, so it tells one vessel from another.
@@ -549,55 +418,6 @@ test "no button, tool or broken-off press replaces the jar" {
   for button in ["Seal", "Open", "Mist", "Turn", "Room", "Climate", "Faster"] { tab.click(button) }
   wait(300ms)
   expect tab.value("Place") == "chest" and total_shown(tab) > 7000
-}
-
-// ## Saving
-
-fn reload(tab: BrowserTab) {
-  tab.reload()
-  wait(100ms)
-}
-
-const storage_key = "jar"
-
-fn saved_text(tab: BrowserTab) -> Text {
-  tab.stored(:local, storage_key) else panic("nothing was saved")
-}
-
-// The JSON that a path of names, such as "jar vessel", leads to in the save of Jar `number`.
-fn saved_part(tab: BrowserTab, number: Int, path: Str) -> Text {
-  tree = json.parse(saved_text(tab))
-  var part = tree.at("slots").item(number - 1)
-  for name in path.words() { part = part.at(name) }
-  part.json()
-}
-
-fn saved_vessel(tab: BrowserTab, number: Int) -> Text { saved_part(tab, number, "jar vessel") }
-
-fn is_turned(tab: BrowserTab, number: Int) -> Bool {
-  json.decode<Bool>(saved_part(tab, number, "is_turned"))
-}
-
-fn reload_with(tab: BrowserTab, saved: Str) {
-  tab.store(:local, storage_key, saved)
-  reload(tab)
-}
-
-// Gives the jar a measure by the stove, turned, and seals it. Returns its total.
-fn water_and_seal(tab: BrowserTab) -> Int {
-  tab.type("Place", "By the stove")
-  tab.click("Turn")
-  tab.click("Water")
-  wait(6s)
-  expect tab.is_visible(drying)
-  tab.click("Seal")
-  wait(250ms)
-  expect total_shown(tab) > 7000
-  total_shown(tab)
-}
-
-fn expect_sealed_by_stove(tab: BrowserTab, total: Int) {
-  expect total_shown(tab) == total and tab.value("Place") == "chest" and tab.is_visible(sealed)
 }
 
 test "a sealed jar comes back by the stove, turned, with the same water, at every reload" {
@@ -776,12 +596,6 @@ test "a new jar whose Undo ends in a hidden tab is saved when that's shown again
   expect tab.is_visible(needs_soil)
 }
 
-// Time passes quickly in a hidden tab, since it has no frames.
-fn hide_for(tab: BrowserTab, time: Duration) {
-  tab.hide()
-  wait(time)
-}
-
 // Makes a bowl, fills it and seals it, all before its Undo lapses. Returns its total.
 fn seal_new_bowl(tab: BrowserTab) -> Int {
   begin(tab, "Bowl")
@@ -840,62 +654,6 @@ test "of two tabs in view, each keeps its own jar, and the last to save wins" {
   expect_sealed_by_stove(second, first_total)
 }
 
-// ## Several jars
-
-const jar_list = css("select[aria-label=Jar]")
-
-// A jar as the label gives it. `name` and `place` are the values of its two lists.
-data ShownJar { name: Text, place: Text, total: Int, is_sealed: Bool }
-
-const first_jar = ShownJar { name: "jar_1", place: "sill", total: first_total, is_sealed: true }
-
-fn copy_of_first(name: Str, place: Str) -> ShownJar { ShownJar { ..first_jar, name, place } }
-
-fn empty_jar(name: Str, place: Str) -> ShownJar {
-  ShownJar { name, place, total: 0, is_sealed: false }
-}
-
-fn picked(tab: BrowserTab) -> ShownJar {
-  ShownJar {
-    name: tab.value(jar_list),
-    place: tab.value("Place"),
-    total: total_shown(tab),
-    is_sealed: tab.is_visible(sealed),
-  }
-}
-
-// The same for each jar in the list. It picks them in turn, and then the one that was picked.
-fn every_jar(tab: BrowserTab) -> List<ShownJar> {
-  first = tab.value(jar_list)
-  var jars = List<ShownJar>()
-  for name in tab.texts(css("select[aria-label=Jar] option")) {
-    tab.type(jar_list, name)
-    jars.push(picked(tab))
-  }
-
-  tab.type(jar_list, first)
-  jars
-}
-
-// It's much quicker `out_of_sight`, in a hidden tab, but then no time passes for the jars.
-fn let_undo_lapse(tab: BrowserTab, out_of_sight: Bool = false) {
-  expect tab.is_visible("Undo")
-  if out_of_sight {
-    hide_for(tab, 11s)
-    tab.show()
-  } else {
-    _ = becomes_true(11s, () => not tab.is_visible("Undo"))
-  }
-
-  expect not tab.is_visible("Undo")
-}
-
-fn with_copies(count: Int) -> BrowserTab {
-  tab = open_jar()
-  for _ in 0..count { tab.click("Copy") }
-  tab
-}
-
 test "three copies fill the room in order, and then it has no place for another" {
   set_time_limit(300s)
   tab = with_copies(3)
@@ -914,20 +672,6 @@ test "three copies fill the room in order, and then it has no place for another"
   // A refusal doesn't put off the end of Undo.
   wait(6500ms)
   expect not tab.is_visible("Undo")
-}
-
-fn look_around(tab: BrowserTab) {
-  tab.click("Room")
-  wait(700ms)
-}
-
-// The pixel at the foot of each jar in Room view, going by its name.
-fn feet(tab: BrowserTab) -> List<Vec2> {
-  tab.bounding_boxes(css(".name-tag")).map(tag => vec2(F32(tag.x + tag.width / 2), F32(tag.y - 2)))
-}
-
-fn row(tab: BrowserTab, number: Int) -> List<Text> {
-  tab.texts(css(".comparison tbody tr:nth-child({number}) td"))
 }
 
 fn marked(tab: BrowserTab) -> List<Text> {
@@ -1123,8 +867,6 @@ test "however a hidden tab is closed, the page opens on the newest room that Und
   }
 }
 
-// ## Mist
-
 test "a mist goes into a jar of soil, which stays open, with Soil in hand" {
   set_time_limit(300s)
   tab = open_jar()
@@ -1236,15 +978,6 @@ test "a measure that waits at a flask's brim is still pouring, and Water and Mis
   expect becomes_true(13s, () => tab.is_visible(drying)) and total_shown(tab) > 6800
 }
 
-// ## The keyboard
-
-fn press_times(tab: BrowserTab, key: Str, times: Int) {
-  for _ in 0..times { tab.press(key) }
-}
-
-// The picture comes just before the label's first menu.
-fn tab_to_picture(tab: BrowserTab) { tab.press_in(jar_list, "shift+tab") }
-
 test "with only a keyboard, a new vessel can be given soil" {
   set_time_limit(300s)
   tab = open_jar()
@@ -1345,8 +1078,6 @@ test "a press from the keyboard ends when the focus leaves the picture" {
   draw_vessel(tab, () => {})
   expect tab.is_visible(needs_soil)
 }
-
-// ## Leaving the tab in the middle of a press
 
 // The release happens in another tab, so this one never hears it.
 fn leave_and_return(tab: BrowserTab) {
@@ -1456,8 +1187,6 @@ test "a carried jar is let go when the tab is hidden" {
   expect tab.value("Place") == "desk" and not tab.is_visible(css(".label.faded"))
 }
 
-// ## Taking hold of the lid
-
 test "a press with Lid on the hint's words leaves the lid as it was" {
   set_time_limit(300s)
   tab = open_jar()
@@ -1484,8 +1213,6 @@ test "in Room view, a press with Lid on another jar's lid changes neither jar" {
   stroke(tab, [feet(tab)[2] + foot_to_lid], 500ms)
   expect saved_vessel(tab, 3) != before and saved_vessel(tab, 4) == before
 }
-
-// ## The layout
 
 fn expect_label_to_be_clear(tab: BrowserTab, width: Int, height: Int) {
   tab.resize(width, height)

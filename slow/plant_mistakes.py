@@ -91,7 +91,7 @@ def outcome(mistake):
         if right not in source:
             return "out of date"
         file.write_text(wrong.join(source.rsplit(right, 1)))
-        command = ["stet", "test", "site/src/app.tests", "--only", title] if title else ["stet", "check"]
+        command = ["stet", "test", "site/src/page_tests", "--only", title] if title else ["stet", "check"]
         run = subprocess.run(command, cwd=folder, capture_output=True, text=True)
     if run.returncode == 0:
         return "missed"

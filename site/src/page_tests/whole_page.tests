@@ -1,154 +1,22 @@
+// The label, the GPU, and what holds of all the controls. The files beside this have the rest.
 import json
 import shading { Vec2, vec2 }
 import test_tabs { BoundingBox, BrowserTab, becomes_true, css, open_tab, role, wait }
-import ./page_tests/helpers {
-  Meddling, ShownJar, begin, cannot_save, copy_of_first, draw_vessel, drying, empty_jar, every_jar,
+import ../tools { Tool }
+import ./helpers {
+  ShownJar, begin, cannot_save, copy_of_first, draw_vessel, drying, empty_jar, every_jar,
   expect_sealed_by_stove, feet, first_jar, first_total, hide_for, in_jar, in_room, is_turned,
   jar_list, let_undo_lapse, look_around, meddle, misting, needs_soil, no_place, open_jar, picked,
   plants_shown, point, pouring, press_times, reload, reload_with, row, saved_part, saved_text,
   saved_vessel, sealed, stroke, tab_to_picture, too_full, total_shown, unreadable, water_and_seal,
   water_shown, with_copies,
 }
-import ./page_tests/pixels { Color, along, color, draw, mean_brightness, patch }
-import ./tools { Tool }
+import ./pixels { Color, along, color, draw }
 
 with test_tabs
 
-test "the first screen has a bright window, dark wallpaper and a wooden sill" {
-  set_time_limit(300s)
-  tab = open_jar()
-  draw(tab)
-  (window, wall, sill) =
-    (color(tab, in_jar(-4, 15)), color(tab, in_jar(66, 48)), color(tab, in_jar(-8, 55)))
-  expect window.brightness() > 170 and wall.g > wall.r and wall.brightness() < 110
-  expect sill.r > sill.g > sill.b + 20
-}
-
 test "without WebGPU, the page says so" {
   expect open_tab("/").is_visible("This page needs WebGPU.")
-}
-
-test "the jar has glass, a stone, gravel, and soil that's darker where it's wet" {
-  set_time_limit(300s)
-  tab = open_jar()
-  draw(tab)
-  expect color(tab, in_jar(62, 32)).brightness() > color(tab, in_jar(64, 32)).brightness() + 40
-
-  (wet, dry) = (color(tab, in_jar(27, 46)), color(tab, in_jar(50, 44)))
-  expect dry.r > dry.b + 40 and dry.r > wet.r + 50 and wet.r > wet.g
-
-  stone = color(tab, in_jar(47, 35.5))
-  expect stone.brightness() > 100 and (stone.r - stone.b).abs() < 35
-  expect along(tab, vec2(24, 51), vec2(30, 51)).any(pebble => pebble.b > 80)
-}
-
-test "dew mists the glass on the window's side, and a drop swells and falls from the lid" {
-  set_time_limit(600s)
-  tab = open_jar()
-  draw(tab)
-  (cool, warm) = (along(tab, vec2(10, 16), vec2(9, 21)), along(tab, vec2(54, 16), vec2(55, 21)))
-  expect mean_brightness(cool) > mean_brightness(warm) + 20
-
-  var under_tip = List<Int>()
-  for _ in 0..8 {
-    under_tip.push(color(tab, in_jar(27.2, 18.2)).b)
-    wait(900ms)
-    draw(tab)
-  }
-
-  // Between drops there's only dew here, which is dimmer.
-  expect under_tip.any(drop => drop > 190 and under_tip.any(dew => dew < drop - 50))
-
-  // A drip that's passing would only be seen once, but a bead hangs there for seconds.
-  expect under_tip.count(drop => drop > 190) >= 3
-}
-
-test "ferns, mushrooms and moss each grow in their own part of the first jar" {
-  set_time_limit(300s)
-  tab = open_jar()
-  draw(tab)
-  expect along(tab, vec2(11, 37), vec2(19, 37)).count(Color.is_fern) >= 3
-  expect along(tab, vec2(22, 38), vec2(30, 38)).any(Color.is_cap)
-  expect along(tab, vec2(52, 38), vec2(57, 39)).count(Color.is_moss) >= 5
-}
-
-test "a drawn vessel is empty, takes soil and water, and can be undone" {
-  set_time_limit(300s)
-  tab = open_jar()
-  tab.click("Glass")
-  stroke(tab, [in_jar(14, 20), in_jar(14, 53), in_jar(50, 53), in_jar(50, 20)], 20ms)
-  stroke(tab, [in_jar(17, 40)], 200ms)
-  wait(1s)
-  draw(tab)
-  expect color(tab, in_jar(18, 51)).is_soil() and not color(tab, in_jar(55, 46)).is_soil()
-  expect color(tab, in_jar(50, 35)).brightness() > color(tab, in_jar(53, 35)).brightness() + 40
-  expect not color(tab, in_jar(42, 52)).is_water()
-
-  tab.click("Water")
-  tab.click("Water")
-  wait(1500ms)
-  draw(tab)
-  expect along(tab, vec2(22, 24), vec2(42, 28)).any(drip => drip.b > 150)
-  wait(3s)
-  draw(tab)
-  expect color(tab, in_jar(42, 52)).is_water()
-
-  tab.click("Undo")
-  draw(tab)
-  expect color(tab, in_jar(55, 46)).is_soil() and tab.is_visible("Open")
-}
-
-test "a stone that's dropped by the bowl's wall ends up on its floor" {
-  set_time_limit(300s)
-  tab = open_jar()
-  tab.click("Glass")
-  tab.click("Bowl")
-  tab.click("Stone")
-  stroke(tab, [in_jar(9, 30)], 20ms)
-  wait(2s)
-  draw(tab)
-  (on_floor, by_wall) = (color(tab, in_jar(18.5, 50.5)), color(tab, in_jar(9, 38)))
-  expect on_floor.brightness() > 100 and (on_floor.r - on_floor.b).abs() < 35
-  expect by_wall.brightness() < 90 and by_wall.g > by_wall.r + 10
-}
-
-test "a stone has no room in the soil, which the page says, and the jar stays sealed" {
-  set_time_limit(300s)
-  no_room = "There's no room for a stone there."
-  tab = open_jar()
-  tab.click("Stone")
-  stroke(tab, [in_jar(-9, 30)], 20ms)
-  expect not tab.is_visible(no_room)
-  stroke(tab, [in_jar(32, 46)], 300ms)
-  expect tab.is_visible(no_room) and tab.is_visible(sealed)
-
-  wait(6s)
-  stroke(tab, [in_jar(3, 30)], 300ms)
-  expect not tab.is_visible(no_room) and tab.is_visible(drying)
-}
-
-test "a sketch that's too small is refused, and the jar is kept" {
-  set_time_limit(300s)
-  tab = open_jar()
-  tab.click("Glass")
-  stroke(tab, [in_jar(30, 30), in_jar(33, 33)], 20ms)
-  expect tab.has_text(css("main"), "That's too small for a garden.") and tab.is_visible("Open")
-}
-
-test "turning shows the jar's other side, and carrying it to the shelf makes its mushrooms glow" {
-  set_time_limit(300s)
-  tab = open_jar()
-  tab.click("Turn")
-  wait(1s)
-  draw(tab)
-  expect along(tab, vec2(12, 38), vec2(7, 39)).count(Color.is_moss) >= 5
-  expect not along(tab, vec2(33, 37), vec2(42, 38)).any(Color.is_foxfire)
-
-  stroke(tab, [in_jar(32, 30), in_room(389, 64)], 700ms)
-  wait(2500ms)
-  draw(tab)
-  expect color(tab, in_jar(-4, 15)).brightness() < 50  // This was the window.
-  expect along(tab, vec2(33, 37), vec2(42, 38)).any(Color.is_foxfire)
 }
 
 test "the label's figures add up to the same total until the lid is opened" {
@@ -185,94 +53,6 @@ test "the jar outlasts the loss of the GPU" {
   wait(3500ms)
   draw(tab)
   expect along(tab, vec2(12, 38), vec2(7, 39)).count(Color.is_moss) >= 5
-}
-
-test "the climate view shows cool air under the dip, warm air over the stone, and what each soil suits" {
-  set_time_limit(300s)
-  tab = open_jar()
-  tab.click("Climate")
-  wait(20s)
-  draw(tab)
-  (cool, warm) = (color(tab, in_jar(28, 25)), color(tab, in_jar(46, 29)))
-  expect cool.b > cool.r + 50 and warm.r > warm.b + 50
-  expect color(tab, in_jar(52, 44)).is_moss() and color(tab, in_jar(27, 45)).is_cap()
-
-  // White streaks show the wind.
-  expect patch(tab, vec2(18, 21), vec2(36, 29), 3).count(seen => min(seen.r, seen.g) > 170) >= 6
-}
-
-test "vapor pales the air in the first jar, and not in a dry one" {
-  set_time_limit(300s)
-  tab = open_jar()
-  draw(tab)
-  damp = mean_brightness(patch(tab, vec2(46, 25), vec2(52, 29), 7))
-  begin(tab, "Jar")
-  draw(tab)
-  dry = mean_brightness(patch(tab, vec2(46, 25), vec2(52, 29), 7))
-  expect damp > dry + 12
-}
-
-test "sowing lifts the lid, and golden and blue spores fall under the hand" {
-  set_time_limit(300s)
-  tab = open_jar()
-  begin(tab, "Jar")
-  tab.click("Sow")
-  stroke(tab, [in_jar(40, 22)], 1500ms)
-  draw(tab)
-  under_hand = patch(tab, vec2(38.5, 23), vec2(41.5, 31), 2)
-  expect under_hand.count(Color.is_golden) > 0 and under_hand.count(Color.is_foxfire) > 0
-  expect patch(tab, vec2(22.5, 23), vec2(25.5, 31), 4).all(air => air.brightness() < 90)
-  expect color(tab, in_jar(32, 2.8)).brightness() > color(tab, in_jar(32, 6.8)).brightness() + 40
-}
-
-test "the last drips of a measure throw up spray, which soon settles" {
-  set_time_limit(300s)
-  tab = open_jar()
-  begin(tab, "Jar")
-  tab.click("Water")
-  wait(3450ms)
-  draw(tab)
-  expect patch(tab, vec2(14, 45), vec2(50, 47), 7).all(air => air.brightness() < 120)
-  expect patch(tab, vec2(14, 49), vec2(50, 49.6), 2).count(spray => spray.brightness() > 120) >= 10
-  wait(600ms)
-  draw(tab)
-  expect patch(tab, vec2(14, 49), vec2(50, 49.6), 2).all(air => air.brightness() <= 120)
-}
-
-test "a glowing line follows the hand that draws a vessel, and the old jar fades behind it" {
-  set_time_limit(300s)
-  tab = open_jar()
-  tab.click("Glass")
-  point(tab, in_jar(14, 20))
-  tab.pointer_down()
-  for corner in [in_jar(14, 30), in_jar(44, 30)] {
-    wait(20ms)
-    point(tab, corner)
-  }
-
-  draw(tab)
-  expect along(tab, vec2(14, 21), vec2(14, 29)).all(Color.is_molten)
-  expect along(tab, vec2(15, 30), vec2(43, 30)).all(Color.is_molten)
-  expect not along(tab, vec2(16, 21), vec2(42, 28)).any(Color.is_molten)
-  expect not color(tab, in_jar(50, 44)).is_soil()
-}
-
-test "while the jar is carried, the perch that it would land on glows" {
-  set_time_limit(300s)
-  (desk, chest) = (in_room(235, 184), in_room(366, 214))
-  tab = open_jar()
-  point(tab, in_jar(32, 30))
-  tab.pointer_down()
-  wait(50ms)
-  point(tab, in_room(302, 154))
-  wait(1500ms)
-  draw(tab)
-  expect color(tab, desk).is_molten() and not color(tab, chest).is_molten()
-
-  point(tab, in_room(411, 190))
-  wait(300ms)
-  draw(tab)
-  expect color(tab, chest).is_molten() and not color(tab, desk).is_molten()
 }
 
 test "a full jar says that it can't take another measure, and is kept" {
@@ -368,38 +148,6 @@ test "Planted gives the first jar where the present one stands, and offers Undo"
   tab.click("Undo")
   wait(300ms)
   expect total_shown(tab) == watered and watered > 4000
-}
-
-test "a palm that the browser rejects doesn't wipe out the vessel that's being drawn" {
-  set_time_limit(300s)
-  tab = open_jar()
-  draw_vessel(tab, () => {
-    tab.finger_down(css("canvas"), 500.0, 300.0)
-    tab.cancel_touch()
-  })
-
-  expect tab.is_visible(needs_soil)
-}
-
-// A measure goes by the vessel's size, in steps of 10 ml, so it tells one vessel from another.
-fn measure_of_drawn_vessel(tab: BrowserTab) -> Int {
-  expect tab.is_visible(needs_soil)
-  tab.click("Water")
-  wait(1500ms)
-  poured = total_shown(tab)
-  tab.click("Undo")
-  poured
-}
-
-test "whatever a second pointer does, the first one draws the same vessel" {
-  set_time_limit(300s)
-  tab = open_jar()
-  draw_vessel(tab, () => {})
-  alone = measure_of_drawn_vessel(tab)
-  for how in Meddling.all {
-    draw_vessel(tab, () => meddle(tab, how))
-    expect (measure_of_drawn_vessel(tab) - alone).abs() < 50
-  }
 }
 
 test "no button, tool or broken-off press replaces the jar" {
@@ -700,25 +448,6 @@ test "Room view gives each jar's own figures, and marks the picked one" {
   expect row(tab, 1)[3] != row(tab, 2)[3] and marked(tab) == ["Jar 2", "Jar 2"]
 }
 
-test "Room view draws every jar in its place, and Climate shows in each" {
-  set_time_limit(300s)
-  tab = with_copies(3)
-  look_around(tab)
-  draw(tab)
-  expect feet(tab).size == 4
-  for foot in feet(tab) {
-    (soil, air) = (color(tab, foot + vec2(18, -10)), color(tab, foot + vec2(0, -37)))
-    expect soil.r > soil.g and soil.r > soil.b and air.b < air.g + 40
-  }
-
-  tab.click("Climate")
-  draw(tab)
-  for foot in feet(tab) {
-    air = color(tab, foot + vec2(0, -37))
-    expect air.b > air.g + 40
-  }
-}
-
 test "a jar's pour goes on while another is picked, and a press in Room view picks it again" {
   set_time_limit(300s)
   tab = with_copies(1)
@@ -879,20 +608,6 @@ test "a mist goes into a jar of soil, which stays open, with Soil in hand" {
   wait(3s)
   expect tab.is_visible(drying) and 98 <= total_shown(tab) <= 100
   expect tab.attribute("Soil", "aria-pressed") == "true"
-}
-
-test "a mist is seen as fine specks, which are gone once they have landed" {
-  set_time_limit(300s)
-  tab = open_jar()
-  begin(tab, "Jar")
-  tab.click("Mist")
-  wait(600ms)
-  draw(tab)
-  air = patch(tab, vec2(24, 22), vec2(40, 24), 2).map(seen => seen.brightness())
-  expect 10 <= air.count(speck => speck > 120) < air.size / 4
-  wait(1s)
-  draw(tab)
-  expect patch(tab, vec2(24, 22), vec2(40, 50), 14).all(seen => seen.brightness() < 90)
 }
 
 test "three quick mists add up, and a jar with no soil still asks for that" {
@@ -1185,33 +900,6 @@ test "a carried jar is let go when the tab is hidden" {
   point(tab, in_room(411, 190))
   wait(300ms)
   expect tab.value("Place") == "desk" and not tab.is_visible(css(".label.faded"))
-}
-
-test "a press with Lid on the hint's words leaves the lid as it was" {
-  set_time_limit(300s)
-  tab = open_jar()
-  tab.click("Lid")
-  wait(300ms)
-  (before, hint) = (saved_vessel(tab, 1), tab.bounding_box(css(".hint span")))
-  stroke(tab, [vec2(F32(hint.x + hint.width / 2), F32(hint.y + hint.height / 2))], 1s)
-  expect saved_vessel(tab, 1) == before
-}
-
-test "in Room view, a press with Lid on another jar's lid changes neither jar" {
-  set_time_limit(300s)
-  tab = with_copies(3)
-  let_undo_lapse(tab, out_of_sight: true)
-  tab.type(jar_list, "Jar 3")
-  tab.click("Lid")
-  look_around(tab)
-  before = saved_vessel(tab, 1)
-  foot_to_lid = vec2(-15, -41) * (feet(tab)[1].x - feet(tab)[0].x) / 103
-  stroke(tab, [feet(tab)[3] + foot_to_lid], 500ms)
-  expect saved_vessel(tab, 3) == before and saved_vessel(tab, 4) == before
-
-  // The same press on the picked jar takes hold.
-  stroke(tab, [feet(tab)[2] + foot_to_lid], 500ms)
-  expect saved_vessel(tab, 3) != before and saved_vessel(tab, 4) == before
 }
 
 fn expect_label_to_be_clear(tab: BrowserTab, width: Int, height: Int) {

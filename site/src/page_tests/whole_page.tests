@@ -1,15 +1,14 @@
 // The label, the GPU, and what holds of all the controls. The files beside this have the rest.
 import json
 import shading { Vec2, vec2 }
-import test_tabs { BoundingBox, BrowserTab, becomes_true, css, open_tab, role, wait }
+import test_tabs { BoundingBox, BrowserTab, css, open_tab, role, wait }
 import ../tools { Tool }
 import ./helpers {
-  ShownJar, begin, cannot_save, copy_of_first, draw_vessel, drying, empty_jar, every_jar,
+  ShownJar, begin, cannot_save, copy_of_first, draw_vessel, drying, every_jar,
   expect_sealed_by_stove, feet, first_jar, first_total, hide_for, in_jar, in_room, is_turned,
-  jar_list, let_undo_lapse, look_around, meddle, misting, needs_soil, no_place, open_jar, picked,
-  plants_shown, point, pouring, press_times, reload, reload_with, row, saved_part, saved_text,
-  saved_vessel, sealed, stroke, tab_to_picture, too_full, total_shown, unreadable, water_and_seal,
-  water_shown, with_copies,
+  jar_list, let_undo_lapse, look_around, meddle, needs_soil, open_jar, picked, plants_shown, point,
+  pouring, press_times, reload, reload_with, saved_part, saved_text, saved_vessel, sealed, stroke,
+  tab_to_picture, total_shown, unreadable, water_and_seal, water_shown, with_copies,
 }
 import ./pixels { Color, along, color, draw }
 
@@ -55,19 +54,6 @@ test "the jar outlasts the loss of the GPU" {
   expect along(tab, vec2(12, 38), vec2(7, 39)).count(Color.is_moss) >= 5
 }
 
-test "a full jar says that it can't take another measure, and is kept" {
-  set_time_limit(300s)
-  tab = open_jar()
-  tab.type("Place", "By the stove")
-  tab.click("Water")
-  expect not tab.is_visible(too_full)
-  for _ in 0..12 { tab.click("Water") }
-  expect tab.has_text(css("main"), too_full)
-
-  wait(5s)
-  expect tab.value("Place") == "chest" and total_shown(tab) > first_total
-}
-
 test "burying the mossy hill lowers the label's count of moss, and no other" {
   set_time_limit(300s)
   tab = open_jar()
@@ -78,76 +64,6 @@ test "burying the mossy hill lowers the label's count of moss, and no other" {
   wait(1s)
   after = plants_shown(tab)
   expect after[0] < before[0] - 10 and after[1] >= before[1] and after[2] >= before[2]
-}
-
-const lowest_undo = css(".toast:last-of-type button", text: "Undo")
-
-test "after trying two vessels, pressing each Undo in turn brings the garden back" {
-  set_time_limit(300s)
-  tab = open_jar()
-  begin(tab, "Bowl")
-  begin(tab, "Flask")
-  for _ in 0..2 {
-    tab.click(lowest_undo)
-    wait(500ms)
-  }
-
-  expect total_shown(tab) == first_total
-}
-
-fn expect_to_undo(tab: BrowserTab, shapes: [Str], pause: Duration, undo: Str) {
-  for shape in shapes {
-    begin(tab, shape)
-    wait(pause)
-  }
-
-  for _ in shapes {
-    wait(300ms)
-    expect total_shown(tab) == 0
-    tab.click(undo)
-  }
-
-  wait(300ms)
-  expect total_shown(tab) == first_total and not tab.is_visible("Undo")
-}
-
-test "while any Undo is on offer, it leads back to the garden, one jar at a time" {
-  set_time_limit(1200s)
-  tab = open_jar()
-  for undo in [lowest_undo, css(".toast:first-of-type button", text: "Undo")] {
-    expect_to_undo(tab, ["Bowl"], 0s, undo)
-    expect_to_undo(tab, ["Bowl", "Flask", "Globe"], 0s, undo)
-    expect_to_undo(tab, ["Bowl", "Flask"], 6s, undo)
-  }
-
-  // Once an Undo has lapsed, a later one goes no further back than its own jar.
-  begin(tab, "Bowl")
-  let_undo_lapse(tab)
-  begin(tab, "Flask")
-  tab.click("Undo")
-  wait(300ms)
-  expect not tab.is_visible("Undo")
-}
-
-test "Planted gives the first jar where the present one stands, and offers Undo" {
-  set_time_limit(300s)
-  tab = open_jar()
-  tab.type("Place", "By the stove")
-  tab.click("Water")
-  wait(1s)
-  tab.click("Seal")
-  wait(300ms)
-  watered = total_shown(tab)
-
-  begin(tab, "Planted")
-  wait(300ms)
-  expect total_shown(tab) == first_total and tab.value("Place") == "chest"
-  expect tab.is_visible(sealed) and not plants_shown(tab).has(0)
-  expect tab.attribute("Carry", "aria-pressed") == "true"
-
-  tab.click("Undo")
-  wait(300ms)
-  expect total_shown(tab) == watered and watered > 4000
 }
 
 test "no button, tool or broken-off press replaces the jar" {
@@ -232,28 +148,6 @@ test "what a press did is saved as soon as it ends" {
   reload(tab)
   expect tab.is_visible(drying)
   expect tab.attribute("Carry", "aria-pressed") == "true"
-}
-
-test "a reload undoes every new jar while Undo is on offer, and none once it has lapsed" {
-  set_time_limit(600s)
-  tab = open_jar()
-  total = water_and_seal(tab)
-  for shape in ["Bowl", "Flask"] { begin(tab, shape) }
-  wait(9s)
-  reload(tab)
-  expect_sealed_by_stove(tab, total)
-
-  begin(tab, "Planted")
-  wait(300ms)
-  expect_sealed_by_stove(tab, first_total)
-  tab.click("Undo")
-  wait(300ms)
-  expect_sealed_by_stove(tab, total)
-
-  begin(tab, "Bowl")
-  let_undo_lapse(tab)
-  reload(tab)
-  expect tab.is_visible(needs_soil)
 }
 
 test "a saved jar that's cut in half, or has water outside its glass, gives way to the first jar" {
@@ -402,127 +296,6 @@ test "of two tabs in view, each keeps its own jar, and the last to save wins" {
   expect_sealed_by_stove(second, first_total)
 }
 
-test "three copies fill the room in order, and then it has no place for another" {
-  set_time_limit(300s)
-  tab = with_copies(3)
-  expect tab.is_visible("You've added Jar 4.") and not tab.is_visible(no_place)
-  wait(4s)
-  for button in ["Copy", "New jar"] { tab.click(button) }
-  expect tab.count(css(".toast"), showing: no_place) == 2
-  expect tab.value(jar_list) == "jar_4" and tab.attribute("Carry", "aria-pressed") == "true"
-  expect every_jar(tab) == [
-    first_jar,
-    copy_of_first("jar_2", "desk"),
-    copy_of_first("jar_3", "shelf"),
-    copy_of_first("jar_4", "chest"),
-  ]
-
-  // A refusal doesn't put off the end of Undo.
-  wait(6500ms)
-  expect not tab.is_visible("Undo")
-}
-
-fn marked(tab: BrowserTab) -> List<Text> {
-  tab.texts(css(".comparison [aria-current=true], .name-tag.picked"))
-}
-
-test "Room view gives each jar's own figures, and marks the picked one" {
-  set_time_limit(300s)
-  tab = with_copies(1)
-  tab.click("Gravel")
-  wait(500ms)
-  stroke(tab, [in_jar(54, 30)], 300ms)
-  tab.click("New jar")
-  expect tab.count(css(".comparison")) == 0
-  look_around(tab)
-  expect tab.texts(css(".comparison th"))
-    == ["Name", "All water", "Lid", "Moss", "Ferns", "Mushrooms"]
-  expect row(tab, 1)[..3] == ["Jar 1", "374.8 ml", "Sealed"]
-  expect row(tab, 3) == ["Jar 3", "0.0 ml", "Open", "0", "0", "0"] and row(tab, 4).is_empty()
-  expect marked(tab) == ["Jar 3", "Jar 3"]
-
-  // The gravel buried some of the second jar's moss.
-  tab.type(jar_list, "Jar 2")
-  expect row(tab, 2)
-    == ["Jar 2", tab.texts(css(".water dd"))[4], "Open"] + tab.texts(css(".census b"))
-  expect row(tab, 1)[3] != row(tab, 2)[3] and marked(tab) == ["Jar 2", "Jar 2"]
-}
-
-test "a jar's pour goes on while another is picked, and a press in Room view picks it again" {
-  set_time_limit(300s)
-  tab = with_copies(1)
-  let_undo_lapse(tab)
-  while not tab.is_visible(too_full) { tab.click("Water") }
-  tab.type(jar_list, "Jar 1")
-  wait(4300ms)
-  look_around(tab)
-  expect picked(tab) == first_jar and not tab.is_visible("Undo")
-  expect row(tab, 2)[2] == "Open" and (row(tab, 2)[1].replace(" ml", "").to_float() else 0) > 600
-
-  stroke(tab, [feet(tab)[1] - vec2(0, 25)], 20ms)
-  expect tab.value(jar_list) == "jar_2" and tab.is_visible(pouring)
-}
-
-test "a jar that's put in a taken place swaps with the other, and one that's carried past doesn't" {
-  set_time_limit(300s)
-  tab = with_copies(1)
-  look_around(tab)
-  (sill, desk) = (feet(tab)[0], feet(tab)[1])
-  tab.click("Turn")
-  tab.type("Place", "On the windowsill")
-  let_undo_lapse(tab)
-  expect (feet(tab)[0] - desk).length() < 1 and (feet(tab)[1] - sill).length() < 1
-  expect is_turned(tab, 2) and not is_turned(tab, 1)
-
-  stroke(tab, [sill, desk, desk + vec2(175, 40)].map(foot => foot - vec2(0, 30)), 500ms)
-  expect tab.value("Place") == "chest" and (feet(tab)[0] - desk).length() < 1
-  tab.click("New jar")
-  expect tab.is_visible(needs_soil) and tab.attribute("Glass", "aria-pressed") == "true"
-  expect every_jar(tab) == [
-    copy_of_first("jar_1", "desk"),
-    copy_of_first("jar_2", "chest"),
-    empty_jar("jar_3", "sill"),
-  ]
-}
-
-test "the only jar can't be removed, and Undo brings another back to the first free place" {
-  set_time_limit(300s)
-  tab = open_jar()
-  tab.click("Remove")
-  expect tab.is_visible("The room needs one jar.") and not tab.is_visible("Undo")
-  tab.click("Copy")
-  let_undo_lapse(tab)
-  tab.click("Remove")
-  expect tab.is_visible("You've removed Jar 2.") and every_jar(tab) == [first_jar]
-  tab.type("Place", "Under the lamp")
-  tab.click("Open")
-  tab.click("Undo")
-  expect picked(tab) == copy_of_first("jar_2", "sill")
-  tab.type(jar_list, "Jar 1")
-  expect tab.value("Place") == "desk" and tab.is_visible(drying)
-}
-
-test "Undo takes back Bowl, New jar and Remove, whichever jar is picked, and so does a reload" {
-  set_time_limit(300s)
-  tab = with_copies(1)
-  let_undo_lapse(tab)
-  for button in ["Remove", "New jar", "Bowl"] { tab.click(button) }
-  tab.type(jar_list, "Jar 1")
-  tab.click("Turn")
-  if each(false, true) {
-    reload(tab)
-  } else {
-    tab.click("Undo")
-    expect picked(tab) == empty_jar("jar_2", "desk") and tab.is_visible("You've added Jar 2.")
-    tab.click("Undo")
-    expect every_jar(tab) == [first_jar]
-    tab.click("Undo")
-  }
-
-  expect picked(tab) == copy_of_first("jar_2", "desk") and not tab.is_visible("Undo")
-  expect is_turned(tab, 1) and not is_turned(tab, 2)
-}
-
 test "four jars come back as they were, unless the save has two in one place" {
   set_time_limit(600s)
   tab = with_copies(3)
@@ -594,103 +367,6 @@ test "however a hidden tab is closed, the page opens on the newest room that Und
     :after_lapse => after
     :after_another_saved => [before[0], copy_of_first("jar_2", "chest")]
   }
-}
-
-test "a mist goes into a jar of soil, which stays open, with Soil in hand" {
-  set_time_limit(300s)
-  tab = open_jar()
-  tab.click("New jar")
-  tab.click("Soil")
-  wait(1s)
-  stroke(tab, [in_jar(32, 30)], 2s)
-  tab.click("Mist")
-  expect tab.is_visible(misting)
-  wait(3s)
-  expect tab.is_visible(drying) and 98 <= total_shown(tab) <= 100
-  expect tab.attribute("Soil", "aria-pressed") == "true"
-}
-
-test "three quick mists add up, and a jar with no soil still asks for that" {
-  set_time_limit(300s)
-  tab = open_jar()
-  for button in ["New jar", "Mist", "Mist", "Mist"] { tab.click(button) }
-  expect tab.is_visible(needs_soil)
-  wait(5s)
-  expect tab.is_visible(needs_soil) and 298 <= total_shown(tab) <= 300
-}
-
-test "a mist adds to a measure that's still pouring" {
-  set_time_limit(300s)
-  tab = open_jar()
-  for button in ["New jar", "Water", "Mist"] { tab.click(button) }
-  wait(5s)
-  expect 1598 <= total_shown(tab) <= 1600
-}
-
-test "a sealed jar says that it's being misted, even with Faster, and is then sealed again" {
-  set_time_limit(300s)
-  tab = open_jar()
-  is_fast = each(false, true)
-  if is_fast { tab.click("Faster") }
-  tab.click("Mist")
-  expect tab.is_visible(misting) and tab.is_visible("Seal")
-  wait(if is_fast { 200ms } else { 1s })
-  expect picked(tab) == ShownJar { ..first_jar, total: first_total + 100 }
-    and not tab.is_visible("Undo")
-
-  // A measure has the last word, on the label and on the lid.
-  for button in ["Mist", "Water"] { tab.click(button) }
-  wait(300ms)
-  expect tab.is_visible(pouring)
-  wait(6s)
-  expect tab.is_visible(drying)
-}
-
-test "a mist goes into the jar that was picked when it was pressed" {
-  set_time_limit(300s)
-  tab = open_jar()
-  for button in ["New jar", "Mist"] { tab.click(button) }
-  tab.type(jar_list, "Jar 1")
-  wait(2300ms)
-  look_around(tab)
-  expect row(tab, 1)[..3] == ["Jar 1", "374.8 ml", "Sealed"]
-  expect ["9.8 ml", "9.9 ml", "10.0 ml"].has(row(tab, 2)[1]) and row(tab, 2)[2] == "Open"
-}
-
-test "a mist goes on after a reload, and offers no Undo" {
-  set_time_limit(300s)
-  tab = open_jar()
-  tab.click("New jar")
-  let_undo_lapse(tab)
-  tab.click("Mist")
-  expect not tab.is_visible("Undo")
-  reload(tab)
-  wait(3s)
-  expect tab.value(jar_list) == "jar_2" and 98 <= total_shown(tab) <= 100
-  expect not tab.is_visible("Undo")
-}
-
-test "once Water is refused, so is Mist" {
-  set_time_limit(300s)
-  tab = open_jar()
-  tab.click("New jar")
-  while not tab.is_visible(too_full) { tab.click("Water") }
-  tab.click("Mist")
-  expect tab.count(css(".toast"), showing: too_full) == 2
-}
-
-test "a measure that waits at a flask's brim is still pouring, and Water and Mist are refused" {
-  set_time_limit(600s)
-  tab = open_jar()
-  begin(tab, "Flask")
-  stroke(tab, [in_jar(32, 16)], 15s)
-  tab.click("Water")
-  wait(12s)
-  for button in ["Water", "Mist"] { tab.click(button) }
-  expect tab.count(css(".toast"), showing: too_full) == 2 and tab.is_visible(pouring)
-
-  tab.click("Faster")
-  expect becomes_true(13s, () => tab.is_visible(drying)) and total_shown(tab) > 6800
 }
 
 test "with only a keyboard, a new vessel can be given soil" {

@@ -1,8 +1,11 @@
+import codec
 import random
+import sha256 { sha256 }
 import shading { mix }
 import ./draw/drops
 import ./draw/puffs
 import ./report { Report }
+import ./rules/grid { columns }
 import ./rules/helpers {
   any_vessel, any_vessel_and_lid, expect_drips_within_glass, expect_same_jar, has_trapped_vapor,
   plants_under_glass,
@@ -566,6 +569,21 @@ test "on day 6, the first of four jars is just as it would be alone, and the she
   expect world.jars.named(:jar_3).jar.garden.count(:mushroom) < 5
 }
 
+// The digest is that of the whole save, so any change to the weather or the saved form changes it.
+test "three days after the first jar is copied to every place, the room is exactly as it always is" {
+  set_time_limit(600s)
+  var world = with_copies(3)
+  expect world.run(:hurry)
+  run_steps(edit world, 3 * 160 * steps_a_second / 6)
+  report = Report(world)
+  expect report.clock == "Day 4, 08:00" and perches(world) == [:sill, :desk, :shelf, :chest]
+  expect report.jars.all(jar => jar.lid == "Sealed" and jar.water == "374.8 ml")
+  expect report.jars.map(jar => (jar.moss, jar.ferns, jar.mushrooms))
+    == [(23, 48, 18), (57, 52, 10), (44, 73, 0), (58, 54, 6)]
+  expect codec.hex(sha256(text_of(world)))
+    == "597bf6ae636463a69d99c783c4ab107ccbad482be283dfc2783fd51aa36401a6"
+}
+
 test "a jar that's carried over another's place comes back there, and the other in its own" {
   later = reloaded(carrying_over_sill())
   expect foot_of(later, :jar_1) == vec2(275, 184) and later.carriage().place.perch == :sill
@@ -691,7 +709,7 @@ test "a sealed jar that's filled by mist alone keeps it all, and can be saved" {
   expect_no_hoards(world.jar())
 }
 
-// ## A flask with deep soil
+// ## Deep soil and deep water
 
 fn flask_of_soil(seconds: Int) -> World {
   var world = World()
@@ -712,14 +730,27 @@ fn finish_pouring(edit world: World) -> Int {
   steps / steps_a_second
 }
 
-fn sealed_flask(seconds_of_soil: Int, measures: Int) -> World {
-  var world = flask_of_soil(seconds_of_soil)
+fn pour_and_seal(edit world: World, measures: Int) {
   for _ in 0..measures {
     expect world.run(:pour)
     _ = finish_pouring(edit world)
   }
 
-  expect world.run(:open_or_seal) and world.run(:hurry)
+  expect world.run(:open_or_seal)
+}
+
+fn sealed_flask(seconds_of_soil: Int, measures: Int) -> World {
+  var world = flask_of_soil(seconds_of_soil)
+  pour_and_seal(edit world, measures)
+  expect world.run(:hurry)
+  world
+}
+
+// A measure waits at the brim of this one.
+fn brimming_flask() -> World {
+  var world = flask_of_soil(15)
+  expect world.run(:pour)
+  run_steps(edit world, 12 * steps_a_second)
   world
 }
 
@@ -731,6 +762,16 @@ test "from day 3 to day 5, nothing grows in a flask whose soil is all under wate
     expect Report(world).plants == [0, 0, 0]
     run_steps(edit world, 2)
   }
+}
+
+test "a day after the first jar is drowned by three measures, its plants have given up their water" {
+  set_time_limit(300s)
+  var world = World()
+  pour_and_seal(edit world, 3)
+  sealed = Report(world).water.total
+  run_steps(edit world, 160 * steps_a_second)
+  report = Report(world)
+  expect report.plants == [0, 0, 0] and report.water.plants == 0 and report.water.total == sealed
 }
 
 test "on day 3, a deep flask has at least 40 plants, and none has glass right above its root" {
@@ -760,4 +801,53 @@ test "a flask with soil up to its neck keeps two measures and a mist, less a lit
 
   _ = finish_pouring(edit world)
   expect refusals > 0 and world.jar().water.total > 1400 * units_per_ml
+}
+
+test "a flask that's given soil once it's full of water has more than fits, and still comes back" {
+  set_time_limit(300s)
+  var world = World()
+  world.make(:new_vessel(Shape.flask.vessel()))
+  world.forget_steps()
+  while world.run(:pour) {}
+  _ = finish_pouring(edit world)
+  hold(edit world, :soil, vec2(32, 16), 6 * steps_a_second)
+  run_steps(edit world, 10 * steps_a_second)
+  expect world.run(:open_or_seal)
+
+  under_brim = world.jar().ground.fills[world.jar().vessel.brim() * columns..]
+  expect 1700 < under_brim.sum(fill => fill.capacity) / units_per_ml < 1800
+  expect world.jar().water.total > 2000 * units_per_ml
+  expect not world.run(:pour) and not world.run(:mist) and world.jar().water.is_shut
+  expect_same_jar(reloaded(world).jar(), world.jar())
+}
+
+test "a measure that waits at the brim goes on in a copy too, and after a reload" {
+  set_time_limit(300s)
+  var world = brimming_flask()
+  world.make(:duplicate)
+  run_steps(edit world, 10 * steps_a_second)
+  world.forget_steps()
+  world = reloaded(world)
+  expect Report(world).status == "Pouring…" and not world.run(:pour) and not world.run(:mist)
+
+  for name in [Name.jar_2, :jar_1] {
+    expect world.run(:pick(name))
+    _ = finish_pouring(edit world)
+  }
+
+  expect world.jars.names().all(name => world.jars.named(name).jar.water.total > 680 * units_per_ml)
+}
+
+test "Seal drops a measure that waits at the brim, and Mist is refused until the rest soaks in" {
+  set_time_limit(300s)
+  var world = brimming_flask()
+  expect world.run(:open_or_seal)
+  sealed = world.jar().water.total
+  expect 300 * units_per_ml < sealed < 350 * units_per_ml
+  expect not world.run(:mist) and world.jar().water.is_shut
+
+  run_steps(edit world, 3 * steps_a_second)
+  expect world.run(:mist)
+  run_steps(edit world, steps_a_second)
+  expect world.jar().water.is_shut and world.jar().water.total == sealed + 10 * units_per_ml
 }

@@ -26,6 +26,11 @@ fn expect_to_undo(tab: BrowserTab, shapes: [Str], pause: Duration, undo: Str) {
   expect total_shown(tab) == first_total and not tab.is_visible("Undo")
 }
 
+// The one toast that shows has these words.
+fn expect_offer(tab: BrowserTab, news: Str) {
+  expect tab.count(css(".toast")) == 1 and tab.is_visible(news) and tab.is_visible("Undo")
+}
+
 test "after trying two vessels, pressing each Undo in turn brings the garden back" {
   set_time_limit(300s)
   tab = open_jar()
@@ -93,6 +98,41 @@ test "the only jar can't be removed, and Undo brings another back to the first f
   expect picked(tab) == copy_of_first("jar_2", "sill")
   tab.type(jar_list, "Jar 1")
   expect tab.value("Place") == "desk" and tab.is_visible(drying)
+}
+
+test "the toast tells of a copy, a bowl and a removal, and of each again as Undo goes back" {
+  set_time_limit(300s)
+  tab = with_copies(1)
+  expect_offer(tab, "You've added Jar 2.")
+  begin(tab, "Bowl")
+  expect_offer(tab, "You've begun a new jar.")
+  tab.click("Remove")
+  expect_offer(tab, "You've removed Jar 2.")
+
+  tab.click("Undo")
+  expect_offer(tab, "You've begun a new jar.")
+  expect picked(tab) == empty_jar("jar_2", "desk")
+  tab.click("Undo")
+  expect_offer(tab, "You've added Jar 2.")
+  expect picked(tab) == copy_of_first("jar_2", "desk")
+  tab.click("Undo")
+  expect tab.count(css(".toast")) == 0 and every_jar(tab) == [first_jar]
+
+  begin(tab, "Planted")
+  expect_offer(tab, "You've begun a new jar.")
+}
+
+test "Undo tells a new jar from the removed one whose name it took" {
+  set_time_limit(300s)
+  tab = with_copies(1)
+  for button in ["Remove", "New jar"] { tab.click(button) }
+  expect_offer(tab, "You've added Jar 2.")
+  tab.click("Undo")
+  expect_offer(tab, "You've removed Jar 2.")
+  expect picked(tab) == first_jar
+  tab.click("Undo")
+  expect_offer(tab, "You've added Jar 2.")
+  expect picked(tab) == copy_of_first("jar_2", "desk")
 }
 
 test "Undo takes back Bowl, New jar and Remove, whichever jar is picked, and so does a reload" {

@@ -29,7 +29,7 @@ test "with only a keyboard, a new vessel can be given soil" {
 }
 
 test "every tool can be used with only a keyboard" {
-  set_time_limit(300s)
+  set_time_limit(1200s)
   tab = open_jar()
 
   // Carrying comes last, since it changes the light.

@@ -72,7 +72,7 @@ MISTAKES = [
     ("mist pours", "toolbar", "command={:mist}", "command={:pour}", "three quick mists"),
     ("mist missed", "session", ", keeper.world.jar().mist.is_on()", "", "being misted"),
     ("mist over pour", "report", "jar.to_pour > 0", "jar.to_pour > 0 and not jar.mist.is_on()", "being misted"),
-    ("mist not saved", "rules/jar", "mist: @mist,", "mist: Mist {},", "goes on after a reload"),
+    ("mist not saved", "rules/jar/saved", "mist: @mist,", "mist: Mist {},", "goes on after a reload"),
     ("lapse not saved", "keeper", "{ _ = write() }", "{ save() }", "a new bowl is kept"),
     ("lapse saves over", "keeper", "else if newer_text() is none {", "else {", "however a hidden tab"),
     ("press outlasts tab", "session", "some(by) { cancel_press(by) }", "some(by) { move_press(by, @aim) }", "half of a vessel"),

@@ -77,7 +77,7 @@ MISTAKES = [
     ("lapse saves over", "keeper", "else if newer_text() is none {", "else {", "however a hidden tab"),
     ("press outlasts tab", "session", "some(by) { cancel_press(by) }", "some(by) { move_press(by, @aim) }", "half of a vessel"),
     ("lid from afar", "world", "if press.reaches_lid {", "if press.reaches_lid or press.steps > 0 {", "the hint's words"),
-    ("brim not refused", "rules/jar/watering", "if @spare() < spoon or @is_brimming()", "if @spare() < spoon", "waits at a flask"),
+    ("brim not refused", "rules/jar/watering", "if @must_refuse()", "if @spare() < spoon", "waits at a flask"),
 ]
 
 

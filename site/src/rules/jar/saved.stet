@@ -53,8 +53,7 @@ pub spec fn SavedJar.fits_together(self) -> Bool {
 // it, and a text can say anything.
 pub fn SavedJar.is_sound(self) -> Bool {
   if not @vessel.is_sound() { return false }
-  space = @fills[@vessel.brim() * columns..].count(fill => fill != :outside) * Fill.air.capacity
-  @water.total <= space - @to_pour - @mist.left
+  @water.total <= @room_without_ground() - @to_pour - @mist.left
     and (@to_pour == 0 or not @water.is_shut)
     and @mist.is_sound(@water, @to_pour)
     and @stones.size <= cell_count
@@ -64,6 +63,13 @@ pub fn SavedJar.is_sound(self) -> Bool {
     and @drips.is_sound(@vessel, @water)
     and @garden.is_sound(@water)
     and @spores.is_sound()
+}
+
+// This is more than `Jar.spare` allows, since it counts each cell under the brim as air. Soil
+// that's added to a full jar takes up room that the water was given, and such a jar has to load
+// too.
+fn SavedJar.room_without_ground(self) -> Int {
+  @fills[@vessel.brim() * columns..].count(fill => fill != :outside) * Fill.air.capacity
 }
 
 // Gives none for what isn't sound, or would break the claims of a jar.

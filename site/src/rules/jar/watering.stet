@@ -48,29 +48,7 @@ pub spec fn Jar.counts_as_sealed(self) -> Bool { @water.is_shut or @mist.will_se
 // The water that it has, and all that has yet to go in.
 pub spec fn Jar.promised(self) -> Int { @water.total + @to_pour + @mist.left }
 
-// How much liquid is in the row of cells that's just over the brim, and how much would fill it.
-fn Jar.over_brim(self) -> (Int, Int) {
-  (from, to) = ((@ground.brim - 1) * columns, @ground.brim * columns)
-  (@water.soil[from..to].sum(), @ground.fills[from..to].sum(fill => fill.capacity))
-}
-
-// Water stands at the brim. Under a quarter of a cell of it is only a splash.
-fn Jar.is_brimming(self) -> Bool {
-  claim not result or any cell in 0..@ground.brim * columns { @water.soil[cell] > 0 }
-
-  (liquid, room) = @over_brim()
-  liquid > room / 4
-}
-
-// Water at the brim is only topped up to half a cell, counting the drips that are on their way. So
-// a shower goes on just as fast as that soaks in, and the jar is brimming until it's over.
-fn Jar.must_wait(self) -> Bool {
-  claim not result or @is_brimming()
-
-  (liquid, room) = @over_brim()
-  @is_brimming() and liquid + @water.drips.sum() > room / 2
-}
-
+// How much liquid the cells under the brim can hold, with the ground that they have now.
 spec fn Jar.under_brim(self) -> Int {
   @ground.fills[@ground.brim * columns..].sum(fill => fill.capacity)
 }
@@ -81,10 +59,26 @@ fn Jar.spare(self) -> Int {
   space - @water.total - @to_pour - @mist.left
 }
 
+// How much liquid is in the row of cells that's just over the brim, and how much would fill it.
+fn Jar.standing_water(self) -> (Int, Int) {
+  (from, to) = ((@ground.brim - 1) * columns, @ground.brim * columns)
+  (@water.soil[from..to].sum(), @ground.fills[from..to].sum(fill => fill.capacity))
+}
+
+// Water stands at the brim. Under a quarter of a cell of it is only a splash.
+fn Jar.is_brimming(self) -> Bool {
+  claim not result or any cell in 0..@ground.brim * columns { @water.soil[cell] > 0 }
+
+  (liquid, room) = @standing_water()
+  liquid > room / 4
+}
+
 // It's within 10 ml of all that would fit under the brim, or water stands there.
 spec fn Jar.is_full(self) -> Bool { @promised() > @under_brim() - 1_000_000 or @is_brimming() }
 
 // ## A press
+
+fn Jar.must_refuse(self) -> Bool { @spare() < spoon or @is_brimming() }
 
 // Starts pouring enough to dampen the ground and the air, or as much of that as there's room for.
 // Returns false if the jar is full.
@@ -98,11 +92,11 @@ pub fn Jar.add_measure(edit self) -> Bool {
   // Any mist goes on, and the lid stays open after it.
   claim not result or (@mist.left == old @mist.left and not @mist.will_seal)
 
+  if @must_refuse() { return false }
   thirst = @ground.fills.sum(fill => if fill == :air { 6000 } else { fill.holds * 3 / 5 })
-  spare = @spare()
-  if spare < spoon or @is_brimming() { return false }
+  spoons = min(thirst.ceil_div(spoon), @spare() / spoon)
   @set_lid(false)
-  @to_pour += min(thirst.ceil_div(spoon), spare / spoon) * spoon
+  @to_pour += spoons * spoon
   true
 }
 
@@ -113,7 +107,7 @@ pub fn Jar.add_mist(edit self) -> Bool {
   claim if result { @is_misted_from(old self) } else { identical(self, old self) }
   claim not result or @promised() <= (old self).under_brim()
 
-  if @spare() < spoon or @is_brimming() { return false }
+  if @must_refuse() { return false }
   will_seal = @water.is_shut or @mist.will_seal
   @water.set_lid(false)
   @mist = Mist { left: @mist.left + spoon, steps: mist_steps, will_seal }
@@ -129,6 +123,15 @@ pub spec fn Jar.is_misted_from(self, before: Jar) -> Bool {
 }
 
 // ## Going in, a step at a time
+
+// Water at the brim is only topped up to half a cell, counting the drips that are on their way. So
+// a shower goes on just as fast as that soaks in, and the jar is brimming until it's over.
+fn Jar.must_wait(self) -> Bool {
+  claim not result or @is_brimming()
+
+  (liquid, room) = @standing_water()
+  @is_brimming() and liquid + @water.drips.sum() > room / 2
+}
 
 // A measure goes in as a shower across the mouth.
 fn Jar.sprinkle(edit self) {

@@ -55,7 +55,7 @@ MISTAKES = [
     ("first world again", "keeper", "@world.cancel_press()", "@world = first_world()", "replaces the jar"),
     ("no stone refusal", "session", "if not keeper.start_press", "if keeper.start_press", "no room"),
     ("no margins", "keeper", "(aspect, margins)", "(aspect, Margins { ..margins, right: 0 })", "840 by 490"),
-    ("press not saved", "keeper", "  save()\n  sketch", "  sketch", "as soon as it ends"),
+    ("press not saved", "keeper", "  save(:deed)\n  sketch", "  sketch", "as soon as it ends"),
     ("watching not saved", "session", "between_saves = 3.0", "between_saves = 60.0", "closed for an hour"),
     ("always warns", "keeper", "@has_warned = true", "@has_warned = false", "storage is full"),
     ("hint on the jar", "keeper", "(aspect, margins)", "(aspect, Margins { ..margins, bottom: 0 })", "840 by 490"),
@@ -73,8 +73,8 @@ MISTAKES = [
     ("mist missed", "session", ", keeper.world.jar().mist.is_on()", "", "being misted"),
     ("mist over pour", "report", "jar.to_pour > 0", "jar.to_pour > 0 and not jar.mist.is_on()", "being misted"),
     ("mist not saved", "rules/jar/saved", "mist: @mist,", "mist: Mist {},", "goes on after a reload"),
-    ("lapse not saved", "keeper", "{ _ = write() }", "{ save() }", "a new bowl is kept"),
-    ("lapse saves over", "keeper", "else if newer_text() is none {", "else {", "however a hidden tab"),
+    ("lapse not saved", "keeper", " or newer_text() is none", "", "a new bowl is kept"),
+    ("lapse saves over", "keeper", "is_in_use() or newer_text() is none", "true", "however a hidden tab"),
     ("press outlasts tab", "session", "some(by) { cancel_press(by) }", "some(by) { move_press(by, @aim) }", "half of a vessel"),
     ("lid from afar", "world", "if press.reaches_lid {", "if press.reaches_lid or press.steps > 0 {", "the hint's words"),
     ("brim not refused", "rules/jar/watering", "if @must_refuse()", "if @spare() < spoon", "waits at a flask"),

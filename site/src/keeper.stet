@@ -24,18 +24,18 @@ pub fn drag(to: Vec2) { @world.drag(to) }
 
 pub fn end_press() -> List<Vec2>? {
   sketch = @world.end_press()
-  save()
+  save(:deed)
   sketch
 }
 
 pub fn cancel_press() {
   @world.cancel_press()
-  save()
+  save(:deed)
 }
 
 pub fn run(command: Command) -> Bool {
   was_done = @world.run(command)
-  save()
+  save(:deed)
   was_done
 }
 
@@ -53,59 +53,57 @@ action make_with_undo(change: Change) {
   restart if running
 
   @world.make(change)
-  save()
+  save(:deed)
   while report.latest_step(@world.jars) is some(news) {
     if not await toasts.show_with_button(news, "Undo") { break }
     @world.undo()
   }
 
   @world.forget_steps()
-
-  // This is the only time that a hidden tab saves, since it may never be shown again.
-  if is_in_use() { save() } else if newer_text() is none { _ = write() }
+  save(:end_of_undo)
 }
 
-fn load() {
-  text = newer_text() else return
-  @last_text = text
-  if @world.load(text) {
-    make_with_undo.stop()
-  } else {
-    toasts.show("Your saved jar couldn't be read.")
+// ## When a tab saves
+
+// A tab tries to save when it's opened or shown, after each thing that the person does, every few
+// seconds while they watch, and when Undo ends.
+pub type Occasion = showing | deed | watching | end_of_undo
+
+fn may_save(occasion: Occasion) -> Bool {
+  match occasion {
+    :showing | :deed | :watching => is_in_use()
+
+    // A hidden tab may never be shown again, so it saves now, unless another has saved since.
+    :end_of_undo => is_in_use() or newer_text() is none
   }
 }
 
-// ## Saving
+// A tab that's shown first takes up any newer room, so that it can't save over one.
+var has_caught_up = false
+
+fn is_in_use() -> Bool { @has_caught_up and Window.is_visible() }
+
+// For when the page opens, and whenever its tab is hidden or shown.
+pub fn follow_tab() {
+  @has_caught_up = Window.is_visible()
+  if not @has_caught_up { return }
+  load()
+  save(:showing)
+}
+
+// ## Saving and loading
 
 const storage_key = "jar"
 
 var last_text: Text? = none
 var has_warned = false
 
-// It's only true once the tab has caught up with the others, so that it can't save over a newer
-// room.
-var may_save = false
-
-fn is_in_use() -> Bool { @may_save and Window.is_visible() }
-
-// The saved room, unless it's one that this tab has already read or saved.
-fn newer_text() -> Text? {
-  text = Storage.get(:local, storage_key)
-  if text == @last_text { none } else { text }
-}
-
-// For when the page opens, and whenever its tab is hidden or shown.
-pub fn follow_tab() {
-  @may_save = Window.is_visible()
-  if not @may_save { return }
-  load()
-  save()
-}
-
-pub fn save() {
-  if not is_in_use() { return }
+pub fn save(occasion: Occasion) {
+  if not may_save(occasion) { return }
   was_written = write()
-  if not (was_written or @has_warned) {
+
+  // Nobody would see a warning in a hidden tab. It tries again when it's shown.
+  if not (was_written or @has_warned) and is_in_use() {
     @has_warned = true
     toasts.show("This jar can't be saved.")
   }
@@ -116,4 +114,20 @@ fn write() -> Bool {
   if not Storage.set(:local, storage_key, text) { return false }
   @last_text = text
   true
+}
+
+// The saved room, unless it's one that this tab has already read or saved.
+fn newer_text() -> Text? {
+  text = Storage.get(:local, storage_key)
+  if text == @last_text { none } else { text }
+}
+
+fn load() {
+  text = newer_text() else return
+  @last_text = text
+  if @world.load(text) {
+    make_with_undo.stop()
+  } else {
+    toasts.show("Your saved jar couldn't be read.")
+  }
 }

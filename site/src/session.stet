@@ -76,7 +76,7 @@ task play {
 
     painter.draw(keeper.world, canvas)
     if (now - last_save) / 1000.0 >= seconds_between_saves {
-      keeper.save()
+      keeper.save(:watching)
       last_save = now
     }
   }

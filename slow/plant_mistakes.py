@@ -48,7 +48,7 @@ MISTAKES = [
     ("no perch glows", "draw/guides", "{ 0.8 }", "{ 0.12 }", "is carried"),
     ("wrong figure", "label", "(@water.glass)", "(@water.plants)", "label's figures"),
     ("wrong census", "label", "plants[Int(kind)]", "plants[2 - Int(kind)]", "mossy hill"),
-    ("no undo", "keeper", "@world.undo()", "@world.forget_steps()", "drawn vessel"),
+    ("no undo", "keeper", "@world.undo()", "@world.forget_history()", "drawn vessel"),
     ("no refusal", "session", "if not keeper.run(command)", "if keeper.run(command)", "full jar"),
     ("full jar lost", "session", 'any more.") }', 'any more."); keeper.world = keeper.world }', None),
     ("second world", "keeper", "@world.drag(to)", "@world = World()", None),

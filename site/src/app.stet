@@ -14,7 +14,7 @@ claim never uses World.new except [keeper.first_world]
 claim never uses World.load except [keeper.load]
 claim never uses World.make except [keeper.make_with_undo]
 claim never uses World.undo except [keeper.make_with_undo]
-claim never uses World.forget_steps except [keeper.make_with_undo]
+claim never uses World.forget_history except [keeper.make_with_undo]
 
 view Page() {
   live tool = keeper.world.tool

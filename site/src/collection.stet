@@ -20,13 +20,13 @@ pub const most_jars = 4
 
 // Something that Undo can take back: what had the `name` before it, if anything did, and which jar
 // was picked.
-pub data Step { name: Name, before: Resident?, picked: Name }
+pub data PastChange { name: Name, before: Resident?, picked: Name }
 
-// `slots` has an item for each name, and `steps` has the newest last.
+// `slots` has an item for each name, and `history` has the newest last.
 pub type Collection {
   pub readonly slots: List<Resident?> where it.size == most_jars,
   pub readonly picked: Name,
-  pub readonly steps: List<Step> = [],
+  pub readonly history: List<PastChange> = [],
 }
   claim is_room(@slots, @picked)
 
@@ -197,8 +197,8 @@ pub fn Collection.allows(self, change: Change) -> Bool {
 
 pub fn Collection.make(edit self, change: Change) {
   require @allows(change)
-  claim @steps.last() is some(last)
-    and identical(@steps, old @steps + [last])
+  claim @history.last() is some(last)
+    and identical(@history, old @history + [last])
     and identical(last.before, (old @slots)[Int(last.name)])
     and last.picked == old @picked
     and @has_jars_of(old self, but: last.name)
@@ -228,7 +228,7 @@ pub fn Collection.make(edit self, change: Change) {
 }
 
 fn Collection.record(edit self, name: Name) {
-  @steps.push(Step { name, before: @slots[Int(name)], picked: @picked })
+  @history.push(PastChange { name, before: @slots[Int(name)], picked: @picked })
 }
 
 fn Collection.replace(edit self, take jar: Jar) {
@@ -252,15 +252,15 @@ fn Collection.remove(edit self) {
 }
 
 pub fn Collection.undo(edit self) {
-  require not @steps.is_empty()
-  claim (old @steps).last() is some(last)
-    and identical(@steps + [last], old @steps)
+  require not @history.is_empty()
+  claim (old @history).last() is some(last)
+    and identical(@history + [last], old @history)
     and identical(@jar_named(last.name), last.before?.jar)
     and @has_jars_of(old self, but: last.name)
     and @picked == last.picked
 
-  step = @steps.pop() else panic("there's a step")
-  @slots[Int(step.name)] = match (step.before, @slots[Int(step.name)]) {
+  past = @history.pop() else panic("there's a change")
+  @slots[Int(past.name)] = match (past.before, @slots[Int(past.name)]) {
     (none, _) => none
     (some(replaced), some(now)) => Resident { ..now, jar: replaced.jar }
     (some(removed), none) => {
@@ -269,20 +269,20 @@ pub fn Collection.undo(edit self) {
     }
   }
 
-  // Steps are undone newest first, so the room has the names that it had before this one.
-  if @slots[Int(step.picked)] is none { panic("the jar that was picked is in the room") }
-  @picked = step.picked
+  // Changes are undone newest first, so the room has the names that it had before this one.
+  if @slots[Int(past.picked)] is none { panic("the jar that was picked is in the room") }
+  @picked = past.picked
 }
 
-pub fn Collection.forget_steps(edit self) { @steps.clear() }
+pub fn Collection.forget_history(edit self) { @history.clear() }
 
-// The room as it would be if any carried jar were let go, and every step were undone.
+// The room as it would be if any carried jar were let go, and every change were undone.
 pub fn Collection.undone(self) -> Collection {
   claim every name: Name { identical(result.jar_named(name), @earliest(name)) }
 
   var jars = self
   jars.let_go()
-  while not jars.steps.is_empty() {
+  while not jars.history.is_empty() {
     invariant every name: Name { identical(jars.earliest(name), @earliest(name)) }
 
     jars.undo()
@@ -291,10 +291,10 @@ pub fn Collection.undone(self) -> Collection {
   jars
 }
 
-// The jar that had this name before any of the steps.
+// The jar that had this name before any of the changes.
 pub spec fn Collection.earliest(self, name: Name) -> Jar? {
-  if @steps.first_where(step => step.name == name) is some(step) {
-    step.before?.jar
+  if @history.first_where(past => past.name == name) is some(past) {
+    past.before?.jar
   } else {
     @jar_named(name)
   }

@@ -115,7 +115,7 @@ fn Model.step(edit self, world: World) {
 
 fn expect_to_agree(jars: Collection, model: Model) {
   expect jars.names().size == model.entries.size and jars.picked.label == "Jar {model.picked}"
-  expect jars.steps.size == model.done.size
+  expect jars.history.size == model.done.size
   for entry in model.entries {
     resident = jars.slots[entry.number - 1] else panic("a jar is missing")
     expect resident.carriage.place.perch == Perch.all[entry.place]
@@ -166,7 +166,7 @@ fn do_in_both(deed: Deed, edit world: World, edit model: Model) {
       model.undo()
     }
     :lapse => {
-      world.forget_steps()
+      world.forget_history()
       model.done = []
     }
     :pick(name) => {

@@ -48,18 +48,18 @@ pub fn make(change: Change) -> Bool {
   true
 }
 
-// There's one Undo at a time, which goes back by one step.
+// There's one Undo at a time, which takes back one change.
 action make_with_undo(change: Change) {
   restart if running
 
   @world.make(change)
   save(:deed)
-  while report.latest_step(@world.jars) is some(news) {
+  while report.latest_change(@world.jars) is some(news) {
     if not await toasts.show_with_button(news, "Undo") { break }
     @world.undo()
   }
 
-  @world.forget_steps()
+  @world.forget_history()
   save(:end_of_undo)
 }
 

@@ -59,10 +59,10 @@ fn status(world: World) -> Text {
 }
 
 // What Undo would take back.
-pub fn latest_step(jars: Collection) -> Text? {
-  step = try jars.steps.last()
-  if step.before is none { return "You've added {step.name.label}." }
-  if jars.has(step.name) { "You've begun a new jar." } else { "You've removed {step.name.label}." }
+pub fn latest_change(jars: Collection) -> Text? {
+  past = try jars.history.last()
+  if past.before is none { return "You've added {past.name.label}." }
+  if jars.has(past.name) { "You've begun a new jar." } else { "You've removed {past.name.label}." }
 }
 
 pub fn milliliters(tenths: Int) -> Text { "{tenths / 10}.{tenths % 10} ml" }

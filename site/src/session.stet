@@ -100,7 +100,9 @@ fn margins() -> Margins {
 // Figures that changed on every frame would be too quick to read. But they mustn't be another
 // jar's, or miss a mist, which can be over between two readings.
 task take_readings {
-  restart on keeper.world.jars.picked, keeper.world.jars.steps.size, keeper.world.jar().mist.is_on()
+  restart on keeper.world.jars.picked,
+    keeper.world.jars.history.size,
+    keeper.world.jar().mist.is_on()
 
   loop {
     @latest = Report(keeper.world)

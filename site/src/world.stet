@@ -45,8 +45,8 @@ pub type World {
   claim every pub method except [make, undo, load, step] {
     @jars.has_jars_of(old @jars, but: old @jars.picked)
   }
-  claim every pub method except [make, undo, load, forget_steps] {
-    identical(@jars.steps, old @jars.steps)
+  claim every pub method except [make, undo, load, forget_history] {
+    identical(@jars.history, old @jars.history)
   }
 
 // A shut lid only opens by itself for a tool that has to get past it.
@@ -232,8 +232,8 @@ table tool_after(change: Change) -> Tool {
 
 pub fn World.make(edit self, change: Change) {
   require @jars.allows(change)
-  claim @jars.steps.last() is some(last)
-    and identical(@jars.steps, old @jars.steps + [last])
+  claim @jars.history.last() is some(last)
+    and identical(@jars.history, old @jars.history + [last])
     and identical(last.before?.jar, (old @jars).jar_named(last.name))
     and @jars.has_jars_of(old @jars, but: last.name)
   claim if change is :new_vessel(_) | :new_jar {
@@ -245,9 +245,9 @@ pub fn World.make(edit self, change: Change) {
 }
 
 pub fn World.undo(edit self) {
-  require not @jars.steps.is_empty()
-  claim (old @jars.steps).last() is some(last)
-    and identical(@jars.steps + [last], old @jars.steps)
+  require not @jars.history.is_empty()
+  claim (old @jars.history).last() is some(last)
+    and identical(@jars.history + [last], old @jars.history)
     and identical(@jars.jar_named(last.name), last.before?.jar)
     and @jars.has_jars_of(old @jars, but: last.name)
 
@@ -255,7 +255,7 @@ pub fn World.undo(edit self) {
   @jars.undo()
 }
 
-pub fn World.forget_steps(edit self) { @jars.forget_steps() }
+pub fn World.forget_history(edit self) { @jars.forget_history() }
 
 // ## Saving
 
@@ -270,7 +270,7 @@ pub fn World.to_text(self) -> Text? {
 
 // Takes up a saved room, with nothing to undo. Returns false if the text isn't one.
 pub fn World.load(edit self, text: Str) -> Bool {
-  claim if result { @jars.steps.is_empty() } else { identical(self, old self) }
+  claim if result { @jars.history.is_empty() } else { identical(self, old self) }
   claim every saved: Saved {
     if saved.is_written_as(text) {
       result and saved.gives(@jars) and identical(@seconds, saved.seconds)

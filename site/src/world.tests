@@ -71,7 +71,7 @@ fn drag_in_room(edit world: World, to: Vec2, steps: Int) {
 pub fn with_copies(count: Int) -> World {
   var world = World()
   for _ in 0..count { world.make(:duplicate) }
-  world.forget_steps()
+  world.forget_history()
   world
 }
 
@@ -191,7 +191,7 @@ test "a press takes hold of any lid just if it starts in the jar, or up to ten c
   set_time_limit(120s)
   var rng = random.new(seed), start = World()
   start.make(:new_vessel(any_vessel_and_lid(edit rng)))
-  start.forget_steps()
+  start.forget_history()
   if not is_open { expect start.run(:open_or_seal) }
   if is_turned { expect start.run(:turn) }
   run_steps(edit start, 60)
@@ -307,7 +307,7 @@ fn stroke(edit world: World, tool: Tool, edit rng: random.Rng) {
 fn any_garden(edit rng: random.Rng) -> World {
   var world = World()
   world.make(:new_vessel(any_vessel(edit rng)))
-  world.forget_steps()
+  world.forget_history()
   for _ in 0..1 + rng.below(3) { hold(edit world, :soil, vec2(32, 34), 60) }
   expect world.run(:pour)
   while world.jar().to_pour > 0 { watch_steps(edit world, 1) }
@@ -431,7 +431,7 @@ test "while Undo is on offer, the jar that's saved is the first that was replace
   first = copy world.jar()
   for shape in [Shape.bowl, :flask] { world.make(:new_vessel(shape.vessel())) }
   expect_same_jar(reloaded(world).jar(), first)
-  world.forget_steps()
+  world.forget_history()
   expect reloaded(world).jar().vessel == Shape.flask.vessel()
 }
 
@@ -611,7 +611,7 @@ test "a mist needs no other press, is sooner over with Faster, and leaves the to
   run_steps(edit world, if is_fast { 10 } else { 60 })
   expect_sealed_with_more(world, [10])
   expect world.tool == tool and world.shows_room and world.shows_climate
-  expect world.jars.steps.is_empty()
+  expect world.jars.history.is_empty()
 }
 
 test "a mist is drawn as puffs, with no drips or splashes, until it has landed" {
@@ -714,7 +714,7 @@ test "a sealed jar that's filled by mist alone keeps it all, and can be saved" {
 fn flask_of_soil(seconds: Int) -> World {
   var world = World()
   world.make(:new_vessel(Shape.flask.vessel()))
-  world.forget_steps()
+  world.forget_history()
   hold(edit world, :soil, vec2(32, 16), seconds * steps_a_second)
   world
 }
@@ -807,7 +807,7 @@ test "a flask that's given soil once it's full of water has more than fits, and 
   set_time_limit(300s)
   var world = World()
   world.make(:new_vessel(Shape.flask.vessel()))
-  world.forget_steps()
+  world.forget_history()
   while world.run(:pour) {}
   _ = finish_pouring(edit world)
   hold(edit world, :soil, vec2(32, 16), 6 * steps_a_second)
@@ -826,7 +826,7 @@ test "a measure that waits at the brim goes on in a copy too, and after a reload
   var world = brimming_flask()
   world.make(:duplicate)
   run_steps(edit world, 10 * steps_a_second)
-  world.forget_steps()
+  world.forget_history()
   world = reloaded(world)
   expect Report(world).status == "Pouring…" and not world.run(:pour) and not world.run(:mist)
 

@@ -65,12 +65,12 @@ MISTAKES = [
     ("wrong column", "report", "count(:fern)", "count(:moss)", "Room view gives"),
     ("wrong jar's row", "report", "world.jars.named(name).jar", "world.jar()", "Room view gives"),
     ("wrong mark", "comparison", "jar.name == @picked.label", "jar.name != @picked.label", "Room view gives"),
-    ("stale label", "session", "keeper.world.jars.picked, ", "", "Room view gives"),
+    ("stale label", "session", "keeper.world.jars.picked,\n    ", "", "Room view gives"),
     ("copy is empty", "label", "make(:duplicate)", "make(:new_jar)", "three copies"),
     ("removed for good", "keeper", "  make_with_undo(change)\n", "  @world.make(change)\n", None),
     ("no mist drawn", "draw/painter", *without("puffs.in_jar(jar)"), "fine specks"),
     ("mist pours", "toolbar", "command={:mist}", "command={:pour}", "three quick mists"),
-    ("mist missed", "session", ", keeper.world.jar().mist.is_on()", "", "being misted"),
+    ("mist missed", "session", ",\n    keeper.world.jar().mist.is_on()", "", "being misted"),
     ("mist over pour", "report", "jar.to_pour > 0", "jar.to_pour > 0 and not jar.mist.is_on()", "being misted"),
     ("mist not saved", "rules/jar/saved", "mist: @mist,", "mist: Mist {},", "goes on after a reload"),
     ("lapse not saved", "keeper", " or newer_text() is none", "", "a new bowl is kept"),

@@ -18,9 +18,21 @@ pub table Name | label: Str {
 
 pub const most_jars = 4
 
-// Something that Undo can take back: what had the `name` before it, if anything did, and which jar
-// was picked.
-pub data PastChange { name: Name, before: Resident?, picked: Name }
+// What a change did to one jar, with what it takes to put that back.
+pub type Effect = added | replaced(Jar) | removed(Resident)
+
+// Something that Undo can take back. `name` is the jar that it concerned, and `picked` is the one
+// that was picked before it.
+pub data PastChange { name: Name, effect: Effect, picked: Name }
+
+// The jar that had the name before the change, if any did.
+pub spec fn PastChange.jar_before(self) -> Jar? {
+  match @effect {
+    :added => none
+    :replaced(jar) => jar
+    :removed(resident) => resident.jar
+  }
+}
 
 // `slots` has an item for each name, and `history` has the newest last.
 pub type Collection {
@@ -195,11 +207,20 @@ pub fn Collection.allows(self, change: Change) -> Bool {
   }
 }
 
+spec fn Collection.effect_of(self, change: Change) -> Effect {
+  match change {
+    :new_vessel(_) | :planted => :replaced(@resident().jar)
+    :new_jar | :duplicate => :added
+    :remove => :removed(@resident())
+  }
+}
+
 pub fn Collection.make(edit self, change: Change) {
   require @allows(change)
   claim @history.last() is some(last)
     and identical(@history, old @history + [last])
-    and identical(last.before, (old @slots)[Int(last.name)])
+    and identical(last.effect, (old self).effect_of(change))
+    and identical(last.jar_before(), (old self).jar_named(last.name))
     and last.picked == old @picked
     and @has_jars_of(old self, but: last.name)
     and last.name == (if change is :new_jar | :duplicate { @picked } else { old @picked })
@@ -227,12 +248,12 @@ pub fn Collection.make(edit self, change: Change) {
   }
 }
 
-fn Collection.record(edit self, name: Name) {
-  @history.push(PastChange { name, before: @slots[Int(name)], picked: @picked })
+fn Collection.record(edit self, name: Name, take effect: Effect) {
+  @history.push(PastChange { name, effect, picked: @picked })
 }
 
 fn Collection.replace(edit self, take jar: Jar) {
-  @record(@picked)
+  @record(@picked, :replaced(@resident().jar))
   @jar() = jar
 }
 
@@ -240,13 +261,13 @@ fn Collection.add(edit self, take resident: Resident) {
   proved require @is_free(resident.carriage.place.perch)
 
   name = Name.all.first_where(name => not @has(name)) else panic("a name is free")
-  @record(name)
+  @record(name, :added)
   (@slots[Int(name)], @picked) = (resident, name)
 }
 
 fn Collection.remove(edit self) {
   next = Name.all.first_where(name => name != @picked and @has(name)) else panic("one is left")
-  @record(@picked)
+  @record(@picked, :removed(@resident()))
   @slots[Int(@picked)] = none
   @picked = next
 }
@@ -255,15 +276,15 @@ pub fn Collection.undo(edit self) {
   require not @history.is_empty()
   claim (old @history).last() is some(last)
     and identical(@history + [last], old @history)
-    and identical(@jar_named(last.name), last.before?.jar)
+    and identical(@jar_named(last.name), last.jar_before())
     and @has_jars_of(old self, but: last.name)
     and @picked == last.picked
 
   past = @history.pop() else panic("there's a change")
-  @slots[Int(past.name)] = match (past.before, @slots[Int(past.name)]) {
-    (none, _) => none
-    (some(replaced), some(now)) => Resident { ..now, jar: replaced.jar }
-    (some(removed), none) => {
+  @slots[Int(past.name)] = match past.effect {
+    :added => none
+    :replaced(jar) => Resident { ..@named(past.name), jar }
+    :removed(removed) => {
       place = removed.carriage.place
       removed.standing_in(if @standing_on(place.perch) is none { place } else { @free_place() })
     }
@@ -294,7 +315,7 @@ pub fn Collection.undone(self) -> Collection {
 // The jar that had this name before any of the changes.
 pub spec fn Collection.earliest(self, name: Name) -> Jar? {
   if @history.first_where(past => past.name == name) is some(past) {
-    past.before?.jar
+    past.jar_before()
   } else {
     @jar_named(name)
   }

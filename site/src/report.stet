@@ -61,8 +61,11 @@ fn status(world: World) -> Text {
 // What Undo would take back.
 pub fn latest_change(jars: Collection) -> Text? {
   past = try jars.history.last()
-  if past.before is none { return "You've added {past.name.label}." }
-  if jars.has(past.name) { "You've begun a new jar." } else { "You've removed {past.name.label}." }
+  match past.effect {
+    :added => "You've added {past.name.label}."
+    :replaced(_) => "You've begun a new jar."
+    :removed(_) => "You've removed {past.name.label}."
+  }
 }
 
 pub fn milliliters(tenths: Int) -> Text { "{tenths / 10}.{tenths % 10} ml" }

@@ -234,7 +234,7 @@ pub fn World.make(edit self, change: Change) {
   require @jars.allows(change)
   claim @jars.history.last() is some(last)
     and identical(@jars.history, old @jars.history + [last])
-    and identical(last.before?.jar, (old @jars).jar_named(last.name))
+    and identical(last.jar_before(), (old @jars).jar_named(last.name))
     and @jars.has_jars_of(old @jars, but: last.name)
   claim if change is :new_vessel(_) | :new_jar {
     @jar().water.total == 0 and not @jar().water.is_shut
@@ -248,7 +248,7 @@ pub fn World.undo(edit self) {
   require not @jars.history.is_empty()
   claim (old @jars.history).last() is some(last)
     and identical(@jars.history + [last], old @jars.history)
-    and identical(@jars.jar_named(last.name), last.before?.jar)
+    and identical(@jars.jar_named(last.name), last.jar_before())
     and @jars.has_jars_of(old @jars, but: last.name)
 
   @choose(:hand)

@@ -23,8 +23,8 @@ def faded(call):
 # A name, a file, what to replace and with what, and some of the title of the test that should fail.
 # A mistake that has no title shouldn't compile.
 MISTAKES = [
-    ("no vapor", "draw/painter", *faded("mist.vapor_at"), "vapor pales"),
-    ("no dew", "draw/painter", *faded("mist.dew_at"), "dew mists"),
+    ("no vapor", "draw/painter", *faded("dampness.vapor_at"), "vapor pales"),
+    ("no dew", "draw/painter", *faded("dampness.dew_at"), "dew fogs"),
     ("no earth", "draw/painter", *faded("earth.color_at"), "has glass"),
     ("no glass", "draw/painter", *faded("glazing.color_at"), "has glass"),
     ("no climate", "draw/painter", *faded("climate.color_at"), "climate view"),
@@ -38,7 +38,7 @@ MISTAKES = [
     ("no fading", "draw/painter", "opaque() * 0.92", "opaque() * 0", "glowing line"),
     ("lid stays on", "draw/painter", "lift: resident.lift", "lift: 0", "sowing"),
     ("spores all gold", "draw/motes", "{ foxfire }", "{ foxfire * 0 + rgb(1, 1, 0) }", "sowing"),
-    ("no beads", "draw/drops", "if weight > 0 { found", "if weight > 9_000_000 { found", "dew mists"),
+    ("no beads", "draw/drops", "if weight > 0 { found", "if weight > 9_000_000 { found", "dew fogs"),
     ("no drips", "draw/drops", "if weight > 0 and", "if weight > 9_000_000 and", "drawn vessel"),
     ("no spray", "draw/drops", "splashes.flat_map", "splashes[..0].flat_map", "spray"),
     ("spray stays", "rules/drips", "splash.age += 1", "splash.age = 15", "spray"),

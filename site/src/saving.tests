@@ -69,9 +69,9 @@ test "a jar with water outside its glass is refused, even if its total adds up" 
   }
 
   // The same edit is harmless on the glass.
-  misted = with_value(text, place_of(text, "dew"), "500")
+  with_dew = with_value(text, place_of(text, "dew"), "500")
   var world = World()
-  expect world.load(with_value(misted, place_of(misted, "total"), "{total + 500}"))
+  expect world.load(with_value(with_dew, place_of(with_dew, "total"), "{total + 500}"))
 }
 
 test "a room is refused if two jars share a place, or the picked one isn't there" {

@@ -77,11 +77,11 @@ fn outline_texel(at: Vec2, corners: [Vec2]) -> Rgba {
 }
 
 data Reading { earth: Earth, degrees: F32, humidity: F32 }
-data Misted { at: Vec2, dew: F32 }
+data DewyPane { at: Vec2, dew: F32 }
 
 pub fn Maps.new(edit frame: Frame, jar: Jar) -> Maps {
   cells = gpu.Buffer.of(List.filled_by(cell_count, cell => reading(jar, cell)))
-  panes = gpu.Buffer.of(List.filled_by(pane_count, k => Misted {
+  panes = gpu.Buffer.of(List.filled_by(pane_count, k => DewyPane {
     at: jar.glass.panes[k].at,
     dew: F32(jar.water.dew[k]) / heavy_dew,
   }))
@@ -144,7 +144,7 @@ fn earth_texel(at: Vec2, cells: [Reading]) -> Rgba {
 }
 
 // The glass curves round toward the viewer, so a pane's dew is seen for some way in from its edge.
-fn dew_near(at: Vec2, panes: [Misted]) -> F32 {
+fn dew_near(at: Vec2, panes: [DewyPane]) -> F32 {
   var dew: F32 = 0, weights: F32 = 0.12
   for pane in panes {
     weight = exp(-(pane.at - at).length() / 1.7)

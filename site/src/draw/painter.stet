@@ -12,6 +12,7 @@ import ../rules/vessel { lid_points }
 import ../world { World }
 import ./backdrop
 import ./climate { Gust }
+import ./dampness
 import ./drops
 import ./earth { Boulder }
 import ./ferns { Frond }
@@ -21,7 +22,6 @@ import ./furniture
 import ./glazing { Rim }
 import ./guides { Guide }
 import ./maps { Maps, extent }
-import ./mist
 import ./moss { Cushion }
 import ./motes { Mote }
 import ./mushrooms { Mushroom }
@@ -111,7 +111,7 @@ fn draw_contents(edit pass: RenderPass, jar: Jar, foliage: Foliage, maps: Maps, 
   cushions = foliage.sprigs(jar, :moss).map(sprig => Cushion(sprig, stage.time))
   spores = jar.spores.all.map(spore => Mote(spore))
 
-  draw_layer(edit pass, at => mist.vapor_at(at, maps, stage))
+  draw_layer(edit pass, at => dampness.vapor_at(at, maps, stage))
   draw_inside(edit pass, maps, fronds, Frond.quad, (frond, at) => frond.color_at(at, stage))
   draw_inside(edit pass, maps, stones, Boulder.quad, (stone, at) => stone.color_at(at, stage))
   draw_inside(edit pass, maps, caps, Mushroom.quad, (cap, at) => cap.color_at(at, stage))
@@ -135,7 +135,7 @@ fn draw_glass(edit pass: RenderPass, resident: Resident, maps: Maps, stage: Stag
     lift: resident.lift,
   }
 
-  draw_layer(edit pass, at => mist.dew_at(at, maps, stage))
+  draw_layer(edit pass, at => dampness.dew_at(at, maps, stage))
   draw_each(
     edit pass,
     drops.in_jar(resident.jar, resident.lift),

@@ -30,7 +30,7 @@ test "the jar has glass, a stone, gravel, and soil that's darker where it's wet"
   expect along(tab, vec2(24, 51), vec2(30, 51)).any(pebble => pebble.b > 80)
 }
 
-test "dew mists the glass on the window's side, and a drop swells and falls from the lid" {
+test "dew fogs the glass on the window's side, and a drop swells and falls from the lid" {
   set_time_limit(600s)
   tab = open_jar()
   draw(tab)

@@ -66,7 +66,7 @@ fn carried(vapor: [Size], from: Cell, to: Cell, speed: F32) -> Int {
   (F32(vapor[from] - vapor[to]) * wind.mixing + F32(upwind) * speed).to_int_clamped()
 }
 
-// A pane mists over if it's cooler than the air's dew point, and clears if it's warmer.
+// A pane fogs over if it's cooler than the air's dew point, and clears if it's warmer.
 pub fn condense(jar_glass: Glass, ground: Ground, heat: Heat, edit water: Water) {
   claim if ground.encloses(old water) { ground.encloses(water) }
   claim water.beads == old water.beads

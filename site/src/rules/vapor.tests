@@ -5,7 +5,7 @@ import ./room { Hour, Perch, Stance }
 import ./shapes { Shape }
 
 // A minute or two of damp soil by the window, with nothing to clear the dew.
-fn misted(facing: F32, is_shut: Bool) -> Water {
+fn by_window(facing: F32, is_shut: Bool) -> Water {
   vessel = Shape.jar.vessel()
   (jar_glass, ground) = (Glass(vessel), level_ground(vessel, 42))
   var heat = Heat(), air = Wind(), water = Water()
@@ -24,7 +24,7 @@ fn misted(facing: F32, is_shut: Bool) -> Water {
 }
 
 test "dew forms on the wall that faces the window, whichever that is" {
-  (ahead, turned) = (misted(1, true), misted(-1, true))
+  (ahead, turned) = (by_window(1, true), by_window(-1, true))
   expect ahead.dew[..50].sum() > ahead.dew[91..].sum() * 2 and ahead.total == 20_000_000
   expect turned.dew[91..].sum() > turned.dew[..50].sum() * 2
 }
@@ -58,7 +58,7 @@ test "in any vessel on any perch, the wind leaves evenly damp air even" (seed: u
   }
 }
 
-test "an open jar loses water" { expect misted(1, false).total < 19_000_000 }
+test "an open jar loses water" { expect by_window(1, false).total < 19_000_000 }
 
 test "warm, wet ground gives up the most, and none to air that's already full" {
   expect given_up(30, 3000, 1) > given_up(20, 3000, 1) > given_up(20, 3000, 0.3) > 0

@@ -13,7 +13,7 @@ pub type PaneId = Int where 0 <= it < pane_count
 pub type DripId = Int where 0 <= it < drip_count
 pub type Plot = Int where 0 <= it < plot_count
 
-// `dew` is the mist on a pane of glass, a `bead` is a drop that clings to it, and a `drip` is one
+// `dew` is the film on a pane of glass, a `bead` is a drop that clings to it, and a `drip` is one
 // that's falling. `soil` is all the liquid in a cell, so it includes puddles.
 pub type Place = vapor(Cell) | drip(DripId) | dew(PaneId) | bead(PaneId) | soil(Cell) | plant(Plot)
 

@@ -68,7 +68,7 @@ MISTAKES = [
     ("stale label", "session", "keeper.world.jars.picked,\n    ", "", "Room view gives"),
     ("copy is empty", "label", "make(:duplicate)", "make(:new_jar)", "three copies"),
     ("removed for good", "keeper", "  make_with_undo(change)\n", "  @world.make(change)\n", None),
-    ("no mist drawn", "draw/painter", *without("puffs.in_jar(jar)"), "fine specks"),
+    ("no mist drawn", "draw/painter", *without("mist.in_jar(jar)"), "fine specks"),
     ("mist pours", "toolbar", "command={:mist}", "command={:pour}", "three quick mists"),
     ("mist missed", "session", ",\n    keeper.world.jar().mist.is_on()", "", "being misted"),
     ("mist over pour", "report", "jar.to_pour > 0", "jar.to_pour > 0 and not jar.mist.is_on()", "being misted"),

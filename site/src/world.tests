@@ -3,7 +3,7 @@ import random
 import sha256 { sha256 }
 import shading { mix }
 import ./draw/drops
-import ./draw/puffs
+import ./draw/mist
 import ./report { Report }
 import ./rules/grid { columns }
 import ./rules/helpers {
@@ -621,10 +621,10 @@ test "a mist is drawn as puffs, with no drips or splashes, until it has landed" 
   for step in 1..=120 {
     world.step()
     expect drops.in_jar(world.jar(), world.lift()).is_empty()
-    if step <= 40 { expect not puffs.in_jar(world.jar()).is_empty() }
+    if step <= 40 { expect not mist.in_jar(world.jar()).is_empty() }
   }
 
-  expect puffs.in_jar(world.jar()).is_empty()
+  expect mist.in_jar(world.jar()).is_empty()
 }
 
 test "a press adds to a mist at any moment of it, and the jar is sealed after both" {

@@ -26,7 +26,7 @@ import ./moss { Cushion }
 import ./motes { Mote }
 import ./mushrooms { Mushroom }
 import ./props { Prop }
-import ./puffs { Puff }
+import ./mist { Puff }
 import ./stage { Stage, develop }
 
 // `foliages` has an item for each name.
@@ -115,7 +115,7 @@ fn draw_contents(edit pass: RenderPass, jar: Jar, foliage: Foliage, maps: Maps, 
   draw_inside(edit pass, maps, fronds, Frond.quad, (frond, at) => frond.color_at(at, stage))
   draw_inside(edit pass, maps, stones, Boulder.quad, (stone, at) => stone.color_at(at, stage))
   draw_inside(edit pass, maps, caps, Mushroom.quad, (cap, at) => cap.color_at(at, stage))
-  draw_inside(edit pass, maps, puffs.in_jar(jar), Puff.quad, (puff, at) => puff.color_at(at, stage))
+  draw_inside(edit pass, maps, mist.in_jar(jar), Puff.quad, (puff, at) => puff.color_at(at, stage))
   draw_layer(edit pass, at => earth.color_at(at, maps, stage))
   draw_inside(edit pass, maps, cushions, Cushion.quad, (cushion, at) => cushion.color_at(at, stage))
   draw_inside(edit pass, maps, spores, Mote.quad, Mote.color_at)

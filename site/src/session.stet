@@ -11,10 +11,11 @@ import ./collection { Change }
 import ./draw/painter { Painter }
 import ./keeper
 import ./report { Report }
+import ./rules/jar { steps_a_second }
 import ./rules/vessel { Vessel }
 import ./world { Command }
 
-const step_seconds = 1.0 / 60.0
+const step_seconds = 1.0 / F64(steps_a_second)
 const seconds_between_saves = 3.0
 
 pub var latest = Report(keeper.world)

@@ -6,13 +6,15 @@ import ./ground { Ground }
 import ./species { Species, bed, may_start }
 import ./water { Plot, Water, plot_count }
 
-pub const steps_a_second = 5
+// Plants change slowly, so `grow` is only called this often, and not at each of a jar's steps.
+pub const ticks_a_second = 5
 
 const looks = 100_000
-const steps_to_grow = 22 * steps_a_second
-const steps_to_wither = 18 * steps_a_second
+const ticks_to_grow = 22 * ticks_a_second
+const ticks_to_wither = 18 * ticks_a_second
 
-// `look` makes each plant's shape its own. `wilt` is from 0, for a healthy plant, to 100.
+// `look` makes each plant's shape its own. `age` is in ticks, and `wilt` is from 0, for a healthy
+// plant, to 100.
 pub data Plant { kind: Species, root: Cell, look: Int, age: Int = 0, wilt: Int = 0 }
 
 // A try at starting a plant.
@@ -40,7 +42,7 @@ pub fn Garden.is_sound(self, water: Water) -> Bool {
 fn Plant.is_sound(self, plot: Plot) -> Bool {
   @root % columns == plot / 2
     and 0 <= @look < looks
-    and 0 <= @age < @kind.lifespan * steps_a_second * 3
+    and 0 <= @age < @kind.lifespan * ticks_a_second * 3
     and 0 <= @wilt <= 100
 }
 
@@ -121,15 +123,15 @@ fn Plant.live(edit self, plot: Plot, ground: Ground, edit water: Water) {
   }
 
   @age += 1
-  is_young = @age < @kind.lifespan * steps_a_second * (50 + @look % 100) / 100
+  is_young = @age < @kind.lifespan * ticks_a_second * (50 + @look % 100) / 100
   if is_young and bed(ground, water, plot) is some(place) and @kind.suits(place) {
-    thirst = min(@kind.grown - water.plants[plot], @kind.grown / steps_to_grow)
+    thirst = min(@kind.grown - water.plants[plot], @kind.grown / ticks_to_grow)
     water.move(:soil(@root), :plant(plot), min(thirst, water.soil[@root] / 100))
     water.move(:plant(plot), :vapor(@root - columns), water.plants[plot] / 600)  // It breathes.
     @wilt = max(@wilt - 4, 0)
   } else {
     // A brief soaking or drought does little harm.
-    water.move(:plant(plot), :soil(@root), @kind.grown * @wilt / (100 * steps_to_wither))
+    water.move(:plant(plot), :soil(@root), @kind.grown * @wilt / (100 * ticks_to_wither))
     @wilt = min(@wilt + 2, 100)
   }
 }

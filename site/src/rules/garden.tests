@@ -162,7 +162,7 @@ test "in any vessel, at any depth of flood, plants start and last just where the
   }
 
   var grown = overgrown(ground, edit later)
-  for _ in 0..30 * steps_a_second { grown.grow(ground, edit later) }
+  for _ in 0..30 * ticks_a_second { grown.grow(ground, edit later) }
 
   for plot in 0..plot_count {
     root = ground.surface(plot / 2) else continue

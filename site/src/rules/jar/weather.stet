@@ -58,7 +58,7 @@ fn Jar.tend_garden(edit self) {
   claim @garden.follows_from(old @garden, @ground, @water)
 
   var seeds = @spores.drift(@ground, @wind, edit @rng)
-  if @beat % (steps_a_second / garden.steps_a_second) == 0 {
+  if @beat % (steps_a_second / garden.ticks_a_second) == 0 {
     @garden.grow(@ground, edit @water)
     @spores.shed(@garden, @water, edit @rng)
     seeds += @garden.runners(@water, edit @rng)

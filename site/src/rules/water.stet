@@ -15,7 +15,13 @@ pub type Plot = Int where 0 <= it < plot_count
 
 // `dew` is the film on a pane of glass, a `bead` is a drop that clings to it, and a `drip` is one
 // that's falling. `soil` is all the liquid in a cell, so it includes puddles.
-pub type Place = vapor(Cell) | drip(DripId) | dew(PaneId) | bead(PaneId) | soil(Cell) | plant(Plot)
+pub type Reservoir =
+  | vapor(Cell)
+  | drip(DripId)
+  | dew(PaneId)
+  | bead(PaneId)
+  | soil(Cell)
+  | plant(Plot)
 
 pub type Water {
   pub readonly vapor: List<Size> where it.size == cell_count,
@@ -49,10 +55,10 @@ pub fn Water.on_glass(self) -> Int { @dew.sum() + @beads.sum() }
 pub fn Water.in_soil(self) -> Int { @soil.sum() }
 pub fn Water.in_plants(self) -> Int { @plants.sum() }
 
-pub fn Water.at(self, place: Place) -> Size { @store(place) }
+pub fn Water.at(self, reservoir: Reservoir) -> Size { @store(reservoir) }
 
-fn Water.store(self, place: Place) -> edit Size {
-  match place {
+fn Water.store(self, reservoir: Reservoir) -> edit Size {
+  match reservoir {
     :vapor(cell) => @vapor[cell]
     :drip(drip) => @drips[drip]
     :dew(pane) => @dew[pane]
@@ -63,11 +69,11 @@ fn Water.store(self, place: Place) -> edit Size {
 }
 
 // Moves as much of `wanted` as there is. If that's negative, nothing moves.
-pub fn Water.move(edit self, from: Place, to: Place, wanted: Int) {
+pub fn Water.move(edit self, from: Reservoir, to: Reservoir, wanted: Int) {
   spec due = if from == to { 0 } else { min(max(wanted, 0), old @at(from)) }
   claim @total == old @total and @is_shut == old @is_shut
   claim @at(from) == old @at(from) - due and @at(to) == old @at(to) + due
-  claim every other: Place {
+  claim every other: Reservoir {
     other == from or other == to or @at(other) == (old self).at(other)
   }
 
@@ -77,17 +83,17 @@ pub fn Water.move(edit self, from: Place, to: Place, wanted: Int) {
   @store(to) += amount
 }
 
-pub fn Water.move_all(edit self, from: Place, to: Place) { @move(from, to, @at(from)) }
+pub fn Water.move_all(edit self, from: Reservoir, to: Reservoir) { @move(from, to, @at(from)) }
 
 // Like `move`, but a negative amount flows the other way.
-pub fn Water.flow(edit self, from: Place, to: Place, amount: Int) {
+pub fn Water.flow(edit self, from: Reservoir, to: Reservoir, amount: Int) {
   if amount > 0 { @move(from, to, amount) } else if amount < 0 { @move(to, from, -amount) }
 }
 
 pub fn Water.set_lid(edit self, is_shut: Bool) { @is_shut = is_shut }
 
 // This is the only way in.
-pub fn Water.pour(edit self, to: Place, amount: Size) {
+pub fn Water.pour(edit self, to: Reservoir, amount: Size) {
   claim @total == old @total + (if @is_shut { 0 } else { amount })
   claim @is_shut == old @is_shut
 
@@ -97,7 +103,7 @@ pub fn Water.pour(edit self, to: Place, amount: Size) {
 }
 
 // This is the only way out.
-pub fn Water.escape(edit self, from: Place, wanted: Size) {
+pub fn Water.escape(edit self, from: Reservoir, wanted: Size) {
   claim @total == old @total - (if @is_shut { 0 } else { min(wanted, old @at(from)) })
   claim @is_shut == old @is_shut
 

@@ -22,11 +22,11 @@ import ./furniture
 import ./glazing { Rim }
 import ./guides { Guide }
 import ./maps { Maps, extent }
+import ./mist { Puff }
 import ./moss { Cushion }
 import ./motes { Mote }
 import ./mushrooms { Mushroom }
 import ./props { Prop }
-import ./mist { Puff }
 import ./stage { Stage, develop }
 
 // `foliages` has an item for each name.

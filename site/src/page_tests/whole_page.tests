@@ -3,8 +3,8 @@ import shading { vec2 }
 import test_tabs { css, open_tab, wait }
 import ../tools { Tool }
 import ./helpers {
-  drying, in_jar, meddle, needs_soil, open_jar, plants_shown, sealed, stroke, total_shown,
-  water_shown,
+  drying, first_jar, first_total, in_jar, meddle, needs_soil, open_jar, picked, plants_shown,
+  sealed, stroke, total_shown, water_shown,
 }
 import ./pixels { Color, along, draw }
 
@@ -48,6 +48,21 @@ test "the label's figures add up to the same total until the lid is opened" {
   wait(300ms)
   expect water_shown(tab) == [0, 0, 0, 0, 0] and tab.is_visible(needs_soil)
   expect tab.texts(css(".census b")) == ["0", "0", "0"]
+}
+
+test "README.md's first experiment gives the figures that it says" {
+  set_time_limit(600s)
+  tab = open_jar()
+  expect picked(tab) == first_jar and water_shown(tab)[0] < 1000
+
+  tab.type("Place", "By the stove")
+  tab.click("Faster")
+  wait(10s)
+  expect water_shown(tab)[0] > 1100 and total_shown(tab) == first_total
+
+  tab.click("Mist")
+  wait(500ms)
+  expect tab.is_visible(sealed) and total_shown(tab) == first_total + 100
 }
 
 test "burying the mossy hill lowers the label's count of moss, and no other" {

@@ -2,6 +2,7 @@
 import json
 import shading { Vec2, vec2 }
 import test_tabs { BrowserTab, becomes_true, css, open_blank_tab, role, wait }
+import ../app  // Without this, `stet test` lists the modules that only a tab runs as untested.
 
 // What the label says of a jar.
 pub const sealed = "Sealed. No water gets in or out."
